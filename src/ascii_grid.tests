@@ -1,0 +1,66 @@
+import ./grid { Place }
+
+const header = "ncols 3\nnrows 2\nxllcorner 100\nyllcorner 200\ncellsize 10\n"
+
+fn refusal(text: Str) -> Text {
+  _ = parse(text) catch e { return e.message }
+  "accepted"
+}
+
+test "the first row is the northernmost" {
+  ground = parse("{header}NODATA_value -1\n1 2 3\n4 -1 6.5\n")
+  expect (ground.west, ground.east(), ground.south, ground.north()) == (100.0, 130.0, 200.0, 220.0)
+  expect ground.height_at(0, 0) == 1.0
+  expect ground.height_at(2, 1) == 6.5
+  expect ground.height_at(1, 1) is none
+  expect ground.height_at(3, 0) is none
+
+  view = ground.viewpoint(Place { east: 125.0, north: 202.0, height: 7.0 })
+  expect (view.x, view.y) == (2.5, 1.8)
+}
+
+test "a header may have capitals, centers, CR LF and a byte-order mark" {
+  ground =
+    parse("\u{feff}NCOLS 1\r\nNROWS 1\r\nXLLCENTER 5\r\nYLLCENTER 25\r\nCELLSIZE 10\r\n7\r\n")
+  expect (ground.west, ground.south) == (0.0, 20.0)
+}
+
+test "each usual mark for a gap is understood" {
+  mark = each("-32768", "nan", "-inf", "-3.4028234663852886e+38", "-1.7976931348623157e+308", "0")
+  ground = parse("{header}nodata_value {mark}\n{mark} 2 3 4 5 6")
+  expect ground.height_at(0, 0) is none
+  expect ground.height_at(1, 0) == 2.0
+  expect parse("{header}-9999 2 3 4 5 6").height_at(0, 0) is none
+}
+
+test "the heights are the same wherever the pieces are cut" {
+  ground = parse("{header}1.25  -20\n300 \n\n 4e3\t5 6  ", each(0..30))
+  expect ground.heights == [1.25, -20.0, 300.0, 4000.0, 5.0, 6.0]
+}
+
+test "damaged heights are refused" {
+  expect refusal("{header}1 2 3\n4 5") == "expected 3 x 2 = 6 heights, but found 5"
+  expect refusal("{header}1 2 3\n4 5 6 7") == "expected 3 x 2 = 6 heights, but found 7"
+  expect refusal("{header}nodata_value 1\n1 1 1 1 1 1") == "every cell is a gap"
+
+  word = each("x", "1,5", "-32768", "nan", "inf")
+  expect refusal("{header}1 2 3\n4 {word} 6")
+    == "line 7: \"{word}\" isn't a height within 12,000 m of sea level, or NODATA_value"
+}
+
+test "a damaged header is refused" {
+  expect refusal("") == "the header has no ncols"
+  expect refusal("ncols 0") == "ncols has to be a whole number from 1 to 2^30"
+  expect refusal("ncols 1\ndx 5") == "line 2: \"dx\" isn't a grid's header key"
+  expect refusal("{header}ncols 3") == "line 6: ncols is given twice"
+  expect refusal("{header}xllcenter 3") == "the header has both xllcorner and xllcenter"
+  expect refusal(header.replace("100", "east")) == "xllcorner isn't a number"
+  expect refusal(header.replace("200", "1e9")) == "yllcorner is beyond 100,000 km"
+  expect refusal(header.replace("cellsize 10", "cellsize 0.000833"))
+    == "cellsize has to be from 0.01 to 100000, in meters and not in degrees"
+}
+
+test "a header that promises a huge grid allocates nothing for it" {
+  expect refusal("ncols 1000000000 nrows 1000000000 xllcorner 0 yllcorner 0 cellsize 1 5")
+    == "expected 1000000000 x 1000000000 = 1000000000000000000 heights, but found 1"
+}
