@@ -1,0 +1,48 @@
+// Grids for tests.
+import random
+import ./grid { CellSize, Grid, Place, Side }
+
+pub fn grid_of(
+  columns: Side,
+  rows: Side,
+  cell_size: CellSize,
+  height: fn(Int, Int) -> F64,
+) -> Grid {
+  heights = List.filled_by(columns * rows, i => F32(height(i % columns, i / columns)))
+  Grid { west: 500_000.0, south: 4_000_000.0, cell_size, columns, rows, heights }
+}
+
+// The place at x, y cells from the grid's northwest corner.
+pub fn place_at(ground: Grid, x: F64, y: F64, height: F64) -> Place {
+  north = ground.south + (F64(ground.rows) - y) * ground.cell_size
+  Place { east: ground.west + x * ground.cell_size, north, height }
+}
+
+// Apart from the hills, these are the shapes that a block's mean height describes worst.
+pub type Landscape = hills | noise | spikes | cliff | checkers | islands
+
+// The heights stay within about `relief` of 2,000 m.
+pub fn make(
+  kind: Landscape,
+  columns: Side,
+  rows: Side,
+  cell_size: CellSize,
+  relief: F64,
+  seed: u32,
+) -> Grid {
+  var rng = random.new(seed)
+  phase = rng.float() * 6.0
+  grid_of(columns, rows, cell_size, (column, row) => {
+    (x, y) = (F64(column), F64(row))
+    hills = (x / 23.0 + phase).sin() * (y / 17.0).cos() + (x / 3.1 + y / 4.3).sin() / 9.0
+    2000.0
+      + relief * match kind {
+        :hills => hills
+        :noise => rng.float() * 2.0 - 1.0
+        :spikes => if rng.below(90) == 0 { 1.0 } else { 0.0 }
+        :cliff => if x + y * phase > F64(columns) / 2.0 { 1.0 } else { -1.0 }
+        :checkers => F64((column + row) % 2)
+        :islands => if hills < 0.0 or rng.below(9) == 0 { F64.nan() } else { hills }
+      }
+  })
+}
