@@ -1,0 +1,54 @@
+const header = "station,easting,northing,height\n"
+const two = "{header}B,10,20,30\nA,1.5,-2,3e2\n"
+
+fn parse(stations: Str, readings: Str) -> List<Station> {
+  parse_readings(readings, parse_stations(stations))
+}
+
+fn refusal(stations: Str, readings: Str = "") -> Text {
+  _ = parse(stations, readings) catch e { return e.message }
+  "accepted"
+}
+
+test "stations keep their order, and repeated readings are averaged" {
+  expect parse(two, "station,gravity\nA,5\nB,979000.25\nA,6\n") == [
+    Station {
+      name: "B",
+      place: Place { east: 10.0, north: 20.0, height: 30.0 },
+      reading: 979000.25,
+    },
+    Station { name: "A", place: Place { east: 1.5, north: -2.0, height: 300.0 }, reading: 5.5 },
+  ]
+}
+
+test "a spreadsheet's file is read as it is" {
+  stations =
+    "\u{feff}Height, Station ,Note,Easting,Northing\r\n3,\"Mill, east\",windy, 1 ,2\r\n,,,,\r\n"
+  expect parse(stations, "time,GRAVITY,station\n9:30,4,\"Mill, east\"") == [
+    Station {
+      name: "Mill, east",
+      place: Place { east: 1.0, north: 2.0, height: 3.0 },
+      reading: 4.0,
+    },
+  ]
+}
+
+test "damaged stations are refused" {
+  expect refusal("") == "the header has no column named station"
+  expect refusal("station,x,y,height\n") == "the header has no column named easting"
+  expect refusal(header) == "there are no stations"
+  expect refusal("{two}A,0,0,0") == `line 4: "A" is listed twice`
+  expect refusal("{header} ,0,0,0") == "line 2: the station has no name"
+  expect refusal("{header}A,0,nan,0") == `line 2: the northing "nan" isn't a number`
+  expect refusal("{header}A,0,0,") == `line 2: the height "" isn't a number`
+  expect refusal("{header}A,2e8,0,0") == "line 2: the easting is beyond 100,000 km"
+  expect refusal("{header}A,0,-2e8,0") == "line 2: the northing is beyond 100,000 km"
+  expect refusal("{header}A,0,0,12001") == "line 2: the height is more than 12,000 m from sea level"
+  expect refusal("{two}C,0,0").starts_with("line 4: ")
+}
+
+test "readings that don't fit the stations are refused" {
+  expect refusal(two, "station,gravity\nA,1\nC,2") == `line 3: "C" isn't one of the stations`
+  expect refusal(two, "station,gravity\nA,1") == `"B" has no reading`
+  expect refusal(two, "station,gravity\nA,9.8e8") == "line 2: the gravity is beyond 2,000,000 mGal"
+}
