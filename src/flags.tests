@@ -1,0 +1,62 @@
+import random
+import ./landscapes { grid_of, place_at }
+
+fn flags_at(ground: Grid, x: F64, y: F64, height: F64, margin: Margin = 50.0) -> Flags {
+  assess(ground, Gaps(ground), place_at(ground, x, y, height), margin)
+}
+
+fn level_ground() -> Grid { grid_of(30, 20, 10.0, (_, _) => 100.0) }
+
+test "a station that's exactly at the margin is clear" {
+  (x, y) = each((5.0, 5.0), (25.0, 15.0), (12.3, 9.0))
+  expect flags_at(level_ground(), x, y, 100.0).is_clear()
+}
+
+test "a station near any of the four edges is flagged" {
+  (x, y) = each((4.5, 10.0), (25.5, 10.0), (15.0, 4.5), (15.0, 15.5))
+  flags = flags_at(level_ground(), x, y, 100.0)
+  expect flags == Flags { edge: 45.0 }
+  expect flags.lacks_terrain()
+}
+
+test "a station outside the grid is flagged, however small the margin" {
+  expect flags_at(level_ground(), -40.0, 10.0, 7.0, margin: 0.001) == Flags { edge: -400.0 }
+}
+
+test "the nearest gap is the one that a search of every cell finds" (seed: u32, reach: u8) {
+  var rng = random.new(seed)
+  rarity = 2 + rng.below(200)
+  ground = grid_of(23, 17, 10.0, (_, _) => if rng.below(rarity) == 0 { F64.nan() } else { 0.0 })
+  (x, y) = (F64(rng.below(140) - 20) / 4.0, F64(rng.below(110) - 20) / 4.0)
+  margin = F64(reach) + 0.1
+
+  var nearest = F64.infinity()
+  for index, height in ground.heights {
+    if not height.is_nan() { continue }
+    (left, top) = (F64(index % 23), F64(index / 23))
+    nearest =
+      min(nearest, (x - x.clamp(left, left + 1.0)).hypot(y - y.clamp(top, top + 1.0)) * 10.0)
+  }
+
+  flags = flags_at(ground, x, y, 0.0, margin)
+  expect (flags.gap is not none) == (nearest < margin)
+  if flags.gap is some(distance) {
+    expect distance.is_near(nearest, 1e-9) and flags.lacks_terrain()
+  }
+}
+
+test "a station that's well above or below the ground is flagged" {
+  expect flags_at(level_ground(), 15.0, 10.0, 102.0).height is none
+  expect flags_at(level_ground(), 15.0, 10.0, 102.5).height == 2.5
+  expect flags_at(level_ground(), 15.0, 10.0, 70.0).height == -30.0
+  expect not flags_at(level_ground(), 15.0, 10.0, 70.0).lacks_terrain()
+}
+
+test "a slope is flagged on a coarse grid, and not on a fine one" {
+  cell_size = each(1.0, 90.0)
+  ground = grid_of(9, 9, cell_size, (column, _) => F64(column - 4) * cell_size * 0.4)
+  flags = flags_at(ground, 4.5, 4.5, 0.0, margin: 1.0)
+  expect flags.height is none
+  expect (flags.coarse is not none) == (cell_size == 90.0)
+  expect flags.is_clear() == (cell_size == 1.0)
+}
