@@ -1,0 +1,62 @@
+// Chooses the rock's density by Nettleton's method: with the right one, the corrected readings no
+// longer follow the shape of the hills.
+import ./gravity { Density }
+import ./survey { Station }
+
+// A station, with the terrain's pull there in meters.
+pub data Sample { station: Station, pull: F64 }
+
+// Any two points lie on a line, so their correlation says nothing.
+pub const fewest_samples = 3
+
+// Why no density can be chosen.
+pub type NoDensity = too_few(Size) | same_height | impossible(F64)
+
+// The complete Bouguer anomaly, in mGal.
+pub fn Sample.corrected(self, density: F64) -> F64 { @without_rock() + @rock_correction(density) }
+
+fn Sample.without_rock(self) -> F64 { @station.reading + gravity.free_air(@station.place.height) }
+
+fn Sample.rock_correction(self, density: F64) -> F64 {
+  gravity.slab(@station.place.height, density) + gravity.terrain(@pull, density)
+}
+
+// A corrected reading is linear in the density, and so is its covariance with height. So there's no
+// search: one density makes the correlation zero.
+pub fn choose(samples: [Sample]) -> Density {
+  if samples.size < fewest_samples { fail NoDensity.too_few(samples.size) }
+
+  heights = samples.map(sample => sample.station.place.height)
+  if heights.all(height => height == heights[0]) { fail NoDensity.same_height }
+
+  without_rock = covariance(samples.map(sample => sample.without_rock()), heights)
+  per_density = covariance(samples.map(sample => sample.rock_correction(1.0)), heights)
+  if per_density == 0.0 { fail NoDensity.same_height }
+
+  density = -without_rock / per_density
+  Density.of(density) else fail NoDensity.impossible(density)
+}
+
+// Pearson's correlation of the corrected readings with height. It's none if there are too few
+// samples, or if either varies by no more than rounding could.
+pub fn correlation(samples: [Sample], density: Density) -> F64? {
+  if samples.size < fewest_samples { return none }
+
+  heights = samples.map(sample => sample.station.place.height)
+  corrected = samples.map(sample => sample.corrected(density))
+  height_spread = covariance(heights, heights).sqrt()
+  corrected_spread = covariance(corrected, corrected).sqrt()
+  if height_spread < 1e-6 or corrected_spread < 1e-6 { return none }
+  covariance(corrected, heights) / (height_spread * corrected_spread)
+}
+
+// The means come off first, since a reading may be a million times as large as its variation.
+fn covariance(xs: [F64], ys: [F64]) -> F64 {
+  require xs.size == ys.size, xs.size > 0
+
+  count = F64(xs.size)
+  (x_mean, y_mean) = (xs.sum() / count, ys.sum() / count)
+  var total = 0.0
+  for i, x in xs { total += (x - x_mean) * (ys[i] - y_mean) }
+  total / count
+}
