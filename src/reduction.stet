@@ -1,0 +1,69 @@
+// Takes a whole survey from its readings to its corrected values.
+import parallel
+import ./density { Sample }
+import ./flags { Flags, Gaps, Margin, is_well_inside }
+import ./gravity { Density }
+import ./grid { Grid }
+import ./survey { Station }
+import ./terrain { Terrain }
+
+pub data Outcome { sample: Sample, flags: Flags }
+
+pub data Reduction {
+  outcomes: List<Outcome>,  // one for each station, in order
+  density: Density,
+  is_density_given: Bool,
+  trusted_count: Size,  // the stations that have terrain all around
+  correlation: F64?,    // of their corrected values with height
+}
+
+// Chooses the density, unless it's given.
+pub fn reduce(ground: Grid, stations: [Station], margin: Margin, given: Density?) -> Reduction {
+  // No station near the edge helps to choose the density, and each one is flagged.
+  claim before density.choose(helpers) {
+    every helper in helpers { is_well_inside(ground, helper.station.place, margin) }
+  }
+
+  claim if succeeds and given is none {
+    last density.choose returned chosen and identical(chosen, result.density)
+  }
+
+  claim if succeeds { are_assessed(result.outcomes, stations, ground, margin) }
+
+  outcomes = assess_all(ground, stations, margin)
+  trusted =
+    outcomes.filter(outcome => not outcome.flags.lacks_terrain()).map(outcome => outcome.sample)
+  rock = given else density.choose(trusted)
+  Reduction {
+    outcomes,
+    density: rock,
+    is_density_given: given is not none,
+    trusted_count: trusted.size,
+    correlation: density.correlation(trusted, rock),
+  }
+}
+
+// Each station has its outcome, which is flagged for the edge unless the station is well inside.
+pub spec fn are_assessed(
+  outcomes: [Outcome],
+  stations: [Station],
+  ground: Grid,
+  margin: Margin,
+) -> Bool {
+  outcomes.size == stations.size and every i, outcome in outcomes {
+    identical(outcome.sample.station, stations[i])
+      and (outcome.flags.edge is none)
+        == is_well_inside(ground, outcome.sample.station.place, margin)
+  }
+}
+
+fn assess_all(ground: Grid, stations: [Station], margin: Margin) -> List<Outcome> {
+  claim are_assessed(result, stations, ground, margin)
+
+  terrain = Terrain(ground)
+  gaps = Gaps(ground)
+  parallel.map(stations, station => Outcome {
+    sample: Sample { station, pull: terrain.pull(ground.viewpoint(station.place)) },
+    flags: flags.assess(ground, gaps, station.place, margin),
+  })
+}
