@@ -18,7 +18,7 @@ pub data Flags {
   edge: F64? = none,    // meters to the grid's edge, which is negative outside it
   gap: F64? = none,     // meters to the nearest gap
   height: F64? = none,  // meters above the highest of the nine cells, or below the lowest
-  coarse: F64? = none,  // mGal from the nine cells
+  coarse: F64? = none,  // the nine cells' pull, in meters
 }
 
 // Whether some of the ground that matters is unknown, so that the correction may be too small.
@@ -55,7 +55,7 @@ pub fn assess(ground: Grid, gaps: Gaps, place: Place, margin: Margin) -> Flags {
     edge: close_edge(ground, place, margin),
     gap: close_gap(ground, gaps, view, margin),
     height: height_error(close),
-    coarse: large_close_correction(close, ground.cell_size),
+    coarse: large_close_pull(close, ground.cell_size),
   }
 }
 
@@ -120,12 +120,12 @@ fn height_error(cells: [CloseCell]) -> F64? {
   if highest < -height_leeway { -highest } else if lowest > height_leeway { -lowest } else { none }
 }
 
-fn large_close_correction(cells: [CloseCell], cell_size: F64) -> F64? {
+fn large_close_pull(cells: [CloseCell], cell_size: F64) -> F64? {
   var pull = 0.0
   for cell in cells {
     pull += prism.pull(cell.x, cell.y, cell.rise / cell_size) * cell_size
   }
 
   correction = gravity.terrain(pull, gravity.standard_density)
-  if correction > close_correction_limit { correction } else { none }
+  if correction > close_correction_limit { pull } else { none }
 }
