@@ -5,6 +5,7 @@ import system
 import ./ascii_grid
 import ./density { NoDensity }
 import ./flags { Margin }
+import ./format { fixed }
 import ./gravity { Density }
 import ./input { Invalid }
 import ./reduction
@@ -47,7 +48,7 @@ fn explain(problem: NoDensity, margin: Margin) -> Text {
   match problem {
     :too_few(count) => "it takes {density.fewest_samples} stations that are at least {margin} m (--margin) from the grid's edge and from gaps, and the survey has {count}"
     :same_height => "the stations' heights don't vary enough"
-    :impossible(value) => "the best fit is {report.fixed(value, 3)} g/cm3, which no rock has"
+    :impossible(value) => "the best fit is {fixed(value, 3)} g/cm3, which no rock has"
   }
 }
 
@@ -71,7 +72,7 @@ fn run(options: Options) {
 
   if not reduced.is_density_given and not (lightest_rock <= reduced.density <= heaviest_rock) {
     io.print_error(
-      "terrain-correct: warning: {report.fixed(reduced.density, 3)} g/cm3 is unusual for rock. A buried body or a regional trend may follow the hills"
+      "terrain-correct: warning: {fixed(reduced.density, 3)} g/cm3 is unusual for rock. A buried body or a regional trend may follow the hills"
     )
   }
 }

@@ -1,11 +1,18 @@
 // Writes a reduced survey as text.
 import unicode
 import ./flags { Flags }
+import ./format { fixed }
 import ./gravity
+import ./map
 import ./reduction { Outcome, Reduction }
 
 pub fn text(survey: Reduction) -> Text {
-  [summary(survey), corrected_values(survey), terrain_needs(survey)].join("\n")
+  [
+    summary(survey),
+    corrected_values(survey),
+    map.draw(survey.outcomes, survey.density),
+    terrain_needs(survey),
+  ].join("\n")
 }
 
 fn summary(survey: Reduction) -> Text {
@@ -96,16 +103,4 @@ fn reasons(flags: Flags, density: F64) -> List<(Text, Text)> {
   }
 
   found
-}
-
-// A small negative number would otherwise print as -0.000.
-pub fn fixed(number: F64, places: Int) -> Text {
-  digits = number.abs().to_fixed(places)
-  if number < 0.0 and digits.bytes.any(digit => digit is '1'..='9') { "-{digits}" } else { digits }
-}
-
-test fixed {
-  -0.0004, 3 => "0.000"
-  -0.0006, 3 => "-0.001"
-  12.0, 1    => "12.0"
 }

@@ -10,6 +10,21 @@ top      130.00   43.500    40.118  -13.178    0.499     70.939  coarse
 fence    100.00   51.000    30.860  -10.137    0.004     71.727  edge
 mast     112.00   47.000    34.563  -11.353    1.084     71.294  gap height coarse
 
+Map, north up. The top left is at 50.0 E, 350.0 N, and a character is 13.9 by 27.8 m
+Corrected gravity                        Stations
++-------------------------------------+  +-------------------------------------+
+|                                     |  |                                    X|
+|                                     |  |                                     |
+|                                     |  |                                     |
+|                                     |  |                                     |
+|       =+#%@@@@@@@#====              |  |X             o       ?              |
+|       .:-*%@@@@@%#+===              |  |                                     |
+|       ...:=#%@@%%*+===              |  |                                     |
+|       ....:-+*###*+++=              |  |       o                             |
++-------------------------------------+  +-------------------------------------+
+70.938 .:-=+*#%@ 70.940 mGal, from the stations that aren't marked X
+o station   ? flagged height or coarse   X flagged edge or gap
+
 Stations that need better terrain data
 top    coarse  the nine cells around it give 0.376 mGal: use a finer grid
 fence  edge    50.0 m from the grid's edge, so it can't help choose the density

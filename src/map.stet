@@ -1,0 +1,164 @@
+// Draws two maps side by side, in text: the corrected gravity, and the stations.
+import ./flags { Flags }
+import ./format { fixed }
+import ./grid { Place }
+import ./reduction { Outcome }
+
+// Two framed maps fit in 80 columns. A character is about twice as tall as it's wide.
+const most_columns = 37
+const most_rows = 19
+
+// From the lowest value to the highest.
+const shades = ".:-=+*#%@"
+
+// Where stations share a character, the one that's lowest in this table is shown.
+table Mark | symbol: Str {
+  nothing  | " "
+  clear    | "o"
+  doubtful | "?"
+  left_out | "X"
+}
+
+// The centers of the outer characters are on the outermost stations. `step` is a character's width
+// in meters.
+data Frame { west: F64, north: F64, step: F64, columns: Int, rows: Int }
+
+// The mean corrected value of the trusted stations in one character.
+data Spot { column: Int, row: Int, value: F64 }
+
+pub fn draw(outcomes: [Outcome], density: F64) -> Text {
+  require not outcomes.is_empty()
+
+  frame = Frame.around(outcomes.map(outcome => outcome.sample.station.place))
+  spots = spots_in(frame, outcomes, density)
+  left = framed("Corrected gravity", frame, shading(frame, spots))
+  right = framed("Stations", frame, marks(frame, outcomes))
+
+  var map = "Map, north up. The top left is at {fixed(frame.west, 1)} E, {fixed(frame.north, 1)} N"
+  map.add(", and a character is {fixed(frame.step, 1)} by {fixed(2.0 * frame.step, 1)} m\n")
+  width = max(left[0].size, left[1].size)
+  for i, line in left { map.add("{line.pad_end(width)}  {right[i]}\n") }
+  if value_range(spots) is some((low, high)) {
+    map.add(
+      "{fixed(low, 3)} {shades} {fixed(high, 3)} mGal, from the stations that aren't marked X\n"
+    )
+  }
+
+  map + "o station   ? flagged height or coarse   X flagged edge or gap\n"
+}
+
+fn Frame.around(places: [Place]) -> Frame {
+  var west = places[0].east, east = west, south = places[0].north, north = south
+  for place in places {
+    (west, east) = (min(west, place.east), max(east, place.east))
+    (south, north) = (min(south, place.north), max(north, place.north))
+  }
+
+  // Stations that are all in one place still need a scale.
+  fitting = max((east - west) / F64(most_columns - 1), (north - south) / F64(2 * (most_rows - 1)))
+  step = max(fitting, 0.1)
+  Frame {
+    west,
+    north,
+    step,
+    columns: nearest((east - west) / step) + 1,
+    rows: nearest((north - south) / (2.0 * step)) + 1,
+  }
+}
+
+fn nearest(position: F64) -> Int { position.round().to_int() else panic("it's on the map") }
+
+// The index of a place's character, counting row by row.
+fn Frame.index(self, place: Place) -> Int {
+  nearest((@north - place.north) / (2.0 * @step)) * @columns + nearest((place.east - @west) / @step)
+}
+
+fn framed(title: Str, frame: Frame, picture: Str) -> List<Text> {
+  border = "+{"-".repeat(frame.columns)}+"
+  var lines: List<Text> = [title, border]
+  for row in 0..frame.rows {
+    lines.push("|{picture[row * frame.columns..(row + 1) * frame.columns]}|")
+  }
+
+  lines.push(border)
+  lines
+}
+
+fn marks(frame: Frame, outcomes: [Outcome]) -> Text {
+  var shown = List.filled(frame.columns * frame.rows, Mark.nothing)
+  for outcome in outcomes {
+    mark = mark_for(outcome.flags)
+    edit place = shown[frame.index(outcome.sample.station.place)]
+    if Int(mark) > Int(place) { place = mark }
+  }
+
+  shown.map(mark => mark.symbol).join("")
+}
+
+fn mark_for(flags: Flags) -> Mark {
+  if flags.lacks_terrain() { :left_out } else if flags.is_clear() { :clear } else { :doubtful }
+}
+
+// A station that lacks terrain would show as a false anomaly, so it's left out.
+fn spots_in(frame: Frame, outcomes: [Outcome], density: F64) -> List<Spot> {
+  var values = Map<Int, List<F64>>(), spots = List<Spot>()
+  for outcome in outcomes {
+    if outcome.flags.lacks_terrain() { continue }
+    index = frame.index(outcome.sample.station.place)
+    values.get_or_insert(index, []).push(outcome.sample.corrected(density))
+  }
+
+  for index, own in values {
+    value = own.sum() / F64(own.size)
+    spots.push(Spot { column: index % frame.columns, row: index / frame.columns, value })
+  }
+
+  spots
+}
+
+fn value_range(spots: [Spot]) -> (F64, F64)? {
+  ((try spots.min_by(spot => spot.value)).value, (try spots.max_by(spot => spot.value)).value)
+}
+
+fn shading(frame: Frame, spots: [Spot]) -> Text {
+  (low, high) = value_range(spots) else return " ".repeat(frame.columns * frame.rows)
+
+  // Differences that are too small to print aren't drawn.
+  span = max(high - low, 0.001)
+  var picture = ""
+  for row in 0..frame.rows {
+    for column in 0..frame.columns {
+      if is_among(spots, column, row) {
+        level = (interpolate(spots, column, row) - low) / span * F64(shades.size)
+        shade = level.to_int_clamped(0, shades.size - 1)
+        picture.add(shades[shade..shade + 1])
+      } else {
+        picture.add(" ")
+      }
+    }
+  }
+
+  picture
+}
+
+// Nothing is known outside the rectangle that holds the spots.
+fn is_among(spots: [Spot], column: Int, row: Int) -> Bool {
+  spots.any(spot => spot.column <= column)
+    and spots.any(spot => spot.column >= column)
+    and spots.any(spot => spot.row <= row)
+    and spots.any(spot => spot.row >= row)
+}
+
+// A mean of the spots, weighted by the inverse fourth power of their distances.
+fn interpolate(spots: [Spot], column: Int, row: Int) -> F64 {
+  var total = 0.0, weights = 0.0
+  for spot in spots {
+    (across, down) = (spot.column - column, 2 * (spot.row - row))
+    if across == 0 and down == 0 { return spot.value }
+    weight = 1.0 / F64(across * across + down * down).powi(2)
+    total += weight * spot.value
+    weights += weight
+  }
+
+  total / weights
+}
