@@ -13,3 +13,13 @@
 4. No other density leaves the corrected readings less correlated with height than the chosen one.
 5. Hills and valleys both add to a reading: a terrain correction is never negative, and level ground gives none.
 6. Input that's damaged or doesn't fit together is refused with a message, and never turned into numbers.
+
+## Other rules
+- Choosing a density takes three stations that aren't flagged `edge` or `gap`, with different heights. The printed correlation is over the same stations.
+- A density has to be above 0 and at most 25 g/cm³. A chosen one outside 1.6 to 3.2 is used, with a warning on standard error.
+- A station that's exactly at the margin isn't flagged.
+- Every station needs a reading, and every reading a station. Names are compared exactly, apart from spaces around them.
+- CSV columns may come in any order and any case. Other columns and empty rows are ignored.
+- Heights are within 12,000 m of sea level, coordinates within 100,000 km, and readings within 2,000,000 mGal. A cell is from 0.01 m to 100 km wide, which refuses most grids that are in degrees.
+- A grid with no `NODATA_value` marks its gaps with -9999. A grid that's all gaps is refused.
+- The map's shades run from the lowest value on it to the highest, however close those are. Stations flagged `edge` or `gap` are marked on it, but don't shade it.
