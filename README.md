@@ -44,7 +44,7 @@ Before it's rounded for printing, a terrain correction is **within 0.1%, plus 0.
 
 Cells within seven cells of the station get that formula. The rest are summed 16 at a time with SIMD, as cells or as blocks of 4 x 4, 16 x 16 and so on. A block is only taken whole if a bound on its error fits its share of the tolerance, so rough ground gets finer blocks than smooth ground. src/kernels.stet has the mathematics.
 
-On four cores, 1,000 stations on a mountainous grid of 4,000 x 4,000 cells take 0.5 s and 250 MB, where a plain sum takes about 0.9 s for each station. 100,000 stations on 10,000 x 10,000 cells take 13 s and 1.5 GB.
+On four cores, 1,000 stations on made-up mountains of 4,000 x 4,000 cells take 0.5 s and 250 MB, where a plain sum takes about 0.9 s for each station. 100,000 stations on 10,000 x 10,000 cells take 13 s and 1.5 GB.
 
 ## What's proved, and what's tested
 Proved, for every grid and survey:

@@ -88,3 +88,22 @@ test "a block is opened when it's close, taken when it's far, and skipped when i
   expect far.opened == 0
   expect far.pull.is_near(plain.prism_pull(-82.0, 24.0, 4.0, 5.0), 1e-8)
 }
+
+// Real errors are far below their bounds, so comparing sums wouldn't notice a careless threshold.
+test "a block is only taken if its bound fits the tolerance" (seed: u32, shape: Shape, gaps: u8) {
+  var rng = random.new(seed), tile = blocks.filled([F32(0); lanes])
+  heights = cells(shape, 3.0, gaps, edit rng)
+  block = blocks.merge_cells(heights)
+  blocks.set_part(edit tile, 0, block)
+
+  for slack in [0.0, 1e-4] {
+    for step in 1..60 {
+      station = station_at(F64(step * step) / 4.0, 2.0, edit rng)
+      if weigh_blocks(tile, 4.0, station, F32(slack)).opened != 0 { continue }
+
+      guess = estimate(block, block.x - station.x, block.y - station.y, block.height - 2.0)
+      share = slack * F64(block.area) / F64(guess.distance + block.radius).powi(2)
+      expect F64(guess.error) <= 0.001 * plain_pull(heights, station) + share * 1.001
+    }
+  }
+}

@@ -87,3 +87,19 @@ test "the farthest station and the steepest ground that the ranges allow give a 
   near = place_at(ground, -200.0, 20.0, -12_000.0)
   expect is_within_tolerance(pull_at(ground, near), plain.total_pull(ground, near))
 }
+
+test "the blocks' shares of the absolute tolerance add up to less than it" {
+  cell_size = each(0.5, 30.0)
+  terrain = Terrain(grid_of(80, 80, cell_size, (_, _) => 0.0))
+
+  // A station in the middle is the worst case. These are the ground's quarter cells around it.
+  var allowed = 0.0
+  for i in -80..80 {
+    for j in -80..80 {
+      distance = (F64(i) / 2.0 + 0.25).hypot(F64(j) / 2.0 + 0.25)
+      if distance >= 1.0 { allowed += F64(terrain.slack) * 0.25 / (distance * distance) }
+    }
+  }
+
+  expect allowed * cell_size < 0.149
+}
