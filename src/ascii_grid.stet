@@ -1,6 +1,7 @@
 // Reads an elevation grid in the Esri ASCII format, which GIS programs export as .asc files.
 import parallel
-import ./grid { CellSize, Coordinate, Grid, Height, Side }
+import ./grid { CellSize, Coordinate, Grid, Side }
+import ./heights { next_word, to_number }
 import ./input { Invalid }
 
 const header_keys: List<Text> = [
@@ -8,7 +9,6 @@ const header_keys: List<Text> = [
 ]
 
 const standard_gap_mark = -9999.0
-const blanks = ascii_set(" \t\r\n")
 
 // The header's values by their keys, and the offset of the first height.
 data Header { values: Map<Text, Text>, end: Size }
@@ -34,19 +34,12 @@ pub fn parse(file: [u8], piece_bytes: Size = 1 << 20) -> Grid {
     fail Invalid("expected {columns} x {rows} = {columns * rows} heights, but found {count}")
   }
 
-  var heights = List<F32>()
-  heights.reserve(count)
-  for piece in take pieces { heights.extend(piece) }
-  if heights.all(height => height.is_nan()) { fail Invalid("every cell is a gap") }
+  var cells = List<F32>()
+  cells.reserve(count)
+  for piece in take pieces { cells.extend(piece) }
+  if cells.all(height => height.is_nan()) { fail Invalid("every cell is a gap") }
 
-  Grid { west, south, cell_size, columns, rows, heights }
-}
-
-// Returns the next word from `at` on, and the offset just past it. It's empty at the text's end.
-fn next_word(text: [u8], at: Size) -> ([u8], Size) {
-  start = text.skip(at, blanks)
-  end = start + (text[start..].find_in(blanks) else text.size - start)
-  (text[start..end], end)
+  Grid { west, south, cell_size, columns, rows, heights: cells }
 }
 
 fn read_header(text: [u8]) -> Header {
@@ -69,9 +62,6 @@ fn read_header(text: [u8]) -> Header {
     end = after_value
   }
 }
-
-// Some programs mark gaps with nan or -inf.
-fn to_number(word: [u8]) -> F64? { word.to_float() else word.to_inf_or_nan() }
 
 fn Header.number(self, key: Str) -> F64 {
   value = @values.get(key) else fail Invalid("the header has no {key}")
@@ -112,24 +102,11 @@ fn split(text: [u8], start: Size, piece_bytes: Size) -> List<(Size, Size)> {
 }
 
 fn read_heights(text: [u8], from: Size, to: Size, gap_mark: F64) -> List<F32> {
-  var heights = List<F32>(), at = from
-  loop {
-    (word, end) = next_word(text[..to], at)
-    if word.is_empty() { return heights }
-    height = to_height(word, gap_mark) else {
-      problem = "{input.quote(word)} isn't a height within 12,000 m of sea level, or NODATA_value"
-      fail input.at_line(line_at(text, end), problem)
-    }
-
-    heights.push(height)
-    at = end
+  var reader = heights.Reader(gap_mark)
+  reader.read(text, from, to) catch bad {
+    problem = "{bad.quoted} isn't a height within 12,000 m of sea level, or NODATA_value"
+    fail input.at_line(line_at(text, bad.end), problem)
   }
-}
-
-fn to_height(word: [u8], gap_mark: F64) -> F32? {
-  number = try to_number(word)
-  if number == gap_mark or (number.is_nan() and gap_mark.is_nan()) { return F32.nan() }
-  F32(try Height.of(number))
 }
 
 fn line_at(text: [u8], offset: Size) -> Int { 1 + text[..offset].count(byte => byte == '\n') }

@@ -1,0 +1,100 @@
+// Turns the words of a grid into heights. It tries the fastest reader first, which takes runs of
+// one shape, then the one for any short decimals, and only then goes word by word.
+import ./decimals
+import ./grid { Height }
+import ./input
+import ./runs
+
+pub const blanks = ascii_set(" \t\r\n")
+
+// The bound on a Height.
+const limit: F32 = 12_000.0
+
+// Where runs are short, they're tried less and less often.
+const shortest_stretch = 256
+const longest_stretch = decimals.longest_stretch - 64
+
+// A word that isn't a height, and the offset just past it.
+pub data BadWord { quoted: Text, end: Size }
+
+// The lists are kept from one call to the next.
+pub type Reader { gap_mark: F64, short_mark: F32, scratch: decimals.Scratch, numbers: List<F32> }
+
+pub fn Reader.new(gap_mark: F64) -> Reader {
+  Reader { gap_mark, short_mark: short_mark(gap_mark), scratch: decimals.Scratch(), numbers: [] }
+}
+
+// No two decimals of up to seven digits round to the same F32, so the fast readers can look for
+// such a mark among F32s. For any other they get a NaN, which matches nothing.
+fn short_mark(gap_mark: F64) -> F32 {
+  for places in 0..=7 {
+    scale = F64(10.pow(places))
+    digits = (gap_mark * scale).round()
+    if digits.abs() < 1e7 and digits / scale == gap_mark { return F32(gap_mark) }
+  }
+
+  F32.nan()
+}
+
+// Returns the heights between two offsets, which are each at a blank or at the text's end. A gap is
+// a NaN.
+pub fn Reader.read(edit self, text: [u8], from: Size, to: Size) -> List<F32> {
+  require from <= to <= text.size
+
+  var at = from, count: Size = 0, stretch = shortest_stretch
+  while at < to {
+    // There's room for a stretch of the shortest words, and the readers' overshoot.
+    @numbers.grow_to(count + decimals.longest_stretch, 0.0)
+    start = text[..to].skip(at, blanks)
+    run_end = min(start + longest_stretch, to)
+    (words, bytes) = runs.read(text[start..run_end], @short_mark, limit, edit @numbers[count..])
+    count += words
+    if words > 0 { at = start + bytes - 1 }
+    if words >= runs.step {
+      stretch = shortest_stretch
+      continue
+    }
+
+    end = word_end(text[..to], min(at + stretch, to))
+    count += @read_short(text, at, end, count) else @read_words(text[..end], at, count)
+    (at, stretch) = (end, min(2 * stretch, longest_stretch))
+  }
+
+  copy @numbers[..count]
+}
+
+fn Reader.read_short(edit self, text: [u8], from: Size, to: Size, count: Size) -> Size? {
+  has_room = from >= decimals.lead and to + decimals.trail <= text.size
+  if not has_room or to - from > decimals.longest_stretch { return none }
+  decimals.read(text, from, to, @short_mark, limit, edit @scratch, edit @numbers[count..])
+}
+
+fn Reader.read_words(edit self, text: [u8], from: Size, count: Size) -> Size {
+  var at = from, added: Size = 0
+  loop {
+    (word, end) = next_word(text, at)
+    if word.is_empty() { return added }
+    @numbers[count + added] = to_height(word, @gap_mark)
+      else fail BadWord { quoted: input.quote(word), end }
+    (at, added) = (end, added + 1)
+  }
+}
+
+// Returns the next word from `at` on, and the offset just past it. It's empty at the text's end.
+pub fn next_word(text: [u8], at: Size) -> ([u8], Size) {
+  start = text.skip(at, blanks)
+  end = word_end(text, start)
+  (text[start..end], end)
+}
+
+// The first blank from `at` on, or the text's end.
+pub fn word_end(text: [u8], at: Size) -> Size { at + text[at..].find_in_or_end(blanks) }
+
+// Some programs mark gaps with nan or -inf.
+pub fn to_number(word: [u8]) -> F64? { word.to_float() else word.to_inf_or_nan() }
+
+fn to_height(word: [u8], gap_mark: F64) -> F32? {
+  number = try to_number(word)
+  if number == gap_mark or (number.is_nan() and gap_mark.is_nan()) { return F32.nan() }
+  F32(try Height.of(number))
+}
