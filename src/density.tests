@@ -5,7 +5,7 @@ import ./grid { Place }
 fn sample(height: F64, pull: F64, rock: F64, anomaly: F64 = 0.0) -> Sample {
   reading = 979_000.0 - 0.3086 * height + rock * (0.04193586 * height - 0.0066743 * pull) + anomaly
   place = Place { east: 0.0, north: 0.0, height }
-  Sample { station: Station { name: "", place, reading }, pull }
+  Sample { station: Station { place, reading }, pull }
 }
 
 fn hillside(rock: F64) -> List<Sample> {

@@ -10,7 +10,7 @@ import ./gravity { Density }
 import ./input { Invalid }
 import ./reduction
 import ./report
-import ./survey
+import ./survey { Survey }
 
 // Removes the pull of the surrounding terrain from gravity readings.
 data Options {
@@ -35,11 +35,30 @@ data Failure { exit_code: u8, message: Text }
 const lightest_rock = 1.6
 const heaviest_rock = 3.2
 
-fn load<T: Owned>(file: cli.File, parse: fn([u8]) -> T fails Invalid) -> T {
-  contents = io.read(file.path()) catch e { fail Failure { exit_code: 2, message: e.unquoted() } }
-  parse(contents) catch e {
+fn read(file: cli.File) -> List<u8> {
+  io.read(file.path()) catch e { fail Failure { exit_code: 2, message: e.unquoted() } }
+}
+
+fn naming<T: Owned>(file: cli.File, parse: fn() -> T fails Invalid) -> T {
+  parse() catch e {
     fail Failure { exit_code: 1, message: "{file.text()}: {e.message}" }
   }
+}
+
+fn load_survey(options: Options) -> Survey {
+  stations = read(options.stations)
+  readings = read(options.readings) catch failure {
+    // A fault in the first file is reported first.
+    _ = naming(options.stations, () => survey.parse_stations(to_text(stations)))
+    fail failure
+  }
+
+  if (stations.utf8(), readings.utf8()) is (some(first), some(second)) {
+    if survey.parse_simple(first, second) is some(simple) { return simple }
+  }
+
+  places = naming(options.stations, () => survey.parse_stations(to_text(stations)))
+  naming(options.readings, () => survey.parse_readings(to_text(readings), places))
 }
 
 fn to_text(contents: [u8]) -> Str { contents.utf8() else fail Invalid("it isn't UTF-8 text") }
@@ -53,9 +72,9 @@ fn explain(problem: NoDensity, margin: Margin) -> Text {
 }
 
 fn run(options: Options) {
-  places = load(options.stations, contents => survey.parse_stations(to_text(contents)))
-  stations = load(options.readings, contents => survey.parse_readings(to_text(contents), places))
-  ground = load(options.grid, contents => ascii_grid.parse(contents))
+  Survey { names, stations } = load_survey(options)
+  contents = read(options.grid)
+  ground = naming(options.grid, () => ascii_grid.parse(contents))
 
   reduced = reduction.reduce(ground, stations, options.margin, options.density) catch problem {
     reason = explain(problem, options.margin)
@@ -65,7 +84,7 @@ fn run(options: Options) {
     }
   }
 
-  output = report.text(reduced)
+  output = report.text(reduced, names)
   io.with_stdout(print => print(output)) catch e {
     fail Failure { exit_code: 3, message: "the output is incomplete: {e.text()}" }
   }

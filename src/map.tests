@@ -3,7 +3,7 @@ import ./survey { Station }
 
 // At sea level on level ground, the corrected value is the reading.
 fn outcome(east: F64, north: F64, reading: F64, flags: Flags = Flags {}) -> Outcome {
-  station = Station { name: "", place: Place { east, north, height: 0.0 }, reading }
+  station = Station { place: Place { east, north, height: 0.0 }, reading }
   Outcome { sample: Sample { station, pull: 0.0 }, flags }
 }
 

@@ -13,7 +13,7 @@ fn station_at(ground: Grid, column: Int, row: Int, error: F64 = 0.0) -> Station 
   height = F64(ground.heights[row * 30 + column])
   place = place_at(ground, F64(column) + 0.5, F64(row) + 0.5, height)
   rock = 0.04193586 * height - 0.0066743 * plain.total_pull(ground, place)
-  Station { name: "{column}-{row}", place, reading: 2.3 * rock - 0.3086 * height + error }
+  Station { place, reading: 2.3 * rock - 0.3086 * height + error }
 }
 
 fn inner_stations(ground: Grid) -> List<Station> {

@@ -5,42 +5,43 @@ import ./format { fixed }
 import ./gravity
 import ./map
 import ./reduction { Outcome, Reduction }
+import ./survey { Names }
 
-pub fn text(survey: Reduction) -> Text {
+pub fn text(reduced: Reduction, names: Names) -> Text {
   [
-    summary(survey),
-    corrected_values(survey),
-    map.draw(survey.outcomes, survey.density),
-    terrain_needs(survey),
+    summary(reduced),
+    corrected_values(reduced, names),
+    map.draw(reduced.outcomes, reduced.density),
+    terrain_needs(reduced, names),
   ].join("\n")
 }
 
-fn summary(survey: Reduction) -> Text {
-  total = survey.outcomes.size.with_noun("station", "stations")
-  source = if survey.is_density_given {
+fn summary(reduced: Reduction) -> Text {
+  total = reduced.outcomes.size.with_noun("station", "stations")
+  source = if reduced.is_density_given {
     "as given"
   } else {
-    "chosen from {survey.trusted_count} of {total}"
+    "chosen from {reduced.trusted_count} of {total}"
   }
 
-  correlation = if survey.correlation is some(r) { fixed(r, 3) } else { "undefined" }
+  correlation = if reduced.correlation is some(r) { fixed(r, 3) } else { "undefined" }
   """
-    Density: {fixed(survey.density, 3)} g/cm3, {source}
+    Density: {fixed(reduced.density, 3)} g/cm3, {source}
     Correlation of corrected gravity with height: {correlation}
-    Terrain corrections match a plain sum within 0.1% + {fixed(survey.density / 1000.0, 4)} mGal
+    Terrain corrections match a plain sum within 0.1% + {fixed(reduced.density / 1000.0, 4)} mGal
 
     """
 }
 
-fn corrected_values(survey: Reduction) -> Text {
+fn corrected_values(reduced: Reduction, names: Names) -> Text {
   var rows: List<List<Text>> = [
     ["station", "height", "reading", "free air", "slab", "terrain", "corrected", "flags"],
   ]
-  for outcome in survey.outcomes {
+  for i, outcome in reduced.outcomes {
     station = outcome.sample.station
-    var row: List<Text> = [station.name, fixed(station.place.height, 2)]
-    row.append(gravity_cells(outcome, survey.density))
-    if not outcome.flags.is_clear() { row.push(flag_names(outcome.flags, survey.density)) }
+    var row: List<Text> = [names.at(i), fixed(station.place.height, 2)]
+    row.append(gravity_cells(outcome, reduced.density))
+    if not outcome.flags.is_clear() { row.push(flag_names(outcome.flags, reduced.density)) }
     rows.push(row)
   }
 
@@ -62,11 +63,11 @@ fn gravity_cells(outcome: Outcome, density: F64) -> List<Text> {
   values.map(value => fixed(value, 3))
 }
 
-fn terrain_needs(survey: Reduction) -> Text {
+fn terrain_needs(reduced: Reduction, names: Names) -> Text {
   var rows = List<List<Text>>()
-  for outcome in survey.outcomes {
-    for (name, reason) in reasons(outcome.flags, survey.density) {
-      rows.push([outcome.sample.station.name, name, reason])
+  for i, outcome in reduced.outcomes {
+    for (name, reason) in reasons(outcome.flags, reduced.density) {
+      rows.push([names.at(i), name, reason])
     }
   }
 

@@ -2,22 +2,108 @@
 import csv
 import ./grid { Coordinate, Height, Place }
 import ./input { Invalid }
+import ./simple_csv { NotSimple }
 
 // In mGal. The Earth's whole gravity is under 1,000,000, so absolute and relative readings both
 // fit.
 pub type Gravity = F64 where -2e6 <= it <= 2e6
 
 // `reading` is the mean of the station's readings.
-pub data Station { name: Text, place: Place, reading: F64 }
+pub data Station { place: Place, reading: F64 }
 
-// Where each station is, in the order of the file.
-pub type Places = Map<Text, Place>
+// The stations' names, end to end.
+pub type Names { letters: Text = "", ends: List<Size> = [] }
+
+// The stations are in the order of their file.
+pub data Survey { names: Names, stations: List<Station> }
+
+// Where each station is, and its number by its name.
+pub type Places { numbers: Map<Text, Size>, places: List<Place> }
+
+const station_columns: List<Str> = ["station", "easting", "northing", "height"]
+const reading_columns: List<Str> = ["station", "gravity"]
+
+pub fn Names.at(self, index: Size) -> Str {
+  @letters[(if index == 0 { 0 } else { @ends[index - 1] })..@ends[index]]
+}
+
+fn Names.push(edit self, name: Str) {
+  @letters.add(name)
+  @ends.push(@letters.size)
+}
+
+// Reads the two files on all cores. It's none if they have quotes or any fault, and then it's for
+// `parse_stations` and `parse_readings` to read them, or to say what's wrong.
+pub fn parse_simple(stations_text: Str, readings_text: Str) -> Survey? {
+  {
+    var whole = simple_stations(stations_text)
+    add_simple_readings(edit whole, readings_text)
+    whole
+  } catch NotSimple(_) {
+    none
+  }
+}
+
+fn simple_stations(text: Str) -> Survey {
+  empty = Survey { names: Names {}, stations: [] }
+  pieces = simple_csv.fold_rows(text, station_columns, empty, (edit piece, cells) => {
+    place = to_place(cells[1], cells[2], cells[3]) else fail NotSimple {}
+    if cells[0].is_empty() { fail NotSimple {} }
+    piece.names.push(cells[0])
+    piece.stations.push(Station { place, reading: 0.0 })
+  })
+
+  count = pieces.sum(piece => piece.stations.size)
+  var whole = empty
+  whole.stations.reserve(count)
+  whole.names.ends.reserve(count)
+  for piece in take pieces {
+    for end in piece.names.ends { whole.names.ends.push(whole.names.letters.size + end) }
+    whole.names.letters.add(piece.names.letters)
+    whole.stations.extend(piece.stations)
+  }
+
+  whole
+}
+
+fn to_place(east: Str, north: Str, height: Str) -> Place? {
+  Place {
+    east: try Coordinate.of(try east.to_float()),
+    north: try Coordinate.of(try north.to_float()),
+    height: try Height.of(try height.to_float()),
+  }
+}
+
+fn add_simple_readings(edit whole: Survey, text: Str) {
+  count = whole.stations.size
+  var numbers = Map<Str, Size>()
+  numbers.reserve(count)
+  for i in 0..count { numbers[whole.names.at(i)] = i }
+  if count == 0 or numbers.size < count { fail NotSimple {} }
+
+  pieces = simple_csv.fold_rows(text, reading_columns, List<(Size, F64)>(), (edit piece, cells) => {
+    index = numbers.get(cells[0]) else fail NotSimple {}
+    gravity = Gravity.of(cells[1].to_float() else fail NotSimple {}) else fail NotSimple {}
+    piece.push((index, gravity))
+  })
+
+  var counts = List.filled(count, 0)
+  for piece in pieces {
+    for (index, gravity) in piece {
+      whole.stations[index].reading += gravity
+      counts[index] += 1
+    }
+  }
+
+  if counts.has(0) { fail NotSimple {} }
+  for i, edit station in whole.stations { station.reading /= F64(counts[i]) }
+}
 
 pub fn parse_stations(text: Str) -> Places {
-  var places = Places()
-  each_row(text, ["station", "easting", "northing", "height"], row => {
+  var numbers = Map<Text, Size>(), places = List<Place>()
+  each_row(text, station_columns, row => {
     name = station_name(row)
-    if places.has(name) {
+    if numbers.has(name) {
       fail input.at_line(row.line, "{input.quote(name)} is listed twice")
     }
 
@@ -27,34 +113,37 @@ pub fn parse_stations(text: Str) -> Places {
       else fail input.at_line(row.line, "the northing is beyond 100,000 km")
     height = Height.of(number(row, "height"))
       else fail input.at_line(row.line, "the height is more than 12,000 m from sea level")
-    places[name] = Place { east, north, height }
+    numbers[name] = places.size
+    places.push(Place { east, north, height })
   })
 
   if places.is_empty() { fail Invalid("there are no stations") }
-  places
+  Places { numbers, places }
 }
 
 // Every station needs a reading, and every reading a station.
-pub fn parse_readings(text: Str, places: Places) -> List<Station> {
-  var readings = Map<Text, List<F64>>()
-  each_row(text, ["station", "gravity"], row => {
+pub fn parse_readings(text: Str, places: Places) -> Survey {
+  var totals = List.filled(places.places.size, 0.0), counts = List.filled(places.places.size, 0)
+  each_row(text, reading_columns, row => {
     name = station_name(row)
-    if not places.has(name) {
-      fail input.at_line(row.line, "{input.quote(name)} isn't one of the stations")
-    }
-
-    gravity = Gravity.of(number(row, "gravity"))
+    index = places.numbers.get(name)
+      else fail input.at_line(row.line, "{input.quote(name)} isn't one of the stations")
+    totals[index] += Gravity.of(number(row, "gravity"))
       else fail input.at_line(row.line, "the gravity is beyond 2,000,000 mGal")
-    readings.get_or_insert(name, []).push(gravity)
+    counts[index] += 1
   })
 
-  var stations = List<Station>()
-  for name, place in places {
-    own = readings.get(name) else fail Invalid("{input.quote(name)} has no reading")
-    stations.push(Station { name, place, reading: own.sum() / F64(own.size) })
+  var names = Names {}, stations = List<Station>()
+  for name, index in places.numbers {
+    if counts[index] == 0 { fail Invalid("{input.quote(name)} has no reading") }
+    names.push(name)
+    stations.push(Station {
+      place: places.places[index],
+      reading: totals[index] / F64(counts[index]),
+    })
   }
 
-  stations
+  Survey { names, stations }
 }
 
 // The header has to name `columns`, in any order and any case. Other columns are ignored.

@@ -1,23 +1,29 @@
+import random
+
 const header = "station,easting,northing,height\n"
 const two = "{header}B,10,20,30\nA,1.5,-2,3e2\n"
 
-fn parse(stations: Str, readings: Str) -> List<Station> {
-  parse_readings(readings, parse_stations(stations))
+// Whatever the simple reader accepts, the full one has to read in the same way.
+fn parse(stations: Str, readings: Str) -> List<(Text, Station)> {
+  simple = parse_simple(stations, readings)
+  full = parse_readings(readings, parse_stations(stations)) catch e {
+    expect simple is none
+    fail e
+  }
+
+  if simple is some(same) { expect same == full }
+  List.filled_by(full.stations.size, i => (copy full.names.at(i), full.stations[i]))
 }
 
-fn refusal(stations: Str, readings: Str = "") -> Text {
+fn refusal(stations: Str, readings: Str = "station,gravity\nA,1\nB,2") -> Text {
   _ = parse(stations, readings) catch e { return e.message }
   "accepted"
 }
 
 test "stations keep their order, and repeated readings are averaged" {
   expect parse(two, "station,gravity\nA,5\nB,979000.25\nA,6\n") == [
-    Station {
-      name: "B",
-      place: Place { east: 10.0, north: 20.0, height: 30.0 },
-      reading: 979000.25,
-    },
-    Station { name: "A", place: Place { east: 1.5, north: -2.0, height: 300.0 }, reading: 5.5 },
+    ("B", Station { place: Place { east: 10.0, north: 20.0, height: 30.0 }, reading: 979000.25 }),
+    ("A", Station { place: Place { east: 1.5, north: -2.0, height: 300.0 }, reading: 5.5 }),
   ]
 }
 
@@ -25,11 +31,7 @@ test "a spreadsheet's file is read as it is" {
   stations =
     "\u{feff}Height, Station ,Note,Easting,Northing\r\n3,\"Mill, east\",windy, 1 ,2\r\n,,,,\r\n"
   expect parse(stations, "time,GRAVITY,station\n9:30,4,\"Mill, east\"") == [
-    Station {
-      name: "Mill, east",
-      place: Place { east: 1.0, north: 2.0, height: 3.0 },
-      reading: 4.0,
-    },
+    ("Mill, east", Station { place: Place { east: 1.0, north: 2.0, height: 3.0 }, reading: 4.0 }),
   ]
 }
 
@@ -51,4 +53,47 @@ test "readings that don't fit the stations are refused" {
   expect refusal(two, "station,gravity\nA,1\nC,2") == `line 3: "C" isn't one of the stations`
   expect refusal(two, "station,gravity\nA,1") == `"B" has no reading`
   expect refusal(two, "station,gravity\nA,9.8e8") == "line 2: the gravity is beyond 2,000,000 mGal"
+}
+
+test "the simple reader takes a file without quotes, however long" {
+  var stations = "\u{feff}Height, Station ,Note,Easting,Northing\r\n"
+  var readings = "gravity,station\n"
+  for i in 0..700 {
+    stations.add("{i}, é{i} ,{"x".repeat(100)},1,2\r\n\r\n")
+    readings.add("{i},é{i}\n0.1,é{699 - i}\n")
+  }
+
+  expect parse_simple(stations, readings) is not none
+  expect parse(stations, readings).size == 700
+}
+
+test "the two readers agree on files with a few changes" (seed: u32) {
+  var rng = random.new(seed)
+  changes: List<Str> = [
+    "",
+    ",",
+    "\n",
+    "\r",
+    "\r\n",
+    "\"",
+    " ",
+    "\t",
+    "A",
+    "B",
+    "9",
+    "e9",
+    "\u{feff}",
+    ",,,\n",
+  ]
+  for _ in 0..20 {
+    var files: List<Text> = [two, "station,gravity\nA,5\nB,979000.25\nA,6\n"]
+    for edit file in files {
+      at = rng.below(file.size)
+      if rng.below(2) == 0 {
+        file.replace_range(at, at + rng.below(2), changes[rng.below(changes.size)])
+      }
+    }
+
+    _ = refusal(files[0], files[1])
+  }
 }
