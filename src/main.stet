@@ -84,8 +84,7 @@ fn run(options: Options) {
     }
   }
 
-  output = report.text(reduced, names)
-  io.with_stdout(print => print(output)) catch e {
+  io.with_stdout(print => report.write(reduced, names, print)) catch e {
     fail Failure { exit_code: 3, message: "the output is incomplete: {e.text()}" }
   }
 

@@ -29,10 +29,10 @@ data Spot { column: Int, row: Int, value: F64 }
 pub fn draw(outcomes: [Outcome], density: F64) -> Text {
   require not outcomes.is_empty()
 
-  frame = Frame.around(outcomes.map(outcome => outcome.sample.station.place))
-  spots = spots_in(frame, outcomes, density)
+  frame = Frame.around(outcomes)
+  (shown, spots) = plot(frame, outcomes, density)
   left = framed("Corrected gravity", frame, shading(frame, spots))
-  right = framed("Stations", frame, marks(frame, outcomes))
+  right = framed("Stations", frame, shown.map(mark => mark.symbol).join(""))
 
   var map = "Map, north up. The top left is at {fixed(frame.west, 1)} E, {fixed(frame.north, 1)} N"
   map.add(", and a character is {fixed(frame.step, 1)} by {fixed(2.0 * frame.step, 1)} m\n")
@@ -47,9 +47,11 @@ pub fn draw(outcomes: [Outcome], density: F64) -> Text {
   map + "o station   ? flagged height or coarse   X flagged edge or gap\n"
 }
 
-fn Frame.around(places: [Place]) -> Frame {
-  var west = places[0].east, east = west, south = places[0].north, north = south
-  for place in places {
+fn Frame.around(outcomes: [Outcome]) -> Frame {
+  first = outcomes[0].sample.station.place
+  var west = first.east, east = west, south = first.north, north = south
+  for outcome in outcomes {
+    place = outcome.sample.station.place
     (west, east) = (min(west, place.east), max(east, place.east))
     (south, north) = (min(south, place.north), max(north, place.north))
   }
@@ -84,36 +86,32 @@ fn framed(title: Str, frame: Frame, picture: Str) -> List<Text> {
   lines
 }
 
-fn marks(frame: Frame, outcomes: [Outcome]) -> Text {
-  var shown = List.filled(frame.columns * frame.rows, Mark.nothing)
-  for outcome in outcomes {
-    mark = mark_for(outcome.flags)
-    edit place = shown[frame.index(outcome.sample.station.place)]
-    if Int(mark) > Int(place) { place = mark }
-  }
-
-  shown.map(mark => mark.symbol).join("")
-}
-
 fn mark_for(flags: Flags) -> Mark {
   if flags.lacks_terrain() { :left_out } else if flags.is_clear() { :clear } else { :doubtful }
 }
 
-// A station that lacks terrain would show as a false anomaly, so it's left out.
-fn spots_in(frame: Frame, outcomes: [Outcome], density: F64) -> List<Spot> {
-  var values = Map<Int, List<F64>>(), spots = List<Spot>()
+// Returns each character's mark, and the spots. A station that lacks terrain would show as a false
+// anomaly, so it's in no spot.
+fn plot(frame: Frame, outcomes: [Outcome], density: F64) -> (List<Mark>, List<Spot>) {
+  size = frame.columns * frame.rows
+  var shown = List.filled(size, Mark.nothing), filled = List<Int>()
+  var totals = List.filled(size, 0.0), counts = List.filled(size, 0)
   for outcome in outcomes {
-    if outcome.flags.lacks_terrain() { continue }
     index = frame.index(outcome.sample.station.place)
-    values.get_or_insert(index, []).push(outcome.sample.corrected(density))
+    mark = mark_for(outcome.flags)
+    if Int(mark) > Int(shown[index]) { shown[index] = mark }
+    if outcome.flags.lacks_terrain() { continue }
+    if counts[index] == 0 { filled.push(index) }
+    totals[index] += outcome.sample.corrected(density)
+    counts[index] += 1
   }
 
-  for index, own in values {
-    value = own.sum() / F64(own.size)
-    spots.push(Spot { column: index % frame.columns, row: index / frame.columns, value })
-  }
+  spots = filled.map(index => {
+    value = totals[index] / F64(counts[index])
+    Spot { column: index % frame.columns, row: index / frame.columns, value }
+  })
 
-  spots
+  (shown, spots)
 }
 
 fn value_range(spots: [Spot]) -> (F64, F64)? {
@@ -125,11 +123,13 @@ fn shading(frame: Frame, spots: [Spot]) -> Text {
 
   // Differences that are too small to print aren't drawn.
   span = max(high - low, 0.001)
-  var picture = ""
+  var picture = "", values = List<F64?>.filled(frame.columns * frame.rows, none)
+  for spot in spots { values[spot.row * frame.columns + spot.column] = spot.value }
   for row in 0..frame.rows {
     for column in 0..frame.columns {
-      if is_among(spots, column, row) {
-        level = (interpolate(spots, column, row) - low) / span * F64(shades.size)
+      own = values[row * frame.columns + column]
+      if own is not none or is_among(spots, column, row) {
+        level = ((own else interpolate(spots, column, row)) - low) / span * F64(shades.size)
         shade = level.to_int_clamped(0, shades.size - 1)
         picture.add(shades[shade..shade + 1])
       } else {
@@ -149,12 +149,11 @@ fn is_among(spots: [Spot], column: Int, row: Int) -> Bool {
     and spots.any(spot => spot.row >= row)
 }
 
-// A mean of the spots, weighted by the inverse fourth power of their distances.
+// Between the spots, their mean is weighted by the inverse fourth power of their distances.
 fn interpolate(spots: [Spot], column: Int, row: Int) -> F64 {
   var total = 0.0, weights = 0.0
   for spot in spots {
     (across, down) = (spot.column - column, 2 * (spot.row - row))
-    if across == 0 and down == 0 { return spot.value }
     weight = 1.0 / F64(across * across + down * down).powi(2)
     total += weight * spot.value
     weights += weight
