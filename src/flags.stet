@@ -1,4 +1,5 @@
 // Finds the stations that need better terrain data.
+import ./gaps { Gaps }
 import ./gravity
 import ./grid { Grid, Place, Viewpoint }
 import ./prism
@@ -26,18 +27,6 @@ pub fn Flags.lacks_terrain(self) -> Bool { @edge is not none or @gap is not none
 
 pub fn Flags.is_clear(self) -> Bool { not @lacks_terrain() and @height is none and @coarse is none }
 
-// The indexes of a grid's gaps, in order.
-pub type Gaps { cells: List<Int> }
-
-pub fn Gaps.new(ground: Grid) -> Gaps {
-  var cells = List<Int>()
-  for index, height in ground.heights {
-    if height.is_nan() { cells.push(index) }
-  }
-
-  Gaps { cells }
-}
-
 pub spec fn is_well_inside(ground: Grid, place: Place, margin: Margin) -> Bool {
   place.east - ground.west >= margin
     and ground.east() - place.east >= margin
@@ -53,7 +42,7 @@ pub fn assess(ground: Grid, gaps: Gaps, place: Place, margin: Margin) -> Flags {
   close = close_cells(ground, view)
   Flags {
     edge: close_edge(ground, place, margin),
-    gap: close_gap(ground, gaps, view, margin),
+    gap: gaps.within(ground, view, margin),
     height: height_error(close),
     coarse: large_close_pull(close, ground.cell_size),
   }
@@ -64,34 +53,6 @@ fn close_edge(ground: Grid, place: Place, margin: Margin) -> F64? {
   along = min(place.north - ground.south, ground.north() - place.north)
   distance = min(across, along)
   if distance >= margin { none } else { distance }
-}
-
-fn close_gap(ground: Grid, gaps: Gaps, view: Viewpoint, margin: Margin) -> F64? {
-  if gaps.cells.is_empty() { return none }
-
-  reach = margin / ground.cell_size
-  first_row = (view.y - reach).to_int_clamped(0, ground.rows - 1)
-  last_row = (view.y + reach).to_int_clamped(0, ground.rows - 1)
-  column = view.x.to_int_clamped(0, ground.columns - 1)
-
-  // A row's nearest gap is the last one before the station's column, or the first one from it on.
-  var nearest = F64.infinity()
-  for row in first_row..=last_row {
-    next = gaps.cells.partition_point(index => index < row * ground.columns + column)
-    for candidate in [next - 1, next] {
-      index = gaps.cells.get(candidate) else continue
-      x = distance_to_cell(view.x, index % ground.columns)
-      y = distance_to_cell(view.y, index / ground.columns)
-      nearest = min(nearest, (x * x + y * y).sqrt() * ground.cell_size)
-    }
-  }
-
-  if nearest < margin { nearest } else { none }
-}
-
-// Along one axis, to the cell's nearer side.
-fn distance_to_cell(position: F64, cell: Int) -> F64 {
-  max(max(F64(cell) - position, position - F64(cell + 1)), 0.0)
 }
 
 // A cell's corner, in cells from the station, and its rise in meters.

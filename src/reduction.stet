@@ -1,7 +1,8 @@
 // Takes a whole survey from its readings to its corrected values.
 import parallel
 import ./density { Sample }
-import ./flags { Flags, Gaps, Margin, is_well_inside }
+import ./flags { Flags, Margin, is_well_inside }
+import ./gaps { Gaps }
 import ./gravity { Density }
 import ./grid { Grid }
 import ./survey { Station }

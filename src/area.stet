@@ -1,0 +1,37 @@
+// A grid is worked on in squares of 128 x 128 cells, which fit in a core's cache.
+import ./grid { Grid }
+
+pub const area_side = 128
+
+// `column` and `row` count areas. The cells are row by row, and `width` x `depth` of them are in
+// the grid. The others are NaNs, like its gaps.
+pub data Area {
+  column: Size = 0,
+  row: Size = 0,
+  width: Size = 0,
+  depth: Size = 0,
+  cells: List<F32> = List.filled(area_side * area_side, F32.nan()),
+} where width <= area_side and depth <= area_side and cells.size == area_side * area_side
+
+pub fn areas_across(ground: Grid) -> Size { ground.columns.ceil_div(area_side) }
+pub fn areas_down(ground: Grid) -> Size { ground.rows.ceil_div(area_side) }
+
+// `fill` copies the grid's heights from an index on.
+pub inline fn Area.load(
+  edit self,
+  ground: Grid,
+  column: Size,
+  row: Size,
+  fill: fn(Size, edit [F32]),
+) {
+  (left, top) = (column * area_side, row * area_side)
+  (width, depth) = (min(ground.columns - left, area_side), min(ground.rows - top, area_side))
+  if width < @width or depth < @depth { @cells.fill(F32.nan()) }
+  (@column, @row, @width, @depth) = (column, row, width, depth)
+  for line in 0..depth {
+    fill(
+      (top + line) * ground.columns + left,
+      edit @cells[line * area_side..line * area_side + width],
+    )
+  }
+}
