@@ -2,7 +2,9 @@
 import ./gaps { Gaps }
 import ./gravity
 import ./grid { Grid, Place, Viewpoint }
+import ./nearest { Nearest }
 import ./prism
+import ./rows { Lane, lanes, larger }
 
 // How much known terrain a station needs on every side, in meters.
 pub type Margin = F64 where 0.0 < it <= 1e8, "has to be above 0 and at most 100000000, in meters"
@@ -39,12 +41,12 @@ pub fn assess(ground: Grid, gaps: Gaps, place: Place, margin: Margin) -> Flags {
   claim (result.edge is none) == is_well_inside(ground, place, margin)
 
   view = ground.viewpoint(place)
-  close = close_cells(ground, view)
+  near = nearest_in(ground, view)
   Flags {
     edge: close_edge(ground, place, margin),
     gap: gaps.within(ground, view, margin),
-    height: height_error(close),
-    coarse: large_close_pull(close, ground.cell_size),
+    height: height_error(near, view),
+    coarse: large_close_pull(near, view, ground.cell_size),
   }
 }
 
@@ -55,38 +57,55 @@ fn close_edge(ground: Grid, place: Place, margin: Margin) -> F64? {
   if distance >= margin { none } else { distance }
 }
 
-// A cell's corner, in cells from the station, and its rise in meters.
-data CloseCell { x: F64, y: F64, rise: F64 }
-
-// Those of the station's own cell and its eight neighbors that are known.
-fn close_cells(ground: Grid, view: Viewpoint) -> List<CloseCell> {
-  own_column = view.x.floor().to_int() else panic("a station is under 2^63 cells from the grid")
-  own_row = view.y.floor().to_int() else panic("a station is under 2^63 cells from the grid")
-
-  var cells = List<CloseCell>()
-  for row in own_row - 1..=own_row + 1 {
-    for column in own_column - 1..=own_column + 1 {
-      height = ground.height_at(column, row) else continue
-      rise = F64(height) - view.height
-      cells.push(CloseCell { x: F64(column) - view.x, y: F64(row) - view.y, rise })
+// Calls `visit` with the lane of the station's own cell and each of its eight neighbors, if known.
+inline fn each_close_cell(near: Nearest, view: Viewpoint, visit: fn(Lane)) {
+  (left, top) = nearest.first_cell(view)
+  (column, row) = (nearest.whole(view.x.floor()) - left, nearest.whole(view.y.floor()) - top)
+  for down in 0..3 {
+    for across in 0..3 {
+      lane = (row - 1 + down) * 4 + column - 1 + across
+      if not near.heights[lane].is_nan() { visit(lane) }
     }
   }
-
-  cells
 }
 
-fn height_error(cells: [CloseCell]) -> F64? {
-  lowest = (try cells.min_by(cell => cell.rise)).rise
-  highest = (try cells.max_by(cell => cell.rise)).rise
+fn height_error(near: Nearest, view: Viewpoint) -> F64? {
+  var low = F32.infinity(), high = -F32.infinity()
+  each_close_cell(near, view, lane => {
+    height = near.heights[lane]
+    (low, high) = (if height < low { height } else { low }, larger(height, high))
+  })
+
+  if low > high { return none }
+  (lowest, highest) = (F64(low) - view.height, F64(high) - view.height)
   if highest < -height_leeway { -highest } else if lowest > height_leeway { -lowest } else { none }
 }
 
-fn large_close_pull(cells: [CloseCell], cell_size: F64) -> F64? {
+fn large_close_pull(near: Nearest, view: Viewpoint, cell_size: F64) -> F64? {
   var pull = 0.0
-  for cell in cells {
-    pull += prism.pull(cell.x, cell.y, cell.rise / cell_size) * cell_size
+  each_close_cell(near, view, lane => { pull += F64(near.pulls[lane]) })
+
+  // The vector code's rounding mustn't decide the flag.
+  if gravity.terrain(pull, gravity.standard_density).is_near(close_correction_limit, 1e-4) {
+    (left, top) = nearest.first_cell(view)
+    pull = 0.0
+    each_close_cell(near, view, lane => {
+      (x, y) = (F64(left + lane % 4) - view.x, F64(top + lane / 4) - view.y)
+      pull += prism.pull(x, y, (F64(near.heights[lane]) - view.height) / cell_size) * cell_size
+    })
   }
 
   correction = gravity.terrain(pull, gravity.standard_density)
   if correction > close_correction_limit { pull } else { none }
+}
+
+// The cells around a station, with their pulls.
+pub fn nearest_in(ground: Grid, view: Viewpoint) -> Nearest {
+  (left, top) = nearest.first_cell(view)
+  var heights = [F32(0); lanes]
+  for k in 0..lanes {
+    heights[k] = ground.height_at(left + k % 4, top + k / 4) else F32.nan()
+  }
+
+  nearest.weigh(heights, view, ground.cell_size)
 }

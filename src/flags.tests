@@ -1,5 +1,6 @@
 import random
 import ./landscapes { grid_of, place_at }
+import ./plain
 
 fn flags_at(ground: Grid, x: F64, y: F64, height: F64, margin: Margin = 50.0) -> Flags {
   assess(ground, Gaps(ground), place_at(ground, x, y, height), margin)
@@ -59,4 +60,30 @@ test "a slope is flagged on a coarse grid, and not on a fine one" {
   expect flags.height is none
   expect (flags.coarse is not none) == (cell_size == 90.0)
   expect flags.is_clear() == (cell_size == 1.0)
+}
+
+test "the coarse flag is that of the plain sum, however close it is to the limit" {
+  ground = grid_of(9, 9, 10.0, (column, row) => F64(column * row) / 30.0)
+  (x, y) = each((4.2, 4.7), (4.5, 4.0), (0.1, 8.9))
+
+  // This homes in on the height at which the flag begins.
+  var low = 0.0, high = -30.0
+  for _ in 0..36 {
+    middle = (low + high) / 2.0
+    place = place_at(ground, x, y, middle)
+    var pull = 0.0
+    for row in max(nearest.whole(y.floor()) - 1, 0)..min(nearest.whole(y.floor()) + 2, 9) {
+      for column in max(nearest.whole(x.floor()) - 1, 0)..nearest.whole(x.floor()) + 2 {
+        pull += plain.cell_pull(ground, place, column, row)
+      }
+    }
+
+    is_coarse = gravity.terrain(pull, 2.67) > 0.1
+    coarse = flags_at(ground, x, y, middle).coarse
+    expect (coarse is not none) == is_coarse
+    if coarse is some(found) { expect found.is_near(pull, pull * 1e-5) }
+    if is_coarse { high = middle } else { low = middle }
+  }
+
+  expect -30.0 < high and low < 0.0
 }
