@@ -1,5 +1,4 @@
 // Writes a reduced survey as text.
-import arrays
 import parallel
 import unicode
 import ./density { Sample }
@@ -121,7 +120,8 @@ fn measure(reduced: Reduction, names: Names, from: Size, to: Size) -> Widths {
 }
 
 fn widest(pieces: [Widths]) -> Widths {
-  var widths = Widths { name: "station".size, numbers: arrays.map(headings, word => word.size) }
+  var widths = Widths { name: "station".size }
+  for k, heading in headings { widths.numbers[k] = heading.size }
   for piece in pieces {
     widths.name = max(widths.name, piece.name)
     widths.flagged_name = max(widths.flagged_name, piece.flagged_name)
