@@ -16,6 +16,11 @@ pub data Area {
 pub fn areas_across(ground: Grid) -> Size { ground.columns.ceil_div(area_side) }
 pub fn areas_down(ground: Grid) -> Size { ground.rows.ceil_div(area_side) }
 
+// Along one axis, the one of `count` areas that's nearest to a position in cells.
+pub fn area_at(position: F64, count: Size) -> Int {
+  (position / F64(area_side)).to_int_clamped(0, count - 1)
+}
+
 // `fill` copies the grid's heights from an index on.
 pub inline fn Area.load(
   edit self,

@@ -14,7 +14,7 @@ const standard_gap_mark = -9999.0
 data Header { values: Map<Text, Text>, end: Size }
 
 // The heights are read on all cores, in pieces of about `piece_bytes`.
-pub fn parse(file: [u8], piece_bytes: Size = 1 << 20) -> Grid {
+pub fn parse(file: [u8], piece_bytes: Size = 1 << 20) -> (Grid, List<F32>) {
   text = file.strip_prefix("\u{feff}") else file
   header = read_header(text)
   columns = header.side("ncols")
@@ -39,7 +39,7 @@ pub fn parse(file: [u8], piece_bytes: Size = 1 << 20) -> Grid {
   for piece in take pieces { cells.extend(piece) }
   if cells.all(height => height.is_nan()) { fail Invalid("every cell is a gap") }
 
-  Grid { west, south, cell_size, columns, rows, heights: cells }
+  (Grid { west, south, cell_size, columns, rows }, cells)
 }
 
 fn read_header(text: [u8]) -> Header {

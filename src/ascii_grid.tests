@@ -2,39 +2,53 @@ import ./grid { Place }
 
 const header = "ncols 3\nnrows 2\nxllcorner 100\nyllcorner 200\ncellsize 10\n"
 
+data Parsed { grid: Grid, heights: List<F32> }
+
+fn parsed(text: Str, piece_bytes: Size = 1 << 20) -> Parsed {
+  (extent, cells) = parse(text, piece_bytes)
+  Parsed { grid: extent, heights: cells }
+}
+
+fn Parsed.height_at(self, column: Int, row: Int) -> F32? {
+  if column >= @grid.columns { return none }
+  height = @heights[row * @grid.columns + column]
+  if height.is_nan() { none } else { height }
+}
+
 fn refusal(text: Str) -> Text {
   _ = parse(text) catch e { return e.message }
   "accepted"
 }
 
 test "the first row is the northernmost" {
-  ground = parse("{header}NODATA_value -1\n1 2 3\n4 -1 6.5\n")
-  expect (ground.west, ground.east(), ground.south, ground.north()) == (100.0, 130.0, 200.0, 220.0)
+  ground = parsed("{header}NODATA_value -1\n1 2 3\n4 -1 6.5\n")
+  expect (ground.grid.west, ground.grid.east(), ground.grid.south, ground.grid.north())
+    == (100.0, 130.0, 200.0, 220.0)
   expect ground.height_at(0, 0) == 1.0
   expect ground.height_at(2, 1) == 6.5
   expect ground.height_at(1, 1) is none
   expect ground.height_at(3, 0) is none
 
-  view = ground.viewpoint(Place { east: 125.0, north: 202.0, height: 7.0 })
+  view = ground.grid.viewpoint(Place { east: 125.0, north: 202.0, height: 7.0 })
   expect (view.x, view.y) == (2.5, 1.8)
 }
 
 test "a header may have capitals, centers, CR LF and a byte-order mark" {
   ground =
-    parse("\u{feff}NCOLS 1\r\nNROWS 1\r\nXLLCENTER 5\r\nYLLCENTER 25\r\nCELLSIZE 10\r\n7\r\n")
-  expect (ground.west, ground.south) == (0.0, 20.0)
+    parsed("\u{feff}NCOLS 1\r\nNROWS 1\r\nXLLCENTER 5\r\nYLLCENTER 25\r\nCELLSIZE 10\r\n7\r\n")
+  expect (ground.grid.west, ground.grid.south) == (0.0, 20.0)
 }
 
 test "each usual mark for a gap is understood" {
   mark = each("-32768", "nan", "-inf", "-3.4028234663852886e+38", "-1.7976931348623157e+308", "0")
-  ground = parse("{header}nodata_value {mark}\n{mark} 2 3 4 5 6")
+  ground = parsed("{header}nodata_value {mark}\n{mark} 2 3 4 5 6")
   expect ground.height_at(0, 0) is none
   expect ground.height_at(1, 0) == 2.0
-  expect parse("{header}-9999 2 3 4 5 6").height_at(0, 0) is none
+  expect parsed("{header}-9999 2 3 4 5 6").height_at(0, 0) is none
 }
 
 test "the heights are the same wherever the pieces are cut" {
-  ground = parse("{header}1.25  -20\n300 \n\n 4e3\t5 6  ", each(0..30))
+  ground = parsed("{header}1.25  -20\n300 \n\n 4e3\t5 6  ", each(0..30))
   expect ground.heights == [1.25, -20.0, 300.0, 4000.0, 5.0, 6.0]
 }
 

@@ -4,7 +4,7 @@ import ./gravity
 import ./grid { Grid, Place, Viewpoint }
 import ./nearest { Nearest }
 import ./prism
-import ./rows { Lane, lanes, larger }
+import ./rows { Lane, larger }
 
 // How much known terrain a station needs on every side, in meters.
 pub type Margin = F64 where 0.0 < it <= 1e8, "has to be above 0 and at most 100000000, in meters"
@@ -36,12 +36,11 @@ pub spec fn is_well_inside(ground: Grid, place: Place, margin: Margin) -> Bool {
     and ground.north() - place.north >= margin
 }
 
-pub fn assess(ground: Grid, gaps: Gaps, place: Place, margin: Margin) -> Flags {
+pub fn assess(ground: Grid, gaps: Gaps, near: Nearest, place: Place, margin: Margin) -> Flags {
   // A station is flagged exactly when it's within the margin of an edge, or outside the grid.
   claim (result.edge is none) == is_well_inside(ground, place, margin)
 
   view = ground.viewpoint(place)
-  near = nearest_in(ground, view)
   Flags {
     edge: close_edge(ground, place, margin),
     gap: gaps.within(ground, view, margin),
@@ -97,15 +96,4 @@ fn large_close_pull(near: Nearest, view: Viewpoint, cell_size: F64) -> F64? {
 
   correction = gravity.terrain(pull, gravity.standard_density)
   if correction > close_correction_limit { pull } else { none }
-}
-
-// The cells around a station, with their pulls.
-pub fn nearest_in(ground: Grid, view: Viewpoint) -> Nearest {
-  (left, top) = nearest.first_cell(view)
-  var heights = [F32(0); lanes]
-  for k in 0..lanes {
-    heights[k] = ground.height_at(left + k % 4, top + k / 4) else F32.nan()
-  }
-
-  nearest.weigh(heights, view, ground.cell_size)
 }

@@ -1,12 +1,16 @@
 import random
-import ./landscapes { grid_of, place_at }
+import ./landscapes { Ground, grid_of, place_at }
 import ./plain
 
-fn flags_at(ground: Grid, x: F64, y: F64, height: F64, margin: Margin = 50.0) -> Flags {
-  assess(ground, Gaps(ground), place_at(ground, x, y, height), margin)
+fn flags_at(ground: Ground, x: F64, y: F64, height: F64, margin: Margin = 50.0) -> Flags {
+  place = place_at(ground, x, y, height)
+  terrain = ground.terrain([place])
+  near =
+    nearest.weigh(terrain.nearest_cells(0), ground.grid.viewpoint(place), ground.grid.cell_size)
+  assess(ground.grid, terrain.gaps, near, place, margin)
 }
 
-fn level_ground() -> Grid { grid_of(30, 20, 10.0, (_, _) => 100.0) }
+fn level_ground() -> Ground { grid_of(30, 20, 10.0, (_, _) => 100.0) }
 
 test "a station that's exactly at the margin is clear" {
   (x, y) = each((5.0, 5.0), (25.0, 15.0), (12.3, 9.0))

@@ -1,6 +1,6 @@
 // Keeps a grid's gaps as runs along its rows, and finds the nearest.
 import masks
-import ./area { Area, area_side }
+import ./area { Area, area_at, area_side }
 import ./grid { Grid, Viewpoint }
 
 const lanes = 8
@@ -68,10 +68,6 @@ pub fn Gaps.within(self, ground: Grid, view: Viewpoint, margin: F64) -> F64? {
   if meters < margin { meters } else { none }
 }
 
-fn area_at(position: F64, count: Size) -> Int {
-  (position / F64(area_side)).to_int_clamped(0, count - 1)
-}
-
 fn Gaps.squared_distance(self, across: Size, column: Size, row: Size, view: Viewpoint) -> F64 {
   runs = @areas[row * across + column]
   if runs.is_empty() { return F64.infinity() }
@@ -100,18 +96,4 @@ simd fn nearest_run(groups: [Runs], left: F64, top: F64, view: Viewpoint) -> F64
 // Along one axis, to the span's nearer end.
 inline fn distance_to_span(position: F64, start: F64, end: F64) -> F64 {
   if position < start { start - position } else if position > end { position - end } else { 0.0 }
-}
-
-pub fn Gaps.new(ground: Grid) -> Gaps {
-  var square = Area {}
-  across = area.areas_across(ground)
-  areas = List.filled_by(across * area.areas_down(ground), index => {
-    square.load(ground, index % across, index / across, (from, edit line) => {
-      line.copy_from(ground.heights[from..from + line.size])
-    })
-
-    runs_in(square)
-  })
-
-  Gaps { areas }
 }

@@ -1,14 +1,14 @@
 import random
-import ./landscapes { grid_of }
+import ./landscapes { Ground, grid_of }
 
 // The plain version looks at every cell.
-fn plain_within(ground: Grid, view: Viewpoint, margin: F64) -> F64? {
+fn plain_within(ground: Ground, view: Viewpoint, margin: F64) -> F64? {
   var nearest = F64.infinity()
   for index, height in ground.heights {
     if not height.is_nan() { continue }
-    (left, top) = (F64(index % ground.columns), F64(index / ground.columns))
+    (left, top) = (F64(index % ground.grid.columns), F64(index / ground.grid.columns))
     (x, y) = (view.x - view.x.clamp(left, left + 1.0), view.y - view.y.clamp(top, top + 1.0))
-    nearest = min(nearest, (x * x + y * y).sqrt() * ground.cell_size)
+    nearest = min(nearest, (x * x + y * y).sqrt() * ground.grid.cell_size)
   }
 
   if nearest < margin { nearest } else { none }
@@ -23,11 +23,11 @@ test "the nearest gap is found across areas" (seed: u32) {
     if is_gap { F64.nan() } else { 0.0 }
   })
 
-  gaps = Gaps(ground)
+  gaps = ground.terrain([]).gaps
   for _ in 0..5 {
     (x, y) = (rng.below(4 * columns + 80) - 40, rng.below(4 * rows + 80) - 40)
     view = Viewpoint { x: F64(x) / 4.0, y: F64(y) / 4.0, height: 0.0 }
     margin = F64(1 + rng.below(600)) * 2.5
-    expect gaps.within(ground, view, margin) == plain_within(ground, view, margin)
+    expect gaps.within(ground.grid, view, margin) == plain_within(ground, view, margin)
   }
 }

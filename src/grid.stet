@@ -16,16 +16,8 @@ pub data Place { east: Coordinate, north: Coordinate, height: Height }
 // corner, so the cell in column 2 reaches from x = 2 to x = 3.
 pub data Viewpoint { x: F64, y: F64, height: Height }
 
-// Square cells with flat tops. The heights are in meters, row by row from the north, and a gap in
-// the data is a NaN.
-pub data Grid {
-  west: F64,
-  south: F64,
-  cell_size: CellSize,
-  columns: Side,
-  rows: Side,
-  heights: List<F32>,
-} where heights.size == columns * rows
+// Where a grid's square, flat-topped cells are.
+pub data Grid { west: F64, south: F64, cell_size: CellSize, columns: Side, rows: Side }
 
 pub fn Grid.east(self) -> F64 { @west + F64(@columns) * @cell_size }
 pub fn Grid.north(self) -> F64 { @south + F64(@rows) * @cell_size }
@@ -36,11 +28,4 @@ pub fn Grid.viewpoint(self, place: Place) -> Viewpoint {
     y: (@north() - place.north) / @cell_size,
     height: place.height,
   }
-}
-
-// Returns none for a gap, and for a cell that's outside the grid.
-pub fn Grid.height_at(self, column: Int, row: Int) -> F32? {
-  if not (0 <= column < @columns and 0 <= row < @rows) { return none }
-  height = @heights[row * @columns + column]
-  if height.is_nan() { none } else { height }
 }

@@ -1,21 +1,47 @@
 // Grids for tests.
 import random
 import ./grid { CellSize, Grid, Place, Side }
+import ./pass { Plan, Tally, Workspace }
+import ./area
+import ./terrain { Terrain }
+
+// A whole grid in memory. The heights are row by row from the north, and a gap is a NaN.
+pub data Ground { grid: Grid, heights: List<F32> }
+
+// The plain way to take a pass over it, which is one area after another.
+pub fn Ground.scan(self, plan: Plan) -> Tally {
+  var tally = Tally(plan), workspace = Workspace()
+  for row in 0..area.areas_down(@grid) {
+    for column in 0..area.areas_across(@grid) {
+      workspace.square.load(@grid, column, row, (from, edit line) => {
+        line.copy_from(@heights[from..from + line.size])
+      })
+
+      tally.add(workspace.visit(plan))
+    }
+  }
+
+  tally
+}
+
+pub fn Ground.terrain(self, places: [Place]) -> Terrain {
+  terrain.sum(@grid, places.size, i => @grid.viewpoint(places[i]), plan => @scan(plan))
+}
 
 pub fn grid_of(
   columns: Side,
   rows: Side,
   cell_size: CellSize,
   height: fn(Int, Int) -> F64,
-) -> Grid {
+) -> Ground {
   heights = List.filled_by(columns * rows, i => F32(height(i % columns, i / columns)))
-  Grid { west: 500_000.0, south: 4_000_000.0, cell_size, columns, rows, heights }
+  Ground { grid: Grid { west: 500_000.0, south: 4_000_000.0, cell_size, columns, rows }, heights }
 }
 
 // The place at x, y cells from the grid's northwest corner.
-pub fn place_at(ground: Grid, x: F64, y: F64, height: F64) -> Place {
-  north = ground.south + (F64(ground.rows) - y) * ground.cell_size
-  Place { east: ground.west + x * ground.cell_size, north, height }
+pub fn place_at(ground: Ground, x: F64, y: F64, height: F64) -> Place {
+  north = ground.grid.south + (F64(ground.grid.rows) - y) * ground.grid.cell_size
+  Place { east: ground.grid.west + x * ground.grid.cell_size, north, height }
 }
 
 // Apart from the hills, these are the shapes that a block's mean height describes worst.
@@ -29,7 +55,7 @@ pub fn make(
   cell_size: CellSize,
   relief: F64,
   seed: u32,
-) -> Grid {
+) -> Ground {
   var rng = random.new(seed)
   phase = rng.float() * 6.0
   grid_of(columns, rows, cell_size, (column, row) => {

@@ -10,7 +10,9 @@ import ./gravity { Density }
 import ./input { Invalid }
 import ./reduction
 import ./report
+import ./scan
 import ./survey { Survey }
+import ./terrain
 
 // Removes the pull of the surrounding terrain from gravity readings.
 data Options {
@@ -74,9 +76,17 @@ fn explain(problem: NoDensity, margin: Margin) -> Text {
 fn run(options: Options) {
   Survey { names, stations } = load_survey(options)
   contents = read(options.grid)
-  ground = naming(options.grid, () => ascii_grid.parse(contents))
+  (ground, heights) = naming(options.grid, () => ascii_grid.parse(contents))
+  sums = terrain.sum(
+    ground,
+    stations.size,
+    i => ground.viewpoint(stations[i].place),
+    plan => scan.in_memory(plan, heights),
+  )
 
-  reduced = reduction.reduce(ground, stations, options.margin, options.density) catch problem {
+  reduced = reduction.reduce(
+    ground, sums, stations, options.margin, options.density,
+  ) catch problem {
     reason = explain(problem, options.margin)
     fail Failure {
       exit_code: 1,

@@ -11,9 +11,12 @@ pub data Nearest { heights: Row, pulls: Row }
 // Keeps a station that's right on a cell's edge from dividing by zero.
 const tiny: F32 = 1e-24
 
+// Along one axis, the edge of a cell that's nearest to a position.
+pub inline fn corner_at(position: F64) -> F64 { (position + 0.5).floor() }
+
 // The column and row of the first of the cells.
 pub fn first_cell(view: Viewpoint) -> (Int, Int) {
-  (whole((view.x + 0.5).floor()) - 2, whole((view.y + 0.5).floor()) - 2)
+  (whole(corner_at(view.x)) - 2, whole(corner_at(view.y)) - 2)
 }
 
 pub fn whole(cells: F64) -> Int {
@@ -21,7 +24,7 @@ pub fn whole(cells: F64) -> Int {
 }
 
 pub simd fn weigh(heights: Row, view: Viewpoint, cell_size: CellSize) -> Nearest {
-  (east, south) = (F32(view.x - (view.x + 0.5).floor()), F32(view.y - (view.y + 0.5).floor()))
+  (east, south) = (F32(view.x - corner_at(view.x)), F32(view.y - corner_at(view.y)))
 
   // Two F32s hold the station's height.
   height = F32(view.height)
@@ -46,6 +49,16 @@ pub simd fn weigh(heights: Row, view: Viewpoint, cell_size: CellSize) -> Nearest
   }
 
   Nearest { heights, pulls }
+}
+
+// A cell whose height rounds to the station's counts as level.
+pub fn Nearest.total(self, view: Viewpoint) -> F64 {
+  var total = 0.0
+  for k in 0..lanes {
+    total += if @heights[k] == F32(view.height) { 0.0 } else { F64(@pulls[k]) }
+  }
+
+  total
 }
 
 // The distances to a corner, at the station's level and at the ground, and their difference.

@@ -1,6 +1,7 @@
 // The plain summation that the fast code is tested against. It works in meters, by the textbook
 // formula for a prism (Nagy, 1966), and shares no arithmetic with the program.
-import ./grid { Grid, Place }
+import ./grid { Place }
+import ./landscapes { Ground }
 
 // a x ln(b + r), which tends to 0 with a. For a negative b, b + r would cancel, so it's rewritten.
 fn log_term(a: F64, b: F64, z: F64, r: F64) -> F64 {
@@ -25,19 +26,19 @@ pub fn prism_pull(west: F64, south: F64, side: F64, rise: F64) -> F64 {
   total
 }
 
-pub fn cell_pull(ground: Grid, place: Place, column: Int, row: Int) -> F64 {
-  height = ground.heights[row * ground.columns + column]
+pub fn cell_pull(ground: Ground, place: Place, column: Int, row: Int) -> F64 {
+  height = ground.heights[row * ground.grid.columns + column]
   if height.is_nan() { return 0.0 }
 
-  west = ground.west + F64(column) * ground.cell_size - place.east
-  south = ground.south + F64(ground.rows - 1 - row) * ground.cell_size - place.north
-  prism_pull(west, south, ground.cell_size, F64(height) - place.height)
+  west = ground.grid.west + F64(column) * ground.grid.cell_size - place.east
+  south = ground.grid.south + F64(ground.grid.rows - 1 - row) * ground.grid.cell_size - place.north
+  prism_pull(west, south, ground.grid.cell_size, F64(height) - place.height)
 }
 
-pub fn total_pull(ground: Grid, place: Place) -> F64 {
+pub fn total_pull(ground: Ground, place: Place) -> F64 {
   var total = 0.0
-  for row in 0..ground.rows {
-    for column in 0..ground.columns { total += cell_pull(ground, place, column, row) }
+  for row in 0..ground.grid.rows {
+    for column in 0..ground.grid.columns { total += cell_pull(ground, place, column, row) }
   }
 
   total

@@ -2,9 +2,9 @@
 import parallel
 import ./density { Sample }
 import ./flags { Flags, Margin, is_well_inside }
-import ./gaps { Gaps }
 import ./gravity { Density }
 import ./grid { Grid }
+import ./nearest
 import ./survey { Station }
 import ./terrain { Terrain }
 
@@ -19,7 +19,13 @@ pub data Reduction {
 }
 
 // Chooses the density, unless it's given.
-pub fn reduce(ground: Grid, stations: [Station], margin: Margin, given: Density?) -> Reduction {
+pub fn reduce(
+  ground: Grid,
+  terrain: Terrain,
+  stations: [Station],
+  margin: Margin,
+  given: Density?,
+) -> Reduction {
   // No station near the edge helps to choose the density, and each one is flagged.
   claim before density.choose(helpers) {
     every helper in helpers { is_well_inside(ground, helper.station.place, margin) }
@@ -31,7 +37,7 @@ pub fn reduce(ground: Grid, stations: [Station], margin: Margin, given: Density?
 
   claim if succeeds { are_assessed(result.outcomes, stations, ground, margin) }
 
-  outcomes = assess_all(ground, stations, margin)
+  outcomes = assess_all(ground, terrain, stations, margin)
   trusted =
     outcomes.filter(outcome => not outcome.flags.lacks_terrain()).map(outcome => outcome.sample)
   rock = given else density.choose(trusted)
@@ -58,13 +64,21 @@ pub spec fn are_assessed(
   }
 }
 
-fn assess_all(ground: Grid, stations: [Station], margin: Margin) -> List<Outcome> {
+fn assess_all(
+  ground: Grid,
+  terrain: Terrain,
+  stations: [Station],
+  margin: Margin,
+) -> List<Outcome> {
   claim are_assessed(result, stations, ground, margin)
 
-  terrain = Terrain(ground)
-  gaps = Gaps(ground)
-  parallel.map(stations, station => Outcome {
-    sample: Sample { station, pull: terrain.pull(ground.viewpoint(station.place)) },
-    flags: flags.assess(ground, gaps, station.place, margin),
+  parallel.filled_by(stations.size, i => {
+    station = stations[i]
+    view = ground.viewpoint(station.place)
+    near = nearest.weigh(terrain.nearest_cells(i), view, ground.cell_size)
+    Outcome {
+      sample: Sample { station, pull: near.total(view) + terrain.outer_pull(i) },
+      flags: flags.assess(ground, terrain.gaps, near, station.place, margin),
+    }
   })
 }

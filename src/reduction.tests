@@ -1,39 +1,49 @@
-import ./landscapes { place_at }
+import ./landscapes { Ground, place_at }
 import ./plain
 
+fn reduce_on(ground: Ground, stations: [Station], margin: Margin, given: Density?) -> Reduction {
+  reduce(
+    ground.grid,
+    ground.terrain(stations.map(station => station.place)),
+    stations,
+    margin,
+    given,
+  )
+}
+
 // Hills of 30 x 30 cells of 20 m, with one gap.
-fn hills() -> Grid {
+fn hills() -> Ground {
   var ground = landscapes.make(:hills, 30, 30, 20.0, 120.0, 1)
   ground.heights[8 * 30 + 22] = F32.nan()
   ground
 }
 
 // A station on the ground, whose reading is that of rock of density 2.3, plus `error`.
-fn station_at(ground: Grid, column: Int, row: Int, error: F64 = 0.0) -> Station {
+fn station_at(ground: Ground, column: Int, row: Int, error: F64 = 0.0) -> Station {
   height = F64(ground.heights[row * 30 + column])
   place = place_at(ground, F64(column) + 0.5, F64(row) + 0.5, height)
   rock = 0.04193586 * height - 0.0066743 * plain.total_pull(ground, place)
   Station { place, reading: 2.3 * rock - 0.3086 * height + error }
 }
 
-fn inner_stations(ground: Grid) -> List<Station> {
+fn inner_stations(ground: Ground) -> List<Station> {
   [(6, 6), (15, 14), (7, 23), (23, 22)].map(((column, row)) => station_at(ground, column, row))
 }
 
 test "a survey over uniform rock gives that rock's density, and no anomaly" {
-  reduction = reduce(hills(), inner_stations(hills()), 100.0, none)
+  reduction = reduce_on(hills(), inner_stations(hills()), 100.0, none)
   expect reduction.density.is_near(2.3, 0.001)
   expect reduction.outcomes.all(outcome => outcome.sample.corrected(2.3).abs() < 0.001)
 }
 
 test "a station by the edge or a gap doesn't move the density, whatever it reads" {
   ground = hills()
-  alone = reduce(ground, inner_stations(ground), 100.0, none)
+  alone = reduce_on(ground, inner_stations(ground), 100.0, none)
 
   var stations = inner_stations(ground)
   (column, row) = each((4, 15), (25, 15), (15, 4), (15, 25), (19, 9))
   stations.insert(1, station_at(ground, column, row, error: 500.0))
-  joined = reduce(ground, stations, 100.0, none)
+  joined = reduce_on(ground, stations, 100.0, none)
 
   expect joined.density == alone.density
   expect joined.trusted_count == 4
@@ -43,13 +53,13 @@ test "a station by the edge or a gap doesn't move the density, whatever it reads
 
 test "a station that's just inside the margin does move it" {
   stations = inner_stations(hills()) + [station_at(hills(), 5, 15, error: 1.0)]
-  expect not reduce(hills(), stations, 100.0, none).density.is_near(2.3, 0.01)
+  expect not reduce_on(hills(), stations, 100.0, none).density.is_near(2.3, 0.01)
 }
 
 test "if every station is near the edge, a density has to be given" {
-  expect reduce(hills(), inner_stations(hills()), 1000.0, none) fails :too_few(0)
+  expect reduce_on(hills(), inner_stations(hills()), 1000.0, none) fails :too_few(0)
 
-  reduction = reduce(hills(), inner_stations(hills()), 1000.0, 2.0)
+  reduction = reduce_on(hills(), inner_stations(hills()), 1000.0, 2.0)
   expect (reduction.density, reduction.trusted_count) == (2.0, 0)
   expect reduction.correlation is none
 }

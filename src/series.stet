@@ -19,7 +19,7 @@ import ./tiles { Block, Spread }
 pub const least_distance: F32 = 2.0
 
 // A cell's estimate is wrong by at most this share of it.
-pub const cell_error: F32 = 0.0003
+pub const cell_error: F32 = 0.00025
 
 pub data Estimate { pull: F32, error: F32 }
 
@@ -63,8 +63,8 @@ pub inline fn of_cell(x: F32, y: F32, rise: F32) -> F32 {
 
   // The fourth and sixth orders are fitted. They differ between a cell's axes and its diagonals.
   skew = x * y * a2
-  along = q4.mul_add(0.0977, -0.0414).mul_add(q4, -0.0047)
-  across = a2.mul_add(0.4545, -0.0431).mul_add(q4, 0.6011).mul_add(q4, 0.0947)
+  along = q4.mul_add(0.1097, -0.0743).mul_add(q4, q2.mul_add(0.0266, -0.0069))
+  across = a2.mul_add(0.4391, 0.099).mul_add(q4, 0.4583).mul_add(q4, 0.0993)
   fourth = (skew * skew).mul_add(across, along)
   (center.pull * a2).mul_add(fourth.mul_add(a2, bend(center.cosine)), center.pull)
 }

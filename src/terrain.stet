@@ -1,139 +1,112 @@
-// Sums the pull of a whole grid at a station: exactly for the closest cells, by a series for the
-// cells beyond them, and farther out in blocks that are as large as the tolerance allows.
-import math { pi }
-import parallel
-import ./blocks { Blocks, Row }
-import ./grid { CellSize, Grid, Side, Viewpoint }
-import ./kernels { Origin }
-import ./prism
-import ./tiling { Share, Tile, Weighing, lanes }
+// Sums the pull of a whole grid at every station, to within the tolerance.
+//
+// Each sum comes with a bound on its error. The first try allows each block more than its fair
+// share, since few use all of it, and then the station's whole bound is checked. A station that
+// fails has its distant blocks summed again more finely. If that isn't enough, it gets another pass
+// over the grid.
+import ./area
+import ./gaps { Gaps }
+import ./grid { Grid, Viewpoint }
+import ./pass { Plan, Sum, Tally }
+import ./rows { Row }
+import ./walk { Allowance, Viewer, Walker, batch_size }
 
-// The blocks of one sum may together be wrong by this many meters of pull, on top of their relative
-// allowance. The stated 0.001 mGal for each g/cm³ is 0.15 m, and the rest is left for rounding.
-const absolute_allowance = 0.1
+// The stated tolerance is 0.1%, plus 0.001 mGal for each g/cm³, which is 0.1498 m of pull. The rest
+// is left for rounding.
+const relative_tolerance = 0.00095
+const absolute_tolerance = 0.13
 
-// The tiles of one level, row by row.
-data Layer<T> { columns: Size, rows: Size, tiles: List<T> }
+const quick = Allowance { relative: 0.002, absolute: 0.001 }
+const careful = Allowance { relative: 0.0006, absolute: 0.0001 }
 
-// A grid at every level of detail. Its heights are in cells, and `levels[0]` is level 1.
-pub type Terrain {
-  pub readonly columns: Side,
-  pub readonly rows: Side,
-  cell_size: CellSize,
-  cells: Layer<Row>,
-  levels: List<Layer<Blocks>>,
-  slack: F32,
-}
+// No pull is negative, so a sum whose blocks all meet this is within the tolerance.
+const certain = Allowance { relative: 0.0009, absolute: 0.0 }
 
-pub fn Terrain.new(ground: Grid) -> Terrain {
-  cells = layer_over(
-    ground.columns,
-    ground.rows,
-    [F32.nan(); lanes],
-    (edit tile, k, column, row) => {
-      tile[k] = F32(F64(ground.heights[row * ground.columns + column]) / ground.cell_size)
-    },
-  )
+// Each try at the distant blocks allows this share of what the one before did.
+const distant_tries = 4
+const tightening: F32 = 0.4
 
-  var levels = List<Layer<Blocks>>()
-  for level in 0..tiling.top_tile(ground.columns, ground.rows).level {
-    side = F32(1 << (2 * level))
-    next = if levels.last() is some(below) {
-      summarize(below, tile => blocks.merge_blocks(tile, side))
-    } else {
-      summarize(cells, tile => blocks.merge_cells(tile))
+const chunk_size = 8 * batch_size
+
+pub type Terrain { ranks: List<u32>, pulls: List<F64>, nearest: List<Row>, pub readonly gaps: Gaps }
+
+// The heights of a station's 16 nearest cells.
+pub fn Terrain.nearest_cells(self, station: Size) -> Row { @nearest[Int(@ranks[station])] }
+
+// The pull of all the other cells, in meters.
+pub fn Terrain.outer_pull(self, station: Size) -> F64 { @pulls[Int(@ranks[station])] }
+
+// `scan` visits each of the grid's areas by a plan.
+pub fn sum<E>(
+  ground: Grid,
+  count: Size,
+  view_of: fn(Size) -> Viewpoint,
+  scan: fn(Plan) -> Tally fails E,
+  first_allowance: Allowance = quick,
+) -> Terrain {
+  first = Plan(ground, count, view_of, 1, first_allowance)
+  var tally = scan(first), pulls = finish(first, edit tally), reach = 3, allowance = careful
+  var unsettled = List<Size>()
+  for station, rank in first.ranks {
+    if pulls[Int(rank)].is_nan() { unsettled.push(station) }
+  }
+
+  while not unsettled.is_empty() {
+    plan = Plan(ground, unsettled.size, i => view_of(unsettled[i]), reach, allowance)
+    var again = scan(plan)
+    found = finish(plan, edit again)
+    for i, station in unsettled { pulls[Int(first.ranks[station])] = found[Int(plan.ranks[i])] }
+    unsettled.retain(station => pulls[Int(first.ranks[station])].is_nan())
+
+    is_whole = reach >= max(area.areas_across(ground), area.areas_down(ground))
+    if is_whole and allowance == certain and not unsettled.is_empty() {
+      panic("a sum whose blocks are all within the tolerance is too")
     }
 
-    levels.push(next)
+    (reach, allowance) = (4 * reach, certain)
   }
 
-  // The allowance is shared out by area / distance^2, over ground that's at least a cell away.
-  // That adds up to the most when the ground forms a disk around the station.
-  most = pi * (F64(ground.heights.size) / pi).log1p()
-  slack = F32(absolute_allowance / ground.cell_size / most)
-
-  Terrain {
-    columns: ground.columns,
-    rows: ground.rows,
-    cell_size: ground.cell_size,
-    cells,
-    levels,
-    slack,
-  }
+  Terrain { ranks: first.ranks, pulls, nearest: take tally.nearest, gaps: take tally.gaps }
 }
 
-fn summarize<T>(below: Layer<T>, merge: pure fn(T) -> blocks.Block<F32>) -> Layer<Blocks> {
-  layer_over(
-    below.columns,
-    below.rows,
-    blocks.filled([F32(0); lanes]),
-    (edit tile, k, column, row) => { blocks.set_part(edit tile, k, merge(below.at(column, row))) },
+// Adds what's beyond each visitor's zone. A pull is a NaN if its bound doesn't fit the tolerance.
+fn finish(plan: Plan, edit tally: Tally) -> List<F64> {
+  tally.whole.merge(plan.ground.cell_size)
+  var pulls = List.filled(plan.visitors.size, 0.0)
+  pulls.parallel_chunks(
+    chunk_size,
+    (first, edit chunk) => finish_chunk(plan, tally, first, edit chunk),
   )
+  pulls
 }
 
-// Gathers `columns` x `rows` parts into tiles. The lanes beyond the edge stay as in `empty`.
-fn layer_over<T: Plain>(
-  columns: Size,
-  rows: Size,
-  empty: T,
-  fill: pure fn(edit T, tiling.Lane, Size, Size),
-) -> Layer<T> {
-  (across, down) = (columns.ceil_div(4), rows.ceil_div(4))
-  tiles = parallel.filled_by(across * down, index => {
-    var tile = empty
-    (left, top) = (index % across * 4, index / across * 4)
-    for k in 0..lanes {
-      (column, row) = (left + k % 4, top + k / 4)
-      if column < columns and row < rows { fill(edit tile, k, column, row) }
+fn finish_chunk(plan: Plan, tally: Tally, first: Size, edit pulls: [F64]) {
+  var walker = Walker {}, viewers = List<Viewer>(), allowance = plan.allowance
+  var waiting = List.filled_by(pulls.size, i => i)
+  for _ in 0..distant_tries {
+    for batch in waiting.chunks(batch_size) {
+      viewers.clear()
+      for i in batch {
+        visitor = plan.visitors[first + i]
+        viewers.push(Viewer { ..visitor.viewer(0.0, 0.0, allowance), zone: plan.zone_of(visitor) })
+      }
+
+      walker.sum_beyond_zones(tally.whole, plan.ground.cell_size, viewers)
+      walker.each_sum(batch.size, (k, distant) => {
+        zone = tally.sums[first + batch[k]]
+        total = Sum { pull: zone.pull + F64(distant.pull), error: zone.error + F64(distant.error) }
+        pulls[batch[k]] = if is_settled(total) { max(total.pull, 0.0) } else { F64.nan() }
+      })
     }
 
-    tile
-  })
-
-  Layer { columns: across, rows: down, tiles }
+    waiting.retain(i => pulls[i].is_nan())
+    allowance = Allowance {
+      relative: allowance.relative * tightening,
+      absolute: allowance.absolute * tightening,
+    }
+  }
 }
 
-fn Layer.at(self, column: Size, row: Size) -> read T { @tiles[row * @columns + column] }
-
-// The pull of all the ground at a station, in meters.
-pub fn Terrain.pull(self, view: Viewpoint) -> F64 {
-  var total = 0.0
-  for share in @shares(view) { total += share.weighing.pull }
-  total * @cell_size
-}
-
-pub fn Terrain.shares(self, view: Viewpoint) -> List<Share> {
-  // Every cell of the grid counts exactly once.
-  claim every column in 0..@columns {
-    every row in 0..@rows { tiling.times_counted(result, column, row) == 1 }
-  }
-
-  // It's rounded as the grid's heights are, so that ground at the station's height is level.
-  height = F32(F64(F32(view.height)) / @cell_size)
-  var shares = List<Share>()
-  tiling.walk(tiling.top_tile(@columns, @rows), edit shares, tile => @weigh(tile, view, height))
-  shares
-}
-
-fn Terrain.weigh(self, tile: Tile, view: Viewpoint, height: F32) -> Weighing {
-  // The station is measured from the tile in F64, so that F32 is precise enough on any grid.
-  side = F64(tile.part_side())
-  x = view.x - F64(tile.column) * 4.0 * side
-  y = view.y - F64(tile.row) * 4.0 * side
-  station = Origin { x: F32(x), y: F32(y), height }
-  if tile.level > 0 {
-    parts = @levels[tile.level - 1].at(tile.column, tile.row)
-    return kernels.weigh_blocks(parts, F32(side), station, @slack)
-  }
-
-  heights = @cells.at(tile.column, tile.row)
-  Weighing { pull: far_pull, opened: close } = kernels.weigh_cells(heights, station)
-  var pull = far_pull, left = close
-  while left != 0 {
-    k = left.trailing_zeros()
-    pull += prism.pull(F64(k % 4) - x, F64(k / 4) - y, F64(heights[k]) - F64(height))
-    left &= left - 1
-  }
-
-  Weighing { pull, opened: 0 }
+fn is_settled(total: Sum) -> Bool {
+  total.error <= relative_tolerance * total.pull + absolute_tolerance
 }

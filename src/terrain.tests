@@ -1,7 +1,8 @@
 import math { tau }
 import random
-import ./grid { Place }
-import ./landscapes { Landscape, grid_of, place_at }
+import ./grid { CellSize, Place }
+import ./landscapes { Ground, Landscape, grid_of, place_at }
+import ./nearest
 import ./plain
 
 // The stated tolerance. 0.001 mGal for each g/cm³ is just under 0.15 m of pull.
@@ -9,7 +10,15 @@ fn is_within_tolerance(pull: F64, exact: F64) -> Bool {
   (pull - exact).abs() <= 0.001 * exact + 0.149
 }
 
-fn pull_at(ground: Grid, place: Place) -> F64 { Terrain(ground).pull(ground.viewpoint(place)) }
+fn pull_of(terrain: Terrain, station: Size, ground: Ground, place: Place) -> F64 {
+  view = ground.grid.viewpoint(place)
+  near = nearest.weigh(terrain.nearest_cells(station), view, ground.grid.cell_size)
+  near.total(view) + terrain.outer_pull(station)
+}
+
+fn pull_at(ground: Ground, place: Place) -> F64 {
+  pull_of(ground.terrain([place]), 0, ground, place)
+}
 
 table Scale | cell_size: CellSize | relief: F64 {
   tiny      | 0.01                | 9000.0
@@ -31,8 +40,8 @@ test "a sum matches the plain one, on any grid and from anywhere" (
   var rng = random.new(seed)
 
   // Quarters of a cell put many stations on an edge or a corner, and some are outside the grid.
-  x = F64(rng.below(ground.columns * 4 + 200) - 100) / 4.0
-  y = F64(rng.below(ground.rows * 4 + 40) - 20) / 4.0
+  x = F64(rng.below(ground.grid.columns * 4 + 200) - 100) / 4.0
+  y = F64(rng.below(ground.grid.rows * 4 + 40) - 20) / 4.0
   place = place_at(ground, x, y, 2000.0 + scale.relief * F64(rng.below(5) - 2) / 2.0)
 
   pull = pull_at(ground, place)
@@ -44,10 +53,61 @@ test "a sum matches the plain one on a grid that's long enough for large blocks"
   ground = landscapes.make(each(Landscape.all), 1101, 19, 30.0, 400.0, 7)
   place = place_at(ground, 20.3, 9.9, 2100.0)
   expect is_within_tolerance(pull_at(ground, place), plain.total_pull(ground, place))
+}
 
-  shares = Terrain(ground).shares(ground.viewpoint(place))
-  expect shares.any(share => share.tile.level == 2 and share.weighing.pull > 0.0)
-  expect shares.size * lanes < ground.heights.size / 2
+test "a sum matches the plain one on a grid of many areas" (
+  kind: Landscape,
+  scale: Scale,
+  seed: u32,
+) {
+  var rng = random.new(seed)
+  (long, short) = (300 + rng.below(900), 1 + rng.below(3))
+  (columns, rows) = if rng.below(2) == 0 { (long, short) } else { (short, long) }
+  ground = landscapes.make(kind, columns, rows, scale.cell_size, scale.relief, seed)
+  (x, y) = (F64(rng.below(columns * 2 + 40) - 20) / 2.0, F64(rng.below(rows * 2 + 40) - 20) / 2.0)
+  place = place_at(ground, x, y, 2000.0 + scale.relief * F64(rng.below(5) - 2) / 2.0)
+  expect is_within_tolerance(pull_at(ground, place), plain.total_pull(ground, place))
+}
+
+// Counts the passes, too.
+fn sum_at(ground: Ground, place: Place) -> (F64, Int) {
+  var passes = 0
+  terrain = sum(
+    ground.grid,
+    1,
+    _ => ground.grid.viewpoint(place),
+    plan => {
+      passes += 1
+      ground.scan(plan)
+    },
+  )
+
+  (pull_of(terrain, 0, ground, place), passes)
+}
+
+test "hills take one pass, and distant needles on fine cells take more" {
+  hills = landscapes.make(:hills, 1101, 19, 30.0, 400.0, 7)
+  expect sum_at(hills, place_at(hills, 20.3, 9.9, 2100.0)).1 == 1
+
+  needles = grid_of(700, 32, 10.0, (column, row) => if column > 300 and (column + row) % 2 == 0 {
+    12_000.0
+  } else {
+    0.0
+  })
+
+  place = place_at(needles, 20.3, 9.9, 0.0)
+  (pull, passes) = sum_at(needles, place)
+  expect passes > 1
+  expect is_within_tolerance(pull, plain.total_pull(needles, place))
+}
+
+test "a station's sum doesn't depend on the other stations" {
+  ground = landscapes.make(:islands, 600, 9, 10.0, 900.0, 3)
+  places = List.filled_by(80, i => place_at(ground, F64(i * i % 301), 4.4, 1500.0 + F64(i) * 9.0))
+  together = ground.terrain(places)
+  for i in [0, 17, 79] {
+    expect pull_of(together, i, ground, places[i]) == pull_at(ground, places[i])
+  }
 }
 
 // The tolerance could hide one lost cell in a whole landscape, but not on its own among gaps.
@@ -60,7 +120,35 @@ test "a lone cell is counted once, wherever it is" {
 
     place = place_at(ground, 1.25, 2.5, 0.0)
     exact = plain.cell_pull(ground, place, lone % columns, lone / columns)
-    expect pull_at(ground, place).is_near(exact, exact * 0.01)
+    expect (pull_at(ground, place) / exact).round() == 1.0
+
+    // The usual allowance would let so small a pull be rougher than this.
+    strict =
+      sum(ground.grid, 1, _ => ground.grid.viewpoint(place), plan => ground.scan(plan), certain)
+    expect pull_of(strict, 0, ground, place).is_near(exact, exact * 0.01)
+  }
+}
+
+test "a lone cell is counted once, in any area and from any station" (seed: u32) {
+  var rng = random.new(seed)
+  (long, short) = (129 + rng.below(900), 1 + rng.below(8))
+  (columns, rows) = [(long, short), (short, long), (131, 131)][rng.below(9) / 4]
+  (column, row) = (rng.below(columns), rng.below(rows))
+  ground =
+    grid_of(columns, rows, 10.0, (x, y) => if (x, y) == (column, row) { 9000.0 } else { F64.nan() })
+
+  // Half of the stations are so close that it may be one of their nearest cells.
+  places = List.filled_by(12, i => {
+    reach = if i % 2 == 0 { 3.0 } else { F64(long) }
+    (across, down) = (rng.float() * 2.0 - 1.0, rng.float() * 2.0 - 1.0)
+    place_at(ground, F64(column) + across * reach, F64(row) + down * reach, 0.0)
+  })
+
+  terrain = ground.terrain(places)
+  for i, place in places {
+    expect (
+      pull_of(terrain, i, ground, place) / plain.cell_pull(ground, place, column, row)
+    ).round() == 1.0
   }
 }
 
@@ -88,18 +176,9 @@ test "the farthest station and the steepest ground that the ranges allow give a 
   expect is_within_tolerance(pull_at(ground, near), plain.total_pull(ground, near))
 }
 
-test "the blocks' shares of the absolute tolerance add up to less than it" {
-  cell_size = each(0.5, 30.0)
-  terrain = Terrain(grid_of(80, 80, cell_size, (_, _) => 0.0))
-
-  // A station in the middle is the worst case. These are the ground's quarter cells around it.
-  var allowed = 0.0
-  for i in -80..80 {
-    for j in -80..80 {
-      distance = (F64(i) / 2.0 + 0.25).hypot(F64(j) / 2.0 + 0.25)
-      if distance >= 1.0 { allowed += F64(terrain.slack) * 0.25 / (distance * distance) }
-    }
+test "a sum is only settled if its bound is within the stated tolerance" (pull: u16, error: u16) {
+  total = Sum { pull: F64(pull), error: F64(error) / 1000.0 }
+  if is_settled(total) {
+    expect is_within_tolerance(total.pull, total.pull - total.error)
   }
-
-  expect allowed * cell_size < 0.149
 }
