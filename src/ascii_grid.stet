@@ -1,7 +1,8 @@
-// Reads an elevation grid in the Esri ASCII format, which GIS programs export as .asc files.
-import parallel
+// Reads an elevation grid in the Esri ASCII format, which GIS programs export as .asc files. It's
+// read in pieces, which don't depend on each other.
+import io
 import ./grid { CellSize, Coordinate, Grid, Side }
-import ./heights { next_word, to_number }
+import ./heights { BadWord, next_word, to_number, word_end }
 import ./input { Invalid }
 
 const header_keys: List<Text> = [
@@ -10,42 +11,82 @@ const header_keys: List<Text> = [
 
 const standard_gap_mark = -9999.0
 
+// A piece is read with this many bytes on each side, which nearly always finish its last word.
+const overlap = 128
+
+// What can't be read by its offsets, such as a pipe, is kept in memory.
+pub type Source = file(io.File) | memory(List<u8>)
+
+// The heights are from `start` up to `size`.
+pub type GridFile {
+  pub readonly ground: Grid,
+  source: Source,
+  gap_mark: F64,
+  start: Size,
+  size: Size,
+  piece_bytes: Size,
+}
+
 // The header's values by their keys, and the offset of the first height.
 data Header { values: Map<Text, Text>, end: Size }
 
-// The heights are read on all cores, in pieces of about `piece_bytes`.
-pub fn parse(file: [u8], piece_bytes: Size = 1 << 20) -> (Grid, List<F32>) {
-  text = file.strip_prefix("\u{feff}") else file
-  header = read_header(text)
+// Reads the header. A piece should fit in a core's cache.
+pub fn open(take source: Source, piece_bytes: Size = 1 << 18) -> GridFile {
+  require piece_bytes > 0
+
+  size = match source {
+    :file(file) => file.size()
+    :memory(bytes) => bytes.size
+  }
+
+  header = read_header(source, size)
   columns = header.side("ncols")
   rows = header.side("nrows")
   cell_size = CellSize.of(header.number("cellsize"))
     else fail Invalid("cellsize has to be from 0.01 to 100000, in meters and not in degrees")
   west = header.edge("xllcorner", "xllcenter", cell_size)
   south = header.edge("yllcorner", "yllcenter", cell_size)
-  gap_mark = header.gap_mark()
-
-  pieces = parallel.map(split(text, header.end, piece_bytes), ((from, to)) => {
-    read_heights(text, from, to, gap_mark)
-  })
-
-  count = pieces.sum(piece => piece.size)
-  if count != columns * rows {
-    fail Invalid("expected {columns} x {rows} = {columns * rows} heights, but found {count}")
+  ground = Grid { west, south, cell_size, columns, rows }
+  opened = GridFile {
+    ground,
+    source,
+    gap_mark: header.gap_mark(),
+    start: header.end,
+    size,
+    piece_bytes,
   }
 
-  var cells = List<F32>()
-  cells.reserve(count)
-  for piece in take pieces { cells.extend(piece) }
-  if cells.all(height => height.is_nan()) { fail Invalid("every cell is a gap") }
-
-  (Grid { west, south, cell_size, columns, rows }, cells)
+  // Nothing should be allocated for more heights than the file has room for.
+  if columns * rows > size / 2 { opened.refuse() }
+  opened
 }
 
-fn read_header(text: [u8]) -> Header {
-  var values = Map<Text, Text>(), end: Size = 0
+// Reads the bytes from `from` up to `to` into the start of `buffer`.
+fn Source.read(self, from: Size, to: Size, edit buffer: List<u8>) {
+  buffer.grow_to(to - from, 0)
+  match self {
+    :file(file) => if file.read_at(from, edit buffer[..to - from]) < to - from {
+      fail file.error(:changed)
+    }
+    :memory(bytes) => buffer[..to - from].copy_from(bytes[from..to])
+  }
+}
+
+fn read_header(source: Source, size: Size) -> Header {
+  var buffer = List<u8>(), length = min(4096, size)
+  loop {
+    source.read(0, length, edit buffer)
+    if parse_header(buffer, length == size) is some(header) { return header }
+    length = min(2 * length, size)
+  }
+}
+
+// It's none if the header may go on past `text`, which is only the file's start unless `is_whole`.
+fn parse_header(text: [u8], is_whole: Bool) -> Header? {
+  var values = Map<Text, Text>(), end: Size = if text.starts_with("\u{feff}") { 3 } else { 0 }
   loop {
     (word, after_key) = next_word(text, end)
+    if after_key == text.size and not is_whole { return none }
     if word.is_empty() or to_number(word) is not none { return Header { values, end } }
 
     key = word.utf8_lossy().lower_ascii()
@@ -89,24 +130,67 @@ fn Header.gap_mark(self) -> F64 {
   if @values.has("nodata_value") { @number("nodata_value") } else { standard_gap_mark }
 }
 
-// Cuts the text from `start` on into ranges that end between words.
-fn split(text: [u8], start: Size, piece_bytes: Size) -> List<(Size, Size)> {
-  var ranges = List<(Size, Size)>(), from = start
-  while from < text.size {
-    (_, to) = next_word(text, min(from + piece_bytes, text.size))
-    ranges.push((from, to))
-    from = to
-  }
+pub fn GridFile.piece_count(self) -> Size { (@size - @start).ceil_div(@piece_bytes) }
 
-  ranges
+// What one core needs to read pieces.
+pub type PieceReader { buffer: List<u8>, words: heights.Reader }
+
+pub fn GridFile.reader(self) -> PieceReader {
+  PieceReader { buffer: [], words: heights.Reader(@gap_mark) }
 }
 
-fn read_heights(text: [u8], from: Size, to: Size, gap_mark: F64) -> List<F32> {
-  var reader = heights.Reader(gap_mark)
-  reader.read(text, from, to) catch bad {
-    problem = "{bad.quoted} isn't a height within 12,000 m of sea level, or NODATA_value"
-    fail input.at_line(line_at(text, bad.end), problem)
+// A piece begins and ends at the first blank from a multiple of `piece_bytes` on. A gap is a NaN.
+pub fn GridFile.read_piece(self, number: Size, edit reader: PieceReader) -> List<F32> {
+  from = @start + number * @piece_bytes
+  (first, to) = (max(from - overlap, 0), min(from + @piece_bytes, @size))
+  var last = min(to + overlap, @size)
+  loop {
+    @source.read(first, last, edit reader.buffer)
+    text = reader.buffer[..last - first]
+    (start, end) = (word_end(text, from - first), word_end(text, to - first))
+    if start >= to - first { return [] }
+    if end < text.size or last == @size {
+      return reader.words.read(text, start, end) catch bad {
+        fail BadWord { ..bad, end: first + bad.end }
+      }
+    }
+
+    last = min(2 * last - to, @size)
   }
+}
+
+// For a file that's known to be damaged. It reads the heights in order, to name the first fault.
+pub fn GridFile.refuse(self) -> never {
+  var reader = @reader(), count = 0, has_ground = false
+  for number in 0..@piece_count() {
+    piece = @read_piece(number, edit reader) catch BadWord(bad) {
+      problem = "{bad.quoted} isn't a height within 12,000 m of sea level, or NODATA_value"
+      fail input.at_line(@line_of(bad.end), problem)
+    }
+
+    count += piece.size
+    has_ground = has_ground or piece.any(height => not height.is_nan())
+  }
+
+  (columns, rows) = (@ground.columns, @ground.rows)
+  if count != columns * rows {
+    fail Invalid("expected {columns} x {rows} = {columns * rows} heights, but found {count}")
+  }
+
+  if not has_ground { fail Invalid("every cell is a gap") }
+  :file(file) = @source else panic("bytes in memory that were damaged still are")
+  fail file.error(:changed)
+}
+
+fn GridFile.line_of(self, offset: Size) -> Int {
+  var buffer = List<u8>(), line = 1
+  for from in 0..offset by 1 << 16 {
+    to = min(from + (1 << 16), offset)
+    @source.read(from, to, edit buffer)
+    line += line_at(buffer, to - from) - 1
+  }
+
+  line
 }
 
 fn line_at(text: [u8], offset: Size) -> Int { 1 + text[..offset].count(byte => byte == '\n') }

@@ -1,12 +1,16 @@
 import ./grid { Place }
+import ./scan
+import ./terrain
 
 const header = "ncols 3\nnrows 2\nxllcorner 100\nyllcorner 200\ncellsize 10\n"
 
 data Parsed { grid: Grid, heights: List<F32> }
 
-fn parsed(text: Str, piece_bytes: Size = 1 << 20) -> Parsed {
-  (extent, cells) = parse(text, piece_bytes)
-  Parsed { grid: extent, heights: cells }
+fn parsed(text: Str, piece_bytes: Size = 1 << 18) -> Parsed {
+  file = open(:memory(copy text.bytes), piece_bytes)
+  var reader = file.reader(), cells = List<F32>()
+  for number in 0..file.piece_count() { cells.append(file.read_piece(number, edit reader)) }
+  Parsed { grid: file.ground, heights: cells }
 }
 
 fn Parsed.height_at(self, column: Int, row: Int) -> F32? {
@@ -16,7 +20,18 @@ fn Parsed.height_at(self, column: Int, row: Int) -> F32? {
 }
 
 fn refusal(text: Str) -> Text {
-  _ = parse(text) catch e { return e.message }
+  {
+    file = open(:memory(copy text.bytes), 5)
+    _ = terrain.sum(
+      file.ground,
+      0,
+      _ => panic("there are no stations"),
+      plan => scan.all_areas(file, plan),
+    )
+  } catch Invalid(e) {
+    return e.message
+  }
+
   "accepted"
 }
 
@@ -48,8 +63,14 @@ test "each usual mark for a gap is understood" {
 }
 
 test "the heights are the same wherever the pieces are cut" {
-  ground = parsed("{header}1.25  -20\n300 \n\n 4e3\t5 6  ", each(0..30))
+  ground = parsed("{header}1.25  -20\n300 \n\n 4e3\t5 6  ", each(1..30))
   expect ground.heights == [1.25, -20.0, 300.0, 4000.0, 5.0, 6.0]
+}
+
+test "a header or a word may be longer than what's first read for it" {
+  (blanks, zeros) = (" ".repeat(each(4030..4050)), "0".repeat(700))
+  ground = parsed("{blanks}{header}1 {zeros}2.5 3 4 5 {zeros}6", 100)
+  expect ground.heights == [1.0, 2.5, 3.0, 4.0, 5.0, 6.0]
 }
 
 test "damaged heights are refused" {

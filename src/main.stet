@@ -7,12 +7,13 @@ import ./density { NoDensity }
 import ./flags { Margin }
 import ./format { fixed }
 import ./gravity { Density }
+import ./grid { Grid }
 import ./input { Invalid }
 import ./reduction
 import ./report
 import ./scan
-import ./survey { Survey }
-import ./terrain
+import ./survey { Station, Survey }
+import ./terrain { Terrain }
 
 // Removes the pull of the surrounding terrain from gravity readings.
 data Options {
@@ -63,6 +64,55 @@ fn load_survey(options: Options) -> Survey {
   naming(options.readings, () => survey.parse_readings(to_text(readings), places))
 }
 
+// A plain file is read in pieces. A pipe is read whole, and so is a file that changes meanwhile.
+fn sum_terrain(file: cli.File, stations: [Station]) -> (Grid, Terrain) {
+  {
+    if io.stat(file.path()) is some(stat) and stat.kind is :file and stat.size > 0 {
+      if sum_in_pieces(file.path(), stations) is some(found) { return found }
+    }
+
+    sum_from(:memory(io.read(file.path())), stations)
+  } catch e {
+    fail match e {
+      Invalid(problem) => Failure { exit_code: 1, message: "{file.text()}: {problem.message}" }
+      io.Error(problem) => Failure { exit_code: 2, message: problem.unquoted() }
+    }
+  }
+}
+
+// It's none if the file changed.
+fn sum_in_pieces(path: Path, stations: [Station]) -> (Grid, Terrain)? {
+  watched = io.open(path)
+  {
+    var problem: Invalid? = none
+    found = watched.fail_if_changed(() => {
+      some(sum_from(:file(io.open(path)), stations)) catch Invalid(e) {
+        problem = e
+        none
+      }
+    })
+
+    if problem is some(e) { fail e }
+    found
+  } catch io.Error { reason: :changed, .. } {
+    none
+  }
+}
+
+fn sum_from(take source: ascii_grid.Source, stations: [Station]) -> (Grid, Terrain) {
+  file = ascii_grid.open(source)
+  ground = file.ground
+  (
+    ground,
+    terrain.sum(
+      ground,
+      stations.size,
+      i => ground.viewpoint(stations[i].place),
+      plan => scan.all_areas(file, plan),
+    ),
+  )
+}
+
 fn to_text(contents: [u8]) -> Str { contents.utf8() else fail Invalid("it isn't UTF-8 text") }
 
 fn explain(problem: NoDensity, margin: Margin) -> Text {
@@ -75,14 +125,7 @@ fn explain(problem: NoDensity, margin: Margin) -> Text {
 
 fn run(options: Options) {
   Survey { names, stations } = load_survey(options)
-  contents = read(options.grid)
-  (ground, heights) = naming(options.grid, () => ascii_grid.parse(contents))
-  sums = terrain.sum(
-    ground,
-    stations.size,
-    i => ground.viewpoint(stations[i].place),
-    plan => scan.in_memory(plan, heights),
-  )
+  (ground, sums) = sum_terrain(options.grid, stations)
 
   reduced = reduction.reduce(
     ground, sums, stations, options.margin, options.density,

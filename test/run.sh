@@ -26,6 +26,14 @@ printf 'station,gravity\nA,10\n' > readings.csv
 expect_exit 0 "$PROGRAM" stations.csv readings.csv grid.asc --density 2
 expect_text out '^A +100.00 +10.000 +30.860 +-8.387 +0.000 +32.473 +edge$'
 
+# A grid may come through a pipe.
+mv out from_file
+mkfifo pipe.asc
+cat grid.asc > pipe.asc &
+expect_exit 0 "$PROGRAM" stations.csv readings.csv pipe.asc --density 2
+wait
+cmp out from_file
+
 expect_exit 1 "$PROGRAM" stations.csv readings.csv grid.asc
 expect_text err "can't choose a density"
 

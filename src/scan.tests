@@ -1,0 +1,87 @@
+import random
+import ./landscapes { Ground, Landscape, place_at }
+import ./terrain
+
+fn as_text(ground: Ground) -> List<u8> {
+  Grid { west, south, cell_size, columns, rows } = ground.grid
+  var text = "ncols {columns} nrows {rows} xllcorner {west} yllcorner {south} cellsize {cell_size}"
+  for height in ground.heights {
+    text.add(if height.is_nan() { " -9999" } else { " {height}" })
+  }
+
+  text.into_bytes()
+}
+
+fn expect_plain_pass(ground: Ground, piece_bytes: Size) {
+  (columns, rows) = (F64(ground.grid.columns), F64(ground.grid.rows))
+  places =
+    List.filled_by(5, i => place_at(ground, columns * F64(i) / 4.0, rows * F64(i) / 4.0, 2000.0))
+  file = ascii_grid.open(:memory(as_text(ground)), piece_bytes)
+  found = terrain.sum(
+    file.ground,
+    5,
+    i => file.ground.viewpoint(places[i]),
+    plan => all_areas(file, plan),
+  )
+
+  plain = ground.terrain(places)
+  expect found.gaps == plain.gaps
+  for i in 0..5 {
+    expect found.outer_pull(i) == plain.outer_pull(i)
+    expect found.nearest_cells(i).map(height => height.bits())
+      == plain.nearest_cells(i).map(height => height.bits())
+  }
+}
+
+test "a pass over a file finds what the plain one does, however it's cut" (
+  kind: Landscape,
+  seed: u32,
+) {
+  var rng = random.new(seed)
+  (columns, rows) = [(1, 520), (520, 1), (3, 256), (130, 4)][rng.below(4)]
+  var ground = landscapes.make(kind, columns, rows, 10.0, 300.0, seed)
+  ground.heights[0] = 2000.0
+  expect_plain_pass(ground, 1 + rng.below(2000))
+}
+
+test "and in whatever order the cores take their turns" {
+  ground = landscapes.make(:hills, 1, 300, 10.0, 300.0, 1)
+  simulate(() => expect_plain_pass(ground, 400))
+}
+
+// The cores aren't interrupted in the tests above, so here the pieces come back in any order.
+test "each area is handed out once, with its own heights, whichever jobs end first" (seed: u32) {
+  var rng = random.new(seed)
+  (columns, rows) = [(1, 400), (260, 2), (3, 256)][rng.below(3)]
+  ground = landscapes.grid_of(columns, rows, 10.0, (column, row) => F64(row * columns + column))
+  file = ascii_grid.open(:memory(as_text(ground)), 1 + rng.below(300))
+  var agenda = Agenda { ground: ground.grid, piece_count: file.piece_count(), tally: none }
+  var jobs = List.filled(4, Job.wait)
+  var reader = file.reader()
+  var workspace = Workspace()
+  var seen = List<Int>()
+  while not jobs.is_empty() {
+    core = rng.below(jobs.size)
+    done = match jobs[core] {
+      :read(number) => Done.read(number, file.read_piece(number, edit reader))
+      :visit(strip, column) => {
+        load(strip, ground.grid, column, edit workspace)
+        square = workspace.square
+        for i in 0..square.width * square.depth {
+          (x, y) = (i % square.width, i / square.width)
+          index = (strip.row * area_side + y) * columns + column * area_side + x
+          expect square.cells[y * area_side + x] == F32(index)
+          seen.push(index)
+        }
+
+        :nothing
+      }
+      else => :nothing
+    }
+
+    jobs[core] = agenda.next(done)
+    if jobs[core] is :stop { jobs.swap_remove(core) }
+  }
+
+  expect seen.sorted() == List.filled_by(columns * rows, i => i)
+}
