@@ -2,14 +2,15 @@
 // stations that have it in their zone, and then dropped. Only its coarsest tile is kept, for the
 // other stations.
 import ./area { Area, area_side }
+import ./coarse { Zone }
+import ./fine { Viewer, Walker, batch_size }
 import ./gaps { Runs }
 import ./grid { Grid, Viewpoint }
 import ./nearest
 import ./pyramid { Pyramid }
 import ./rows { Row, lanes }
-import ./series { Estimate }
+import ./series { Allowance, Estimate, Sum }
 import ./tiles { Tile }
-import ./walk { Allowance, Viewer, Walker, Zone, batch_size }
 
 // A station, as the corner of a cell that's nearest to it and the rest of the way from there.
 pub data Visitor { x: F64, y: F64, x_rest: F32, y_rest: F32, height: F32 }
@@ -22,8 +23,11 @@ pub type Plan {
   reach: Size,
   pub readonly visitors: List<Visitor>,
   pub readonly ranks: List<u32>,  // each station's place among the visitors
-  starts: List<u32>,              // the first visitor from each area
+  starts: List<u32>,              // the first visitor from each slice of each area
 }
+
+// Within an area, they go from west to east in this many steps, which keeps neighbors together.
+const slices = 4
 
 pub fn Plan.new(
   ground: Grid,
@@ -33,11 +37,13 @@ pub fn Plan.new(
   allowance: Allowance,
 ) -> Plan {
   across = area.areas_across(ground)
-  var starts = List.filled(across * area.areas_down(ground) + 1, u32(0))
+  var starts = List.filled(slices * across * area.areas_down(ground) + 1, u32(0))
   var ranks = List.filled_by(count, station => {
-    (column, row) = own_area(ground, Visitor(view_of(station)))
-    starts[row * across + column] += 1
-    u32(row * across + column)
+    visitor = Visitor(view_of(station))
+    slice = area.area_at(visitor.y, area.areas_down(ground)) * across * slices
+      + area.area_at(visitor.x * F64(slices), across * slices)
+    starts[slice] += 1
+    u32(slice)
   })
 
   // Each count becomes an end, and then goes back to its start.
@@ -60,26 +66,19 @@ inline fn Visitor.new(view: Viewpoint) -> Visitor {
   Visitor { x, y, x_rest: F32(view.x - x), y_rest: F32(view.y - y), height: F32(view.height) }
 }
 
-// The station as it's seen from the pyramid whose corner is at `left` and `top`.
-pub inline fn Visitor.viewer(self, left: F64, top: F64, allowance: Allowance) -> Viewer {
-  (x, y) = (F32(@x - left), F32(@y - top))
-  (x_rest, y_rest) = (F32(@x - left - F64(x)) + @x_rest, F32(@y - top - F64(y)) + @y_rest)
-  Viewer { x, y, x_rest, y_rest, height: @height, allowance }
+// The station as it's seen from the area whose corner is at `left` and `top`.
+inline fn Visitor.viewer(self, left: F64, top: F64) -> Viewer {
+  Viewer { x: F32(@x - left), y: F32(@y - top), x_rest: @x_rest, y_rest: @y_rest, height: @height }
 }
 
-inline fn own_area(ground: Grid, visitor: Visitor) -> (Int, Int) {
-  (
-    area.area_at(visitor.x, area.areas_across(ground)),
-    area.area_at(visitor.y, area.areas_down(ground)),
+pub fn Plan.zone_of(self, visitor: Visitor) -> Zone<u32> {
+  @zone_around(
+    area.area_at(visitor.x, area.areas_across(@ground)),
+    area.area_at(visitor.y, area.areas_down(@ground)),
   )
 }
 
-pub fn Plan.zone_of(self, visitor: Visitor) -> Zone {
-  (column, row) = own_area(@ground, visitor)
-  @zone_around(column, row)
-}
-
-fn Plan.zone_around(self, column: Int, row: Int) -> Zone {
+fn Plan.zone_around(self, column: Int, row: Int) -> Zone<u32> {
   Zone {
     west: u32(max(column - @reach, 0)),
     east: u32(min(column + @reach, area.areas_across(@ground) - 1)),
@@ -102,7 +101,7 @@ pub type Findings {
 pub type Workspace {
   pub square: Area = Area {},
   detail: Pyramid = Pyramid(area_side / 16, area_side / 16, 4),
-  walker: Walker = Walker {},
+  walker: Walker = Walker(),
   viewers: List<Viewer> = [],
 }
 
@@ -130,8 +129,10 @@ pub fn Workspace.visit(edit self, plan: Plan) -> Findings {
   zone = plan.zone_around(@square.column, @square.row)
   across = area.areas_across(plan.ground)
   for row in Int(zone.north)..=Int(zone.south) {
-    (from, to) =
-      (plan.starts[row * across + Int(zone.west)], plan.starts[row * across + Int(zone.east) + 1])
+    (from, to) = (
+      plan.starts[slices * (row * across + Int(zone.west))],
+      plan.starts[slices * (row * across + Int(zone.east) + 1)],
+    )
     found.sums.reserve(Int(to - from))
     for first in Int(from)..Int(to) by batch_size {
       @sum_at(plan, first, min(first + batch_size, Int(to)), edit found)
@@ -162,15 +163,23 @@ fn Workspace.sum_at(edit self, plan: Plan, from: Size, to: Size, edit found: Fin
   middle = F32(area_side / 2)
   @viewers.clear()
   for rank in from..to {
-    viewer = plan.visitors[rank].viewer(left, top, plan.allowance)
+    viewer = plan.visitors[rank].viewer(left, top)
     @viewers.push(viewer)
     if rows.larger((viewer.x - middle).abs(), (viewer.y - middle).abs()) < middle + 2.0 {
       found.nearest.push((u32(rank), nearest_cells(@square, viewer)))
     }
   }
 
-  @walker.sum_area(@square, @detail, plan.ground.cell_size, @viewers)
-  @walker.each_sum(to - from, (i, sum) => found.sums.push((u32(from + i), sum)))
+  var sums = [Estimate { pull: 0.0, error: 0.0 }; batch_size]
+  @walker.sum(
+    @square,
+    @detail,
+    plan.ground.cell_size,
+    plan.allowance,
+    @viewers,
+    edit sums[..to - from],
+  )
+  for rank in from..to { found.sums.push((u32(rank), sums[rank - from])) }
 }
 
 fn nearest_cells(square: Area, viewer: Viewer) -> Row {
@@ -184,9 +193,6 @@ fn nearest_cells(square: Area, viewer: Viewer) -> Row {
 
   heights
 }
-
-// A pull and a bound on its error, in meters.
-pub data Sum { pull: F64, error: F64 }
 
 // All that a pass has found. The sums, which are of the zones, and the cells are in the visitors'
 // order.

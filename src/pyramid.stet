@@ -58,7 +58,20 @@ pub fn Pyramid.root(self) -> Size { @tiles.size - 1 }
 pub fn Pyramid.top_level(self) -> Size { @levels.size - 1 }
 
 // The width of a level's blocks, in cells.
-pub fn Pyramid.side(self, level: Size) -> Size { @leaf_side << level }
+fn Pyramid.side(self, level: Size) -> F64 { F64(@leaf_side << level) }
+
+// That width in meters, and the reciprocals of both.
+pub data Scale { level: Size, meters: F32, per_meter: F32, per_cell: F32 }
+
+pub fn Pyramid.scale(self, level: Size, cell_size: F64) -> Scale {
+  meters = @side(level) * cell_size
+  Scale {
+    level,
+    meters: F32(meters),
+    per_meter: F32(1.0 / meters),
+    per_cell: F32(1.0 / @side(level)),
+  }
+}
 
 pub inline fn Pyramid.edit_leaf(edit self, column: Size, row: Size, change: fn(edit Tile)) {
   change(edit @tiles[@levels[0].index(column, row)])
@@ -67,7 +80,7 @@ pub inline fn Pyramid.edit_leaf(edit self, column: Size, row: Size, change: fn(e
 // Makes all the other tiles from the leaves.
 pub fn Pyramid.merge(edit self, cell_size: F64) {
   for height in 1..@levels.size {
-    (level, side) = (@levels[height], F32(F64(@side(height - 1)) * cell_size))
+    (level, side) = (@levels[height], @scale(height - 1, cell_size).meters)
     for row in 0..level.down {
       for column in 0..level.across {
         index = level.index(column, row)

@@ -13,6 +13,7 @@
 //
 // The root mean squares depend only on where the station is. The constants that bound them were
 // found numerically, and series.tests checks each one.
+import ./rows { Lane, Row, lanes, zeros }
 import ./tiles { Block, Spread }
 
 // The series and their bounds only hold from this far from the center.
@@ -21,28 +22,67 @@ pub const least_distance: F32 = 2.0
 // A cell's estimate is wrong by at most this share of it.
 pub const cell_error: F32 = 0.00025
 
+// A pull, and a bound on its error.
 pub data Estimate { pull: F32, error: F32 }
+pub data Sum { pull: F64, error: F64 }
 
-// f at one point, with the reciprocals of its level and slant distances, and their ratio.
-data Point { pull: F32, over_level: F32, over_slant: F32, cosine: F32 }
+// A block may be wrong by this share of its own pull, plus this many meters.
+pub data Allowance { relative: F32, absolute: F32 }
 
-// The two terms of f nearly cancel far away, so it's written without a subtraction.
-inline fn point(distance_squared: F32, u: F32) -> Point {
-  over_level = inverse_sqrt(distance_squared)
-  level = distance_squared * over_level
-  slant = (distance_squared + u).sqrt()
-  both = level + slant
-  scale = 1.0 / (slant * both)
-  over_slant = both * scale
-  Point { pull: u * over_level * scale, over_level, over_slant, cosine: level * over_slant }
+// `a2` is the block's 1 / r^2. A NaN, from a block that's right at the station, isn't allowed
+// either.
+pub inline fn Allowance.allows(self, guess: Estimate, a2: F32, per_meter: F32) -> Bool {
+  (a2 <= 1.0 / (least_distance * least_distance))
+    & (guess.error <= guess.pull.mul_add(@relative, @absolute * per_meter))
 }
 
-// Good to a millionth. It's a guess from the bits and two of Newton's steps, which leaves the
-// processor's one divider free for the other root.
-inline fn inverse_sqrt(x: F32) -> F32 {
-  guess = F32.from_bits(u32(0x5f1f_fff9) -% (x.bits() >> 1))
-  better = guess * (x * guess * guess).mul_add(-0.703_952_25, 1.681_914_1)
-  better * (x * better * better).mul_add(-0.5, 1.5)
+// A block's center as a station sees it: where it is, f there, 1 / r^2, 1 / s and r / s. Working it
+// out is a long wait for roots, so that has a short loop of its own, where many waits overlap.
+pub data Sight<T> { x: T, y: T, rise: T, pull: T, a2: T, b: T, q: T }
+
+pub const no_sights: Sight<Row> = Sight {
+  x: zeros,
+  y: zeros,
+  rise: zeros,
+  pull: zeros,
+  a2: zeros,
+  b: zeros,
+  q: zeros,
+}
+
+pub inline fn sight_at(all: Sight<Row>, k: Lane) -> Sight<F32> {
+  Sight {
+    x: all.x[k],
+    y: all.y[k],
+    rise: all.rise[k],
+    pull: all.pull[k],
+    a2: all.a2[k],
+    b: all.b[k],
+    q: all.q[k],
+  }
+}
+
+// So many are worked out before they're used.
+pub const sight_count = 16
+
+pub inline fn look(edit all: Sight<Row>, sight_of: fn(Lane) -> Sight<F32>) {
+  for k in 0..lanes {
+    one = sight_of(k)
+    (all.x[k], all.y[k], all.rise[k]) = (one.x, one.y, one.rise)
+    (all.pull[k], all.a2[k], all.b[k], all.q[k]) = (one.pull, one.a2, one.b, one.q)
+  }
+}
+
+// The center is at x, y from the station, and the mean height is `rise` above it. The two terms of
+// f nearly cancel far away, so it's written without a subtraction.
+pub inline fn sight(x: F32, y: F32, rise: F32, hh: F32) -> Sight<F32> {
+  (r2, u) = (x.mul_add(x, y * y), rise.mul_add(rise, hh))
+  (level, slant) = (r2.sqrt(), (r2 + u).sqrt())
+  both = level + slant
+  scale = 1.0 / (level * slant * both)
+  over_both = both * scale
+  (a, b) = (slant * over_both, level * over_both)
+  Sight { x, y, rise, pull: u * scale, a2: a * a, b, q: level * b }
 }
 
 // The second-order part of the first term, as a share of f, times r^2.
@@ -54,11 +94,9 @@ inline fn bend(cosine: F32) -> F32 {
     .mul_add(cosine, 1.0 / 24.0)
 }
 
-// The cell's center is at x, y from the station.
-pub inline fn of_cell(x: F32, y: F32, rise: F32) -> F32 {
-  center = point(x.mul_add(x, y * y), rise * rise)
-  a2 = center.over_level * center.over_level
-  q2 = center.cosine * center.cosine
+pub inline fn of_cell(center: Sight<F32>) -> F32 {
+  Sight { x, y, a2, q, .. } = center
+  q2 = q * q
   q4 = q2 * q2
 
   // The fourth and sixth orders are fitted. They differ between a cell's axes and its diagonals.
@@ -66,22 +104,19 @@ pub inline fn of_cell(x: F32, y: F32, rise: F32) -> F32 {
   along = q4.mul_add(0.1097, -0.0743).mul_add(q4, q2.mul_add(0.0266, -0.0069))
   across = a2.mul_add(0.4391, 0.099).mul_add(q4, 0.4583).mul_add(q4, 0.0993)
   fourth = (skew * skew).mul_add(across, along)
-  (center.pull * a2).mul_add(fourth.mul_add(a2, bend(center.cosine)), center.pull)
+  (center.pull * a2).mul_add(fourth.mul_add(a2, bend(q)), center.pull)
 }
 
-// The block's center is at x, y from the station, and its mean height is `rise` above it.
-pub inline fn of_block(block: Block<F32>, x: F32, y: F32, rise: F32, has_gaps: Bool) -> Estimate {
-  (xx, xy, yy) = (x * x, x * y, y * y)
-  center = point(xx + yy, rise.mul_add(rise, block.hh))
-  (b, q) = (center.over_slant, center.cosine)
-  (a2, b2, q2) = (center.over_level * center.over_level, b * b, q * q)
+pub inline fn of_block(block: Block<F32>, center: Sight<F32>, has_gaps: Bool) -> Estimate {
+  Sight { x, y, rise, a2, b, q, .. } = center
+  (xx, xy, yy, b2, q2) = (x * x, x * y, y * y, b * b, q * q)
 
   skew = xy * a2
   fourth = (skew * skew).mul_add(0.7, 0.05) * (q2 * q2)
   pull_a2 = center.pull * a2
   whole = pull_a2.mul_add(fourth.mul_add(a2, bend(q)), center.pull)
   first = Estimate { pull: whole, error: pull_a2 * a2 * first_misfit }
-  level = if has_gaps { without_gaps(first, block, center, x, y) } else { first }
+  level = if has_gaps { without_gaps(first, block, center) } else { first }
 
   // The fit's slope is not quite that at the center, since the cubic terms lean too.
   twice = rise + rise
@@ -125,22 +160,15 @@ const gap_misfit: F32 = 0.65
 const gap_growth: F32 = 1.1
 
 // Corrects the first term for a block that's only partly known, by the spread of m.
-inline fn without_gaps(
-  whole: Estimate,
-  block: Block<F32>,
-  center: Point,
-  x: F32,
-  y: F32,
-) -> Estimate {
-  (q, m) = (center.cosine, block.m)
-  a2 = center.over_level * center.over_level
+inline fn without_gaps(whole: Estimate, block: Block<F32>, center: Sight<F32>) -> Estimate {
+  (x, y, a2, q, m) = (center.x, center.y, center.a2, center.q, block.m)
   three_powers = q.mul_add(q, q + 1.0)
   five_powers = (q * q * q).mul_add(q + 1.0, three_powers)
   slope = (m.xx + m.yy).mul_add(0.5, x.mul_add(m.x, y * m.y))
   shift = (radial(m, x * x, x * y, y * y) * a2).mul_add(1.5 * five_powers, -slope * three_powers)
 
-  deviation = (block.known * (1.0 - block.known)).sqrt()
-  misfit = center.over_level * a2.mul_add(gap_misfit * gap_growth, gap_misfit)
+  deviation = (block.known.mul_add(-block.known, block.known) * a2).sqrt()
+  misfit = a2.mul_add(gap_misfit * gap_growth, gap_misfit)
   Estimate {
     pull: (center.pull * a2).mul_add(shift, whole.pull * block.known),
     error: (center.pull * a2).mul_add(deviation * misfit, whole.error * block.known),

@@ -44,6 +44,10 @@ fn plain_pull(square: Area, side: Int, x: F64, y: F64, height: F64) -> F64 {
   sum
 }
 
+fn estimate(block: Block<F32>, x: F32, y: F32, rise: F32, has_gaps: Bool) -> Estimate {
+  of_block(block, sight(x, y, rise, block.hh), has_gaps)
+}
+
 fn first_block(square: Area, side: Int) -> Block<F32> {
   var quarters = [tiles.empty_tile; 4], tile = tiles.empty_tile
   tiles.of_cells(square, 0, 0, 1.0, edit quarters[0])
@@ -61,7 +65,7 @@ test "a block's estimate is within its own error bound" (seed: u32, shape: Shape
     for height in [0.0, relief, -25.0, 900.0] {
       angle = [0.0, 0.785, rng.float() * 6.3][rng.below(3)]
       (x, y) = (F32(distance * angle.cos()), F32(distance * angle.sin()))
-      guess = of_block(block, x, y, (block.height - F32(height)) / F32(side), block.known < 1.0)
+      guess = estimate(block, x, y, (block.height - F32(height)) / F32(side), block.known < 1.0)
       exact = plain_pull(square, side, F64(x), F64(y), height) / F64(side)
 
       // The last two terms allow for rounding, in the estimate and in the plain sum.
@@ -88,8 +92,9 @@ fn each_station(check: fn(F64, F64, F64)) {
 test "a cell's and a level block's estimates are within their bounds" {
   each_station((x, y, u) => {
     exact = plain.prism_pull(x - 0.5, y - 0.5, 1.0, u.sqrt())
-    expect F64(of_cell(F32(x), F32(y), F32(u.sqrt()))).is_near(exact, exact * F64(cell_error))
-    guess = of_block(level_block, F32(x), F32(y), F32(u.sqrt()), false)
+    expect F64(of_cell(sight(F32(x), F32(y), F32(u.sqrt()), 0.0)))
+      .is_near(exact, exact * F64(cell_error))
+    guess = estimate(level_block, F32(x), F32(y), F32(u.sqrt()), false)
     expect F64(guess.pull).is_near(exact, F64(guess.error) + exact * 2e-6)
   })
 }
@@ -171,7 +176,15 @@ fn fitted_part(i: Int, x: F64, y: F64, u: F64) -> F64 {
   var g = [F32(0); 6]
   g[i] = F32(size / norms[i])
   block = Block { ..level_block, g: Spread { x: g[1], y: g[2], xx: g[3], xy: g[4], yy: g[5] } }
-  pull = of_block(block, F32(x), F32(y), F32(u.sqrt()), false).pull
-    - of_block(level_block, F32(x), F32(y), F32(u.sqrt()), false).pull
+  pull = estimate(block, F32(x), F32(y), F32(u.sqrt()), false).pull
+    - estimate(level_block, F32(x), F32(y), F32(u.sqrt()), false).pull
   F64(pull) / size * 2.0 * (x * x + y * y + u).pow(1.5)
+}
+
+test "a block is only allowed from two sides away, and if its error fits" {
+  allowance = Allowance { relative: 0.01, absolute: 3.0 }
+  expect allowance.allows(Estimate { pull: 100.0, error: 1.29 }, 0.25, 0.1)
+  expect not allowance.allows(Estimate { pull: 100.0, error: 1.31 }, 0.25, 0.1)
+  expect not allowance.allows(Estimate { pull: 100.0, error: 0.0 }, each(0.26, F32.nan()), 0.1)
+  expect not allowance.allows(Estimate { pull: 100.0, error: F32.nan() }, 0.25, 0.1)
 }

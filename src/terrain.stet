@@ -5,28 +5,33 @@
 // fails has its distant blocks summed again more finely. If that isn't enough, it gets another pass
 // over the grid.
 import ./area
+import ./coarse { Group, Walker }
 import ./gaps { Gaps }
 import ./grid { Grid, Viewpoint }
-import ./pass { Plan, Sum, Tally }
-import ./rows { Row }
-import ./walk { Allowance, Viewer, Walker, batch_size }
+import ./pass { Plan, Tally }
+import ./rows { Row, lanes }
+import ./series { Allowance, Sum }
 
 // The stated tolerance is 0.1%, plus 0.001 mGal for each g/cm³, which is 0.1498 m of pull. The rest
 // is left for rounding.
 const relative_tolerance = 0.00095
 const absolute_tolerance = 0.13
 
-const quick = Allowance { relative: 0.002, absolute: 0.001 }
-const careful = Allowance { relative: 0.0006, absolute: 0.0001 }
+const quick = Allowance { relative: 0.001, absolute: 0.0018 }
+const careful = Allowance { relative: 0.0006, absolute: 0.0002 }
 
 // No pull is negative, so a sum whose blocks all meet this is within the tolerance.
 const certain = Allowance { relative: 0.0009, absolute: 0.0 }
+
+// A distant block's absolute allowance goes by how many meters of the tolerance its station has
+// left.
+const usual_spare = 0.1
 
 // Each try at the distant blocks allows this share of what the one before did.
 const distant_tries = 4
 const tightening: F32 = 0.4
 
-const chunk_size = 8 * batch_size
+const chunk_size = 16 * lanes
 
 pub type Terrain { ranks: List<u32>, pulls: List<F64>, nearest: List<Row>, pub readonly gaps: Gaps }
 
@@ -81,22 +86,24 @@ fn finish(plan: Plan, edit tally: Tally) -> List<F64> {
 }
 
 fn finish_chunk(plan: Plan, tally: Tally, first: Size, edit pulls: [F64]) {
-  var walker = Walker {}, viewers = List<Viewer>(), allowance = plan.allowance
+  var walker = Walker(), allowance = plan.allowance
   var waiting = List.filled_by(pulls.size, i => i)
   for _ in 0..distant_tries {
-    for batch in waiting.chunks(batch_size) {
-      viewers.clear()
-      for i in batch {
+    for batch in waiting.chunks(lanes) {
+      var group = Group()
+      for k, i in batch {
         visitor = plan.visitors[first + i]
-        viewers.push(Viewer { ..visitor.viewer(0.0, 0.0, allowance), zone: plan.zone_of(visitor) })
+        (x, y) = (visitor.x + F64(visitor.x_rest), visitor.y + F64(visitor.y_rest))
+        absolute = allowance.absolute * F32(max(spare(tally.sums[first + i]), 0.0) / usual_spare)
+        group.set(k, x, y, visitor.height, absolute, plan.zone_of(visitor))
       }
 
-      walker.sum_beyond_zones(tally.whole, plan.ground.cell_size, viewers)
-      walker.each_sum(batch.size, (k, distant) => {
-        zone = tally.sums[first + batch[k]]
-        total = Sum { pull: zone.pull + F64(distant.pull), error: zone.error + F64(distant.error) }
-        pulls[batch[k]] = if is_settled(total) { max(total.pull, 0.0) } else { F64.nan() }
-      })
+      distant = walker.sum(tally.whole, plan.ground.cell_size, allowance.relative, group)
+      for k, i in batch {
+        zone = tally.sums[first + i]
+        total = Sum { pull: zone.pull + distant[k].pull, error: zone.error + distant[k].error }
+        pulls[i] = if is_settled(total) { max(total.pull, 0.0) } else { F64.nan() }
+      }
     }
 
     waiting.retain(i => pulls[i].is_nan())
@@ -107,6 +114,8 @@ fn finish_chunk(plan: Plan, tally: Tally, first: Size, edit pulls: [F64]) {
   }
 }
 
-fn is_settled(total: Sum) -> Bool {
-  total.error <= relative_tolerance * total.pull + absolute_tolerance
+fn spare(part: Sum) -> F64 {
+  relative_tolerance * part.pull + absolute_tolerance - part.error
 }
+
+fn is_settled(total: Sum) -> Bool { spare(total) >= 0.0 }

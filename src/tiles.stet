@@ -7,7 +7,7 @@
 // its mean. Both are 0 where m is.
 import masks
 import ./area { Area, area_side }
-import ./rows { Lane, Row, lanes, larger }
+import ./rows { Lane, Row, lanes, larger, zeros }
 
 // The centers of a tile's blocks, from its northwest corner. A quarter has four lanes in a row.
 pub const block_columns: Row = [
@@ -39,24 +39,18 @@ pub data Block<T> {
 
 pub type Tile = Block<Row>
 
-const no_spread = Spread {
-  x: [F32(0); lanes],
-  y: [F32(0); lanes],
-  xx: [F32(0); lanes],
-  xy: [F32(0); lanes],
-  yy: [F32(0); lanes],
-}
+const no_spread = Spread { x: zeros, y: zeros, xx: zeros, xy: zeros, yy: zeros }
 
 pub const empty_tile: Tile = Block {
-  known: [0.0; lanes],
-  height: [0.0; lanes],
-  hh: [0.0; lanes],
-  hg: [0.0; lanes],
-  gg: [0.0; lanes],
-  relief: [0.0; lanes],
-  bulk: [0.0; lanes],
-  h_roughness: [0.0; lanes],
-  g_roughness: [0.0; lanes],
+  known: zeros,
+  height: zeros,
+  hh: zeros,
+  hg: zeros,
+  gg: zeros,
+  relief: zeros,
+  bulk: zeros,
+  h_roughness: zeros,
+  g_roughness: zeros,
   h: no_spread,
   g: no_spread,
   m: no_spread,
