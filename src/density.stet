@@ -15,6 +15,8 @@ pub type NoDensity = too_few(Size) | same_height | impossible(F64)
 // The complete Bouguer anomaly, in mGal.
 pub fn Sample.corrected(self, density: F64) -> F64 { @without_rock() + @rock_correction(density) }
 
+fn Sample.height(self) -> F64 { @station.place.height }
+
 fn Sample.without_rock(self) -> F64 { @station.reading + gravity.free_air(@station.place.height) }
 
 fn Sample.rock_correction(self, density: F64) -> F64 {
@@ -26,11 +28,10 @@ fn Sample.rock_correction(self, density: F64) -> F64 {
 pub fn choose(samples: [Sample]) -> Density {
   if samples.size < fewest_samples { fail NoDensity.too_few(samples.size) }
 
-  heights = samples.map(sample => sample.station.place.height)
-  if heights.all(height => height == heights[0]) { fail NoDensity.same_height }
+  if samples.all(sample => sample.height() == samples[0].height()) { fail NoDensity.same_height }
 
-  without_rock = covariance(samples.map(sample => sample.without_rock()), heights)
-  per_density = covariance(samples.map(sample => sample.rock_correction(1.0)), heights)
+  without_rock = covariance(samples, Sample.without_rock, Sample.height)
+  per_density = covariance(samples, sample => sample.rock_correction(1.0), Sample.height)
   if per_density == 0.0 { fail NoDensity.same_height }
 
   density = -without_rock / per_density
@@ -42,21 +43,25 @@ pub fn choose(samples: [Sample]) -> Density {
 pub fn correlation(samples: [Sample], density: Density) -> F64? {
   if samples.size < fewest_samples { return none }
 
-  heights = samples.map(sample => sample.station.place.height)
-  corrected = samples.map(sample => sample.corrected(density))
-  height_spread = covariance(heights, heights).sqrt()
-  corrected_spread = covariance(corrected, corrected).sqrt()
+  height_spread = covariance(samples, Sample.height, Sample.height).sqrt()
+  corrected_spread = covariance(
+    samples,
+    sample => sample.corrected(density),
+    sample => sample.corrected(density),
+  ).sqrt()
   if height_spread < 1e-6 or corrected_spread < 1e-6 { return none }
-  covariance(corrected, heights) / (height_spread * corrected_spread)
+  covariance(samples, sample => sample.corrected(density), Sample.height)
+    / (height_spread * corrected_spread)
 }
 
 // The means come off first, since a reading may be a million times as large as its variation.
-fn covariance(xs: [F64], ys: [F64]) -> F64 {
-  require xs.size == ys.size, xs.size > 0
+inline fn covariance(samples: [Sample], x: fn(Sample) -> F64, y: fn(Sample) -> F64) -> F64 {
+  require samples.size > 0
 
-  count = F64(xs.size)
-  (x_mean, y_mean) = (xs.sum() / count, ys.sum() / count)
-  var total = 0.0
-  for i, x in xs { total += (x - x_mean) * (ys[i] - y_mean) }
+  var x_sum = 0.0, y_sum = 0.0, total = 0.0
+  for sample in samples { (x_sum, y_sum) = (x_sum + x(sample), y_sum + y(sample)) }
+  count = F64(samples.size)
+  (x_mean, y_mean) = (x_sum / count, y_sum / count)
+  for sample in samples { total += (x(sample) - x_mean) * (y(sample) - y_mean) }
   total / count
 }

@@ -1,5 +1,6 @@
 // The command: reads the three files, and prints the report.
 import cli
+import cores
 import io
 import system
 import ./ascii_grid
@@ -137,7 +138,9 @@ fn run(options: Options) {
     }
   }
 
-  io.with_stdout(print => report.write(reduced, names, print)) catch e {
+  // The report is printed from inside a parallel call, where `with_stdout`'s own function can't be
+  // used. It still says whether any output was lost.
+  io.with_stdout(_ => report.write(reduced, names, bytes => Stdout.write(bytes))) catch e {
     fail Failure { exit_code: 3, message: "the output is incomplete: {e.text()}" }
   }
 
@@ -149,6 +152,7 @@ fn run(options: Options) {
 }
 
 fn main() -> u8 {
+  cores.use_huge_pages()
   options = cli.read<Options>("terrain-correct") catch e { return cli.report(e) }
   run(options) catch failure {
     return io.report(failure.exit_code, "terrain-correct: {system.unquoted_line(failure.message)}")

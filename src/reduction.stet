@@ -38,8 +38,7 @@ pub fn reduce(
   claim if succeeds { are_assessed(result.outcomes, stations, ground, margin) }
 
   outcomes = assess_all(ground, terrain, stations, margin)
-  trusted =
-    outcomes.filter(outcome => not outcome.flags.lacks_terrain()).map(outcome => outcome.sample)
+  trusted = trusted_samples(outcomes)
   rock = given else density.choose(trusted)
   Reduction {
     outcomes,
@@ -48,6 +47,16 @@ pub fn reduce(
     trusted_count: trusted.size,
     correlation: density.correlation(trusted, rock),
   }
+}
+
+fn trusted_samples(outcomes: [Outcome]) -> List<Sample> {
+  var trusted = List<Sample>()
+  trusted.reserve(outcomes.size)
+  for outcome in outcomes {
+    if not outcome.flags.lacks_terrain() { trusted.push(outcome.sample) }
+  }
+
+  trusted
 }
 
 // Each station has its outcome, which is flagged for the edge unless the station is well inside.

@@ -9,7 +9,7 @@ import ./map
 import ./reduction { Outcome, Reduction }
 import ./survey { Names }
 
-// This many pieces of a table are made on all cores, and then printed.
+// This many pieces of a table are made while the ones before them are printed.
 const batch_pieces = 8
 
 const headings: [Str; 6] = ["height", "reading", "free air", "slab", "terrain", "corrected"]
@@ -20,10 +20,10 @@ data Widths { name: Size = 0, numbers: [Size; 6] = [0; 6], flagged_name: Size = 
 
 type Kind = edge | gap | height | coarse
 
-pub fn write<E>(
+pub fn write(
   reduced: Reduction,
   names: Names,
-  print: fn([u8]) fails E,
+  print: nonblocking fn([u8]),
   piece_rows: Size = 1024,
 ) {
   count = reduced.outcomes.size
@@ -47,14 +47,22 @@ pub fn write<E>(
   }
 }
 
-inline fn print_pieces<E>(
+inline fn print_pieces(
   pieces: [(Size, Size)],
-  print: fn([u8]) fails E,
+  print: nonblocking fn([u8]),
   rows: pure fn(Size, Size) -> List<u8>,
 ) {
+  var ready = List<List<u8>>()
   for batch in pieces.chunks(batch_pieces) {
-    for piece in parallel.map(batch, ((from, to)) => rows(from, to)) { print(piece) }
+    (_, next) = parallel.both_complete(
+      () => for piece in ready { print(piece) },
+      () => parallel.map(batch, ((from, to)) => rows(from, to)),
+    )
+
+    ready = next
   }
+
+  for piece in ready { print(piece) }
 }
 
 fn summary(reduced: Reduction) -> Text {

@@ -72,7 +72,7 @@ fn work(file: GridFile, plan: Plan) {
   }
 }
 
-fn load(strip: Strip, ground: Grid, column: Size, edit workspace: Workspace) {
+simd fn load(strip: Strip, ground: Grid, column: Size, edit workspace: Workspace) {
   var at: Size = 0
   workspace.square.load(ground, column, strip.row, (from, edit line) => {
     var filled: Size = 0
@@ -85,7 +85,14 @@ fn load(strip: Strip, ground: Grid, column: Size, edit workspace: Workspace) {
       }
 
       count = min(line.size - filled, piece.heights.size - start)
-      line[filled..filled + count].copy_from(piece.heights.value[start..start + count])
+      source = piece.heights.value[start..start + count]
+      if count == area_side {
+        // Another core read the piece, so this is a wait for memory, which a call would hold up.
+        for k in 0..area_side { line[k] = source[k] }
+      } else {
+        line[filled..filled + count].copy_from(source)
+      }
+
       filled += count
     }
   })

@@ -76,13 +76,11 @@ fn to_place(east: Str, north: Str, height: Str) -> Place? {
 
 fn add_simple_readings(edit whole: Survey, text: Str) {
   count = whole.stations.size
-  var numbers = Map<Str, Size>()
-  numbers.reserve(count)
-  for i in 0..count { numbers[whole.names.at(i)] = i }
-  if count == 0 or numbers.size < count { fail NotSimple {} }
+  if count == 0 { fail NotSimple {} }
+  numbers = Numbers(whole.names)
 
-  pieces = simple_csv.fold_rows(text, reading_columns, List<(Size, F64)>(), (edit piece, cells) => {
-    index = numbers.get(cells[0]) else fail NotSimple {}
+  pieces = simple_csv.fold_rows(text, reading_columns, List<(u32, F64)>(), (edit piece, cells) => {
+    index = numbers.find(whole.names, cells[0]) else fail NotSimple {}
     gravity = Gravity.of(cells[1].to_float() else fail NotSimple {}) else fail NotSimple {}
     piece.push((index, gravity))
   })
@@ -90,13 +88,48 @@ fn add_simple_readings(edit whole: Survey, text: Str) {
   var counts = List.filled(count, 0)
   for piece in pieces {
     for (index, gravity) in piece {
-      whole.stations[index].reading += gravity
-      counts[index] += 1
+      whole.stations[Int(index)].reading += gravity
+      counts[Int(index)] += 1
     }
   }
 
   if counts.has(0) { fail NotSimple {} }
   for i, edit station in whole.stations { station.reading /= F64(counts[i]) }
+}
+
+// A hash table of the stations' numbers, plus one. It's a fraction of the size of a Map, and
+// several times as quick to fill. It gives up on names that collide too often.
+type Numbers { slots: List<u32> }
+
+const most_probes = 64
+
+fn Numbers.new(names: Names) -> Numbers {
+  var numbers = Numbers { slots: List.filled(2 << names.ends.size.bit_width(), 0) }
+  for i in 0..names.ends.size {
+    slot = numbers.slot_for(names, names.at(i)) else fail NotSimple {}
+    if numbers.slots[slot] != 0 { fail NotSimple {} }
+    numbers.slots[slot] = u32.of(i + 1) else fail NotSimple {}
+  }
+
+  numbers
+}
+
+fn Numbers.find(self, names: Names, name: Str) -> u32? {
+  entry = @slots[try @slot_for(names, name)]
+  if entry == 0 { none } else { entry - 1 }
+}
+
+// The slot that has the name, or else the empty one where it belongs.
+inline fn Numbers.slot_for(self, names: Names, name: Str) -> Size? {
+  var hash: u64 = 0
+  for byte in name.bytes { hash = (hash ^ u64(byte)) *% 0x9e37_79b9_7f4a_7c15 }
+  start = Int(hash.mul_high(u64(@slots.size)))
+  for probe in 0..most_probes {
+    slot = (start + probe) & (@slots.size - 1)
+    if @slots[slot] == 0 or names.at(Int(@slots[slot]) - 1) == name { return slot }
+  }
+
+  none
 }
 
 pub fn parse_stations(text: Str) -> Places {

@@ -25,7 +25,9 @@ const certain = Allowance { relative: 0.0009, absolute: 0.0 }
 
 // A distant block's absolute allowance goes by how many meters of the tolerance its station has
 // left.
+// With less than the least, it's not worth another try.
 const usual_spare = 0.1
+const least_spare = 0.02
 
 // Each try at the distant blocks allows this share of what the one before did.
 const distant_tries = 4
@@ -86,31 +88,36 @@ fn finish(plan: Plan, edit tally: Tally) -> List<F64> {
 }
 
 fn finish_chunk(plan: Plan, tally: Tally, first: Size, edit pulls: [F64]) {
-  var walker = Walker(), allowance = plan.allowance
-  var waiting = List.filled_by(pulls.size, i => i)
+  zones = tally.sums[first..first + pulls.size]
+  var walker = Walker(), share: F32 = 1.0, waiting = List.filled_by(pulls.size, i => i)
+
+  // What each station's zone leaves of its tolerance. The first try shows how much more there is.
+  var spares = zones.map(zone => max(spare(zone), least_spare))
   for _ in 0..distant_tries {
     for batch in waiting.chunks(lanes) {
       var group = Group()
       for k, i in batch {
         visitor = plan.visitors[first + i]
         (x, y) = (visitor.x + F64(visitor.x_rest), visitor.y + F64(visitor.y_rest))
-        absolute = allowance.absolute * F32(max(spare(tally.sums[first + i]), 0.0) / usual_spare)
+        absolute = plan.allowance.absolute * share * F32(spares[i] / usual_spare)
         group.set(k, x, y, visitor.height, absolute, plan.zone_of(visitor))
       }
 
-      distant = walker.sum(tally.whole, plan.ground.cell_size, allowance.relative, group)
+      distant =
+        walker.sum(tally.whole, plan.ground.cell_size, plan.allowance.relative * share, group)
       for k, i in batch {
-        zone = tally.sums[first + i]
-        total = Sum { pull: zone.pull + distant[k].pull, error: zone.error + distant[k].error }
+        total = Sum {
+          pull: zones[i].pull + distant[k].pull,
+          error: zones[i].error + distant[k].error,
+        }
+
         pulls[i] = if is_settled(total) { max(total.pull, 0.0) } else { F64.nan() }
+        spares[i] = spare(Sum { pull: total.pull, error: zones[i].error })
       }
     }
 
-    waiting.retain(i => pulls[i].is_nan())
-    allowance = Allowance {
-      relative: allowance.relative * tightening,
-      absolute: allowance.absolute * tightening,
-    }
+    waiting.retain(i => pulls[i].is_nan() and spares[i] >= least_spare)
+    share *= tightening
   }
 }
 

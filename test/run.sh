@@ -37,6 +37,11 @@ cmp out from_file
 expect_exit 1 "$PROGRAM" stations.csv readings.csv grid.asc
 expect_text err "can't choose a density"
 
+if [ -w /dev/full ]; then
+  expect_exit 3 sh -c '"$PROGRAM" stations.csv readings.csv grid.asc --density 2 > /dev/full'
+  expect_text err 'the output is incomplete'
+fi
+
 expect_exit 2 "$PROGRAM" stations.csv readings.csv missing.asc
 expect_text err 'no such file or folder'
 
