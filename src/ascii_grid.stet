@@ -139,8 +139,14 @@ pub fn GridFile.reader(self) -> PieceReader {
   PieceReader { buffer: [], words: heights.Reader(@gap_mark) }
 }
 
-// A piece begins and ends at the first blank from a multiple of `piece_bytes` on. A gap is a NaN.
-pub fn GridFile.read_piece(self, number: Size, edit reader: PieceReader) -> List<F32> {
+// A piece begins and ends at the first blank from a multiple of `piece_bytes` on. Its heights are
+// put at the start of `numbers`, and their count is returned. A gap is a NaN.
+pub fn GridFile.read_piece(
+  self,
+  number: Size,
+  edit reader: PieceReader,
+  edit numbers: List<F32>,
+) -> Size {
   from = @start + number * @piece_bytes
   (first, to) = (max(from - overlap, 0), min(from + @piece_bytes, @size))
   var last = min(to + overlap, @size)
@@ -148,9 +154,9 @@ pub fn GridFile.read_piece(self, number: Size, edit reader: PieceReader) -> List
     @source.read(first, last, edit reader.buffer)
     text = reader.buffer[..last - first]
     (start, end) = (word_end(text, from - first), word_end(text, to - first))
-    if start >= to - first { return [] }
+    if start >= to - first { return 0 }
     if end < text.size or last == @size {
-      return reader.words.read(text, start, end) catch bad {
+      return reader.words.read(text, start, end, edit numbers) catch bad {
         fail BadWord { ..bad, end: first + bad.end }
       }
     }
@@ -161,15 +167,15 @@ pub fn GridFile.read_piece(self, number: Size, edit reader: PieceReader) -> List
 
 // For a file that's known to be damaged. It reads the heights in order, to name the first fault.
 pub fn GridFile.refuse(self) -> never {
-  var reader = @reader(), count = 0, has_ground = false
+  var reader = @reader(), numbers = List<F32>(), count = 0, has_ground = false
   for number in 0..@piece_count() {
-    piece = @read_piece(number, edit reader) catch BadWord(bad) {
+    found = @read_piece(number, edit reader, edit numbers) catch BadWord(bad) {
       problem = "{bad.quoted} isn't a height within 12,000 m of sea level, or NODATA_value"
       fail input.at_line(@line_of(bad.end), problem)
     }
 
-    count += piece.size
-    has_ground = has_ground or piece.any(height => not height.is_nan())
+    count += found
+    has_ground = has_ground or numbers[..found].any(height => not height.is_nan())
   }
 
   (columns, rows) = (@ground.columns, @ground.rows)

@@ -8,8 +8,12 @@ data Parsed { grid: Grid, heights: List<F32> }
 
 fn parsed(text: Str, piece_bytes: Size = 1 << 18) -> Parsed {
   file = open(:memory(copy text.bytes), piece_bytes)
-  var reader = file.reader(), cells = List<F32>()
-  for number in 0..file.piece_count() { cells.append(file.read_piece(number, edit reader)) }
+  var reader = file.reader(), cells = List<F32>(), numbers = List<F32>()
+  for number in 0..file.piece_count() {
+    count = file.read_piece(number, edit reader, edit numbers)
+    cells.extend(numbers[..count])
+  }
+
   Parsed { grid: file.ground, heights: cells }
 }
 

@@ -17,11 +17,10 @@ const longest_stretch = decimals.longest_stretch - 64
 // A word that isn't a height, and the offset just past it.
 pub data BadWord { quoted: Text, end: Size }
 
-// The lists are kept from one call to the next.
-pub type Reader { gap_mark: F64, short_mark: F32, scratch: decimals.Scratch, numbers: List<F32> }
+pub type Reader { gap_mark: F64, short_mark: F32, scratch: decimals.Scratch }
 
 pub fn Reader.new(gap_mark: F64) -> Reader {
-  Reader { gap_mark, short_mark: short_mark(gap_mark), scratch: decimals.Scratch(), numbers: [] }
+  Reader { gap_mark, short_mark: short_mark(gap_mark), scratch: decimals.Scratch() }
 }
 
 // No two decimals of up to seven digits round to the same F32, so the fast readers can look for
@@ -36,18 +35,18 @@ fn short_mark(gap_mark: F64) -> F32 {
   F32.nan()
 }
 
-// Returns the heights between two offsets, which are each at a blank or at the text's end. A gap is
-// a NaN.
-pub fn Reader.read(edit self, text: [u8], from: Size, to: Size) -> List<F32> {
+// Reads the heights between two offsets, which are each at a blank or at the text's end, and
+// returns how many there are. They're put at the start of `numbers`, which grows if it has to. A
+// gap is a NaN.
+pub fn Reader.read(edit self, text: [u8], from: Size, to: Size, edit numbers: List<F32>) -> Size {
   require from <= to <= text.size
 
   var at = from, count: Size = 0, stretch = shortest_stretch
   while at < to {
-    // There's room for a stretch of the shortest words, and the readers' overshoot.
-    @numbers.grow_to(count + decimals.longest_stretch, 0.0)
+    make_room(edit numbers, count, to - at)
     start = text[..to].skip(at, blanks)
     run_end = min(start + longest_stretch, to)
-    (words, bytes) = runs.read(text[start..run_end], @short_mark, limit, edit @numbers[count..])
+    (words, bytes) = runs.read(text[start..run_end], @short_mark, limit, edit numbers[count..])
     count += words
     if words > 0 { at = start + bytes - 1 }
     if words >= runs.step {
@@ -56,26 +55,36 @@ pub fn Reader.read(edit self, text: [u8], from: Size, to: Size) -> List<F32> {
     }
 
     end = word_end(text[..to], min(at + stretch, to))
-    count += @read_short(text, at, end, count) else @read_words(text[..end], at, count)
+    edit rest = numbers[count..]
+    count += @read_short(text, at, end, edit rest) else @read_words(text[..end], at, edit rest)
     (at, stretch) = (end, min(2 * stretch, longest_stretch))
   }
 
-  copy @numbers[..count]
+  count
 }
 
-fn Reader.read_short(edit self, text: [u8], from: Size, to: Size, count: Size) -> Size? {
+// For a stretch of the shortest words, and the readers' overshoot. If the list has to grow, it's
+// for the rest of the text, as if its words were long.
+fn make_room(edit numbers: List<F32>, count: Size, bytes_left: Size) {
+  needed = count + min(bytes_left, longest_stretch) / 2 + 2 * decimals.batch
+  if numbers.size >= needed { return }
+  size = needed + bytes_left / 8
+  numbers.reserve_exact(size - numbers.size)
+  numbers.grow_to(size, 0.0)
+}
+
+fn Reader.read_short(edit self, text: [u8], from: Size, to: Size, edit numbers: [F32]) -> Size? {
   has_room = from >= decimals.lead and to + decimals.trail <= text.size
   if not has_room or to - from > decimals.longest_stretch { return none }
-  decimals.read(text, from, to, @short_mark, limit, edit @scratch, edit @numbers[count..])
+  decimals.read(text, from, to, @short_mark, limit, edit @scratch, edit numbers)
 }
 
-fn Reader.read_words(edit self, text: [u8], from: Size, count: Size) -> Size {
+fn Reader.read_words(self, text: [u8], from: Size, edit numbers: [F32]) -> Size {
   var at = from, added: Size = 0
   loop {
     (word, end) = next_word(text, at)
     if word.is_empty() { return added }
-    @numbers[count + added] = to_height(word, @gap_mark)
-      else fail BadWord { quoted: input.quote(word), end }
+    numbers[added] = to_height(word, @gap_mark) else fail BadWord { quoted: input.quote(word), end }
     (at, added) = (end, added + 1)
   }
 }

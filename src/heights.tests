@@ -19,9 +19,9 @@ fn plain_outcome(text: [u8], gap_mark: F64) -> (List<u32>, Size?) {
 }
 
 fn outcome(text: [u8], gap_mark: F64) -> (List<u32>, Size?) {
-  var reader = Reader(gap_mark)
-  found = reader.read(text, 0, text.size) catch bad { return ([], bad.end) }
-  (found.map(height => height.bits()), none)
+  var reader = Reader(gap_mark), found = List<F32>()
+  count = reader.read(text, 0, text.size, edit found) catch bad { return ([], bad.end) }
+  (found[..count].map(height => height.bits()), none)
 }
 
 fn digits(count: Int, edit rng: random.Rng) -> Text {

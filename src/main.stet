@@ -124,7 +124,15 @@ fn explain(problem: NoDensity, margin: Margin) -> Text {
   }
 }
 
+// Huge pages save a few percent on a large grid, but would double the time for a small one.
+fn choose_pages(grid_file: cli.File) {
+  // If the file can't be read, that's reported later.
+  stat = io.stat(grid_file.path()) catch _ { none }
+  if (stat?.size else 0) > 32_000_000 { cores.use_huge_pages() }
+}
+
 fn run(options: Options) {
+  choose_pages(options.grid)
   Survey { names, stations } = load_survey(options)
   (ground, sums) = sum_terrain(options.grid, stations)
 
@@ -152,7 +160,6 @@ fn run(options: Options) {
 }
 
 fn main() -> u8 {
-  cores.use_huge_pages()
   options = cli.read<Options>("terrain-correct") catch e { return cli.report(e) }
   run(options) catch failure {
     return io.report(failure.exit_code, "terrain-correct: {system.unquoted_line(failure.message)}")

@@ -90,7 +90,7 @@ fn Plan.zone_around(self, column: Int, row: Int) -> Zone<u32> {
 // What an area adds to a pass. The numbers are visitors'.
 pub type Findings {
   column: Size,
-  row: Size,
+  pub readonly row: Size,
   tile: Tile,
   gaps: List<Runs>,
   sums: List<(u32, Estimate)>,

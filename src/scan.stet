@@ -5,35 +5,37 @@
 import cores
 import tasks
 import ./area { area_side }
-import ./ascii_grid { GridFile }
+import ./ascii_grid { GridFile, PieceReader }
 import ./grid { Grid }
 import ./heights { BadWord }
 import ./pass { Findings, Plan, Tally, Workspace }
 
-// Some of the grid's heights, from the one at index `first` on.
-data Piece { first: Size, heights: Frozen<List<F32>> }
+// The grid's heights from index `first` up to `end` are at the start of the list.
+data Piece { first: Size, end: Size, heights: Frozen<List<F32>> }
 
 // The pieces that hold a row of areas.
 data Strip { row: Size, pieces: List<Piece> }
 
-type Job = read(Size) | visit(Frozen<Strip>, Size) | wait | stop
-type Done = nothing | read(Size, List<F32>) | visited(Findings) | damaged
+// A piece is read into a list that an earlier one is done with.
+type Job = read(Size, List<F32>) | visit(Frozen<Strip>, Size) | wait | stop
+type Done = nothing | read(Size, List<F32>, Size) | visited(Findings) | damaged
 
 // No piece is started this far ahead of one that's still being read.
-const most_ahead = 64
+const most_ahead = 32
 
 type Agenda {
   ground: Grid,
   piece_count: Size,
   tally: Tally?,
-  started: Size = 0,                    // pieces
-  placed: Size = 0,                     // the pieces whose first index is known
-  early: Map<Size, List<F32>> = Map(),  // the others that have been read
+  started: Size = 0,                            // pieces
+  placed: Size = 0,                             // the pieces whose first index is known
+  early: Map<Size, (List<F32>, Size)> = Map(),  // the others that have been read
   heights_placed: Size = 0,
-  pieces: List<Piece> = [],  // those that are placed, and a later strip needs
-  strip: Frozen<Strip>? = none,
+  pieces: List<Piece> = [],      // those that are placed, until their lists are used again
+  strip: Frozen<Strip>? = none,  // the one whose areas are being handed out
   next_row: Size = 0,
   next_column: Size = 0,
+  busy_rows: List<Size> = [],  // of the areas that are being worked on
   is_damaged: Bool = false,
 }
 
@@ -54,10 +56,8 @@ pub fn all_areas(file: GridFile, plan: Plan) -> Tally {
 fn work(file: GridFile, plan: Plan) {
   var reader = file.reader(), workspace = Workspace(), done = Done.nothing
   loop {
-    done = match Jobs.next(done) {
-      :read(number) => Done.read(number, file.read_piece(number, edit reader)) catch BadWord(_) {
-        :damaged
-      }
+    done = match take Jobs.next(done) {
+      :read(number, list) => read(file, number, list, edit reader)
       :visit(strip, column) => {
         load(strip, file.ground, column, edit workspace)
         :visited(workspace.visit(plan))
@@ -72,6 +72,11 @@ fn work(file: GridFile, plan: Plan) {
   }
 }
 
+fn read(file: GridFile, number: Size, take heights: List<F32>, edit reader: PieceReader) -> Done {
+  count = file.read_piece(number, edit reader, edit heights) catch BadWord(_) { return :damaged }
+  :read(number, heights, count)
+}
+
 simd fn load(strip: Strip, ground: Grid, column: Size, edit workspace: Workspace) {
   var at: Size = 0
   workspace.square.load(ground, column, strip.row, (from, edit line) => {
@@ -79,12 +84,12 @@ simd fn load(strip: Strip, ground: Grid, column: Size, edit workspace: Workspace
     while filled < line.size {
       piece = strip.pieces[at]
       start = from + filled - piece.first
-      if start >= piece.heights.size {
+      if from + filled >= piece.end {
         at += 1
         continue
       }
 
-      count = min(line.size - filled, piece.heights.size - start)
+      count = min(line.size - filled, piece.end - from - filled)
       source = piece.heights.value[start..start + count]
       if count == area_side {
         // Another core read the piece, so this is a wait for memory, which a call would hold up.
@@ -101,8 +106,11 @@ simd fn load(strip: Strip, ground: Grid, column: Size, edit workspace: Workspace
 fn Agenda.next(edit self, take done: Done) -> Job {
   match take done {
     :nothing => {}
-    :read(number, heights) => @place(number, heights)
-    :visited(found) => if edit @tally is some(tally) { tally.add(found) }
+    :read(number, heights, count) => @place(number, heights, count)
+    :visited(found) => {
+      @busy_rows.swap_remove(@busy_rows.find(found.row) else panic("the area was handed out"))
+      if edit @tally is some(tally) { tally.add(found) }
+    }
     :damaged => @is_damaged = true
   }
 
@@ -110,36 +118,53 @@ fn Agenda.next(edit self, take done: Done) -> Job {
   if @next_area() is some(job) { return job }
   if @started < min(@piece_count, @placed + most_ahead) {
     @started += 1
-    return :read(@started - 1)
+    return :read(@started - 1, @spare_list())
   }
 
   if @placed < @piece_count { :wait } else { :stop }
 }
 
-fn Agenda.place(edit self, number: Size, take heights: List<F32>) {
-  @early[number] = heights
-  while @early.swap_remove(@placed) is some(next) {
+fn Agenda.place(edit self, number: Size, take heights: List<F32>, count: Size) {
+  @early[number] = (heights, count)
+  while @early.swap_remove(@placed) is some((next, size)) {
     first = @heights_placed
-    (@placed, @heights_placed) = (@placed + 1, first + next.size)
-    @pieces.push(Piece { first, heights: Frozen.of(next) })
+    (@placed, @heights_placed) = (@placed + 1, first + size)
+    @pieces.push(Piece { first, end: first + size, heights: Frozen.of(next) })
   }
 
   if @heights_placed > @ground.columns * @ground.rows { @is_damaged = true }
 }
 
+// The index of the first height in a row of areas.
+fn Agenda.start_of(self, row: Size) -> Size { min(row * area_side, @ground.rows) * @ground.columns }
+
 fn Agenda.next_area(edit self) -> Job? {
   if @strip is none {
-    end = min((@next_row + 1) * area_side, @ground.rows) * @ground.columns
-    if @next_row == area.areas_down(@ground) or @heights_placed < end { return none }
-    @strip = Frozen.of(Strip { row: @next_row, pieces: @pieces })
-    @pieces.retain(piece => piece.first + piece.heights.size > end)
-    (@next_row, @next_column) = (@next_row + 1, 0)
+    (start, end) = (@start_of(@next_row), @start_of(@next_row + 1))
+    if start == end or @heights_placed < end { return none }
+    pieces = @pieces.filter(piece => @is_in_row(piece, @next_row))
+    @strip = Frozen.of(Strip { row: @next_row, pieces })
   }
 
   job = Job.visit(try @strip, @next_column)
+  @busy_rows.push(@next_row)
   @next_column += 1
-  if @next_column == area.areas_across(@ground) { @strip = none }
+  if @next_column == area.areas_across(@ground) {
+    (@strip, @next_row, @next_column) = (none, @next_row + 1, 0)
+  }
+
   job
+}
+
+fn Agenda.spare_list(edit self) -> List<F32> {
+  passed = @pieces.partition_point(piece => piece.end <= @start_of(@next_row))
+  unused = @pieces[..passed].find_where(piece => not @busy_rows.any(row => @is_in_row(piece, row)))
+  var piece = @pieces.remove(unused else return [])
+  (take piece.heights).into_owned()
+}
+
+fn Agenda.is_in_row(self, piece: Piece, row: Size) -> Bool {
+  piece.end > @start_of(row) and piece.first < @start_of(row + 1)
 }
 
 // It's none unless the file held just the heights that its header promised, and not only gaps.

@@ -1,5 +1,6 @@
 import random
 import ./landscapes { Ground, Landscape, place_at }
+import ./series
 import ./terrain
 
 fn as_text(ground: Ground) -> List<u8> {
@@ -55,6 +56,11 @@ test "each area is handed out once, with its own heights, whichever jobs end fir
   (columns, rows) = [(1, 400), (260, 2), (3, 256)][rng.below(3)]
   ground = landscapes.grid_of(columns, rows, 10.0, (column, row) => F64(row * columns + column))
   file = ascii_grid.open(:memory(as_text(ground)), 1 + rng.below(300))
+  plan = Plan(ground.grid, 0, _ => panic("there are no stations"), 1, series.Allowance {
+    relative: 0.0,
+    absolute: 0.0,
+  })
+
   var agenda = Agenda { ground: ground.grid, piece_count: file.piece_count(), tally: none }
   var jobs = List.filled(4, Job.wait)
   var reader = file.reader()
@@ -63,7 +69,7 @@ test "each area is handed out once, with its own heights, whichever jobs end fir
   while not jobs.is_empty() {
     core = rng.below(jobs.size)
     done = match jobs[core] {
-      :read(number) => Done.read(number, file.read_piece(number, edit reader))
+      :read(number, list) => read(file, number, list, edit reader)
       :visit(strip, column) => {
         load(strip, ground.grid, column, edit workspace)
         square = workspace.square
@@ -74,7 +80,7 @@ test "each area is handed out once, with its own heights, whichever jobs end fir
           seen.push(index)
         }
 
-        :nothing
+        :visited(workspace.visit(plan))
       }
       else => :nothing
     }
