@@ -1,5 +1,6 @@
 import math { tau }
 import random
+import ./ascii_grid
 import ./grid { CellSize, Place }
 import ./landscapes { Ground, Landscape, grid_of, place_at }
 import ./nearest
@@ -67,6 +68,25 @@ test "a sum matches the plain one on a grid of many areas" (
   (x, y) = (F64(rng.below(columns * 2 + 40) - 20) / 2.0, F64(rng.below(rows * 2 + 40) - 20) / 2.0)
   place = place_at(ground, x, y, 2000.0 + scale.relief * F64(rng.below(5) - 2) / 2.0)
   expect is_within_tolerance(pull_at(ground, place), plain.total_pull(ground, place))
+}
+
+const example_grid: [u8] = embed "../example/terrain.asc"
+
+test "a sum matches the plain one on the example's terrain" {
+  file = ascii_grid.open(:memory(copy example_grid))
+  var reader = file.reader(), heights = List<F32>()
+  count = file.read_piece(0, edit reader, edit heights)
+  ground = Ground { grid: file.ground, heights: copy heights[..count] }
+  (column, row) = each((45, 45), (20, 61), (1, 88))
+  place = place_at(
+    ground,
+    F64(column) + 0.3,
+    F64(row) + 0.8,
+    F64(heights[row * file.ground.columns + column]),
+  )
+
+  // On ordinary ground it's far closer than the tolerance asks.
+  expect pull_at(ground, place).is_near(plain.total_pull(ground, place), 0.01)
 }
 
 // Counts the passes, too.

@@ -68,4 +68,13 @@ for n, (x, y, height) in enumerate(places):
         assert share <= 1, (cells, exact)
         worst = max(worst, share)
 
+# A station's line doesn't depend on how the cores share out the work, or on the other stations.
+for name in "stations.csv", "readings.csv":
+    with open(name, "r+") as file:
+        file.truncate(sum(map(len, file.readlines()[: 1 + CHECKED])))
+one_core = {**os.environ, "STET_CORES": "1"}
+alone = subprocess.run(command, check=True, stdout=subprocess.PIPE, text=True, env=one_core).stdout
+for line, again in zip(lines[first:], alone.splitlines()[first : first + CHECKED]):
+    assert line.split() == again.split(), (line, again)
+
 print(f"the worst error is {worst:.1%} of the tolerance")
