@@ -123,28 +123,26 @@ simd fn sort_by_zone(
   var north = [u32(0); lanes]
   var width = [u32(0); lanes]
   var depth = [u32(0); lanes]
-  shift = level & 31
   for k in 0..lanes {
-    (west[k], north[k]) =
-      ((group.zones.west[k] *% 4) >> shift, (group.zones.north[k] *% 4) >> shift)
-    width[k] = ((group.zones.east[k] *% 4 +% 3) >> shift) -% west[k]
-    depth[k] = ((group.zones.south[k] *% 4 +% 3) >> shift) -% north[k]
+    (west[k], north[k]) = ((group.zones.west[k] * 4) >> level, (group.zones.north[k] * 4) >> level)
+    width[k] = ((group.zones.east[k] * 4 + 3) >> level) - west[k]
+    depth[k] = ((group.zones.south[k] * 4 + 3) >> level) - north[k]
   }
 
   var outside_count: Size = 0, opened_count: Size = 0
   for quarter in quarters {
     (index, first) = (Int(quarter.block / lanes), quarter.block % lanes / 4 * 4)
     (tile, node) = (whole.tiles[index], whole.nodes[index])
-    (column, row) = (node.column *% 4 +% first / 4 % 2 * 2, node.row *% 4 +% first / 8 * 2)
-    across = [spanning(west, width, column), spanning(west, width, column +% 1)]
-    down = [spanning(north, depth, row), spanning(north, depth, row +% 1)]
+    (column, row) = (node.column * 4 + first / 4 % 2 * 2, node.row * 4 + first / 8 * 2)
+    across = [spanning(west, width, column), spanning(west, width, column + 1)]
+    down = [spanning(north, depth, row), spanning(north, depth, row + 1)]
     for j in 0..4 {
-      members = quarter.members *% u16(tile.known[Int(first) + j] > 0.0)
+      members = quarter.members * u16(tile.known[Int(first) + j] > 0.0)
       inside = members & across[j % 2] & down[j / 2]
-      outside[outside_count] = Step { block: quarter.block +% u32(j), members: members ^ inside }
+      outside[outside_count] = Step { block: quarter.block + u32(j), members: members ^ inside }
       outside_count += Int(members != inside)
       if level > 2 {
-        opened[opened_count] = Step { block: parts_of(node, first +% u32(j)), members: inside }
+        opened[opened_count] = Step { block: parts_of(node, first + u32(j)), members: inside }
         opened_count += Int(inside != 0)
       }
     }
@@ -153,7 +151,8 @@ simd fn sort_by_zone(
   (outside_count, opened_count)
 }
 
-// A bit for each lane whose range has `position`.
+// A bit for each lane whose range has `position`. Before the start, the difference wraps past any
+// length.
 inline fn spanning(starts: Indexes, lengths: Indexes, position: u32) -> u16 {
   masks.bitmask_x16(k => position -% starts[k] <= lengths[k])
 }

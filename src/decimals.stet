@@ -114,8 +114,8 @@ inline fn parse_batch(endings: [u64]) -> Batch {
       character = planes[j][k] & is_inside[k]
       digit = character -% '0'
       digits[j][k] = if digit < 10 { digit } else { 0 }
-      digit_counts[k] = if digit < 10 { digit_counts[k] +% 1 } else { digit_counts[k] }
-      lengths[k] = lengths[k] -% is_inside[k]
+      digit_counts[k] = if digit < 10 { digit_counts[k] + 1 } else { digit_counts[k] }
+      lengths[k] = lengths[k] -% is_inside[k]  // Taking away 255 adds 1.
       points[k] = if character == '.' { u8(j) } else { points[k] }
       firsts[k] = if character != 0 { character } else { firsts[k] }
     }
@@ -124,9 +124,9 @@ inline fn parse_batch(endings: [u64]) -> Batch {
   // Besides its digits, a word may have one point, and a minus sign in front.
   var is_odd: u8 = 0, characters: u32 = 0
   for k in 0..batch {
-    expected = digit_counts[k] +% u8(points[k] < 8) +% u8(firsts[k] == '-')
+    expected = digit_counts[k] + u8(points[k] < 8) + u8(firsts[k] == '-')
     is_odd |= (lengths[k] ^ expected) | u8(digit_counts[k] == 0)
-    characters = characters +% u32(lengths[k])
+    characters += u32(lengths[k])
   }
 
   // The digits close up over the point, and are then joined in twos and fours.
@@ -135,14 +135,14 @@ inline fn parse_batch(endings: [u64]) -> Batch {
     for k in 0..batch {
       low = if points[k] > u8(2 * j) { digits[2 * j][k] } else { digits[2 * j + 1][k] }
       high = if points[k] > u8(2 * j + 1) { digits[2 * j + 1][k] } else { digits[2 * j + 2][k] }
-      pairs[j][k] = low +% high *% 10
+      pairs[j][k] = low + high * 10
     }
   }
 
   var low_fours = [u16(0); batch], high_fours = [u16(0); batch]
   for k in 0..batch {
-    low_fours[k] = u16(pairs[0][k]) +% u16(pairs[1][k]) *% 100
-    high_fours[k] = u16(pairs[2][k]) +% u16(pairs[3][k]) *% 100
+    low_fours[k] = u16(pairs[0][k]) + u16(pairs[1][k]) * 100
+    high_fours[k] = u16(pairs[2][k]) + u16(pairs[3][k]) * 100
   }
 
   var codes = [u8(0); batch]

@@ -145,7 +145,7 @@ inline fn weigh_tile(
   })
 
   pairs = refused | (refused >> 1)
-  opened = refused | (((pairs | (pairs >> 2)) & 0x1111) *% whole_quarter)
+  opened = refused | (((pairs | (pairs >> 2)) & 0x1111) * whole_quarter)
   taken = known & ~opened
   for k in 0..lanes {
     is_taken = ((taken >> k) & 1) == 1
@@ -194,7 +194,7 @@ simd fn list_quarters(nodes: [Node], steps: [u32], opened: [u16], edit next_step
     set = (((u32(opened[i]) & 0x1111) * 0x1248) >> 12) & 15
     first = nodes[index_of(step)].quarters * batch_size + step % batch_size
     edit stored = next_steps[count..count + 4]
-    for k in 0..4 { stored[k] = first +% quarter_offsets[Int(set)][k] }
+    for k in 0..4 { stored[k] = first + quarter_offsets[Int(set)][k] }
     count += set.count_ones()
   }
 
@@ -205,12 +205,12 @@ simd fn list_blocks(nodes: [Node], steps: [u32], opened: [u16], edit next_steps:
   var count: Size = 0
   for i, step in steps {
     leaf = nodes[index_of(step)]
-    corner = (leaf.row *% blocks_across +% leaf.column) *% (4 * batch_size) +% step % batch_size
+    corner = (leaf.row * blocks_across + leaf.column) * (4 * batch_size) + step % batch_size
     for half in 0..2 {
       set = u8.wrap(opened[i] >> (8 * half))
-      first = corner +% u32(half * 2 * blocks_across * batch_size)
+      first = corner + u32(half * 2 * blocks_across * batch_size)
       edit stored = next_steps[count..count + 8]
-      for k in 0..8 { stored[k] = first +% block_offsets[Int(set)][k] }
+      for k in 0..8 { stored[k] = first + block_offsets[Int(set)][k] }
       count += set.count_ones()
     }
   }

@@ -97,7 +97,7 @@ inline fn log1p(t: F32) -> F32 {
   v = w * w
   series =
     v.mul_add(2.0 / 9.0, 2.0 / 7.0).mul_add(v, 2.0 / 5.0).mul_add(v, 2.0 / 3.0).mul_add(v, 2.0)
-  F32(i32.wrap(power)).mul_add(0.693_147_2, w * series)
+  F32(i32(power)).mul_add(0.693_147_2, w * series)
 }
 
 // The angle is brought to within pi / 8 of zero, where a short polynomial fits.

@@ -5,11 +5,11 @@
 // With s = sqrt(r^2 + the mean), a block's pull is the mean of three terms:
 //
 //   1. f at the mean, which is all there is to a cell. It's a series in 1 / r.
-//   2. d / (2 s^3). 1 / s^3 is fitted by a quadratic over the block, whose product with d follows from
-//      the spreads of h and g. By Cauchy-Schwarz, the error is at most the root mean square of what the
-//      fit misses times that of d, in each of their linear, quadratic and remaining parts.
-//   3. About -3 d^2 / (8 s^5), with s taken at the center. Cauchy-Schwarz bounds the effect of how s
-//      varies, and the factor of d^2 changes with d by at most 5 |d| / (6 r^2) of itself.
+//   2. d / (2 s^3). 1 / s^3 is fitted by a quadratic over the block, whose product with d follows
+//      from the spreads of h and g. By Cauchy-Schwarz, the error is at most the root mean square of
+//      what the fit misses times that of d, in each of their linear, quadratic and remaining parts.
+//   3. About -3 d^2 / (8 s^5), with s taken at the center. Cauchy-Schwarz bounds the effect of how
+//      s varies, and the factor of d^2 changes with d by at most 5 |d| / (6 r^2) of itself.
 //
 // The root mean squares depend only on where the station is. The constants that bound them were
 // found numerically, and series.tests checks each one.

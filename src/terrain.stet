@@ -17,6 +17,7 @@ import ./series { Allowance, Sum }
 const relative_tolerance = 0.00095
 const absolute_tolerance = 0.13
 
+// For the first pass, which nearly always settles every station, and for the second.
 const quick = Allowance { relative: 0.001, absolute: 0.0018 }
 const careful = Allowance { relative: 0.0006, absolute: 0.0002 }
 
@@ -24,8 +25,7 @@ const careful = Allowance { relative: 0.0006, absolute: 0.0002 }
 const certain = Allowance { relative: 0.0009, absolute: 0.0 }
 
 // A distant block's absolute allowance goes by how many meters of the tolerance its station has
-// left.
-// With less than the least, it's not worth another try.
+// left. With less than the least, it's not worth another try.
 const usual_spare = 0.1
 const least_spare = 0.02
 
