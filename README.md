@@ -13,7 +13,7 @@ The example is a made-up survey over a buried sphere, which shows up as the dark
 
     Corrected values, in m and mGal
     station  height   reading  free air     slab  terrain  corrected  flags
-    A1       469.50  4101.724   144.888  -47.782    1.639   4200.470
+    A1       469.50  4101.724   144.888  -47.782    1.640   4200.470
 
 ## Input
 `terrain-correct STATIONS READINGS GRID` takes three files. Positions and heights are in meters, in one projection and above one datum.
@@ -42,19 +42,22 @@ The exit code is 1 for invalid input or if no density can be chosen, 2 for a wro
 ## Tolerance and speed
 Before it's rounded for printing, a terrain correction is **within 0.1%, plus 0.001 mGal for each g/cm³,** of the sum of every cell's exact prism formula.
 
-Cells within seven cells of the station get that formula. The rest are summed 16 at a time with SIMD, as cells or as blocks of 4 x 4, 16 x 16 and so on. A block is only taken whole if a bound on its error fits its share of the tolerance, so rough ground gets finer blocks than smooth ground. src/kernels.stet has the mathematics.
+The 16 cells nearest to a station get that formula. The rest are summed 16 at a time with SIMD, as cells or as blocks of 4 x 4, 8 x 8 and so on. Each block comes with a bound on its error, and one whose bound is too large is split, so rough ground gets finer blocks than smooth ground. The bounds are added up for each station, and a station whose total doesn't fit the tolerance is summed again more finely. On ordinary mountains the real error is around a hundredth of the tolerance.
 
-On four cores, 1,000 stations on made-up mountains of 4,000 x 4,000 cells take 0.5 s and 250 MB, where a plain sum takes about 0.9 s for each station. 100,000 stations on 10,000 x 10,000 cells take 13 s and 1.5 GB.
+The grid is read in pieces on all cores, and only a strip of it is in memory at a time. One that comes through a pipe is kept whole. src/terrain.stet has the plan, src/scan.stet the reading, and src/series.stet the mathematics.
+
+`bench/make.py FOLDER` writes a survey of 50,000 stations on 5,000 x 5,000 cells (200 MB), with and without gaps. On four cores with AVX-512, either takes about 0.1 s and 33 MB, and with only AVX2 about a quarter longer. Rougher ground takes longer, since it needs finer blocks and may need the grid to be read again: with slopes of 70 degrees from cell to cell, such a survey takes 0.5 s.
 
 ## What's proved, and what's tested
 Proved, for every grid and survey:
-- The cells and blocks that are picked for a station cover each cell of the grid exactly once. That the vector code then adds up just those is only tested.
 - A station is flagged `edge` exactly when it's within the margin of the grid's edge, or outside the grid. Printing the flag is only tested.
 - The density is chosen from a list that has no such station in it.
 
 Only tested:
-- The tolerance, against a plain sum by the textbook formula, on hills, cliffs, spikes, noise and gaps, and in the built program on nine million cells. Each block's error bound is checked at run time, but the bound itself was derived by hand, and is tested.
+- That each cell counts exactly once for each station, by summing grids that have one known cell, from many stations. An earlier, slower way of picking the blocks had a proof of this, and the present one has none yet.
+- The tolerance, against a plain sum by the textbook formula, on hills, cliffs, spikes, noise and gaps, and in the built program on nine million cells. Each station's error bound is checked on every run. But the bound's form was derived by hand and its constants were found numerically, and those are tested.
+- That a station's correction doesn't depend on the other stations, or on how the cores share the work.
 - That no other density leaves less correlation with height.
 - That no terrain correction is negative, and level ground gives none.
 - The other three flags, and that a station near a gap doesn't help choose the density.
-- The readers of the three files, the report and the map.
+- The readers of the three files, the report and the map. The fast readers and the report's tables are compared with plain versions.
