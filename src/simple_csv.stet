@@ -18,6 +18,9 @@ pub inline fn fold_rows<T: Owned + Copy>(
 ) -> List<T> {
   require columns.size <= most_columns
 
+  // The last line's CR would be taken for half of a line's end.
+  if text.ends_with("\r") { fail NotSimple {} }
+
   (header, some(body)) = text.cut('\n') else fail NotSimple {}
   slots = find_columns(header, columns) else fail NotSimple {}
   parallel.map(split(body), piece => {

@@ -46,6 +46,7 @@ test "damaged stations are refused" {
   expect refusal("{header}A,2e8,0,0") == "line 2: the easting is beyond 100,000 km"
   expect refusal("{header}A,0,-2e8,0") == "line 2: the northing is beyond 100,000 km"
   expect refusal("{header}A,0,0,12001") == "line 2: the height is more than 12,000 m from sea level"
+  expect refusal("{header}B,0,0,0\nA,0,0,0\r") == "line 3: a CR isn't followed by an LF"
   expect refusal("{two}C,0,0").starts_with("line 4: ")
 }
 
