@@ -62,7 +62,9 @@ test "a sum matches the plain one on a grid of many areas" (
   seed: u32,
 ) {
   var rng = random.new(seed)
-  (long, short) = (300 + rng.below(900), 1 + rng.below(3))
+
+  // A station has to be within 100,000 km, which is under 1,000 of the hugest cells.
+  (long, short) = (300 + rng.below(if scale is :huge { 640 } else { 900 }), 1 + rng.below(3))
   (columns, rows) = if rng.below(2) == 0 { (long, short) } else { (short, long) }
   ground = landscapes.make(kind, columns, rows, scale.cell_size, scale.relief, seed)
   (x, y) = (F64(rng.below(columns * 2 + 40) - 20) / 2.0, F64(rng.below(rows * 2 + 40) - 20) / 2.0)
