@@ -46,7 +46,7 @@ The 16 cells nearest to a station get that formula. The rest are summed 16 at a 
 
 The grid is read in pieces on all cores, and only a strip of it is in memory at a time. One that comes through a pipe is kept whole. src/terrain.stet has the plan, src/scan.stet the reading, and src/series.stet the mathematics.
 
-`bench/make.py FOLDER` writes a survey of 50,000 stations on 5,000 x 5,000 cells (200 MB), with and without gaps. On four cores with AVX-512, either takes about 0.1 s and 33 MB, and with only AVX2 about a quarter longer. Rougher ground takes longer, since it needs finer blocks and may need the grid to be read again: with slopes of 70 degrees from cell to cell, such a survey takes 0.5 s.
+`bench/make.py FOLDER` writes a survey of 50,000 stations on 5,000 x 5,000 cells (200 MB), with and without gaps. On four cores with AVX-512, either takes about 0.1 s and 33 MB, and with only AVX2 about a quarter longer. Rougher ground takes longer, since it needs finer blocks and may need the grid to be read again: with slopes of 70 degrees from cell to cell, such a survey takes about 0.4 s.
 
 ## What's proved, and what's tested
 Proved, for every grid and survey:
