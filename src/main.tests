@@ -1,4 +1,5 @@
 // These tests run the real main on a simulated machine.
+import sim
 import server/scenarios { CommandResult, run_command, start_command, write_file }
 
 const hill = """
@@ -112,5 +113,44 @@ test "a reader that goes away ends the tool with 141" with scenarios {
     process = start_command("{files} --margin 100")
     process.close_output()
     expect process.wait_for_exit(1m) == 141
+  })
+}
+
+// Each pair differs in its header and in its heights, so a mix of the two gives a third report.
+table Rewrite | before: Text               | after: Text {
+  same_size   | hill                       | moved(hill.replace("130", "131"))
+  longer      | hill                       | moved(hill.replace("130", "131.25"))
+  shorter     | hill                       | moved(hill.replace("-9999", "99"))
+  mended      | hill.replace("130", "13O") | moved(hill)
+  finished    | hill.replace(" -9999", "") | moved(hill)
+  damaged     | hill                       | moved(hill.replace("130", "13O"))
+}
+
+fn moved(contents: Str) -> Text { contents.replace("xllcorner 0", "xllcorner 9") }
+
+test "a grid that changes while it's being read is read again, whole" with scenarios {
+  with_tool(() => {
+    (rewrite, command) = (each(Rewrite.all), "{files} --margin 100 --density 2")
+    write_file("hill.asc", rewrite.after)
+    expected = run_command(command)
+
+    for operation in 1..100 {
+      write_file("hill.asc", rewrite.before)
+      (result, rewritten) = sim.pause_at_file_operation(
+        operation,
+        1m,
+        () => run_command(command),
+        _ => write_file("hill.asc", rewrite.after),
+      )
+
+      if rewritten is none {
+        expect operation > 10 and result != expected
+        return
+      }
+
+      expect result == expected
+    }
+
+    panic("the command takes fewer file operations")
   })
 }
