@@ -204,3 +204,24 @@ test "a sum is only settled if its bound is within the stated tolerance" (pull: 
     expect is_within_tolerance(total.pull, total.pull - total.error)
   }
 }
+
+// The grid is one area, so nothing is beyond the zone, and all of the error is the zone's.
+test "a zone that's summed too roughly is noticed, and summed again" {
+  ground = landscapes.make(each(Landscape.noise, :spikes, :checkers), 128, 40, 10.0, 900.0, 5)
+  (place, careless) =
+    (place_at(ground, 20.3, 9.9, 2000.0), Allowance { relative: 0.0, absolute: 1e9 })
+  var passes = 0
+  terrain = sum(
+    ground.grid,
+    1,
+    _ => ground.grid.viewpoint(place),
+    plan => {
+      passes += 1
+      ground.scan(plan)
+    },
+    careless,
+  )
+
+  expect passes > 1
+  expect is_within_tolerance(pull_of(terrain, 0, ground, place), plain.total_pull(ground, place))
+}
