@@ -9,19 +9,13 @@ test "a lone cell is counted once by each station, unless it's in the station's 
   (across, down) = (1 + rng.below(12), 1 + rng.below(12))
   (column, row) = (rng.below(across * area_side), rng.below(down * area_side))
 
-  var square = Area {}, detail = Pyramid(8, 8, 4), whole = Pyramid(across, down, area_side / 4)
+  var square = Area { width: area_side, depth: area_side }
+  var detail = Pyramid(8, 8, 4)
+  var whole = Pyramid(across, down, area_side / 4)
   (x, y) = (column % area_side, row % area_side)
   square.cells[y * area_side + x] = 900.0
-  detail.edit_leaf(
-    x / 16,
-    y / 16,
-    (edit leaf) => tiles.of_cells(square, x / 16 * 16, y / 16 * 16, 10.0, edit leaf),
-  )
-  detail.merge(10.0)
-  whole.edit_leaf(column / area_side, row / area_side, (edit leaf) => {
-    leaf = detail.tiles[detail.root()]
-  })
-
+  detail.summarize(square, 10.0)
+  whole.set_leaf(column / area_side, row / area_side, detail.tiles[detail.root()])
   whole.merge(10.0)
 
   var group = Group(), expected = List<F64>(), walker = Walker()

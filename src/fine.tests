@@ -2,14 +2,13 @@ import random
 import ./plain
 
 test "a lone cell is counted once by each station, unless it's one of the 16 nearest" (seed: u32) {
-  var rng = random.new(seed), square = Area {}, detail = Pyramid(8, 8, 4), walker = Walker()
+  var rng = random.new(seed)
+  var square = Area { width: area_side, depth: area_side }
+  var detail = Pyramid(8, 8, 4)
+  var walker = Walker()
   (column, row) = (rng.below(area_side), rng.below(area_side))
   square.cells[row * area_side + column] = 900.0
-  detail.edit_leaf(column / 16, row / 16, (edit leaf) => {
-    tiles.of_cells(square, column / 16 * 16, row / 16 * 16, 10.0, edit leaf)
-  })
-
-  detail.merge(10.0)
+  detail.summarize(square, 10.0)
 
   viewers = List.filled_by(batch_size, i => {
     reach = [4, 20, 300][i % 3]

@@ -96,6 +96,7 @@ pub type Findings {
   sums: List<(u32, Estimate)>,
   nearest: List<(u32, Row)>,  // those of a station's 16 nearest cells that are in the area
 }
+  claim tiles.has_shares(@tile)
 
 // What one core needs to work on areas.
 pub type Workspace {
@@ -104,12 +105,13 @@ pub type Workspace {
   walker: Walker = Walker(),
   viewers: List<Viewer> = [],
 }
+  claim @detail.has_shape(8, 8, 4)
 
 pub fn Workspace.new() -> Workspace { Workspace {} }
 
 // Works on the area that's been loaded into `square`.
 pub fn Workspace.visit(edit self, plan: Plan) -> Findings {
-  @summarize(plan.ground.cell_size)
+  @detail.summarize(@square, plan.ground.cell_size)
   tile = @detail.tiles[@detail.root()]
   var found = Findings {
     column: @square.column,
@@ -140,22 +142,6 @@ pub fn Workspace.visit(edit self, plan: Plan) -> Findings {
   }
 
   found
-}
-
-fn Workspace.summarize(edit self, cell_size: F64) {
-  for row in 0..area_side / 16 {
-    for column in 0..area_side / 16 {
-      @detail.edit_leaf(column, row, (edit leaf) => {
-        if column * 16 < @square.width and row * 16 < @square.depth {
-          tiles.of_cells(@square, column * 16, row * 16, F32(cell_size), edit leaf)
-        } else {
-          leaf = tiles.empty_tile
-        }
-      })
-    }
-  }
-
-  @detail.merge(cell_size)
 }
 
 fn Workspace.sum_at(edit self, plan: Plan, from: Size, to: Size, edit found: Findings) {
@@ -216,7 +202,7 @@ pub fn Tally.new(plan: Plan) -> Tally {
 }
 
 pub simd fn Tally.add(edit self, take found: Findings) {
-  @whole.edit_leaf(found.column, found.row, (edit leaf) => { leaf = found.tile })
+  @whole.set_leaf(found.column, found.row, found.tile)
   for (rank, sum) in found.sums {
     edit total = @sums[Int(rank)]
     total.pull += on_scale(sum.pull)

@@ -59,6 +59,22 @@ pub const empty_tile: Tile = Block {
 pub inline fn column_of(k: Int) -> Int { k % 2 + k / 4 % 2 * 2 }
 pub inline fn row_of(k: Int) -> Int { k / 2 % 2 + k / 8 * 2 }
 
+// The lane of the block in a column and a row of its tile.
+pub spec fn lane_at(column: Int, row: Int) -> Int {
+  column % 2 + row % 2 * 2 + column / 2 * 4 + row / 2 * 8
+}
+
+// The walks pass over a block that has none.
+pub spec fn has_ground(tile: Tile, k: Int) -> Bool { 0 <= k < lanes and tile.known[k] > 0.0 }
+
+pub spec fn is_blank(tile: Tile) -> Bool {
+  every k in 0..lanes { tile.known[k] == 0.0 }
+}
+
+pub spec fn has_shares(tile: Tile) -> Bool {
+  every k in 0..lanes { tile.known[k] >= 0.0 }
+}
+
 pub inline fn block_at(tile: Tile, k: Lane) -> Block<F32> {
   Block {
     known: tile.known[k],
@@ -86,6 +102,8 @@ inline fn set_spread(edit all: Spread<Row>, k: Lane, one: Spread<F32>) {
 
 // Fills in the fields that follow from the others.
 simd fn finish(edit tile: Tile) {
+  claim identical(tile.known, old tile.known)
+
   for k in 0..lanes {
     squares = tile.known[k] * tile.hh[k]
     tile.bulk[k] = squares.mul_add(tile.hh[k], tile.gg[k]).sqrt()
@@ -108,6 +126,16 @@ inline fn roughness(mean_square: F32, spread: Spread<F32>) -> F32 {
 pub simd fn of_cells(square: Area, left: Size, top: Size, cell_size: F32, edit tile: Tile) {
   require left <= area_side - 16, top <= area_side - 16
 
+  // No cell's ground is lost from its block.
+  claim has_shares(tile)
+  claim every x in 0..16 {
+    every y in 0..16 {
+      if not square.cells[(top + y) * area_side + left + x].is_nan() {
+        has_ground(tile, lane_at(x / 4, y / 4))
+      }
+    }
+  }
+
   window = square.cells[top * area_side + left..(top + 15) * area_side + left + 16]
   var lines = [[F32(0); lanes]; 16], cells = [[F32(0); lanes]; 16], sums = [F32(0); lanes]
   for j in 0..16 {
@@ -120,6 +148,15 @@ pub simd fn of_cells(square: Area, left: Size, top: Size, cell_size: F32, edit t
     }
   }
 
+  prove every x in 0..16 {
+    every y in 0..16 {
+      identical(
+        cells[y % 4 * 4 + x % 4][lane_at(x / 4, y / 4)],
+        square.cells[(top + y) * area_side + left + x],
+      )
+    }
+  }
+
   // A sum by halves is exact on level ground.
   for k in 0..lanes { sums[k] = sum16(j => cells[j][k]) }
   if masks.bitmask_x16(k => sums[k].is_nan()) == 0 {
@@ -128,11 +165,16 @@ pub simd fn of_cells(square: Area, left: Size, top: Size, cell_size: F32, edit t
     add_moments(cells, 0.25 / cell_size, false, edit tile)
   } else {
     for k in 0..lanes {
-      count = sum16(j => is_known(cells[j][k]))
+      invariant every i in 0..k { tile.known[i] >= 0.0 }
+      invariant every i in 0..k {
+        every j in 0..16 { cells[j][i].is_nan() or has_ground(tile, i) }
+      }
+
+      known = share_known(cells, k)
       highest = max16(j => if cells[j][k].is_nan() { F32.min_value() } else { cells[j][k] })
       below = sum16(j => if cells[j][k].is_nan() { 0.0 } else { cells[j][k] - highest })
-      tile.known[k] = count / 16.0
-      tile.height[k] = if count > 0.0 { highest + below / count } else { 0.0 }
+      tile.known[k] = known
+      tile.height[k] = if known > 0.0 { highest + below / (16.0 * known) } else { 0.0 }
       set_spread(edit tile.m, k, spread_of(j => is_known(cells[j][k])))
     }
 
@@ -146,7 +188,38 @@ inline fn is_known(height: F32) -> F32 {
   if height.is_nan() { 0.0 } else { 1.0 }
 }
 
+inline fn share_known(cells: [Row; 16], k: Lane) -> F32 {
+  claim result >= 0.0, every j in 0..16 { cells[j][k].is_nan() or result > 0.0 }
+
+  (a, b, c, d) = (
+    count_four(cells, 0, k),
+    count_four(cells, 4, k),
+    count_four(cells, 8, k),
+    count_four(cells, 12, k),
+  )
+  proof share_is_positive(a, b, c, d)
+  (a + b + (c + d)) / 16.0
+}
+
+proof fn share_is_positive(a: F32, b: F32, c: F32, d: F32) {
+  require 0.0 <= a <= 4.1, 0.0 <= b <= 4.1, 0.0 <= c <= 4.1, 0.0 <= d <= 4.1
+
+  spec share = (a + b + (c + d)) / 16.0
+  claim share >= 0.0
+  claim if a >= 0.9 { share >= 0.01 }, if b >= 0.9 { share >= 0.01 }
+  claim if c >= 0.9 { share >= 0.01 }, if d >= 0.9 { share >= 0.01 }
+}
+
+inline fn count_four(cells: [Row; 16], first: Size, k: Lane) -> F32 {
+  require first <= 12
+  claim 0.0 <= result <= 4.1, every j in first..first + 4 { cells[j][k].is_nan() or result >= 0.9 }
+
+  sum4(j => is_known(cells[first + j][k]))
+}
+
 inline fn add_moments(cells: [Row; 16], per_meter: F32, has_gaps: Bool, edit tile: Tile) {
+  claim identical(tile.known, old tile.known)
+
   var h = [[F32(0); lanes]; 16], g = [[F32(0); lanes]; 16]
   for j in 0..16 {
     for k in 0..lanes {
@@ -207,6 +280,15 @@ inline fn line_sums(cell: fn(Int) -> F32) -> LineSums {
 // and `side` is the width of their blocks in meters.
 pub simd fn of_quarters(quarters: [Tile], side: F32, edit tile: Tile) {
   require quarters.size == 4
+  proved require every quarter in quarters { has_shares(quarter) }
+
+  // No part's ground is lost from its block.
+  claim has_shares(tile)
+  claim every k in 0..lanes {
+    every j in 0..4 {
+      if has_ground(quarters[k / 4], k % 4 * 4 + j) { has_ground(tile, k) }
+    }
+  }
 
   // A block's four parts each get a tile, in which they're in the block's own lane.
   var parts = [empty_tile; 4]
@@ -222,7 +304,7 @@ pub simd fn of_quarters(quarters: [Tile], side: F32, edit tile: Tile) {
       0.0
     })
 
-    tile.known[k] = known / 4.0
+    tile.known[k] = if known > 0.0 { larger(known / 4.0, F32.smallest_normal()) } else { 0.0 }
     tile.height[k] = if known > 0.0 { below.mul_add(per_known, highest) } else { 0.0 }
     tile.hh[k] = per_known
   }
@@ -284,6 +366,11 @@ pub simd fn of_quarters(quarters: [Tile], side: F32, edit tile: Tile) {
 
 inline fn deal(quarters: [Tile], edit parts: [Tile; 4]) {
   require quarters.size == 4
+  claim every k in 0..lanes {
+    every j in 0..4 {
+      identical(parts[j].known[k], quarters[k / 4].known[k % 4 * 4 + j])
+    }
+  }
 
   deal_row(q => quarters[q].known, (j, row) => { parts[j].known = row })
   deal_row(q => quarters[q].height, (j, row) => { parts[j].height = row })
