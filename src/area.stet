@@ -21,6 +21,13 @@ pub fn area_at(position: F64, count: Size) -> Int {
   (position / F64(area_side)).to_int_clamped(0, count - 1)
 }
 
+// The same for a whole number of cells, and for `count` steps of any width.
+pub inline fn step_at(position: Int, width: Size, count: Size) -> Size {
+  require width > 0, count > 0
+
+  (position / width).clamp(0, count - 1)
+}
+
 // `fill` copies the grid's heights from an index on.
 pub inline fn Area.load(
   edit self,

@@ -247,7 +247,11 @@ inline fn weigh_block(
 
   allowed = masks.bitmask_x16(k => {
     allowance = Allowance { relative, absolute: absolute[k] }
-    allowance.allows(Estimate { pull: pulls[k], error: errors[k] }, centers.a2[k], scale.per_meter)
+    allowance.allows(
+      Estimate { pull: pulls[k], error: errors[k] },
+      series.sight_at(centers, k),
+      scale.per_meter,
+    )
   })
 
   taken = members & (allowed | (if scale.level > 0 { 0 } else { 0xffff }))

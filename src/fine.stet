@@ -6,6 +6,7 @@
 // and have no branch that's hard to predict.
 import masks
 import ./area { Area, area_side }
+import ./nearest { Corner }
 import ./pyramid { Node, Pyramid, Scale }
 import ./rows { Row, lanes, zeros }
 import ./series { Allowance, Estimate, Sight, sight_count }
@@ -13,9 +14,23 @@ import ./tiles { Tile, block_columns, block_rows }
 
 pub const batch_size = 32
 
-// A station, in cells from the area's northwest corner. x and y are the corner of a cell that's
-// nearest to it, and the rests make up the difference.
-pub data Viewer { x: F32, y: F32, x_rest: F32, y_rest: F32, height: F32 }
+// How far a station is from the corner of a cell that's nearest to it, along one axis.
+pub type Rest = F32 where -1.0 <= it <= 1.0
+
+// A station, in cells from the area's northwest corner. x and y are its nearest corner.
+pub type Viewer {
+  x: F32,
+  y: F32,
+  x_rest: Rest,
+  y_rest: Rest,
+  height: F32,
+  pub readonly corner: ProofOnly<Corner>,
+}
+  claim identical(@x, F32(@corner.x)), identical(@y, F32(@corner.y))
+
+pub inline fn Viewer.new(corner: Corner, x_rest: Rest, y_rest: Rest, height: F32) -> Viewer {
+  Viewer { x: F32(corner.x), y: F32(corner.y), x_rest, y_rest, height, corner: proof_only(corner) }
+}
 
 // In meters.
 type Sums { pulls: Row = zeros, errors: Row = zeros }
@@ -141,7 +156,11 @@ inline fn weigh_tile(
 
   known = if has_gaps { masks.bitmask_x16(k => tile.known[k] > 0.0) } else { u16(0xffff) }
   refused = known & ~masks.bitmask_x16(k => {
-    allowance.allows(Estimate { pull: pulls[k], error: errors[k] }, centers.a2[k], scale.per_meter)
+    allowance.allows(
+      Estimate { pull: pulls[k], error: errors[k] },
+      series.sight_at(centers, k),
+      scale.per_meter,
+    )
   })
 
   pairs = refused | (refused >> 1)

@@ -14,7 +14,7 @@ test "a lone cell is counted once by each station, unless it's one of the 16 nea
     reach = [4, 20, 300][i % 3]
     (x, y) = (column + rng.below(2 * reach) - reach, row + rng.below(2 * reach) - reach)
     (x_rest, y_rest) = (F32(rng.below(8) - 4) / 8.0, F32(rng.below(8) - 4) / 8.0)
-    Viewer { x: F32(x), y: F32(y), x_rest, y_rest, height: 0.0 }
+    Viewer(Corner { x, y }, x_rest, y_rest, 0.0)
   })
 
   // From opening only what's too close, to opening everything.

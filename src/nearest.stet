@@ -14,9 +14,22 @@ const tiny: F32 = 1e-24
 // Along one axis, the edge of a cell that's nearest to a position.
 pub inline fn corner_at(position: F64) -> F64 { (position + 0.5).floor() }
 
+// Where four cells meet, in cells from the northwest corner of the grid or of an area.
+pub data Corner { x: Int, y: Int }
+
+pub inline fn corner_of(view: Viewpoint) -> Corner {
+  Corner { x: whole(corner_at(view.x)), y: whole(corner_at(view.y)) }
+}
+
+// The cell is one of the 16 around the corner.
+pub spec fn Corner.is_near(self, column: Int, row: Int) -> Bool {
+  @x - 2 <= column < @x + 2 and @y - 2 <= row < @y + 2
+}
+
 // The column and row of the first of the cells.
 pub fn first_cell(view: Viewpoint) -> (Int, Int) {
-  (whole(corner_at(view.x)) - 2, whole(corner_at(view.y)) - 2)
+  corner = corner_of(view)
+  (corner.x - 2, corner.y - 2)
 }
 
 pub fn whole(cells: F64) -> Int {
@@ -36,8 +49,8 @@ pub simd fn weigh(heights: Row, view: Viewpoint, cell_size: CellSize) -> Nearest
     (x0, x1) = (lane_columns[k] - 2.0 - east, lane_columns[k] - 1.0 - east)
     (y0, y1) = (lane_rows[k] - 2.0 - south, lane_rows[k] - 1.0 - south)
     z = (heights[k] - height - rest).abs() * per_meter
-    (nw, ne) = (corner(x0, y0, z), corner(x1, y0, z))
-    (sw, se) = (corner(x0, y1, z), corner(x1, y1, z))
+    (nw, ne) = (distances_to(x0, y0, z), distances_to(x1, y0, z))
+    (sw, se) = (distances_to(x0, y1, z), distances_to(x1, y1, z))
 
     edges = edge(x1, y0, y1, ne, se)
       - edge(x0, y0, y1, nw, sw)
@@ -62,18 +75,18 @@ pub fn Nearest.total(self, view: Viewpoint) -> F64 {
 }
 
 // The distances to a corner, at the station's level and at the ground, and their difference.
-data Corner { level: F32, slant: F32, excess: F32 }
+data Distances { level: F32, slant: F32, excess: F32 }
 
-inline fn corner(x: F32, y: F32, z: F32) -> Corner {
+inline fn distances_to(x: F32, y: F32, z: F32) -> Distances {
   squared = x.mul_add(x, y.mul_add(y, tiny))
   (level, slant) = (squared.sqrt(), z.mul_add(z, squared).sqrt())
-  Corner { level, slant, excess: z * z / (level + slant) }
+  Distances { level, slant, excess: z * z / (level + slant) }
 }
 
 // x times the integral of 1 / level - 1 / slant, along an edge from y0 to y1. The integral of
 // 1 / distance along a line of length 1 is ln((sum + 1) / (sum - 1)), for the sum of its ends'
 // distances.
-inline fn edge(x: F32, y0: F32, y1: F32, start: Corner, end: Corner) -> F32 {
+inline fn edge(x: F32, y0: F32, y1: F32, start: Distances, end: Distances) -> F32 {
   (first, second) = (start.level + y0.abs(), end.level + y1.abs())
   beyond = larger(larger(y0, -y1), 0.0)
   levels_less_one = x.mul_add(x, tiny) * ((first + second) / (first * second)) + 2.0 * beyond
@@ -81,7 +94,7 @@ inline fn edge(x: F32, y0: F32, y1: F32, start: Corner, end: Corner) -> F32 {
 }
 
 // The solid angle of the ground from 0 to x, and from y0 to y1.
-inline fn angle(x: F32, y0: F32, y1: F32, z: F32, start: Corner, end: Corner) -> F32 {
+inline fn angle(x: F32, y0: F32, y1: F32, z: F32, start: Distances, end: Distances) -> F32 {
   atan2(
     x * z * (y1 * start.slant - y0 * end.slant),
     (z * z).mul_add(start.slant * end.slant, x * x * y0 * y1),

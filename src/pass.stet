@@ -1,19 +1,19 @@
 // One pass over a grid's areas, in any order. An area's cells and fine blocks are summed at the
 // stations that have it in their zone, and then dropped. Only its coarsest tile is kept, for the
 // other stations.
-import ./area { Area, area_side }
+import ./area { Area, area_side, step_at }
 import ./coarse { Zone }
-import ./fine { Viewer, Walker, batch_size }
+import ./fine { Rest, Viewer, Walker, batch_size }
 import ./gaps { Runs }
 import ./grid { Grid, Viewpoint }
-import ./nearest
+import ./nearest { Corner }
 import ./pyramid { Pyramid }
 import ./rows { Row, lanes }
 import ./series { Allowance, Estimate, Sum }
 import ./tiles { Tile }
 
 // A station, as the corner of a cell that's nearest to it and the rest of the way from there.
-pub data Visitor { x: F64, y: F64, x_rest: F32, y_rest: F32, height: F32 }
+pub data Visitor { corner: Corner, x_rest: Rest, y_rest: Rest, height: F32 }
 
 // A station's zone is its own area and those within `reach` of it. One that's outside the grid
 // takes the nearest area as its own. The visitors are the stations in the order of their own areas.
@@ -39,17 +39,22 @@ pub fn Plan.new(
   across = area.areas_across(ground)
   var starts = List.filled(slices * across * area.areas_down(ground) + 1, u32(0))
   var ranks = List.filled_by(count, station => {
-    visitor = Visitor(view_of(station))
-    slice = area.area_at(visitor.y, area.areas_down(ground)) * across * slices
-      + area.area_at(visitor.x * F64(slices), across * slices)
+    corner = nearest.corner_of(view_of(station))
+    slice = step_at(corner.y, area_side, area.areas_down(ground)) * across * slices
+      + step_at(corner.x, area_side / slices, across * slices)
     starts[slice] += 1
     u32(slice)
   })
 
   // Each count becomes an end, and then goes back to its start.
   for i in 1..starts.size { starts[i] += starts[i - 1] }
-  var visitors =
-    List.filled(count, Visitor { x: 0.0, y: 0.0, x_rest: 0.0, y_rest: 0.0, height: 0.0 })
+  var visitors = List.filled(count, Visitor {
+    corner: Corner { x: 0, y: 0 },
+    x_rest: 0.0,
+    y_rest: 0.0,
+    height: 0.0,
+  })
+
   for station in reverse 0..count {
     edit start = starts[Int(ranks[station])]
     start -= 1
@@ -63,18 +68,23 @@ pub fn Plan.new(
 // The height is rounded as the grid's are, so that ground at the station's height is level.
 inline fn Visitor.new(view: Viewpoint) -> Visitor {
   (x, y) = (nearest.corner_at(view.x), nearest.corner_at(view.y))
-  Visitor { x, y, x_rest: F32(view.x - x), y_rest: F32(view.y - y), height: F32(view.height) }
+  Visitor {
+    corner: nearest.corner_of(view),
+    x_rest: F32(view.x - x),
+    y_rest: F32(view.y - y),
+    height: F32(view.height),
+  }
 }
 
 // The station as it's seen from the area whose corner is at `left` and `top`.
-inline fn Visitor.viewer(self, left: F64, top: F64) -> Viewer {
-  Viewer { x: F32(@x - left), y: F32(@y - top), x_rest: @x_rest, y_rest: @y_rest, height: @height }
+inline fn Visitor.viewer(self, left: Size, top: Size) -> Viewer {
+  Viewer(Corner { x: @corner.x - left, y: @corner.y - top }, @x_rest, @y_rest, @height)
 }
 
 pub fn Plan.zone_of(self, visitor: Visitor) -> Zone<u32> {
   @zone_around(
-    area.area_at(visitor.x, area.areas_across(@ground)),
-    area.area_at(visitor.y, area.areas_down(@ground)),
+    step_at(visitor.corner.x, area_side, area.areas_across(@ground)),
+    step_at(visitor.corner.y, area_side, area.areas_down(@ground)),
   )
 }
 
@@ -145,14 +155,14 @@ pub fn Workspace.visit(edit self, plan: Plan) -> Findings {
 }
 
 fn Workspace.sum_at(edit self, plan: Plan, from: Size, to: Size, edit found: Findings) {
-  (left, top) = (F64(@square.column * area_side), F64(@square.row * area_side))
-  middle = F32(area_side / 2)
+  (left, top) = (@square.column * area_side, @square.row * area_side)
   @viewers.clear()
   for rank in from..to {
-    viewer = plan.visitors[rank].viewer(left, top)
-    @viewers.push(viewer)
-    if rows.larger((viewer.x - middle).abs(), (viewer.y - middle).abs()) < middle + 2.0 {
-      found.nearest.push((u32(rank), nearest_cells(@square, viewer)))
+    visitor = plan.visitors[rank]
+    @viewers.push(visitor.viewer(left, top))
+    (x, y) = (visitor.corner.x - left, visitor.corner.y - top)
+    if (-2 < x) & (x < area_side + 2) & (-2 < y) & (y < area_side + 2) {
+      found.nearest.push((u32(rank), nearest_cells(@square, x - 2, y - 2)))
     }
   }
 
@@ -168,8 +178,7 @@ fn Workspace.sum_at(edit self, plan: Plan, from: Size, to: Size, edit found: Fin
   for rank in from..to { found.sums.push((u32(rank), sums[rank - from])) }
 }
 
-fn nearest_cells(square: Area, viewer: Viewer) -> Row {
-  (left, top) = (nearest.whole(F64(viewer.x)) - 2, nearest.whole(F64(viewer.y)) - 2)
+fn nearest_cells(square: Area, left: Int, top: Int) -> Row {
   var heights = [F32.nan(); lanes]
   for row in max(top, 0)..min(top + 4, area_side) {
     for column in max(left, 0)..min(left + 4, area_side) {

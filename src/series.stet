@@ -29,10 +29,12 @@ pub data Sum { pull: F64, error: F64 }
 // A block may be wrong by this share of its own pull, plus this many meters.
 pub data Allowance { relative: F32, absolute: F32 }
 
-// `a2` is the block's 1 / r^2. A NaN, from a block that's right at the station, isn't allowed
-// either.
-pub inline fn Allowance.allows(self, guess: Estimate, a2: F32, per_meter: F32) -> Bool {
-  (a2 <= 1.0 / (least_distance * least_distance))
+pub inline fn is_far_enough(x: F32, y: F32) -> Bool {
+  x * x + y * y >= least_distance * least_distance
+}
+
+pub inline fn Allowance.allows(self, guess: Estimate, center: Sight<F32>, per_meter: F32) -> Bool {
+  is_far_enough(center.x, center.y)
     & (guess.error <= guess.pull.mul_add(@relative, @absolute * per_meter))
 }
 

@@ -181,10 +181,16 @@ fn fitted_part(i: Int, x: F64, y: F64, u: F64) -> F64 {
   F64(pull) / size * 2.0 * (x * x + y * y + u).pow(1.5)
 }
 
+fn seen_at(distance: F32) -> Sight<F32> { sight(distance, 0.0, 1.0, 0.0) }
+
 test "a block is only allowed from two sides away, and if its error fits" {
   allowance = Allowance { relative: 0.01, absolute: 3.0 }
-  expect allowance.allows(Estimate { pull: 100.0, error: 1.29 }, 0.25, 0.1)
-  expect not allowance.allows(Estimate { pull: 100.0, error: 1.31 }, 0.25, 0.1)
-  expect not allowance.allows(Estimate { pull: 100.0, error: 0.0 }, each(0.26, F32.nan()), 0.1)
-  expect not allowance.allows(Estimate { pull: 100.0, error: F32.nan() }, 0.25, 0.1)
+  expect allowance.allows(Estimate { pull: 100.0, error: 1.29 }, seen_at(2.0), 0.1)
+  expect not allowance.allows(Estimate { pull: 100.0, error: 1.31 }, seen_at(2.0), 0.1)
+  expect not allowance.allows(
+    Estimate { pull: 100.0, error: 0.0 },
+    seen_at(each(1.99, 0.0, F32.nan())),
+    0.1,
+  )
+  expect not allowance.allows(Estimate { pull: 100.0, error: F32.nan() }, seen_at(2.0), 0.1)
 }

@@ -98,7 +98,8 @@ fn finish_chunk(plan: Plan, tally: Tally, first: Size, edit pulls: [F64]) {
       var group = Group()
       for k, i in batch {
         visitor = plan.visitors[first + i]
-        (x, y) = (visitor.x + F64(visitor.x_rest), visitor.y + F64(visitor.y_rest))
+        (x, y) =
+          (F64(visitor.corner.x) + F64(visitor.x_rest), F64(visitor.corner.y) + F64(visitor.y_rest))
         absolute = plan.allowance.absolute * share * F32(spares[i] / usual_spare)
         group.set(k, x, y, visitor.height, absolute, plan.zone_of(visitor))
       }
