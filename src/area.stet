@@ -13,6 +13,14 @@ pub data Area {
   cells: List<F32> = List.filled(area_side * area_side, F32.nan()),
 } where width <= area_side and depth <= area_side and cells.size == area_side * area_side
 
+pub spec fn Area.is_padded(self) -> Bool {
+  every x in 0..area_side {
+    every y in 0..area_side {
+      (x < @width and y < @depth) or @cells[y * area_side + x].is_nan()
+    }
+  }
+}
+
 pub fn areas_across(ground: Grid) -> Size { ground.columns.ceil_div(area_side) }
 pub fn areas_down(ground: Grid) -> Size { ground.rows.ceil_div(area_side) }
 
@@ -36,11 +44,16 @@ pub inline fn Area.load(
   row: Size,
   fill: fn(Size, edit [F32]),
 ) {
+  proved require @is_padded()
+  claim @is_padded()
+
   (left, top) = (column * area_side, row * area_side)
   (width, depth) = (min(ground.columns - left, area_side), min(ground.rows - top, area_side))
   if width < @width or depth < @depth { @cells.fill(F32.nan()) }
   (@column, @row, @width, @depth) = (column, row, width, depth)
   for line in 0..depth {
+    invariant @is_padded()
+
     fill(
       (top + line) * ground.columns + left,
       edit @cells[line * area_side..line * area_side + width],

@@ -37,3 +37,8 @@ test "a lone cell is counted once by each station, unless it's one of the 16 nea
     }
   }
 }
+
+// The proof stops at making the 16 nearest cells level.
+test "a level cell has no pull, wherever it is" (x: F32, y: F32) {
+  expect rows.larger(series.of_cell(series.sight(x, y, 0.0, 0.0)), 0.0) == 0.0
+}

@@ -121,6 +121,9 @@ pub fn Workspace.new() -> Workspace { Workspace {} }
 
 // Works on the area that's been loaded into `square`.
 pub fn Workspace.visit(edit self, plan: Plan) -> Findings {
+  proved require @square.is_padded()
+  claim identical(@square, old @square)
+
   @detail.summarize(@square, plan.ground.cell_size)
   tile = @detail.tiles[@detail.root()]
   var found = Findings {
@@ -155,6 +158,8 @@ pub fn Workspace.visit(edit self, plan: Plan) -> Findings {
 }
 
 fn Workspace.sum_at(edit self, plan: Plan, from: Size, to: Size, edit found: Findings) {
+  proved require @detail.summarizes(@square)
+
   (left, top) = (@square.column * area_side, @square.row * area_side)
   @viewers.clear()
   for rank in from..to {

@@ -174,20 +174,24 @@ pub fn Pyramid.root(self) -> Size { @tiles.size - 1 }
 // The leaves are at level 0.
 pub fn Pyramid.top_level(self) -> Size { @levels.size - 1 }
 
-// The width of a level's blocks, in cells.
-fn Pyramid.side(self, level: Size) -> F64 { F64(@leaf_side << level) }
-
-// That width in meters, and the reciprocals of both.
+// The width of a level's blocks in meters, and the reciprocals of that and of their width in cells.
 pub data Scale { level: Size, meters: F32, per_meter: F32, per_cell: F32 }
 
+inline fn Scale.new(level: Size, side: F64, cell_size: F64) -> Scale {
+  meters = side * cell_size
+  Scale { level, meters: F32(meters), per_meter: F32(1.0 / meters), per_cell: F32(1.0 / side) }
+}
+
+pub spec fn Pyramid.scale_of(self, level: u8, cell_size: F64) -> Scale {
+  opaque
+  side = @leaf_side << level
+  Scale(level, if 0 <= side <= Int.max_value() { F64(side) } else { F64.nan() }, cell_size)
+}
+
 pub fn Pyramid.scale(self, level: Size, cell_size: F64) -> Scale {
-  meters = @side(level) * cell_size
-  Scale {
-    level,
-    meters: F32(meters),
-    per_meter: F32(1.0 / meters),
-    per_cell: F32(1.0 / @side(level)),
-  }
+  claim level < 64, result.level == level, identical(result, @scale_of(u8(level), cell_size))
+
+  Scale(level, F64(@leaf_side << level), cell_size)
 }
 
 pub inline fn Pyramid.set_leaf(edit self, column: Size, row: Size, tile: Tile) {
@@ -206,15 +210,19 @@ pub inline fn Pyramid.set_leaf(edit self, column: Size, row: Size, tile: Tile) {
   @tiles[@levels[0].index(column, row)] = tile
 }
 
-// Makes all the tiles of an area's own pyramid, whose leaves have blocks of 4 x 4 cells.
-pub fn Pyramid.summarize(edit self, square: Area, cell_size: F64) {
-  proved require @has_shape(8, 8, 4)
-  claim @has_shape(8, 8, 4)
-  claim every x in 0..square.width {
-    every y in 0..square.depth {
+pub spec fn Pyramid.summarizes(self, square: Area) -> Bool {
+  @has_shape(8, 8, 4) and every x in 0..area_side {
+    every y in 0..area_side {
       if not square.cells[y * area_side + x].is_nan() { @knows(Spot { column: x / 4, row: y / 4 }) }
     }
   }
+}
+
+// Makes all the tiles of an area's own pyramid, whose leaves have blocks of 4 x 4 cells.
+pub fn Pyramid.summarize(edit self, square: Area, cell_size: F64) {
+  proved require @has_shape(8, 8, 4)
+  proved require square.is_padded()
+  claim @summarizes(square)
 
   proof leaves_come_first(@levels, @nodes, @leaf_side)
   for index in 0..@levels[1].start {

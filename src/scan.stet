@@ -56,6 +56,8 @@ pub fn all_areas(file: GridFile, plan: Plan) -> Tally {
 fn work(file: GridFile, plan: Plan) {
   var reader = file.reader(), workspace = Workspace(), done = Done.nothing
   loop {
+    invariant workspace.square.is_padded()
+
     done = match take Jobs.next(done) {
       :read(number, list) => read(file, number, list, edit reader)
       :visit(strip, column) => {
@@ -78,6 +80,9 @@ fn read(file: GridFile, number: Size, take heights: List<F32>, edit reader: Piec
 }
 
 simd fn load(strip: Strip, ground: Grid, column: Size, edit workspace: Workspace) {
+  proved require workspace.square.is_padded()
+  claim workspace.square.is_padded()
+
   var at: Size = 0
   workspace.square.load(ground, column, strip.row, (from, edit line) => {
     var filled: Size = 0

@@ -27,6 +27,7 @@ spec fn are_stacked(levels: [Level]) -> Bool {
     and every height in 1..levels.size {
       (level, below) = (levels[height], levels[height - 1])
       level.start == below.end()
+        and (below.across > 1 or below.down > 1)
         and level.across == pairs_in(below.across)
         and level.down == pairs_in(below.down)
     }
@@ -258,4 +259,18 @@ proof fn cells_are_summarized(tile: Tile, leaf: Node, square: Area) {
     prove y * area_side + x == (leaf.row * 16 + y % 16) * area_side + leaf.column * 16 + x % 16
     prove has_ground(tile, tiles.lane_at(x % 16 / 4, y % 16 / 4))
   }
+}
+
+pub proof fn area_has_four_levels(tree: Pyramid) {
+  require tree.has_shape(8, 8, 4)
+  claim tree.top_level() == 3
+  claim every node in tree.nodes {
+    node.level <= 3 and (node.level > 0 or (node.column < 8 and node.row < 8))
+  }
+
+  levels = tree.levels
+  prove levels.size > 1, levels[1].across == 4, levels[1].down == 4
+  prove levels.size > 2, levels[2].across == 2, levels[2].down == 2
+  prove levels.size > 3, levels[3].across == 1, levels[3].down == 1
+  prove levels.size == 4 by { prove levels.size <= 4 or levels[4].start == levels[3].end() }
 }
