@@ -4,18 +4,37 @@
 // A station takes a block whole if its error is allowed, and otherwise goes on with its four parts.
 // It has its own bit in every step, so its sum doesn't depend on the others.
 import masks
-import ./pyramid { Pyramid, Scale }
+import ./pyramid { Node, Pyramid, Scale, Spot, above }
 import ./rows { Lane, Row, lanes, zeros }
 import ./series { Allowance, Estimate, Sight, Sum, sight_count }
-import ./tiles { block_columns, block_rows }
+import ./tiles { Tile, block_columns, block_rows, has_ground }
+
+part proofs/coarse
 
 // The areas from `west` to `east` and from `north` to `south`, inclusive.
 pub data Zone<T> { west: T, east: T, north: T, south: T }
 
+pub spec fn has_area(zone: Zone<u32>, column: Int, row: Int) -> Bool {
+  zone.west <= column <= zone.east and zone.north <= row <= zone.south
+}
+
+// A station, in cells from the grid's northwest corner. The rests make up what x and y lost to
+// rounding, so that F32 is precise enough on any grid.
+pub data Observer { x: F32, y: F32, x_rest: F32, y_rest: F32, height: F32 }
+
+pub inline fn Observer.new(x: F64, y: F64, height: F32) -> Observer {
+  Observer {
+    x: F32(x),
+    y: F32(y),
+    x_rest: F32(x - F64(F32(x))),
+    y_rest: F32(y - F64(F32(y))),
+    height,
+  }
+}
+
 type Indexes = [u32; lanes]
 
-// The stations, in cells from the grid's northwest corner. The rests make up what x and y lost to
-// rounding, so that F32 is precise enough on any grid.
+// An observer in each lane that has a bit in `members`.
 pub type Group {
   members: u16 = 0,
   x: Row = zeros,
@@ -34,18 +53,27 @@ pub type Group {
 
 pub fn Group.new() -> Group { Group {} }
 
-pub inline fn Group.set(
-  edit self,
-  k: Lane,
-  x: F64,
-  y: F64,
-  height: F32,
-  absolute: F32,
-  zone: Zone<u32>,
-) {
+inline fn Group.observer(self, k: Lane) -> Observer {
+  Observer { x: @x[k], y: @y[k], x_rest: @x_rest[k], y_rest: @y_rest[k], height: @height[k] }
+}
+
+spec fn Group.zone(self, k: Lane) -> Zone<u32> {
+  Zone {
+    west: @zones.west[k],
+    east: @zones.east[k],
+    north: @zones.north[k],
+    south: @zones.south[k],
+  }
+}
+
+pub spec fn Group.has(self, k: Lane, observer: Observer, zone: Zone<u32>) -> Bool {
+  has_bit(@members, k) and identical(@observer(k), observer) and @zone(k) == zone
+}
+
+pub inline fn Group.set(edit self, k: Lane, observer: Observer, absolute: F32, zone: Zone<u32>) {
   @members |= u16(1) << k
-  (@x[k], @y[k], @height[k], @absolute[k]) = (F32(x), F32(y), height, absolute)
-  (@x_rest[k], @y_rest[k]) = (F32(x - F64(F32(x))), F32(y - F64(F32(y))))
+  (@x[k], @y[k], @height[k], @absolute[k]) = (observer.x, observer.y, observer.height, absolute)
+  (@x_rest[k], @y_rest[k]) = (observer.x_rest, observer.y_rest)
   (@zones.west[k], @zones.east[k]) = (zone.west, zone.east)
   (@zones.north[k], @zones.south[k]) = (zone.north, zone.south)
 }
@@ -64,7 +92,11 @@ pub type Walker {
 
 pub fn Walker.new() -> Walker { Walker {} }
 
-type Sums { pulls: [F64; lanes] = [0.0; lanes], errors: [F64; lanes] = [0.0; lanes] }
+type Sums {
+  pulls: [F64; lanes] = [0.0; lanes],
+  errors: [F64; lanes] = [0.0; lanes],
+  levels: ProofOnly<List<LevelTerms>> = proof_only([]),
+}
 
 // `whole` has an area in each leaf. A leaf's blocks have no parts, so they're taken whatever their
 // errors.
@@ -75,18 +107,32 @@ pub fn Walker.sum(
   relative: F32,
   group: Group,
 ) -> [Sum; lanes] {
+  claim every k in 0..lanes {
+    every observer: Observer, zone: Zone<u32> {
+      if group.has(k, observer, zone) {
+        is_distant_sum(result[k], whole, cell_size, observer, zone)
+      }
+    }
+  }
+
+  spec scene = Scene { whole, cell_size, group }
   var sums = Sums {}, count = 4
   @quarters.grow_to(4, Step {})
   for i in 0..4 {
     @quarters[i] = Step { block: u32(whole.root() * lanes + 4 * i), members: group.members }
   }
 
-  for level in reverse 0..=whole.top_level() {
+  proof walk_begins(scene, sums, @quarters[..4])
+  for level in reverse 0..whole.top_level() + 1 {
+    invariant count <= @quarters.size, scene.is_walked(sums, @quarters[..count], level - 1)
+
     @blocks.grow_to(4 * count, Step {})
     @next_quarters.grow_to(8 * count, Step {})
     (outside, inside) =
       sort_by_zone(whole, level, group, @quarters[..count], edit @blocks, edit @next_quarters)
+    spec (before, quarters, opened) = (sums, @quarters[..count], @next_quarters[..inside])
     count = inside + weigh(
+      proof_only(scene),
       whole,
       whole.scale(level, cell_size),
       relative,
@@ -96,12 +142,24 @@ pub fn Walker.sum(
       edit @next_quarters[inside..],
       edit sums,
     )
+
+    spec refused = @next_quarters[inside..][..count - inside]
+    proof one_more_level(scene, before, sums, quarters, @blocks[..outside], opened, refused, level)
+    prove @next_quarters[..count] == opened + refused
     swap(edit @quarters, edit @next_quarters)
   }
 
   var found = [Sum { pull: 0.0, error: 0.0 }; lanes]
   for k in 0..lanes {
     found[k] = Sum { pull: sums.pulls[k], error: sums.errors[k] }
+  }
+
+  prove every k in 0..lanes {
+    if has_bit(group.members, k) {
+      is_distant_sum(found[k], whole, cell_size, group.observer(k), group.zone(k))
+    }
+  } by {
+    walk_ends(scene, sums, @quarters[..count], found[k], k)
   }
 
   found
@@ -118,49 +176,167 @@ simd fn sort_by_zone(
   edit outside: [Step],
   edit opened: [Step],
 ) -> (Size, Size) {
-  // The zones, in this level's blocks. An area is four of a leaf's blocks wide.
-  var west = [u32(0); lanes]
-  var north = [u32(0); lanes]
-  var width = [u32(0); lanes]
-  var depth = [u32(0); lanes]
-  for k in 0..lanes {
-    (west[k], north[k]) = ((group.zones.west[k] * 4) >> level, (group.zones.north[k] * 4) >> level)
-    width[k] = ((group.zones.east[k] * 4 + 3) >> level) - west[k]
-    depth[k] = ((group.zones.south[k] * 4 + 3) >> level) - north[k]
-  }
+  proved require are_steps(whole, quarters, 4, level)
+  claim result.0 <= outside.size, result.1 <= opened.size
+  claim are_sorted(whole, group, level, quarters, outside[..result.0], opened[..result.1])
+
+  // An area is four of a leaf's blocks wide.
+  (west, width) = in_blocks(group.zones.west, group.zones.east, level)
+  (north, depth) = in_blocks(group.zones.north, group.zones.south, level)
 
   var outside_count: Size = 0, opened_count: Size = 0
-  for quarter in quarters {
+  for i, quarter in quarters {
+    invariant outside_count <= outside.size, opened_count <= opened.size
+    invariant are_sorted(
+      whole,
+      group,
+      level,
+      quarters[..i],
+      outside[..outside_count],
+      opened[..opened_count],
+    )
+
     (index, first) = (Int(quarter.block / lanes), quarter.block % lanes / 4 * 4)
     (tile, node) = (whole.tiles[index], whole.nodes[index])
     (column, row) = (node.column * 4 + first / 4 % 2 * 2, node.row * 4 + first / 8 * 2)
     across = [spanning(west, width, column), spanning(west, width, column + 1)]
     down = [spanning(north, depth, row), spanning(north, depth, row + 1)]
+    proof quarter_begins(
+      whole,
+      group,
+      level,
+      quarters[..i],
+      quarter,
+      outside[..outside_count],
+      opened[..opened_count],
+    )
     for j in 0..4 {
+      invariant outside_count <= outside.size, opened_count <= opened.size
+      invariant are_partly_sorted(
+        whole,
+        group,
+        level,
+        quarters[..i],
+        quarter,
+        j,
+        outside[..outside_count],
+        opened[..opened_count],
+      )
+
+      spec (outside_before, opened_before) = (outside[..outside_count], opened[..opened_count])
+      prove are_spanning(
+        across[j % 2],
+        group.zones.west,
+        group.zones.east,
+        level,
+        column + j % 2,
+      ) by {
+        cases j
+      }
+
+      prove are_spanning(down[j / 2], group.zones.north, group.zones.south, level, row + j / 2) by {
+        cases j
+      }
+
       members = quarter.members * u16(tile.known[Int(first) + j] > 0.0)
       inside = members & across[j % 2] & down[j / 2]
-      outside[outside_count] = Step { block: quarter.block + u32(j), members: members ^ inside }
-      outside_count += Int(members != inside)
+      list_step(
+        Step { block: quarter.block + u32(j), members: members ^ inside },
+        edit outside,
+        edit outside_count,
+      )
       if level > 2 {
-        opened[opened_count] = Step { block: parts_of(node, first + u32(j)), members: inside }
-        opened_count += Int(inside != 0)
+        list_step(
+          Step { block: parts_of(node, first + u32(j)), members: inside },
+          edit opened,
+          edit opened_count,
+        )
       }
+
+      proof one_more_sorted(
+        whole,
+        group,
+        level,
+        quarters[..i],
+        quarter,
+        j,
+        across[j % 2],
+        down[j / 2],
+        members,
+        inside,
+        outside_before,
+        opened_before,
+        outside[..outside_count],
+        opened[..opened_count],
+      )
     }
+
+    proof quarter_ends(
+      whole,
+      group,
+      level,
+      quarters[..i],
+      quarter,
+      outside[..outside_count],
+      opened[..opened_count],
+    )
+    prove quarters[..i + 1] == quarters[..i] + [quarter]
   }
 
   (outside_count, opened_count)
 }
 
+// A step with no members is stored too, which saves a branch, but isn't counted.
+inline fn list_step(step: Step, edit steps: [Step], edit count: Size) {
+  claim count <= steps.size, old count < steps.size
+  claim is_listed(step.block, step.members, (old steps)[..old count], steps[..count])
+
+  steps[count] = step
+  count += Int(step.members != 0)
+}
+
+// Along one axis, the zones' first blocks at a level, and how far their last ones are from those.
+inline fn in_blocks(firsts: Indexes, lasts: Indexes, level: Size) -> (Indexes, Indexes) {
+  claim every k in 0..lanes {
+    result.0[k] == above(firsts[k] * 4, level)
+      and result.0[k] + result.1[k] == above(lasts[k] * 4 + 3, level)
+      and result.0[k] + result.1[k] <= u32.max_value()
+  }
+
+  var starts = [u32(0); lanes], lengths = [u32(0); lanes]
+  for k in 0..lanes {
+    invariant every i in 0..k {
+      starts[i] == above(firsts[i] * 4, level)
+        and starts[i] + lengths[i] == above(lasts[i] * 4 + 3, level)
+        and starts[i] + lengths[i] <= u32.max_value()
+    }
+
+    starts[k] = (firsts[k] * 4) >> level
+    lengths[k] = ((lasts[k] * 4 + 3) >> level) - starts[k]
+    proof shift_goes_up(firsts[k] * 4, level)
+    proof shift_goes_up(lasts[k] * 4 + 3, level)
+  }
+
+  (starts, lengths)
+}
+
 // A bit for each lane whose range has `position`. Before the start, the difference wraps past any
 // length.
 inline fn spanning(starts: Indexes, lengths: Indexes, position: u32) -> u16 {
+  claim every k in 0..lanes {
+    if starts[k] + lengths[k] <= u32.max_value() {
+      has_bit(result, k) == (starts[k] <= position <= starts[k] + lengths[k])
+    }
+  }
+
   masks.bitmask_x16(k => position -% starts[k] <= lengths[k])
 }
 
-inline fn parts_of(node: pyramid.Node, lane: u32) -> u32 { node.quarters * lanes + 4 * lane }
+inline fn parts_of(node: Node, lane: u32) -> u32 { node.quarters * lanes + 4 * lane }
 
 // Returns the number of blocks that are opened.
 simd fn weigh(
+  scene: ProofOnly<Scene>,
   whole: Pyramid,
   scale: Scale,
   relative: F32,
@@ -171,26 +347,39 @@ simd fn weigh(
   edit sums: Sums,
 ) -> Size {
   require sights.size == sight_count
+  proved require identical(whole, scene.whole), identical(group, scene.group), scale.level < 64
+  proved require identical(scale, whole.scale_of(u8(scale.level), scene.cell_size))
+  proved require are_steps(whole, blocks, 1, scale.level), scene.adds_up(sums)
+  claim result <= opened.size,
+    scene.has_level(old sums, sums, blocks, opened[..result], scale.level)
 
   var count: Size = 0, level = LevelSums {}
   for first in 0..blocks.size by sight_count {
+    invariant count <= opened.size
+    invariant scene.is_weighed(
+      level,
+      blocks[..min(first, blocks.size)],
+      opened[..count],
+      scale.level,
+    )
+
     steps = blocks[first..min(first + sight_count, blocks.size)]
     for i, step in steps {
-      (index, lane) = (Int(step.block / lanes), Int(step.block % lanes))
-      (tile, node) = (whole.tiles[index], whole.nodes[index])
-      series.look(edit sights[i], k => {
-        x = (node.left - group.x[k] - group.x_rest[k]).mul_add(scale.per_cell, block_columns[lane])
-        y = (node.top - group.y[k] - group.y_rest[k]).mul_add(scale.per_cell, block_rows[lane])
-        series.sight(x, y, (tile.height[lane] - group.height[k]) * scale.per_meter, tile.hh[lane])
-      })
+      invariant every j in 0..i { scene.sees(sights[j], scale, blocks[first + j].block) }
+
+      look_at(scene, whole, scale, group, step.block, edit sights[i])
     }
 
     for i, step in steps {
+      invariant count <= opened.size,
+        scene.is_weighed(level, blocks[..first + i], opened[..count], scale.level)
+
+      spec (before, opened_before) = (level, opened[..count])
       (index, lane) = (Int(step.block / lanes), step.block % lanes)
-      tile = whole.tiles[index]
-      refused = if tile.known[Int(lane)] < 1.0 {
+      block = tiles.block_at(whole.tiles[index], Int(lane))
+      taken = if block.known < 1.0 {
         weigh_block(
-          tiles.block_at(tile, Int(lane)),
+          block,
           sights[i],
           true,
           scale,
@@ -201,7 +390,7 @@ simd fn weigh(
         )
       } else {
         weigh_block(
-          tiles.block_at(tile, Int(lane)),
+          block,
           sights[i],
           false,
           scale,
@@ -212,23 +401,81 @@ simd fn weigh(
         )
       }
 
-      opened[count] = Step { block: parts_of(whole.nodes[index], lane), members: refused }
-      count += Int(refused != 0)
+      level.terms = proof_only(level.terms + [Step { block: step.block, members: taken }])
+      list_step(
+        Step { block: parts_of(whole.nodes[index], lane), members: step.members ^ taken },
+        edit opened,
+        edit count,
+      )
+      proof block_adds_up(scene, before, level, sights[i], scale, step.block, taken)
+      proof one_more_weighed(
+        scene,
+        before,
+        level,
+        blocks[..first + i],
+        step,
+        taken,
+        opened_before,
+        opened[..count],
+        scale.level,
+      )
+      prove blocks[..first + i + 1] == blocks[..first + i] + [step]
     }
   }
 
-  for k in 0..lanes {
-    sums.pulls[k] += (F64(level.pulls[k]) + F64(level.lost[k])) * F64(scale.meters)
-    sums.errors[k] += F64(level.errors[k] * scale.meters)
-  }
-
+  add_level(level, scale.meters, edit sums)
+  sums.levels =
+    proof_only(sums.levels + [LevelTerms { level: u8(scale.level), terms: level.terms }])
+  proof level_ends(scene, old sums, sums, level, blocks, opened[..count], scale.level)
   count
 }
 
-// In the blocks' side. A level may have very many, so `lost` keeps what's rounded off `pulls`.
-type LevelSums { pulls: Row = zeros, lost: Row = zeros, errors: Row = zeros }
+inline fn block_sight(
+  tile: Tile,
+  node: Node,
+  lane: Lane,
+  scale: Scale,
+  observer: Observer,
+) -> Sight<F32> {
+  x = (node.left - observer.x - observer.x_rest).mul_add(scale.per_cell, block_columns[lane])
+  y = (node.top - observer.y - observer.y_rest).mul_add(scale.per_cell, block_rows[lane])
+  series.sight(x, y, (tile.height[lane] - observer.height) * scale.per_meter, tile.hh[lane])
+}
 
-// Adds the block for those of `members` that take it, and returns the others.
+inline fn look_at(
+  scene: ProofOnly<Scene>,
+  whole: Pyramid,
+  scale: Scale,
+  group: Group,
+  block: u32,
+  edit centers: Sight<Row>,
+) {
+  proved require identical(whole, scene.whole), identical(group, scene.group)
+  claim scene.sees(centers, scale, block)
+
+  (index, lane) = (Int(block / lanes), Int(block % lanes))
+  (tile, node) = (whole.tiles[index], whole.nodes[index])
+  series.look(edit centers, k => block_sight(tile, node, lane, scale, group.observer(k)))
+}
+
+// In the blocks' side. A level may have very many, so `lost` keeps what's rounded off `pulls`.
+type LevelSums {
+  pulls: Row = zeros,
+  lost: Row = zeros,
+  errors: Row = zeros,
+  terms: ProofOnly<List<Step>> = proof_only([]),  // each block, with the stations that took it
+}
+
+inline fn add_level(level: LevelSums, meters: F32, edit sums: Sums) {
+  claim is_level_added(old sums, sums, level, meters), identical(sums.levels, old sums.levels)
+
+  for k in 0..lanes {
+    sums.pulls[k] += (F64(level.pulls[k]) + F64(level.lost[k])) * F64(meters)
+    sums.errors[k] += F64(level.errors[k] * meters)
+  }
+}
+
+// Adds the block for those of `members` that take it, and returns them.
 inline fn weigh_block(
   block: tiles.Block<F32>,
   centers: Sight<Row>,
@@ -239,6 +486,10 @@ inline fn weigh_block(
   members: u16,
   edit sums: LevelSums,
 ) -> u16 {
+  proved require has_gaps == (block.known < 1.0)
+  claim is_added(old sums, sums, block, centers, result), identical(sums.terms, old sums.terms)
+  claim result & members == result, scale.level > 0 or result == members
+
   var pulls = zeros, errors = zeros
   for k in 0..lanes {
     guess = series.of_block(block, series.sight_at(centers, k), has_gaps)
@@ -255,6 +506,17 @@ inline fn weigh_block(
   })
 
   taken = members & (allowed | (if scale.level > 0 { 0 } else { 0xffff }))
+  add_taken(pulls, errors, taken, edit sums)
+  taken
+}
+
+inline fn add_taken(pulls: Row, errors: Row, taken: u16, edit sums: LevelSums) {
+  claim identical(sums.terms, old sums.terms)
+  claim every k in 0..lanes {
+    guess = Estimate { pull: pulls[k], error: errors[k] }
+    identical(sums.lane(k), (old sums).lane(k).plus(guess, has_bit(taken, k)))
+  }
+
   for k in 0..lanes {
     is_taken = ((taken >> k) & 1) == 1
     pull = if is_taken { pulls[k] } else { 0.0 }
@@ -263,6 +525,94 @@ inline fn weigh_block(
     sums.pulls[k] = total
     sums.errors[k] = if is_taken { sums.errors[k] + errors[k] } else { sums.errors[k] }
   }
+}
 
-  members ^ taken
+// The rest says what `Walker.sum` claims. proofs/coarse.stet has the reasons.
+
+spec data LevelTerms { level: u8, terms: List<Step> }
+
+// All that a station's terms are worked out from. `k` is its lane.
+spec data View { whole: Pyramid, cell_size: F64, observer: Observer, k: Lane }
+
+spec data LaneSum { pull: F32, lost: F32, error: F32 }
+
+// A station that doesn't take a block adds zero.
+spec fn LaneSum.plus(self, guess: Estimate, is_taken: Bool) -> LaneSum {
+  pull = if is_taken { guess.pull } else { 0.0 }
+  total = @pull + pull
+  LaneSum {
+    pull: total,
+    lost: @lost + (pull - (total - @pull)),
+    error: if is_taken { @error + guess.error } else { @error },
+  }
+}
+
+spec fn estimate_of(view: View, block: u32) -> Estimate {
+  opaque
+  (index, lane) = (block / lanes, block % lanes)
+  if index >= view.whole.tiles.size { return Estimate { pull: 0.0, error: 0.0 } }
+  (tile, node) = (view.whole.tiles[index], view.whole.nodes[index])
+  center =
+    block_sight(tile, node, lane, view.whole.scale_of(node.level, view.cell_size), view.observer)
+  series.of_block(tiles.block_at(tile, lane), center, tile.known[lane] < 1.0)
+}
+
+spec fn level_sum(view: View, terms: [Step]) -> LaneSum {
+  last = terms.last() else return LaneSum { pull: 0.0, lost: 0.0, error: 0.0 }
+  level_sum(view, terms[..terms.size - 1])
+    .plus(estimate_of(view, last.block), has_bit(last.members, view.k))
+}
+
+spec fn with_level(sum: Sum, level: LaneSum, meters: F32) -> Sum {
+  Sum {
+    pull: sum.pull + (F64(level.pull) + F64(level.lost)) * F64(meters),
+    error: sum.error + F64(level.error * meters),
+  }
+}
+
+// What the vector code has in a station's lane after it has added these levels.
+spec fn total_of(view: View, levels: [LevelTerms]) -> Sum {
+  last = levels.last() else return Sum { pull: 0.0, error: 0.0 }
+  meters = view.whole.scale_of(last.level, view.cell_size).meters
+  with_level(total_of(view, levels[..levels.size - 1]), level_sum(view, last.terms), meters)
+}
+
+// The spot is in one of `width` blocks, from `block` on.
+spec fn covers(whole: Pyramid, block: Int, width: Int, spot: Spot) -> Bool {
+  (index, lane) = (block / lanes, block % lanes)
+  0 <= index < whole.nodes.size
+    and whole.nodes[index].holds(spot)
+    and lane <= spot.lane(whole.nodes[index].level) < lane + width
+}
+
+spec fn times_in(whole: Pyramid, steps: [Step], width: Int, k: Int, spot: Spot) -> Int {
+  steps.count(step => has_bit(step.members, k) and covers(whole, step.block, width, spot))
+}
+
+spec fn times_counted(whole: Pyramid, levels: [LevelTerms], k: Int, spot: Spot) -> Int {
+  levels.sum(level => times_in(whole, level.terms, 1, k, spot))
+}
+
+spec fn counts_once(found: Sum, levels: [LevelTerms], view: View, zone: Zone<u32>) -> Bool {
+  identical(found, total_of(view, levels)) and every spot: Spot {
+    if view.whole.knows(spot) {
+      times_counted(view.whole, levels, view.k, spot)
+        == if has_area(zone, spot.column / 4, spot.row / 4) { 0 } else { 1 }
+    }
+  }
+}
+
+// `found` is the total of some blocks, which have each known spot beyond the zone exactly once, and
+// none that's in it.
+pub spec fn is_distant_sum(
+  found: Sum,
+  whole: Pyramid,
+  cell_size: F64,
+  observer: Observer,
+  zone: Zone<u32>,
+) -> Bool {
+  opaque
+  any sums: Sums, k: Lane {
+    counts_once(found, sums.levels, View { whole, cell_size, observer, k }, zone)
+  }
 }

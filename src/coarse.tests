@@ -31,7 +31,7 @@ test "a lone cell is counted once by each station, unless it's in the station's 
     }
 
     // Each station opens different blocks.
-    group.set(k, east, south, 0.0, F32(10.0.powi(-rng.below(9))), zone)
+    group.set(k, Observer(east, south, 0.0), F32(10.0.powi(-rng.below(9))), zone)
     is_in_zone = (column / area_side - own_column).abs() <= reach
       and (row / area_side - own_row).abs() <= reach
     pull = 10.0 * plain.prism_pull(F64(column) - east, F64(row) - south, 1.0, 90.0)

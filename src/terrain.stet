@@ -5,7 +5,7 @@
 // fails has its distant blocks summed again more finely. If that isn't enough, it gets another pass
 // over the grid.
 import ./area
-import ./coarse { Group, Walker }
+import ./coarse { Group, Observer, Walker }
 import ./gaps { Gaps }
 import ./grid { Grid, Viewpoint }
 import ./pass { Plan, Tally }
@@ -101,7 +101,7 @@ fn finish_chunk(plan: Plan, tally: Tally, first: Size, edit pulls: [F64]) {
         (x, y) =
           (F64(visitor.corner.x) + F64(visitor.x_rest), F64(visitor.corner.y) + F64(visitor.y_rest))
         absolute = plan.allowance.absolute * share * F32(spares[i] / usual_spare)
-        group.set(k, x, y, visitor.height, absolute, plan.zone_of(visitor))
+        group.set(k, Observer(x, y, visitor.height), absolute, plan.zone_of(visitor))
       }
 
       distant =
