@@ -24,6 +24,10 @@ pub spec fn Area.is_padded(self) -> Bool {
 pub fn areas_across(ground: Grid) -> Size { ground.columns.ceil_div(area_side) }
 pub fn areas_down(ground: Grid) -> Size { ground.rows.ceil_div(area_side) }
 
+pub spec fn has(ground: Grid, column: Int, row: Int) -> Bool {
+  0 <= column < areas_across(ground) and 0 <= row < areas_down(ground)
+}
+
 // Along one axis, the one of `count` areas that's nearest to a position in cells.
 pub fn area_at(position: F64, count: Size) -> Int {
   (position / F64(area_side)).to_int_clamped(0, count - 1)

@@ -1,7 +1,8 @@
 // Grids for tests.
 import random
 import ./grid { CellSize, Grid, Place, Side }
-import ./pass { Plan, Tally, Workspace }
+import ./pass { Tally, Workspace }
+import ./plan { Plan }
 import ./area
 import ./terrain { Terrain }
 

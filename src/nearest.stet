@@ -21,6 +21,10 @@ pub inline fn corner_of(view: Viewpoint) -> Corner {
   Corner { x: whole(corner_at(view.x)), y: whole(corner_at(view.y)) }
 }
 
+pub spec fn Corner.is_nearest_to(self, view: Viewpoint) -> Bool {
+  corner_at(view.x).to_int() == @x and corner_at(view.y).to_int() == @y
+}
+
 // The cell is one of the 16 around the corner.
 pub spec fn Corner.is_near(self, column: Int, row: Int) -> Bool {
   @x - 2 <= column < @x + 2 and @y - 2 <= row < @y + 2

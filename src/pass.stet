@@ -1,101 +1,14 @@
 // One pass over a grid's areas, in any order. An area's cells and fine blocks are summed at the
 // stations that have it in their zone, and then dropped. Only its coarsest tile is kept, for the
 // other stations.
-import ./area { Area, area_side, step_at }
-import ./coarse { Zone }
-import ./fine { Rest, Viewer, Walker, batch_size }
+import ./area { Area, area_side }
+import ./fine { Viewer, Walker, batch_size }
 import ./gaps { Runs }
-import ./grid { Grid, Viewpoint }
-import ./nearest { Corner }
+import ./plan { Plan }
 import ./pyramid { Pyramid }
 import ./rows { Row, lanes }
-import ./series { Allowance, Estimate, Sum }
+import ./series { Estimate, Sum }
 import ./tiles { Tile }
-
-// A station, as the corner of a cell that's nearest to it and the rest of the way from there.
-pub data Visitor { corner: Corner, x_rest: Rest, y_rest: Rest, height: F32 }
-
-// A station's zone is its own area and those within `reach` of it. One that's outside the grid
-// takes the nearest area as its own. The visitors are the stations in the order of their own areas.
-pub type Plan {
-  pub readonly ground: Grid,
-  pub readonly allowance: Allowance,
-  reach: Size,
-  pub readonly visitors: List<Visitor>,
-  pub readonly ranks: List<u32>,  // each station's place among the visitors
-  starts: List<u32>,              // the first visitor from each slice of each area
-}
-
-// Within an area, they go from west to east in this many steps, which keeps neighbors together.
-const slices = 4
-
-pub fn Plan.new(
-  ground: Grid,
-  count: Size,
-  view_of: fn(Size) -> Viewpoint,
-  reach: Size,
-  allowance: Allowance,
-) -> Plan {
-  across = area.areas_across(ground)
-  var starts = List.filled(slices * across * area.areas_down(ground) + 1, u32(0))
-  var ranks = List.filled_by(count, station => {
-    corner = nearest.corner_of(view_of(station))
-    slice = step_at(corner.y, area_side, area.areas_down(ground)) * across * slices
-      + step_at(corner.x, area_side / slices, across * slices)
-    starts[slice] += 1
-    u32(slice)
-  })
-
-  // Each count becomes an end, and then goes back to its start.
-  for i in 1..starts.size { starts[i] += starts[i - 1] }
-  var visitors = List.filled(count, Visitor {
-    corner: Corner { x: 0, y: 0 },
-    x_rest: 0.0,
-    y_rest: 0.0,
-    height: 0.0,
-  })
-
-  for station in reverse 0..count {
-    edit start = starts[Int(ranks[station])]
-    start -= 1
-    ranks[station] = start
-    visitors[Int(start)] = Visitor(view_of(station))
-  }
-
-  Plan { ground, allowance, reach, visitors, ranks, starts }
-}
-
-// The height is rounded as the grid's are, so that ground at the station's height is level.
-inline fn Visitor.new(view: Viewpoint) -> Visitor {
-  (x, y) = (nearest.corner_at(view.x), nearest.corner_at(view.y))
-  Visitor {
-    corner: nearest.corner_of(view),
-    x_rest: F32(view.x - x),
-    y_rest: F32(view.y - y),
-    height: F32(view.height),
-  }
-}
-
-// The station as it's seen from the area whose corner is at `left` and `top`.
-inline fn Visitor.viewer(self, left: Size, top: Size) -> Viewer {
-  Viewer(Corner { x: @corner.x - left, y: @corner.y - top }, @x_rest, @y_rest, @height)
-}
-
-pub fn Plan.zone_of(self, visitor: Visitor) -> Zone<u32> {
-  @zone_around(
-    step_at(visitor.corner.x, area_side, area.areas_across(@ground)),
-    step_at(visitor.corner.y, area_side, area.areas_down(@ground)),
-  )
-}
-
-fn Plan.zone_around(self, column: Int, row: Int) -> Zone<u32> {
-  Zone {
-    west: u32(max(column - @reach, 0)),
-    east: u32(min(column + @reach, area.areas_across(@ground) - 1)),
-    north: u32(max(row - @reach, 0)),
-    south: u32(min(row + @reach, area.areas_down(@ground) - 1)),
-  }
-}
 
 // What an area adds to a pass. The numbers are visitors'.
 pub type Findings {
@@ -121,6 +34,8 @@ pub fn Workspace.new() -> Workspace { Workspace {} }
 
 // Works on the area that's been loaded into `square`.
 pub fn Workspace.visit(edit self, plan: Plan) -> Findings {
+  require @square.column < area.areas_across(plan.ground),
+    @square.row < area.areas_down(plan.ground)
   proved require @square.is_padded()
   claim identical(@square, old @square)
 
@@ -140,17 +55,12 @@ pub fn Workspace.visit(edit self, plan: Plan) -> Findings {
     found.gaps = gaps.runs_in(@square)
   }
 
-  // An area is in the zones of just the stations that are in its own.
-  zone = plan.zone_around(@square.column, @square.row)
-  across = area.areas_across(plan.ground)
-  for row in Int(zone.north)..=Int(zone.south) {
-    (from, to) = (
-      plan.starts[slices * (row * across + Int(zone.west))],
-      plan.starts[slices * (row * across + Int(zone.east) + 1)],
-    )
-    found.sums.reserve(Int(to - from))
-    for first in Int(from)..Int(to) by batch_size {
-      @sum_at(plan, first, min(first + batch_size, Int(to)), edit found)
+  (first_row, end_row) = plan.rows_around(@square.row)
+  for home in first_row..end_row {
+    (from, to) = plan.visitors_from(home, @square.column, @square.row)
+    found.sums.reserve(to - from)
+    for first in from..to by batch_size {
+      @sum_at(plan, first, min(first + batch_size, to), edit found)
     }
   }
 

@@ -8,7 +8,8 @@ import ./area { area_side }
 import ./ascii_grid { GridFile, PieceReader }
 import ./grid { Grid }
 import ./heights { BadWord }
-import ./pass { Findings, Plan, Tally, Workspace }
+import ./pass { Findings, Tally, Workspace }
+import ./plan { Plan }
 
 // The grid's heights from index `first` up to `end` are at the start of the list.
 data Piece { first: Size, end: Size, heights: Frozen<List<F32>> }

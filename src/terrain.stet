@@ -5,10 +5,11 @@
 // fails has its distant blocks summed again more finely. If that isn't enough, it gets another pass
 // over the grid.
 import ./area
-import ./coarse { Group, Observer, Walker }
+import ./coarse { Group, Walker }
 import ./gaps { Gaps }
 import ./grid { Grid, Viewpoint }
-import ./pass { Plan, Tally }
+import ./pass { Tally }
+import ./plan { Plan }
 import ./rows { Row, lanes }
 import ./series { Allowance, Sum }
 
@@ -97,11 +98,8 @@ fn finish_chunk(plan: Plan, tally: Tally, first: Size, edit pulls: [F64]) {
     for batch in waiting.chunks(lanes) {
       var group = Group()
       for k, i in batch {
-        visitor = plan.visitors[first + i]
-        (x, y) =
-          (F64(visitor.corner.x) + F64(visitor.x_rest), F64(visitor.corner.y) + F64(visitor.y_rest))
         absolute = plan.allowance.absolute * share * F32(spares[i] / usual_spare)
-        group.set(k, Observer(x, y, visitor.height), absolute, plan.zone_of(visitor))
+        group.set(k, plan.visitors[first + i].observer(), absolute, plan.zone_of(first + i))
       }
 
       distant =
