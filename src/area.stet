@@ -28,6 +28,52 @@ pub spec fn has(ground: Grid, column: Int, row: Int) -> Bool {
   0 <= column < areas_across(ground) and 0 <= row < areas_down(ground)
 }
 
+// Areas are numbered row by row.
+pub spec fn number_of(ground: Grid, column: Int, row: Int) -> Int {
+  opaque
+  row * areas_across(ground) + column
+}
+
+pub proof fn numbers_differ(ground: Grid, column: Int, row: Int) {
+  require has(ground, column, row)
+  claim 0 <= number_of(ground, column, row) < areas_across(ground) * areas_down(ground)
+  claim every other_column: Size, other_row: Size {
+    if has(ground, other_column, other_row) and (other_column != column or other_row != row) {
+      number_of(ground, other_column, other_row) != number_of(ground, column, row)
+    }
+  } by {
+    unfold number_of(ground, other_column, other_row)
+    prove if other_row < row {
+      (other_row + 1) * areas_across(ground) <= row * areas_across(ground)
+    }
+
+    prove if other_row > row {
+      (row + 1) * areas_across(ground) <= other_row * areas_across(ground)
+    }
+  }
+
+  unfold number_of(ground, column, row)
+  prove (row + 1) * areas_across(ground) <= areas_down(ground) * areas_across(ground)
+}
+
+// Each of an area's cells has the height of its own place in the grid.
+pub spec fn are_cells_of(
+  cells: [F32],
+  ground: Grid,
+  heights: [F32],
+  column: Int,
+  row: Int,
+) -> Bool {
+  cells.size == area_side * area_side and every x in 0..area_side {
+    every y in 0..area_side {
+      identical(
+        cells[y * area_side + x],
+        ground.height_at(heights, column * area_side + x, row * area_side + y),
+      )
+    }
+  }
+}
+
 // Along one axis, the one of `count` areas that's nearest to a position in cells.
 pub fn area_at(position: F64, count: Size) -> Int {
   (position / F64(area_side)).to_int_clamped(0, count - 1)

@@ -23,9 +23,9 @@ pub type Rest = F32 where -1.0 <= it <= 1.0
 pub type Viewer {
   x: F32,
   y: F32,
-  x_rest: Rest,
-  y_rest: Rest,
-  height: F32,
+  pub readonly x_rest: Rest,
+  pub readonly y_rest: Rest,
+  pub readonly height: F32,
   pub readonly corner: ProofOnly<Corner>,
 }
   claim identical(@x, F32(@corner.x)), identical(@y, F32(@corner.y))

@@ -22,6 +22,16 @@ pub data Grid { west: F64, south: F64, cell_size: CellSize, columns: Side, rows:
 pub fn Grid.east(self) -> F64 { @west + F64(@columns) * @cell_size }
 pub fn Grid.north(self) -> F64 { @south + F64(@rows) * @cell_size }
 
+// `heights` are the grid's, row by row from the north. Like a gap, all that's beyond it is a NaN.
+pub spec fn Grid.height_at(self, heights: [F32], column: Int, row: Int) -> F32 {
+  opaque
+  if 0 <= column < @columns and 0 <= row < @rows {
+    heights.get(row * @columns + column) else F32.nan()
+  } else {
+    F32.nan()
+  }
+}
+
 pub fn Grid.viewpoint(self, place: Place) -> Viewpoint {
   Viewpoint {
     x: (place.east - @west) / @cell_size,

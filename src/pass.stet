@@ -4,11 +4,14 @@
 import ./area { Area, area_side }
 import ./fine { Viewer, Walker, batch_size }
 import ./gaps { Runs }
-import ./plan { Plan }
-import ./pyramid { Pyramid }
-import ./rows { Row, lanes }
+import ./grid { Grid }
+import ./plan { Plan, Visitor }
+import ./pyramid { Pyramid, Spot }
+import ./rows { Lane, Row, lanes }
 import ./series { Estimate, Sum }
 import ./tiles { Tile }
+
+part proofs/pass
 
 // What an area adds to a pass. The numbers are visitors'.
 pub type Findings {
@@ -18,6 +21,7 @@ pub type Findings {
   gaps: List<Runs>,
   sums: List<(u32, Estimate)>,
   nearest: List<(u32, Row)>,  // those of a station's 16 nearest cells that are in the area
+  cells: ProofOnly<List<F32>>,
 }
   claim tiles.has_shares(@tile)
 
@@ -38,6 +42,7 @@ pub fn Workspace.visit(edit self, plan: Plan) -> Findings {
     @square.row < area.areas_down(plan.ground)
   proved require @square.is_padded()
   claim identical(@square, old @square)
+  claim result.is_of(plan, @square)
 
   @detail.summarize(@square, plan.ground.cell_size)
   tile = @detail.tiles[@detail.root()]
@@ -48,6 +53,7 @@ pub fn Workspace.visit(edit self, plan: Plan) -> Findings {
     gaps: [],
     sums: [],
     nearest: [],
+    cells: proof_only(@square.cells),
   }
 
   // The share that's known is exact here, as a block has only 1,024 cells.
@@ -55,11 +61,23 @@ pub fn Workspace.visit(edit self, plan: Plan) -> Findings {
     found.gaps = gaps.runs_in(@square)
   }
 
+  proof root_has_the_ground(@detail, @square)
+  spec start = found
   (first_row, end_row) = plan.rows_around(@square.row)
   for home in first_row..end_row {
+    invariant identical(@square, old @square),
+      @detail.summarizes(@square),
+      found.goes_on_from(start, plan)
+    invariant found.has_visitors_before(plan, home, 0)
+
     (from, to) = plan.visitors_from(home, @square.column, @square.row)
     found.sums.reserve(to - from)
     for first in from..to by batch_size {
+      invariant identical(@square, old @square),
+        @detail.summarizes(@square),
+        found.goes_on_from(start, plan)
+      invariant found.has_visitors_before(plan, home, first)
+
       @sum_at(plan, first, min(first + batch_size, to), edit found)
     }
   }
@@ -68,11 +86,39 @@ pub fn Workspace.visit(edit self, plan: Plan) -> Findings {
 }
 
 fn Workspace.sum_at(edit self, plan: Plan, from: Size, to: Size, edit found: Findings) {
-  proved require @detail.summarizes(@square)
+  require from <= to
+  proved require @detail.summarizes(@square),
+    to <= plan.visitors.size,
+    found.has_right_entries(plan)
+  proved require found.column == @square.column,
+    found.row == @square.row,
+    identical(found.cells, @square.cells)
+  claim identical(@square, old @square),
+    identical(@detail, old @detail),
+    found.goes_on_from(old found, plan)
+  claim every rank in 0..plan.visitors.size {
+    times_listed(found.sums, rank) == times_listed((old found).sums, rank) + Int(from <= rank < to)
+  }
+
+  claim every rank in 0..plan.visitors.size {
+    if from <= rank < to or (old found).has_nearest(plan, rank) { found.has_nearest(plan, rank) }
+  }
 
   (left, top) = (@square.column * area_side, @square.row * area_side)
   @viewers.clear()
   for rank in from..to {
+    invariant @viewers.size == rank - from
+    invariant every i in 0..@viewers.size {
+      plan.visitors[from + i].is_seen_as(@viewers[i], left, top)
+    }
+
+    invariant found.goes_on_from(old found, plan), identical(found.sums, (old found).sums)
+    invariant every other in 0..plan.visitors.size {
+      if from <= other < rank or (old found).has_nearest(plan, other) {
+        found.has_nearest(plan, other)
+      }
+    }
+
     visitor = plan.visitors[rank]
     @viewers.push(visitor.viewer(left, top))
     (x, y) = (visitor.corner.x - left, visitor.corner.y - top)
@@ -90,14 +136,41 @@ fn Workspace.sum_at(edit self, plan: Plan, from: Size, to: Size, edit found: Fin
     @viewers,
     edit sums[..to - from],
   )
-  for rank in from..to { found.sums.push((u32(rank), sums[rank - from])) }
+  spec with_nearest = found
+  for rank in from..to {
+    invariant found.goes_on_from(old found, plan), identical(found.nearest, with_nearest.nearest)
+    invariant every other in 0..plan.visitors.size {
+      times_listed(found.sums, other)
+        == times_listed((old found).sums, other) + Int(from <= other < rank)
+    }
+
+    proof viewer_is_shown(
+      found.share_of(sums[rank - from]),
+      plan.ground,
+      plan.visitors[rank],
+      @viewers[rank - from],
+    )
+    found.sums.push((u32(rank), sums[rank - from]))
+  }
 }
 
 fn nearest_cells(square: Area, left: Int, top: Int) -> Row {
+  claim every k in 0..lanes {
+    identical(result[k], cell_at(square.cells, left + k % 4, top + k / 4))
+  }
+
   var heights = [F32.nan(); lanes]
-  for row in max(top, 0)..min(top + 4, area_side) {
-    for column in max(left, 0)..min(left + 4, area_side) {
-      heights[(row - top) * 4 + column - left] = square.cells[row * area_side + column]
+  for k in 0..lanes {
+    invariant every j in 0..lanes {
+      identical(
+        heights[j],
+        if j < k { cell_at(square.cells, left + j % 4, top + j / 4) } else { F32.nan() },
+      )
+    }
+
+    (column, row) = (left + k % 4, top + k / 4)
+    if 0 <= column < area_side and 0 <= row < area_side {
+      heights[k] = square.cells[row * area_side + column]
     }
   }
 
@@ -112,37 +185,221 @@ pub data Tally {
   sums: List<Sum>,
   nearest: List<Row>,
   across: Size,
+  is_added: List<Bool>,                  // for each area
+  shares: ProofOnly<List<List<Share>>>,  // what each sum is made of
 }
 
 pub fn Tally.new(plan: Plan) -> Tally {
+  claim every heights: List<F32> { result.is_right(plan, heights) }
+
   (across, down) = (area.areas_across(plan.ground), area.areas_down(plan.ground))
-  Tally {
+  tally = Tally {
     whole: Pyramid(across, down, area_side / 4),
     gaps: gaps.Gaps { areas: List.filled(across * down, []) },
     sums: List.filled(plan.visitors.size, Sum { pull: 0.0, error: 0.0 }),
     nearest: List.filled(plan.visitors.size, [F32.nan(); lanes]),
     across,
+    is_added: List.filled(across * down, false),
+    shares: proof_only(no_shares(plan.visitors.size)),
   }
+
+  prove every column: Size, row: Size { not tally.has_added(plan.ground, column, row) }
+  tally
 }
 
+// The areas come from several cores, through a lock that no proof can see into. So this checks that
+// none comes twice, and `is_complete` that none is missing.
 pub simd fn Tally.add(edit self, take found: Findings) {
-  @whole.set_leaf(found.column, found.row, found.tile)
-  for (rank, sum) in found.sums {
-    edit total = @sums[Int(rank)]
-    total.pull += on_scale(sum.pull)
-    total.error += on_scale(sum.error)
-  }
-
-  for (rank, heights) in found.nearest {
-    edit known = @nearest[Int(rank)]
-    for k in 0..lanes {
-      known[k] = if heights[k].is_nan() { known[k] } else { heights[k] }
+  claim every plan: Plan, heights: List<F32> {
+    if (old self).is_right(plan, heights) and found.is_right(plan, heights) {
+      @is_right(plan, heights)
     }
   }
 
-  @gaps.areas[found.row * @across + found.column] = take found.gaps
+  spec given = found
+  number = found.row * @across + found.column
+  if @is_added[number] { panic("each area is handed out once") }
+  @is_added[number] = true
+  @whole.set_leaf(found.column, found.row, found.tile)
+  add_sums(found, edit @sums, edit @shares)
+  add_nearest(found.nearest, edit @nearest)
+  @gaps.areas[number] = take found.gaps
+  prove every plan: Plan, heights: List<F32> {
+    if (old self).is_right(plan, heights) and given.is_right(plan, heights) {
+      @is_right(plan, heights)
+    }
+  } by {
+    one_more_area(old self, self, given, plan, heights)
+  }
+}
+
+pub fn Tally.is_complete(self) -> Bool { @is_added.all(is_added => is_added) }
+
+inline fn add_sums(found: Findings, edit sums: [Sum], edit shares: ProofOnly<List<List<Share>>>) {
+  claim if are_totals(old sums, old shares) {
+    are_shared(found, found.sums.size, old shares, shares, sums)
+  }
+
+  for i, (rank, sum) in found.sums {
+    invariant if are_totals(old sums, old shares) { are_shared(found, i, old shares, shares, sums) }
+
+    spec (sums_before, shares_before) = (sums, shares)
+    edit total = sums[Int(rank)]
+    total.pull += on_scale(sum.pull)
+    total.error += on_scale(sum.error)
+    shares = proof_only(with_share(shares, rank, found.share_of(sum)))
+    proof if are_totals(old sums, old shares) {
+      one_more_share(found, i, old shares, shares_before, sums_before, sums)
+    }
+  }
+}
+
+inline fn add_nearest(found: [(u32, Row)], edit nearest: [Row]) {
+  claim are_filled_in(found, old nearest, nearest)
+
+  for i, (rank, heights) in found {
+    invariant are_filled_in(found[..i], old nearest, nearest)
+
+    spec before = nearest
+    fill_in(heights, edit nearest[Int(rank)])
+    proof one_more_filled_in(found[..i], found[i], old nearest, before, nearest)
+    prove identical(found[..i + 1], found[..i] + [found[i]])
+  }
+}
+
+inline fn fill_in(heights: Row, edit known: Row) {
+  claim every k in 0..lanes {
+    identical(known[k], if heights[k].is_nan() { (old known)[k] } else { heights[k] })
+  }
+
+  for k in 0..lanes {
+    known[k] = if heights[k].is_nan() { known[k] } else { heights[k] }
+  }
 }
 
 // Rounds to a multiple of 2^-32 m. No pull reaches 2^18 m, so these add up exactly, and the order
 // of the areas can't change a sum.
 inline fn on_scale(meters: F32) -> F64 { F64(meters) + 1_572_864.0 - 1_572_864.0 }
+
+// The rest says what's claimed of a pass. proofs/pass.stet has the reasons.
+
+// What one area adds to a station's sum.
+pub spec data Share { column: Int, row: Int, cells: List<F32>, estimate: Estimate }
+
+// It has each of its cells once, apart from the station's 16 nearest.
+spec fn Share.is_sum(self, ground: Grid, visitor: Visitor) -> Bool {
+  opaque
+  any viewer: Viewer {
+    visitor.is_seen_as(viewer, @column * area_side, @row * area_side)
+      and fine.is_area_sum(@estimate, @cells, ground.cell_size, viewer)
+  }
+}
+
+// And those cells are the grid's.
+pub spec fn Share.is_right(self, ground: Grid, heights: [F32], visitor: Visitor) -> Bool {
+  opaque
+  area.has(ground, @column, @row)
+    and area.are_cells_of(@cells, ground, heights, @column, @row)
+    and @is_sum(ground, visitor)
+}
+
+pub spec fn total_of(shares: [Share]) -> Sum {
+  last = shares.last() else return Sum { pull: 0.0, error: 0.0 }
+  before = total_of(shares[..shares.size - 1])
+  Sum {
+    pull: before.pull + on_scale(last.estimate.pull),
+    error: before.error + on_scale(last.estimate.error),
+  }
+}
+
+pub spec fn times_shared(shares: [Share], column: Int, row: Int) -> Int {
+  shares.count(share => share.column == column and share.row == row)
+}
+
+pub spec fn Tally.has_added(self, ground: Grid, column: Int, row: Int) -> Bool {
+  area.has(ground, column, row) and @is_added.get(area.number_of(ground, column, row)) == true
+}
+
+// The tally has just what the areas that were added give, of a grid that has these heights.
+pub spec fn Tally.is_right(self, plan: Plan, heights: [F32]) -> Bool {
+  @fits(plan)
+    and @has_zone_sums(plan, heights)
+    and @has_nearest_cells(plan, heights)
+    and @has_leaves(plan.ground, heights)
+}
+
+pub spec fn Tally.fits(self, plan: Plan) -> Bool {
+  (across, down) = (area.areas_across(plan.ground), area.areas_down(plan.ground))
+  @across == across
+    and @is_added.size == across * down
+    and @whole.has_shape(across, down, area_side / 4)
+    and @nearest.size == plan.visitors.size
+    and @sums.size == plan.visitors.size
+    and are_totals(@sums, @shares)
+}
+
+pub spec fn are_totals(sums: [Sum], shares: [List<Share>]) -> Bool {
+  shares.size == sums.size
+    and every rank in 0..sums.size { identical(sums[rank], total_of(shares[rank])) }
+}
+
+// A station has one share of each area in its zone, and no other.
+pub spec fn Tally.has_zone_sums(self, plan: Plan, heights: [F32]) -> Bool {
+  @shares.size == plan.visitors.size and every rank in 0..plan.visitors.size {
+    (every share in @shares[rank] { share.is_right(plan.ground, heights, plan.visitors[rank]) })
+      and every column: Size, row: Size {
+        times_shared(@shares[rank], column, row)
+          == Int(@has_added(plan.ground, column, row) and plan.is_in_zone(rank, column, row))
+      }
+  }
+}
+
+pub spec fn Tally.height_at(self, ground: Grid, heights: [F32], x: Int, y: Int) -> F32 {
+  is_known = x >= 0 and y >= 0 and @has_added(ground, x / area_side, y / area_side)
+  if is_known { ground.height_at(heights, x, y) } else { F32.nan() }
+}
+
+pub spec fn Tally.has_nearest_cells(self, plan: Plan, heights: [F32]) -> Bool {
+  @nearest.size == plan.visitors.size and every rank in 0..plan.visitors.size {
+    corner = plan.visitors[rank].corner
+    every k in 0..lanes {
+      identical(
+        @nearest[rank][k],
+        @height_at(plan.ground, heights, corner.x - 2 + k % 4, corner.y - 2 + k / 4),
+      )
+    }
+  }
+}
+
+// The leaf's block of the whole grid's pyramid that has a cell.
+pub spec fn spot_at(x: Size, y: Size) -> Spot {
+  Spot { column: x / (area_side / 4), row: y / (area_side / 4) }
+}
+
+pub spec fn Tally.has_leaves(self, ground: Grid, heights: [F32]) -> Bool {
+  every x: Size, y: Size {
+    @height_at(ground, heights, x, y).is_nan() or @whole.leaf_knows(spot_at(x, y))
+  }
+}
+
+// The findings are all that the plan asks of this area.
+pub spec fn Findings.is_of(self, plan: Plan, square: Area) -> Bool {
+  @column == square.column
+    and @row == square.row
+    and identical(@cells, square.cells)
+    and @is_whole(plan)
+}
+
+pub spec fn Findings.is_right(self, plan: Plan, heights: [F32]) -> Bool {
+  @is_whole(plan) and area.are_cells_of(@cells, plan.ground, heights, @column, @row)
+}
+
+spec fn Findings.is_whole(self, plan: Plan) -> Bool {
+  area.has(plan.ground, @column, @row)
+    and has_the_ground(@tile, @cells)
+    and @has_right_entries(plan)
+    and every rank in 0..plan.visitors.size {
+      is_visitor = plan.is_in_zone(rank, @column, @row)
+      times_listed(@sums, rank) == Int(is_visitor) and (not is_visitor or @has_nearest(plan, rank))
+    }
+}

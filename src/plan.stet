@@ -36,6 +36,12 @@ pub inline fn Visitor.viewer(self, left: Size, top: Size) -> Viewer {
   Viewer(Corner { x: @corner.x - left, y: @corner.y - top }, @x_rest, @y_rest, @height)
 }
 
+pub spec fn Visitor.is_seen_as(self, viewer: Viewer, left: Int, top: Int) -> Bool {
+  viewer.corner.x == @corner.x - left
+    and viewer.corner.y == @corner.y - top
+    and identical((viewer.x_rest, viewer.y_rest, viewer.height), (@x_rest, @y_rest, @height))
+}
+
 pub inline fn Visitor.observer(self) -> Observer {
   Observer(F64(@corner.x) + F64(@x_rest), F64(@corner.y) + F64(@y_rest), @height)
 }
@@ -222,8 +228,8 @@ pub fn Plan.visitors_from(self, home: Size, column: Size, row: Size) -> (Size, S
 }
 
 // The walk beyond the zone needn't leave out the 16 nearest cells.
-pub proof fn nearest_cells_are_in_zone(plan: Plan, rank: Int, x: Int, y: Int) {
-  require 0 <= rank < plan.visitors.size, plan.visitors[rank].corner.is_near(x, y)
-  require x >= 0, y >= 0, area.has(plan.ground, x / area_side, y / area_side)
-  claim plan.is_in_zone(rank, x / area_side, y / area_side)
+pub proof fn Plan.nearest_cells_are_in_zone(self, rank: Int, x: Int, y: Int) {
+  require 0 <= rank < @visitors.size, @visitors[rank].corner.is_near(x, y)
+  require x >= 0, y >= 0, area.has(@ground, x / area_side, y / area_side)
+  claim @is_in_zone(rank, x / area_side, y / area_side)
 }
