@@ -26,12 +26,7 @@ fn Parsed.height_at(self, column: Int, row: Int) -> F32? {
 fn refusal(text: Str) -> Text {
   {
     file = open(:memory(copy text.bytes), 5)
-    _ = terrain.sum(
-      file.ground,
-      0,
-      _ => panic("there are no stations"),
-      plan => scan.all_areas(file, plan),
-    )
+    _ = terrain.sum(file.ground, [], plan => scan.all_areas(file, plan))
   } catch Invalid(e) {
     return e.message
   }

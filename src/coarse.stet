@@ -57,7 +57,7 @@ inline fn Group.observer(self, k: Lane) -> Observer {
   Observer { x: @x[k], y: @y[k], x_rest: @x_rest[k], y_rest: @y_rest[k], height: @height[k] }
 }
 
-spec fn Group.zone(self, k: Lane) -> Zone<u32> {
+pub spec fn Group.zone(self, k: Lane) -> Zone<u32> {
   Zone {
     west: @zones.west[k],
     east: @zones.east[k],

@@ -4,6 +4,7 @@ import ./grid { CellSize, Grid, Place, Side }
 import ./pass { Tally, Workspace }
 import ./plan { Plan }
 import ./area
+import ./survey { Station }
 import ./terrain { Terrain }
 
 // A whole grid in memory. The heights are row by row from the north, and a gap is a NaN.
@@ -26,7 +27,11 @@ pub fn Ground.scan(self, plan: Plan) -> Tally {
 }
 
 pub fn Ground.terrain(self, places: [Place]) -> Terrain {
-  terrain.sum(@grid, places.size, i => @grid.viewpoint(places[i]), plan => @scan(plan))
+  terrain.sum(@grid, stations_at(places), plan => @scan(plan))
+}
+
+pub fn stations_at(places: [Place]) -> List<Station> {
+  places.map(place => Station { place, reading: 0.0 })
 }
 
 pub fn grid_of(

@@ -103,15 +103,7 @@ fn sum_in_pieces(path: Path, stations: [Station]) -> (Grid, Terrain)? {
 fn sum_from(take source: ascii_grid.Source, stations: [Station]) -> (Grid, Terrain) {
   file = ascii_grid.open(source)
   ground = file.ground
-  (
-    ground,
-    terrain.sum(
-      ground,
-      stations.size,
-      i => ground.viewpoint(stations[i].place),
-      plan => scan.all_areas(file, plan),
-    ),
-  )
+  (ground, terrain.sum(ground, stations, plan => scan.all_areas(file, plan)))
 }
 
 fn to_text(contents: [u8]) -> Str { contents.utf8() else fail Invalid("it isn't UTF-8 text") }

@@ -5,6 +5,7 @@ import ./fine { Rest, Viewer }
 import ./grid { Grid, Viewpoint }
 import ./nearest { Corner }
 import ./series { Allowance }
+import ./survey { Station }
 
 part proofs/plan
 
@@ -62,26 +63,22 @@ pub type Plan {
 // Within an area, they go from west to east in this many steps, which keeps neighbors together.
 const slices = 4
 
-pub fn Plan.new(
-  ground: Grid,
-  count: Size,
-  view_of: fn(Size) -> Viewpoint,
-  reach: Size,
-  allowance: Allowance,
-) -> Plan {
+pub fn Plan.new(ground: Grid, stations: [Station], reach: Size, allowance: Allowance) -> Plan {
   require reach > 0
-  claim identical(result.ground, ground), result.ranks.size == count
-  claim every station in 0..count {
-    result.visitors[result.ranks[station]].is_at(view_of(station))
+  claim identical(result.ground, ground), result.ranks.size == stations.size
+  claim every station in 0..stations.size {
+    result.visitors[result.ranks[station]].is_at(ground.viewpoint(stations[station].place))
   }
 
-  var ranks =
-    List.filled_by(count, station => u32(slice_at(ground, nearest.corner_of(view_of(station)))))
+  var ranks = List.filled_by(
+    stations.size,
+    station => u32(slice_at(ground, nearest.corner_of(ground.viewpoint(stations[station].place)))),
+  )
   spec keys = ranks
   var starts = ends_of(ranks, slices * area.areas_across(ground) * area.areas_down(ground) + 1)
 
   // Each end goes back to its start.
-  var visitors = List.filled(count, Visitor {
+  var visitors = List.filled(stations.size, Visitor {
     corner: Corner { x: 0, y: 0 },
     x_rest: 0.0,
     y_rest: 0.0,
@@ -89,12 +86,14 @@ pub fn Plan.new(
   })
 
   proof sort_begins(ground, keys, ranks, starts, visitors)
-  for station in reverse 0..count {
+  for station in reverse 0..stations.size {
     invariant is_sorted_from(ground, keys, station, ranks, starts, visitors)
-    invariant every later in station..count { visitors[ranks[later]].is_at(view_of(later)) }
+    invariant every later in station..stations.size {
+      visitors[ranks[later]].is_at(ground.viewpoint(stations[later].place))
+    }
 
     spec (ranks_before, starts_before, visitors_before) = (ranks, starts, visitors)
-    visitor = Visitor(view_of(station))
+    visitor = Visitor(ground.viewpoint(stations[station].place))
     edit start = starts[Int(ranks[station])]
     start -= 1
     ranks[station] = start

@@ -18,12 +18,7 @@ fn expect_plain_pass(ground: Ground, piece_bytes: Size) {
   places =
     List.filled_by(5, i => place_at(ground, columns * F64(i) / 4.0, rows * F64(i) / 4.0, 2000.0))
   file = ascii_grid.open(:memory(as_text(ground)), piece_bytes)
-  found = terrain.sum(
-    file.ground,
-    5,
-    i => file.ground.viewpoint(places[i]),
-    plan => all_areas(file, plan),
-  )
+  found = terrain.sum(file.ground, landscapes.stations_at(places), plan => all_areas(file, plan))
 
   plain = ground.terrain(places)
   expect found.gaps == plain.gaps
@@ -56,10 +51,7 @@ test "each area is handed out once, with its own heights, whichever jobs end fir
   (columns, rows) = [(1, 400), (260, 2), (3, 256)][rng.below(3)]
   ground = landscapes.grid_of(columns, rows, 10.0, (column, row) => F64(row * columns + column))
   file = ascii_grid.open(:memory(as_text(ground)), 1 + rng.below(300))
-  plan = Plan(ground.grid, 0, _ => panic("there are no stations"), 1, series.Allowance {
-    relative: 0.0,
-    absolute: 0.0,
-  })
+  plan = Plan(ground.grid, [], 1, series.Allowance { relative: 0.0, absolute: 0.0 })
 
   var agenda = Agenda { ground: ground.grid, piece_count: file.piece_count(), tally: none }
   var jobs = List.filled(4, Job.wait)

@@ -5,13 +5,18 @@
 // fails has its distant blocks summed again more finely. If that isn't enough, it gets another pass
 // over the grid.
 import ./area
-import ./coarse { Group, Walker }
+import ./coarse { Group, Walker, Zone, has_area }
 import ./gaps { Gaps }
 import ./grid { Grid, Viewpoint }
-import ./pass { Tally }
-import ./plan { Plan }
+import ./nearest { Corner }
+import ./pass { Share, Tally }
+import ./plan { Plan, Visitor }
+import ./pyramid { Pyramid }
 import ./rows { Row, lanes }
 import ./series { Allowance, Sum }
+import ./survey { Station }
+
+part proofs/terrain
 
 // The stated tolerance is 0.1%, plus 0.001 mGal for each g/cm³, which is 0.1498 m of pull. The rest
 // is left for rounding.
@@ -47,24 +52,39 @@ pub fn Terrain.outer_pull(self, station: Size) -> F64 { @pulls[Int(@ranks[statio
 // `scan` visits each of the grid's areas by a plan.
 pub fn sum<E>(
   ground: Grid,
-  count: Size,
-  view_of: fn(Size) -> Viewpoint,
+  stations: [Station],
   scan: fn(Plan) -> Tally fails E,
   first_allowance: Allowance = quick,
 ) -> Terrain {
-  first = Plan(ground, count, view_of, 1, first_allowance)
-  var tally = scan(first), pulls = finish(first, edit tally), reach = 3, allowance = careful
-  var unsettled = List<Size>()
-  for station, rank in first.ranks {
-    if pulls[Int(rank)].is_nan() { unsettled.push(station) }
+  // Each station's pull counts each cell once, and its error bound is within the tolerance.
+  // - That's if each pass returns a right tally, which scan.stet claims of each step on the way.
+  claim every heights: List<F32> {
+    if succeeds and are_passes_right(heights) {
+      every station in 0..stations.size {
+        result.is_right(station, ground, heights, ground.viewpoint(stations[station].place))
+      }
+    }
   }
 
+  first = Plan(ground, stations, 1, first_allowance)
+  var tally = take_pass(first, scan)
+  var pulls = finish(first, edit tally)
+  var reach = 3
+  var allowance = careful
+  var unsettled = unsettled_in(first, pulls)
   while not unsettled.is_empty() {
-    plan = Plan(ground, unsettled.size, i => view_of(unsettled[i]), reach, allowance)
-    var again = scan(plan)
+    invariant are_unsettled(unsettled, first, pulls)
+    invariant every heights: List<F32> {
+      if are_passes_right(heights) {
+        are_right(pulls, first, heights) and has_nearest(tally, first, heights)
+      }
+    }
+
+    plan = Plan(ground, unsettled.map(station => stations[station]), reach, allowance)
+    var again = take_pass(plan, scan)
     found = finish(plan, edit again)
-    for i, station in unsettled { pulls[Int(first.ranks[station])] = found[Int(plan.ranks[i])] }
-    unsettled.retain(station => pulls[Int(first.ranks[station])].is_nan())
+    put_back(found, plan, unsettled, first, edit pulls)
+    unsettled = unsettled_in(first, pulls)
 
     is_whole = reach >= max(area.areas_across(ground), area.areas_down(ground))
     if is_whole and allowance == certain and not unsettled.is_empty() {
@@ -74,30 +94,123 @@ pub fn sum<E>(
     (reach, allowance) = (4 * reach, certain)
   }
 
-  Terrain { ranks: first.ranks, pulls, nearest: take tally.nearest, gaps: take tally.gaps }
+  spec first_plan = first
+  terrain = Terrain {
+    ranks: first.ranks,
+    pulls,
+    nearest: take tally.nearest,
+    gaps: take tally.gaps,
+  }
+
+  prove every heights: List<F32> {
+    every station in 0..stations.size {
+      if are_passes_right(heights) {
+        terrain.is_right(station, ground, heights, ground.viewpoint(stations[station].place))
+      }
+    }
+  } by {
+    station_is_right(
+      terrain,
+      first_plan,
+      heights,
+      station,
+      ground.viewpoint(stations[station].place),
+    )
+  }
+
+  terrain
+}
+
+// A claim can't name a parameter's calls, but it can name this function's.
+fn take_pass<E>(plan: Plan, scan: fn(Plan) -> Tally fails E) -> Tally { scan(plan) }
+
+fn unsettled_in(plan: Plan, pulls: [F64]) -> List<Size> {
+  require pulls.size == plan.ranks.size
+  claim are_unsettled(result, plan, pulls)
+
+  var unsettled = List<Size>()
+  for station, rank in plan.ranks {
+    invariant every waiting in unsettled { waiting < station }
+    invariant unsettled.size > 0
+      or every done in 0..station { not pulls[plan.ranks[done]].is_nan() }
+
+    if pulls[Int(rank)].is_nan() { unsettled.push(station) }
+  }
+
+  unsettled
+}
+
+// Copies what a later pass found for some stations to their places in the first.
+fn put_back(found: [F64], plan: Plan, stations: [Size], first: Plan, edit pulls: [F64]) {
+  claim every heights: List<F32> {
+    if can_go_back(found, plan, stations, first, heights) and are_right(old pulls, first, heights) {
+      are_right(pulls, first, heights)
+    }
+  }
+
+  for i, station in stations {
+    invariant every heights: List<F32> {
+      if can_go_back(found, plan, stations, first, heights)
+          and are_right(old pulls, first, heights) {
+        are_right(pulls, first, heights)
+      }
+    }
+
+    pulls[Int(first.ranks[station])] = found[Int(plan.ranks[i])]
+  }
 }
 
 // Adds what's beyond each visitor's zone. A pull is a NaN if its bound doesn't fit the tolerance.
 fn finish(plan: Plan, edit tally: Tally) -> List<F64> {
+  require tally.is_complete()
+  claim result.size == plan.visitors.size
+  claim every heights: List<F32> {
+    if (old tally).is_right(plan, heights) {
+      are_right(result, plan, heights) and has_nearest(tally, plan, heights)
+    }
+  }
+
   tally.whole.merge(plan.ground.cell_size)
-  var pulls = List.filled(plan.visitors.size, 0.0)
-  pulls.parallel_chunks(
-    chunk_size,
-    (first, edit chunk) => finish_chunk(plan, tally, first, edit chunk),
-  )
+  var pulls = List.filled(plan.visitors.size, F64.nan())
+  pulls.parallel_chunks(chunk_size, (first, edit chunk) => {
+    invariant pulls.size == plan.visitors.size
+    invariant every rank in 0..min(first, pulls.size) {
+      is_finished(pulls[rank], plan, tally, rank)
+    }
+
+    finish_chunk(plan, tally, first, edit chunk)
+  })
+
+  prove every heights: List<F32> {
+    if (old tally).is_right(plan, heights) {
+      are_right(pulls, plan, heights) and has_nearest(tally, plan, heights)
+    }
+  } by {
+    pass_ends(old tally, tally, plan, heights, pulls)
+  }
+
   pulls
 }
 
 fn finish_chunk(plan: Plan, tally: Tally, first: Size, edit pulls: [F64]) {
+  claim every i in 0..pulls.size { is_finished(pulls[i], plan, tally, first + i) }
+
   zones = tally.sums[first..first + pulls.size]
   var walker = Walker(), share: F32 = 1.0, waiting = List.filled_by(pulls.size, i => i)
+  pulls.fill(F64.nan())
 
   // What each station's zone leaves of its tolerance. The first try shows how much more there is.
   var spares = zones.map(zone => max(spare(zone), least_spare))
   for _ in 0..distant_tries {
+    invariant every i in 0..pulls.size { is_finished(pulls[i], plan, tally, first + i) }
+
     for batch in waiting.chunks(lanes) {
+      invariant every i in 0..pulls.size { is_finished(pulls[i], plan, tally, first + i) }
+
       var group = Group()
       for k, i in batch {
+        invariant every j in 0..k { j < lanes and is_member(group, j, plan, first + batch[j]) }
+
         absolute = plan.allowance.absolute * share * F32(spares[i] / usual_spare)
         group.set(k, plan.visitors[first + i].observer(), absolute, plan.zone_of(first + i))
       }
@@ -105,6 +218,8 @@ fn finish_chunk(plan: Plan, tally: Tally, first: Size, edit pulls: [F64]) {
       distant =
         walker.sum(tally.whole, plan.ground.cell_size, plan.allowance.relative * share, group)
       for k, i in batch {
+        invariant every j in 0..pulls.size { is_finished(pulls[j], plan, tally, first + j) }
+
         total = Sum {
           pull: zones[i].pull + distant[k].pull,
           error: zones[i].error + distant[k].error,
@@ -112,6 +227,7 @@ fn finish_chunk(plan: Plan, tally: Tally, first: Size, edit pulls: [F64]) {
 
         pulls[i] = if is_settled(total) { max(total.pull, 0.0) } else { F64.nan() }
         spares[i] = spare(Sum { pull: total.pull, error: zones[i].error })
+        proof visitor_is_finished(pulls[i], plan, tally, first + i, distant[k], group.zone(k))
       }
     }
 
@@ -125,3 +241,69 @@ fn spare(part: Sum) -> F64 {
 }
 
 fn is_settled(total: Sum) -> Bool { spare(total) >= 0.0 }
+
+// The rest says what `sum` claims. proofs/terrain.stet has the reasons.
+
+pub spec fn are_passes_right(heights: [F32]) -> Bool {
+  every take_pass(plan, _) returned tally { tally.is_right(plan, heights) }
+}
+
+// The station has the heights of its 16 nearest cells, and the pull of all the others.
+pub spec fn Terrain.is_right(
+  self,
+  station: Int,
+  ground: Grid,
+  heights: [F32],
+  view: Viewpoint,
+) -> Bool {
+  opaque
+  0 <= station < @ranks.size
+    and @ranks[station] < min(@pulls.size, @nearest.size)
+    and any visitor: Visitor {
+      visitor.is_at(view)
+        and are_nearest(@nearest[@ranks[station]], ground, heights, visitor.corner)
+        and is_outer_pull(@pulls[@ranks[station]], ground, heights, visitor)
+    }
+}
+
+spec fn are_nearest(cells: Row, ground: Grid, heights: [F32], corner: Corner) -> Bool {
+  every k in 0..lanes {
+    identical(cells[k], ground.height_at(heights, corner.x - 2 + k % 4, corner.y - 2 + k / 4))
+  }
+}
+
+spec fn is_outer_pull(pull: F64, ground: Grid, heights: [F32], visitor: Visitor) -> Bool {
+  opaque
+  any parts: Parts {
+    is_settled_total(pull, pass.total_of(parts.shares), parts.distant)
+      and parts.count_each_cell_once(ground, heights, visitor)
+  }
+}
+
+// The pull is that of both parts, and their bounds together fit the tolerance.
+spec fn is_settled_total(pull: F64, zone: Sum, distant: Sum) -> Bool {
+  (total, bound) = (zone.pull + distant.pull, zone.error + distant.error)
+  identical(pull, max(total, 0.0)) and 0.00095 * total + 0.13 - bound >= 0.0
+}
+
+// What an outer pull is made of: a share of each area in the zone, and one sum of all that's
+// beyond.
+spec data Parts { shares: List<Share>, zone: Zone<u32>, whole: Pyramid, distant: Sum }
+
+// A share has each known cell of its area once, but for the 16 nearest (`fine.is_area_sum`). The
+// distant sum has each cell that `whole` knows once, but for the zone's (`coarse.is_distant_sum`).
+spec fn Parts.count_each_cell_once(self, ground: Grid, heights: [F32], visitor: Visitor) -> Bool {
+  (every share in @shares { share.is_right(ground, heights, visitor) })
+    and coarse.is_distant_sum(@distant, @whole, ground.cell_size, visitor.observer(), @zone)
+    and every x: Size, y: Size {
+      ground.height_at(heights, x, y).is_nan()
+        or (@whole.knows(pass.spot_at(x, y)) and @times_counted(visitor, x, y) == 1)
+    }
+}
+
+spec fn Parts.times_counted(self, visitor: Visitor, x: Int, y: Int) -> Int {
+  (column, row) = (x / area.area_side, y / area.area_side)
+  as_nearest = Int(visitor.corner.is_near(x, y))
+  in_shares = if visitor.corner.is_near(x, y) { 0 } else { pass.times_shared(@shares, column, row) }
+  as_nearest + in_shares + Int(not has_area(@zone, column, row))
+}

@@ -2,7 +2,7 @@ import math { tau }
 import random
 import ./ascii_grid
 import ./grid { CellSize, Place }
-import ./landscapes { Ground, Landscape, grid_of, place_at }
+import ./landscapes { Ground, Landscape, grid_of, place_at, stations_at }
 import ./nearest
 import ./plain
 
@@ -94,15 +94,10 @@ test "a sum matches the plain one on the example's terrain" {
 // Counts the passes, too.
 fn sum_at(ground: Ground, place: Place) -> (F64, Int) {
   var passes = 0
-  terrain = sum(
-    ground.grid,
-    1,
-    _ => ground.grid.viewpoint(place),
-    plan => {
-      passes += 1
-      ground.scan(plan)
-    },
-  )
+  terrain = sum(ground.grid, stations_at([place]), plan => {
+    passes += 1
+    ground.scan(plan)
+  })
 
   (pull_of(terrain, 0, ground, place), passes)
 }
@@ -145,8 +140,7 @@ test "a lone cell is counted once, wherever it is" {
     expect (pull_at(ground, place) / exact).round() == 1.0
 
     // The usual allowance would let so small a pull be rougher than this.
-    strict =
-      sum(ground.grid, 1, _ => ground.grid.viewpoint(place), plan => ground.scan(plan), certain)
+    strict = sum(ground.grid, stations_at([place]), plan => ground.scan(plan), certain)
     expect pull_of(strict, 0, ground, place).is_near(exact, exact * 0.01)
   }
 }
@@ -211,16 +205,10 @@ test "a zone that's summed too roughly is noticed, and summed again" {
   (place, careless) =
     (place_at(ground, 20.3, 9.9, 2000.0), Allowance { relative: 0.0, absolute: 1e9 })
   var passes = 0
-  terrain = sum(
-    ground.grid,
-    1,
-    _ => ground.grid.viewpoint(place),
-    plan => {
-      passes += 1
-      ground.scan(plan)
-    },
-    careless,
-  )
+  terrain = sum(ground.grid, stations_at([place]), plan => {
+    passes += 1
+    ground.scan(plan)
+  }, careless)
 
   expect passes > 1
   expect is_within_tolerance(pull_of(terrain, 0, ground, place), plain.total_pull(ground, place))
