@@ -86,27 +86,20 @@ pub inline fn step_at(position: Int, width: Size, count: Size) -> Size {
   (position / width).clamp(0, count - 1)
 }
 
-// `fill` copies the grid's heights from an index on.
-pub inline fn Area.load(
-  edit self,
-  ground: Grid,
-  column: Size,
-  row: Size,
-  fill: fn(Size, edit [F32]),
-) {
+// Makes this the square of another area, whose lines have yet to be filled.
+pub inline fn Area.move_to(edit self, ground: Grid, column: Size, row: Size) {
   proved require @is_padded()
-  claim @is_padded()
+  claim @is_padded(), @column == column, @row == row
+  claim @width == min(ground.columns - column * area_side, area_side)
+  claim @depth == min(ground.rows - row * area_side, area_side)
 
   (left, top) = (column * area_side, row * area_side)
   (width, depth) = (min(ground.columns - left, area_side), min(ground.rows - top, area_side))
   if width < @width or depth < @depth { @cells.fill(F32.nan()) }
   (@column, @row, @width, @depth) = (column, row, width, depth)
-  for line in 0..depth {
-    invariant @is_padded()
+}
 
-    fill(
-      (top + line) * ground.columns + left,
-      edit @cells[line * area_side..line * area_side + width],
-    )
-  }
+// Where one of its lines starts among the grid's heights.
+pub inline fn Area.start_of(self, ground: Grid, line: Size) -> Size {
+  (@row * area_side + line) * ground.columns + @column * area_side
 }

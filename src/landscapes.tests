@@ -15,9 +15,12 @@ pub fn Ground.scan(self, plan: Plan) -> Tally {
   var tally = Tally(plan), workspace = Workspace()
   for row in 0..area.areas_down(@grid) {
     for column in 0..area.areas_across(@grid) {
-      workspace.square.load(@grid, column, row, (from, edit line) => {
-        line.copy_from(@heights[from..from + line.size])
-      })
+      edit square = workspace.square
+      square.move_to(@grid, column, row)
+      for line in 0..square.depth {
+        (from, to) = (square.start_of(@grid, line), line * area.area_side)
+        square.cells[to..to + square.width].copy_from(@heights[from..from + square.width])
+      }
 
       tally.add(workspace.visit(plan))
     }

@@ -4,12 +4,14 @@
 // and otherwise to read the next piece.
 import cores
 import tasks
-import ./area { area_side }
+import ./area { Area, area_side }
 import ./ascii_grid { GridFile, PieceReader }
 import ./grid { Grid }
 import ./heights { BadWord }
 import ./pass { Findings, Tally, Workspace }
 import ./plan { Plan }
+
+part proofs/scan
 
 // The grid's heights from index `first` up to `end` are at the start of the list.
 data Piece { first: Size, end: Size, heights: Frozen<List<F32>> }
@@ -39,13 +41,14 @@ type Agenda {
   busy_rows: List<Size> = [],  // of the areas that are being worked on
   is_damaged: Bool = false,
 }
+  claim if @strip is some(strip) { strip.row == @next_row }
 
 locked port Jobs = Agenda { next, finish }
 
 pub fn all_areas(file: GridFile, plan: Plan) -> Tally {
   areas = area.areas_across(file.ground) * area.areas_down(file.ground)
   workers = min(min(cores.count(), 256), max(file.piece_count(), areas))
-  agenda = Agenda { ground: file.ground, piece_count: file.piece_count(), tally: Tally(plan) }
+  agenda = Agenda(plan, file.piece_count())
   tally = with Jobs = take agenda {
     cores.each(workers, _ => work(file, plan))
     Jobs.finish()
@@ -55,16 +58,23 @@ pub fn all_areas(file: GridFile, plan: Plan) -> Tally {
 }
 
 fn work(file: GridFile, plan: Plan) {
+  // A core only hands in what's right for the jobs that it got, and for the pieces that it read.
+  claim before Jobs.next(done) {
+    every contents: Contents {
+      if is_told_right(contents) { done.is_right(plan, contents) }
+    }
+  }
+
   var reader = file.reader(), workspace = Workspace(), done = Done.nothing
   loop {
     invariant workspace.square.is_padded()
+    invariant every contents: Contents {
+      if is_told_right(contents) { done.is_right(plan, contents) }
+    }
 
     done = match take Jobs.next(done) {
       :read(number, list) => read(file, number, list, edit reader)
-      :visit(strip, column) => {
-        load(strip, file.ground, column, edit workspace)
-        :visited(workspace.visit(plan))
-      }
+      :visit(strip, column) => :visited(visit(strip, column, plan, edit workspace))
       :wait => {
         // It's only for as long as another core takes to read a piece.
         if tasks.sleep(20us) is not :woke { return }
@@ -80,36 +90,118 @@ fn read(file: GridFile, number: Size, take heights: List<F32>, edit reader: Piec
   :read(number, heights, count)
 }
 
-simd fn load(strip: Strip, ground: Grid, column: Size, edit workspace: Workspace) {
+fn visit(strip: Strip, column: Size, plan: Plan, edit workspace: Workspace) -> Findings {
   proved require workspace.square.is_padded()
   claim workspace.square.is_padded()
+  claim every heights: List<F32> {
+    if are_from(strip.pieces, heights) { result.is_right(plan, heights) }
+  }
 
-  var at: Size = 0
-  workspace.square.load(ground, column, strip.row, (from, edit line) => {
-    var filled: Size = 0
-    while filled < line.size {
-      piece = strip.pieces[at]
-      start = from + filled - piece.first
-      if from + filled >= piece.end {
-        at += 1
-        continue
-      }
+  load(strip, plan.ground, column, edit workspace.square)
+  workspace.visit(plan)
+}
 
-      count = min(line.size - filled, piece.end - from - filled)
-      source = piece.heights.value[start..start + count]
-      if count == area_side {
-        // Another core read the piece, so this is a wait for memory, which a call would hold up.
-        for k in 0..area_side { line[k] = source[k] }
-      } else {
-        line[filled..filled + count].copy_from(source)
-      }
+simd fn load(strip: Strip, ground: Grid, column: Size, edit square: Area) {
+  proved require square.is_padded()
+  claim square.is_padded(), square.column == column, square.row == strip.row
 
-      filled += count
+  // Each cell gets the height of its own place in the grid.
+  claim every heights: List<F32> {
+    if are_from(strip.pieces, heights) {
+      area.are_cells_of(square.cells, ground, heights, column, strip.row)
     }
-  })
+  }
+
+  square.move_to(ground, column, strip.row)
+  spec moved = square
+  var at: Size = 0
+  for line in 0..square.depth {
+    invariant square.is_padded(), identical(square, Area { ..moved, cells: square.cells })
+    invariant every heights: List<F32> {
+      if are_from(strip.pieces, heights) { has_lines(square, ground, heights, line) }
+    }
+
+    spec before = square
+    (from, to) = (square.start_of(ground, line), line * area_side)
+    load_line(strip.pieces, from, edit at, edit square.cells[to..to + square.width])
+    prove every heights: List<F32> {
+      if are_from(strip.pieces, heights) { has_lines(square, ground, heights, line + 1) }
+    } by {
+      one_more_line(before, square, ground, heights, line)
+    }
+  }
+
+  prove every heights: List<F32> {
+    if are_from(strip.pieces, heights) {
+      area.are_cells_of(square.cells, ground, heights, column, strip.row)
+    }
+  } by {
+    area_is_loaded(square, ground, heights)
+  }
+}
+
+// Copies the grid's heights from index `from` on. They're in the piece `at`, or in later ones.
+inline fn load_line(pieces: [Piece], from: Size, edit at: Size, edit line: [F32]) {
+  claim every heights: List<F32> {
+    if are_from(pieces, heights) { is_part(line, heights, from) }
+  }
+
+  var filled: Size = 0
+  while filled < line.size {
+    invariant filled <= line.size
+    invariant every heights: List<F32> {
+      if are_from(pieces, heights) { is_part(line[..filled], heights, from) }
+    }
+
+    piece = pieces[at]
+    start = from + filled - piece.first
+    if from + filled >= piece.end {
+      at += 1
+      continue
+    }
+
+    count = min(line.size - filled, piece.end - from - filled)
+    source = piece.heights.value[start..start + count]
+    if count == area_side {
+      // Another core read the piece, so this is a wait for memory, which a call would hold up.
+      for k in 0..area_side { line[filled + k] = source[k] }
+    } else {
+      line[filled..filled + count].copy_from(source)
+    }
+
+    filled += count
+  }
+}
+
+fn Agenda.new(plan: Plan, piece_count: Size) -> Agenda {
+  claim every contents: Contents { result.is_right(plan, contents) }
+
+  Agenda { ground: plan.ground, piece_count, tally: Tally(plan) }
 }
 
 fn Agenda.next(edit self, take done: Done) -> Job {
+  // In whatever order the jobs come back, the next one has the file's heights at their own indexes.
+  claim every plan: Plan, contents: Contents {
+    if (old self).is_right(plan, contents) and done.is_right(plan, contents) {
+      @is_right(plan, contents) and result.is_right(contents)
+    }
+  }
+
+  // The pieces are handed out in order, and so are the areas. None is repeated or skipped.
+  claim if result is :read(number, _) {
+    number == old @started and @started == number + 1
+  } else {
+    @started == old @started
+  }
+
+  claim if result is :visit(strip, column) {
+    @has_handed_out(old self, strip.row, column)
+  } else {
+    @is_at_area(old self)
+  }
+
+  claim @piece_count == old @piece_count
+
   match take done {
     :nothing => {}
     :read(number, heights, count) => @place(number, heights, count)
@@ -131,8 +223,23 @@ fn Agenda.next(edit self, take done: Done) -> Job {
 }
 
 fn Agenda.place(edit self, number: Size, take heights: List<F32>, count: Size) {
+  claim every plan: Plan, contents: Contents {
+    if (old self).is_right(plan, contents) and contents.has_piece(number, heights, count) {
+      @is_right(plan, contents)
+    }
+  }
+
+  claim @is_at_area(old self), @started == old @started, @piece_count == old @piece_count
+
+  spec given = heights
   @early[number] = (heights, count)
   while @early.swap_remove(@placed) is some((next, size)) {
+    invariant every contents: Contents {
+      if (old self).has_pieces_of(contents) and contents.has_piece(number, given, count) {
+        @has_pieces_of(contents)
+      }
+    }
+
     first = @heights_placed
     (@placed, @heights_placed) = (@placed + 1, first + size)
     @pieces.push(Piece { first, end: first + size, heights: Frozen.of(next) })
@@ -145,6 +252,21 @@ fn Agenda.place(edit self, number: Size, take heights: List<F32>, count: Size) {
 fn Agenda.start_of(self, row: Size) -> Size { min(row * area_side, @ground.rows) * @ground.columns }
 
 fn Agenda.next_area(edit self) -> Job? {
+  claim every plan: Plan, contents: Contents {
+    if (old self).is_right(plan, contents) {
+      @is_right(plan, contents) and (if result is some(job) { job.is_right(contents) })
+    }
+  }
+
+  claim result is none or result is some(:visit(_, _))
+  claim if result is some(:visit(strip, column)) {
+    @has_handed_out(old self, strip.row, column)
+  } else {
+    @is_at_area(old self)
+  }
+
+  claim @started == old @started, @piece_count == old @piece_count
+
   if @strip is none {
     (start, end) = (@start_of(@next_row), @start_of(@next_row + 1))
     if start == end or @heights_placed < end { return none }
@@ -163,6 +285,11 @@ fn Agenda.next_area(edit self) -> Job? {
 }
 
 fn Agenda.spare_list(edit self) -> List<F32> {
+  claim identical(self, Agenda { ..old self, pieces: @pieces })
+  claim every heights: List<F32> {
+    if are_from(old @pieces, heights) { are_from(@pieces, heights) }
+  }
+
   passed = @pieces.partition_point(piece => piece.end <= @start_of(@next_row))
   unused = @pieces[..passed].find_where(piece => not @busy_rows.any(row => @is_in_row(piece, row)))
   var piece = @pieces.remove(unused else return [])
@@ -175,8 +302,92 @@ fn Agenda.is_in_row(self, piece: Piece, row: Size) -> Bool {
 
 // It's none unless the file held just the heights that its header promised, and not only gaps.
 fn Agenda.finish(edit self) -> Tally? {
+  claim every plan: Plan, contents: Contents {
+    if (old self).is_right(plan, contents) and result is some(tally) {
+      tally.is_right(plan, contents.heights)
+        and contents.starts.get(@piece_count) == plan.ground.columns * plan.ground.rows
+    }
+  }
+
   tally = try @tally.take()
   is_complete = @placed == @piece_count and @heights_placed == @ground.columns * @ground.rows
   has_ground = tally.whole.tiles.any(tile => tile.known.any(share => share > 0.0))
   if is_complete and has_ground and not @is_damaged { tally } else { none }
+}
+
+// The rest says what's claimed of each step. proofs/scan.stet has the reasons.
+
+// A file's heights in order, and the index of the first one in each piece.
+data Contents { heights: List<F32>, starts: List<Size> } where starts.first() == 0
+
+spec fn is_part(part: [F32], heights: [F32], first: Int) -> Bool {
+  every i in 0..part.size {
+    0 <= first + i < heights.size and identical(part[i], heights[first + i])
+  }
+}
+
+spec fn Contents.has_piece(self, number: Int, list: [F32], count: Int) -> Bool {
+  0 <= number < @starts.size - 1
+    and 0 <= count <= list.size
+    and @starts[number + 1] == @starts[number] + count
+    and is_part(list[..count], @heights, @starts[number])
+}
+
+spec fn Piece.is_from(self, heights: [F32]) -> Bool {
+  0 <= @end - @first <= @heights.value.size
+    and is_part(@heights.value[..@end - @first], heights, @first)
+}
+
+spec fn are_from(pieces: [Piece], heights: [F32]) -> Bool {
+  every piece in pieces { piece.is_from(heights) }
+}
+
+spec fn Job.is_right(self, contents: Contents) -> Bool {
+  if self is :visit(strip, _) { are_from(strip.pieces, contents.heights) } else { true }
+}
+
+spec fn Done.is_right(self, plan: Plan, contents: Contents) -> Bool {
+  match self {
+    :read(number, list, count) => contents.has_piece(number, list, count)
+    :visited(found) => found.is_right(plan, contents.heights)
+    :nothing | :damaged => true
+  }
+}
+
+// Each job that a core has got was right, and each piece that it has read was the file's.
+spec fn is_told_right(contents: Contents) -> Bool {
+  (every Jobs.next(_) returned job { job.is_right(contents) })
+    and every GridFile.read_piece(_, number, _, list) returned count {
+      contents.has_piece(number, list, count)
+    }
+}
+
+spec fn Agenda.has_pieces_of(self, contents: Contents) -> Bool {
+  @placed < contents.starts.size
+    and @heights_placed == contents.starts[@placed]
+    and (every number, piece in @early { contents.has_piece(number, piece.0, piece.1) })
+    and are_from(@pieces, contents.heights)
+}
+
+spec fn Agenda.is_right(self, plan: Plan, contents: Contents) -> Bool {
+  identical(@ground, plan.ground)
+    and @has_pieces_of(contents)
+    and (if @strip is some(strip) { are_from(strip.pieces, contents.heights) } else { true })
+    and if @tally is some(tally) { tally.is_right(plan, contents.heights) } else { true }
+}
+
+spec fn Agenda.is_at_area(self, before: Agenda) -> Bool {
+  @next_row == before.next_row
+    and @next_column == before.next_column
+    and identical(@ground, before.ground)
+}
+
+// The area was the next one, and now the one after it is.
+spec fn Agenda.has_handed_out(self, before: Agenda, row: Int, column: Int) -> Bool {
+  is_last = column + 1 == area.areas_across(@ground)
+  row == before.next_row
+    and column == before.next_column
+    and identical(@ground, before.ground)
+    and @next_row == (if is_last { row + 1 } else { row })
+    and @next_column == if is_last { 0 } else { column + 1 }
 }

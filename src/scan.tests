@@ -63,7 +63,7 @@ test "each area is handed out once, with its own heights, whichever jobs end fir
     done = match jobs[core] {
       :read(number, list) => read(file, number, list, edit reader)
       :visit(strip, column) => {
-        load(strip, ground.grid, column, edit workspace)
+        load(strip, ground.grid, column, edit workspace.square)
         square = workspace.square
         for i in 0..square.width * square.depth {
           (x, y) = (i % square.width, i / square.width)

@@ -1,0 +1,61 @@
+// Why an area that's filled a line at a time has each height in its own cell.
+part of scan
+
+spec fn has_lines(square: Area, ground: Grid, heights: [F32], count: Int) -> Bool {
+  every x in 0..square.width {
+    every y in 0..min(count, square.depth) {
+      identical(
+        square.cells[y * area_side + x],
+        ground.height_at(heights, square.column * area_side + x, square.row * area_side + y),
+      )
+    }
+  }
+}
+
+spec fn is_on(square: Area, ground: Grid) -> Bool {
+  square.width == min(ground.columns - square.column * area_side, area_side)
+    and square.depth == min(ground.rows - square.row * area_side, area_side)
+}
+
+proof fn one_more_line(before: Area, after: Area, ground: Grid, heights: [F32], line: Int) {
+  require identical(after, Area { ..before, cells: after.cells }),
+    is_on(after, ground),
+    0 <= line < after.depth
+  require has_lines(before, ground, heights, line)
+  require every i in 0..line * area_side { identical(after.cells[i], before.cells[i]) }
+
+  spec (from, to) =
+    ((after.row * area_side + line) * ground.columns + after.column * area_side, line * area_side)
+
+  require is_part(after.cells[to..to + after.width], heights, from)
+
+  claim has_lines(after, ground, heights, line + 1)
+
+  prove every x in 0..after.width {
+    identical(
+      after.cells[to + x],
+      ground.height_at(heights, after.column * area_side + x, after.row * area_side + line),
+    )
+  } by {
+    prove identical(after.cells[to..to + after.width][x], heights[from + x])
+    unfold ground.height_at(heights, after.column * area_side + x, after.row * area_side + line)
+  }
+}
+
+proof fn area_is_loaded(square: Area, ground: Grid, heights: [F32]) {
+  require is_on(square, ground),
+    square.is_padded(),
+    has_lines(square, ground, heights, square.depth)
+  claim area.are_cells_of(square.cells, ground, heights, square.column, square.row)
+
+  prove every x in 0..area_side {
+    every y in 0..area_side {
+      identical(
+        square.cells[y * area_side + x],
+        ground.height_at(heights, square.column * area_side + x, square.row * area_side + y),
+      )
+    }
+  } by {
+    unfold ground.height_at(heights, square.column * area_side + x, square.row * area_side + y)
+  }
+}
