@@ -5,6 +5,8 @@ import ./grid { CellSize, Coordinate, Grid, Side }
 import ./heights { BadWord, next_word, to_number, word_end }
 import ./input { Invalid }
 
+part proofs/ascii_grid
+
 const header_keys: List<Text> = [
   "ncols", "nrows", "xllcorner", "xllcenter", "yllcorner", "yllcenter", "cellsize", "nodata_value",
 ]
@@ -61,8 +63,25 @@ pub fn open(take source: Source, piece_bytes: Size = 1 << 18) -> GridFile {
   opened
 }
 
+// Every read so far has agreed with `contents`.
+spec fn Source.holds(self, contents: [u8]) -> Bool {
+  match self {
+    :file(file) => io.holds(file.name, contents)
+    :memory(bytes) => bytes == contents
+  }
+}
+
 // Reads the bytes from `from` up to `to` into the start of `buffer`.
 fn Source.read(self, from: Size, to: Size, edit buffer: List<u8>) {
+  require from <= to
+  claim never uses files except [files.read]
+  claim if succeeds { to - from <= buffer.size }
+  claim every contents: List<u8> {
+    if succeeds and @holds(contents) and to <= contents.size {
+      buffer[..to - from] == contents[from..to]
+    }
+  }
+
   buffer.grow_to(to - from, 0)
   match self {
     :file(file) => if file.read_at(from, edit buffer[..to - from]) < to - from {
@@ -139,26 +158,63 @@ pub fn GridFile.reader(self) -> PieceReader {
   PieceReader { buffer: [], words: heights.Reader(@gap_mark) }
 }
 
-// A piece begins and ends at the first blank from a multiple of `piece_bytes` on. Its heights are
-// put at the start of `numbers`, and their count is returned. A gap is a NaN.
+// The piece's heights are put at the start of `numbers`, and their count is returned. A gap is a
+// NaN.
 pub fn GridFile.read_piece(
   self,
   number: Size,
   edit reader: PieceReader,
   edit numbers: List<F32>,
 ) -> Size {
+  claim before heights.Reader.read(_, text, from, to, _) {
+    every contents: List<u8> {
+      if @holds(contents) {
+        from <= to <= text.size and text[from..to] == @piece_of(contents, number)
+      }
+    }
+  }
+
+  claim if succeeds { last heights.Reader.read returned count and count == result }
+
+  Loaded { first, size, start, end } = @load_piece(number, edit reader.buffer)
+  reader.words.read(reader.buffer[..size], start, end, edit numbers) catch bad {
+    fail BadWord { ..bad, end: first + bad.end }
+  }
+}
+
+// `size` bytes from the offset `first` on, among which the piece is from `start` up to `end`.
+data Loaded { first: Size, size: Size, start: Size, end: Size }
+
+fn GridFile.load_piece(self, number: Size, edit buffer: List<u8>) -> Loaded {
+  require @start + number * @piece_bytes <= @size
+  claim never uses files except [files.read]
+  claim if succeeds { result.start <= result.end <= result.size <= buffer.size }
+  claim every contents: List<u8> {
+    if succeeds and @holds(contents) {
+      buffer[result.start..result.end] == @piece_of(contents, number)
+    }
+  }
+
   from = @start + number * @piece_bytes
   (first, to) = (max(from - overlap, 0), min(from + @piece_bytes, @size))
   var last = min(to + overlap, @size)
   loop {
-    @source.read(first, last, edit reader.buffer)
-    text = reader.buffer[..last - first]
+    invariant to <= last <= @size
+
+    @source.read(first, last, edit buffer)
+    text = buffer[..last - first]
     (start, end) = (word_end(text, from - first), word_end(text, to - first))
-    if start >= to - first { return 0 }
-    if end < text.size or last == @size {
-      return reader.words.read(text, start, end, edit numbers) catch bad {
-        fail BadWord { ..bad, end: first + bad.end }
+    prove every contents: List<u8> {
+      if @holds(contents) and (start >= to - first or end < text.size or last == @size) {
+        start <= end and text[start..end] == @piece_of(contents, number)
       }
+    } by {
+      piece_is_found(self, contents, number, text, first, start, end)
+    }
+
+    // A long word may leave nothing to this piece.
+    if start >= to - first or end < text.size or last == @size {
+      return Loaded { first, size: text.size, start, end }
     }
 
     last = min(2 * last - to, @size)
@@ -200,3 +256,39 @@ fn GridFile.line_of(self, offset: Size) -> Int {
 }
 
 fn line_at(text: [u8], offset: Size) -> Int { 1 + text[..offset].count(byte => byte == '\n') }
+
+// The rest says what's claimed of the pieces. proofs/ascii_grid.stet has the reasons.
+
+spec fn GridFile.holds(self, contents: [u8]) -> Bool {
+  contents.size == @size and @source.holds(contents)
+}
+
+// The first blank from `at` on, or the end.
+spec fn blank_from(contents: [u8], at: Int) -> Int {
+  claim 0 <= result <= contents.size
+  claim result == contents.size or (result >= at and heights.blanks.has(contents[result]))
+  claim every i in max(at, 0)..result { not heights.blanks.has(contents[i]) }
+  decreases contents.size - at
+
+  if at >= contents.size { return contents.size }
+  if at >= 0 and heights.blanks.has(contents[at]) { at } else { blank_from(contents, at + 1) }
+}
+
+// Where one piece ends and the next begins, which is never inside a word.
+spec fn GridFile.cut(self, contents: [u8], number: Int) -> Int {
+  blank_from(contents, @start + number * @piece_bytes)
+}
+
+spec fn GridFile.piece_of(self, contents: [u8], number: Int) -> [u8] {
+  (start, end) = (@cut(contents, number), @cut(contents, number + 1))
+  contents[start..max(start, end)]
+}
+
+// One after another, the pieces are all of the file from the header's last word on.
+pub proof fn pieces_make_up_the_file(file: GridFile, contents: [u8]) {
+  require contents.size == file.size, file.start <= file.size, file.piece_bytes > 0
+  claim range_list(0, file.piece_count()).flat_map(number => file.piece_of(contents, number))
+    == contents[blank_from(contents, file.start)..]
+
+  pieces_join_up(file, contents, file.piece_count())
+}
