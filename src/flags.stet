@@ -1,5 +1,5 @@
 // Finds the stations that need better terrain data.
-import ./gaps { Gaps }
+import ./gaps { Gaps, is_clear_of_gaps, view_is_in_range }
 import ./gravity
 import ./grid { Grid, Place, Viewpoint }
 import ./nearest { Nearest }
@@ -40,6 +40,14 @@ pub fn assess(ground: Grid, gaps: Gaps, near: Nearest, place: Place, margin: Mar
   // A station is flagged exactly when it's within the margin of an edge, or outside the grid.
   claim (result.edge is none) == is_well_inside(ground, place, margin)
 
+  // And it's flagged if it's within the margin of a gap.
+  claim every heights: List<F32> {
+    if gaps.has_all(ground, heights) and result.gap is none {
+      is_clear_of_gaps(ground, heights, ground.viewpoint(place), margin)
+    }
+  }
+
+  proof view_is_in_range(ground, place)
   view = ground.viewpoint(place)
   Flags {
     edge: close_edge(ground, place, margin),

@@ -16,8 +16,11 @@ pub data Place { east: Coordinate, north: Coordinate, height: Height }
 // corner, so the cell in column 2 reaches from x = 2 to x = 3.
 pub data Viewpoint { x: F64, y: F64, height: Height }
 
+// A header may place the center of a cell, which leaves its edge a little beyond a Coordinate.
+pub type Edge = F64 where -2e8 <= it <= 2e8
+
 // Where a grid's square, flat-topped cells are.
-pub data Grid { west: F64, south: F64, cell_size: CellSize, columns: Side, rows: Side }
+pub data Grid { west: Edge, south: Edge, cell_size: CellSize, columns: Side, rows: Side }
 
 pub fn Grid.east(self) -> F64 { @west + F64(@columns) * @cell_size }
 pub fn Grid.north(self) -> F64 { @south + F64(@rows) * @cell_size }
