@@ -21,6 +21,12 @@ pub spec fn Area.is_padded(self) -> Bool {
   }
 }
 
+// It has as much of the grid as fits in it.
+pub spec fn Area.is_on(self, ground: Grid) -> Bool {
+  @width == min(ground.columns - @column * area_side, area_side)
+    and @depth == min(ground.rows - @row * area_side, area_side)
+}
+
 pub fn areas_across(ground: Grid) -> Size { ground.columns.ceil_div(area_side) }
 pub fn areas_down(ground: Grid) -> Size { ground.rows.ceil_div(area_side) }
 
@@ -89,9 +95,7 @@ pub inline fn step_at(position: Int, width: Size, count: Size) -> Size {
 // Makes this the square of another area, whose lines have yet to be filled.
 pub inline fn Area.move_to(edit self, ground: Grid, column: Size, row: Size) {
   proved require @is_padded()
-  claim @is_padded(), @column == column, @row == row
-  claim @width == min(ground.columns - column * area_side, area_side)
-  claim @depth == min(ground.rows - row * area_side, area_side)
+  claim @is_padded(), @is_on(ground), @column == column, @row == row
 
   (left, top) = (column * area_side, row * area_side)
   (width, depth) = (min(ground.columns - left, area_side), min(ground.rows - top, area_side))

@@ -14,7 +14,7 @@ test "a lone cell is counted once by each station, unless it's in the station's 
   var whole = Pyramid(across, down, area_side / 4)
   (x, y) = (column % area_side, row % area_side)
   square.cells[y * area_side + x] = 900.0
-  detail.summarize(square, 10.0)
+  _ = detail.summarize(square, 10.0)
   whole.set_leaf(column / area_side, row / area_side, detail.tiles[detail.root()])
   whole.merge(10.0)
 

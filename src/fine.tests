@@ -8,7 +8,7 @@ test "a lone cell is counted once by each station, unless it's one of the 16 nea
   var walker = Walker()
   (column, row) = (rng.below(area_side), rng.below(area_side))
   square.cells[row * area_side + column] = 900.0
-  detail.summarize(square, 10.0)
+  _ = detail.summarize(square, 10.0)
 
   viewers = List.filled_by(batch_size, i => {
     reach = [4, 20, 300][i % 3]

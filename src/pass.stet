@@ -40,28 +40,24 @@ pub fn Workspace.new() -> Workspace { Workspace {} }
 pub fn Workspace.visit(edit self, plan: Plan) -> Findings {
   require @square.column < area.areas_across(plan.ground),
     @square.row < area.areas_down(plan.ground)
-  proved require @square.is_padded()
+  proved require @square.is_padded(), @square.is_on(plan.ground)
   claim identical(@square, old @square)
   claim result.is_of(plan, @square)
 
-  @detail.summarize(@square, plan.ground.cell_size)
+  may_have_gaps = @detail.summarize(@square, plan.ground.cell_size)
   tile = @detail.tiles[@detail.root()]
   var found = Findings {
     column: @square.column,
     row: @square.row,
     tile,
-    gaps: [],
+    gaps: if may_have_gaps { gaps.runs_in(@square) } else { [] },
     sums: [],
     nearest: [],
     cells: proof_only(@square.cells),
   }
 
-  // The share that's known is exact here, as a block has only 1,024 cells.
-  if Int(@square.width * @square.depth) != (tile.known.sum() * 1024.0).to_int() {
-    found.gaps = gaps.runs_in(@square)
-  }
-
   proof root_has_the_ground(@detail, @square)
+  prove found.has_the_gaps(plan.ground)
   spec start = found
   (first_row, end_row) = plan.rows_around(@square.row)
   for home in first_row..end_row {
@@ -326,6 +322,7 @@ pub spec fn Tally.is_right(self, plan: Plan, heights: [F32]) -> Bool {
     and @has_zone_sums(plan, heights)
     and @has_nearest_cells(plan, heights)
     and @has_leaves(plan.ground, heights)
+    and @has_gaps(plan.ground, heights)
 }
 
 pub spec fn Tally.fits(self, plan: Plan) -> Bool {
@@ -382,6 +379,17 @@ pub spec fn Tally.has_leaves(self, ground: Grid, heights: [F32]) -> Bool {
   }
 }
 
+pub spec fn Tally.has_gaps(self, ground: Grid, heights: [F32]) -> Bool {
+  every x in 0..ground.columns {
+    every y in 0..ground.rows {
+      if ground.height_at(heights, x, y).is_nan()
+          and @has_added(ground, x / area_side, y / area_side) {
+        @gaps.has(ground, x, y)
+      }
+    }
+  }
+}
+
 // The findings are all that the plan asks of this area.
 pub spec fn Findings.is_of(self, plan: Plan, square: Area) -> Bool {
   @column == square.column
@@ -397,6 +405,7 @@ pub spec fn Findings.is_right(self, plan: Plan, heights: [F32]) -> Bool {
 spec fn Findings.is_whole(self, plan: Plan) -> Bool {
   area.has(plan.ground, @column, @row)
     and has_the_ground(@tile, @cells)
+    and @has_the_gaps(plan.ground)
     and @has_right_entries(plan)
     and every rank in 0..plan.visitors.size {
       is_visitor = plan.is_in_zone(rank, @column, @row)

@@ -218,20 +218,30 @@ pub spec fn Pyramid.summarizes(self, square: Area) -> Bool {
   }
 }
 
-// Makes all the tiles of an area's own pyramid, whose leaves have blocks of 4 x 4 cells.
-pub fn Pyramid.summarize(edit self, square: Area, cell_size: F64) {
+// Makes all the tiles of an area's own pyramid, whose leaves have blocks of 4 x 4 cells. Returns
+// false if it's clear that the area has no gaps.
+pub fn Pyramid.summarize(edit self, square: Area, cell_size: F64) -> Bool {
   proved require @has_shape(8, 8, 4)
   proved require square.is_padded()
   claim @summarizes(square)
+  claim result or every x in 0..square.width {
+    every y in 0..square.depth { not square.cells[y * area_side + x].is_nan() }
+  }
 
+  var may_have_gaps = false
   proof leaves_come_first(@levels, @nodes, @leaf_side)
   for index in 0..@levels[1].start {
     invariant are_sound(@tiles, @nodes)
     invariant every i in 0..index { is_summary(@tiles[i], @nodes[i], square) }
+    invariant may_have_gaps or every i in 0..index { is_all_ground(@nodes[i], square) }
 
     (left, top) = (Int(@nodes[index].column) * 16, Int(@nodes[index].row) * 16)
     if left < square.width and top < square.depth {
-      tiles.of_cells(square, left, top, F32(cell_size), edit @tiles[index])
+      if tiles.of_cells(square, left, top, F32(cell_size), edit @tiles[index]) {
+        may_have_gaps = true
+      } else {
+        proof cells_are_ground(@nodes[index], square)
+      }
     } else {
       @tiles[index] = empty_tile
     }
@@ -251,7 +261,9 @@ pub fn Pyramid.summarize(edit self, square: Area, cell_size: F64) {
     }
   }
 
+  proof if not may_have_gaps { area_is_ground(self, square) }
   @merge(cell_size)
+  may_have_gaps
 }
 
 // Makes all the other tiles from the leaves.

@@ -2,6 +2,7 @@
 import parallel
 import ./density { Sample }
 import ./flags { Flags, Margin, is_well_inside }
+import ./gaps { is_clear_of_gaps }
 import ./gravity { Density }
 import ./grid { Grid }
 import ./nearest
@@ -31,11 +32,25 @@ pub fn reduce(
     every helper in helpers { is_well_inside(ground, helper.station.place, margin) }
   }
 
+  // Nor does one that's near a gap.
+  claim before density.choose(helpers) {
+    every heights: List<F32> {
+      if terrain.gaps.has_all(ground, heights) {
+        every helper in helpers {
+          is_clear_of_gaps(ground, heights, ground.viewpoint(helper.station.place), margin)
+        }
+      }
+    }
+  }
+
   claim if succeeds and given is none {
     last density.choose returned chosen and identical(chosen, result.density)
   }
 
   claim if succeeds { are_assessed(result.outcomes, stations, ground, margin) }
+  claim if succeeds {
+    are_near_gaps_flagged(result.outcomes, ground, terrain, margin)
+  }
 
   outcomes = assess_all(ground, terrain, stations, margin)
   trusted = trusted_samples(outcomes)
@@ -73,6 +88,21 @@ pub spec fn are_assessed(
   }
 }
 
+spec fn are_near_gaps_flagged(
+  outcomes: [Outcome],
+  ground: Grid,
+  terrain: Terrain,
+  margin: Margin,
+) -> Bool {
+  every heights: List<F32> {
+    every outcome in outcomes {
+      if terrain.gaps.has_all(ground, heights) and outcome.flags.gap is none {
+        is_clear_of_gaps(ground, heights, ground.viewpoint(outcome.sample.station.place), margin)
+      }
+    }
+  }
+}
+
 fn assess_all(
   ground: Grid,
   terrain: Terrain,
@@ -80,6 +110,7 @@ fn assess_all(
   margin: Margin,
 ) -> List<Outcome> {
   claim are_assessed(result, stations, ground, margin)
+  claim are_near_gaps_flagged(result, ground, terrain, margin)
 
   parallel.filled_by(stations.size, i => {
     station = stations[i]

@@ -103,7 +103,7 @@ fn visit(strip: Strip, column: Size, plan: Plan, edit workspace: Workspace) -> F
 
 simd fn load(strip: Strip, ground: Grid, column: Size, edit square: Area) {
   proved require square.is_padded()
-  claim square.is_padded(), square.column == column, square.row == strip.row
+  claim square.is_padded(), square.is_on(ground), square.column == column, square.row == strip.row
 
   // Each cell gets the height of its own place in the grid.
   claim every heights: List<F32> {

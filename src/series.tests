@@ -50,7 +50,7 @@ fn estimate(block: Block<F32>, x: F32, y: F32, rise: F32, has_gaps: Bool) -> Est
 
 fn first_block(square: Area, side: Int) -> Block<F32> {
   var quarters = [tiles.empty_tile; 4], tile = tiles.empty_tile
-  tiles.of_cells(square, 0, 0, 1.0, edit quarters[0])
+  _ = tiles.of_cells(square, 0, 0, 1.0, edit quarters[0])
   tiles.of_quarters(quarters, 4.0, edit tile)
   tiles.block_at(if side == 4 { quarters[0] } else { tile }, 0)
 }

@@ -66,6 +66,10 @@ pub fn sum<E>(
     }
   }
 
+  claim every heights: List<F32> {
+    if succeeds and are_passes_right(heights) { result.gaps.has_all(ground, heights) }
+  }
+
   first = Plan(ground, stations, 1, first_allowance)
   var tally = take_pass(first, scan)
   var pulls = finish(first, edit tally)
@@ -76,7 +80,7 @@ pub fn sum<E>(
     invariant are_unsettled(unsettled, first, pulls)
     invariant every heights: List<F32> {
       if are_passes_right(heights) {
-        are_right(pulls, first, heights) and has_nearest(tally, first, heights)
+        are_right(pulls, first, heights) and has_cells(tally, first, heights)
       }
     }
 
@@ -166,7 +170,7 @@ fn finish(plan: Plan, edit tally: Tally) -> List<F64> {
   claim result.size == plan.visitors.size
   claim every heights: List<F32> {
     if (old tally).is_right(plan, heights) {
-      are_right(result, plan, heights) and has_nearest(tally, plan, heights)
+      are_right(result, plan, heights) and has_cells(tally, plan, heights)
     }
   }
 
@@ -183,7 +187,7 @@ fn finish(plan: Plan, edit tally: Tally) -> List<F64> {
 
   prove every heights: List<F32> {
     if (old tally).is_right(plan, heights) {
-      are_right(pulls, plan, heights) and has_nearest(tally, plan, heights)
+      are_right(pulls, plan, heights) and has_cells(tally, plan, heights)
     }
   } by {
     pass_ends(old tally, tally, plan, heights, pulls)

@@ -123,7 +123,8 @@ inline fn roughness(mean_square: F32, spread: Spread<F32>) -> F32 {
 }
 
 // Summarizes the 16 x 16 cells that start at `left` and `top` in an area, as blocks of 4 x 4.
-pub simd fn of_cells(square: Area, left: Size, top: Size, cell_size: F32, edit tile: Tile) {
+// Returns whether any of them is unknown.
+pub simd fn of_cells(square: Area, left: Size, top: Size, cell_size: F32, edit tile: Tile) -> Bool {
   require left <= area_side - 16, top <= area_side - 16
 
   // No cell's ground is lost from its block.
@@ -134,6 +135,10 @@ pub simd fn of_cells(square: Area, left: Size, top: Size, cell_size: F32, edit t
         has_ground(tile, lane_at(x / 4, y / 4))
       }
     }
+  }
+
+  claim result or every x in 0..16 {
+    every y in 0..16 { not square.cells[(top + y) * area_side + left + x].is_nan() }
   }
 
   window = square.cells[top * area_side + left..(top + 15) * area_side + left + 16]
@@ -158,8 +163,16 @@ pub simd fn of_cells(square: Area, left: Size, top: Size, cell_size: F32, edit t
   }
 
   // A sum by halves is exact on level ground.
-  for k in 0..lanes { sums[k] = sum16(j => cells[j][k]) }
-  if masks.bitmask_x16(k => sums[k].is_nan()) == 0 {
+  for k in 0..lanes {
+    invariant every i in 0..k {
+      every j in 0..16 { sums[i].is_nan() or not cells[j][i].is_nan() }
+    }
+
+    sums[k] = sum_of_cells(cells, k)
+  }
+
+  has_gaps = masks.bitmask_x16(k => sums[k].is_nan()) != 0
+  if not has_gaps {
     for k in 0..lanes { (tile.known[k], tile.height[k]) = (1.0, sums[k] / 16.0) }
     tile.m = no_spread
     add_moments(cells, 0.25 / cell_size, false, edit tile)
@@ -182,6 +195,13 @@ pub simd fn of_cells(square: Area, left: Size, top: Size, cell_size: F32, edit t
   }
 
   finish(edit tile)
+  has_gaps
+}
+
+inline fn sum_of_cells(cells: [Row; 16], k: Lane) -> F32 {
+  claim every j in 0..16 { result.is_nan() or not cells[j][k].is_nan() }
+
+  sum16(j => cells[j][k])
 }
 
 inline fn is_known(height: F32) -> F32 {

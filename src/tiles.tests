@@ -4,7 +4,10 @@ import random
 fn summarize(heights: [F32]) -> Tile {
   var square = Area {}, quarters = [empty_tile; 4], tile = empty_tile
   for i, height in heights { square.cells[i / 32 * area_side + i % 32] = height }
-  for q, edit quarter in quarters { of_cells(square, q % 2 * 16, q / 2 * 16, 2.0, edit quarter) }
+  for q, edit quarter in quarters {
+    _ = of_cells(square, q % 2 * 16, q / 2 * 16, 2.0, edit quarter)
+  }
+
   of_quarters(quarters, 8.0, edit tile)
   tile
 }

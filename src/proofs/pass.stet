@@ -39,6 +39,14 @@ proof fn root_has_the_ground(detail: Pyramid, square: Area) {
   }
 }
 
+spec fn Findings.has_the_gaps(self, ground: Grid) -> Bool {
+  every x in 0..min(ground.columns - @column * area_side, area_side) {
+    every y in 0..min(ground.rows - @row * area_side, area_side) {
+      not cell_at(@cells, x, y).is_nan() or gaps.has_cell(@gaps, x, y)
+    }
+  }
+}
+
 spec fn times_listed(sums: [(u32, Estimate)], rank: Int) -> Int {
   sums.count(entry => entry.0 == rank)
 }
@@ -258,6 +266,9 @@ proof fn one_more_area(before: Tally, after: Tally, found: Findings, plan: Plan,
     are_filled_in(found.nearest, before.nearest, after.nearest)
   require are_shared(found, found.sums.size, before.shares, after.shares, after.sums)
 
+  require number < before.gaps.areas.size,
+    identical(after.gaps.areas, before.gaps.areas.with_item_at(number, found.gaps))
+
   claim after.is_right(plan, heights)
 
   area.numbers_differ(plan.ground, found.column, found.row)
@@ -269,6 +280,7 @@ proof fn one_more_area(before: Tally, after: Tally, found: Findings, plan: Plan,
   zone_sums_go_on(before, after, found, plan, heights)
   nearest_cells_go_on(before, after, found, plan, heights)
   leaves_go_on(before, after, found, plan, heights)
+  gaps_go_on(before, after, found, plan, heights)
 }
 
 proof fn zone_sums_go_on(before: Tally, after: Tally, found: Findings, plan: Plan, heights: [F32]) {
@@ -379,6 +391,40 @@ proof fn leaves_go_on(before: Tally, after: Tally, found: Findings, plan: Plan, 
     if x / area_side == found.column and y / area_side == found.row {
       prove not cell_at(found.cells, across, down).is_nan()
       prove spot_at(x, y).lane(0) == tiles.lane_at(across / 32, down / 32)
+    }
+  }
+}
+
+proof fn gaps_go_on(before: Tally, after: Tally, found: Findings, plan: Plan, heights: [F32]) {
+  spec (ground, number) = (plan.ground, area.number_of(plan.ground, found.column, found.row))
+
+  require before.has_gaps(ground, heights),
+    found.is_right(plan, heights),
+    is_one_more(before, after, found, ground)
+  require 0 <= number < before.gaps.areas.size,
+    identical(after.gaps.areas, before.gaps.areas.with_item_at(number, found.gaps))
+
+  claim after.has_gaps(ground, heights)
+
+  area.numbers_differ(ground, found.column, found.row)
+  prove every x in 0..ground.columns {
+    every y in 0..ground.rows {
+      if ground.height_at(heights, x, y).is_nan()
+          and after.has_added(ground, x / area_side, y / area_side) {
+        after.gaps.has(ground, x, y)
+      }
+    }
+  } by {
+    (across, down) = (x % area_side, y % area_side)
+    if x / area_side == found.column and y / area_side == found.row {
+      prove identical(
+        found.cells[down * area_side + across],
+        ground.height_at(heights, found.column * area_side + across, found.row * area_side + down),
+      )
+      prove cell_at(found.cells, across, down).is_nan(), gaps.has_cell(found.gaps, across, down)
+    } else {
+      prove before.gaps.has(ground, x, y),
+        area.number_of(ground, x / area_side, y / area_side) != number
     }
   }
 }

@@ -274,3 +274,42 @@ pub proof fn area_has_four_levels(tree: Pyramid) {
   prove levels.size > 3, levels[3].across == 1, levels[3].down == 1
   prove levels.size == 4 by { prove levels.size <= 4 or levels[4].start == levels[3].end() }
 }
+
+spec fn is_all_ground(leaf: Node, square: Area) -> Bool {
+  opaque
+  every x in 0..square.width {
+    every y in 0..square.depth {
+      x / 16 != leaf.column or y / 16 != leaf.row or not square.cells[y * area_side + x].is_nan()
+    }
+  }
+}
+
+proof fn cells_are_ground(leaf: Node, square: Area) {
+  require leaf.column < 8, leaf.row < 8
+  require every x in 0..16 {
+    every y in 0..16 {
+      not square.cells[(leaf.row * 16 + y) * area_side + leaf.column * 16 + x].is_nan()
+    }
+  }
+
+  claim is_all_ground(leaf, square)
+
+  prove every x in 0..square.width {
+    every y in 0..square.depth {
+      x / 16 != leaf.column or y / 16 != leaf.row or not square.cells[y * area_side + x].is_nan()
+    }
+  } by {
+    prove y * area_side + x == (leaf.row * 16 + y % 16) * area_side + leaf.column * 16 + x % 16
+  }
+}
+
+proof fn area_is_ground(tree: Pyramid, square: Area) {
+  require tree.has_shape(8, 8, 4),
+    every node in tree.nodes { node.level > 0 or is_all_ground(node, square) }
+  claim every x in 0..square.width {
+    every y in 0..square.depth { not square.cells[y * area_side + x].is_nan() }
+  } by {
+    node_is_found(tree.levels, tree.nodes, 4, 0, x / 16, y / 16)
+    unfold is_all_ground(tree.nodes[tree.levels[0].place(x / 16, y / 16)], square)
+  }
+}

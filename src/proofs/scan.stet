@@ -12,14 +12,9 @@ spec fn has_lines(square: Area, ground: Grid, heights: [F32], count: Int) -> Boo
   }
 }
 
-spec fn is_on(square: Area, ground: Grid) -> Bool {
-  square.width == min(ground.columns - square.column * area_side, area_side)
-    and square.depth == min(ground.rows - square.row * area_side, area_side)
-}
-
 proof fn one_more_line(before: Area, after: Area, ground: Grid, heights: [F32], line: Int) {
   require identical(after, Area { ..before, cells: after.cells }),
-    is_on(after, ground),
+    after.is_on(ground),
     0 <= line < after.depth
   require has_lines(before, ground, heights, line)
   require every i in 0..line * area_side { identical(after.cells[i], before.cells[i]) }
@@ -43,9 +38,7 @@ proof fn one_more_line(before: Area, after: Area, ground: Grid, heights: [F32], 
 }
 
 proof fn area_is_loaded(square: Area, ground: Grid, heights: [F32]) {
-  require is_on(square, ground),
-    square.is_padded(),
-    has_lines(square, ground, heights, square.depth)
+  require square.is_on(ground), square.is_padded(), has_lines(square, ground, heights, square.depth)
   claim area.are_cells_of(square.cells, ground, heights, square.column, square.row)
 
   prove every x in 0..area_side {

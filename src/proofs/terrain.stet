@@ -74,8 +74,8 @@ spec fn can_go_back(
     }
 }
 
-spec fn has_nearest(tally: Tally, plan: Plan, heights: [F32]) -> Bool {
-  are_all_nearest(tally.nearest, plan, heights)
+spec fn has_cells(tally: Tally, plan: Plan, heights: [F32]) -> Bool {
+  are_all_nearest(tally.nearest, plan, heights) and tally.gaps.has_all(plan.ground, heights)
 }
 
 spec fn are_all_nearest(cells: [Row], plan: Plan, heights: [F32]) -> Bool {
@@ -172,7 +172,15 @@ proof fn pass_ends(before: Tally, after: Tally, plan: Plan, heights: [F32], pull
   require before.is_right(plan, heights), before.is_complete(), is_merged(before, after)
   require pulls.size == plan.visitors.size,
     every rank in 0..pulls.size { is_finished(pulls[rank], plan, after, rank) }
-  claim are_right(pulls, plan, heights), has_nearest(after, plan, heights)
+  claim are_right(pulls, plan, heights), has_cells(after, plan, heights)
+
+  prove every x in 0..plan.ground.columns {
+    every y in 0..plan.ground.rows {
+      before.has_added(plan.ground, x / area.area_side, y / area.area_side)
+    }
+  } by {
+    area.numbers_differ(plan.ground, x / area.area_side, y / area.area_side)
+  }
 
   prove every rank in 0..pulls.size {
     pulls[rank].is_nan() or is_outer_pull(pulls[rank], plan.ground, heights, plan.visitors[rank])
