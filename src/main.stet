@@ -140,7 +140,9 @@ fn run(options: Options) {
 
   // The report is printed from inside a parallel call, where `with_stdout`'s own function can't be
   // used. It still says whether any output was lost.
-  io.with_stdout(_ => report.write(reduced, names, bytes => Stdout.write(bytes))) catch e {
+  io.with_stdout(_ => {
+    _ = report.write(reduced, names, bytes => Stdout.write(bytes))
+  }) catch e {
     fail Failure { exit_code: 3, message: "the output is incomplete: {e.text()}" }
   }
 

@@ -18,6 +18,11 @@ const places: [Places; 6] = [2, 3, 3, 3, 3, 3]
 // The widths of the two tables' columns. The last two are zero if no station is flagged.
 data Widths { name: Size = 0, numbers: [Size; 6] = [0; 6], flagged_name: Size = 0, flag: Size = 0 }
 
+// The pieces of a table that were passed to `print`, in order. A claim can't ask about calls that
+// are made beside a parallel loop, so the proof gets this receipt.
+pub type Printed = ProofOnly<List<List<u8>>>
+
+type Table = values | needs
 type Kind = edge | gap | height | coarse
 
 pub fn write(
@@ -25,7 +30,12 @@ pub fn write(
   names: Names,
   print: nonblocking fn([u8]),
   piece_rows: Size = 1024,
-) {
+) -> Printed {
+  require piece_rows > 0
+
+  // Each station's row is printed, with just its own flags.
+  claim every i in 0..reduced.outcomes.size { is_row_printed(result, reduced, names, i) }
+
   count = reduced.outcomes.size
   pieces: List<(Size, Size)> = List.filled_by(count.ceil_div(piece_rows), i => {
     (i * piece_rows, min((i + 1) * piece_rows, count))
@@ -37,33 +47,63 @@ pub fn write(
   )
 
   print("{summary(reduced)}\nCorrected values, in m and mGal\n{heading_line(widths)}")
-  print_pieces(pieces, print, (from, to) => corrected_values(reduced, names, widths, from, to))
+  printed = print_table(:values, reduced, names, widths, pieces, print)
+  prove every i in 0..count { is_row_printed(printed, reduced, names, i) } by {
+    prove 0 <= i / piece_rows < pieces.size,
+      pieces[i / piece_rows].0 <= i < pieces[i / piece_rows].1
+  }
+
   print("\n{maps}\n")
   if widths.flag == 0 {
     print("No station needs better terrain data.\n")
   } else {
     print("Stations that need better terrain data\n")
-    print_pieces(pieces, print, (from, to) => terrain_needs(reduced, names, widths, from, to))
+    _ = print_table(:needs, reduced, names, widths, pieces, print)
   }
+
+  printed
 }
 
-inline fn print_pieces(
+fn print_table(
+  table: Table,
+  reduced: Reduction,
+  names: Names,
+  widths: Widths,
   pieces: [(Size, Size)],
   print: nonblocking fn([u8]),
-  rows: pure fn(Size, Size) -> List<u8>,
-) {
-  var ready = List<List<u8>>()
-  for batch in pieces.chunks(batch_pieces) {
-    (_, next) = parallel.both_complete(
-      () => for piece in ready { print(piece) },
-      () => parallel.map(batch, ((from, to)) => rows(from, to)),
+) -> Printed {
+  claim table is :needs or are_pieces(result, reduced, names, pieces)
+
+  var ready = List<List<u8>>(), printed: Printed = proof_only([])
+  for first in 0..pieces.size by batch_pieces {
+    invariant table is :needs
+      or are_pieces(printed + ready, reduced, names, pieces[..min(first, pieces.size)])
+
+    batch = pieces[first..min(first + batch_pieces, pieces.size)]
+    (more, next) = parallel.both_complete(
+      () => print_all(ready, print),
+      () => parallel.map(batch, ((from, to)) => match table {
+        :values => corrected_values(reduced, names, widths, from, to)
+        :needs => terrain_needs(reduced, names, widths, from, to)
+      }),
     )
 
-    ready = next
+    (printed, ready) = (proof_only(printed + more), next)
   }
 
-  for piece in ready { print(piece) }
+  rest = print_all(ready, print)
+  proof_only(printed + rest)
 }
+
+fn print_all(texts: [List<u8>], print: nonblocking fn([u8])) -> Printed {
+  claim result == texts, every text in texts { print_piece(text) called }
+
+  for text in texts { print_piece(text, print) }
+  proof_only(texts)
+}
+
+// A claim can't name a parameter's calls, but it can name this function's.
+fn print_piece(text: [u8], print: nonblocking fn([u8])) { print(text) }
 
 fn summary(reduced: Reduction) -> Text {
   total = reduced.outcomes.size.with_noun("station", "stations")
@@ -142,6 +182,8 @@ fn widest(pieces: [Widths]) -> Widths {
 
 // Returns the name's width on a terminal. A name can't break the table, whatever is in it.
 fn add_name(edit line: List<u8>, name: Str) -> Size {
+  claim (old line).is_prefix_of(line), not is_plain(name) or line == old line + name.bytes
+
   if name.bytes.all(byte => byte is ' '..='~') {
     line.extend(name)
     return name.size
@@ -166,29 +208,60 @@ fn corrected_values(
   from: Size,
   to: Size,
 ) -> List<u8> {
+  claim has_rows(result, reduced, names, from, to)
+
   numbers_width = widths.numbers.sum(width => width + 2)
   var lines = List<u8>()
   lines.reserve((to - from) * (widths.name + numbers_width + 10))
   for i in from..to {
+    invariant has_rows(lines, reduced, names, from, i)
+
+    spec before = lines
     outcome = reduced.outcomes[i]
     padding = widths.name - add_name(edit lines, names.at(i))
-    var end = lines.size + padding
-    lines.grow_by(padding + numbers_width, ' ')
-    for k, number in numbers(outcome.sample, reduced.density) {
-      end += widths.numbers[k] + 2
-      _ = format.put_fixed(edit lines[..end], number, places[k])
-    }
-
-    if not outcome.flags.is_clear() { lines.push(' ') }
-    each_flag(outcome.flags, (kind, _) => {
-      lines.push(' ')
-      lines.extend(kind.name)
-    })
-
-    lines.push('\n')
+    add_numbers(
+      edit lines,
+      padding,
+      numbers_width,
+      widths,
+      numbers(outcome.sample, reduced.density),
+    )
+    add_flags(edit lines, outcome.flags)
+    proof one_more_row(before, lines, reduced, names, from, i)
   }
 
   lines
+}
+
+inline fn add_numbers(
+  edit line: List<u8>,
+  padding: Size,
+  width: Size,
+  widths: Widths,
+  values: [F64; 6],
+) {
+  claim (old line).is_prefix_of(line)
+
+  start = line.size + padding
+  line.grow_by(padding + width, ' ')
+  edit fields = line[start..]
+  var end: Size = 0
+  for k, number in values {
+    end += widths.numbers[k] + 2
+    _ = format.put_fixed(edit fields[..end], number, places[k])
+  }
+}
+
+inline fn add_flags(edit line: List<u8>, flags: Flags) {
+  claim line == old line + row_end(flags)
+
+  if not flags.is_clear() { line.push(' ') }
+  each_flag(flags, (kind, _) => {
+    line.push(' ')
+    line.extend(kind.name)
+  })
+
+  line.push('\n')
 }
 
 fn terrain_needs(
@@ -233,6 +306,82 @@ fn add_reason(edit line: List<u8>, kind: Kind, amount: F64, density: F64) {
       line.extend("the nine cells around it give ")
       add_fixed(edit line, gravity.terrain(amount, density), 3)
       line.extend(" mGal: use a finer grid\n")
+    }
+  }
+}
+
+// The rest says what `write` claims.
+
+spec fn is_row_printed(printed: [List<u8>], reduced: Reduction, names: Names, i: Int) -> Bool {
+  any text in printed { has_row(text, reduced, names, i) }
+}
+
+spec fn are_pieces(
+  texts: [List<u8>],
+  reduced: Reduction,
+  names: Names,
+  pieces: [(Size, Size)],
+) -> Bool {
+  texts.size == pieces.size
+    and every j in 0..pieces.size { has_rows(texts[j], reduced, names, pieces[j].0, pieces[j].1) }
+}
+
+spec fn has_rows(text: [u8], reduced: Reduction, names: Names, from: Int, to: Int) -> Bool {
+  every i in from..to { has_row(text, reduced, names, i) }
+}
+
+spec fn has_row(text: [u8], reduced: Reduction, names: Names, i: Int) -> Bool {
+  opaque
+  any start: Size, end: Size { is_row(text, start, end, reduced, names, i) }
+}
+
+// It starts with the station's name, unless that has to be escaped, and ends in its flags.
+spec fn is_row(text: [u8], start: Int, end: Int, reduced: Reduction, names: Names, i: Int) -> Bool {
+  if not (0 <= i < reduced.outcomes.size and 0 <= start <= end <= text.size) { return false }
+  (row, ending) = (text[start..end], row_end(reduced.outcomes[i].flags))
+  ending.size <= row.size
+    and row[row.size - ending.size..] == ending
+    and if names.at(i) returns name { not is_plain(name) or name.bytes.is_prefix_of(row) }
+}
+
+spec fn is_plain(name: [u8]) -> Bool {
+  every byte in name { ' ' <= byte <= '~' }
+}
+
+spec fn row_end(flags: Flags) -> [u8] {
+  words = word_for(flags.edge, " edge")
+    + word_for(flags.gap, " gap")
+    + word_for(flags.height, " height")
+    + word_for(flags.coarse, " coarse")
+  if words.size == 0 { "\n".bytes } else { " ".bytes + words + "\n".bytes }
+}
+
+spec fn word_for(flag: F64?, word: [u8]) -> [u8] {
+  if flag is none { [] } else { word }
+}
+
+proof fn one_more_row(
+  before: [u8],
+  after: [u8],
+  reduced: Reduction,
+  names: Names,
+  from: Int,
+  i: Int,
+) {
+  require has_rows(before, reduced, names, from, i),
+    before.is_prefix_of(after),
+    after.size <= 1 << 48
+  require is_row(after, before.size, after.size, reduced, names, i)
+  claim has_rows(after, reduced, names, from, i + 1)
+
+  unfold has_row(after, reduced, names, i)
+  prove every j in from..i { has_row(after, reduced, names, j) } by {
+    unfold has_row(before, reduced, names, j)
+    unfold has_row(after, reduced, names, j)
+    prove every start: Size, end: Size {
+      if is_row(before, start, end, reduced, names, j) {
+        is_row(after, start, end, reduced, names, j)
+      }
     }
   }
 }

@@ -149,6 +149,6 @@ test "the report is the plain one's, however it's cut into pieces" (seed: u32) {
   }
 
   var written = List<u8>()
-  write(reduced, names, bytes => written.extend(bytes), piece_rows: 1 + rng.below(4))
+  _ = write(reduced, names, bytes => written.extend(bytes), piece_rows: 1 + rng.below(4))
   expect written.utf8() == plain_text(reduced, names)
 }
