@@ -101,6 +101,14 @@ fn sum_in_pieces(path: Path, stations: [Station]) -> (Grid, Terrain)? {
 }
 
 fn sum_from(take source: ascii_grid.Source, stations: [Station]) -> (Grid, Terrain) {
+  claim every heights: List<F32> {
+    if succeeds and terrain.are_passes_right(heights) {
+      result.1.gaps.has_all(result.0, heights) and every i, station in stations {
+        result.1.is_right(i, result.0, heights, result.0.viewpoint(station.place))
+      }
+    }
+  }
+
   file = ascii_grid.open(source)
   ground = file.ground
   (ground, terrain.sum(ground, stations, plan => scan.all_areas(file, plan)))
@@ -124,6 +132,19 @@ fn choose_pages(grid_file: cli.File) {
 }
 
 fn run(options: Options) {
+  // What's proved of each stage is about the values that the next one gets.
+  claim before reduction.reduce(ground, sums, stations, margin, _) {
+    identical(margin, options.margin) and any sum_from(_, summed) returned found {
+      identical(summed, stations) and identical(found, (ground, sums))
+    }
+  }
+
+  claim before report.write(reduced, _, _, _) {
+    last reduction.reduce returned found and identical(found, reduced)
+  }
+
+  claim if succeeds { report.write called }
+
   choose_pages(options.grid)
   Survey { names, stations } = load_survey(options)
   (ground, sums) = sum_terrain(options.grid, stations)

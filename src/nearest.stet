@@ -70,12 +70,23 @@ pub simd fn weigh(heights: Row, view: Viewpoint, cell_size: CellSize) -> Nearest
 
 // A cell whose height rounds to the station's counts as level.
 pub fn Nearest.total(self, view: Viewpoint) -> F64 {
+  claim identical(result, @total_before(view, lanes))
+
   var total = 0.0
   for k in 0..lanes {
+    invariant identical(total, @total_before(view, k))
+
     total += if @heights[k] == F32(view.height) { 0.0 } else { F64(@pulls[k]) }
   }
 
   total
+}
+
+// Each of the first `count` cells once.
+spec fn Nearest.total_before(self, view: Viewpoint, count: Int) -> F64 {
+  if count <= 0 or count > lanes { return 0.0 }
+  is_level = @heights[count - 1] == F32(view.height)
+  @total_before(view, count - 1) + if is_level { 0.0 } else { F64(@pulls[count - 1]) }
 }
 
 // The distances to a corner, at the station's level and at the ground, and their difference.

@@ -52,6 +52,15 @@ pub fn reduce(
     are_near_gaps_flagged(result.outcomes, ground, terrain, margin)
   }
 
+  // A station's pull is that of its own 16 nearest cells, plus that of all the others.
+  claim if succeeds {
+    every i, outcome in result.outcomes {
+      view = ground.viewpoint(outcome.sample.station.place)
+      near = nearest.weigh(terrain.nearest_cells(i), view, ground.cell_size)
+      identical(outcome.sample.pull, near.total(view) + terrain.outer_pull(i))
+    }
+  }
+
   outcomes = assess_all(ground, terrain, stations, margin)
   trusted = trusted_samples(outcomes)
   rock = given else density.choose(trusted)
@@ -111,6 +120,11 @@ fn assess_all(
 ) -> List<Outcome> {
   claim are_assessed(result, stations, ground, margin)
   claim are_near_gaps_flagged(result, ground, terrain, margin)
+  claim every i, outcome in result {
+    view = ground.viewpoint(outcome.sample.station.place)
+    near = nearest.weigh(terrain.nearest_cells(i), view, ground.cell_size)
+    identical(outcome.sample.pull, near.total(view) + terrain.outer_pull(i))
+  }
 
   parallel.filled_by(stations.size, i => {
     station = stations[i]

@@ -46,6 +46,13 @@ type Agenda {
 locked port Jobs = Agenda { next, finish }
 
 pub fn all_areas(file: GridFile, plan: Plan) -> Tally {
+  // The agenda and all the cores have the same plan.
+  // - The tally starts right, and each job and each call of `Agenda.next` keeps it so. But the
+  //   prover can't follow values through the lock, so it isn't claimed here that the result is
+  //   right.
+  claim before Agenda.new(own, _) { identical(own, plan) }
+  claim before work(_, own) { identical(own, plan) }
+
   areas = area.areas_across(file.ground) * area.areas_down(file.ground)
   workers = min(min(cores.count(), 256), max(file.piece_count(), areas))
   agenda = Agenda(plan, file.piece_count())

@@ -44,10 +44,18 @@ const chunk_size = 16 * lanes
 pub type Terrain { ranks: List<u32>, pulls: List<F64>, nearest: List<Row>, pub readonly gaps: Gaps }
 
 // The heights of a station's 16 nearest cells.
-pub fn Terrain.nearest_cells(self, station: Size) -> Row { @nearest[Int(@ranks[station])] }
+pub fn Terrain.nearest_cells(self, station: Size) -> Row {
+  claim identical(result, @nearest[@ranks[station]])
+
+  @nearest[Int(@ranks[station])]
+}
 
 // The pull of all the other cells, in meters.
-pub fn Terrain.outer_pull(self, station: Size) -> F64 { @pulls[Int(@ranks[station])] }
+pub fn Terrain.outer_pull(self, station: Size) -> F64 {
+  claim identical(result, @pulls[@ranks[station]])
+
+  @pulls[Int(@ranks[station])]
+}
 
 // `scan` visits each of the grid's areas by a plan.
 pub fn sum<E>(

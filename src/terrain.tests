@@ -1,5 +1,7 @@
 import math { tau }
 import random
+import sim
+import tasks
 import ./ascii_grid
 import ./grid { CellSize, Place }
 import ./landscapes { Ground, Landscape, grid_of, place_at, stations_at }
@@ -212,4 +214,25 @@ test "a zone that's summed too roughly is noticed, and summed again" {
 
   expect passes > 1
   expect is_within_tolerance(pull_of(terrain, 0, ground, place), plain.total_pull(ground, place))
+}
+
+// No proof follows the areas through the cores' lock, so this is checked on every run.
+test "a pass that misses an area, or adds one twice, gives no sum" {
+  sim.allow_panics(1)
+  ground = grid_of(130, 2, 10.0, (_, _) => 5.0)
+  columns = each([0].list(), [1, 0], [0, 1, 1])
+  is_summed = tasks.isolated(() => {
+    plan = Plan(ground.grid, [], 1, quick)
+    var tally = Tally(plan), workspace = pass.Workspace()
+    for column in columns {
+      workspace.square.move_to(ground.grid, column, 0)
+      tally.add(workspace.visit(plan))
+    }
+
+    finish(plan, edit tally).is_empty()
+  }) catch _ {
+    false
+  }
+
+  expect is_summed == (columns == [1, 0])
 }
