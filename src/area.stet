@@ -47,19 +47,7 @@ pub proof fn numbers_differ(ground: Grid, column: Int, row: Int) {
     if has(ground, other_column, other_row) and (other_column != column or other_row != row) {
       number_of(ground, other_column, other_row) != number_of(ground, column, row)
     }
-  } by {
-    unfold number_of(ground, other_column, other_row)
-    prove if other_row < row {
-      (other_row + 1) * areas_across(ground) <= row * areas_across(ground)
-    }
-
-    prove if other_row > row {
-      (row + 1) * areas_across(ground) <= other_row * areas_across(ground)
-    }
   }
-
-  unfold number_of(ground, column, row)
-  prove (row + 1) * areas_across(ground) <= areas_down(ground) * areas_across(ground)
 }
 
 // Each of an area's cells has the height of its own place in the grid.

@@ -199,8 +199,6 @@ fn GridFile.load_piece(self, number: Size, edit buffer: List<u8>) -> Loaded {
   (first, to) = (max(from - overlap, 0), min(from + @piece_bytes, @size))
   var last = min(to + overlap, @size)
   loop {
-    invariant to <= last <= @size
-
     @source.read(first, last, edit buffer)
     text = buffer[..last - first]
     (start, end) = (word_end(text, from - first), word_end(text, to - first))

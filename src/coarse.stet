@@ -124,6 +124,7 @@ pub fn Walker.sum(
 
   proof walk_begins(scene, sums, @quarters[..4])
   for level in reverse 0..whole.top_level() + 1 {
+    // Each known spot beyond a station's zone is in just one of its terms or its steps.
     invariant count <= @quarters.size, scene.is_walked(sums, @quarters[..count], level - 1)
 
     @blocks.grow_to(4 * count, Step {})
@@ -145,7 +146,6 @@ pub fn Walker.sum(
 
     spec refused = @next_quarters[inside..][..count - inside]
     proof one_more_level(scene, before, sums, quarters, @blocks[..outside], opened, refused, level)
-    prove @next_quarters[..count] == opened + refused
     swap(edit @quarters, edit @next_quarters)
   }
 
@@ -186,7 +186,6 @@ simd fn sort_by_zone(
 
   var outside_count: Size = 0, opened_count: Size = 0
   for i, quarter in quarters {
-    invariant outside_count <= outside.size, opened_count <= opened.size
     invariant are_sorted(
       whole,
       group,
@@ -201,17 +200,7 @@ simd fn sort_by_zone(
     (column, row) = (node.column * 4 + first / 4 % 2 * 2, node.row * 4 + first / 8 * 2)
     across = [spanning(west, width, column), spanning(west, width, column + 1)]
     down = [spanning(north, depth, row), spanning(north, depth, row + 1)]
-    proof quarter_begins(
-      whole,
-      group,
-      level,
-      quarters[..i],
-      quarter,
-      outside[..outside_count],
-      opened[..opened_count],
-    )
     for j in 0..4 {
-      invariant outside_count <= outside.size, opened_count <= opened.size
       invariant are_partly_sorted(
         whole,
         group,
@@ -224,19 +213,9 @@ simd fn sort_by_zone(
       )
 
       spec (outside_before, opened_before) = (outside[..outside_count], opened[..opened_count])
-      prove are_spanning(
-        across[j % 2],
-        group.zones.west,
-        group.zones.east,
-        level,
-        column + j % 2,
-      ) by {
-        cases j
-      }
+      prove are_spanning(across[j % 2], group.zones.west, group.zones.east, level, column + j % 2)
 
-      prove are_spanning(down[j / 2], group.zones.north, group.zones.south, level, row + j / 2) by {
-        cases j
-      }
+      prove are_spanning(down[j / 2], group.zones.north, group.zones.south, level, row + j / 2)
 
       members = quarter.members * u16(tile.known[Int(first) + j] > 0.0)
       inside = members & across[j % 2] & down[j / 2]
@@ -270,17 +249,6 @@ simd fn sort_by_zone(
         opened[..opened_count],
       )
     }
-
-    proof quarter_ends(
-      whole,
-      group,
-      level,
-      quarters[..i],
-      quarter,
-      outside[..outside_count],
-      opened[..opened_count],
-    )
-    prove quarters[..i + 1] == quarters[..i] + [quarter]
   }
 
   (outside_count, opened_count)
@@ -305,16 +273,9 @@ inline fn in_blocks(firsts: Indexes, lasts: Indexes, level: Size) -> (Indexes, I
 
   var starts = [u32(0); lanes], lengths = [u32(0); lanes]
   for k in 0..lanes {
-    invariant every i in 0..k {
-      starts[i] == above(firsts[i] * 4, level)
-        and starts[i] + lengths[i] == above(lasts[i] * 4 + 3, level)
-        and starts[i] + lengths[i] <= u32.max_value()
-    }
-
     starts[k] = (firsts[k] * 4) >> level
     lengths[k] = ((lasts[k] * 4 + 3) >> level) - starts[k]
     proof shift_goes_up(firsts[k] * 4, level)
-    proof shift_goes_up(lasts[k] * 4 + 3, level)
   }
 
   (starts, lengths)
@@ -355,14 +316,6 @@ simd fn weigh(
 
   var count: Size = 0, level = LevelSums {}
   for first in 0..blocks.size by sight_count {
-    invariant count <= opened.size
-    invariant scene.is_weighed(
-      level,
-      blocks[..min(first, blocks.size)],
-      opened[..count],
-      scale.level,
-    )
-
     steps = blocks[first..min(first + sight_count, blocks.size)]
     for i, step in steps {
       invariant every j in 0..i { scene.sees(sights[j], scale, blocks[first + j].block) }
@@ -419,7 +372,6 @@ simd fn weigh(
         opened[..count],
         scale.level,
       )
-      prove blocks[..first + i + 1] == blocks[..first + i] + [step]
     }
   }
 

@@ -67,15 +67,12 @@ pub fn Walker.sum(
   var count = viewers.size
   @steps.grow_to(count, 0)
   for i in 0..count {
-    invariant count <= @steps.size, every j in 0..i { @steps[j] == detail.root() * batch_size + j }
-    invariant every j in 0..i { j < @sums.size and identical(@sums[j], Sums {}) }
-
     (@steps[i], @sums[i]) = (u32(detail.root() * batch_size + i), Sums {})
   }
 
-  proof pyramid.area_has_four_levels(detail)
   proof walk_begins(scene, @steps[..count], @sums)
   for level in reverse 0..detail.top_level() + 1 {
+    // Each known spot is in just one of a station's terms or its steps.
     invariant count <= @steps.size, scene.is_walked(@sums, @steps[..count], level - 1)
 
     @opened.grow_to(count, 0)
@@ -99,7 +96,6 @@ pub fn Walker.sum(
       list_blocks(detail, steps, @opened, edit @next_steps)
     }
 
-    prove scene.is_walked(@sums, @next_steps[..count], level - 1)
     swap(edit @steps, edit @next_steps)
   }
 
@@ -171,8 +167,6 @@ simd fn weigh_tiles(
   // This turns a quarter's refused blocks into the whole quarter, unless it's in a leaf.
   whole_quarter: u16 = if scale.level > 0 { 15 } else { 0 }
   for first in 0..steps.size by sight_count {
-    invariant scene.is_weighed(old sums, sums, steps, opened, min(first, steps.size), scale.level)
-
     some_steps = steps[first..min(first + sight_count, steps.size)]
     for i, step in some_steps {
       invariant every j in 0..i { scene.sees_tile(sights[j], scale, steps[first + j]) }
@@ -342,16 +336,12 @@ simd fn list_quarters(
 
   var count: Size = 0
   for i, step in steps {
-    invariant count <= next_steps.size,
-      are_listed(tree, steps, opened, i, next_steps[..count], level - 1)
-
     spec before = next_steps[..count]
     set = quarters_in(opened[i])
     first = tree.nodes[index_of(step)].quarters * batch_size + step % batch_size
     store_steps(first, quarter_offsets[Int(set)], edit next_steps[count..count + 4])
     spec added = next_steps[count..count + set.count_ones()]
     proof quarters_are_listed(tree, step, opened[i], set, added, level)
-    prove next_steps[..count + set.count_ones()] == before + added
     proof one_more_listed(tree, steps, opened, i, before, added, level - 1)
     count += set.count_ones()
   }
@@ -382,8 +372,6 @@ simd fn list_blocks(tree: Pyramid, steps: [u32], opened: [u16], edit next_steps:
 
   var count: Size = 0
   for i, step in steps {
-    invariant count <= next_steps.size, are_listed(tree, steps, opened, i, next_steps[..count], -1)
-
     spec (before, start) = (next_steps[..count], count)
     leaf = tree.nodes[index_of(step)]
     corner = (leaf.row * blocks_across + leaf.column) * (4 * batch_size) + step % batch_size
@@ -400,7 +388,6 @@ simd fn list_blocks(tree: Pyramid, steps: [u32], opened: [u16], edit next_steps:
 
     spec (first, second) = (next_steps[start..middle], next_steps[middle..count])
     proof blocks_are_listed(tree, step, opened[i], first, second)
-    prove next_steps[..count] == before + (first + second)
     proof one_more_listed(tree, steps, opened, i, before, first + second, -1)
   }
 
@@ -442,18 +429,12 @@ simd fn weigh_cells(
 
   per_meter = 1.0 / cell_size
   for first in 0..steps.size by sight_count {
-    invariant scene.is_walked(sums, steps[min(first, steps.size)..], -1)
-
     some_steps = steps[first..min(first + sight_count, steps.size)]
     for i, step in some_steps {
-      invariant every j in 0..i { scene.sees_cells(sights[j], steps[first + j]) }
-
       look_at_cells(scene, cells, per_meter, viewers[viewer_of(step)], step, edit sights[i])
     }
 
     for i, step in some_steps {
-      invariant scene.is_walked(sums, steps[first + i..], -1)
-
       spec before = sums
       edit own = sums[viewer_of(step)]
       add_cells(sights[i], cell_size, edit own)

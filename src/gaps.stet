@@ -24,8 +24,6 @@ pub simd fn runs_in(square: Area) -> List<Runs> {
 
   var found = List<Runs>(), count: Size = 0
   for row in 0..square.depth {
-    invariant has_gaps_before(square, found, count, row, 0)
-
     line = square.cells[row * area_side..(row + 1) * area_side]
     for left in 0..square.width by 64 {
       invariant has_gaps_before(square, found, count, row, left)
@@ -44,12 +42,6 @@ pub simd fn runs_in(square: Area) -> List<Runs> {
         add_run(u8(row), u8(left + start), u8(left + end), edit found, edit count)
       }
     }
-  }
-
-  prove every x in 0..square.width {
-    every y in 0..square.depth { not is_listed(found, count, x, y) or has_cell(found, x, y) }
-  } by {
-    listed_cell_is_there(found, count, x, y)
   }
 
   found
@@ -151,7 +143,6 @@ pub fn Gaps.within(self, ground: Grid, view: Viewpoint, margin: F64) -> F64? {
     }
   } by {
     if west <= x / area_side < east and north <= y / area_side < south {
-      prove @is_beyond(ground, view, x / area_side, y / area_side, nearest)
       farther_cell_is_clear(ground, view, x, y, nearest, margin)
     } else {
       cell_out_of_reach_is_clear(ground, view, x, y, margin)
@@ -173,7 +164,6 @@ inline fn Gaps.nearer(
   proved require is_in_range(view), area.has(ground, column, row), nearest >= 0.0
   claim 0.0 <= result <= nearest, @is_beyond(ground, view, column, row, result)
 
-  proof { unfold area.number_of(ground, column, row) }
   if @areas[row * area.areas_across(ground) + column].is_empty() { return nearest }
 
   (left, top) = (column * area_side, row * area_side)
@@ -195,7 +185,6 @@ fn Gaps.squared_distance(self, ground: Grid, column: Size, row: Size, view: View
   proved require is_in_range(view), area.has(ground, column, row)
   claim result >= 0.0, @is_beyond(ground, view, column, row, result)
 
-  proof { unfold area.number_of(ground, column, row) }
   runs = @areas[row * area.areas_across(ground) + column]
   if runs.is_empty() { return F64.infinity() }
   nearest_run(runs, column * area_side, row * area_side, view)

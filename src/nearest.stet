@@ -74,8 +74,6 @@ pub fn Nearest.total(self, view: Viewpoint) -> F64 {
 
   var total = 0.0
   for k in 0..lanes {
-    invariant identical(total, @total_before(view, k))
-
     total += if @heights[k] == F32(view.height) { 0.0 } else { F64(@pulls[k]) }
   }
 

@@ -57,7 +57,6 @@ pub fn Workspace.visit(edit self, plan: Plan) -> Findings {
   }
 
   proof root_has_the_ground(@detail, @square)
-  prove found.has_the_gaps(plan.ground)
   spec start = found
   (first_row, end_row) = plan.rows_around(@square.row)
   for home in first_row..end_row {
@@ -69,9 +68,6 @@ pub fn Workspace.visit(edit self, plan: Plan) -> Findings {
     (from, to) = plan.visitors_from(home, @square.column, @square.row)
     found.sums.reserve(to - from)
     for first in from..to by batch_size {
-      invariant identical(@square, old @square),
-        @detail.summarizes(@square),
-        found.goes_on_from(start, plan)
       invariant found.has_visitors_before(plan, home, first)
 
       @sum_at(plan, first, min(first + batch_size, to), edit found)
@@ -108,7 +104,6 @@ fn Workspace.sum_at(edit self, plan: Plan, from: Size, to: Size, edit found: Fin
       plan.visitors[from + i].is_seen_as(@viewers[i], left, top)
     }
 
-    invariant found.goes_on_from(old found, plan), identical(found.sums, (old found).sums)
     invariant every other in 0..plan.visitors.size {
       if from <= other < rank or (old found).has_nearest(plan, other) {
         found.has_nearest(plan, other)
@@ -132,20 +127,12 @@ fn Workspace.sum_at(edit self, plan: Plan, from: Size, to: Size, edit found: Fin
     @viewers,
     edit sums[..to - from],
   )
-  spec with_nearest = found
   for rank in from..to {
-    invariant found.goes_on_from(old found, plan), identical(found.nearest, with_nearest.nearest)
     invariant every other in 0..plan.visitors.size {
       times_listed(found.sums, other)
         == times_listed((old found).sums, other) + Int(from <= other < rank)
     }
 
-    proof viewer_is_shown(
-      found.share_of(sums[rank - from]),
-      plan.ground,
-      plan.visitors[rank],
-      @viewers[rank - from],
-    )
     found.sums.push((u32(rank), sums[rank - from]))
   }
 }
@@ -157,13 +144,6 @@ fn nearest_cells(square: Area, left: Int, top: Int) -> Row {
 
   var heights = [F32.nan(); lanes]
   for k in 0..lanes {
-    invariant every j in 0..lanes {
-      identical(
-        heights[j],
-        if j < k { cell_at(square.cells, left + j % 4, top + j / 4) } else { F32.nan() },
-      )
-    }
-
     (column, row) = (left + k % 4, top + k / 4)
     if 0 <= column < area_side and 0 <= row < area_side {
       heights[k] = square.cells[row * area_side + column]
@@ -199,7 +179,6 @@ pub fn Tally.new(plan: Plan) -> Tally {
     shares: proof_only(no_shares(plan.visitors.size)),
   }
 
-  prove every column: Size, row: Size { not tally.has_added(plan.ground, column, row) }
   tally
 }
 
@@ -239,28 +218,17 @@ inline fn add_sums(found: Findings, edit sums: [Sum], edit shares: ProofOnly<Lis
   for i, (rank, sum) in found.sums {
     invariant if are_totals(old sums, old shares) { are_shared(found, i, old shares, shares, sums) }
 
-    spec (sums_before, shares_before) = (sums, shares)
     edit total = sums[Int(rank)]
     total.pull += on_scale(sum.pull)
     total.error += on_scale(sum.error)
     shares = proof_only(with_share(shares, rank, found.share_of(sum)))
-    proof if are_totals(old sums, old shares) {
-      one_more_share(found, i, old shares, shares_before, sums_before, sums)
-    }
   }
 }
 
 inline fn add_nearest(found: [(u32, Row)], edit nearest: [Row]) {
   claim are_filled_in(found, old nearest, nearest)
 
-  for i, (rank, heights) in found {
-    invariant are_filled_in(found[..i], old nearest, nearest)
-
-    spec before = nearest
-    fill_in(heights, edit nearest[Int(rank)])
-    proof one_more_filled_in(found[..i], found[i], old nearest, before, nearest)
-    prove identical(found[..i + 1], found[..i] + [found[i]])
-  }
+  for (rank, heights) in found { fill_in(heights, edit nearest[Int(rank)]) }
 }
 
 inline fn fill_in(heights: Row, edit known: Row) {

@@ -87,6 +87,7 @@ pub fn Plan.new(ground: Grid, stations: [Station], reach: Size, allowance: Allow
 
   proof sort_begins(ground, keys, ranks, starts, visitors)
   for station in reverse 0..stations.size {
+    // The later stations have their places, and keep them.
     invariant is_sorted_from(ground, keys, station, ranks, starts, visitors)
     invariant every later in station..stations.size {
       visitors[ranks[later]].is_at(ground.viewpoint(stations[later].place))
@@ -129,9 +130,7 @@ fn ends_of(keys: [u32], size: Size) -> List<u32> {
     ends[Int(own)] += 1
   }
 
-  proof counts_rise(keys, 0)
   for i in 1..size {
-    invariant ends.size == size
     invariant every key in 0..size {
       ends[key] == if key < i { count_below(keys, key + 1) } else { count_of(keys, keys.size, key) }
     }
@@ -219,8 +218,6 @@ pub fn Plan.visitors_from(self, home: Size, column: Size, row: Size) -> (Size, S
   prove every rank in 0..@visitors.size {
     (from <= slice_of(@ground, @visitors[rank].corner) < to)
       == (@row_of(rank) == home and @is_in_zone(rank, column, row))
-  } by {
-    slices_are_in_rows(@ground, @visitors[rank].corner, home, zone.west, zone.east)
   }
 
   (Int(@starts[from]), Int(@starts[to]))

@@ -114,7 +114,6 @@ fn levels_over(across: Size, down: Size) -> List<Level> {
   var levels = [Level { start: 0, across, down }].list(), level = levels[0]
   while level.across > 1 or level.down > 1 {
     invariant are_stacked(levels), levels[levels.size - 1] == level
-    invariant levels[0].across == across, levels[0].down == down
 
     (above_across, above_down) = (level.across.ceil_div(2), level.down.ceil_div(2))
     level = Level {
@@ -134,11 +133,7 @@ fn node_at(levels: [Level], index: Size, leaf_side: Size) -> Node {
   claim is_placed(levels, result, index, leaf_side)
 
   var height: Size = 0
-  while height + 1 < levels.size and levels[height + 1].start <= index {
-    invariant height < levels.size, levels[height].start <= index
-
-    height += 1
-  }
+  while height + 1 < levels.size and levels[height + 1].start <= index { height += 1 }
 
   own = levels[height]
   (four, quarter, pairs) =
@@ -165,7 +160,6 @@ fn node_at(levels: [Level], index: Size, leaf_side: Size) -> Node {
 fn Level.index(self, column: Size, row: Size) -> Size {
   claim result == @place(column, row)
 
-  proof { unfold @place(column, row) }
   @start + 4 * (row / 2 * @across.ceil_div(2) + column / 2) + row % 2 * 2 + column % 2
 }
 
@@ -231,7 +225,6 @@ pub fn Pyramid.summarize(edit self, square: Area, cell_size: F64) -> Bool {
   var may_have_gaps = false
   proof leaves_come_first(@levels, @nodes, @leaf_side)
   for index in 0..@levels[1].start {
-    invariant are_sound(@tiles, @nodes)
     invariant every i in 0..index { is_summary(@tiles[i], @nodes[i], square) }
     invariant may_have_gaps or every i in 0..index { is_all_ground(@nodes[i], square) }
 

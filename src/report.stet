@@ -76,6 +76,7 @@ fn print_table(
 
   var ready = List<List<u8>>(), printed: Printed = proof_only([])
   for first in 0..pieces.size by batch_pieces {
+    // Each piece so far has been printed, or is ready to be.
     invariant table is :needs
       or are_pieces(printed + ready, reduced, names, pieces[..min(first, pieces.size)])
 
@@ -214,8 +215,6 @@ fn corrected_values(
   var lines = List<u8>()
   lines.reserve((to - from) * (widths.name + numbers_width + 10))
   for i in from..to {
-    invariant has_rows(lines, reduced, names, from, i)
-
     spec before = lines
     outcome = reduced.outcomes[i]
     padding = widths.name - add_name(edit lines, names.at(i))
@@ -373,15 +372,4 @@ proof fn one_more_row(
     after.size <= 1 << 48
   require is_row(after, before.size, after.size, reduced, names, i)
   claim has_rows(after, reduced, names, from, i + 1)
-
-  unfold has_row(after, reduced, names, i)
-  prove every j in from..i { has_row(after, reduced, names, j) } by {
-    unfold has_row(before, reduced, names, j)
-    unfold has_row(after, reduced, names, j)
-    prove every start: Size, end: Size {
-      if is_row(before, start, end, reduced, names, j) {
-        is_row(after, start, end, reduced, names, j)
-      }
-    }
-  }
 }

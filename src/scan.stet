@@ -74,11 +74,6 @@ fn work(file: GridFile, plan: Plan) {
 
   var reader = file.reader(), workspace = Workspace(), done = Done.nothing
   loop {
-    invariant workspace.square.is_padded()
-    invariant every contents: Contents {
-      if is_told_right(contents) { done.is_right(plan, contents) }
-    }
-
     done = match take Jobs.next(done) {
       :read(number, list) => read(file, number, list, edit reader)
       :visit(strip, column) => :visited(visit(strip, column, plan, edit workspace))
@@ -120,10 +115,8 @@ simd fn load(strip: Strip, ground: Grid, column: Size, edit square: Area) {
   }
 
   square.move_to(ground, column, strip.row)
-  spec moved = square
   var at: Size = 0
   for line in 0..square.depth {
-    invariant square.is_padded(), identical(square, Area { ..moved, cells: square.cells })
     invariant every heights: List<F32> {
       if are_from(strip.pieces, heights) { has_lines(square, ground, heights, line) }
     }
@@ -137,14 +130,6 @@ simd fn load(strip: Strip, ground: Grid, column: Size, edit square: Area) {
       one_more_line(before, square, ground, heights, line)
     }
   }
-
-  prove every heights: List<F32> {
-    if are_from(strip.pieces, heights) {
-      area.are_cells_of(square.cells, ground, heights, column, strip.row)
-    }
-  } by {
-    area_is_loaded(square, ground, heights)
-  }
 }
 
 // Copies the grid's heights from index `from` on. They're in the piece `at`, or in later ones.
@@ -155,11 +140,6 @@ inline fn load_line(pieces: [Piece], from: Size, edit at: Size, edit line: [F32]
 
   var filled: Size = 0
   while filled < line.size {
-    invariant filled <= line.size
-    invariant every heights: List<F32> {
-      if are_from(pieces, heights) { is_part(line[..filled], heights, from) }
-    }
-
     piece = pieces[at]
     start = from + filled - piece.first
     if from + filled >= piece.end {

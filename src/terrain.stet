@@ -142,10 +142,6 @@ fn unsettled_in(plan: Plan, pulls: [F64]) -> List<Size> {
 
   var unsettled = List<Size>()
   for station, rank in plan.ranks {
-    invariant every waiting in unsettled { waiting < station }
-    invariant unsettled.size > 0
-      or every done in 0..station { not pulls[plan.ranks[done]].is_nan() }
-
     if pulls[Int(rank)].is_nan() { unsettled.push(station) }
   }
 
@@ -160,16 +156,7 @@ fn put_back(found: [F64], plan: Plan, stations: [Size], first: Plan, edit pulls:
     }
   }
 
-  for i, station in stations {
-    invariant every heights: List<F32> {
-      if can_go_back(found, plan, stations, first, heights)
-          and are_right(old pulls, first, heights) {
-        are_right(pulls, first, heights)
-      }
-    }
-
-    pulls[Int(first.ranks[station])] = found[Int(plan.ranks[i])]
-  }
+  for i, station in stations { pulls[Int(first.ranks[station])] = found[Int(plan.ranks[i])] }
 }
 
 // Adds what's beyond each visitor's zone. A pull is a NaN if its bound doesn't fit the tolerance.
@@ -185,11 +172,6 @@ fn finish(plan: Plan, edit tally: Tally) -> List<F64> {
   tally.whole.merge(plan.ground.cell_size)
   var pulls = List.filled(plan.visitors.size, F64.nan())
   pulls.parallel_chunks(chunk_size, (first, edit chunk) => {
-    invariant pulls.size == plan.visitors.size
-    invariant every rank in 0..min(first, pulls.size) {
-      is_finished(pulls[rank], plan, tally, rank)
-    }
-
     finish_chunk(plan, tally, first, edit chunk)
   })
 
@@ -214,11 +196,7 @@ fn finish_chunk(plan: Plan, tally: Tally, first: Size, edit pulls: [F64]) {
   // What each station's zone leaves of its tolerance. The first try shows how much more there is.
   var spares = zones.map(zone => max(spare(zone), least_spare))
   for _ in 0..distant_tries {
-    invariant every i in 0..pulls.size { is_finished(pulls[i], plan, tally, first + i) }
-
     for batch in waiting.chunks(lanes) {
-      invariant every i in 0..pulls.size { is_finished(pulls[i], plan, tally, first + i) }
-
       var group = Group()
       for k, i in batch {
         invariant every j in 0..k { j < lanes and is_member(group, j, plan, first + batch[j]) }
@@ -230,8 +208,6 @@ fn finish_chunk(plan: Plan, tally: Tally, first: Size, edit pulls: [F64]) {
       distant =
         walker.sum(tally.whole, plan.ground.cell_size, plan.allowance.relative * share, group)
       for k, i in batch {
-        invariant every j in 0..pulls.size { is_finished(pulls[j], plan, tally, first + j) }
-
         total = Sum {
           pull: zones[i].pull + distant[k].pull,
           error: zones[i].error + distant[k].error,

@@ -163,13 +163,7 @@ pub simd fn of_cells(square: Area, left: Size, top: Size, cell_size: F32, edit t
   }
 
   // A sum by halves is exact on level ground.
-  for k in 0..lanes {
-    invariant every i in 0..k {
-      every j in 0..16 { sums[i].is_nan() or not cells[j][i].is_nan() }
-    }
-
-    sums[k] = sum_of_cells(cells, k)
-  }
+  for k in 0..lanes { sums[k] = sum_of_cells(cells, k) }
 
   has_gaps = masks.bitmask_x16(k => sums[k].is_nan()) != 0
   if not has_gaps {
@@ -178,7 +172,6 @@ pub simd fn of_cells(square: Area, left: Size, top: Size, cell_size: F32, edit t
     add_moments(cells, 0.25 / cell_size, false, edit tile)
   } else {
     for k in 0..lanes {
-      invariant every i in 0..k { tile.known[i] >= 0.0 }
       invariant every i in 0..k {
         every j in 0..16 { cells[j][i].is_nan() or has_ground(tile, i) }
       }

@@ -24,16 +24,6 @@ proof fn piece_is_found(
   require start >= to - first or end < text.size or last == contents.size
 
   claim start <= end, text[start..end] == file.piece_of(contents, number)
-
-  (own, next) = (file.cut(contents, number), file.cut(contents, number + 1))
-  prove file.start + (number + 1) * file.piece_bytes == from + file.piece_bytes
-  prove every i in first..last { contents[i] == text[i - first] }
-  prove next == blank_from(contents, to), own <= next
-  if start >= to - first {
-    prove start == end, own == next
-  } else {
-    prove own == first + start, next == first + end
-  }
 }
 
 proof fn pieces_join_up(file: GridFile, contents: [u8], count: Int) {
@@ -43,10 +33,5 @@ proof fn pieces_join_up(file: GridFile, contents: [u8], count: Int) {
     == contents[file.cut(contents, 0)..file.cut(contents, count)]
   decreases count
 
-  if count > 0 {
-    pieces_join_up(file, contents, count - 1)
-    prove file.start + (count - 1) * file.piece_bytes <= file.start + count * file.piece_bytes
-    prove file.cut(contents, count - 1) <= file.cut(contents, count)
-    prove range_list(0, count) == range_list(0, count - 1) + [count - 1]
-  }
+  if count > 0 { pieces_join_up(file, contents, count - 1) }
 }

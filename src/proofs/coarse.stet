@@ -50,12 +50,6 @@ spec fn Scene.is_walked(self, sums: Sums, quarters: [Step], level: Int) -> Bool 
   }
 }
 
-proof fn counts_add(whole: Pyramid, a: [Step], b: [Step], width: Int, k: Int, spot: Spot) {
-  claim times_in(whole, a + b, width, k, spot)
-    == times_in(whole, a, width, k, spot) + times_in(whole, b, width, k, spot)
-  claim times_in(whole, a, width, k, spot) >= 0, times_in(whole, b, width, k, spot) >= 0
-}
-
 proof fn one_more_step(whole: Pyramid, steps: [Step], step: Step, width: Int, k: Int, spot: Spot) {
   claim times_in(whole, steps + [step], width, k, spot)
     == times_in(whole, steps, width, k, spot)
@@ -98,17 +92,7 @@ proof fn walk_ends(scene: Scene, sums: Sums, quarters: [Step], found: Sum, k: La
   spec (observer, zone) = (scene.group.observer(k), scene.group.zone(k))
   claim is_distant_sum(found, scene.whole, scene.cell_size, observer, zone)
 
-  prove quarters.size == 0 by {
-    prove quarters.size == 0 or is_step(scene.whole, quarters[0].block, 4, -1)
-  }
-
-  prove counts_once(
-    found,
-    sums.levels,
-    View { whole: scene.whole, cell_size: scene.cell_size, observer, k },
-    zone,
-  )
-  unfold is_distant_sum(found, scene.whole, scene.cell_size, observer, zone)
+  prove quarters.size == 0
 }
 
 proof fn one_more_level(
@@ -128,22 +112,6 @@ proof fn one_more_level(
   require scene.has_level(before, after, outside, refused, level)
 
   claim scene.is_walked(after, opened + refused, level - 1)
-
-  prove every k in 0..lanes {
-    every spot: Spot {
-      if has_bit(group.members, k) and whole.knows(spot) {
-        counted = times_counted(whole, after.levels, k, spot)
-        if is_in_zone(group, k, spot) {
-          counted == 0
-        } else {
-          counted + times_in(whole, opened + refused, 4, k, spot) == 1
-        }
-      }
-    }
-  } by {
-    counts_add(whole, opened, refused, 4, k, spot)
-    prove times_counted(whole, after.levels, k, spot) >= 0
-  }
 }
 
 // Listing steps
@@ -174,13 +142,7 @@ proof fn listed_step_counts(
         == times_in(whole, before, width, k, spot)
           + Int(has_bit(members, k) and covers(whole, block, width, spot))
     }
-  } by {
-    if members != 0 {
-      one_more_step(whole, before, after[before.size], width, k, spot)
-    }
   }
-
-  if members != 0 { prove after == before + [after[before.size]] }
 }
 
 spec fn parts_block(whole: Pyramid, block: Int) -> Int {
@@ -199,9 +161,6 @@ proof fn parts_cover_the_block(whole: Pyramid, block: Int, level: Int) {
   }
 
   pyramid.is_a_tree(whole)
-  prove pyramid.is_linked(whole.nodes, block / lanes)
-  prove parts_block(whole, block) / lanes == whole.nodes[block / lanes].quarters + block % lanes / 4
-  prove parts_block(whole, block) % lanes == block % 4 * 4
 }
 
 // Sorting by zone
@@ -274,53 +233,6 @@ spec fn are_partly_sorted(
     }
 }
 
-proof fn quarter_begins(
-  whole: Pyramid,
-  group: Group,
-  level: Int,
-  done: [Step],
-  quarter: Step,
-  outside: [Step],
-  opened: [Step],
-) {
-  require are_sorted(whole, group, level, done, outside, opened)
-  claim are_partly_sorted(whole, group, level, done, quarter, 0, outside, opened)
-
-  unfold are_partly_sorted(whole, group, level, done, quarter, 0, outside, opened)
-}
-
-proof fn quarter_ends(
-  whole: Pyramid,
-  group: Group,
-  level: Int,
-  done: [Step],
-  quarter: Step,
-  outside: [Step],
-  opened: [Step],
-) {
-  require are_partly_sorted(whole, group, level, done, quarter, 4, outside, opened)
-  claim are_sorted(whole, group, level, done + [quarter], outside, opened)
-
-  unfold are_partly_sorted(whole, group, level, done, quarter, 4, outside, opened)
-  prove every k in 0..lanes {
-    every spot: Spot {
-      if whole.knows(spot) {
-        is_sorted(
-          whole,
-          group,
-          k,
-          spot,
-          times_in(whole, done + [quarter], 4, k, spot),
-          outside,
-          opened,
-        )
-      }
-    }
-  } by {
-    one_more_step(whole, done, quarter, 4, k, spot)
-  }
-}
-
 proof fn shift_goes_up(position: Int, levels: Int) {
   require position >= 0, levels >= 0
   claim position >> levels == above(position, levels)
@@ -342,31 +254,13 @@ spec fn are_spanning(
   }
 }
 
-proof fn order_is_kept(a: Int, b: Int, levels: Int) {
-  require 0 <= a <= b
-  claim above(a, levels) <= above(b, levels)
-  decreases max(levels, 0)
-
-  if levels > 0 { order_is_kept(a, b, levels - 1) }
-}
-
 // The block of a spot in the zone reaches into it. Up to an area's size, no other does.
 proof fn zone_has_its_blocks(first: Int, last: Int, position: Int, level: Int) {
   require first >= 0, last >= 0, position >= 0, level >= 0
 
   spec is_reached = above(first * 4, level) <= above(position, level) <= above(last * 4 + 3, level)
   claim if first <= position / 4 <= last { is_reached }
-  claim if level <= 2 and is_reached { first <= position / 4 <= last } by {
-    cases level
-    unfold above(first * 4, level) 3
-    unfold above(position, level) 3
-    unfold above(last * 4 + 3, level) 3
-  }
-
-  if first <= position / 4 <= last {
-    order_is_kept(first * 4, position, level)
-    order_is_kept(position, last * 4 + 3, level)
-  }
+  claim if level <= 2 and is_reached { first <= position / 4 <= last }
 }
 
 spec fn block_column(whole: Pyramid, block: Int) -> Int {
@@ -387,8 +281,6 @@ proof fn block_is_above(whole: Pyramid, block: Int, spot: Spot) {
   spec level = whole.nodes[block / lanes].level
   claim block_column(whole, block) == above(spot.column, level)
   claim block_row(whole, block) == above(spot.row, level)
-
-  cases above(spot.column, level) % 4, above(spot.row, level) % 4
 }
 
 proof fn bits_are_split(members: u16, across: u16, down: u16) {
@@ -442,11 +334,8 @@ proof fn one_more_sorted(
 
   claim are_partly_sorted(whole, group, level, done, quarter, j + 1, outside, opened)
 
-  unfold are_partly_sorted(whole, group, level, done, quarter, j, outside_before, opened_before)
-  unfold are_partly_sorted(whole, group, level, done, quarter, j + 1, outside, opened)
   bits_are_split(members, across, down)
   prove block / lanes == quarter.block / lanes, block % lanes == quarter.block % lanes + j
-  pyramid.is_a_tree(whole)
   prove members == 0 or is_step(whole, block, 1, level)
   listed_step_counts(whole, block, members ^ inside, outside_before, outside, 1, level)
   if level > 2 {
@@ -471,7 +360,6 @@ proof fn one_more_sorted(
     }
   } by {
     if covers(whole, block, 1, spot) {
-      prove members == quarter.members
       block_is_above(whole, block, spot)
       zone_has_its_blocks(group.zones.west[k], group.zones.east[k], spot.column, level)
       zone_has_its_blocks(group.zones.north[k], group.zones.south[k], spot.row, level)
@@ -545,17 +433,9 @@ proof fn block_adds_up(
 
   claim scene.level_adds_up(after)
 
-  unfold scene.sees(centers, scale, block)
-  unfold is_added(before, after, own, centers, taken)
   prove after.terms[..after.terms.size - 1] == before.terms
   prove every k in 0..lanes {
     identical(after.lane(k), level_sum(scene.view(k), after.terms))
-  } by {
-    unfold estimate_of(scene.view(k), block)
-    prove identical(
-      estimate_of(scene.view(k), block),
-      series.of_block(own, series.sight_at(centers, k), own.known < 1.0),
-    )
   }
 }
 
@@ -580,7 +460,6 @@ proof fn one_more_weighed(
 
   claim scene.is_weighed(after, done + [step], refused, level)
 
-  prove level > 0 or left == 0
   if level > 0 { parts_cover_the_block(whole, step.block, level) }
   listed_step_counts(
     whole,
@@ -591,9 +470,6 @@ proof fn one_more_weighed(
     4,
     level - 1,
   )
-  prove every k in 0..lanes {
-    Int(has_bit(taken, k)) + Int(has_bit(left, k)) == Int(has_bit(step.members, k))
-  }
 
   prove every k in 0..lanes {
     every spot: Spot {
@@ -646,13 +522,4 @@ proof fn level_ends(
   )
   require after.levels == before.levels + [LevelTerms { level: u8(level), terms: sums.terms }]
   claim scene.has_level(before, after, blocks, refused, level)
-
-  prove after.levels[..after.levels.size - 1] == before.levels
-  prove every k in 0..lanes {
-    every spot: Spot {
-      times_counted(scene.whole, after.levels, k, spot)
-        == times_counted(scene.whole, before.levels, k, spot)
-          + times_in(scene.whole, sums.terms, 1, k, spot)
-    }
-  }
 }

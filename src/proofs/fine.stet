@@ -76,13 +76,6 @@ proof fn walk_begins(scene: Scene, steps: [u32], sums: [Sums]) {
   claim scene.is_walked(sums, steps, tree.top_level())
 
   pyramid.is_a_tree(tree)
-  prove every v in 0..steps.size {
-    every spot: Spot {
-      if tree.knows(spot) { times_ahead(tree, steps, tree.top_level(), v, spot) == 1 }
-    }
-  } by {
-    count_differs_at(steps, v, step => reaches(tree, step, tree.top_level(), v, spot), _ => false)
-  }
 }
 
 proof fn walk_ends(found: Estimate, sums: Sums, view: View, square: Area) {
@@ -97,15 +90,6 @@ proof fn walk_ends(found: Estimate, sums: Sums, view: View, square: Area) {
   }
 
   claim is_area_sum(found, view.cells, view.cell_size, view.viewer)
-
-  prove counts_once(found, sums, View {
-    cells: view.cells,
-    detail: view.detail,
-    cell_size: view.cell_size,
-    viewer: view.viewer,
-  })
-
-  unfold is_area_sum(found, view.cells, view.cell_size, view.viewer)
 }
 
 spec fn Sums.lane(self, k: Lane) -> Estimate { Estimate { pull: @pulls[k], error: @errors[k] } }
@@ -121,8 +105,6 @@ proof fn one_more_term(view: View, before: Sums, after: Sums, term: Term) {
     times_counted(after.terms, view.detail, spot)
       == times_counted(before.terms, view.detail, spot) + Int(term.includes(view.detail, spot))
   }
-
-  prove after.terms[..after.terms.size - 1] == before.terms
 }
 
 // Weighing tiles
@@ -240,12 +222,6 @@ proof fn tile_adds_up(
     (scene.view(v), Term.blocks(index, opened), tree.tiles[index], tree.nodes[index])
   unfold is_added(before, after, tile, centers, scale, opened)
   unfold are_centers(centers, tile, node, scale, view.viewer)
-  prove every k in 0..lanes {
-    identical(after.lane(k), with_term(before.lane(k), view, term, k))
-  } by {
-    unfold with_term(before.lane(k), view, term, k)
-    prove identical(series.sight_at(centers, k), block_sight(tile, node, scale, view.viewer, k))
-  }
 
   prove every x in 0..area_side {
     every y in 0..area_side {
@@ -281,17 +257,13 @@ proof fn nearest_blocks_are_close(view: View, index: Int, x: Int, y: Int) {
   pyramid.is_a_tree(tree)
   pyramid.area_has_four_levels(tree)
   unfold tree.scale_of(node.level, view.cell_size)
-  prove node.level <= 3, node.is_in_place(4)
   side = 4 << node.level
   (column, row) = (pyramid.above(x / 4, node.level), pyramid.above(y / 4, node.level))
   block_has_cell(x, node.level)
   block_has_cell(y, node.level)
   lane_has_center(column % 4, row % 4)
-  prove identical(per_cell, F32(1.0 / F64(side)))
   prove identical(node.left, F32(column / 4 * 4 * side)),
-      identical(node.top, F32(row / 4 * 4 * side)) by {
-    cases node.level
-  }
+    identical(node.top, F32(row / 4 * 4 * side))
 
   center_is_close(side, column, viewer.corner.x, viewer.x_rest, block_columns[k])
   center_is_close(side, row, viewer.corner.y, viewer.y_rest, block_rows[k])
@@ -304,9 +276,6 @@ proof fn block_has_cell(cell: Int, level: Int) {
   spec (side, block) = (4 << level, pyramid.above(cell / 4, level))
   claim side == 4 or side == 8 or side == 16 or side == 32
   claim block * side <= cell < block * side + side
-
-  cases level
-  unfold pyramid.above(cell / 4, level) 4
 }
 
 proof fn lane_has_center(column: Int, row: Int) {
@@ -381,7 +350,6 @@ proof fn one_more_tile(
 
   claim scene.is_weighed(start, after, steps, opened, i + 1, level)
 
-  prove steps[..i + 1] == steps[..i] + [steps[i]]
   prove every v in 0..scene.viewers.size {
     every spot: Spot {
       if tree.knows(spot) {
@@ -393,10 +361,6 @@ proof fn one_more_tile(
     }
   } by {
     later_lanes_are_ignored(tree, steps, opened_before, opened, i, level, v, spot)
-    counts_add(tree, steps[..i], [steps[i]], level, v, spot)
-    prove times_ahead(tree, [steps[i]], level, v, spot)
-      == Int(reaches(tree, steps[i], level, v, spot))
-    cases v == own
   }
 }
 
@@ -449,17 +413,6 @@ proof fn one_more_listed(
   require 0 <= i < steps.size <= opened.size, are_listed(tree, steps, opened, i, before, level)
   require is_listed(tree, steps[i], opened[i], added, level)
   claim are_listed(tree, steps, opened, i + 1, before + added, level)
-
-  prove every v in 0..batch_size {
-    every spot: Spot {
-      if tree.has(spot) {
-        times_ahead(tree, before + added, level, v, spot)
-          == times_opened(tree, steps, opened, i + 1, level + 1, v, spot)
-      }
-    }
-  } by {
-    counts_add(tree, before, added, level, v, spot)
-  }
 }
 
 // The tables are checked as the program is built. A row starts with its set's members, each once.
@@ -501,8 +454,6 @@ proof fn quarter_row_is_right(set: u32) {
 
 proof fn block_row_is_right(table: BlockTable, set: u8) {
   claim set < table.size, set.count_ones() <= 8, lists_blocks(table[set][..set.count_ones()], set)
-
-  prove is_block_row_right(table, set)
 }
 
 proof fn same_counts(a: [u32], b: [u32], in_a: fn(u32) -> Bool, in_b: fn(u32) -> Bool) {
@@ -648,7 +599,6 @@ proof fn blocks_are_listed(tree: Pyramid, step: u32, opened: u16, first: [u32], 
 
   claim is_listed(tree, step, opened, first + second, -1)
 
-  pyramid.area_has_four_levels(tree)
   halves_have_the_bits(opened)
   prove every v in 0..batch_size {
     every spot: Spot {
@@ -657,7 +607,6 @@ proof fn blocks_are_listed(tree: Pyramid, step: u32, opened: u16, first: [u32], 
   } by {
     half_is_listed(tree, step, 0, north, first, v, spot)
     half_is_listed(tree, step, 1, south, second, v, spot)
-    counts_add(tree, first, second, -1, v, spot)
   }
 }
 
@@ -685,9 +634,7 @@ proof fn nearest_cells_are_close(column: Size, row: Size, viewer: Viewer, k: Lan
   claim (x.mul_add(x, y * y) > 5.0)
     == not viewer.corner.is_near(4 * column + k % 4, 4 * row + k / 4)
 
-  prove cell_columns[k] == F32(k % 4) + 0.5, cell_rows[k] == F32(k / 4) + 0.5 by { cases k }
-  prove block_starts[column] == F32(4 * column) by { cases column }
-  prove block_starts[row] == F32(4 * row) by { cases row }
+  prove cell_columns[k] == F32(k % 4) + 0.5, cell_rows[k] == F32(k / 4) + 0.5
   offset_is_right(k % 4, 4 * column, viewer.corner.x, cell_columns[k], block_starts[column])
   offset_is_right(k / 4, 4 * row, viewer.corner.y, cell_rows[k], block_starts[row])
   five_divides_them(x, y)
@@ -729,17 +676,9 @@ proof fn one_more_block(
 
   claim scene.is_walked(after, steps[1..], -1)
 
-  unfold scene.sees_cells(centers, steps[0])
-  unfold has_cells_added(before[own], after[own], centers, F32(scene.cell_size))
   view = scene.view(own)
-  prove every k in 0..lanes {
-    identical(after[own].lane(k), with_term(before[own].lane(k), view, term, k))
-  } by {
-    unfold with_term(before[own].lane(k), view, term, k)
-  }
 
   one_more_term(view, before[own], after[own], term)
-  prove steps == [steps[0]] + steps[1..]
   prove every v in 0..scene.viewers.size {
     every spot: Spot {
       if tree.knows(spot) {

@@ -27,15 +27,6 @@ proof fn one_more_run(before: [Runs], after: [Runs], count: Int, x: Int, y: Int)
   claim if is_listed(before, count, x, y) or is_in_run(after, count, x, y) {
     is_listed(after, count + 1, x, y)
   }
-
-  unfold is_listed(before, count, x, y)
-  unfold is_listed(after, count + 1, x, y)
-}
-
-proof fn listed_cell_is_there(groups: [Runs], count: Int, x: Int, y: Int) {
-  claim if is_listed(groups, count, x, y) { has_cell(groups, x, y) }
-
-  unfold is_listed(groups, count, x, y)
 }
 
 // Those of the rows above `row`, and those of that row up to `left`.
@@ -104,15 +95,6 @@ proof fn span_is_in_range(position: F64, start: F64, end: F64) {
 proof fn squares_keep_order(x: F64, y: F64, far_x: F64, far_y: F64) {
   require 0.0 <= x <= far_x <= 2e12, 0.0 <= y <= far_y <= 2e12
   claim 0.0 <= x * x + y * y <= far_x * far_x + far_y * far_y <= 1e27
-
-  prove 0.0 <= x * x <= far_x * far_x <= 5e24, 0.0 <= y * y <= far_y * far_y <= 5e24
-
-  sums_keep_order(x * x, y * y, far_x * far_x, far_y * far_y)
-}
-
-proof fn sums_keep_order(a: F64, b: F64, more_a: F64, more_b: F64) {
-  require 0.0 <= a <= more_a <= 5e24, 0.0 <= b <= more_b <= 5e24
-  claim 0.0 <= a + b <= more_a + more_b <= 1e27
 }
 
 proof fn offset_is_no_less(position: F64, start: Size, end: Size, cell: Size) {
@@ -146,7 +128,6 @@ proof fn cell_is_no_nearer(
 
   offset_is_no_less(view.x, west, east, x)
   offset_is_no_less(view.y, north, south, y)
-  unfold squared_to_cell(view, x, y)
   squares_keep_order(
     distance_to_span(view.x, F64(west), F64(east)),
     distance_to_span(view.y, F64(north), F64(south)),
@@ -169,8 +150,6 @@ proof fn run_is_a_rectangle(runs: Runs, k: Lane, left: Size, top: Size, view: Vi
   claim identical(squared, squared_to(view, F64(west), F64(east), F64(north), F64(north + 1)))
   claim squared >= 0.0
 
-  sum_is_exact(left, runs.starts[k])
-  sum_is_exact(left, runs.ends[k])
   sum_is_exact(top, runs.rows[k])
   span_is_in_range(view.x, F64(west), F64(east))
   span_is_in_range(view.y, F64(north), F64(north + 1))
@@ -232,19 +211,12 @@ proof fn meters_keep_order(near: F64, far: F64, cell_size: grid.CellSize) {
   claim 0.0 <= near.sqrt() * cell_size <= far.sqrt() * cell_size
 
   roots_keep_order(near, far)
-  root_is_in_range(near)
-  root_is_in_range(far)
   products_keep_order(near.sqrt(), far.sqrt(), cell_size)
 }
 
 proof fn roots_keep_order(a: F64, b: F64) {
   require 0.0 <= a <= b
   claim a.sqrt() <= b.sqrt()
-}
-
-proof fn root_is_in_range(a: F64) {
-  require 0.0 <= a <= 1e27
-  claim 0.0 <= a.sqrt() <= 1e20
 }
 
 proof fn products_keep_order(a: F64, b: F64, cell_size: grid.CellSize) {
@@ -264,9 +236,7 @@ proof fn farther_cell_is_clear(
   require margin > 0.0, not (nearest.sqrt() * ground.cell_size < margin)
   claim meters_to(ground, view, x, y) >= margin
 
-  cell_is_no_nearer(view, x, x + 1, y, y + 1, x, y)
   meters_keep_order(nearest, squared_to_cell(view, x, y), ground.cell_size)
-  unfold meters_to(ground, view, x, y)
 }
 
 proof fn offset_is_out_of_reach(position: F64, reach: F64, count: Size, cell: Size) {
@@ -291,8 +261,6 @@ proof fn offset_is_clear(offset: F64, margin: F64, cell_size: grid.CellSize) {
 proof fn one_square_is_less(x: F64, y: F64) {
   require 0.0 <= x <= 2e12, 0.0 <= y <= 2e12
   claim 0.0 <= x * x <= x * x + y * y <= 1e27, 0.0 <= y * y <= x * x + y * y
-
-  prove 0.0 <= x * x <= 5e24, 0.0 <= y * y <= 5e24
 }
 
 proof fn cell_out_of_reach_is_clear(ground: Grid, view: Viewpoint, x: Size, y: Size, margin: F64) {
@@ -314,9 +282,7 @@ proof fn cell_out_of_reach_is_clear(ground: Grid, view: Viewpoint, x: Size, y: S
   offset_is_no_less(view.x, x, x + 1, x)
   offset_is_no_less(view.y, y, y + 1, y)
   offset = if is_aside { offset_to_cell(view.x, x) } else { offset_to_cell(view.y, y) }
-  prove offset >= reach - 0.1
   offset_is_clear(offset, margin, ground.cell_size)
   one_square_is_less(offset_to_cell(view.x, x), offset_to_cell(view.y, y))
-  unfold squared_to_cell(view, x, y)
   farther_cell_is_clear(ground, view, x, y, offset * offset, margin)
 }

@@ -34,8 +34,8 @@ proof fn root_has_the_ground(detail: Pyramid, square: Area) {
     }
   } by {
     prove detail.knows(Spot { column: x / 4, row: y / 4 })
-    prove pyramid.above(x / 4, 3) == x / 32 by { unfold pyramid.above(x / 4, 3) 4 }
-    prove pyramid.above(y / 4, 3) == y / 32 by { unfold pyramid.above(y / 4, 3) 4 }
+    prove pyramid.above(x / 4, 3) == x / 32
+    prove pyramid.above(y / 4, 3) == y / 32
   }
 }
 
@@ -53,14 +53,6 @@ spec fn times_listed(sums: [(u32, Estimate)], rank: Int) -> Int {
 
 spec fn Findings.share_of(self, estimate: Estimate) -> Share {
   Share { column: @column, row: @row, cells: @cells, estimate }
-}
-
-proof fn viewer_is_shown(share: Share, ground: Grid, visitor: Visitor, viewer: Viewer) {
-  require visitor.is_seen_as(viewer, share.column * area_side, share.row * area_side)
-  require fine.is_area_sum(share.estimate, share.cells, ground.cell_size, viewer)
-  claim share.is_sum(ground, visitor)
-
-  unfold share.is_sum(ground, visitor)
 }
 
 // Where the first of a visitor's nearest cells is, from the area's corner.
@@ -140,30 +132,6 @@ spec fn are_shared(
   }
 }
 
-proof fn one_more_share(
-  found: Findings,
-  i: Int,
-  start: [List<Share>],
-  shares: [List<Share>],
-  before: [Sum],
-  after: [Sum],
-) {
-  require 0 <= i < found.sums.size, are_shared(found, i, start, shares, before)
-
-  spec (own, sum) = (found.sums[i].0, found.sums[i].1)
-
-  require own < before.size == after.size,
-    every rank in 0..after.size { rank == own or identical(after[rank], before[rank]) }
-  require identical(after[own].pull, before[own].pull + on_scale(sum.pull))
-  require identical(after[own].error, before[own].error + on_scale(sum.error))
-
-  claim are_shared(found, i + 1, start, with_share(shares, own, found.share_of(sum)), after)
-
-  longer = shares[own] + [found.share_of(sum)]
-  prove identical(longer[..longer.size - 1], shares[own])
-  prove identical(after[own], total_of(longer))
-}
-
 proof fn shares_are_right(found: Findings, plan: Plan, heights: [F32], count: Int, rank: Int) {
   require found.is_right(plan, heights),
     0 <= count <= found.sums.size,
@@ -179,12 +147,7 @@ proof fn shares_are_right(found: Findings, plan: Plan, heights: [F32], count: In
 
   decreases count
 
-  if count > 0 {
-    shares_are_right(found, plan, heights, count - 1, rank)
-    prove identical(found.sums[..count], found.sums[..count - 1] + [found.sums[count - 1]])
-    unfold found.share_of(found.sums[count - 1].1)
-      .is_right(plan.ground, heights, plan.visitors[rank])
-  }
+  if count > 0 { shares_are_right(found, plan, heights, count - 1, rank) }
 }
 
 // The last height that the entries give to one of a visitor's cells.
@@ -203,24 +166,6 @@ spec fn are_filled_in(entries: [(u32, Row)], start: [Row], nearest: [Row]) -> Bo
       identical(nearest[rank][k], latest(entries, rank, k, start[rank][k]))
     }
   }
-}
-
-proof fn one_more_filled_in(
-  entries: [(u32, Row)],
-  entry: (u32, Row),
-  start: [Row],
-  before: [Row],
-  after: [Row],
-) {
-  require are_filled_in(entries, start, before), entry.0 < before.size == after.size
-  require every rank in 0..after.size { rank == entry.0 or identical(after[rank], before[rank]) }
-  require every k in 0..lanes {
-    identical(after[entry.0][k], if entry.1[k].is_nan() { before[entry.0][k] } else { entry.1[k] })
-  }
-
-  claim are_filled_in(entries + [entry], start, after)
-
-  prove identical((entries + [entry])[..entries.size], entries)
 }
 
 proof fn latest_is_the_cell(entries: [(u32, Row)], rank: Int, k: Lane, start: F32, height: F32) {
@@ -271,12 +216,6 @@ proof fn one_more_area(before: Tally, after: Tally, found: Findings, plan: Plan,
 
   claim after.is_right(plan, heights)
 
-  area.numbers_differ(plan.ground, found.column, found.row)
-  prove number == area.number_of(plan.ground, found.column, found.row) by {
-    unfold area.number_of(plan.ground, found.column, found.row)
-  }
-
-  prove is_one_more(before, after, found, plan.ground)
   zone_sums_go_on(before, after, found, plan, heights)
   nearest_cells_go_on(before, after, found, plan, heights)
   leaves_go_on(before, after, found, plan, heights)
@@ -290,7 +229,6 @@ proof fn zone_sums_go_on(before: Tally, after: Tally, found: Findings, plan: Pla
   require are_shared(found, found.sums.size, before.shares, after.shares, after.sums)
   claim after.has_zone_sums(plan, heights)
 
-  prove identical(found.sums[..found.sums.size], found.sums)
   prove every rank in 0..plan.visitors.size {
     every share in after.shares[rank] { share.is_right(plan.ground, heights, plan.visitors[rank]) }
   } by {
@@ -305,8 +243,6 @@ proof fn zone_sums_go_on(before: Tally, after: Tally, found: Findings, plan: Pla
   } by {
     shares_are_right(found, plan, heights, found.sums.size, rank)
     added = found.shares_of(found.sums.size, rank)
-    count_join(before.shares[rank], added, share => share.column == column and share.row == row)
-    prove added.size == Int(plan.is_in_zone(rank, found.column, found.row))
     prove times_shared(added, column, row)
       == if column == found.column and row == found.row { added.size } else { 0 }
   }
@@ -331,14 +267,6 @@ proof fn heights_go_on(
     after.height_at(ground, heights, x, y),
     if cell.is_nan() { before.height_at(ground, heights, x, y) } else { cell },
   )
-
-  if 0 <= x - left < area_side and 0 <= y - top < area_side {
-    prove x / area_side == found.column, y / area_side == found.row
-    prove identical(
-      found.cells[(y - top) * area_side + (x - left)],
-      ground.height_at(heights, left + (x - left), top + (y - top)),
-    )
-  }
 }
 
 proof fn nearest_cells_go_on(
@@ -364,14 +292,8 @@ proof fn nearest_cells_go_on(
     }
   } by {
     visitor = plan.visitors[rank]
-    (x, y) = (visitor.corner.x - 2 + k % 4, visitor.corner.y - 2 + k / 4)
     cell = cell_at(found.cells, found.left_of(visitor) + k % 4, found.top_of(visitor) + k / 4)
-    heights_go_on(before, after, found, plan.ground, heights, x, y)
     latest_is_the_cell(found.nearest, rank, k, before.nearest[rank][k], cell)
-    if not cell.is_nan() {
-      prove x / area_side == found.column, y / area_side == found.row
-      plan.nearest_cells_are_in_zone(rank, x, y)
-    }
   }
 }
 
@@ -382,16 +304,10 @@ proof fn leaves_go_on(before: Tally, after: Tally, found: Findings, plan: Plan, 
   require has_leaf(before.whole, after.whole, found)
   claim after.has_leaves(plan.ground, heights)
 
-  unfold has_the_ground(found.tile, found.cells)
   prove every x: Size, y: Size {
     after.height_at(plan.ground, heights, x, y).is_nan() or after.whole.leaf_knows(spot_at(x, y))
   } by {
     heights_go_on(before, after, found, plan.ground, heights, x, y)
-    (across, down) = (x - found.column * area_side, y - found.row * area_side)
-    if x / area_side == found.column and y / area_side == found.row {
-      prove not cell_at(found.cells, across, down).is_nan()
-      prove spot_at(x, y).lane(0) == tiles.lane_at(across / 32, down / 32)
-    }
   }
 }
 
@@ -405,26 +321,4 @@ proof fn gaps_go_on(before: Tally, after: Tally, found: Findings, plan: Plan, he
     identical(after.gaps.areas, before.gaps.areas.with_item_at(number, found.gaps))
 
   claim after.has_gaps(ground, heights)
-
-  area.numbers_differ(ground, found.column, found.row)
-  prove every x in 0..ground.columns {
-    every y in 0..ground.rows {
-      if ground.height_at(heights, x, y).is_nan()
-          and after.has_added(ground, x / area_side, y / area_side) {
-        after.gaps.has(ground, x, y)
-      }
-    }
-  } by {
-    (across, down) = (x % area_side, y % area_side)
-    if x / area_side == found.column and y / area_side == found.row {
-      prove identical(
-        found.cells[down * area_side + across],
-        ground.height_at(heights, found.column * area_side + across, found.row * area_side + down),
-      )
-      prove cell_at(found.cells, across, down).is_nan(), gaps.has_cell(found.gaps, across, down)
-    } else {
-      prove before.gaps.has(ground, x, y),
-        area.number_of(ground, x / area_side, y / area_side) != number
-    }
-  }
 }

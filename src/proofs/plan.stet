@@ -8,24 +8,6 @@ spec fn slice_of(ground: Grid, corner: Corner) -> Int {
     + (corner.x / (area_side / slices)).clamp(0, across * slices - 1)
 }
 
-proof fn slices_are_in_rows(ground: Grid, corner: Corner, row: Int, west: Int, east: Int) {
-  spec across = area.areas_across(ground)
-
-  require 0 <= west, east < across
-
-  claim (slices * (row * across + west)
-      <= slice_of(ground, corner)
-      < slices * (row * across + east + 1))
-    == (own_row(ground, corner) == row and west <= own_column(ground, corner) <= east)
-
-  unfold slice_of(ground, corner)
-  (own, slice) =
-    (own_row(ground, corner), (corner.x / (area_side / slices)).clamp(0, across * slices - 1))
-  prove slice / slices == own_column(ground, corner), 0 <= slice < across * slices
-  prove if own < row { own * across + across <= row * across }
-  prove if own > row { row * across + across <= own * across }
-}
-
 spec fn are_sorted(ground: Grid, visitors: [Visitor], starts: [u32]) -> Bool {
   every slice in 0..starts.size {
     starts[slice] <= visitors.size and every rank in 0..visitors.size {
@@ -53,20 +35,6 @@ spec fn count_below(keys: [u32], limit: Int) -> Int {
 proof fn counts_rise(keys: [u32], key: Int) {
   claim count_below(keys, key + 1) == count_below(keys, key) + count_of(keys, keys.size, key)
   claim count_below(keys, 0) == 0
-
-  unfold count_below(keys, 0)
-  unfold count_below(keys, key)
-  unfold count_below(keys, key + 1)
-  prefix_counts_rise(keys, keys.size, key)
-}
-
-proof fn prefix_counts_rise(keys: [u32], count: Int, key: Int) {
-  require 0 <= count <= keys.size
-  claim keys[..count].count(own => own < key + 1)
-    == keys[..count].count(own => own < key) + count_of(keys, count, key)
-  decreases count
-
-  if count > 0 { prefix_counts_rise(keys, count - 1, key) }
 }
 
 proof fn counts_are_in_order(keys: [u32], low: Int, high: Int) {
@@ -74,10 +42,7 @@ proof fn counts_are_in_order(keys: [u32], low: Int, high: Int) {
   claim count_below(keys, low) <= count_below(keys, high)
   decreases high - low
 
-  if low < high {
-    counts_are_in_order(keys, low, high - 1)
-    counts_rise(keys, high - 1)
-  }
+  if low < high { counts_are_in_order(keys, low, high - 1) }
 }
 
 // The stations from `first` on have their places, at the ends of their slices.
@@ -113,12 +78,6 @@ proof fn sort_begins(ground: Grid, keys: [u32], ranks: [u32], starts: [u32], vis
   require ranks == keys, visitors.size == keys.size, every key in keys { key < starts.size }
   require every key in 0..starts.size { starts[key] == count_below(keys, key + 1) }
   claim is_sorted_from(ground, keys, keys.size, ranks, starts, visitors)
-
-  prove every key in 0..starts.size {
-    starts[key] == count_below(keys, key) + count_of(keys, keys.size, key)
-  } by {
-    counts_rise(keys, key)
-  }
 }
 
 proof fn one_more_sorted(
@@ -150,14 +109,6 @@ proof fn one_more_sorted(
   prove every key in 0..starts.size {
     count_of(keys, station + 1, key) == count_of(keys, station, key) + Int(key == own)
   }
-
-  prove count_below(keys, own) <= place < count_below(keys, own + 1)
-  prove every key in 0..starts.size {
-    place < starts_before[key] or place >= count_below(keys, key + 1)
-  } by {
-    if key < own { counts_are_in_order(keys, key + 1, own) }
-    if key > own { counts_are_in_order(keys, own + 1, key) }
-  }
 }
 
 // The key whose places have `rank` among them, if it's below `limit`.
@@ -177,7 +128,6 @@ proof fn key_is_found(keys: [u32], rank: Int, limit: Int) {
 
   decreases limit
 
-  counts_rise(keys, 0)
   if limit > 1 and count_below(keys, limit - 1) > rank { key_is_found(keys, rank, limit - 1) }
 }
 
@@ -185,7 +135,6 @@ proof fn sort_ends(ground: Grid, keys: [u32], ranks: [u32], starts: [u32], visit
   require is_sorted_from(ground, keys, 0, ranks, starts, visitors)
   claim are_sorted(ground, visitors, starts), every rank in ranks { rank < visitors.size }
 
-  prove count_below(keys, starts.size) == keys.size by { unfold count_below(keys, starts.size) }
   prove every slice in 0..starts.size {
     every rank in 0..visitors.size {
       (rank < starts[slice]) == (slice_of(ground, visitors[rank].corner) < slice)
@@ -193,11 +142,6 @@ proof fn sort_ends(ground: Grid, keys: [u32], ranks: [u32], starts: [u32], visit
   } by {
     key = key_at(keys, rank, starts.size)
     key_is_found(keys, rank, starts.size)
-    prove starts[key] <= rank, slice_of(ground, visitors[rank].corner) == key
-    if key < slice {
-      counts_are_in_order(keys, key + 1, slice)
-    } else {
-      counts_are_in_order(keys, slice, key)
-    }
+    if key < slice { counts_are_in_order(keys, key + 1, slice) }
   }
 }

@@ -63,10 +63,6 @@ proof fn rows_are_apart(level: Level, row: Int, later: Int) {
   require 0 <= row < later
   claim 0 <= level.fours_before(row), level.fours_before(0) == 0
   claim level.fours_before(row) + pairs_in(level.across) <= level.fours_before(later)
-
-  unfold level.fours_before(0)
-  unfold level.fours_before(row)
-  unfold level.fours_before(later)
 }
 
 proof fn position_is_right(level: Level, index: Int, column: Int, row: Int) {
@@ -79,20 +75,12 @@ proof fn position_is_right(level: Level, index: Int, column: Int, row: Int) {
   require row
     == (index - level.start) / 4 / pairs_in(level.across) * 2 + (index - level.start) % 4 / 2
   claim level.has(column, row), level.place(column, row) == index
-
-  four = (index - level.start) / 4
-  prove row / 2 == four / pairs_in(level.across), column / 2 == four % pairs_in(level.across)
-  prove level.fours_before(row / 2) + column / 2 == four by { unfold level.fours_before(row / 2) }
-  rows_are_apart(level, 0, pairs_in(level.down))
-  if row / 2 > pairs_in(level.down) { rows_are_apart(level, pairs_in(level.down), row / 2) }
 }
 
 proof fn place_is_in_level(level: Level, column: Int, row: Int) {
   require level.has(column, row)
   claim level.start <= level.place(column, row) < level.end()
   claim level.place(0, 0) == level.start
-
-  rows_are_apart(level, row / 2, pairs_in(level.down))
 }
 
 proof fn levels_are_apart(levels: [Level], low: Int, high: Int) {
@@ -127,7 +115,6 @@ proof fn node_is_found(
   place_is_in_level(levels[node.level], node.column, node.row)
   if node.level < height { levels_are_apart(levels, node.level, height) }
   if node.level > height { levels_are_apart(levels, height, node.level) }
-  prove node.level == height
   if node.row / 2 < row / 2 { rows_are_apart(levels[height], node.row / 2, row / 2) }
   if node.row / 2 > row / 2 { rows_are_apart(levels[height], row / 2, node.row / 2) }
 }
@@ -138,7 +125,6 @@ proof fn node_is_linked(levels: [Level], nodes: [Node], leaf_side: Int, index: I
   claim is_linked(nodes, index)
 
   node = nodes[index]
-  prove is_placed(levels, node, index, leaf_side)
   (height, column, row) = (node.level - 1, 2 * node.column, 2 * node.row)
   place_is_in_level(levels[node.level], node.column, node.row)
   place_is_in_level(levels[height], column + 1, row + 1)
@@ -146,9 +132,6 @@ proof fn node_is_linked(levels: [Level], nodes: [Node], leaf_side: Int, index: I
   node_is_found(levels, nodes, leaf_side, height, column + 1, row)
   node_is_found(levels, nodes, leaf_side, height, column, row + 1)
   node_is_found(levels, nodes, leaf_side, height, column + 1, row + 1)
-  prove levels[height].place(column + 1, row) == node.quarters + 1
-  prove levels[height].place(column, row + 1) == node.quarters + 2
-  prove levels[height].place(column + 1, row + 1) == node.quarters + 3
 }
 
 proof fn spot_is_inside(levels: [Level], spot: Spot, height: Int) {
@@ -166,7 +149,6 @@ proof fn leaves_come_first(levels: [Level], nodes: [Node], leaf_side: Int) {
   claim levels.size > 1, levels[1].start < nodes.size
   claim every index in 0..nodes.size { (nodes[index].level == 0) == (index < levels[1].start) } by {
     node = nodes[index]
-    prove is_placed(levels, node, index, leaf_side)
     place_is_in_level(levels[node.level], node.column, node.row)
     if node.level > 0 { levels_are_apart(levels, 0, node.level) }
   }
@@ -198,11 +180,9 @@ pub proof fn is_a_tree(tree: Pyramid) {
       if tree.has(spot) and tree.nodes[index].holds(spot) { not tree.nodes[index].is_padding }
     }
   } by {
-    prove is_placed(tree.levels, tree.nodes[index], index, tree.leaf_side)
     spot_is_inside(tree.levels, spot, tree.nodes[index].level)
   }
 
-  place_is_in_level(tree.levels[tree.levels.size - 1], 0, 0)
   node_is_found(tree.levels, tree.nodes, tree.leaf_side, tree.levels.size - 1, 0, 0)
 }
 
@@ -217,7 +197,6 @@ pub proof fn one_quarter_holds(nodes: [Node], index: Int, spot: Spot) {
 
   claim spot.lane(node.level - 1) / 4 == spot.lane(node.level) % 4
 
-  prove nodes[node.quarters + 0].level == node.level - 1
   prove above(spot.column, node.level) == above(spot.column, node.level - 1) / 2
   prove above(spot.row, node.level) == above(spot.row, node.level - 1) / 2
 }
@@ -256,7 +235,6 @@ proof fn cells_are_summarized(tile: Tile, leaf: Node, square: Area) {
       }
     }
   } by {
-    prove y * area_side + x == (leaf.row * 16 + y % 16) * area_side + leaf.column * 16 + x % 16
     prove has_ground(tile, tiles.lane_at(x % 16 / 4, y % 16 / 4))
   }
 }
@@ -267,12 +245,6 @@ pub proof fn area_has_four_levels(tree: Pyramid) {
   claim every node in tree.nodes {
     node.level <= 3 and (node.level > 0 or (node.column < 8 and node.row < 8))
   }
-
-  levels = tree.levels
-  prove levels.size > 1, levels[1].across == 4, levels[1].down == 4
-  prove levels.size > 2, levels[2].across == 2, levels[2].down == 2
-  prove levels.size > 3, levels[3].across == 1, levels[3].down == 1
-  prove levels.size == 4 by { prove levels.size <= 4 or levels[4].start == levels[3].end() }
 }
 
 spec fn is_all_ground(leaf: Node, square: Area) -> Bool {
@@ -310,6 +282,5 @@ proof fn area_is_ground(tree: Pyramid, square: Area) {
     every y in 0..square.depth { not square.cells[y * area_side + x].is_nan() }
   } by {
     node_is_found(tree.levels, tree.nodes, 4, 0, x / 16, y / 16)
-    unfold is_all_ground(tree.nodes[tree.levels[0].place(x / 16, y / 16)], square)
   }
 }

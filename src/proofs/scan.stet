@@ -25,30 +25,4 @@ proof fn one_more_line(before: Area, after: Area, ground: Grid, heights: [F32], 
   require is_part(after.cells[to..to + after.width], heights, from)
 
   claim has_lines(after, ground, heights, line + 1)
-
-  prove every x in 0..after.width {
-    identical(
-      after.cells[to + x],
-      ground.height_at(heights, after.column * area_side + x, after.row * area_side + line),
-    )
-  } by {
-    prove identical(after.cells[to..to + after.width][x], heights[from + x])
-    unfold ground.height_at(heights, after.column * area_side + x, after.row * area_side + line)
-  }
-}
-
-proof fn area_is_loaded(square: Area, ground: Grid, heights: [F32]) {
-  require square.is_on(ground), square.is_padded(), has_lines(square, ground, heights, square.depth)
-  claim area.are_cells_of(square.cells, ground, heights, square.column, square.row)
-
-  prove every x in 0..area_side {
-    every y in 0..area_side {
-      identical(
-        square.cells[y * area_side + x],
-        ground.height_at(heights, square.column * area_side + x, square.row * area_side + y),
-      )
-    }
-  } by {
-    unfold ground.height_at(heights, square.column * area_side + x, square.row * area_side + y)
-  }
 }

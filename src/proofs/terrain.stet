@@ -48,8 +48,6 @@ proof fn visitor_is_finished(
 ) {
   require pull.is_nan() or is_finished_by(pull, plan, tally, rank, distant, zone)
   claim is_finished(pull, plan, tally, rank)
-
-  unfold has_distant_sum(pull, plan, tally, rank)
 }
 
 spec fn are_right(pulls: [F64], plan: Plan, heights: [F32]) -> Bool {
@@ -99,11 +97,6 @@ proof fn cell_was_added(tally: Tally, plan: Plan, heights: [F32], x: Int, y: Int
   claim identical(tally.height_at(ground, heights, x, y), height)
   claim height.is_nan()
     or (x >= 0 and y >= 0 and tally.has_added(ground, x / area.area_side, y / area.area_side))
-
-  unfold ground.height_at(heights, x, y)
-  if not height.is_nan() {
-    area.numbers_differ(ground, x / area.area_side, y / area.area_side)
-  }
 }
 
 spec fn is_merged(before: Tally, after: Tally) -> Bool {
@@ -135,15 +128,8 @@ proof fn parts_are_right(
   } by {
     cell_was_added(before, plan, heights, x, y)
     (column, row) = (x / area.area_side, y / area.area_side)
-    prove before.whole.leaf_knows(pass.spot_at(x, y))
     prove has_area(zone, column, row) == plan.is_in_zone(rank, column, row)
-    prove pass.times_shared(parts.shares, column, row) == Int(has_area(zone, column, row))
-    if visitor.corner.is_near(x, y) { plan.nearest_cells_are_in_zone(rank, x, y) }
   }
-
-  prove parts.count_each_cell_once(ground, heights, visitor),
-    is_settled_total(pull, pass.total_of(parts.shares), parts.distant)
-  unfold is_outer_pull(pull, ground, heights, visitor)
 }
 
 proof fn pull_is_right(
@@ -158,7 +144,6 @@ proof fn pull_is_right(
   require 0 <= rank < plan.visitors.size, has_distant_sum(pull, plan, after, rank)
   claim is_outer_pull(pull, plan.ground, heights, plan.visitors[rank])
 
-  unfold has_distant_sum(pull, plan, after, rank)
   prove every distant: Sum, zone: Zone<u32> {
     if is_finished_by(pull, plan, after, rank, distant, zone) {
       is_outer_pull(pull, plan.ground, heights, plan.visitors[rank])
@@ -178,8 +163,6 @@ proof fn pass_ends(before: Tally, after: Tally, plan: Plan, heights: [F32], pull
     every y in 0..plan.ground.rows {
       before.has_added(plan.ground, x / area.area_side, y / area.area_side)
     }
-  } by {
-    area.numbers_differ(plan.ground, x / area.area_side, y / area.area_side)
   }
 
   prove every rank in 0..pulls.size {
@@ -196,9 +179,6 @@ proof fn pass_ends(before: Tally, after: Tally, plan: Plan, heights: [F32], pull
         plan.ground.height_at(heights, corner.x - 2 + k % 4, corner.y - 2 + k / 4),
       )
     }
-  } by {
-    own = plan.visitors[rank].corner
-    cell_was_added(before, plan, heights, own.x - 2 + k % 4, own.y - 2 + k / 4)
   }
 }
 
@@ -217,6 +197,4 @@ proof fn station_is_right(
   require not terrain.pulls[rank].is_nan(), plan.visitors[rank].is_at(view)
 
   claim terrain.is_right(station, plan.ground, heights, view)
-
-  unfold terrain.is_right(station, plan.ground, heights, view)
 }
