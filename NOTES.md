@@ -22,5 +22,5 @@
 - CSV columns may come in any order and any case. Other columns and empty rows are ignored.
 - Heights are within 12,000 m of sea level, coordinates within 100,000 km, and readings within 2,000,000 mGal. A cell is from 0.01 m to 100 km wide, which refuses most grids that are in degrees.
 - A grid with no `NODATA_value` marks its gaps with -9999. A grid that's all gaps is refused.
-- A grid's file that changes while it's being read is read again, whole.
+- A grid's file that changes while it's being read is read again, whole. A change is seen by the file's size and modification time, so one that keeps both is missed.
 - The map's shades run from the lowest value on it to the highest, however close those are. Stations flagged `edge` or `gap` are marked on it, but don't shade it.

@@ -49,15 +49,26 @@ The grid is read in pieces on all cores, and only a strip of it is in memory at 
 `bench/make.py FOLDER` writes a survey of 50,000 stations on 5,000 x 5,000 cells (200 MB), with and without gaps. On four cores with AVX-512, either takes about 0.1 s and 33 MB, and with only AVX2 about a quarter longer. Rougher ground takes longer, since it needs finer blocks and may need the grid to be read again: with slopes of 70 degrees from cell to cell, such a survey takes about 0.4 s.
 
 ## What's proved, and what's tested
-Proved, for every grid and survey:
-- A station is flagged `edge` exactly when it's within the margin of the grid's edge, or outside the grid. Printing the flag is only tested.
-- The density is chosen from a list that has no such station in it.
+The proofs are of the code that the command runs, for every grid and survey, on runs that don't crash. A module says what's claimed of it, and src/proofs has the longer reasons.
+
+Proved:
+- **Each known cell counts exactly once for each station:** as one of its 16 nearest cells, or alone or inside a block in one area of its zone, or inside one block beyond the zone. The station's sum is just what the vector code adds up from those terms. The claim is on `terrain.sum`, and rests on `fine.Walker.sum`, `coarse.Walker.sum` and `Tally.add`.
+- **Each height of the file reaches its own cell.** The file's pieces join up and cut no word, if it doesn't change meanwhile. In whatever order the cores finish them, each height that's read goes to its own place in the grid, the areas are handed out once each, and a pass only gives a result if the pieces held `ncols` x `nrows` heights.
+- **A station's whole error bound is checked on every run.** It's proved that the bound has that of each block and cell in the sum, both in the zone and beyond it, and that no sum is kept unless its bound fits the tolerance. The 16 nearest cells get the exact formula, and have no bound.
+- A station is flagged `edge` exactly when it's within the margin of the grid's edge, or outside the grid. One that's within the margin of a gap is flagged `gap`.
+- The density is chosen from a list that has no station of either kind in it.
+- Each station's row of corrected values is passed on to be printed, and ends in just its own flags.
+
+Where those proofs stop:
+- **At the lock that the cores share** (src/scan.stet). It's proved that a core which gets right jobs hands in right results, and that an agenda which gets right results keeps a right tally and hands out right jobs. The prover can't follow values through the lock, so joining those two is left to the reader. The claims about counting cells, the bound and gaps suppose that each pass returns a right tally. That no area is missed or added twice is checked on every run, and whole passes are tested with the cores in many orders.
+- **At what a term is worth.** It's proved which cells a block stands for, and that a block with any ground in it is never passed over. That its mean height and other moments are those of its cells is only tested. So are the formulas for a cell and a block, including where they place it, and that a gap or a level cell adds nothing. The 16 nearest cells are left out of their area's sum by making them level.
+- **At the text.** Turning a piece's words into heights is only tested, and so is writing the report's bytes to standard output.
 
 Only tested:
-- That each cell counts exactly once for each station, by summing grids that have one known cell, from many stations. An earlier, slower way of picking the blocks had a proof of this, and the present one has none yet.
-- The tolerance, against a plain sum by the textbook formula, on hills, cliffs, spikes, noise and gaps, and in the built program on nine million cells. Each station's error bound is checked on every run. But the bound's form was derived by hand and its constants were found numerically, and those are tested.
+- The tolerance, against a plain sum by the textbook formula, on hills, cliffs, spikes, noise and gaps, and in the built program on nine million cells. The error bound's form was derived by hand and its constants were found numerically, so that it really bounds the error is only tested.
+- That a grid's file which changes is read again, whole. The test rewrites it in six ways, before each of the command's file operations in turn.
 - That a station's correction doesn't depend on the other stations, or on how the cores share the work.
-- That no other density leaves less correlation with height.
+- That no other density leaves less correlation with height, and that each station with terrain all around does help to choose it.
 - That no terrain correction is negative, and level ground gives none.
-- The other three flags, and that a station near a gap doesn't help choose the density.
-- The readers of the three files, the report and the map. The fast readers and the report's tables are compared with plain versions.
+- The `height` and `coarse` flags, and that a station with no gap within the margin isn't flagged `gap`.
+- The readers of the CSV files and the grid's header, the rest of the report, and the map. The fast readers and the report's tables are compared with plain versions.
