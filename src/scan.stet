@@ -162,6 +162,7 @@ inline fn load_line(pieces: [Piece], from: Size, edit at: Size, edit line: [F32]
 
 fn Agenda.new(plan: Plan, piece_count: Size) -> Agenda {
   claim every contents: Contents { result.is_right(plan, contents) }
+  claim result.piece_count == piece_count, result.next_row == 0, result.next_column == 0
 
   Agenda { ground: plan.ground, piece_count, tally: Tally(plan) }
 }

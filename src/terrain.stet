@@ -161,7 +161,6 @@ fn put_back(found: [F64], plan: Plan, stations: [Size], first: Plan, edit pulls:
 
 // Adds what's beyond each visitor's zone. A pull is a NaN if its bound doesn't fit the tolerance.
 fn finish(plan: Plan, edit tally: Tally) -> List<F64> {
-  require tally.is_complete()
   claim result.size == plan.visitors.size
   claim every heights: List<F32> {
     if (old tally).is_right(plan, heights) {
@@ -169,6 +168,7 @@ fn finish(plan: Plan, edit tally: Tally) -> List<F64> {
     }
   }
 
+  if not tally.is_complete() { panic("a pass visits every area") }
   tally.whole.merge(plan.ground.cell_size)
   var pulls = List.filled(plan.visitors.size, F64.nan())
   pulls.parallel_chunks(chunk_size, (first, edit chunk) => {
