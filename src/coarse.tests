@@ -4,7 +4,7 @@ import ./plain
 
 // One known cell in a whole pyramid would show up twice, or not at all, if any station's walk went
 // wrong.
-test "a lone cell is counted once by each station, unless it's in the station's zone" (seed: u32) {
+fn expect_lone_cell_once(seed: u32) {
   var rng = random.new(seed)
   (across, down) = (1 + rng.below(12), 1 + rng.below(12))
   (column, row) = (rng.below(across * area_side), rng.below(down * area_side))
@@ -39,6 +39,18 @@ test "a lone cell is counted once by each station, unless it's in the station's 
   }
 
   for k, found in walker.sum(whole, 10.0, 0.0, group) {
-    expect found.pull.is_near(expected[k], min(expected[k] / 2.0, found.error + expected[k] * 1e-5))
+    expect found.pull.is_near(expected[k], found.error + expected[k] * 1e-5)
+
+    // The bound can be wide enough to hide a miscount. At worst the cell is in the far corner of a
+    // block that's two sides away, where the series gives 1.71 times its pull.
+    expect 0.5 * expected[k] <= found.pull <= 1.75 * expected[k]
   }
+}
+
+test "a lone cell is counted once by each station, unless it's in the station's zone" (seed: u32) {
+  expect_lone_cell_once(seed)
+}
+
+test "a lone cell is counted once in the far corner of a close block" {
+  expect_lone_cell_once(720_960)
 }
