@@ -3,7 +3,10 @@ import ./landscapes { Ground, grid_of, place_at }
 import ./plain
 
 fn flags_at(ground: Ground, x: F64, y: F64, height: F64, margin: Margin = 50.0) -> Flags {
-  place = place_at(ground, x, y, height)
+  flags_of(ground, place_at(ground, x, y, height), margin)
+}
+
+fn flags_of(ground: Ground, place: Place, margin: Margin) -> Flags {
   terrain = ground.terrain([place])
   near =
     nearest.weigh(terrain.nearest_cells(0), ground.grid.viewpoint(place), ground.grid.cell_size)
@@ -15,6 +18,23 @@ fn level_ground() -> Ground { grid_of(30, 20, 10.0, (_, _) => 100.0) }
 test "a station that's exactly at the margin is clear" {
   (x, y) = each((5.0, 5.0), (25.0, 15.0), (12.3, 9.0))
   expect flags_at(level_ground(), x, y, 100.0).is_clear()
+}
+
+test "and so is one that's exactly at the margin by decimals that a float can't hold" {
+  var ground = grid_of(3, 3, 1000.0, (_, _) => 100.0)
+  ground.grid.west = 523_500.07
+  place = Place { east: 524_500.07, north: 4_001_500.0, height: 100.0 }
+  expect flags_of(ground, place, 1000.0).edge is none
+}
+
+test "a station that's exactly at the margin from a gap is clear" {
+  ground = grid_of(110, 1, 30.0, (column, _) => if column == 100 { F64.nan() } else { 100.0 })
+  place = Place { east: 502_000.0, north: 4_000_015.0, height: 100.0 }
+  expect flags_of(ground, place, 1000.0).gap is none
+}
+
+test "a station that's exactly 2 m above the ground is clear" {
+  expect flags_at(grid_of(3, 3, 10.0, (_, _) => 100.1), 1.5, 1.5, 102.1).height is none
 }
 
 test "a station near any of the four edges is flagged" {
