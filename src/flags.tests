@@ -37,6 +37,55 @@ test "a station that's exactly 2 m above the ground is clear" {
   expect flags_at(grid_of(3, 3, 10.0, (_, _) => 100.1), 1.5, 1.5, 102.1).height is none
 }
 
+// The next tests work out their answers in whole millimeters, where nothing is rounded. This is
+// what the readers make of such a number.
+fn meters(millimeters: Int) -> F64 { F64(millimeters) / 1000.0 }
+
+test "a millimeter decides the edge and gap flags, wherever the grid is" (seed: u32) {
+  var rng = random.new(seed)
+  (size, extent) = (10 + rng.below(10.pow(2 + rng.below(6))), 10.pow(4 + rng.below(7)) * 9)
+  (west, south) = (rng.below(2 * extent) - extent, rng.below(2 * extent) - extent)
+  fifth = 1 + rng.below(size / 2)
+  margin = 5 * fifth
+
+  // The middle cell is a gap.
+  ground = Ground {
+    grid: Grid {
+      west: meters(west),
+      south: meters(south),
+      cell_size: meters(size),
+      columns: 7,
+      rows: 7,
+    },
+    heights: List.filled_by(49, i => if i == 24 { F32.nan() } else { 0.0 }),
+  }
+
+  // At the margin from an edge, from the gap's side and from its corner, in any direction.
+  gap = 3 * size
+  spots = [(margin, gap), (gap - margin, gap), (gap - 3 * fifth, gap - 4 * fifth)]
+  for _ in 0..20 {
+    (first, second) = spots[rng.below(3)]
+    var x = first + rng.below(3) - 1, y = second + rng.below(3) - 1
+    for _ in 0..rng.below(4) { (x, y) = (7 * size - y, x) }
+    place = Place { east: meters(west + x), north: meters(south + y), height: 0.0 }
+    flags = flags_of(ground, place, meters(margin))
+
+    (across, along) = (x - x.clamp(gap, gap + size), y - y.clamp(gap, gap + size))
+    expect (flags.edge is not none) == ([x, y, 7 * size - x, 7 * size - y].any(to => to < margin))
+    expect (flags.gap is not none) == (across * across + along * along < margin * margin)
+  }
+}
+
+test "a millimeter decides the height flag, at any height" (seed: u32) {
+  var rng = random.new(seed)
+  level = rng.below(23_990_000) - 11_995_000
+  ground = grid_of(3, 3, 10.0, (_, _) => meters(level))
+  for rise in [-2001, -2000, 2000, 2001] {
+    expect (flags_at(ground, 1.5, 1.5, meters(level + rise)).height is not none)
+      == (rise.abs() > 2000)
+  }
+}
+
 test "a station near any of the four edges is flagged" {
   (x, y) = each((4.5, 10.0), (25.5, 10.0), (15.0, 4.5), (15.0, 15.5))
   flags = flags_at(level_ground(), x, y, 100.0)
@@ -46,6 +95,13 @@ test "a station near any of the four edges is flagged" {
 
 test "a station outside the grid is flagged, however small the margin" {
   expect flags_at(level_ground(), -40.0, 10.0, 7.0, margin: 0.001) == Flags { edge: -400.0 }
+}
+
+test "and so is one that's right on the edge, or in a gap" {
+  margin = each(5e-324, 1e-9, 1e-6, 0.001)
+  expect flags_at(level_ground(), 0.0, 10.0, 100.0, margin).edge == 0.0
+  holed = grid_of(3, 3, 10.0, (column, _) => if column == 1 { F64.nan() } else { 100.0 })
+  expect flags_at(holed, 1.5, 1.5, 100.0, margin).gap == 0.0
 }
 
 test "the nearest gap is the one that a search of every cell finds" (seed: u32, reach: u8) {
