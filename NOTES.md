@@ -17,7 +17,7 @@
 ## Other rules
 - Choosing a density takes three stations that aren't flagged `edge` or `gap`, with different heights. The printed correlation is over the same stations.
 - A density has to be above 0 and at most 25 g/cm³. A chosen one outside 1.6 to 3.2 is used, with a warning on standard error.
-- A station that's exactly at the margin isn't flagged.
+- A station that's exactly at the margin isn't flagged, nor is one that's exactly 2 m above or below the cells around it. To allow for rounding, distances are compared to a micrometer, and heights to a millimeter.
 - Every station needs a reading, and every reading a station. Names are compared exactly, apart from spaces around them.
 - CSV columns may come in any order and any case. Other columns and empty rows are ignored.
 - Heights are within 12,000 m of sea level, coordinates within 100,000 km, and readings within 2,000,000 mGal. A cell is from 0.01 m to 100 km wide, which refuses most grids that are in degrees.

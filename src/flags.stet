@@ -9,8 +9,13 @@ import ./rows { Lane, larger }
 // How much known terrain a station needs on every side, in meters.
 pub type Margin = F64 where 0.0 < it <= 1e8, "has to be above 0 and at most 100000000, in meters"
 
-// A station may be this many meters above or below all of the nine cells around it.
-const height_leeway = 2.0
+// A distance that's exactly the margin in the files' decimals may come out a little less in floats,
+// but never by this many meters.
+const distance_rounding = 1e-6
+
+// A station may be 2 m above or below all of the nine cells around it. The extra half millimeter is
+// the most that an F32 rounds off a cell's height.
+const height_leeway = 2.0005
 
 // Flat-topped cells are a poor picture of the ground at a station's feet, so the nine cells around
 // it shouldn't give more than this many mGal at the standard density.
@@ -29,11 +34,16 @@ pub fn Flags.lacks_terrain(self) -> Bool { @edge is not none or @gap is not none
 
 pub fn Flags.is_clear(self) -> Bool { not @lacks_terrain() and @height is none and @coarse is none }
 
+// The margin, to within a micrometer. One that's no larger than that is taken as it is.
+pub spec fn least_room(margin: Margin) -> F64 {
+  if margin > 1e-6 { margin - 1e-6 } else { margin }
+}
+
 pub spec fn is_well_inside(ground: Grid, place: Place, margin: Margin) -> Bool {
-  place.east - ground.west >= margin
-    and ground.east() - place.east >= margin
-    and place.north - ground.south >= margin
-    and ground.north() - place.north >= margin
+  place.east - ground.west >= least_room(margin)
+    and ground.east() - place.east >= least_room(margin)
+    and place.north - ground.south >= least_room(margin)
+    and ground.north() - place.north >= least_room(margin)
 }
 
 pub fn assess(ground: Grid, gaps: Gaps, near: Nearest, place: Place, margin: Margin) -> Flags {
@@ -43,25 +53,26 @@ pub fn assess(ground: Grid, gaps: Gaps, near: Nearest, place: Place, margin: Mar
   // And it's flagged if it's within the margin of a gap.
   claim every heights: List<F32> {
     if gaps.has_all(ground, heights) and result.gap is none {
-      is_clear_of_gaps(ground, heights, ground.viewpoint(place), margin)
+      is_clear_of_gaps(ground, heights, ground.viewpoint(place), least_room(margin))
     }
   }
 
   proof view_is_in_range(ground, place)
   view = ground.viewpoint(place)
+  needed = if margin > distance_rounding { margin - distance_rounding } else { margin }
   Flags {
-    edge: close_edge(ground, place, margin),
-    gap: gaps.within(ground, view, margin),
+    edge: close_edge(ground, place, needed),
+    gap: gaps.within(ground, view, needed),
     height: height_error(near, view),
     coarse: large_close_pull(near, view, ground.cell_size),
   }
 }
 
-fn close_edge(ground: Grid, place: Place, margin: Margin) -> F64? {
+fn close_edge(ground: Grid, place: Place, needed: F64) -> F64? {
   across = min(place.east - ground.west, ground.east() - place.east)
   along = min(place.north - ground.south, ground.north() - place.north)
   distance = min(across, along)
-  if distance >= margin { none } else { distance }
+  if distance >= needed { none } else { distance }
 }
 
 // Calls `visit` with the lane of the station's own cell and each of its eight neighbors, if known.

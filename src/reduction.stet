@@ -1,7 +1,7 @@
 // Takes a whole survey from its readings to its corrected values.
 import parallel
 import ./density { Sample }
-import ./flags { Flags, Margin, is_well_inside }
+import ./flags { Flags, Margin, is_well_inside, least_room }
 import ./gaps { is_clear_of_gaps }
 import ./gravity { Density }
 import ./grid { Grid }
@@ -37,7 +37,12 @@ pub fn reduce(
     every heights: List<F32> {
       if terrain.gaps.has_all(ground, heights) {
         every helper in helpers {
-          is_clear_of_gaps(ground, heights, ground.viewpoint(helper.station.place), margin)
+          is_clear_of_gaps(
+            ground,
+            heights,
+            ground.viewpoint(helper.station.place),
+            least_room(margin),
+          )
         }
       }
     }
@@ -106,7 +111,12 @@ spec fn are_near_gaps_flagged(
   every heights: List<F32> {
     every outcome in outcomes {
       if terrain.gaps.has_all(ground, heights) and outcome.flags.gap is none {
-        is_clear_of_gaps(ground, heights, ground.viewpoint(outcome.sample.station.place), margin)
+        is_clear_of_gaps(
+          ground,
+          heights,
+          ground.viewpoint(outcome.sample.station.place),
+          least_room(margin),
+        )
       }
     }
   }
