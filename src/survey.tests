@@ -35,6 +35,14 @@ test "a spreadsheet's file is read as it is" {
   ]
 }
 
+test "other columns are ignored, even if they share a name" {
+  expect refusal(two, "station,gravity,note,Note\nA,1,,\nB,2,windy,wet") == "accepted"
+}
+
+test "an empty row is ignored, however many cells it has and wherever it is" {
+  expect refusal(each("{two} \n", "{two},\n", ",,,\n{two}")) == "accepted"
+}
+
 test "damaged stations are refused" {
   expect refusal("") == "the header has no column named station"
   expect refusal("station,x,y,height\n") == "the header has no column named easting"
