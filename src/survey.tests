@@ -43,6 +43,36 @@ test "an empty row is ignored, however many cells it has and wherever it is" {
   expect refusal(each("{two} \n", "{two},\n", ",,,\n{two}")) == "accepted"
 }
 
+// Puts other columns and empty rows anywhere in a file.
+fn cluttered(text: Str, edit rng: random.Rng) -> Text {
+  words: List<Str> = ["", " ", "note", "Note", "7", "\"a,\nb\""]
+  empty_rows: List<Str> = ["", " ", "\t", ",", " , ,", ",,,", ",,,,,,,,,", "\"\""]
+  var rows = text.lines().map(line => line.split(',').list())
+  for _ in 0..rng.below(4) {
+    at = rng.below(rows[0].size + 1)
+    for edit row in rows { row.insert(at, words[rng.below(words.size)]) }
+  }
+
+  for _ in 0..rng.below(3) {
+    rows.insert(rng.below(rows.size + 1), [empty_rows[rng.below(empty_rows.size)]])
+  }
+
+  rows.map(row => row.join(",")).join(if rng.below(2) == 0 { "\n" } else { "\r\n" })
+}
+
+test "no other columns or empty rows change a survey" (seed: u32) {
+  var rng = random.new(seed)
+  readings = "station,gravity\nA,5\nB,979000.25\nA,6\n"
+  expect parse(cluttered(two, edit rng), cluttered(readings, edit rng)) == parse(two, readings)
+}
+
+test "a column that's used can't be repeated, and a row that isn't empty has to fit the header" {
+  expect refusal(two, "station,gravity,Gravity\nA,1,1\nB,2,2")
+    == "line 1: two columns have the same name"
+  expect refusal("{two}{each("C", "C,0,0", "C,0,0,0,", "C,0,0,1,5")}")
+    == "line 4: a row has a different number of cells than the header"
+}
+
 test "damaged stations are refused" {
   expect refusal("") == "the header has no column named station"
   expect refusal("station,x,y,height\n") == "the header has no column named easting"
