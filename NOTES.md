@@ -19,7 +19,7 @@
 - A density has to be above 0 and at most 25 g/cm³. A chosen one outside 1.6 to 3.2 is used, with a warning on standard error.
 - A station that's exactly at the margin isn't flagged, nor is one that's exactly 2 m above or below the cells around it. To allow for rounding, distances are compared to a micrometer, and heights to a millimeter.
 - Every station needs a reading, and every reading a station. Names are compared exactly, apart from spaces around them.
-- CSV columns may come in any order and any case. Other columns and empty rows are ignored.
+- CSV columns may come in any order and any case. Other columns and empty rows are ignored. A column that's used can't be repeated, and each row that isn't empty needs as many cells as the header.
 - Heights are within 12,000 m of sea level, coordinates within 100,000 km, and readings within 2,000,000 mGal. A cell is from 0.01 m to 100 km wide, which refuses most grids that are in degrees.
 - A grid with no `NODATA_value` marks its gaps with -9999. A grid that's all gaps is refused.
 - A grid's file that changes while it's being read is read again, whole. A change is seen by the file's size and modification time, so one that keeps both is missed.

@@ -179,37 +179,61 @@ pub fn parse_readings(text: Str, places: Places) -> Survey {
   Survey { names, stations }
 }
 
-// The header has to name `columns`, in any order and any case. Other columns are ignored.
-fn each_row(text: Str, columns: [Str], handle: fn(csv.Reader) fails Invalid) {
+// A row's cells, and the header's name for each.
+data Row { line: Size, names: [Text], cells: [Text] }
+
+// The header has to name each of `columns` once, in any order and any case. Other columns are
+// ignored. `csv.named_reader` won't do, since it holds those and empty rows to its rules too.
+fn each_row(text: Str, columns: [Str], handle: fn(Row) fails Invalid) {
   {
-    var reader = csv.named_reader(text, ',')
-    reader.rename_columns(name => name.trim().lower_ascii())
+    var reader = csv.reader(text, ',')
+    names: List<Text> = if next_row(edit reader) {
+      reader.row.map(name => name.trim().lower_ascii())
+    } else {
+      []
+    }
+
     for column in columns {
-      if not reader.names.any(name => name == column) {
-        fail Invalid("the header has no column named {column}")
+      count = names.count(name => name == column)
+      if count == 0 { fail Invalid("the header has no column named {column}") }
+      if count > 1 {
+        fail csv.ParseError { line: reader.line, kind: :duplicate_column }
       }
     }
 
-    // A spreadsheet saves an empty row as a line of commas.
-    while reader.next() {
-      if not reader.row.all(each_cell => each_cell.is_blank()) { handle(reader) }
+    while next_row(edit reader) {
+      if reader.row.size != names.size {
+        fail csv.ParseError { line: reader.line, kind: :wrong_cell_count }
+      }
+
+      handle(Row { line: reader.line, names, cells: reader.row })
     }
   } catch csv.ParseError(e) {
     fail input.at_line(e.line, "{e.kind.message()}")
   }
 }
 
-fn cell(row: csv.Reader, column: Str) -> Text {
-  (row.get(column) else panic("each_row has checked the header")).trim()
+// Skips empty rows, which a spreadsheet saves as lines of commas.
+fn next_row(edit reader: csv.Reader) -> Bool {
+  while reader.next() {
+    if not reader.row.all(each_cell => each_cell.is_blank()) { return true }
+  }
+
+  false
 }
 
-fn station_name(row: csv.Reader) -> Text {
+fn cell(row: Row, column: Str) -> Text {
+  index = row.names.find_where(name => name == column) else panic("each_row has checked the header")
+  row.cells[index].trim()
+}
+
+fn station_name(row: Row) -> Text {
   name = cell(row, "station")
   if name.is_empty() { fail input.at_line(row.line, "the station has no name") }
   name
 }
 
-fn number(row: csv.Reader, column: Str) -> F64 {
+fn number(row: Row, column: Str) -> F64 {
   text = cell(row, column)
   text.to_float()
     else fail input.at_line(row.line, "the {column} {input.quote(text)} isn't a number")
