@@ -39,11 +39,14 @@ pub spec fn least_room(margin: Margin) -> F64 {
   if margin > 1e-6 { margin - 1e-6 } else { margin }
 }
 
+// It finds the far edges for itself, so that a slip in `Grid.east` or `Grid.north` can't hide.
 pub spec fn is_well_inside(ground: Grid, place: Place, margin: Margin) -> Bool {
+  east = ground.west + F64(ground.columns) * ground.cell_size
+  north = ground.south + F64(ground.rows) * ground.cell_size
   place.east - ground.west >= least_room(margin)
-    and ground.east() - place.east >= least_room(margin)
+    and east - place.east >= least_room(margin)
     and place.north - ground.south >= least_room(margin)
-    and ground.north() - place.north >= least_room(margin)
+    and north - place.north >= least_room(margin)
 }
 
 pub fn assess(ground: Grid, gaps: Gaps, near: Nearest, place: Place, margin: Margin) -> Flags {
