@@ -11,9 +11,14 @@ pub type Places = Int where 1 <= it <= 3
 // Every number in a table is far below this.
 const largest = 1e15
 
+pub spec fn has_only_numbers(text: [u8]) -> Bool {
+  every byte in text { byte is ' ' | '-' | '.' | '0'..='9' }
+}
+
 // Writes what `fixed` gives at the end of `field`, and returns where it starts.
 pub inline fn put_fixed(edit field: [u8], number: F64, places: Places) -> Size {
   require number.abs() < largest
+  claim if has_only_numbers(old field) { has_only_numbers(field) }
 
   // The number is a 53-bit integer over a power of two, so it's scaled and rounded exactly.
   bits = number.abs().bits()

@@ -3,7 +3,7 @@ import parallel
 import unicode
 import ./density { Sample }
 import ./flags { Flags }
-import ./format { Places, add_fixed, fixed }
+import ./format { Places, add_fixed, fixed, has_only_numbers }
 import ./gravity
 import ./map
 import ./reduction { Outcome, Reduction }
@@ -239,7 +239,7 @@ inline fn add_numbers(
   widths: Widths,
   values: [F64; 6],
 ) {
-  claim (old line).is_prefix_of(line)
+  claim (old line).is_prefix_of(line), has_only_numbers(line[(old line).size..])
 
   start = line.size + padding
   line.grow_by(padding + width, ' ')
@@ -334,13 +334,20 @@ spec fn has_row(text: [u8], reduced: Reduction, names: Names, i: Int) -> Bool {
   any start: Size, end: Size { is_row(text, start, end, reduced, names, i) }
 }
 
-// It starts with the station's name, unless that has to be escaped, and ends in its flags.
+// It ends in the station's flags. Unless its name has to be escaped, the rest is that name and then
+// only numbers, which leaves no place for another flag or a second line.
 spec fn is_row(text: [u8], start: Int, end: Int, reduced: Reduction, names: Names, i: Int) -> Bool {
   if not (0 <= i < reduced.outcomes.size and 0 <= start <= end <= text.size) { return false }
   (row, ending) = (text[start..end], row_end(reduced.outcomes[i].flags))
   ending.size <= row.size
     and row[row.size - ending.size..] == ending
-    and if names.at(i) returns name { not is_plain(name) or name.bytes.is_prefix_of(row) }
+    and if names.at(i) returns name {
+      not is_plain(name) or is_name_and_numbers(row[..row.size - ending.size], name)
+    }
+}
+
+spec fn is_name_and_numbers(text: [u8], name: [u8]) -> Bool {
+  name.is_prefix_of(text) and has_only_numbers(text[name.size..])
 }
 
 spec fn is_plain(name: [u8]) -> Bool {
