@@ -5,6 +5,12 @@
 - **Is a gap in the grid an edge?** It's treated as one, since a clipped grid's real edge is its border of NODATA cells. So even one missing cell within the margin keeps a station from helping to choose the density.
 - **What is a reading?** It's taken to be in mGal, and already corrected for drift, tides and latitude, since the inputs have no times or latitudes.
 - **What if no density fits?** The command refuses, and asks for `--density`. It never falls back on a standard value.
+- **Should a grid's lines have to be its rows?** The format doesn't ask for that, so only the total number of heights is checked. But then swapped `ncols` and `nrows`, or one short line and one long one, give wrong numbers and no error. A grid with `nrows` or `ncols` lines could be held to one row on each.
+- **Should a last line with no line end be refused, or get a warning?** It's accepted, since CSV allows it and editors write it. But then a file that's cut inside its last number is read as it stands, such as 4112 for 4112.803.
+- **Is -9999 ever a real height?** It is if the grid declares another `NODATA_value`, and a mark has to match exactly, so -9999.900390625 isn't -9999.9. Such a cell is summed as a 10 km pit, with no warning. Refusing it would also refuse the deepest ocean trenches.
+- **Should a doubtful station or reading be left out?** A station flagged `height` still helps to choose the density, however far it is from the ground, and repeated readings are averaged, however far apart they are. So one typing mistake can move every corrected value.
+- **Should a grid in degrees be recognized?** One with cells of 0.01 degrees or more is read as meters. Its stations are all flagged `edge`, but with `--density` they get terrain corrections of nearly zero.
+- **Is a file's size and modification time enough to show a change?** It's taken to be. A grid that's rewritten during a run and keeps both gives a mix of the old and new heights. Reading it twice would catch that, but take longer.
 
 ## Rules that must always hold
 1. Every terrain cell counts exactly once for each station, alone or inside a coarser block.
@@ -22,5 +28,5 @@
 - CSV columns may come in any order and any case. Other columns and empty rows are ignored. A column that's used can't be repeated, and each row that isn't empty needs as many cells as the header.
 - Heights are within 12,000 m of sea level, coordinates within 100,000 km, and readings within 2,000,000 mGal. A cell is from 0.01 m to 100 km wide, which refuses most grids that are in degrees.
 - A grid with no `NODATA_value` marks its gaps with -9999. A grid that's all gaps is refused.
-- A grid's file that changes while it's being read is read again, whole. A change is seen by the file's size and modification time, so one that keeps both is missed.
-- The map's shades run from the lowest value on it to the highest, however close those are. Stations flagged `edge` or `gap` are marked on it, but don't shade it.
+- A grid's file that changes while it's being read is read again, whole.
+- The map's shades run from the lowest value on it to the highest, or over 0.001 mGal if those are closer. Stations flagged `edge` or `gap` are marked on it, but don't shade it.

@@ -46,7 +46,7 @@ The 16 cells nearest to a station get that formula. The rest are summed 16 at a 
 
 The grid is read in pieces on all cores, and only a strip of it is in memory at a time. One that comes through a pipe is kept whole. src/terrain.stet has the plan, src/scan.stet the reading, and src/series.stet the mathematics.
 
-`bench/make.py FOLDER` writes a survey of 50,000 stations on 5,000 x 5,000 cells (200 MB), with and without gaps. On four cores with AVX-512, either takes about 0.1 s and 33 MB, and with only AVX2 about a quarter longer. Rougher ground takes longer, since it needs finer blocks and may need the grid to be read again: with slopes of 70 degrees from cell to cell, such a survey takes about 0.4 s.
+`bench/make.py FOLDER` writes a survey of 50,000 stations on 5,000 x 5,000 cells (200 MB), with and without gaps. On four cores with AVX-512, either takes about 0.1 s and 33 MB, and with only AVX2 about a quarter longer. Rougher ground takes longer, since it needs finer blocks and may need the grid to be read again: with slopes of 70 degrees from cell to cell, such a survey takes about 0.4 s. Among a city's walls on half-meter cells it takes about 3 s, and on a grid that's riddled with 10 km pits, as from an undeclared -9999, nearly a minute.
 
 ## What's proved, and what's tested
 The proofs are of the code that the command runs, for every grid and survey, on runs that don't crash. A module says what's claimed of it, and src/proofs has the longer reasons.
@@ -55,13 +55,14 @@ Proved:
 - **Each known cell counts exactly once for each station:** as one of its 16 nearest cells, or alone or inside a block in one area of its zone, or inside one block beyond the zone. The station's sum is just what the vector code adds up from those terms. The claim is on `terrain.sum`, and rests on `fine.Walker.sum`, `coarse.Walker.sum` and `Tally.add`.
 - **Each height of the file reaches its own cell.** The file's pieces join up and cut no word, if it doesn't change meanwhile. In whatever order the cores finish them, each height that's read goes to its own place in the grid, no area is handed out twice or skipped, and a pass only gives a result if the pieces held `ncols` x `nrows` heights.
 - **A station's whole error bound is checked on every run.** It's proved that the bound has that of each block and cell in the sum, both in the zone and beyond it, and that no sum is kept unless its bound fits the tolerance. The 16 nearest cells get the exact formula, and have no bound.
-- A station is flagged `edge` exactly when it's within the margin of the grid's edge, or outside the grid. One that's within the margin of a gap is flagged `gap`.
+- A station is flagged `edge` exactly when it's within the margin of the grid's edge, or outside the grid. One that's within the margin of a gap is flagged `gap`. Both allow a micrometer for rounding.
 - The density is chosen from a list that has no station of either kind in it.
-- Each station's row of corrected values is passed on to be printed, and ends in just its own flags.
+- Each station's row is passed on to be printed, and ends in its flags. If its name is plain ASCII, the row starts with that name and has no other flag. That the numbers between them are right is only tested.
 
 Where those proofs stop:
 - **At the lock that the cores share** (src/scan.stet). It's proved that a core which gets right jobs hands in right results, and that an agenda which gets right results keeps a right tally and hands out right jobs. The prover can't follow values through the lock, so joining those two is left to the reader. The claims about counting cells, the bound and gaps suppose that each pass returns a right tally. That no area is missed or added twice is checked on every run, and whole passes are tested with the cores in many orders.
 - **At what a term is worth.** It's proved which cells a block stands for, and that a block with any ground in it is never passed over. That its mean height and other moments are those of its cells is only tested. So are the formulas for a cell and a block, including where they place it, and that a gap or a level cell adds nothing. The 16 nearest cells are left out of their area's sum by making them level.
+- **At a station's place.** Turning its easting and northing into a place among the cells is only tested. The sums and the `gap` flag start from that place.
 - **At the text.** Turning a piece's words into heights is only tested, and so is writing the report's bytes to standard output.
 
 Only tested:
@@ -70,5 +71,6 @@ Only tested:
 - That a station's correction doesn't depend on the other stations, or on how the cores share the work.
 - That no other density leaves less correlation with height, and that each station with terrain all around does help to choose it.
 - That no terrain correction is negative, and level ground gives none.
+- That rounding doesn't flag a station which is exactly at the margin.
 - The `height` and `coarse` flags, and that a station with no gap within the margin isn't flagged `gap`.
 - The readers of the CSV files and the grid's header, the rest of the report, and the map. The fast readers and the report's tables are compared with plain versions.
