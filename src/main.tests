@@ -95,6 +95,44 @@ test "a bad file is named" with scenarios {
   })
 }
 
+// Two stations in the middle of a grid of 4 x 3 cells, for which the density is given.
+const pair = "station,easting,northing,height\nA,150,150,520\nB,250,150,530\n"
+const pair_readings = "station,gravity\nA,4100.5\nB,4098.4\n"
+const slope_header = "ncols 4\nnrows 3\nxllcorner 0\nyllcorner 0\ncellsize 100\n"
+const slope_rows = "500 510 520 530\n510 520 530 540\n520 530 540 550\n"
+
+fn run_pair(grid_text: Str, readings_text: Str = pair_readings) -> CommandResult {
+  write_file("stations.csv", pair)
+  write_file("readings.csv", readings_text)
+  write_file("grid.asc", grid_text)
+  run_command("stations.csv readings.csv grid.asc --density 2.67 --margin 100")
+}
+
+test "a grid with its ncols and nrows swapped is refused" with scenarios {
+  with_tool(() => {
+    expect run_pair(slope_header.replace("4\nnrows 3", "3\nnrows 4") + slope_rows)
+      == refusal(1, "grid.asc: line 6: it has 4 heights, but needs 3 (ncols)")
+  })
+}
+
+test "a grid with a short line and a long one is refused" with scenarios {
+  with_tool(() => {
+    text = "{slope_header}500 510 520 530\n\n510 520 530\n540 520 530 540 550\n"
+    expect run_pair(text.replace("\n", "\r\n"))
+      == refusal(1, "grid.asc: line 8: it has 3 heights, but needs 4 (ncols)")
+  })
+}
+
+const slope_report: Str = embed "../test/golden/slope.txt"
+
+test "a wrapped grid gets the same report as one with a row on each line" with scenarios {
+  with_tool(() => {
+    for rows in [slope_rows, "500 510 520 530 510 520\n\n530 540 520 530 540 550"] {
+      expect run_pair(slope_header + rows) == CommandResult { stdout: slope_report }
+    }
+  })
+}
+
 test "a wrong command line is refused" with scenarios {
   with_tool(() => {
     for options in [
