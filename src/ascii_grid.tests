@@ -1,3 +1,4 @@
+import random
 import ./grid { Place }
 import ./scan
 import ./terrain
@@ -23,9 +24,9 @@ fn Parsed.height_at(self, column: Int, row: Int) -> F32? {
   if height.is_nan() { none } else { height }
 }
 
-fn refusal(text: Str) -> Text {
+fn refusal(text: Str, piece_bytes: Size = 5) -> Text {
   {
-    file = open(:memory(copy text.bytes), 5)
+    file = open(:memory(copy text.bytes), piece_bytes)
     _ = terrain.sum(file.ground, [], plan => scan.all_areas(file, plan))
   } catch Invalid(e) {
     return e.message
@@ -80,6 +81,57 @@ test "damaged heights are refused" {
   word = each("x", "1,5", "-32768", "nan", "inf")
   expect refusal("{header}1 2 3\n4 {word} 6")
     == "line 7: \"{word}\" isn't a height within 12,000 m of sea level, or NODATA_value"
+}
+
+// How many heights each line has. They're shared out evenly, and then a few may be moved.
+fn line_lengths(total: Int, count: Int, edit rng: random.Rng) -> List<Int> {
+  var lengths = List.filled_by(count, i => (i + 1) * total / count - i * total / count)
+  for _ in 0..rng.below(3) {
+    (from, to) = (rng.below(count), rng.below(count))
+    if lengths[from] > 1 {
+      lengths[from] -= 1
+      lengths[to] += 1
+    }
+  }
+
+  lengths
+}
+
+fn one_of(choices: [Str], edit rng: random.Rng) -> Text { choices[rng.below(choices.size)] }
+
+test "a grid with nrows or ncols lines is read only if each is a row, however it's laid out" (
+  seed: u32,
+) {
+  var rng = random.new(seed)
+  (few, many) = (1 + rng.below(4), 1 + rng.below([4, 50][rng.below(2)]))
+  (columns, rows) = if rng.below(2) == 0 { (few, many) } else { (many, few) }
+  total = columns * rows
+  count = [rows, rows, columns, rows - 1, rows + 1, 1 + rng.below(total)][rng.below(6)]
+  lengths = line_lengths(total, count.clamp(1, total), edit rng)
+  is_wrapped = lengths.size != rows and lengths.size != columns
+
+  // The first height may share the header's last line.
+  line_ends: List<Str> = ["\n", "\n", "\r\n", " \n ", "\n\n", "\r\n\t\r\n", "\n{" ".repeat(70)}\n"]
+  var text = "ncols {columns}\nnrows {rows}\n\nxllcorner 0 yllcorner 0\ncellsize 10"
+  var expected = "accepted"
+  for i, length in lengths {
+    text.add(if i == 0 and rng.below(4) == 0 { " " } else { one_of(line_ends, edit rng) })
+    if not is_wrapped and length != columns and expected == "accepted" {
+      found = if length == 1 { "1 height" } else { "{length} heights" }
+      expected = "line {1 + text.count("\n")}: it has {found}, but needs {columns} (ncols)"
+    }
+
+    for k in 0..length {
+      if k > 0 {
+        text.add(one_of([" ", " ", " ", "\t", "   ", "\r"], edit rng))
+      }
+
+      text.add(if i + k == 0 { "1" } else { one_of(["7", "-12.5", "1234.56", "-9999"], edit rng) })
+    }
+  }
+
+  if rng.below(2) == 0 { text.add(one_of(line_ends, edit rng)) }
+  expect refusal(text, 1 + rng.below([9, 200, 2000][rng.below(3)])) == expected
 }
 
 test "a damaged header is refused" {
