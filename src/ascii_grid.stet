@@ -4,6 +4,7 @@ import io
 import ./grid { CellSize, Coordinate, Grid, Side }
 import ./heights { BadWord, next_word, to_number, word_end }
 import ./input { Invalid }
+import ./lines { Lines, PieceLines }
 
 part proofs/ascii_grid
 
@@ -158,14 +159,16 @@ pub fn GridFile.reader(self) -> PieceReader {
   PieceReader { buffer: [], words: heights.Reader(@gap_mark) }
 }
 
-// The piece's heights are put at the start of `numbers`, and their count is returned. A gap is a
-// NaN.
+// How many heights a piece has, in all and by line.
+pub data Counts { heights: Size, lines: PieceLines }
+
+// The piece's heights are put at the start of `numbers`. A gap is a NaN.
 pub fn GridFile.read_piece(
   self,
   number: Size,
   edit reader: PieceReader,
   edit numbers: List<F32>,
-) -> Size {
+) -> Counts {
   claim before heights.Reader.read(_, text, from, to, _) {
     every contents: List<u8> {
       if @holds(contents) {
@@ -174,12 +177,16 @@ pub fn GridFile.read_piece(
     }
   }
 
-  claim if succeeds { last heights.Reader.read returned count and count == result }
+  claim if succeeds {
+    last heights.Reader.read returned count and count == result.heights
+  }
 
   Loaded { first, size, start, end } = @load_piece(number, edit reader.buffer)
-  reader.words.read(reader.buffer[..size], start, end, edit numbers) catch bad {
+  found = reader.words.read(reader.buffer[..size], start, end, edit numbers) catch bad {
     fail BadWord { ..bad, end: first + bad.end }
   }
+
+  Counts { heights: found, lines: lines.count(reader.buffer[start..end], @ground) }
 }
 
 // `size` bytes from the offset `first` on, among which the piece is from `start` up to `end`.
@@ -222,17 +229,25 @@ fn GridFile.load_piece(self, number: Size, edit buffer: List<u8>) -> Loaded {
 // For a file that's known to be damaged. It reads the heights in order, to name the first fault.
 pub fn GridFile.refuse(self) -> never {
   var reader = @reader(), numbers = List<F32>(), count = 0, has_ground = false
+  var layout = Lines(@ground)
   for number in 0..@piece_count() {
     found = @read_piece(number, edit reader, edit numbers) catch BadWord(bad) {
       problem = "{bad.quoted} isn't a height within 12,000 m of sea level, or NODATA_value"
       fail input.at_line(@line_of(bad.end), problem)
     }
 
-    count += found
-    has_ground = has_ground or numbers[..found].any(height => not height.is_nan())
+    count += found.heights
+    layout.add(found.lines)
+    has_ground = has_ground or numbers[..found.heights].any(height => not height.is_nan())
   }
 
   (columns, rows) = (@ground.columns, @ground.rows)
+  if layout.fault(@ground) is some(misfit) {
+    noun = if misfit.heights == 1 { "height" } else { "heights" }
+    problem = "it has {misfit.heights} {noun}, but needs {columns} (ncols)"
+    fail input.at_line(@line_of(@start) + misfit.lines_before, problem)
+  }
+
   if count != columns * rows {
     fail Invalid("expected {columns} x {rows} = {columns * rows} heights, but found {count}")
   }

@@ -11,8 +11,8 @@ fn parsed(text: Str, piece_bytes: Size = 1 << 18) -> Parsed {
   file = open(:memory(copy text.bytes), piece_bytes)
   var reader = file.reader(), cells = List<F32>(), numbers = List<F32>()
   for number in 0..file.piece_count() {
-    count = file.read_piece(number, edit reader, edit numbers)
-    cells.extend(numbers[..count])
+    counts = file.read_piece(number, edit reader, edit numbers)
+    cells.extend(numbers[..counts.heights])
   }
 
   Parsed { grid: file.ground, heights: cells }
@@ -74,8 +74,11 @@ test "a header or a word may be longer than what's first read for it" {
 }
 
 test "damaged heights are refused" {
-  expect refusal("{header}1 2 3\n4 5") == "expected 3 x 2 = 6 heights, but found 5"
-  expect refusal("{header}1 2 3\n4 5 6 7") == "expected 3 x 2 = 6 heights, but found 7"
+  expect refusal("{header}1 2 3 4 5") == "expected 3 x 2 = 6 heights, but found 5"
+  expect refusal("{header}1 2 3 4 5 6 7") == "expected 3 x 2 = 6 heights, but found 7"
+  expect refusal("{header}1 2 3\n4 5 6\n7 8 9") == "expected 3 x 2 = 6 heights, but found 9"
+  expect refusal("{header}1 2 3\n4 5") == "line 7: it has 2 heights, but needs 3 (ncols)"
+  expect refusal("{header}1 2 3\n4 5 6 7") == "line 7: it has 4 heights, but needs 3 (ncols)"
   expect refusal("{header}nodata_value 1\n1 1 1 1 1 1") == "every cell is a gap"
 
   word = each("x", "1,5", "-32768", "nan", "inf")

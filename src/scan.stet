@@ -5,9 +5,10 @@
 import cores
 import tasks
 import ./area { Area, area_side }
-import ./ascii_grid { GridFile, PieceReader }
+import ./ascii_grid { Counts, GridFile, PieceReader }
 import ./grid { Grid }
 import ./heights { BadWord }
+import ./lines { Lines }
 import ./pass { Findings, Tally, Workspace }
 import ./plan { Plan }
 
@@ -21,7 +22,7 @@ data Strip { row: Size, pieces: List<Piece> }
 
 // A piece is read into a list that an earlier one is done with.
 type Job = read(Size, List<F32>) | visit(Frozen<Strip>, Size) | wait | stop
-type Done = nothing | read(Size, List<F32>, Size) | visited(Findings) | damaged
+type Done = nothing | read(Size, List<F32>, Counts) | visited(Findings) | damaged
 
 // No piece is started this far ahead of one that's still being read.
 const most_ahead = 32
@@ -30,9 +31,10 @@ type Agenda {
   ground: Grid,
   piece_count: Size,
   tally: Tally?,
-  started: Size = 0,                            // pieces
-  placed: Size = 0,                             // the pieces whose first index is known
-  early: Map<Size, (List<F32>, Size)> = Map(),  // the others that have been read
+  lines: Lines,                                   // of the pieces that are placed
+  started: Size = 0,                              // pieces
+  placed: Size = 0,                               // the pieces whose first index is known
+  early: Map<Size, (List<F32>, Counts)> = Map(),  // the others that have been read
   heights_placed: Size = 0,
   pieces: List<Piece> = [],      // those that are placed, until their lists are used again
   strip: Frozen<Strip>? = none,  // the one whose areas are being handed out
@@ -88,8 +90,8 @@ fn work(file: GridFile, plan: Plan) {
 }
 
 fn read(file: GridFile, number: Size, take heights: List<F32>, edit reader: PieceReader) -> Done {
-  count = file.read_piece(number, edit reader, edit heights) catch BadWord(_) { return :damaged }
-  :read(number, heights, count)
+  counts = file.read_piece(number, edit reader, edit heights) catch BadWord(_) { return :damaged }
+  :read(number, heights, counts)
 }
 
 fn visit(strip: Strip, column: Size, plan: Plan, edit workspace: Workspace) -> Findings {
@@ -164,7 +166,7 @@ fn Agenda.new(plan: Plan, piece_count: Size) -> Agenda {
   claim every contents: Contents { result.is_right(plan, contents) }
   claim result.piece_count == piece_count, result.next_row == 0, result.next_column == 0
 
-  Agenda { ground: plan.ground, piece_count, tally: Tally(plan) }
+  Agenda { ground: plan.ground, piece_count, tally: Tally(plan), lines: Lines(plan.ground) }
 }
 
 fn Agenda.next(edit self, take done: Done) -> Job {
@@ -192,7 +194,7 @@ fn Agenda.next(edit self, take done: Done) -> Job {
 
   match take done {
     :nothing => {}
-    :read(number, heights, count) => @place(number, heights, count)
+    :read(number, heights, counts) => @place(number, heights, counts)
     :visited(found) => {
       @busy_rows.swap_remove(@busy_rows.find(found.row) else panic("the area was handed out"))
       if edit @tally is some(tally) { tally.add(found) }
@@ -210,9 +212,9 @@ fn Agenda.next(edit self, take done: Done) -> Job {
   if @placed < @piece_count { :wait } else { :stop }
 }
 
-fn Agenda.place(edit self, number: Size, take heights: List<F32>, count: Size) {
+fn Agenda.place(edit self, number: Size, take heights: List<F32>, counts: Counts) {
   claim every plan: Plan, contents: Contents {
-    if (old self).is_right(plan, contents) and contents.has_piece(number, heights, count) {
+    if (old self).is_right(plan, contents) and contents.has_piece(number, heights, counts.heights) {
       @is_right(plan, contents)
     }
   }
@@ -220,17 +222,18 @@ fn Agenda.place(edit self, number: Size, take heights: List<F32>, count: Size) {
   claim @is_at_area(old self), @started == old @started, @piece_count == old @piece_count
 
   spec given = heights
-  @early[number] = (heights, count)
-  while @early.swap_remove(@placed) is some((next, size)) {
+  @early[number] = (heights, counts)
+  while @early.swap_remove(@placed) is some((next, found)) {
     invariant every contents: Contents {
-      if (old self).has_pieces_of(contents) and contents.has_piece(number, given, count) {
+      if (old self).has_pieces_of(contents) and contents.has_piece(number, given, counts.heights) {
         @has_pieces_of(contents)
       }
     }
 
-    first = @heights_placed
+    (first, size) = (@heights_placed, found.heights)
     (@placed, @heights_placed) = (@placed + 1, first + size)
     @pieces.push(Piece { first, end: first + size, heights: Frozen.of(next) })
+    @lines.add(found.lines)
   }
 
   if @heights_placed > @ground.columns * @ground.rows { @is_damaged = true }
@@ -288,7 +291,8 @@ fn Agenda.is_in_row(self, piece: Piece, row: Size) -> Bool {
   piece.end > @start_of(row) and piece.first < @start_of(row + 1)
 }
 
-// It's none unless the file held just the heights that its header promised, and not only gaps.
+// It's none unless the file held just the heights that its header promised, on lines that fit it,
+// and not only gaps.
 fn Agenda.finish(edit self) -> Tally? {
   claim every plan: Plan, contents: Contents {
     if (old self).is_right(plan, contents) and result is some(tally) {
@@ -300,7 +304,8 @@ fn Agenda.finish(edit self) -> Tally? {
   tally = try @tally.take()
   is_complete = @placed == @piece_count and @heights_placed == @ground.columns * @ground.rows
   has_ground = tally.whole.tiles.any(tile => tile.known.any(share => share > 0.0))
-  if is_complete and has_ground and not @is_damaged { tally } else { none }
+  is_in_shape = @lines.fault(@ground) is none
+  if is_complete and is_in_shape and has_ground and not @is_damaged { tally } else { none }
 }
 
 // The rest says what's claimed of each step. proofs/scan.stet has the reasons.
@@ -336,7 +341,7 @@ spec fn Job.is_right(self, contents: Contents) -> Bool {
 
 spec fn Done.is_right(self, plan: Plan, contents: Contents) -> Bool {
   match self {
-    :read(number, list, count) => contents.has_piece(number, list, count)
+    :read(number, list, counts) => contents.has_piece(number, list, counts.heights)
     :visited(found) => found.is_right(plan, contents.heights)
     :nothing | :damaged => true
   }
@@ -345,15 +350,15 @@ spec fn Done.is_right(self, plan: Plan, contents: Contents) -> Bool {
 // Each job that a core has got was right, and each piece that it has read was the file's.
 spec fn is_told_right(contents: Contents) -> Bool {
   (every Jobs.next(_) returned job { job.is_right(contents) })
-    and every GridFile.read_piece(_, number, _, list) returned count {
-      contents.has_piece(number, list, count)
+    and every GridFile.read_piece(_, number, _, list) returned counts {
+      contents.has_piece(number, list, counts.heights)
     }
 }
 
 spec fn Agenda.has_pieces_of(self, contents: Contents) -> Bool {
   @placed < contents.starts.size
     and @heights_placed == contents.starts[@placed]
-    and (every number, piece in @early { contents.has_piece(number, piece.0, piece.1) })
+    and (every number, piece in @early { contents.has_piece(number, piece.0, piece.1.heights) })
     and are_from(@pieces, contents.heights)
 }
 

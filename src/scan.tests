@@ -6,8 +6,9 @@ import ./terrain
 fn as_text(ground: Ground) -> List<u8> {
   Grid { west, south, cell_size, columns, rows } = ground.grid
   var text = "ncols {columns} nrows {rows} xllcorner {west} yllcorner {south} cellsize {cell_size}"
-  for height in ground.heights {
-    text.add(if height.is_nan() { " -9999" } else { " {height}" })
+  for i, height in ground.heights {
+    text.add(if i % columns == 0 { "\n" } else { " " })
+    text.add(if height.is_nan() { "-9999" } else { "{height}" })
   }
 
   text.into_bytes()
@@ -53,7 +54,7 @@ test "each area is handed out once, with its own heights, whichever jobs end fir
   file = ascii_grid.open(:memory(as_text(ground)), 1 + rng.below(300))
   plan = Plan(ground.grid, [], 1, series.Allowance { relative: 0.0, absolute: 0.0 })
 
-  var agenda = Agenda { ground: ground.grid, piece_count: file.piece_count(), tally: none }
+  var agenda = Agenda { ..Agenda(plan, file.piece_count()), tally: none }
   var jobs = List.filled(4, Job.wait)
   var reader = file.reader()
   var workspace = Workspace()
@@ -82,4 +83,24 @@ test "each area is handed out once, with its own heights, whichever jobs end fir
   }
 
   expect seen.sorted() == List.filled_by(columns * rows, i => i)
+}
+
+test "the lines are judged the same, in whatever order the pieces come back" (seed: u32) {
+  var rng = random.new(seed)
+  (text, is_refused) =
+    each(("1 2 3 4\n5 6 7 8\n\n9 10 11 12", false), ("1 2 3 4\n5 6 7\n\n8 9 10 11 12", true))
+  header = "ncols 4 nrows 3 xllcorner 0 yllcorner 0 cellsize 10\n"
+  file = ascii_grid.open(:memory(concat([header, text])), 1 + rng.below(9))
+  plan = Plan(file.ground, [], 1, series.Allowance { relative: 0.0, absolute: 0.0 })
+
+  var agenda = Agenda(plan, file.piece_count()), reader = file.reader()
+  var numbers = List.filled_by(file.piece_count(), i => i)
+  rng.shuffle(edit numbers)
+  for number in numbers {
+    var list = List<F32>()
+    counts = file.read_piece(number, edit reader, edit list)
+    agenda.place(number, list, counts)
+  }
+
+  expect (agenda.lines.fault(file.ground) is not none) == is_refused
 }

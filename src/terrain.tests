@@ -79,7 +79,7 @@ const example_grid: [u8] = embed "../example/terrain.asc"
 test "a sum matches the plain one on the example's terrain" {
   file = ascii_grid.open(:memory(copy example_grid))
   var reader = file.reader(), heights = List<F32>()
-  count = file.read_piece(0, edit reader, edit heights)
+  count = file.read_piece(0, edit reader, edit heights).heights
   ground = Ground { grid: file.ground, heights: copy heights[..count] }
   (column, row) = each((45, 45), (20, 61), (1, 88))
   place = place_at(
