@@ -133,6 +133,29 @@ test "a wrapped grid gets the same report as one with a row on each line" with s
   })
 }
 
+const stray_mark = "is at or below -9,999 m, so it may be a gap that NODATA_value doesn't declare"
+
+test "a gap mark that the grid doesn't declare is refused" with scenarios {
+  with_tool(() => {
+    expect run_pair("{slope_header}NODATA_value -32768\n{slope_rows.replace("550", "-9999")}")
+      == refusal(1, "grid.asc: line 9: \"-9999\" {stray_mark}")
+
+    rounded_mark = slope_rows.replace("500", "-9999.900390625")
+    expect run_pair("{slope_header}NODATA_value -9999.9\n{rounded_mark}")
+      == refusal(1, "grid.asc: line 7: \"-9999.900390625\" {stray_mark}")
+  })
+}
+
+const trench_report: Str = embed "../test/golden/trench.txt"
+
+test "a declared mark is a gap, and a height just above -9,999 m is ground" with scenarios {
+  with_tool(() => {
+    rows = slope_rows.replace("500", "-32768").replace("550", "-9998.9")
+    expect run_pair("{slope_header}NODATA_value -32768\n{rows}")
+      == CommandResult { stdout: trench_report }
+  })
+}
+
 test "a wrong command line is refused" with scenarios {
   with_tool(() => {
     for options in [
