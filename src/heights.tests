@@ -8,7 +8,7 @@ fn plain_outcome(text: [u8], gap_mark: F64) -> (List<u32>, Size?) {
     if not word.is_empty() {
       number = word.to_float() else word.to_inf_or_nan() else return ([], end)
       is_gap = number == gap_mark or (number.is_nan() and gap_mark.is_nan())
-      if not is_gap and not (number.abs() <= 12_000.0) { return ([], end) }
+      if not is_gap and not (-9999.0 < number <= 12_000.0) { return ([], end) }
       found.push(if is_gap { F32.nan().bits() } else { F32(number).bits() })
     }
 
@@ -47,6 +47,9 @@ const odd_words: List<Text> = [
   "-9999",
   "-9999.0",
   "-999.9",
+  "-9998.99",
+  "-9998.9999",
+  "-10000",
   "12000",
   "12000.01",
   "-12000.1",
@@ -104,6 +107,45 @@ test "a mark or a height that's too large is found in a run" {
   gap_mark = each(-9999.0, -999.9, -999.900001, -32768.0, 0.0)
   text = " {"{word} ".repeat(100)}"
   expect outcome(text, gap_mark) == plain_outcome(text, gap_mark)
+}
+
+// It's written with `places` decimals, so `units` of the last place are compared as integers.
+fn depth_word(units: Int, places: Int) -> Text {
+  scale = 10.pow(places)
+  if places == 0 { "-{units}" } else { "-{units / scale}.{(units % scale).zero_pad(places)}" }
+}
+
+test "no word at or below -9,999 is a height, whichever reader meets it" (seed: u32) {
+  var rng = random.new(seed)
+  places = [0, 0, 1, 1, 2, 3, 9][rng.below(7)]
+  floor = 9999 * 10.pow(places)
+  units = floor + [-1, 0, 0, 1, rng.below(floor / 4), rng.below(9 * floor)][rng.below(6)]
+  word = depth_word(units, places)
+
+  // It's in a run of words that are nearly as deep, or among words of other shapes.
+  var words = if rng.below(2) == 0 {
+    List.filled(250, depth_word(floor - 2, places))
+  } else {
+    some_words(edit rng)
+  }
+
+  words.retain(other => not other.starts_with("-9999"))
+  at = rng.below(words.size)
+  words[at] = word
+
+  is_declared = rng.below(4) == 0
+  gap_mark = if is_declared {
+    word.to_float() else panic("it's a decimal")
+  } else {
+    [-99_999.5, -9999.00001, 12_345.0, F64.nan()][rng.below(4)]
+  }
+
+  (found, stop) = outcome(" {words.join(" ")}", gap_mark)
+  if is_declared or units < floor {
+    expect stop is none and F32.from_bits(found[at]).is_nan() == is_declared
+  } else {
+    expect stop == words[..at + 1].sum(each_word => 1 + each_word.size)
+  }
 }
 
 test "the shortest words fit, in runs or not" {
