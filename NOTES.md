@@ -6,7 +6,6 @@
 - **What is a reading?** It's taken to be in mGal, and already corrected for drift, tides and latitude, since the inputs have no times or latitudes.
 - **What if no density fits?** The command refuses, and asks for `--density`. It never falls back on a standard value.
 - **Should a last line with no line end be refused, or get a warning?** It's accepted, since CSV allows it and editors write it. But then a file that's cut inside its last number is read as it stands, such as 4112 for 4112.803.
-- **Is -9999 ever a real height?** It is if the grid declares another `NODATA_value`, and a mark has to match exactly, so -9999.900390625 isn't -9999.9. Such a cell is summed as a 10 km pit, with no warning. Refusing it would also refuse the deepest ocean trenches.
 - **Should a doubtful station or reading be left out?** A station flagged `height` still helps to choose the density, however far it is from the ground, and repeated readings are averaged, however far apart they are. So one typing mistake can move every corrected value.
 - **Should a grid in degrees be recognized?** One with cells of 0.01 degrees or more is read as meters. Its stations are all flagged `edge`, but with `--density` they get terrain corrections of nearly zero.
 - **Is a file's size and modification time enough to show a change?** It's taken to be. A grid that's rewritten during a run and keeps both gives a mix of the old and new heights. Reading it twice would catch that, but take longer.
@@ -19,6 +18,7 @@
 5. Hills and valleys both add to a reading: a terrain correction is never negative, and level ground gives none.
 6. Input that's damaged or doesn't fit together is refused with a message, and never turned into numbers.
 7. A grid with exactly `nrows` or `ncols` lines of heights is refused unless each of them holds `ncols` heights.
+8. A grid with a height at or below -9,999 m is refused, unless that's its gap mark.
 
 ## Other rules
 - Choosing a density takes three stations that aren't flagged `edge` or `gap`, with different heights. The printed correlation is over the same stations.
@@ -26,8 +26,8 @@
 - A station that's exactly at the margin isn't flagged, nor is one that's exactly 2 m above or below the cells around it. To allow for rounding, distances are compared to a micrometer, and heights to a millimeter.
 - Every station needs a reading, and every reading a station. Names are compared exactly, apart from spaces around them.
 - CSV columns may come in any order and any case. Other columns and empty rows are ignored. A column that's used can't be repeated, and each row that isn't empty needs as many cells as the header.
-- Heights are within 12,000 m of sea level, coordinates within 100,000 km, and readings within 2,000,000 mGal. A cell is from 0.01 m to 100 km wide, which refuses most grids that are in degrees.
+- A grid's heights are above -9,999 m and at most 12,000 m. Stations are within 12,000 m of sea level, coordinates within 100,000 km, and readings within 2,000,000 mGal. A cell is from 0.01 m to 100 km wide, which refuses most grids that are in degrees.
 - A grid's line counts if it has a height or a gap mark, even after the header's last value. A grid with neither `nrows` nor `ncols` such lines is wrapped, and only its total is checked. Otherwise the refusal names the first line that isn't a row. Lines end at LF or CR LF, and are numbered from the file's first, blank ones included. A CR alone is only a blank.
-- A grid with no `NODATA_value` marks its gaps with -9999. A grid that's all gaps is refused.
+- A grid with no `NODATA_value` marks its gaps with -9999. A mark has to match exactly, so -9999.900390625 isn't -9999.9. A grid that's all gaps is refused.
 - A grid's file that changes while it's being read is read again, whole.
 - The map's shades run from the lowest value on it to the highest, or over 0.001 mGal if those are closer. Stations flagged `edge` or `gap` are marked on it, but don't shade it.

@@ -232,8 +232,7 @@ pub fn GridFile.refuse(self) -> never {
   var layout = Lines(@ground)
   for number in 0..@piece_count() {
     found = @read_piece(number, edit reader, edit numbers) catch BadWord(bad) {
-      problem = "{bad.quoted} isn't a height within 12,000 m of sea level, or NODATA_value"
-      fail input.at_line(@line_of(bad.end), problem)
+      fail input.at_line(@line_of(bad.end), bad.problem)
     }
 
     count += found.heights

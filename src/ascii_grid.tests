@@ -81,9 +81,21 @@ test "damaged heights are refused" {
   expect refusal("{header}1 2 3\n4 5 6 7") == "line 7: it has 4 heights, but needs 3 (ncols)"
   expect refusal("{header}nodata_value 1\n1 1 1 1 1 1") == "every cell is a gap"
 
-  word = each("x", "1,5", "-32768", "nan", "inf")
+  word = each("x", "1,5", "32767", "nan", "inf")
   expect refusal("{header}1 2 3\n4 {word} 6")
     == "line 7: \"{word}\" isn't a height within 12,000 m of sea level, or NODATA_value"
+}
+
+test "a mark that isn't the grid's is refused, with or without a NODATA_value" {
+  (declared, word) = each(
+    ("", "-32768"),
+    ("", "-9999.5"),
+    ("", "-inf"),
+    ("nodata_value nan", "-9999"),
+    ("nodata_value -9999", "-3.4028234663852886e+38"),
+  )
+  expect refusal("{header}{declared}\n1 2 3\n4 {word} 6")
+    == "line 8: \"{word}\" is at or below -9,999 m, so it may be a gap that NODATA_value doesn't declare"
 }
 
 // How many heights each line has. They're shared out evenly, and then a few may be moved.

@@ -25,13 +25,14 @@ pub fn Scratch.new() -> Scratch { Scratch { endings: [0; most_words + 2 * batch]
 
 // Reads the words between the blanks at `from` and `to`, with a NaN for `mark`, and returns how
 // many there were. It's none unless each is a decimal of at most eight characters, and is either
-// the mark or within `limit` of zero.
+// the mark or above `floor` and at most `ceiling`.
 pub simd fn read(
   text: [u8],
   from: Size,
   to: Size,
   mark: F32,
-  limit: F32,
+  floor: F32,
+  ceiling: F32,
   edit scratch: Scratch,
   edit numbers: [F32],
 ) -> Size? {
@@ -50,7 +51,8 @@ pub simd fn read(
     }
 
     for k in 0..batch { stored[k] = values[k] }
-    is_valid = is_valid & words.is_valid & (masks.bitmask_x64(k => values[k].abs() > limit) == 0)
+    out_of_range = masks.bitmask_x64(k => (values[k] <= floor) | (values[k] > ceiling))
+    is_valid = is_valid & words.is_valid & (out_of_range == 0)
     found += words.characters
   }
 

@@ -1,7 +1,7 @@
 // An elevation grid, and where a place lies on it.
 
-// These ranges hold every place on Earth in any map projection. They catch wrong units and
-// undeclared gaps, and they keep the sums within what an F32 can hold.
+// These ranges hold every place on Earth in any map projection. They catch wrong units, and they
+// keep the sums within what an F32 can hold.
 pub type Height = F64 where -12_000.0 <= it <= 12_000.0
 pub type Coordinate = F64 where -1e8 <= it <= 1e8
 pub type CellSize = F64 where 0.01 <= it <= 100_000.0

@@ -7,15 +7,17 @@ import ./runs
 
 pub const blanks = ascii_set(" \t\r\n")
 
-// The bound on a Height.
-const limit: F32 = 12_000.0
+// A grid's heights are above `floor`, which is where the usual gap marks start, and at most
+// `ceiling`, the bound on a Height.
+const floor: F32 = -9999.0
+const ceiling: F32 = 12_000.0
 
 // Where runs are short, they're tried less and less often.
 const shortest_stretch = 256
 const longest_stretch = decimals.longest_stretch - 64
 
-// A word that isn't a height, and the offset just past it.
-pub data BadWord { quoted: Text, end: Size }
+// Why a word isn't a height, and the offset just past it.
+pub data BadWord { problem: Text, end: Size }
 
 pub type Reader { gap_mark: F64, short_mark: F32, scratch: decimals.Scratch }
 
@@ -46,7 +48,8 @@ pub fn Reader.read(edit self, text: [u8], from: Size, to: Size, edit numbers: Li
     make_room(edit numbers, count, to - at)
     start = text[..to].skip(at, blanks)
     run_end = min(start + longest_stretch, to)
-    (words, bytes) = runs.read(text[start..run_end], @short_mark, limit, edit numbers[count..])
+    (words, bytes) =
+      runs.read(text[start..run_end], @short_mark, floor, ceiling, edit numbers[count..])
     count += words
     if words > 0 { at = start + bytes - 1 }
     if words >= runs.step {
@@ -76,7 +79,7 @@ fn make_room(edit numbers: List<F32>, count: Size, bytes_left: Size) {
 fn Reader.read_short(edit self, text: [u8], from: Size, to: Size, edit numbers: [F32]) -> Size? {
   has_room = from >= decimals.lead and to + decimals.trail <= text.size
   if not has_room or to - from > decimals.longest_stretch { return none }
-  decimals.read(text, from, to, @short_mark, limit, edit @scratch, edit numbers)
+  decimals.read(text, from, to, @short_mark, floor, ceiling, edit @scratch, edit numbers)
 }
 
 fn Reader.read_words(self, text: [u8], from: Size, edit numbers: [F32]) -> Size {
@@ -84,7 +87,8 @@ fn Reader.read_words(self, text: [u8], from: Size, edit numbers: [F32]) -> Size 
   loop {
     (word, end) = next_word(text, at)
     if word.is_empty() { return added }
-    numbers[added] = to_height(word, @gap_mark) else fail BadWord { quoted: input.quote(word), end }
+    numbers[added] = to_height(word, @gap_mark)
+      else fail BadWord { problem: problem_with(word), end }
     (at, added) = (end, added + 1)
   }
 }
@@ -105,5 +109,17 @@ pub fn to_number(word: [u8]) -> F64? { word.to_float() else word.to_inf_or_nan()
 fn to_height(word: [u8], gap_mark: F64) -> F32? {
   number = try to_number(word)
   if number == gap_mark or (number.is_nan() and gap_mark.is_nan()) { return F32.nan() }
+  if is_like_gap_mark(number) { return none }
   F32(try Height.of(number))
+}
+
+fn is_like_gap_mark(number: F64) -> Bool { number <= F64(floor) }
+
+fn problem_with(word: [u8]) -> Text {
+  quoted = input.quote(word)
+  if to_number(word) is some(number) and is_like_gap_mark(number) {
+    "{quoted} is at or below -9,999 m, so it may be a gap that NODATA_value doesn't declare"
+  } else {
+    "{quoted} isn't a height within 12,000 m of sea level, or NODATA_value"
+  }
 }

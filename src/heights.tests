@@ -118,13 +118,13 @@ fn depth_word(units: Int, places: Int) -> Text {
 test "no word at or below -9,999 is a height, whichever reader meets it" (seed: u32) {
   var rng = random.new(seed)
   places = [0, 0, 1, 1, 2, 3, 9][rng.below(7)]
-  floor = 9999 * 10.pow(places)
-  units = floor + [-1, 0, 0, 1, rng.below(floor / 4), rng.below(9 * floor)][rng.below(6)]
+  limit = 9999 * 10.pow(places)
+  units = limit + [-1, 0, 0, 1, rng.below(limit / 4), rng.below(9 * limit)][rng.below(6)]
   word = depth_word(units, places)
 
   // It's in a run of words that are nearly as deep, or among words of other shapes.
   var words = if rng.below(2) == 0 {
-    List.filled(250, depth_word(floor - 2, places))
+    List.filled(250, depth_word(limit - 2, places))
   } else {
     some_words(edit rng)
   }
@@ -141,7 +141,7 @@ test "no word at or below -9,999 is a height, whichever reader meets it" (seed: 
   }
 
   (found, stop) = outcome(" {words.join(" ")}", gap_mark)
-  if is_declared or units < floor {
+  if is_declared or units < limit {
     expect stop is none and F32.from_bits(found[at]).is_nan() == is_declared
   } else {
     expect stop == words[..at + 1].sum(each_word => 1 + each_word.size)
@@ -155,7 +155,7 @@ test "the shortest words fit, in runs or not" {
 
 test "usual words are taken by the fast readers" {
   var numbers = List.filled(200, F32(0)), scratch = decimals.Scratch()
-  expect runs.read("1234.56 ".repeat(32), -9999.0, limit, edit numbers) == (32, 256)
+  expect runs.read("1234.56 ".repeat(32), -9999.0, floor, ceiling, edit numbers) == (32, 256)
   mixed = "{" ".repeat(9)}1 -2.5\r\n1234.567 .5{" ".repeat(80)}"
-  expect decimals.read(mixed, 8, 30, -2.5, limit, edit scratch, edit numbers) == 4
+  expect decimals.read(mixed, 8, 30, -2.5, floor, ceiling, edit scratch, edit numbers) == 4
 }

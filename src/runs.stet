@@ -58,8 +58,14 @@ inline fn shape_of(start: [u8]) -> Int? {
 
 // Reads the words that have the shape of the text's first, as far as `reach` from its end. Returns
 // how many there were, and their length with the spaces. `mark` becomes a NaN, and any other number
-// ends the run if it's beyond `limit`.
-pub simd fn read(text: [u8], mark: F32, limit: F32, edit numbers: [F32]) -> (Size, Size) {
+// ends the run unless it's above `floor` and at most `ceiling`.
+pub simd fn read(
+  text: [u8],
+  mark: F32,
+  floor: F32,
+  ceiling: F32,
+  edit numbers: [F32],
+) -> (Size, Size) {
   if text.size < reach { return (0, 0) }
   shape = shapes[shape_of(text) else return (0, 0)]
   (lows, spans, order) = (shape.lows, shape.spans, shape.order)
@@ -78,23 +84,23 @@ pub simd fn read(text: [u8], mark: F32, limit: F32, edit numbers: [F32]) -> (Siz
     }
 
     // There are at most seven digits, so both sides of the division are exact.
-    var too_large: u32 = 0
+    var out_of_range: u32 = 0
     for k in 0..step {
       value = F32(highs[k]).mul_add(10_000.0, F32(rests[k])) / divisor
       values[k] = if value == mark { F32.nan() } else { value }
-      too_large |= if values[k].abs() > limit { u32(1) << k } else { 0 }
+      out_of_range |= if (values[k] <= floor) | (values[k] > ceiling) { u32(1) << k } else { 0 }
     }
 
     edit stored = numbers[count..count + step]
     for k in 0..step { stored[k] = values[k] }
-    if (first_misfits | second_misfits | u64(too_large)) != 0 {
+    if (first_misfits | second_misfits | u64(out_of_range)) != 0 {
       fitting = if first_misfits != 0 {
         first_misfits.trailing_zeros() / stride
       } else {
         8 + second_misfits.trailing_zeros() / stride
       }
 
-      words = min(fitting, too_large.trailing_zeros())
+      words = min(fitting, out_of_range.trailing_zeros())
       return (count + words, at + words * stride)
     }
 
