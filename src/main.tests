@@ -156,6 +156,25 @@ test "a declared mark is a gap, and a height just above -9,999 m is ground" with
   })
 }
 
+test "a station's readings that disagree are refused" with scenarios {
+  with_tool(() => {
+    expect run_pair(slope_header + slope_rows, "{pair_readings}A,4101.1\nA,4100.099\n") == refusal(
+      1,
+      `readings.csv: "A" has readings of 4100.099 and 4101.100, which are more than 1 mGal apart`,
+    )
+  })
+}
+
+const repeat_report: Str = embed "../test/golden/repeat.txt"
+
+// As floats, these two differ by a little more than 1.
+test "readings that are exactly 1 mGal apart are averaged" with scenarios {
+  with_tool(() => {
+    expect run_pair(slope_header + slope_rows, "station,gravity\nA,4095.1\nB,4094.4\nA,4096.1\n")
+      == CommandResult { stdout: repeat_report }
+  })
+}
+
 test "a wrong command line is refused" with scenarios {
   with_tool(() => {
     for options in [
