@@ -94,6 +94,44 @@ test "readings that don't fit the stations are refused" {
   expect refusal(two, "station,gravity\nA,9.8e8") == "line 2: the gravity is beyond 2,000,000 mGal"
 }
 
+const billion = 1_000_000_000
+
+// Writes a number of billionths, rounded to `places` decimals.
+fn decimal(billionths: Int, places: Int) -> Text {
+  (step, scale) = (10.pow(9 - places), 10.pow(places))
+  units = (billionths.abs() + step / 2) / step
+  sign = if billionths < 0 and units > 0 { "-" } else { "" }
+  "{sign}{units / scale}.{(units % scale).zero_pad(places)}"
+}
+
+test "readings are averaged only if they're within 1 mGal, in any order and at any size" (
+  seed: u32,
+) {
+  var rng = random.new(seed)
+  for _ in 0..10 {
+    size = [2_000, 5_000_000, 1_999_000_000][rng.below(3)]
+    lowest = (rng.below(2 * size) - size) * 1_000_000 + rng.below(1000)
+    spread = [0, 30_000_000, billion, billion + 1000, billion + 1001, 9 * billion][rng.below(6)]
+    var values: List<Int> = [lowest, lowest + spread]
+    for _ in 0..rng.below(4) { values.push(lowest + rng.below(spread + 1)) }
+
+    // The other station's reading is far from these.
+    var rows = values.map(value => "A,{decimal(value, 9)}")
+    rows.push("B,{decimal(lowest - 50 * billion, 9)}")
+    rng.shuffle(edit rows)
+    readings = "station,gravity\n{rows.join("\n")}"
+
+    if spread <= billion + 1000 {
+      mean = F64(values.sum()) / F64(values.size * billion)
+      expect (parse(two, readings)[1].1.reading - mean).abs() < 1e-8
+    } else {
+      (low, high) = (decimal(lowest, 3), decimal(lowest + spread, 3))
+      expect refusal(two, readings)
+        == "\"A\" has readings of {low} and {high}, which are more than 1 mGal apart"
+    }
+  }
+}
+
 test "the simple reader takes a file without quotes, however long" {
   var stations = "\u{feff}Height, Station ,Note,Easting,Northing\r\n"
   var readings = "gravity,station\n"
