@@ -6,7 +6,7 @@
 - **What is a reading?** It's taken to be in mGal, and already corrected for drift, tides and latitude, since the inputs have no times or latitudes.
 - **What if no density fits?** The command refuses, and asks for `--density`. It never falls back on a standard value.
 - **Should a last line with no line end be refused, or get a warning?** It's accepted, since CSV allows it and editors write it. But then a file that's cut inside its last number is read as it stands, such as 4112 for 4112.803.
-- **Should a doubtful station or reading be left out?** A station flagged `height` still helps to choose the density, however far it is from the ground, and repeated readings are averaged, however far apart they are. So one typing mistake can move every corrected value.
+- **Should a doubtful station be left out?** A station flagged `height` still helps to choose the density, however far it is from the ground. So one typing mistake can move every corrected value.
 - **Should a grid in degrees be recognized?** One with cells of 0.01 degrees or more is read as meters. Its stations are all flagged `edge`, but with `--density` they get terrain corrections of nearly zero.
 - **Is a file's size and modification time enough to show a change?** It's taken to be. A grid that's rewritten during a run and keeps both gives a mix of the old and new heights. Reading it twice would catch that, but take longer.
 
@@ -19,12 +19,14 @@
 6. Input that's damaged or doesn't fit together is refused with a message, and never turned into numbers.
 7. A grid with exactly `nrows` or `ncols` lines of heights is refused unless each of them holds `ncols` heights.
 8. A grid with a height at or below -9,999 m is refused, unless that's its gap mark.
+9. No reported reading is the average of readings that are more than 1 mGal apart. The file is refused instead.
 
 ## Other rules
 - Choosing a density takes three stations that aren't flagged `edge` or `gap`, with different heights. The printed correlation is over the same stations.
 - A density has to be above 0 and at most 25 g/cm³. A chosen one outside 1.6 to 3.2 is used, with a warning on standard error.
 - A station that's exactly at the margin isn't flagged, nor is one that's exactly 2 m above or below the cells around it. To allow for rounding, distances are compared to a micrometer, and heights to a millimeter.
 - Every station needs a reading, and every reading a station. Names are compared exactly, apart from spaces around them.
+- A station's highest and lowest readings may be 1 mGal apart, and a millionth more for rounding. That's exact for readings of up to nine decimals. The refusal names the station and those two readings, to three decimals.
 - CSV columns may come in any order and any case. Other columns and empty rows are ignored. A column that's used can't be repeated, and each row that isn't empty needs as many cells as the header.
 - A grid's heights are above -9,999 m and at most 12,000 m. Stations are within 12,000 m of sea level, coordinates within 100,000 km, and readings within 2,000,000 mGal. A cell is from 0.01 m to 100 km wide, which refuses most grids that are in degrees.
 - A grid's line counts if it has a height or a gap mark, even after the header's last value. A grid with neither `nrows` nor `ncols` such lines is wrapped, and only its total is checked. Otherwise the refusal names the first line that isn't a row. Lines end at LF or CR LF, and are numbered from the file's first, blank ones included. A CR alone is only a blank.

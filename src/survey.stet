@@ -1,12 +1,10 @@
 // Reads a survey's stations and readings from CSV, and pairs them up.
 import csv
+import ./format { fixed }
 import ./grid { Coordinate, Height, Place }
 import ./input { Invalid }
+import ./readings { Gravity, Readings }
 import ./simple_csv { NotSimple }
-
-// In mGal. The Earth's whole gravity is under 1,000,000, so absolute and relative readings both
-// fit.
-pub type Gravity = F64 where -2e6 <= it <= 2e6
 
 // `reading` is the mean of the station's readings.
 pub data Station { place: Place, reading: F64 }
@@ -79,22 +77,23 @@ fn add_simple_readings(edit whole: Survey, text: Str) {
   if count == 0 { fail NotSimple {} }
   numbers = Numbers(whole.names)
 
-  pieces = simple_csv.fold_rows(text, reading_columns, List<(u32, F64)>(), (edit piece, cells) => {
-    index = numbers.find(whole.names, cells[0]) else fail NotSimple {}
-    gravity = Gravity.of(cells[1].to_float() else fail NotSimple {}) else fail NotSimple {}
-    piece.push((index, gravity))
-  })
+  pieces = simple_csv.fold_rows(
+    text,
+    reading_columns,
+    List<(u32, Gravity)>(),
+    (edit piece, cells) => {
+      index = numbers.find(whole.names, cells[0]) else fail NotSimple {}
+      gravity = Gravity.of(cells[1].to_float() else fail NotSimple {}) else fail NotSimple {}
+      piece.push((index, gravity))
+    },
+  )
 
-  var counts = List.filled(count, 0)
+  var taken = List.filled(count, Readings())
   for piece in pieces {
-    for (index, gravity) in piece {
-      whole.stations[Int(index)].reading += gravity
-      counts[Int(index)] += 1
-    }
+    for (index, gravity) in piece { taken[Int(index)].add(gravity) }
   }
 
-  if counts.has(0) { fail NotSimple {} }
-  for i, edit station in whole.stations { station.reading /= F64(counts[i]) }
+  for i, edit station in whole.stations { station.reading = taken[i].mean() else fail NotSimple {} }
 }
 
 // A hash table of the stations' numbers, plus one. It's a fraction of the size of a Map, and
@@ -154,29 +153,32 @@ pub fn parse_stations(text: Str) -> Places {
   Places { numbers, places }
 }
 
-// Every station needs a reading, and every reading a station.
+// Every station needs readings that agree, and every reading a station.
 pub fn parse_readings(text: Str, places: Places) -> Survey {
-  var totals = List.filled(places.places.size, 0.0), counts = List.filled(places.places.size, 0)
+  var taken = List.filled(places.places.size, Readings())
   each_row(text, reading_columns, row => {
     name = station_name(row)
     index = places.numbers.get(name)
       else fail input.at_line(row.line, "{input.quote(name)} isn't one of the stations")
-    totals[index] += Gravity.of(number(row, "gravity"))
+    gravity = Gravity.of(number(row, "gravity"))
       else fail input.at_line(row.line, "the gravity is beyond 2,000,000 mGal")
-    counts[index] += 1
+    taken[index].add(gravity)
   })
 
   var names = Names {}, stations = List<Station>()
   for name, index in places.numbers {
-    if counts[index] == 0 { fail Invalid("{input.quote(name)} has no reading") }
+    reading = taken[index].mean() else fail why_no_mean(name, taken[index])
     names.push(name)
-    stations.push(Station {
-      place: places.places[index],
-      reading: totals[index] / F64(counts[index]),
-    })
+    stations.push(Station { place: places.places[index], reading })
   }
 
   Survey { names, stations }
+}
+
+fn why_no_mean(name: Str, taken: Readings) -> Invalid {
+  if taken.count == 0 { return Invalid("{input.quote(name)} has no reading") }
+  extremes = "{fixed(taken.lowest, 3)} and {fixed(taken.highest, 3)}"
+  Invalid("{input.quote(name)} has readings of {extremes}, which are more than 1 mGal apart")
 }
 
 // A row's cells, and the header's name for each.

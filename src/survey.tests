@@ -137,7 +137,7 @@ test "the simple reader takes a file without quotes, however long" {
   var readings = "gravity,station\n"
   for i in 0..700 {
     stations.add("{i}, é{i} ,{"x".repeat(100)},1,2\r\n\r\n")
-    readings.add("{i},é{i}\n0.1,é{699 - i}\n")
+    readings.add("{i},é{i}\n{699 - i}.1,é{699 - i}\n")
   }
 
   expect parse_simple(stations, readings) is not none
