@@ -1,14 +1,7 @@
 # Notes
 
 ## Open questions
-- **How close to the edge is too close?** SPEC.md doesn't say. It's 1,000 m unless `--margin` says otherwise.
-- **Is a gap in the grid an edge?** It's treated as one, since a clipped grid's real edge is its border of NODATA cells. So even one missing cell within the margin keeps a station from helping to choose the density.
-- **What is a reading?** It's taken to be in mGal, and already corrected for drift, tides and latitude, since the inputs have no times or latitudes.
-- **What if no density fits?** The command refuses, and asks for `--density`. It never falls back on a standard value.
-- **Should a last line with no line end be refused, or get a warning?** It's accepted, since CSV allows it and editors write it. But then a file that's cut inside its last number is read as it stands, such as 4112 for 4112.803.
-- **Should a doubtful station be left out?** A station flagged `height` still helps to choose the density, however far it is from the ground. So one typing mistake can move every corrected value.
-- **Should a grid in degrees be recognized?** One with cells of 0.01 degrees or more is read as meters. Its stations are all flagged `edge`, but with `--density` they get terrain corrections of nearly zero.
-- **Is a file's size and modification time enough to show a change?** It's taken to be. A grid that's rewritten during a run and keeps both gives a mix of the old and new heights. Reading it twice would catch that, but take longer.
+None.
 
 ## Rules that must always hold
 1. Every terrain cell counts exactly once for each station, alone or inside a coarser block.
@@ -22,14 +15,20 @@
 9. No reported reading is the average of readings that are more than 1 mGal apart. The file is refused instead.
 
 ## Other rules
+- A station is too close to the edge if it's within the margin, which is 1,000 m unless `--margin` says otherwise.
+- A gap counts as an edge, so even one missing cell within the margin keeps a station from helping to choose the density.
+- A station flagged `height` still helps to choose the density, however far it is from the ground, since ordinary grids are often several meters off.
+- Readings are in mGal, and come already corrected for drift, tides and latitude.
+- If no density fits, the command refuses, and asks for `--density`. It never falls back on a standard value.
 - Choosing a density takes three stations that aren't flagged `edge` or `gap`, with different heights. The printed correlation is over the same stations.
 - A density has to be above 0 and at most 25 g/cm³. A chosen one outside 1.6 to 3.2 is used, with a warning on standard error.
 - A station that's exactly at the margin isn't flagged, nor is one that's exactly 2 m above or below the cells around it. To allow for rounding, distances are compared to a micrometer, and heights to a millimeter.
 - Every station needs a reading, and every reading a station. Names are compared exactly, apart from spaces around them.
 - A station's highest and lowest readings may be 1 mGal apart, and a millionth more for rounding. That's exact for readings of up to nine decimals. The refusal names the station and those two readings, to three decimals.
 - CSV columns may come in any order and any case. Other columns and empty rows are ignored. A column that's used can't be repeated, and each row that isn't empty needs as many cells as the header.
-- A grid's heights are above -9,999 m and at most 12,000 m. Stations are within 12,000 m of sea level, coordinates within 100,000 km, and readings within 2,000,000 mGal. A cell is from 0.01 m to 100 km wide, which refuses most grids that are in degrees.
+- A grid's heights are above -9,999 m and at most 12,000 m. Stations are within 12,000 m of sea level, coordinates within 100,000 km, and readings within 2,000,000 mGal. A cell is from 0.01 m to 100 km wide, and is always taken to be in meters.
+- A file's last line needs no line end.
 - A grid's line counts if it has a height or a gap mark, even after the header's last value. A grid with neither `nrows` nor `ncols` such lines is wrapped, and only its total is checked. Otherwise the refusal names the first line that isn't a row. Lines end at LF or CR LF, and are numbered from the file's first, blank ones included. A CR alone is only a blank.
 - A grid with no `NODATA_value` marks its gaps with -9999. A mark has to match exactly, so -9999.900390625 isn't -9999.9. A grid that's all gaps is refused.
-- A grid's file that changes while it's being read is read again, whole.
+- A grid's file that changes while it's being read is read again, whole. Its size and modification time show whether it changed.
 - The map's shades run from the lowest value on it to the highest, or over 0.001 mGal if those are closer. Stations flagged `edge` or `gap` are marked on it, but don't shade it.

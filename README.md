@@ -21,13 +21,26 @@ The example is a made-up survey over a buried sphere, which shows up as the dark
 | File | Format |
 |-|-|
 | STATIONS | CSV with the columns `station`, `easting`, `northing` and `height` |
-| READINGS | CSV with the columns `station` and `gravity`, in mGal, already corrected for drift, tides and latitude. A station's readings are averaged |
-| GRID | An Esri ASCII grid (.asc). `NODATA_value` marks a gap |
+| READINGS | CSV with the columns `station` and `gravity`, in mGal, already corrected for drift, tides and latitude. A station's readings are averaged, and refused if they're more than 1 mGal apart |
+| GRID | An Esri ASCII grid (.asc). `NODATA_value` marks a gap, or -9999 if there's none. Any other height at or below -9,999 m is refused. If there are `nrows` or `ncols` lines of heights, each has to hold `ncols` of them. With any other number of lines, the grid is read as wrapped |
 
 - `--margin METERS` is how much terrain a station needs on every side. It's 1000 by default.
 - `--density DENSITY` uses that density, in g/cm³, and doesn't choose one.
 
 The exit code is 1 for invalid input or if no density can be chosen, 2 for a wrong command line or a file that can't be read, and 3 if output was lost.
+
+### Limits of the checks
+Some damage can't be seen, and gives wrong numbers with exit code 0:
+- In a wrapped grid only the total number of heights is checked. So it can hide swapped `ncols` and `nrows`, or a height that's missing in one place and extra in another.
+- A last line needs no line end, so a file that's cut inside its last number is read as it stands, such as 4112 for 4112.803.
+- A grid in degrees passes for meters if its cells are 0.01 or more. Its stations are flagged `edge`, but with `--density` they get terrain corrections of nearly zero.
+- An undeclared gap mark above -9,999 and up to 12,000, such as -999 or 0, is taken for a height.
+- A mistyped reading is only caught if a repeat is more than 1 mGal from it. A mistyped height may get the `height` flag, but still helps to choose the density.
+- A grid that's rewritten during a run, and keeps its size and modification time, gives a mix of the old and new heights.
+
+And some good grids are refused:
+- One of the deepest ocean trenches, which reach below -9,999 m.
+- A wrapped one that happens to have `nrows` or `ncols` lines, such as 100 columns by 10 rows with ten heights to a line, or one column on a single line. Write it with a row on each line.
 
 ## Output
 `corrected` is the complete Bouguer anomaly: the reading, plus the `free air`, `slab` and `terrain` corrections. The Earth is taken as flat, each cell as a flat-topped prism, and gaps and all that's beyond the grid as level with the station.
@@ -46,7 +59,7 @@ The 16 cells nearest to a station get that formula. The rest are summed 16 at a 
 
 The grid is read in pieces on all cores, and only a strip of it is in memory at a time. One that comes through a pipe is kept whole. src/terrain.stet has the plan, src/scan.stet the reading, and src/series.stet the mathematics.
 
-`bench/make.py FOLDER` writes a survey of 50,000 stations on 5,000 x 5,000 cells (200 MB), with and without gaps. On four cores with AVX-512, either takes about 0.1 s and 33 MB, and with only AVX2 about a quarter longer. Rougher ground takes longer, since it needs finer blocks and may need the grid to be read again: with slopes of 70 degrees from cell to cell, such a survey takes about 0.4 s. Among a city's walls on half-meter cells it takes about 3 s, and on a grid that's riddled with 10 km pits, as from an undeclared -9999, nearly a minute.
+`bench/make.py FOLDER` writes a survey of 50,000 stations on 5,000 x 5,000 cells (200 MB), with and without gaps. On four cores with AVX-512, either takes about 0.1 s and 33 MB, and with only AVX2 about a quarter longer. Rougher ground takes longer, since it needs finer blocks and may need the grid to be read again: with slopes of 70 degrees from cell to cell, such a survey takes about 0.4 s. Among a city's walls on half-meter cells it takes about 3 s, and if one cell in a hundred is a pit at -9,998 m, two and a half minutes.
 
 ## What's proved, and what's tested
 The proofs are of the code that the command runs, for every grid and survey, on runs that don't crash. A module says what's claimed of it, and src/proofs has the longer reasons.
@@ -57,6 +70,7 @@ Proved:
 - **A station's whole error bound is checked on every run.** It's proved that the bound has that of each block and cell in the sum, both in the zone and beyond it, and that no sum is kept unless its bound fits the tolerance. The 16 nearest cells get the exact formula, and have no bound.
 - A station is flagged `edge` exactly when it's within the margin of the grid's edge, or outside the grid. One that's within the margin of a gap is flagged `gap`. Both allow a micrometer for rounding.
 - The density is chosen from a list that has no station of either kind in it.
+- A set of readings has a mean exactly when it isn't empty and no two are more than 1 mGal apart, allowing a millionth for rounding. That the CSV readers put each reading in its station's set, and report that mean or refuse the file, is only tested.
 - Each station's row is passed on to be printed, and ends in its flags. If its name is plain ASCII, the row starts with that name and has no other flag. That the numbers between them are right is only tested.
 
 Where those proofs stop:
@@ -67,6 +81,7 @@ Where those proofs stop:
 
 Only tested:
 - The tolerance, against a plain sum by the textbook formula, on hills, cliffs, spikes, noise and gaps, and in the built program on nine million cells. The error bound's form was derived by hand and its constants were found numerically, so that it really bounds the error is only tested.
+- That a grid is refused if its lines don't fit its header, or if it has an undeclared mark, and that the right line is named. The tests draw layouts and words, and run the built program on large files and through a pipe.
 - That a grid's file which changes is read again, whole. The test rewrites it in six ways, before each of the command's file operations in turn.
 - That a station's correction doesn't depend on the other stations, or on how the cores share the work.
 - That no other density leaves less correlation with height, and that each station with terrain all around does help to choose it.
