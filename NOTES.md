@@ -4,8 +4,8 @@
 None.
 
 ## Rules that must always hold
-1. Every terrain cell counts exactly once for each station, alone or inside a coarser block.
-2. A terrain correction differs from the plain sum over every cell by at most 0.1%, plus 0.001 mGal for each g/cm³ of density.
+1. Every piece of ground counts exactly once for each station, alone or inside a coarser block. With insets, a square has the height of the first inset that has one there, or else its main cell's.
+2. A station's whole terrain correction differs from the plain sum over every cell, or with insets every square, by at most 0.1%, plus 0.001 mGal for each g/cm³ of density.
 3. A station that's too close to the grid's edge is flagged, and never helps to choose the density.
 4. No other density leaves the corrected readings less correlated with height than the chosen one.
 5. Hills and valleys both add to a reading: a terrain correction is never negative, and level ground gives none.
@@ -13,10 +13,12 @@ None.
 7. A grid with exactly `nrows` or `ncols` lines of heights is refused unless each of them holds `ncols` heights.
 8. A grid with a height at or below -9,999 m is refused, unless that's its gap mark.
 9. No reported reading is the average of readings that are more than 1 mGal apart. The file is refused instead.
+10. An inset is read and refused as any grid is. It's also refused unless its cells are the main grid's cut k by k, for the first inset's k from 2 to 200, its sides are within a thousandth of a square of the lines between squares, and it's wholly within the main grid.
+11. Insets that only repeat the main grid's heights change no plain sum, and no `edge` or `gap` flag.
 
 ## Other rules
 - A station is too close to the edge if it's within the margin, which is 1,000 m unless `--margin` says otherwise.
-- A gap counts as an edge, so even one missing cell within the margin keeps a station from helping to choose the density.
+- A gap counts as an edge, so even one missing cell within the margin, or one square that no inset fills in it, keeps a station from helping to choose the density.
 - A station flagged `height` still helps to choose the density, however far it is from the ground, since ordinary grids are often several meters off.
 - Readings are in mGal, and come already corrected for drift, tides and latitude.
 - If no density fits, the command refuses, and asks for `--density`. It never falls back on a standard value.
@@ -32,3 +34,7 @@ None.
 - A grid with no `NODATA_value` marks its gaps with -9999. A mark has to match exactly, so -9999.900390625 isn't -9999.9. A grid that's all gaps is refused.
 - A grid's file that changes while it's being read is read again, whole. Its size and modification time show whether it changed.
 - The map's shades run from the lowest value on it to the highest, or over 0.001 mGal if those are closer. Stations flagged `edge` or `gap` are marked on it, but don't shade it.
+- An inset is refused for the first of these that's wrong: its own file, its cell size, how it lines up, and whether it's inside. If a side is off, the cell size gets the blame when it alone adds up to over a thousandth of a square along the inset.
+- An inset's side may be a tenth of a micrometer more than a thousandth of a square off, for rounding. A station that's so close to a line between squares is on that line. One on the main grid's east or south edge is on no inset.
+- The warning about an inset's datum gives a mean that's negative if the inset is below the main grid. It allows half a millimeter for rounding, so a mean of exactly 10 m gets none. It's printed once every inset is accepted, even if no density can then be chosen.
+- The counts of stations at the top of the report have thousands commas.
