@@ -111,7 +111,7 @@ fn summary(reduced: Reduction) -> Text {
   source = if reduced.is_density_given {
     "as given"
   } else {
-    "chosen from {reduced.trusted_count} of {total}"
+    "chosen from {reduced.trusted_count.with_commas()} of {total}"
   }
 
   correlation = if reduced.correlation is some(r) { fixed(r, 3) } else { "undefined" }

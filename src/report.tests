@@ -152,3 +152,22 @@ test "the report is the plain one's, however it's cut into pieces" (seed: u32) {
   _ = write(reduced, names, bytes => written.extend(bytes), piece_rows: 1 + rng.below(4))
   expect written.utf8() == plain_text(reduced, names)
 }
+
+fn large_survey() -> Reduction {
+  station = Station { place: Place { east: 0.0, north: 0.0, height: 0.0 }, reading: 0.0 }
+  Reduction {
+    outcomes: List.filled(50_000, Outcome {
+      sample: Sample { station, pull: 0.0 },
+      flags: Flags {},
+    }),
+    density: 2.5,
+    is_density_given: false,
+    trusted_count: 46_063,
+    correlation: none,
+  }
+}
+
+test "both counts in the density's line have commas" {
+  expect summary(large_survey()).lines()[0]
+    == "Density: 2.500 g/cm3, chosen from 46,063 of 50,000 stations"
+}
