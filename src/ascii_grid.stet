@@ -1,7 +1,8 @@
 // Reads an elevation grid in the Esri ASCII format, which GIS programs export as .asc files. It's
 // read in pieces, which don't depend on each other.
+import cores
 import io
-import ./grid { CellSize, Coordinate, Grid, Side }
+import ./grid { CellSize, Coordinate, Grid, Raster, Side }
 import ./heights { BadWord, next_word, to_number, word_end }
 import ./input { Invalid }
 import ./lines { Lines, PieceLines }
@@ -224,6 +225,34 @@ fn GridFile.load_piece(self, number: Size, edit buffer: List<u8>) -> Loaded {
 
     last = min(2 * last - to, @size)
   }
+}
+
+// So many pieces are read at a time, on all cores.
+const batch_pieces = 32
+
+// Keeps all of the heights, where a pass only keeps a strip.
+pub fn GridFile.read_all(self) -> Raster {
+  var all = List<F32>(), layout = Lines(@ground)
+  total = @ground.columns * @ground.rows
+  all.reserve_exact(total)
+  for batch in List.filled_by(@piece_count(), number => number).chunks(batch_pieces) {
+    pieces = cores.map(batch, number => {
+      var reader = @reader(), numbers = List<F32>()
+      counts = @read_piece(number, edit reader, edit numbers)
+      (numbers, counts)
+    }) catch BadWord(_) {
+      @refuse()
+    }
+
+    for (numbers, counts) in pieces {
+      all.extend(numbers[..counts.heights])
+      layout.add(counts.lines)
+    }
+  }
+
+  has_ground = all.any(height => not height.is_nan())
+  if all.size != total or layout.fault(@ground) is not none or not has_ground { @refuse() }
+  Raster { grid: @ground, heights: all }
 }
 
 // For a file that's known to be damaged. It reads the heights in order, to name the first fault.

@@ -24,14 +24,18 @@ fn Parsed.height_at(self, column: Int, row: Int) -> F32? {
   if height.is_nan() { none } else { height }
 }
 
+// A grid that's read whole has to get the same answer as one that's read in a pass.
 fn refusal(text: Str, piece_bytes: Size = 5) -> Text {
-  {
-    file = open(:memory(copy text.bytes), piece_bytes)
+  in_pass = answer(text, piece_bytes, file => {
     _ = terrain.sum(file.ground, [], plan => scan.all_areas(file, plan))
-  } catch Invalid(e) {
-    return e.message
-  }
+  })
 
+  expect answer(text, piece_bytes, file => { _ = file.read_all() }) == in_pass
+  in_pass
+}
+
+fn answer(text: Str, piece_bytes: Size, use: fn(GridFile) fails Invalid | io.Error) -> Text {
+  use(open(:memory(copy text.bytes), piece_bytes)) catch Invalid(e) { return e.message }
   "accepted"
 }
 
@@ -65,6 +69,17 @@ test "each usual mark for a gap is understood" {
 test "the heights are the same wherever the pieces are cut" {
   ground = parsed("{header}1.25  -20\n300 \n\n 4e3\t5 6  ", each(1..30))
   expect ground.heights == [1.25, -20.0, 300.0, 4000.0, 5.0, 6.0]
+}
+
+test "a grid that's read whole has its heights in order, however many pieces it takes" {
+  words = List.filled_by(60, i => if i == 7 { "-9999" } else { "{i}" })
+  text = "ncols 12 nrows 5 xllcorner 0 yllcorner 0 cellsize 10 {words.join(" ")}"
+  whole = open(:memory(copy text.bytes), each(1, 2, 5, 1000)).read_all()
+  for i in 0..60 {
+    expect if i == 7 { whole.at(7, 0).is_nan() } else { whole.at(i % 12, i / 12) == F32(i) }
+  }
+
+  expect [(-1, 1), (12, 1), (1, -1), (1, 5)].all(((column, row)) => whole.at(column, row).is_nan())
 }
 
 test "a header or a word may be longer than what's first read for it" {

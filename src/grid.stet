@@ -25,6 +25,18 @@ pub data Grid { west: Edge, south: Edge, cell_size: CellSize, columns: Side, row
 pub fn Grid.east(self) -> F64 { @west + F64(@columns) * @cell_size }
 pub fn Grid.north(self) -> F64 { @south + F64(@rows) * @cell_size }
 
+// A whole grid in memory. The heights are row by row from the north, and a gap is a NaN.
+pub data Raster { grid: Grid, heights: List<F32> } where heights.size == grid.columns * grid.rows
+
+// Like a gap, all that's beyond the grid is a NaN.
+pub inline fn Raster.at(self, column: Int, row: Int) -> F32 {
+  if 0 <= column < @grid.columns and 0 <= row < @grid.rows {
+    @heights[row * @grid.columns + column]
+  } else {
+    F32.nan()
+  }
+}
+
 // `heights` are the grid's, row by row from the north. Like a gap, all that's beyond it is a NaN.
 pub spec fn Grid.height_at(self, heights: [F32], column: Int, row: Int) -> F32 {
   opaque
