@@ -104,7 +104,7 @@ fn sum_from(take source: ascii_grid.Source, stations: [Station]) -> (Grid, Terra
   claim every heights: List<F32> {
     if succeeds and terrain.are_passes_right(heights) {
       result.1.gaps.has_all(result.0, heights) and every i, station in stations {
-        result.1.is_right(i, result.0, heights, result.0.viewpoint(station.place))
+        result.1.is_right(i, result.0, heights, result.0.viewpoint(station.place), 1.0)
       }
     }
   }

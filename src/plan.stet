@@ -52,6 +52,7 @@ pub inline fn Visitor.observer(self) -> Observer {
 pub type Plan {
   pub readonly ground: Grid,
   pub readonly allowance: Allowance,
+  pub readonly portion: F64,  // of the absolute tolerance, if other grids need some of it
   reach: Size,
   pub readonly visitors: List<Visitor>,
   pub readonly ranks: List<u32>,  // each station's place among the visitors
@@ -63,9 +64,17 @@ pub type Plan {
 // Within an area, they go from west to east in this many steps, which keeps neighbors together.
 const slices = 4
 
-pub fn Plan.new(ground: Grid, stations: [Station], reach: Size, allowance: Allowance) -> Plan {
+pub fn Plan.new(
+  ground: Grid,
+  stations: [Station],
+  reach: Size,
+  allowance: Allowance,
+  portion: F64 = 1.0,
+) -> Plan {
   require reach > 0
-  claim identical(result.ground, ground), result.ranks.size == stations.size
+  claim identical(result.ground, ground),
+    identical(result.portion, portion),
+    result.ranks.size == stations.size
   claim every station in 0..stations.size {
     result.visitors[result.ranks[station]].is_at(ground.viewpoint(stations[station].place))
   }
@@ -106,7 +115,8 @@ pub fn Plan.new(ground: Grid, stations: [Station], reach: Size, allowance: Allow
   }
 
   proof sort_ends(ground, keys, ranks, starts, visitors)
-  Plan { ground, allowance, reach, visitors, ranks, starts }
+  scaled = Allowance { ..allowance, absolute: allowance.absolute * F32(portion) }
+  Plan { ground, allowance: scaled, portion, reach, visitors, ranks, starts }
 }
 
 inline fn slice_at(ground: Grid, corner: Corner) -> Size {

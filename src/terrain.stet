@@ -57,19 +57,28 @@ pub fn Terrain.outer_pull(self, station: Size) -> F64 {
   @pulls[Int(@ranks[station])]
 }
 
-// `scan` visits each of the grid's areas by a plan.
+// `scan` visits each of the grid's areas by a plan. Where the sums of several grids are added up,
+// each gets a `portion` of the absolute tolerance. No pull is negative, so each can have all of the
+// relative one.
 pub fn sum<E>(
   ground: Grid,
   stations: [Station],
   scan: fn(Plan) -> Tally fails E,
   first_allowance: Allowance = quick,
+  portion: F64 = 1.0,
 ) -> Terrain {
   // Each station's pull counts each cell once, and its error bound is within the tolerance.
   // - That's if each pass returns a right tally, which scan.stet claims of each step on the way.
   claim every heights: List<F32> {
     if succeeds and are_passes_right(heights) {
       every station in 0..stations.size {
-        result.is_right(station, ground, heights, ground.viewpoint(stations[station].place))
+        result.is_right(
+          station,
+          ground,
+          heights,
+          ground.viewpoint(stations[station].place),
+          portion,
+        )
       }
     }
   }
@@ -78,7 +87,7 @@ pub fn sum<E>(
     if succeeds and are_passes_right(heights) { result.gaps.has_all(ground, heights) }
   }
 
-  first = Plan(ground, stations, 1, first_allowance)
+  first = Plan(ground, stations, 1, first_allowance, portion)
   var tally = take_pass(first, scan)
   var pulls = finish(first, edit tally)
   var reach = 3
@@ -92,7 +101,7 @@ pub fn sum<E>(
       }
     }
 
-    plan = Plan(ground, unsettled.map(station => stations[station]), reach, allowance)
+    plan = Plan(ground, unsettled.map(station => stations[station]), reach, allowance, portion)
     var again = take_pass(plan, scan)
     found = finish(plan, edit again)
     put_back(found, plan, unsettled, first, edit pulls)
@@ -117,7 +126,13 @@ pub fn sum<E>(
   prove every heights: List<F32> {
     every station in 0..stations.size {
       if are_passes_right(heights) {
-        terrain.is_right(station, ground, heights, ground.viewpoint(stations[station].place))
+        terrain.is_right(
+          station,
+          ground,
+          heights,
+          ground.viewpoint(stations[station].place),
+          portion,
+        )
       }
     }
   } by {
@@ -194,14 +209,15 @@ fn finish_chunk(plan: Plan, tally: Tally, first: Size, edit pulls: [F64]) {
   pulls.fill(F64.nan())
 
   // What each station's zone leaves of its tolerance. The first try shows how much more there is.
-  var spares = zones.map(zone => max(spare(zone), least_spare))
+  (usual, least) = (usual_spare * plan.portion, least_spare * plan.portion)
+  var spares = zones.map(zone => max(spare(zone, plan.portion), least))
   for _ in 0..distant_tries {
     for batch in waiting.chunks(lanes) {
       var group = Group()
       for k, i in batch {
         invariant every j in 0..k { j < lanes and is_member(group, j, plan, first + batch[j]) }
 
-        absolute = plan.allowance.absolute * share * F32(spares[i] / usual_spare)
+        absolute = plan.allowance.absolute * share * F32(spares[i] / usual)
         group.set(k, plan.visitors[first + i].observer(), absolute, plan.zone_of(first + i))
       }
 
@@ -213,22 +229,22 @@ fn finish_chunk(plan: Plan, tally: Tally, first: Size, edit pulls: [F64]) {
           error: zones[i].error + distant[k].error,
         }
 
-        pulls[i] = if is_settled(total) { max(total.pull, 0.0) } else { F64.nan() }
-        spares[i] = spare(Sum { pull: total.pull, error: zones[i].error })
+        pulls[i] = if is_settled(total, plan.portion) { max(total.pull, 0.0) } else { F64.nan() }
+        spares[i] = spare(Sum { pull: total.pull, error: zones[i].error }, plan.portion)
         proof visitor_is_finished(pulls[i], plan, tally, first + i, distant[k], group.zone(k))
       }
     }
 
-    waiting.retain(i => pulls[i].is_nan() and spares[i] >= least_spare)
+    waiting.retain(i => pulls[i].is_nan() and spares[i] >= least)
     share *= tightening
   }
 }
 
-fn spare(part: Sum) -> F64 {
-  relative_tolerance * part.pull + absolute_tolerance - part.error
+fn spare(part: Sum, portion: F64) -> F64 {
+  relative_tolerance * part.pull + absolute_tolerance * portion - part.error
 }
 
-fn is_settled(total: Sum) -> Bool { spare(total) >= 0.0 }
+fn is_settled(total: Sum, portion: F64) -> Bool { spare(total, portion) >= 0.0 }
 
 // The rest says what `sum` claims. proofs/terrain.stet has the reasons.
 
@@ -243,6 +259,7 @@ pub spec fn Terrain.is_right(
   ground: Grid,
   heights: [F32],
   view: Viewpoint,
+  portion: F64,
 ) -> Bool {
   opaque
   0 <= station < @ranks.size
@@ -250,7 +267,7 @@ pub spec fn Terrain.is_right(
     and any visitor: Visitor {
       visitor.is_at(view)
         and are_nearest(@nearest[@ranks[station]], ground, heights, visitor.corner)
-        and is_outer_pull(@pulls[@ranks[station]], ground, heights, visitor)
+        and is_outer_pull(@pulls[@ranks[station]], ground, heights, visitor, portion)
     }
 }
 
@@ -260,18 +277,24 @@ spec fn are_nearest(cells: Row, ground: Grid, heights: [F32], corner: Corner) ->
   }
 }
 
-spec fn is_outer_pull(pull: F64, ground: Grid, heights: [F32], visitor: Visitor) -> Bool {
+spec fn is_outer_pull(
+  pull: F64,
+  ground: Grid,
+  heights: [F32],
+  visitor: Visitor,
+  portion: F64,
+) -> Bool {
   opaque
   any parts: Parts {
-    is_settled_total(pull, pass.total_of(parts.shares), parts.distant)
+    is_settled_total(pull, pass.total_of(parts.shares), parts.distant, portion)
       and parts.count_each_cell_once(ground, heights, visitor)
   }
 }
 
 // The pull is that of both parts, and their bounds together fit the tolerance.
-spec fn is_settled_total(pull: F64, zone: Sum, distant: Sum) -> Bool {
+spec fn is_settled_total(pull: F64, zone: Sum, distant: Sum, portion: F64) -> Bool {
   (total, bound) = (zone.pull + distant.pull, zone.error + distant.error)
-  identical(pull, max(total, 0.0)) and 0.00095 * total + 0.13 - bound >= 0.0
+  identical(pull, max(total, 0.0)) and 0.00095 * total + 0.13 * portion - bound >= 0.0
 }
 
 // What an outer pull is made of: a share of each area in the zone, and one sum of all that's

@@ -196,9 +196,27 @@ test "the farthest station and the steepest ground that the ranges allow give a 
 
 test "a sum is only settled if its bound is within the stated tolerance" (pull: u16, error: u16) {
   total = Sum { pull: F64(pull), error: F64(error) / 1000.0 }
-  if is_settled(total) {
+  if is_settled(total, 1.0) {
     expect is_within_tolerance(total.pull, total.pull - total.error)
   }
+}
+
+test "a sum keeps within its portion of the absolute tolerance" {
+  ground = landscapes.make(each(Landscape.all), 400, 30, 10.0, 12.0, 5)
+  (place, portion) = (place_at(ground, 20.3, 9.9, 2000.0), each(0.5, 1e-5))
+  terrain = sum(ground.grid, stations_at([place]), plan => ground.scan(plan), portion: portion)
+  exact = plain.total_pull(ground, place)
+  expect pull_of(terrain, 0, ground, place).is_near(exact, 0.001 * exact + 0.149 * portion)
+}
+
+test "sums that are settled within their portions are within the tolerance together" (
+  pulls: [u8; 4],
+  errors: [u8; 4],
+) {
+  parts = List.filled_by(4, i => Sum { pull: F64(pulls[i]) / 9.0, error: F64(errors[i]) / 2000.0 })
+  settled = parts.filter(part => is_settled(part, 0.25))
+  (pull, error) = (settled.sum(part => part.pull), settled.sum(part => part.error))
+  expect is_within_tolerance(pull, pull - error)
 }
 
 // The grid is one area, so nothing is beyond the zone, and all of the error is the zone's.

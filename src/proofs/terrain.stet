@@ -35,7 +35,7 @@ spec fn is_finished_by(
       plan.visitors[rank].observer(),
       zone,
     )
-    and is_settled_total(pull, tally.sums[rank], distant)
+    and is_settled_total(pull, tally.sums[rank], distant, plan.portion)
 }
 
 proof fn visitor_is_finished(
@@ -52,7 +52,8 @@ proof fn visitor_is_finished(
 
 spec fn are_right(pulls: [F64], plan: Plan, heights: [F32]) -> Bool {
   pulls.size == plan.visitors.size and every rank in 0..pulls.size {
-    pulls[rank].is_nan() or is_outer_pull(pulls[rank], plan.ground, heights, plan.visitors[rank])
+    pulls[rank].is_nan()
+      or is_outer_pull(pulls[rank], plan.ground, heights, plan.visitors[rank], plan.portion)
   }
 }
 
@@ -64,6 +65,7 @@ spec fn can_go_back(
   heights: [F32],
 ) -> Bool {
   identical(plan.ground, first.ground)
+    and identical(plan.portion, first.portion)
     and stations.size == plan.ranks.size
     and are_right(found, plan, heights)
     and every i in 0..stations.size {
@@ -119,7 +121,7 @@ proof fn parts_are_right(
   require is_finished_by(pull, plan, after, rank, distant, zone)
 
   spec (ground, visitor) = (plan.ground, plan.visitors[rank])
-  claim is_outer_pull(pull, ground, heights, visitor)
+  claim is_outer_pull(pull, ground, heights, visitor, plan.portion)
 
   parts = Parts { shares: before.shares[rank], zone, whole: after.whole, distant }
   prove every x: Size, y: Size {
@@ -142,11 +144,11 @@ proof fn pull_is_right(
 ) {
   require before.is_right(plan, heights), before.is_complete(), is_merged(before, after)
   require 0 <= rank < plan.visitors.size, has_distant_sum(pull, plan, after, rank)
-  claim is_outer_pull(pull, plan.ground, heights, plan.visitors[rank])
+  claim is_outer_pull(pull, plan.ground, heights, plan.visitors[rank], plan.portion)
 
   prove every distant: Sum, zone: Zone<u32> {
     if is_finished_by(pull, plan, after, rank, distant, zone) {
-      is_outer_pull(pull, plan.ground, heights, plan.visitors[rank])
+      is_outer_pull(pull, plan.ground, heights, plan.visitors[rank], plan.portion)
     }
   } by {
     parts_are_right(before, after, plan, heights, pull, rank, distant, zone)
@@ -166,7 +168,8 @@ proof fn pass_ends(before: Tally, after: Tally, plan: Plan, heights: [F32], pull
   }
 
   prove every rank in 0..pulls.size {
-    pulls[rank].is_nan() or is_outer_pull(pulls[rank], plan.ground, heights, plan.visitors[rank])
+    pulls[rank].is_nan()
+      or is_outer_pull(pulls[rank], plan.ground, heights, plan.visitors[rank], plan.portion)
   } by {
     pull_is_right(before, after, plan, heights, pulls[rank], rank)
   }
@@ -196,5 +199,5 @@ proof fn station_is_right(
   require are_right(terrain.pulls, plan, heights), are_all_nearest(terrain.nearest, plan, heights)
   require not terrain.pulls[rank].is_nan(), plan.visitors[rank].is_at(view)
 
-  claim terrain.is_right(station, plan.ground, heights, view)
+  claim terrain.is_right(station, plan.ground, heights, view, plan.portion)
 }
