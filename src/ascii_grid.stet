@@ -46,8 +46,11 @@ pub fn open(take source: Source, piece_bytes: Size = 1 << 18) -> GridFile {
   header = read_header(source, size)
   columns = header.side("ncols")
   rows = header.side("nrows")
-  cell_size = CellSize.of(header.number("cellsize"))
-    else fail Invalid("cellsize has to be from 0.01 to 100000, in meters and not in degrees")
+  cell_size = header.number("cellsize")
+  if not (0.01 <= cell_size <= 100_000.0) {
+    fail Invalid("cellsize has to be from 0.01 to 100000, in meters and not in degrees")
+  }
+
   west = header.edge("xllcorner", "xllcenter", cell_size)
   south = header.edge("yllcorner", "yllcenter", cell_size)
   ground = Grid { west, south, cell_size, columns, rows }

@@ -172,7 +172,8 @@ test "a damaged header is refused" {
   expect refusal("{header}xllcenter 3") == "the header has both xllcorner and xllcenter"
   expect refusal(header.replace("100", "east")) == "xllcorner isn't a number"
   expect refusal(header.replace("200", "1e9")) == "yllcorner is beyond 100,000 km"
-  expect refusal(header.replace("cellsize 10", "cellsize 0.000833"))
+  size = each("0.000833", "0.00999", "100001", "nan")
+  expect refusal(header.replace("cellsize 10", "cellsize {size}"))
     == "cellsize has to be from 0.01 to 100000, in meters and not in degrees"
 }
 

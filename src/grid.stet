@@ -4,7 +4,9 @@
 // keep the sums within what an F32 can hold.
 pub type Height = F64 where -12_000.0 <= it <= 12_000.0
 pub type Coordinate = F64 where -1e8 <= it <= 1e8
-pub type CellSize = F64 where 0.01 <= it <= 100_000.0
+
+// A header has to give at least 0.01, but an inset's cells may be taken as a little less.
+pub type CellSize = F64 where 0.009 <= it <= 100_000.0
 
 // A number of rows or columns.
 pub type Side = Int where 1 <= it <= 1 << 30
