@@ -2,6 +2,7 @@
 import ./gaps { Gaps, is_clear_of_gaps, view_is_in_range }
 import ./gravity
 import ./grid { Grid, Place, Viewpoint }
+import ./mosaic { Mosaic, Surroundings }
 import ./nearest { Nearest }
 import ./prism
 import ./rows { Lane, larger }
@@ -62,13 +63,46 @@ pub fn assess(ground: Grid, gaps: Gaps, near: Nearest, place: Place, margin: Mar
 
   proof view_is_in_range(ground, place)
   view = ground.viewpoint(place)
-  needed = if margin > distance_rounding { margin - distance_rounding } else { margin }
+  needed = room_needed(margin)
   Flags {
     edge: close_edge(ground, place, needed),
     gap: gaps.within(ground, view, needed),
     height: height_error(near, view),
     coarse: large_close_pull(near, view, ground.cell_size),
   }
+}
+
+// The same with insets. `gaps` has those of each layer.
+pub fn assess_in_mosaic(
+  pieced: Mosaic,
+  gaps: [Gaps],
+  around: Surroundings,
+  place: Place,
+  margin: Margin,
+) -> Flags {
+  near = nearest.weigh(around.heights, around.view, around.cell_size)
+  needed = room_needed(margin)
+  Flags {
+    edge: close_edge(pieced.main.grid, place, needed),
+    gap: close_gap(pieced, gaps, place, needed),
+    height: height_error(near, around.view),
+    coarse: large_close_pull(near, around.view, around.cell_size),
+  }
+}
+
+fn room_needed(margin: Margin) -> F64 {
+  if margin > distance_rounding { margin - distance_rounding } else { margin }
+}
+
+fn close_gap(pieced: Mosaic, gaps: [Gaps], place: Place, needed: F64) -> F64? {
+  var least: F64? = none
+  for number, layer in pieced.layers {
+    if gaps[number].within(layer.grid, layer.grid.viewpoint(place), needed) is some(meters) {
+      least = min(meters, least else meters)
+    }
+  }
+
+  least
 }
 
 fn close_edge(ground: Grid, place: Place, needed: F64) -> F64? {

@@ -1,5 +1,6 @@
 import random
-import ./landscapes { Ground, grid_of, place_at }
+import ./landscapes { Ground, Landscape, grid_of, place_at }
+import ./patchworks { Patch, Patchwork }
 import ./plain
 
 fn flags_at(ground: Ground, x: F64, y: F64, height: F64, margin: Margin = 50.0) -> Flags {
@@ -166,4 +167,89 @@ test "the coarse flag is that of the plain sum, however close it is to the limit
   }
 
   expect -30.0 < high and low < 0.0
+}
+
+fn flags_in(pieced: Mosaic, place: Place, margin: Margin) -> Flags {
+  all_gaps = List.filled_by(pieced.layers.size, number => pieced.gaps_of(number))
+  assess_in_mosaic(pieced, all_gaps, pieced.surroundings(place), place, margin)
+}
+
+fn are_alike(found: F64?, expected: F64?) -> Bool {
+  if (found, expected) is (some(a), some(b)) { a.is_near(b, 1e-4) } else { found == expected }
+}
+
+// A square is 8 m wide, so a station that's on a line is exactly on it in each of the grids.
+test "with insets, each flag is that of the main grid or of the grid of all squares" (
+  kind: Landscape,
+  seed: u32,
+) {
+  var rng = random.new(seed), work = patchworks.draw(kind, 30.0, 9.0, edit rng)
+  work.main.grid.cell_size = 8.0 * F64(work.cuts)
+  whole = work.squares()
+  (x, y) = (rng.below(4 * whole.grid.columns + 9) - 4, rng.below(4 * whole.grid.rows + 9) - 4)
+  place = place_at(whole, F64(x) / 4.0, F64(y) / 4.0, 1990.0 + F64(rng.below(20)))
+  margin = F64(1 + rng.below(40))
+
+  is_on_inset = work.patches.any(patch => {
+    (column, row, own) = (x.floor_div(4) - patch.left, y.floor_div(4) - patch.top, patch.fine.grid)
+    0 <= column < own.columns
+      and 0 <= row < own.rows
+      and not patch.fine.heights[row * own.columns + column].is_nan()
+  })
+
+  (by_cells, by_squares) = (flags_of(work.main, place, margin), flags_of(whole, place, margin))
+  (found, close) =
+    (flags_in(work.mosaic(), place, margin), if is_on_inset { by_squares } else { by_cells })
+  expect work.mosaic().surroundings(place).is_on_inset == is_on_inset
+  expect (found.edge, found.height, found.coarse) == (by_cells.edge, close.height, close.coarse)
+  expect are_alike(found.gap, by_squares.gap)
+}
+
+test "insets that repeat the main grid change no edge or gap flag" (kind: Landscape, seed: u32) {
+  var rng = random.new(seed), work = patchworks.draw(kind, 30.1, 9.0, edit rng)
+  bare = Patchwork { ..work, patches: [] }.squares()
+  for edit patch in work.patches {
+    width = patch.fine.grid.columns
+    for i, edit height in patch.fine.heights {
+      if height.is_nan() { continue }
+      height = bare.heights[(patch.top + i / width) * bare.grid.columns + patch.left + i % width]
+    }
+  }
+
+  place = place_at(work.main, F64(rng.below(80)) / 10.0, F64(rng.below(60)) / 10.0, 2000.0)
+  margin = 3.01 * F64(1 + rng.below(30))
+  (found, before) = (flags_in(work.mosaic(), place, margin), flags_of(work.main, place, margin))
+  expect (found.edge, found.gap) == (before.edge, before.gap)
+}
+
+test "a gap is found in any of a layer's areas, unless an inset fills it" {
+  main = grid_of(3, 1, 200.0, (column, _) => if column == 1 { F64.nan() } else { 0.0 })
+  (x, y) = each((3, 5), (150, 9), (130, 199))
+  fine =
+    grid_of(200, 200, 1.0, (column, row) => if (column, row) == (x, y) { F64.nan() } else { 0.0 })
+  var work = Patchwork { main, cuts: 200, patches: [Patch { left: 200, top: 0, fine }] }
+  place = place_at(main, 0.5, (F64(y) + 0.5) / 200.0, 0.0)
+  expect flags_in(work.mosaic(), place, 1000.0).gap == F64(100 + x)
+
+  work.patches.push(Patch { left: 200 + x, top: y, fine: grid_of(1, 1, 1.0, (_, _) => 0.0) })
+  expect flags_in(work.mosaic(), place, 1000.0).gap is none
+}
+
+test "a station on a line is in the square to the east or south, wherever the grid is" (seed: u32) {
+  var rng = random.new(seed)
+  (cuts, side, extent) = (2 + rng.below(9), 10 + rng.below(9000), 10.pow(4 + rng.below(7)) * 9)
+  (west, south) = (rng.below(2 * extent) - extent, rng.below(2 * extent) - extent)
+  var main = grid_of(3, 3, meters(side * cuts), (_, _) => 0.0)
+  (main.grid.west, main.grid.south) = (meters(west), meters(south))
+  (left, top) = (rng.below(3 * cuts), rng.below(3 * cuts))
+  patch = Patch { left, top, fine: grid_of(1, 1, meters(side), (_, _) => 0.0) }
+  pieced = Patchwork { main, cuts, patches: [patch] }.mosaic()
+
+  for x in [-1, 0, side - 1, side] {
+    for y in [-1, 0, side - 1, side] {
+      (east, north) = (west + left * side + x, south + (3 * cuts - top) * side - y)
+      place = Place { east: meters(east), north: meters(north), height: 0.0 }
+      expect pieced.surroundings(place).is_on_inset == (0 <= x < side and 0 <= y < side)
+    }
+  }
 }

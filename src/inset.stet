@@ -1,6 +1,6 @@
 // A fine grid that's set into the main one. Each main cell is cut into `cuts` x `cuts` *squares*,
 // and an inset's cells have to be those.
-import ./grid { Grid, Raster }
+import ./grid { Grid, Place, Raster, Viewpoint }
 import ./input { Invalid }
 import ./nearest
 
@@ -70,6 +70,22 @@ fn span(offset: F64, cells: Int, cell_size: F64, side: F64) -> Span {
 
 pub spec fn Inset.is_inside(self, main: Grid, cuts: Cuts) -> Bool {
   @left + @fine.grid.columns <= main.columns * cuts and @top + @fine.grid.rows <= main.rows * cuts
+}
+
+// A place in squares from the main grid's northwest corner. Rounding mustn't move it off a line,
+// since that decides which square it's in.
+pub fn among_squares(main: Grid, cuts: Cuts, place: Place) -> Viewpoint {
+  side = main.cell_size / F64(cuts)
+  Viewpoint {
+    x: in_squares(place.east - main.west, side),
+    y: in_squares(main.north() - place.north, side),
+    height: place.height,
+  }
+}
+
+fn in_squares(meters: F64, side: F64) -> F64 {
+  line = (meters / side).round()
+  if (meters - line * side).abs() <= rounding { line } else { meters / side }
 }
 
 // The inset's mean height above the main cells under it, if that's too much for one datum.

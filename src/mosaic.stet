@@ -4,9 +4,13 @@
 // The first layer is the main grid, with the cells where no inset has a height. Any other cell goes
 // to the layer of the first inset that has a height in it. That layer has all of the cell's
 // squares, each at the height that counts, wherever that comes from.
+import parallel
 import ./area { Area, area_side }
-import ./grid { Grid, Raster }
+import ./gaps { Gaps }
+import ./grid { CellSize, Grid, Place, Raster, Viewpoint }
 import ./inset { Cuts, Inset }
+import ./nearest
+import ./rows { Row, lanes, zeros }
 
 // It's a rectangle of whole main cells, which are each cut into `cuts` x `cuts` of its own. `left`
 // and `top` count its own cells from the main grid's northwest corner.
@@ -97,4 +101,42 @@ pub fn Mosaic.load(self, number: Size, column: Size, row: Size, others: F32, edi
 fn reaches(fitted: Inset, left: Int, top: Int) -> Bool {
   left - fitted.fine.grid.columns < fitted.left < left + area_side
     and top - fitted.fine.grid.rows < fitted.top < top + area_side
+}
+
+// A layer's own gaps, which aren't the cells that it leaves to the others.
+pub fn Mosaic.gaps_of(self, number: Size) -> Gaps {
+  (across, down) = (area.areas_across(@layers[number].grid), area.areas_down(@layers[number].grid))
+  areas = parallel.filled_by(across * down, i => {
+    var square = Area {}
+    @load(number, i % across, i / across, 0.0, edit square)
+    gaps.runs_in(square)
+  })
+
+  Gaps { areas }
+}
+
+// The 16 cells nearest to a station, and its place among them. They're squares if it's on an inset,
+// and otherwise the main grid's cells, as if there were no insets.
+pub data Surroundings { is_on_inset: Bool, heights: Row, view: Viewpoint, cell_size: CellSize }
+
+pub fn Mosaic.surroundings(self, place: Place) -> Surroundings {
+  fine = inset.among_squares(@main.grid, @cuts, place)
+  (own_x, own_y) = (nearest.whole(fine.x.floor()), nearest.whole(fine.y.floor()))
+  is_on_inset = not first_height(@insets, own_x, own_y).is_nan()
+  view = if is_on_inset { fine } else { @main.grid.viewpoint(place) }
+
+  (left, top) = nearest.first_cell(view)
+  var heights = zeros
+  for k in 0..lanes {
+    (x, y) = (left + k % 4, top + k / 4)
+    heights[k] = if is_on_inset { @square_height(x, y) } else { @main.at(x, y) }
+  }
+
+  cell_size = @main.grid.cell_size / (if is_on_inset { F64(@cuts) } else { 1.0 })
+  Surroundings { is_on_inset, heights, view, cell_size }
+}
+
+fn Mosaic.square_height(self, x: Int, y: Int) -> F32 {
+  height = first_height(@insets, x, y)
+  if height.is_nan() { @main.at(x.floor_div(@cuts), y.floor_div(@cuts)) } else { height }
 }
