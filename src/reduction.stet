@@ -5,6 +5,8 @@ import ./flags { Flags, Margin, is_well_inside, least_room }
 import ./gaps { is_clear_of_gaps }
 import ./gravity { Density }
 import ./grid { Grid }
+import ./layered
+import ./mosaic { Mosaic }
 import ./nearest
 import ./survey { Station }
 import ./terrain { Terrain }
@@ -15,8 +17,9 @@ pub data Reduction {
   outcomes: List<Outcome>,  // one for each station, in order
   density: Density,
   is_density_given: Bool,
-  trusted_count: Size,  // the stations that have terrain all around
-  correlation: F64?,    // of their corrected values with height
+  trusted_count: Size,      // the stations that have terrain all around
+  correlation: F64?,        // of their corrected values with height
+  on_insets: Size? = none,  // how many stations stand on one, if there are any insets
 }
 
 // Chooses the density, unless it's given.
@@ -66,7 +69,28 @@ pub fn reduce(
     }
   }
 
-  outcomes = assess_all(ground, terrain, stations, margin)
+  conclude(assess_all(ground, terrain, stations, margin), given)
+}
+
+// The same with insets.
+pub fn reduce_mosaic(
+  pieced: Mosaic,
+  stations: [Station],
+  margin: Margin,
+  given: Density?,
+) -> Reduction {
+  pulls = layered.pulls(pieced, stations)
+  all_gaps = List.filled_by(pieced.layers.size, number => pieced.gaps_of(number))
+  around = parallel.map(stations, station => pieced.surroundings(station.place))
+  outcomes = parallel.filled_by(stations.size, i => Outcome {
+    sample: Sample { station: stations[i], pull: pulls[i] },
+    flags: flags.assess_in_mosaic(pieced, all_gaps, around[i], stations[i].place, margin),
+  })
+
+  Reduction { ..conclude(outcomes, given), on_insets: around.count(own => own.is_on_inset) }
+}
+
+fn conclude(take outcomes: List<Outcome>, given: Density?) -> Reduction {
   trusted = trusted_samples(outcomes)
   rock = given else density.choose(trusted)
   Reduction {

@@ -1,4 +1,5 @@
 import ./landscapes { Ground, place_at }
+import ./patchworks { Patch, Patchwork }
 import ./plain
 
 fn reduce_on(ground: Ground, stations: [Station], margin: Margin, given: Density?) -> Reduction {
@@ -62,4 +63,30 @@ test "if every station is near the edge, a density has to be given" {
   reduction = reduce_on(hills(), inner_stations(hills()), 1000.0, 2.0)
   expect (reduction.density, reduction.trusted_count) == (2.0, 0)
   expect reduction.correlation is none
+}
+
+test "filling a gap lets a station help choose the density, and one by the edge still can't" {
+  ground = hills()
+  stations =
+    inner_stations(ground) + [station_at(ground, 19, 9), station_at(ground, 4, 15, error: 500.0)]
+  width = each(1, 2)
+  patches = [
+    Patch {
+      left: 44,
+      top: 16,
+      fine: landscapes.grid_of(width, 2, 10.0, (_, _) => stations[4].place.height),
+    },
+    Patch {
+      left: 8,
+      top: 30,
+      fine: landscapes.grid_of(2, 2, 10.0, (_, _) => stations[5].place.height),
+    },
+  ]
+
+  reduction =
+    reduce_mosaic(Patchwork { main: ground, cuts: 2, patches }.mosaic(), stations, 100.0, none)
+  expect reduction.outcomes.map(outcome => outcome.flags.lacks_terrain())
+    == [false, false, false, false, width == 1, true]
+  expect (reduction.trusted_count, reduction.on_insets) == (3 + width, some(1))
+  expect reduction.density.is_near(2.3, 0.001)
 }

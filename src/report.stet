@@ -115,11 +115,17 @@ fn summary(reduced: Reduction) -> Text {
   }
 
   correlation = if reduced.correlation is some(r) { fixed(r, 3) } else { "undefined" }
+  insets = if reduced.on_insets is some(count) {
+    "Insets give the ground under {count.with_commas()} of {total}\n"
+  } else {
+    ""
+  }
+
   """
     Density: {fixed(reduced.density, 3)} g/cm3, {source}
     Correlation of corrected gravity with height: {correlation}
     Terrain corrections match a plain sum within 0.1% + {fixed(reduced.density / 1000.0, 4)} mGal
-
+    {insets}
     """
 }
 

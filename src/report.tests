@@ -171,3 +171,10 @@ test "both counts in the density's line have commas" {
   expect summary(large_survey()).lines()[0]
     == "Density: 2.500 g/cm3, chosen from 46,063 of 50,000 stations"
 }
+
+test "a fourth line counts the stations on insets, if there are insets" {
+  expect summary(large_survey()).lines().size == 3
+  (count, shown) = each((0, "0"), (1250, "1,250"))
+  expect summary(Reduction { ..large_survey(), on_insets: count })
+    == "{summary(large_survey())}Insets give the ground under {shown} of 50,000 stations\n"
+}
