@@ -1,16 +1,18 @@
-// The command: reads the three files, and prints the report.
+// The command: reads the survey and its grids, and prints the report.
 import cli
 import cores
 import io
 import system
-import ./ascii_grid
+import ./ascii_grid { Source }
 import ./density { NoDensity }
 import ./flags { Margin }
 import ./format { fixed }
 import ./gravity { Density }
-import ./grid { Grid }
+import ./grid { Grid, Raster }
 import ./input { Invalid }
-import ./reduction
+import ./inset { Inset }
+import ./mosaic { Mosaic }
+import ./reduction { Reduction }
 import ./report
 import ./scan
 import ./survey { Station, Survey }
@@ -18,17 +20,19 @@ import ./terrain { Terrain }
 
 // Removes the pull of the surrounding terrain from gravity readings.
 data Options {
-  stations: cli.File,       // CSV with station, easting, northing and height, in meters
-  readings: cli.File,       // CSV with station and gravity, in mGal
-  grid: cli.File,           // elevations in the Esri ASCII format (.asc), in meters
+  stations: cli.File,  // CSV with station, easting, northing and height, in meters
+  readings: cli.File,  // CSV with station and gravity, in mGal
+  grid: cli.File,  // elevations in the Esri ASCII format (.asc), in meters
+  insets: List<cli.File>,  // a finer grid to set into GRID. Where several overlap, the first counts
   margin: Margin = 1000.0,  // flag stations within this many meters of the grid's edge or a gap
-  density: Density?,        // use this density, in g/cm3, and don't choose one
+  density: Density?,  // use this density, in g/cm3, and don't choose one
 }
 
 Options is cli.Cli {
   stations as "STATIONS"
   readings as "READINGS"
   grid as "GRID"
+  insets as "--inset FILE"
   margin as "--margin METERS"
   density as "--density DENSITY"
 }
@@ -66,13 +70,13 @@ fn load_survey(options: Options) -> Survey {
 }
 
 // A plain file is read in pieces. A pipe is read whole, and so is a file that changes meanwhile.
-fn sum_terrain(file: cli.File, stations: [Station]) -> (Grid, Terrain) {
+fn read_grid<T: Owned>(file: cli.File, use: fn(take Source) -> T fails Invalid | io.Error) -> T {
   {
     if io.stat(file.path()) is some(stat) and stat.kind is :file and stat.size > 0 {
-      if sum_in_pieces(file.path(), stations) is some(found) { return found }
+      if read_in_pieces(file.path(), use) is some(found) { return found }
     }
 
-    sum_from(:memory(io.read(file.path())), stations)
+    use(:memory(io.read(file.path())))
   } catch e {
     fail match e {
       Invalid(problem) => Failure { exit_code: 1, message: "{file.text()}: {problem.message}" }
@@ -82,12 +86,12 @@ fn sum_terrain(file: cli.File, stations: [Station]) -> (Grid, Terrain) {
 }
 
 // It's none if the file changed.
-fn sum_in_pieces(path: Path, stations: [Station]) -> (Grid, Terrain)? {
+fn read_in_pieces<T: Owned>(path: Path, use: fn(take Source) -> T fails Invalid | io.Error) -> T? {
   watched = io.open(path)
   {
     var problem: Invalid? = none
     found = watched.fail_if_changed(() => {
-      some(sum_from(:file(io.open(path)), stations)) catch Invalid(e) {
+      some(use(:file(io.open(path)))) catch Invalid(e) {
         problem = e
         none
       }
@@ -100,7 +104,7 @@ fn sum_in_pieces(path: Path, stations: [Station]) -> (Grid, Terrain)? {
   }
 }
 
-fn sum_from(take source: ascii_grid.Source, stations: [Station]) -> (Grid, Terrain) {
+fn sum_from(take source: Source, stations: [Station]) -> (Grid, Terrain) {
   claim every heights: List<F32> {
     if succeeds and terrain.are_passes_right(heights) {
       result.1.gaps.has_all(result.0, heights) and every i, station in stations {
@@ -112,6 +116,43 @@ fn sum_from(take source: ascii_grid.Source, stations: [Station]) -> (Grid, Terra
   file = ascii_grid.open(source)
   ground = file.ground
   (ground, terrain.sum(ground, stations, plan => scan.all_areas(file, plan)))
+}
+
+fn read_raster(file: cli.File) -> Raster {
+  read_grid(file, source => ascii_grid.open(source).read_all())
+}
+
+fn load_mosaic(options: Options) -> Mosaic {
+  require not options.insets.is_empty()
+
+  regional = read_raster(options.grid)
+  var chosen: inset.Cuts? = none, insets = List<Frozen<Inset>>()
+  for file in options.insets {
+    fine = read_raster(file)
+    cuts = chosen else naming(file, () => inset.choose_cuts(regional.grid, fine.grid))
+    insets.push(Frozen.of(naming(file, () => inset.fit(regional.grid, cuts, fine))))
+    chosen = cuts
+  }
+
+  cuts = chosen else panic("the first inset has chosen")
+  for i, file in options.insets {
+    if insets[i].datum_error(regional, cuts) is some(mean) {
+      io.print_error(
+        "terrain-correct: warning: {file.text()}: its mean height above the main grid is {fixed(mean, 1)} m. Check that both have the same datum"
+      )
+    }
+  }
+
+  Mosaic(regional, cuts, insets)
+}
+
+fn reduce_survey(options: Options, stations: [Station]) -> Reduction {
+  if not options.insets.is_empty() {
+    return reduction.reduce_mosaic(load_mosaic(options), stations, options.margin, options.density)
+  }
+
+  (ground, sums) = read_grid(options.grid, source => sum_from(source, stations))
+  reduction.reduce(ground, sums, stations, options.margin, options.density)
 }
 
 fn to_text(contents: [u8]) -> Str { contents.utf8() else fail Invalid("it isn't UTF-8 text") }
@@ -140,18 +181,18 @@ fn run(options: Options) {
   }
 
   claim before report.write(reduced, _, _, _) {
-    last reduction.reduce returned found and identical(found, reduced)
+    if options.insets.is_empty() {
+      last reduction.reduce returned found and identical(found, reduced)
+    } else {
+      last reduction.reduce_mosaic returned found and identical(found, reduced)
+    }
   }
 
   claim if succeeds { report.write called }
 
   choose_pages(options.grid)
   Survey { names, stations } = load_survey(options)
-  (ground, sums) = sum_terrain(options.grid, stations)
-
-  reduced = reduction.reduce(
-    ground, sums, stations, options.margin, options.density,
-  ) catch problem {
+  reduced = reduce_survey(options, stations) catch NoDensity(problem) {
     reason = explain(problem, options.margin)
     fail Failure {
       exit_code: 1,

@@ -206,31 +206,184 @@ table Rewrite | before: Text               | after: Text {
   damaged     | hill                       | moved(hill.replace("130", "13O"))
 }
 
-fn moved(contents: Str) -> Text { contents.replace("xllcorner 0", "xllcorner 9") }
+fn moved(contents: Str) -> Text { contents.replace("xllcorner 0", "xllcorner -100") }
 
 test "a grid that changes while it's being read is read again, whole" with scenarios {
+  with_tool(() => expect_read_again(each(Rewrite.all), "{files} --margin 100 --density 2"))
+}
+
+test "and so is an inset" with scenarios {
   with_tool(() => {
-    (rewrite, command) = (each(Rewrite.all), "{files} --margin 100 --density 2")
-    write_file("hill.asc", rewrite.after)
-    expected = run_command(command)
+    write_file("wide.asc", asc(-200.0, 0.0, 200.0, ["100 100 100 100 100"; 3]))
+    command = "stations.csv readings.csv wide.asc --inset hill.asc --density 2"
+    expect_read_again(each(Rewrite.all), command)
+  })
+}
 
-    for operation in 1..100 {
-      write_file("hill.asc", rewrite.before)
-      (result, rewritten) = sim.pause_at_file_operation(
-        operation,
-        1m,
-        () => run_command(command),
-        _ => write_file("hill.asc", rewrite.after),
-      )
+fn expect_read_again(rewrite: Rewrite, command: Str) {
+  write_file("hill.asc", rewrite.after)
+  expected = run_command(command)
 
-      if rewritten is none {
-        expect operation > 10 and result != expected
-        return
-      }
+  for operation in 1..100 {
+    write_file("hill.asc", rewrite.before)
+    (result, rewritten) = sim.pause_at_file_operation(
+      operation,
+      1m,
+      () => run_command(command),
+      _ => write_file("hill.asc", rewrite.after),
+    )
 
-      expect result == expected
+    if rewritten is none {
+      expect operation > 10 and result != expected
+      return
     }
 
-    panic("the command takes fewer file operations")
+    expect result == expected
+  }
+
+  panic("the command takes fewer file operations")
+}
+
+fn asc(west: F64, south: F64, cell_size: F64, rows: [Str]) -> Text {
+  size = "ncols {rows[0].words().count()}\nnrows {rows.size}"
+  "{size}\nxllcorner {west}\nyllcorner {south}\ncellsize {cell_size}\nNODATA_value -9999\n{rows.join("\n")}\n"
+}
+
+const region = asc(0.0, 0.0, 100.0, ["500 520 540 560", "510 530 550 570", "520 540 560 580"])
+
+fn write_survey(places: Str, values: Str, grid_text: Str = region) {
+  write_file("stations.csv", "station,easting,northing,height\n{places}\n")
+  write_file("readings.csv", "station,gravity\n{values}\n")
+  write_file("grid.asc", grid_text)
+}
+
+fn write_two_stations() {
+  write_survey("A,137,162,527.21\nB,262,162,550", "A,4100.458\nB,4098.4")
+}
+
+// Each inset is a file's name and its text.
+fn run_insets(insets: [(Str, Text)], options: Str = "--density 2.67") -> CommandResult {
+  var command = "stations.csv readings.csv grid.asc --margin 100 {options}"
+  for (name, text) in insets {
+    write_file(name, text)
+    command.add(" --inset {name}")
+  }
+
+  run_command(command)
+}
+
+const inset_report: Str = embed "../test/golden/inset.txt"
+
+test "an inset may cover parts of cells, and a station that's off it keeps its flags"
+    with scenarios {
+  with_tool(() => {
+    write_two_stations()
+    fine =
+      asc(100.0, 125.0, 25.0, ["520 525 530 535 540", "522 527 532 537 542", "525 530 535 540 545"])
+    expect run_insets([("fine.asc", fine)]) == CommandResult { stdout: inset_report }
+  })
+}
+
+const filled_report: Str = embed "../test/golden/filled.txt"
+
+test "an inset fills one gap and half of another, and its own gap flags nobody" with scenarios {
+  with_tool(() => {
+    write_survey(
+      "A,125,160,7.2\nB,280,160,14.88\nC,430,160,23.96\nD,520,160,27.92",
+      "A,4103.26\nB,4101.924\nC,4099.708\nD,4099.116",
+      asc(0.0, 0.0, 100.0, [
+        "0 5 10 15 20 25 30",
+        "5 -9999 15 20 25 -9999 35",
+        "10 15 20 25 30 35 40",
+      ]),
+    )
+    fine = asc(100.0, 100.0, 50.0, ["7 10 13 -9999 18 21 24 26 28", "9 12 15 17 20 23 25 28 31"])
+    expect run_insets([("fine.asc", fine)], "") == CommandResult { stdout: filled_report }
+  })
+}
+
+const overlap_report: Str = embed "../test/golden/overlap.txt"
+
+test "where insets overlap, the first that has a height counts" with scenarios {
+  with_tool(() => {
+    write_survey("A,170,130,534.06\nB,230,130,548", "A,4100.488\nB,4098.4")
+    west = asc(100.0, 100.0, 50.0, ["526 -9999", "528 534"])
+    east = asc(150.0, 100.0, 50.0, ["532 544 552", "560 548 556"])
+    expect run_insets([("west.asc", west), ("east.asc", east)])
+      == CommandResult { stdout: overlap_report }
+  })
+}
+
+const datum_report: Str = embed "../test/golden/datum.txt"
+
+fn datum_warning(name: Str, mean: Str) -> Text {
+  "terrain-correct: warning: {name}: its mean height above the main grid is {mean} m. Check that both have the same datum\n"
+}
+
+test "an inset with another datum gets a warning, even if it's overridden" with scenarios {
+  with_tool(() => {
+    write_survey("A,120,150,575.01\nB,150,150,569.98", "A,4100.498\nB,4098.404")
+    header = "ncols 3\nnrows 3\nxllcenter 116.6667\nyllcenter 116.6667\ncellsize 33.3333\n"
+    drone = header + "575 577 579\n".repeat(3)
+    expect run_insets([("drone.asc", drone)])
+      == CommandResult { stdout: datum_report, stderr: datum_warning("drone.asc", "47.0") }
+
+    low = header + "517.7 517.7 517.7\n".repeat(3)
+    expect run_insets([("drone.asc", drone), ("low.asc", low)]) == CommandResult {
+      stdout: datum_report,
+      stderr: datum_warning("drone.asc", "47.0") + datum_warning("low.asc", "-12.3"),
+    }
+
+    no_density = run_insets([("low.asc", low)], "")
+    expect no_density.exit_code == 1
+    expect no_density.stderr.starts_with(datum_warning("low.asc", "-12.3"))
+  })
+}
+
+fn four_squares(west: F64, cell_size: F64) -> Text {
+  asc(west, 100.0, cell_size, ["526 532", "528 534"])
+}
+
+test "an inset that doesn't fit is refused" with scenarios {
+  with_tool(() => {
+    write_two_stations()
+    expect run_insets([("shifted.asc", four_squares(110.0, 50.0))]) == refusal(
+      1,
+      "shifted.asc: it doesn't line up with the main grid: its sides have to be a whole number of its cells from the main grid's",
+    )
+
+    expect run_insets([("over.asc", four_squares(350.0, 50.0))])
+      == refusal(1, "over.asc: it reaches outside the main grid")
+
+    expect run_insets([
+      ("first.asc", four_squares(100.0, 50.0)),
+      ("second.asc", four_squares(200.0, 25.0)),
+    ])
+      == refusal(
+        1,
+        "second.asc: its cell size is wrong: it's 25 m, and has to be 50 m, which is 1/2 of the main grid's",
+      )
+
+    expect run_insets([("same.asc", region)]) == refusal(
+      1,
+      "same.asc: its cell size is wrong: 100 m isn't the main grid's 100 m divided by a whole number from 2 to 200",
+    )
+  })
+}
+
+test "a damaged inset is refused as any grid is, and so is a damaged grid under it" with scenarios {
+  with_tool(() => {
+    write_two_stations()
+    marked = asc(100.0, 100.0, 50.0, ["526 532 544", "528 -9999 548"])
+      .replace("value -9999", "value -32768")
+    expect run_insets([("fine.asc", marked)])
+      == refusal(1, "fine.asc: line 8: \"-9999\" {stray_mark}")
+    expect run_insets([("fine.asc", asc(100.0, 100.0, 50.0, ["-9999"]))])
+      == refusal(1, "fine.asc: every cell is a gap")
+    expect run_insets([], "--inset x") == refusal(2, "x: no such file or folder")
+
+    write_file("grid.asc", region.replace(" 570", ""))
+    expect run_insets([("fine.asc", four_squares(100.0, 50.0))])
+      == refusal(1, "grid.asc: line 8: it has 3 heights, but needs 4 (ncols)")
   })
 }
