@@ -14,18 +14,33 @@ const batch_areas = 64
 // Each station's whole pull, in meters.
 pub fn pulls(pieced: Mosaic, stations: [Station]) -> List<F64> {
   var totals = List.filled(stations.size, 0.0)
-  for number, layer in pieced.layers {
-    ground = layer.grid
-    portion = portion_of(number, pieced.layers.size)
-    sums = terrain.sum(ground, stations, plan => all_areas(pieced, number, plan), portion: portion)
-    totals.parallel_each((i, edit total) => {
-      view = ground.viewpoint(stations[i].place)
-      near = nearest.weigh(sums.nearest_cells(i), view, ground.cell_size)
-      total += near.total(view) + sums.outer_pull(i)
-    })
+  for number in 0..pieced.layers.size {
+    found = layer_pulls(pieced, number, stations, portion_of(number, pieced.layers.size))
+    for i, edit total in totals { total += found[i] }
   }
 
   totals
+}
+
+fn layer_pulls(pieced: Mosaic, number: Size, stations: [Station], portion: F64) -> List<F64> {
+  ground = pieced.layers[number].grid
+  var found =
+    terrain.sum_from_afar(ground, stations, plan => all_areas(pieced, number, plan), portion)
+  var rest = List<Size>()
+  for i, pull in found {
+    if pull.is_nan() { rest.push(i) }
+  }
+
+  if rest.is_empty() { return found }
+  close = rest.map(i => stations[i])
+  sums = terrain.sum(ground, close, plan => all_areas(pieced, number, plan), portion: portion)
+  for j, i in rest {
+    view = ground.viewpoint(close[j].place)
+    near = nearest.weigh(sums.nearest_cells(j), view, ground.cell_size)
+    found[i] = near.total(view) + sums.outer_pull(j)
+  }
+
+  found
 }
 
 // The main grid has half of the absolute tolerance, and the other layers share the rest.

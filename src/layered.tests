@@ -53,6 +53,13 @@ test "the tolerance holds for the whole sum, however many insets there are" {
   expect_plain_sums(Patchwork { main, cuts: 9, patches }, [place_at(main, 9.7, 4.2, 2000.0)])
 }
 
+test "a rough inset counts in full at any distance" {
+  main = grid_of(100, 2, 100.0, (_, _) => 0.0)
+  needles = grid_of(33, 17, 10.0, (x, y) => if (x + y) % 7 == 0 { 9000.0 } else { 0.0 })
+  work = Patchwork { main, cuts: 10, patches: [Patch { left: 4, top: 1, fine: needles }] }
+  expect_plain_sums(work, [99.0, 2.0, 16.9, 30.0, 16.7, 9.0].map(x => place_at(main, x, 0.7, 0.0)))
+}
+
 test "the layers' portions make up no more than the tolerance" (count: u8) {
   expect List.filled_by(Int(count), number => portion_of(number, Int(count))).sum() < 1.000_001
 }

@@ -5,7 +5,7 @@
 // fails has its distant blocks summed again more finely. If that isn't enough, it gets another pass
 // over the grid.
 import ./area
-import ./coarse { Group, Walker, Zone, has_area }
+import ./coarse { Group, Observer, Walker, Zone, has_area }
 import ./gaps { Gaps }
 import ./grid { Grid, Viewpoint }
 import ./nearest { Corner }
@@ -238,6 +238,66 @@ fn finish_chunk(plan: Plan, tally: Tally, first: Size, edit pulls: [F64]) {
     waiting.retain(i => pulls[i].is_nan() and spares[i] >= least)
     share *= tightening
   }
+}
+
+// No grid has an area here, so a station with this zone takes all of the grid as distant blocks.
+const no_zone = Zone<u32> { west: 1 << 24, east: 1 << 24, north: 1 << 24, south: 1 << 24 }
+
+// A much quicker `sum` for the stations that are far outside the grid, as most are for an inset.
+// Returns each one's whole pull. It's a NaN for a station that needs `sum`.
+pub fn sum_from_afar<E>(
+  ground: Grid,
+  stations: [Station],
+  scan: fn(Plan) -> Tally fails E,
+  portion: F64,
+) -> List<F64> {
+  var tally = take_pass(Plan(ground, [], 1, certain), scan)
+  if not tally.is_complete() { panic("a pass visits every area") }
+  tally.whole.merge(ground.cell_size)
+  var pulls = List.filled(stations.size, F64.nan())
+  pulls.parallel_chunks(4 * chunk_size, (first, edit chunk) => {
+    walk_from_afar(ground, tally.whole, stations[first..first + chunk.size], portion, edit chunk)
+  })
+
+  pulls
+}
+
+fn walk_from_afar(
+  ground: Grid,
+  whole: Pyramid,
+  stations: [Station],
+  portion: F64,
+  edit pulls: [F64],
+) {
+  require pulls.size == stations.size
+
+  var walker = Walker()
+  for first in 0..stations.size by lanes {
+    var group = Group(), is_far = [false; lanes]
+    count = min(lanes, stations.size - first)
+    for k in 0..count {
+      view = ground.viewpoint(stations[first + k].place)
+      is_far[k] = is_far_outside(ground, view)
+      if is_far[k] { group.set(k, observer_at(view), certain.absolute, no_zone) }
+    }
+
+    distant = walker.sum(whole, ground.cell_size, certain.relative, group)
+    for k in 0..count {
+      is_done = is_far[k] and is_settled(distant[k], portion)
+      pulls[first + k] = if is_done { max(distant[k].pull, 0.0) } else { F64.nan() }
+    }
+  }
+}
+
+inline fn observer_at(view: Viewpoint) -> Observer { Observer(view.x, view.y, F32(view.height)) }
+
+// The distant blocks are then no nearer than they are beyond a zone.
+inline fn is_far_outside(ground: Grid, view: Viewpoint) -> Bool {
+  room = F64(area.area_side)
+  view.x < -room
+    or view.y < -room
+    or view.x > F64(ground.columns) + room
+    or view.y > F64(ground.rows) + room
 }
 
 fn spare(part: Sum, portion: F64) -> F64 {

@@ -219,6 +219,36 @@ test "sums that are settled within their portions are within the tolerance toget
   expect is_within_tolerance(pull, pull - error)
 }
 
+test "a sum from afar matches the plain one, or is left undone" (
+  kind: Landscape,
+  scale: Scale,
+  seed: u32,
+) {
+  var rng = random.new(seed)
+  ground =
+    landscapes.make(kind, 1 + rng.below(140), 1 + rng.below(3), scale.cell_size, scale.relief, seed)
+  places = List.filled_by(18, _ => {
+    place_at(ground, rng.float() * 900.0 - 400.0, rng.float() * 400.0 - 200.0, 2000.0)
+  })
+
+  pulls = sum_from_afar(ground.grid, stations_at(places), plan => ground.scan(plan), 0.01)
+  for i in [0, 15, 17] {
+    exact = plain.total_pull(ground, places[i])
+    expect pulls[i].is_nan() or pulls[i].is_near(exact, 0.001 * exact + 0.00149)
+  }
+}
+
+test "only a station that's far outside the grid, on any side, is summed from afar" {
+  ground = landscapes.make(:hills, 40, 20, 10.0, 300.0, 1)
+  spots = [(-900.0, 9.0), (940.0, 9.0), (9.0, -900.0), (9.0, 920.0), (9.0, 9.0), (-127.0, 147.0)]
+  places = List.filled_by(2100, i => place_at(ground, spots[i % 6].0, spots[i % 6].1, 0.0))
+  pulls = sum_from_afar(ground.grid, stations_at(places), plan => ground.scan(plan), 1.0)
+  exact = places[..4].map(place => plain.total_pull(ground, place))
+  for i, pull in pulls {
+    expect if i % 6 < 4 { pull.is_near(exact[i % 6], 0.001 * pull) } else { pull.is_nan() }
+  }
+}
+
 // The grid is one area, so nothing is beyond the zone, and all of the error is the zone's.
 test "a zone that's summed too roughly is noticed, and summed again" {
   ground = landscapes.make(each(Landscape.noise, :spikes, :checkers), 128, 40, 10.0, 900.0, 5)
