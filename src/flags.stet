@@ -90,13 +90,14 @@ pub fn assess_in_mosaic(
   }
 }
 
-fn room_needed(margin: Margin) -> F64 {
+fn room_needed(margin: Margin) -> Margin {
   if margin > distance_rounding { margin - distance_rounding } else { margin }
 }
 
-fn close_gap(pieced: Mosaic, gaps: [Gaps], place: Place, needed: F64) -> F64? {
+fn close_gap(pieced: Mosaic, gaps: [Gaps], place: Place, needed: Margin) -> F64? {
   var least: F64? = none
   for number, layer in pieced.layers {
+    proof view_is_in_range(layer.grid, place)
     if gaps[number].within(layer.grid, layer.grid.viewpoint(place), needed) is some(meters) {
       least = min(meters, least else meters)
     }

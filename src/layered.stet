@@ -50,6 +50,8 @@ fn portion_of(number: Size, count: Size) -> F64 {
 
 // To a layer's sum, the other layers' cells are gaps.
 fn all_areas(pieced: Mosaic, number: Size, plan: Plan) -> Tally {
+  require plan.ground == pieced.layers[number].grid
+
   across = area.areas_across(plan.ground)
   count = across * area.areas_down(plan.ground)
   var tally = Tally(plan)

@@ -79,6 +79,10 @@ inline fn first_height(insets: [Frozen<Inset>], x: Int, y: Int) -> F32 {
 // Fills one of a layer's areas. A cell that belongs to another layer gets the height `others`.
 pub fn Mosaic.load(self, number: Size, column: Size, row: Size, others: F32, edit square: Area) {
   proved require square.is_padded()
+  claim square.is_padded(),
+    square.is_on(@layers[number].grid),
+    square.column == column,
+    square.row == row
 
   layer = @layers[number]
   square.move_to(layer.grid, column, row)
