@@ -32,6 +32,8 @@ pub data Raster { grid: Grid, heights: List<F32> } where heights.size == grid.co
 
 // Like a gap, all that's beyond the grid is a NaN.
 pub inline fn Raster.at(self, column: Int, row: Int) -> F32 {
+  claim identical(result, @grid.height_at(@heights, column, row))
+
   if 0 <= column < @grid.columns and 0 <= row < @grid.rows {
     @heights[row * @grid.columns + column]
   } else {

@@ -68,7 +68,7 @@ fn span(offset: F64, cells: Int, cell_size: F64, side: F64) -> Span {
   Span { start: nearest.whole(start), miss: max(near.abs(), far.abs()) }
 }
 
-pub spec fn Inset.is_inside(self, main: Grid, cuts: Cuts) -> Bool {
+pub fn Inset.is_inside(self, main: Grid, cuts: Cuts) -> Bool {
   @left + @fine.grid.columns <= main.columns * cuts and @top + @fine.grid.rows <= main.rows * cuts
 }
 

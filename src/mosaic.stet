@@ -12,6 +12,8 @@ import ./inset { Cuts, Inset }
 import ./nearest
 import ./rows { Row, lanes, zeros }
 
+part proofs/mosaic
+
 // It's a rectangle of whole main cells, which are each cut into `cuts` x `cuts` of its own. `left`
 // and `top` count its own cells from the main grid's northwest corner.
 pub data Layer { grid: Grid, cuts: Int where it >= 1, left: Size, top: Size }
@@ -20,14 +22,23 @@ pub type Mosaic {
   pub readonly main: Raster,
   pub readonly cuts: Cuts,
   pub readonly layers: List<Layer>,
-  insets: List<Frozen<Inset>>,
+  pub readonly insets: List<Frozen<Inset>>,
   owners: List<u32>,  // the layer of each main cell
 }
+  claim are_layers(@layers, @main.grid, @cuts)
+  claim are_owners(@owners, @layers, @main.grid, @cuts),
+    are_taken(@insets, @owners, @main.grid, @cuts)
 
 pub fn Mosaic.new(take main: Raster, cuts: Cuts, take insets: List<Frozen<Inset>>) -> Mosaic {
+  require insets.all(fitted => fitted.is_inside(main.grid, cuts))
+  claim identical(result.main, old main), result.cuts == cuts, identical(result.insets, old insets)
+
   var layers = [Layer { grid: main.grid, cuts: 1, left: 0, top: 0 }].list()
   var owners = List.filled(main.heights.size, u32(0))
-  for fitted in insets {
+  for i, fitted in insets {
+    invariant are_layers(layers, main.grid, cuts), are_owners(owners, layers, main.grid, cuts)
+    invariant are_taken(insets[..i], owners, main.grid, cuts)
+
     if take_cells(fitted, main.grid, cuts, u32(layers.size), edit owners) {
       layers.push(layer_around(fitted, main.grid, cuts))
     }
@@ -39,10 +50,23 @@ pub fn Mosaic.new(take main: Raster, cuts: Cuts, take insets: List<Frozen<Inset>
 // Gives a layer the first one's cells in which the inset has a height. Returns whether there are
 // any.
 fn take_cells(fitted: Inset, main: Grid, cuts: Cuts, number: u32, edit owners: [u32]) -> Bool {
+  proved require number > 0, fitted.is_inside(main, cuts)
+  claim has_taken(fitted, owners, main, cuts, fitted.fine.grid.rows, 0)
+  claim are_given(old owners, owners, number, fitted, main, cuts), result or owners == old owners
+
   var has_cells = false
   for row in 0..fitted.fine.grid.rows {
+    invariant has_taken(fitted, owners, main, cuts, row, 0)
+    invariant are_given(old owners, owners, number, fitted, main, cuts),
+      has_cells or owners == old owners
+
     for column in 0..fitted.fine.grid.columns {
-      cell = (fitted.top + row) / cuts * main.columns + (fitted.left + column) / cuts
+      invariant has_taken(fitted, owners, main, cuts, row, column)
+      invariant are_given(old owners, owners, number, fitted, main, cuts),
+        has_cells or owners == old owners
+
+      cell = cell_under(main, cuts, fitted.left + column, fitted.top + row)
+      proof cell_is_under_inset(fitted, main, cuts, fitted.left + column, fitted.top + row)
       if owners[cell] == 0 and not fitted.fine.at(column, row).is_nan() {
         (owners[cell], has_cells) = (number, true)
       }
@@ -52,7 +76,21 @@ fn take_cells(fitted: Inset, main: Grid, cuts: Cuts, number: u32, edit owners: [
   has_cells
 }
 
+// The index of the main cell that has a square.
+inline fn cell_under(main: Grid, cuts: Size, x: Size, y: Size) -> Size {
+  require cuts > 0
+  claim result == cell_of(main, cuts, x, y)
+
+  y / cuts * main.columns + x / cuts
+}
+
 fn layer_around(fitted: Inset, main: Grid, cuts: Cuts) -> Layer {
+  proved require fitted.is_inside(main, cuts)
+  claim result.is_cut_from(main, cuts)
+  claim every x: Size, y: Size {
+    if is_under(fitted, cuts, x, y) { result.has(x, y) }
+  }
+
   (west, east) = (fitted.left / cuts, (fitted.left + fitted.fine.grid.columns).ceil_div(cuts))
   (north, south) = (fitted.top / cuts, (fitted.top + fitted.fine.grid.rows).ceil_div(cuts))
   squares = Grid {
@@ -68,9 +106,16 @@ fn layer_around(fitted: Inset, main: Grid, cuts: Cuts) -> Layer {
 
 // A square's height in the first inset that has one, or else a NaN.
 inline fn first_height(insets: [Frozen<Inset>], x: Int, y: Int) -> F32 {
-  for fitted in insets {
+  claim identical(result, inset_height(insets, x, y))
+
+  for i, fitted in insets {
+    invariant inset_height(insets[..i], x, y).is_nan()
+
     height = fitted.fine.at(x - fitted.left, y - fitted.top)
-    if not height.is_nan() { return height }
+    if not height.is_nan() {
+      proof first_counts(insets, i + 1, x, y)
+      return height
+    }
   }
 
   F32.nan()
@@ -83,20 +128,31 @@ pub fn Mosaic.load(self, number: Size, column: Size, row: Size, others: F32, edi
     square.is_on(@layers[number].grid),
     square.column == column,
     square.row == row
+  claim @has_loaded(number, others, square, area_side, 0)
 
   layer = @layers[number]
   square.move_to(layer.grid, column, row)
   (left, top) = (layer.left + column * area_side, layer.top + row * area_side)
   nearby = @insets.filter(fitted => number > 0 and reaches(fitted, left, top))
   for y in 0..square.depth {
+    invariant square.is_padded(), @has_loaded(number, others, square, y, 0)
+
     for x in 0..square.width {
-      cell = (top + y) / layer.cuts * @main.grid.columns + (left + x) / layer.cuts
+      invariant square.is_padded(), @has_loaded(number, others, square, y, x)
+
+      cell = cell_under(@main.grid, layer.cuts, left + x, top + y)
       square.cells[y * area_side + x] = if @owners[cell] == number {
         height = first_height(nearby, left + x, top + y)
         if height.is_nan() { @main.heights[cell] } else { height }
       } else {
         others
       }
+
+      proof nearby_insets_suffice(@insets, number, left, top, left + x, top + y)
+      prove identical(
+        square.cells[y * area_side + x],
+        @layer_height(number, column * area_side + x, row * area_side + y, others),
+      )
     }
   }
 }
@@ -141,6 +197,75 @@ pub fn Mosaic.surroundings(self, place: Place) -> Surroundings {
 }
 
 fn Mosaic.square_height(self, x: Int, y: Int) -> F32 {
+  claim identical(result, @height_at(x, y))
+
   height = first_height(@insets, x, y)
   if height.is_nan() { @main.at(x.floor_div(@cuts), y.floor_div(@cuts)) } else { height }
+}
+
+// The rest says what's claimed of the layers. proofs/mosaic.stet has the reasons.
+
+spec fn own_height(fitted: Inset, x: Int, y: Int) -> F32 {
+  fitted.fine.grid.height_at(fitted.fine.heights, x - fitted.left, y - fitted.top)
+}
+
+// A later inset only counts where the earlier ones have no height.
+spec fn inset_height(insets: [Frozen<Inset>], x: Int, y: Int) -> F32 {
+  last = insets.last() else return F32.nan()
+  earlier = inset_height(insets[..insets.size - 1], x, y)
+  if earlier.is_nan() { own_height(last, x, y) } else { earlier }
+}
+
+spec fn Mosaic.main_height(self, x: Int, y: Int) -> F32 {
+  @main.grid.height_at(@main.heights, x.floor_div(@cuts), y.floor_div(@cuts))
+}
+
+// The height that counts for a square.
+spec fn Mosaic.height_at(self, x: Int, y: Int) -> F32 {
+  height = inset_height(@insets, x, y)
+  if height.is_nan() { @main_height(x, y) } else { height }
+}
+
+// What `load` gives one of a layer's own cells.
+pub spec fn Mosaic.layer_height(self, number: Int, column: Int, row: Int, others: F32) -> F32 {
+  opaque
+  layer = @layers.get(number) else return F32.nan()
+  (x, y) = (layer.left + column, layer.top + row)
+  if not layer.has(x, y) { return F32.nan() }
+  if @owners.get(cell_of(@main.grid, layer.cuts, x, y)) is not some(owner) or owner != number {
+    return others
+  }
+
+  if number == 0 { @main.grid.height_at(@main.heights, x, y) } else { @height_at(x, y) }
+}
+
+// The same for the layer's cell that has a square.
+spec fn Mosaic.height_in(self, number: Int, x: Size, y: Size, others: F32) -> F32 {
+  layer = @layers.get(number) else return F32.nan()
+  (column, row) = if number == 0 { (x / @cuts, y / @cuts) } else { (x - layer.left, y - layer.top) }
+  @layer_height(number, column, row, others)
+}
+
+// One layer has the square, at the height that counts. To the sums of all the others it's a gap.
+pub proof fn Mosaic.has_square_once(self, x: Size, y: Size) {
+  require is_square(@main.grid, @cuts, x, y)
+  claim any owner in 0..@layers.size {
+    (every others: F32 { identical(@height_in(owner, x, y, others), @height_at(x, y)) })
+      and every number in 0..@layers.size {
+        number == owner or @height_in(number, x, y, F32.nan()).is_nan()
+      }
+  }
+
+  square_is_owned(self, x, y)
+}
+
+// Insets that only repeat the main grid leave the height that counts as it was.
+pub proof fn Mosaic.repeats_change_nothing(self, x: Int, y: Int) {
+  require every fitted in @insets {
+    own_height(fitted, x, y).is_nan() or identical(own_height(fitted, x, y), @main_height(x, y))
+  }
+
+  claim identical(@height_at(x, y), @main_height(x, y))
+
+  height_is_an_insets(@insets, x, y)
 }
