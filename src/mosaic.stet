@@ -239,7 +239,15 @@ pub spec fn Mosaic.layer_height(self, number: Int, column: Int, row: Int, others
   if number == 0 { @main.grid.height_at(@main.heights, x, y) } else { @height_at(x, y) }
 }
 
-// The same for the layer's cell that has a square.
+// They're the heights that a layer's sum is of.
+pub spec fn Mosaic.has_heights(self, number: Int, ground: Grid, heights: [F32]) -> Bool {
+  opaque
+  every column: Int, row: Int {
+    identical(ground.height_at(heights, column, row), @layer_height(number, column, row, F32.nan()))
+  }
+}
+
+// What `load` gives the layer's cell that has a square.
 spec fn Mosaic.height_in(self, number: Int, x: Size, y: Size, others: F32) -> F32 {
   layer = @layers.get(number) else return F32.nan()
   (column, row) = if number == 0 { (x / @cuts, y / @cuts) } else { (x - layer.left, y - layer.top) }

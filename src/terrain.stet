@@ -251,13 +251,36 @@ pub fn sum_from_afar<E>(
   scan: fn(Plan) -> Tally fails E,
   portion: F64,
 ) -> List<F64> {
-  var tally = take_pass(Plan(ground, [], 1, certain), scan)
+  claim if succeeds { result.size == stations.size }
+  claim every heights: List<F32> {
+    if succeeds and are_passes_right(heights) {
+      every i, pull in result {
+        pull.is_nan()
+          or is_distant_pull(pull, ground, heights, ground.viewpoint(stations[i].place), portion)
+      }
+    }
+  }
+
+  plan = Plan(ground, [], 1, certain)
+  var tally = take_pass(plan, scan)
+  spec passed = tally
   if not tally.is_complete() { panic("a pass visits every area") }
   tally.whole.merge(ground.cell_size)
   var pulls = List.filled(stations.size, F64.nan())
   pulls.parallel_chunks(4 * chunk_size, (first, edit chunk) => {
     walk_from_afar(ground, tally.whole, stations[first..first + chunk.size], portion, edit chunk)
   })
+
+  prove every heights: List<F32> {
+    if passed.is_right(plan, heights) { knows_all(tally.whole, ground, heights) }
+  } by {
+    whole_knows_all(passed, tally, plan, heights)
+  }
+
+  prove every i, pull in pulls {
+    pull.is_nan()
+      or is_walked(pull, ground, tally.whole, ground.viewpoint(stations[i].place), portion)
+  }
 
   pulls
 }
@@ -270,12 +293,20 @@ fn walk_from_afar(
   edit pulls: [F64],
 ) {
   require pulls.size == stations.size
+  claim every i, pull in pulls {
+    pull.is_nan() or is_walked(pull, ground, whole, ground.viewpoint(stations[i].place), portion)
+  }
 
   var walker = Walker()
   for first in 0..stations.size by lanes {
     var group = Group(), is_far = [false; lanes]
     count = min(lanes, stations.size - first)
     for k in 0..count {
+      invariant every j in 0..k {
+        not is_far[j]
+          or group.has(j, observer_at(ground.viewpoint(stations[first + j].place)), no_zone)
+      }
+
       view = ground.viewpoint(stations[first + k].place)
       is_far[k] = is_far_outside(ground, view)
       if is_far[k] { group.set(k, observer_at(view), certain.absolute, no_zone) }
@@ -310,6 +341,37 @@ fn is_settled(total: Sum, portion: F64) -> Bool { spare(total, portion) >= 0.0 }
 
 pub spec fn are_passes_right(heights: [F32]) -> Bool {
   every take_pass(plan, _) returned tally { tally.is_right(plan, heights) }
+}
+
+// The pull is that of blocks which have each known cell once, and its bound fits the tolerance.
+pub spec fn is_distant_pull(
+  pull: F64,
+  ground: Grid,
+  heights: [F32],
+  view: Viewpoint,
+  portion: F64,
+) -> Bool {
+  any whole: Pyramid {
+    knows_all(whole, ground, heights) and is_walked(pull, ground, whole, view, portion)
+  }
+}
+
+spec fn is_walked(pull: F64, ground: Grid, whole: Pyramid, view: Viewpoint, portion: F64) -> Bool {
+  opaque
+  any distant: Sum {
+    coarse.is_distant_sum(distant, whole, ground.cell_size, observer_at(view), no_zone)
+      and identical(pull, max(distant.pull, 0.0))
+      and 0.00095 * distant.pull + 0.13 * portion - distant.error >= 0.0
+  }
+}
+
+spec fn knows_all(whole: Pyramid, ground: Grid, heights: [F32]) -> Bool {
+  opaque
+  every x: Size, y: Size {
+    ground.height_at(heights, x, y).is_nan()
+      or (whole.knows(pass.spot_at(x, y))
+        and not has_area(no_zone, x / area.area_side, y / area.area_side))
+  }
 }
 
 // The station has the heights of its 16 nearest cells, and the pull of all the others.

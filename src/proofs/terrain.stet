@@ -201,3 +201,14 @@ proof fn station_is_right(
 
   claim terrain.is_right(station, plan.ground, heights, view, plan.portion)
 }
+
+proof fn whole_knows_all(before: Tally, after: Tally, plan: Plan, heights: [F32]) {
+  require before.is_right(plan, heights), before.is_complete(), is_merged(before, after)
+  claim knows_all(after.whole, plan.ground, heights)
+
+  prove every x: Size, y: Size {
+    plan.ground.height_at(heights, x, y).is_nan() or after.whole.knows(pass.spot_at(x, y))
+  } by {
+    cell_was_added(before, plan, heights, x, y)
+  }
+}
