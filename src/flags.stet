@@ -1,5 +1,5 @@
 // Finds the stations that need better terrain data.
-import ./gaps { Gaps, is_clear_of_gaps, view_is_in_range }
+import ./gaps { Gaps, is_clear_of_gaps, meters_to, view_is_in_range }
 import ./gravity
 import ./grid { Grid, Place, Viewpoint }
 import ./mosaic { Mosaic, Surroundings }
@@ -50,6 +50,23 @@ pub spec fn is_well_inside(ground: Grid, place: Place, margin: Margin) -> Bool {
     and north - place.north >= least_room(margin)
 }
 
+pub spec fn are_gaps_of(pieced: Mosaic, gaps: [Gaps]) -> Bool {
+  gaps.size == pieced.layers.size and every number, found in gaps { pieced.has_gaps(number, found) }
+}
+
+// No layer has a gap of its own within `room` of the place.
+pub spec fn is_clear_in_mosaic(pieced: Mosaic, place: Place, room: F64) -> Bool {
+  opaque
+  every number in 0..pieced.layers.size { is_clear_in_layer(pieced, number, place, room) }
+}
+
+spec fn is_clear_in_layer(pieced: Mosaic, number: Int, place: Place, room: F64) -> Bool {
+  pieced.layers.get(number) is some(layer) and every x: Size, y: Size {
+    not pieced.is_gap(number, x, y)
+      or meters_to(layer.grid, layer.grid.viewpoint(place), x, y) >= room
+  }
+}
+
 pub fn assess(ground: Grid, gaps: Gaps, near: Nearest, place: Place, margin: Margin) -> Flags {
   // A station is flagged exactly when it's within the margin of an edge, or outside the grid.
   claim (result.edge is none) == is_well_inside(ground, place, margin)
@@ -80,6 +97,11 @@ pub fn assess_in_mosaic(
   place: Place,
   margin: Margin,
 ) -> Flags {
+  claim (result.edge is none) == is_well_inside(pieced.main.grid, place, margin)
+  claim if are_gaps_of(pieced, gaps) and result.gap is none {
+    is_clear_in_mosaic(pieced, place, least_room(margin))
+  }
+
   near = nearest.weigh(around.heights, around.view, around.cell_size)
   needed = room_needed(margin)
   Flags {
@@ -91,12 +113,22 @@ pub fn assess_in_mosaic(
 }
 
 fn room_needed(margin: Margin) -> Margin {
+  claim identical(result, least_room(margin))
+
   if margin > distance_rounding { margin - distance_rounding } else { margin }
 }
 
 fn close_gap(pieced: Mosaic, gaps: [Gaps], place: Place, needed: Margin) -> F64? {
+  claim if are_gaps_of(pieced, gaps) and result is none {
+    is_clear_in_mosaic(pieced, place, needed)
+  }
+
   var least: F64? = none
   for number, layer in pieced.layers {
+    invariant if are_gaps_of(pieced, gaps) and least is none {
+      every earlier in 0..number { is_clear_in_layer(pieced, earlier, place, needed) }
+    }
+
     proof view_is_in_range(layer.grid, place)
     if gaps[number].within(layer.grid, layer.grid.viewpoint(place), needed) is some(meters) {
       least = min(meters, least else meters)

@@ -180,6 +180,12 @@ fn run(options: Options) {
     }
   }
 
+  claim before reduction.reduce_mosaic(pieced, _, margin, _) {
+    identical(margin, options.margin)
+      and last load_mosaic returned found
+      and identical(found, pieced)
+  }
+
   claim before report.write(reduced, _, _, _) {
     if options.insets.is_empty() {
       last reduction.reduce returned found and identical(found, reduced)

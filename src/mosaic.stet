@@ -4,9 +4,8 @@
 // The first layer is the main grid, with the cells where no inset has a height. Any other cell goes
 // to the layer of the first inset that has a height in it. That layer has all of the cell's
 // squares, each at the height that counts, wherever that comes from.
-import parallel
 import ./area { Area, area_side }
-import ./gaps { Gaps }
+import ./gaps { Gaps, Runs }
 import ./grid { CellSize, Grid, Place, Raster, Viewpoint }
 import ./inset { Cuts, Inset }
 import ./nearest
@@ -165,14 +164,27 @@ fn reaches(fitted: Inset, left: Int, top: Int) -> Bool {
 
 // A layer's own gaps, which aren't the cells that it leaves to the others.
 pub fn Mosaic.gaps_of(self, number: Size) -> Gaps {
+  claim @has_gaps(number, result)
+
   (across, down) = (area.areas_across(@layers[number].grid), area.areas_down(@layers[number].grid))
-  areas = parallel.filled_by(across * down, i => {
-    var square = Area {}
-    @load(number, i % across, i / across, 0.0, edit square)
-    gaps.runs_in(square)
+  var areas = List.filled(across * down, List<Runs>())
+  areas.parallel_each((i, edit runs) => {
+    invariant every j in 0..i { @has_runs(number, j % across, j / across, areas[j]) }
+
+    runs = @runs_in(number, i % across, i / across)
   })
 
-  Gaps { areas }
+  found = Gaps { areas }
+  proof gaps_are_found(self, number, found)
+  found
+}
+
+fn Mosaic.runs_in(self, number: Size, column: Size, row: Size) -> List<Runs> {
+  claim @has_runs(number, column, row, result)
+
+  var square = Area {}
+  @load(number, column, row, 0.0, edit square)
+  gaps.runs_in(square)
 }
 
 // The 16 cells nearest to a station, and its place among them. They're squares if it's on an inset,
@@ -252,6 +264,20 @@ spec fn Mosaic.height_in(self, number: Int, x: Size, y: Size, others: F32) -> F3
   layer = @layers.get(number) else return F32.nan()
   (column, row) = if number == 0 { (x / @cuts, y / @cuts) } else { (x - layer.left, y - layer.top) }
   @layer_height(number, column, row, others)
+}
+
+// By `has_square_once`, each square that's a gap is one of these in its own layer.
+pub spec fn Mosaic.is_gap(self, number: Int, column: Int, row: Int) -> Bool {
+  @layers.get(number) is some(layer)
+    and 0 <= column < layer.grid.columns
+    and 0 <= row < layer.grid.rows
+    and @layer_height(number, column, row, 0.0).is_nan()
+}
+
+pub spec fn Mosaic.has_gaps(self, number: Int, found: Gaps) -> Bool {
+  opaque
+  @layers.get(number) is some(layer)
+    and every x: Size, y: Size { not @is_gap(number, x, y) or found.has(layer.grid, x, y) }
 }
 
 // One layer has the square, at the height that counts. To the sums of all the others it's a gap.

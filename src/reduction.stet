@@ -1,12 +1,12 @@
 // Takes a whole survey from its readings to its corrected values.
 import parallel
 import ./density { Sample }
-import ./flags { Flags, Margin, is_well_inside, least_room }
-import ./gaps { is_clear_of_gaps }
+import ./flags { Flags, Margin, is_clear_in_mosaic, is_well_inside, least_room }
+import ./gaps { Gaps, is_clear_of_gaps }
 import ./gravity { Density }
 import ./grid { Grid }
 import ./layered
-import ./mosaic { Mosaic }
+import ./mosaic { Mosaic, Surroundings }
 import ./nearest
 import ./survey { Station }
 import ./terrain { Terrain }
@@ -79,14 +79,26 @@ pub fn reduce_mosaic(
   margin: Margin,
   given: Density?,
 ) -> Reduction {
-  pulls = layered.pulls(pieced, stations)
-  all_gaps = List.filled_by(pieced.layers.size, number => pieced.gaps_of(number))
-  around = parallel.map(stations, station => pieced.surroundings(station.place))
-  outcomes = parallel.filled_by(stations.size, i => Outcome {
-    sample: Sample { station: stations[i], pull: pulls[i] },
-    flags: flags.assess_in_mosaic(pieced, all_gaps, around[i], stations[i].place, margin),
-  })
+  // No station near the edge or a gap helps to choose the density, and each one is flagged.
+  claim before density.choose(helpers) {
+    every helper in helpers {
+      is_well_inside(pieced.main.grid, helper.station.place, margin)
+        and is_clear_in_mosaic(pieced, helper.station.place, least_room(margin))
+    }
+  }
 
+  claim if succeeds and given is none {
+    last density.choose returned chosen and identical(chosen, result.density)
+  }
+
+  claim if succeeds {
+    are_assessed(result.outcomes, stations, pieced.main.grid, margin)
+  }
+
+  claim if succeeds { are_flagged_in_mosaic(result.outcomes, pieced, margin) }
+
+  around = parallel.map(stations, station => pieced.surroundings(station.place))
+  outcomes = assess_all_in_mosaic(pieced, stations, around, margin)
   Reduction { ..conclude(outcomes, given), on_insets: around.count(own => own.is_on_inset) }
 }
 
@@ -168,5 +180,30 @@ fn assess_all(
       sample: Sample { station, pull: near.total(view) + terrain.outer_pull(i) },
       flags: flags.assess(ground, terrain.gaps, near, station.place, margin),
     }
+  })
+}
+
+spec fn are_flagged_in_mosaic(outcomes: [Outcome], pieced: Mosaic, margin: Margin) -> Bool {
+  every outcome in outcomes {
+    outcome.flags.gap is not none
+      or is_clear_in_mosaic(pieced, outcome.sample.station.place, least_room(margin))
+  }
+}
+
+fn assess_all_in_mosaic(
+  pieced: Mosaic,
+  stations: [Station],
+  around: [Surroundings],
+  margin: Margin,
+) -> List<Outcome> {
+  claim are_assessed(result, stations, pieced.main.grid, margin)
+  claim are_flagged_in_mosaic(result, pieced, margin)
+
+  pulls = layered.pulls(pieced, stations)
+  var all_gaps = List<Gaps>()
+  for number in 0..pieced.layers.size { all_gaps.push(pieced.gaps_of(number)) }
+  parallel.filled_by(stations.size, i => Outcome {
+    sample: Sample { station: stations[i], pull: pulls[i] },
+    flags: flags.assess_in_mosaic(pieced, all_gaps, around[i], stations[i].place, margin),
   })
 }

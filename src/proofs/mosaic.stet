@@ -191,3 +191,35 @@ proof fn square_is_owned(pieced: Mosaic, x: Size, y: Size) {
   height_is_an_insets(pieced.insets, x, y)
   prove owner > 0 or inset_height(pieced.insets, x, y).is_nan()
 }
+
+spec fn Mosaic.has_runs(self, number: Int, column: Int, row: Int, runs: [Runs]) -> Bool {
+  opaque
+  every x in 0..area_side {
+    every y in 0..area_side {
+      not @is_gap(number, column * area_side + x, row * area_side + y) or gaps.has_cell(runs, x, y)
+    }
+  }
+}
+
+proof fn gaps_are_found(pieced: Mosaic, number: Size, found: Gaps) {
+  require number < pieced.layers.size
+
+  spec ground = pieced.layers[number].grid
+  spec across = area.areas_across(ground)
+
+  require found.areas.size == across * area.areas_down(ground)
+  require every i, runs in found.areas { pieced.has_runs(number, i % across, i / across, runs) }
+
+  claim pieced.has_gaps(number, found)
+
+  prove every x: Size, y: Size {
+    if pieced.is_gap(number, x, y) { found.has(ground, x, y) }
+  } by {
+    (column, row) = (x / area_side, y / area_side)
+    area.numbers_differ(ground, column, row)
+    i = area.number_of(ground, column, row)
+    prove i == row * across + column, i % across == column, i / across == row
+    prove pieced.has_runs(number, column, row, found.areas[i])
+    prove gaps.has_cell(found.areas[i], x % area_side, y % area_side)
+  }
+}
