@@ -34,6 +34,12 @@ expect_exit 0 "$PROGRAM" stations.csv readings.csv pipe.asc --density 2
 wait
 cmp out from_file
 
+# So may an inset.
+printf 'ncols 1\nnrows 1\nxllcorner 25\nyllcorner 0\ncellsize 25\n100\n' > pipe.asc &
+expect_exit 0 "$PROGRAM" stations.csv readings.csv grid.asc --inset pipe.asc --density 2
+wait
+expect_text out '^Insets give the ground under 1 of 1 station$'
+
 expect_exit 1 "$PROGRAM" stations.csv readings.csv grid.asc
 expect_text err "can't choose a density"
 
