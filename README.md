@@ -15,6 +15,17 @@ The example is a made-up survey over a buried sphere, which shows up as the dark
     station  height   reading  free air     slab  terrain  corrected  flags
     A1       469.50  4101.724   144.888  -47.782    1.640   4200.470
 
+Station E5 is flagged `coarse`, since 40 m cells are too rough a picture of the ground at its feet. Set a patch of 4 m lidar into the grid there:
+
+    tmp/terrain-correct example/stations.csv example/readings.csv example/terrain.asc --inset example/lidar.asc
+
+That clears the flag, and takes E5's terrain correction from 0.715 to 0.348 mGal. The report now begins:
+
+    Density: 2.435 g/cm3, chosen from 36 of 38 stations
+    Correlation of corrected gravity with height: 0.000
+    Terrain corrections match a plain sum within 0.1% + 0.0024 mGal
+    Insets give the ground under 1 of 38 stations
+
 ## Input
 `terrain-correct STATIONS READINGS GRID` takes three files. Positions and heights are in meters, in one projection and above one datum.
 
@@ -24,10 +35,18 @@ The example is a made-up survey over a buried sphere, which shows up as the dark
 | READINGS | CSV with the columns `station` and `gravity`, in mGal, already corrected for drift, tides and latitude. A station's readings are averaged, and refused if they're more than 1 mGal apart |
 | GRID | An Esri ASCII grid (.asc). `NODATA_value` marks a gap, or -9999 if there's none. Any other height at or below -9,999 m is refused. If there are `nrows` or `ncols` lines of heights, each has to hold `ncols` of them. With any other number of lines, the grid is read as wrapped |
 
+- `--inset FILE` sets a finer grid into GRID. It may be repeated.
 - `--margin METERS` is how much terrain a station needs on every side. It's 1000 by default.
 - `--density DENSITY` uses that density, in g/cm³, and doesn't choose one.
 
 The exit code is 1 for invalid input or if no density can be chosen, 2 for a wrong command line or a file that can't be read, and 3 if output was lost.
+
+### Insets
+An inset is read and refused like the main grid, and has its own gap mark. Think of each main cell as cut into k by k *squares*, for a whole k from 2 to 200. An inset's cells have to be those squares, and the first inset sets k for all. Each of its sides may be off by a thousandth of a square. It may cover part of a cell and overlap other insets, but has to lie wholly within the main grid.
+
+**Insets may need resampling,** since lidar seldom comes lined up with a regional grid, and the command doesn't resample. In your GIS, give the inset the main grid's projection, a cell size that divides the main one, and sides that are a whole number of those cells from the main grid's. Otherwise it's refused, with a message that says whether its cell size is wrong, it doesn't line up, or it reaches outside.
+
+A square takes its height from the first inset on the command line that has one there, or else from its main cell. If that's a gap too, so is the square. An inset whose mean height is over 10 m above or below the main cells under it gets a warning on standard error, since it may have another datum.
 
 ### Limits of the checks
 Some damage can't be seen, and gives wrong numbers with exit code 0:
@@ -35,6 +54,7 @@ Some damage can't be seen, and gives wrong numbers with exit code 0:
 - A last line needs no line end, so a file that's cut inside its last number is read as it stands, such as 4112 for 4112.803.
 - A grid in degrees passes for meters if its cells are 0.01 or more. Its stations are flagged `edge`, but with `--density` they get terrain corrections of nearly zero.
 - An undeclared gap mark above -9,999 and up to 12,000, such as -999 or 0, is taken for a height.
+- An inset whose datum is off by 10 m or less gets no warning, and nor does one that only fills gaps.
 - A mistyped reading is only caught if a repeat is more than 1 mGal from it. A mistyped height may get the `height` flag, but still helps to choose the density.
 - A grid that's rewritten during a run, and keeps its size and modification time, gives a mix of the old and new heights.
 
@@ -52,8 +72,10 @@ And some good grids are refused:
 | `height` | over 2 m above or below all of the nine cells around it | yes |
 | `coarse` | getting over 0.1 mGal from those nine cells (at 2.67 g/cm³), so their flat tops matter | yes |
 
+With insets, `edge` goes by the main grid alone, and `gap` by the nearest square that's a gap. A station is *on an inset* if its square's height comes from one. On a line between squares, it's in the one to the east or south. Such a station gets `height` and `coarse` by the nine squares around it, and any other gets them as it would without insets.
+
 ## Tolerance and speed
-Before it's rounded for printing, a terrain correction is **within 0.1%, plus 0.001 mGal for each g/cm³,** of the sum of every cell's exact prism formula.
+Before it's rounded for printing, a terrain correction is **within 0.1%, plus 0.001 mGal for each g/cm³,** of the sum of every cell's exact prism formula. With insets that's the sum over every square, and the tolerance is for the whole correction.
 
 The 16 cells nearest to a station get that formula. The rest are summed 16 at a time with SIMD, as cells or as blocks of 4 x 4, 8 x 8 and so on. Each block comes with a bound on its error, and one whose bound is too large is split, so rough ground gets finer blocks than smooth ground. The bounds are added up for each station, and a station whose total doesn't fit the tolerance is summed again more finely. On ordinary mountains the real error is around a hundredth of the tolerance.
 
@@ -61,10 +83,14 @@ The grid is read in pieces on all cores, and only a strip of it is in memory at 
 
 `bench/make.py FOLDER` writes a survey of 50,000 stations on 5,000 x 5,000 cells (200 MB), with and without gaps. On four cores with AVX-512, either takes about 0.1 s and 33 MB, and with only AVX2 about a quarter longer. Rougher ground takes longer, since it needs finer blocks and may need the grid to be read again: with slopes of 70 degrees from cell to cell, such a survey takes about 0.4 s. Among a city's walls on half-meter cells it takes about 3 s, and if one cell in a hundred is a pit at -9,998 m, two and a half minutes.
 
+With insets, the ground is shared out among *layers*, which are summed one after another as grids of their own. One has the main cells where no inset has a height, and the others have the squares of the remaining cells. Each layer gets a portion of the 0.001 mGal. src/mosaic.stet has the layers, and src/layered.stet their sum.
+
+All the grids are then kept in memory, at 8 bytes for a main cell and 4 for an inset's. For 50,000 stations on 5,000 x 5,000 cells, one inset as large takes about 0.8 s and 250 MB, and 200 of 300 x 300 about 1.3 s and 300 MB. With buildings or tree tops in the insets, it's up to about 3 s. The time also grows with the stations times the insets, so 2,000 small ones take about 2 s.
+
 ## What's proved, and what's tested
 The proofs are of the code that the command runs, for every grid and survey, on runs that don't crash. A module says what's claimed of it, and src/proofs has the longer reasons.
 
-Proved:
+Proved, where the first two are about a run without insets:
 - **Each known cell counts exactly once for each station:** as one of its 16 nearest cells, or alone or inside a block in one area of its zone, or inside one block beyond the zone. The station's sum is just what the vector code adds up from those terms. The claim is on `terrain.sum`, and rests on `fine.Walker.sum`, `coarse.Walker.sum` and `Tally.add`.
 - **Each height of the file reaches its own cell.** The file's pieces join up and cut no word, if it doesn't change meanwhile. In whatever order the cores finish them, each height that's read goes to its own place in the grid, no area is handed out twice or skipped, and a pass only gives a result if the pieces held `ncols` x `nrows` heights.
 - **A station's whole error bound is checked on every run.** It's proved that the bound has that of each block and cell in the sum, both in the zone and beyond it, and that no sum is kept unless its bound fits the tolerance. The 16 nearest cells get the exact formula, and have no bound.
@@ -73,16 +99,23 @@ Proved:
 - A set of readings has a mean exactly when it isn't empty and no two are more than 1 mGal apart, allowing a millionth for rounding. That the CSV readers put each reading in its station's set, and report that mean or refuse the file, is only tested.
 - Each station's row is passed on to be printed, and ends in its flags. If its name is plain ASCII, the row starts with that name and has no other flag. That the numbers between them are right is only tested.
 
+And with insets:
+- **Each square is in exactly one layer, at the height that counts** (`Mosaic.has_square_once`). Insets that only repeat the main grid change no square's height.
+- A layer's sum at a station has each of the layer's known cells exactly once, and is only kept if its bound fits the portion of the tolerance that it was given. That a station's correction adds up each layer's sum once, and that the portions make up no more than the tolerance, is only tested.
+- The rules above for `edge`, `gap`, the density and the rows hold too, with a gap being a square that has no height.
+
 Where those proofs stop:
 - **At the lock that the cores share** (src/scan.stet). It's proved that a core which gets right jobs hands in right results, and that an agenda which gets right results keeps a right tally and hands out right jobs. The prover can't follow values through the lock, so joining those two is left to the reader. The claims about counting cells, the bound and gaps suppose that each pass returns a right tally. That no area is missed or added twice is checked on every run, and whole passes are tested with the cores in many orders.
 - **At what a term is worth.** It's proved which cells a block stands for, and that a block with any ground in it is never passed over. That its mean height and other moments are those of its cells is only tested. So are the formulas for a cell and a block, including where they place it, and that a gap or a level cell adds nothing. The 16 nearest cells are left out of their area's sum by making them level.
-- **At a station's place.** Turning its easting and northing into a place among the cells is only tested. The sums and the `gap` flag start from that place.
-- **At the text.** Turning a piece's words into heights is only tested, and so is writing the report's bytes to standard output.
+- **At a station's place.** Turning its easting and northing into a place among the cells is only tested, and so is where an inset or a layer is on the map. The sums and the `gap` flag start from those places.
+- **At the text.** Turning a piece's words into heights is only tested. So is joining the pieces of a grid that's read whole, as all are with insets, and so is writing the report's bytes to standard output.
 
 Only tested:
 - The tolerance, against a plain sum by the textbook formula, on hills, cliffs, spikes, noise and gaps, and in the built program on nine million cells. The error bound's form was derived by hand and its constants were found numerically, so that it really bounds the error is only tested.
+- The tolerance with insets, against a plain sum over every square, and in the built program with 201 large insets.
+- Which insets fit and why the others are refused, the datum's warning, and which stations are on an inset. That insets which repeat the main grid change no `edge` or `gap` flag.
 - That a grid is refused if its lines don't fit its header, or if it has an undeclared mark, and that the right line is named. The tests draw layouts and words, and run the built program on large files and through a pipe.
-- That a grid's file which changes is read again, whole. The test rewrites it in six ways, before each of the command's file operations in turn.
+- That a grid's or an inset's file which changes is read again, whole. The test rewrites it in six ways, before each of the command's file operations in turn.
 - That a station's correction doesn't depend on the other stations, or on how the cores share the work.
 - That no other density leaves less correlation with height, and that each station with terrain all around does help to choose it.
 - That no terrain correction is negative, and level ground gives none.

@@ -61,3 +61,9 @@ with open("terrain.asc", "w") as grid:
     print(f"ncols {SIDE}\nnrows {SIDE}\nxllcorner {WEST}\nyllcorner {SOUTH}\ncellsize {CELL}", file=grid)
     for line in heights:
         print(*line, file=grid)
+
+# Lidar around E5, which does show the wall and the terrace that it holds up.
+with open("lidar.asc", "w") as grid:
+    print(f"ncols 25\nnrows 25\nxllcorner {WEST + 2168}\nyllcorner {SOUTH + 1332}\ncellsize 4", file=grid)
+    for y in range(1430, 1332, -4):
+        print(*(round(ground(x, y) + 4 * (abs(y - 1380) < 20), 1) for x in range(2170, 2268, 4)), file=grid)

@@ -14,3 +14,11 @@ expect_line '^Density: 2.427 g/cm3, chosen from 36 of 38 stations$'
 expect_line '^C5 .* 4201.099$'
 expect_line '#%@ 4201.099 mGal'
 expect_line '^mill +edge +820.0 m'
+
+# With the lidar, E5 no longer needs a finer grid.
+expect_line '^E5 .* 0.715 .* coarse$'
+"$PROGRAM" "$example/stations.csv" "$example/readings.csv" "$example/terrain.asc" \
+  --inset "$example/lidar.asc" > out
+expect_line '^Density: 2.435 g/cm3, chosen from 36 of 38 stations$'
+expect_line '^Insets give the ground under 1 of 38 stations$'
+expect_line '^E5 .* 0.348 +4199.942$'
