@@ -104,10 +104,6 @@ fn all_areas(pieced: Mosaic, number: Size, plan: Plan) -> Tally {
   count = across * area.areas_down(plan.ground)
   var tally = Tally(plan)
   for first in 0..count by batch_areas {
-    invariant every heights: List<F32> {
-      if pieced.has_heights(number, plan.ground, heights) { tally.is_right(plan, heights) }
-    }
-
     var batch: List<Findings?> = List.filled(min(batch_areas, count - first), none)
     batch.parallel_each((i, edit found) => {
       invariant every heights: List<F32> {

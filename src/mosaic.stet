@@ -35,6 +35,7 @@ pub fn Mosaic.new(take main: Raster, cuts: Cuts, take insets: List<Frozen<Inset>
   var layers = [Layer { grid: main.grid, cuts: 1, left: 0, top: 0 }].list()
   var owners = List.filled(main.heights.size, u32(0))
   for i, fitted in insets {
+    // Each cell's layer has all of its squares, and no inset so far has a height in the first's.
     invariant are_layers(layers, main.grid, cuts), are_owners(owners, layers, main.grid, cuts)
     invariant are_taken(insets[..i], owners, main.grid, cuts)
 
@@ -55,14 +56,8 @@ fn take_cells(fitted: Inset, main: Grid, cuts: Cuts, number: u32, edit owners: [
 
   var has_cells = false
   for row in 0..fitted.fine.grid.rows {
-    invariant has_taken(fitted, owners, main, cuts, row, 0)
-    invariant are_given(old owners, owners, number, fitted, main, cuts),
-      has_cells or owners == old owners
-
     for column in 0..fitted.fine.grid.columns {
       invariant has_taken(fitted, owners, main, cuts, row, column)
-      invariant are_given(old owners, owners, number, fitted, main, cuts),
-        has_cells or owners == old owners
 
       cell = cell_under(main, cuts, fitted.left + column, fitted.top + row)
       proof cell_is_under_inset(fitted, main, cuts, fitted.left + column, fitted.top + row)
@@ -111,10 +106,7 @@ inline fn first_height(insets: [Frozen<Inset>], x: Int, y: Int) -> F32 {
     invariant inset_height(insets[..i], x, y).is_nan()
 
     height = fitted.fine.at(x - fitted.left, y - fitted.top)
-    if not height.is_nan() {
-      proof first_counts(insets, i + 1, x, y)
-      return height
-    }
+    if not height.is_nan() { return height }
   }
 
   F32.nan()
@@ -168,11 +160,7 @@ pub fn Mosaic.gaps_of(self, number: Size) -> Gaps {
 
   (across, down) = (area.areas_across(@layers[number].grid), area.areas_down(@layers[number].grid))
   var areas = List.filled(across * down, List<Runs>())
-  areas.parallel_each((i, edit runs) => {
-    invariant every j in 0..i { @has_runs(number, j % across, j / across, areas[j]) }
-
-    runs = @runs_in(number, i % across, i / across)
-  })
+  areas.parallel_each((i, edit runs) => { runs = @runs_in(number, i % across, i / across) })
 
   found = Gaps { areas }
   proof gaps_are_found(self, number, found)

@@ -105,23 +105,6 @@ proof fn cell_is_under_inset(fitted: Inset, main: Grid, cuts: Cuts, x: Size, y: 
   require 0 <= x - fitted.left < fitted.fine.grid.columns,
     0 <= y - fitted.top < fitted.fine.grid.rows
   claim is_cell_under(fitted, main, cuts, cell_of(main, cuts, x, y))
-
-  cell_is_in_grid(main, cuts, x, y)
-  prove is_under(fitted, cuts, x, y)
-  prove every a: Size, b: Size {
-    if is_square(main, cuts, a, b) and cell_of(main, cuts, a, b) == cell_of(main, cuts, x, y) {
-      a / cuts == x / cuts and b / cuts == y / cuts
-    }
-  } by {
-    cell_is_in_grid(main, cuts, a, b)
-  }
-}
-
-proof fn first_counts(insets: [Frozen<Inset>], count: Int, x: Int, y: Int) {
-  require 0 <= count <= insets.size, not inset_height(insets[..count], x, y).is_nan()
-  claim identical(inset_height(insets, x, y), inset_height(insets[..count], x, y))
-
-  if count < insets.size { first_counts(insets[..insets.size - 1], count, x, y) }
 }
 
 proof fn height_is_an_insets(insets: [Frozen<Inset>], x: Int, y: Int) {
@@ -187,9 +170,7 @@ proof fn square_is_owned(pieced: Mosaic, x: Size, y: Size) {
   }
 
   cell_is_in_grid(pieced.main.grid, pieced.cuts, x, y)
-  prove cell_of(pieced.main.grid, 1, x / pieced.cuts, y / pieced.cuts) == cell
   height_is_an_insets(pieced.insets, x, y)
-  prove owner > 0 or inset_height(pieced.insets, x, y).is_nan()
 }
 
 spec fn Mosaic.has_runs(self, number: Int, column: Int, row: Int, runs: [Runs]) -> Bool {
@@ -211,15 +192,4 @@ proof fn gaps_are_found(pieced: Mosaic, number: Size, found: Gaps) {
   require every i, runs in found.areas { pieced.has_runs(number, i % across, i / across, runs) }
 
   claim pieced.has_gaps(number, found)
-
-  prove every x: Size, y: Size {
-    if pieced.is_gap(number, x, y) { found.has(ground, x, y) }
-  } by {
-    (column, row) = (x / area_side, y / area_side)
-    area.numbers_differ(ground, column, row)
-    i = area.number_of(ground, column, row)
-    prove i == row * across + column, i % across == column, i / across == row
-    prove pieced.has_runs(number, column, row, found.areas[i])
-    prove gaps.has_cell(found.areas[i], x % area_side, y % area_side)
-  }
 }

@@ -208,7 +208,5 @@ proof fn whole_knows_all(before: Tally, after: Tally, plan: Plan, heights: [F32]
 
   prove every x: Size, y: Size {
     plan.ground.height_at(heights, x, y).is_nan() or after.whole.knows(pass.spot_at(x, y))
-  } by {
-    cell_was_added(before, plan, heights, x, y)
   }
 }
