@@ -90,7 +90,7 @@ All the grids are then kept in memory, at 8 bytes for a main cell and 4 for an i
 ## What's proved, and what's tested
 The proofs are of the code that the command runs, for every grid and survey, on runs that don't crash. A module says what's claimed of it, and src/proofs has the longer reasons.
 
-Proved, where the first two are about a run without insets:
+Proved, where the first three are about a run without insets:
 - **Each known cell counts exactly once for each station:** as one of its 16 nearest cells, or alone or inside a block in one area of its zone, or inside one block beyond the zone. The station's sum is just what the vector code adds up from those terms. The claim is on `terrain.sum`, and rests on `fine.Walker.sum`, `coarse.Walker.sum` and `Tally.add`.
 - **Each height of the file reaches its own cell.** The file's pieces join up and cut no word, if it doesn't change meanwhile. In whatever order the cores finish them, each height that's read goes to its own place in the grid, no area is handed out twice or skipped, and a pass only gives a result if the pieces held `ncols` x `nrows` heights.
 - **A station's whole error bound is checked on every run.** It's proved that the bound has that of each block and cell in the sum, both in the zone and beyond it, and that no sum is kept unless its bound fits the tolerance. The 16 nearest cells get the exact formula, and have no bound.
