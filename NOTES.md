@@ -6,8 +6,8 @@ None.
 ## Rules that must always hold
 1. Every piece of ground counts exactly once for each station, alone or inside a coarser block. With insets, a square has the height of the first inset that has one there, or else its main cell's.
 2. A station's whole terrain correction differs from the plain sum over every cell, or with insets every square, by at most 0.1%, plus 0.001 mGal for each g/cm³ of density.
-3. A station that's too close to the grid's edge is flagged, and never helps to choose the density.
-4. No other density leaves the corrected readings less correlated with height than the chosen one.
+3. A station that's too close to the grid's edge is flagged, and never helps to choose the density, even if `--profile` lists it.
+4. No other density leaves the corrected readings less correlated with height than the chosen one, over the stations that help to choose it.
 5. Hills and valleys both add to a reading: a terrain correction is never negative, and level ground gives none.
 6. Input that's damaged or doesn't fit together is refused with a message, and never turned into numbers.
 7. A grid with exactly `nrows` or `ncols` lines of heights is refused unless each of them holds `ncols` heights.
@@ -15,14 +15,15 @@ None.
 9. No reported reading is the average of readings that are more than 1 mGal apart. The file is refused instead.
 10. An inset is read and refused as any grid is. It's also refused unless its cells are the main grid's cut k by k, for the first inset's k from 2 to 200, its sides are within a thousandth of a square of the lines between squares, and it's wholly within the main grid.
 11. Insets that only repeat the main grid's heights change no plain sum, and no `edge` or `gap` flag.
+12. With `--profile`, the reading of a station that isn't in the profile never changes the density.
 
 ## Other rules
 - A station is too close to the edge if it's within the margin, which is 1,000 m unless `--margin` says otherwise.
 - A gap counts as an edge, so even one missing cell within the margin, or one square that no inset fills in it, keeps a station from helping to choose the density.
 - A station flagged `height` still helps to choose the density, however far it is from the ground, since ordinary grids are often several meters off.
 - Readings are in mGal, and come already corrected for drift, tides and latitude.
-- If no density fits, the command refuses, and asks for `--density`. It never falls back on a standard value.
-- Choosing a density takes three stations that aren't flagged `edge` or `gap`, with different heights. The printed correlation is over the same stations.
+- If no density fits, the command refuses, and asks for `--density`. It never falls back on a standard value, or on stations outside the profile.
+- Choosing a density takes three stations that aren't flagged `edge` or `gap`, with different heights, and in the profile if there is one. The report's first line counts just those, and the printed correlation is over them, even with `--density`. With fewer than three it's "undefined".
 - A density has to be above 0 and at most 25 g/cm³. A chosen one outside 1.6 to 3.2 is used, with a warning on standard error.
 - A station that's exactly at the margin isn't flagged, nor is one that's exactly 2 m above or below the cells around it. To allow for rounding, distances are compared to a micrometer, and heights to a millimeter.
 - Every station needs a reading, and every reading a station. Names are compared exactly, apart from spaces around them.
@@ -38,3 +39,6 @@ None.
 - An inset's side may be a tenth of a micrometer more than a thousandth of a square off, for rounding. A station that's so close to a line between squares is on that line. One on the main grid's east or south edge is on no inset.
 - The warning about an inset's datum gives a mean that's negative if the inset is below the main grid. It allows half a millimeter for rounding, so a mean of exactly 10 m gets none. It's printed once every inset is accepted, even if no density can then be chosen.
 - The counts of stations at the top of the report have thousands commas.
+- A profile's names are compared as in the files. Their order doesn't matter, and one that's repeated counts once. If `--profile` itself is repeated, the last one counts, as with `--density`.
+- A profile's name is empty if it's only spaces, so `--profile ""` and a comma at either end give exit code 2, before any file is read.
+- A profile's name that isn't in the survey is refused even with `--density`. That's checked after the CSV files and before the grids, and the message has the first such name, in full.
