@@ -148,11 +148,17 @@ fn load_mosaic(options: Options) -> Mosaic {
 
 fn reduce_survey(options: Options, stations: [Station]) -> Reduction {
   if not options.insets.is_empty() {
-    return reduction.reduce_mosaic(load_mosaic(options), stations, options.margin, options.density)
+    return reduction.reduce_mosaic(
+      load_mosaic(options),
+      stations,
+      options.margin,
+      options.density,
+      :whole_survey,
+    )
   }
 
   (ground, sums) = read_grid(options.grid, source => sum_from(source, stations))
-  reduction.reduce(ground, sums, stations, options.margin, options.density)
+  reduction.reduce(ground, sums, stations, options.margin, options.density, :whole_survey)
 }
 
 fn to_text(contents: [u8]) -> Str { contents.utf8() else fail Invalid("it isn't UTF-8 text") }
@@ -174,13 +180,13 @@ fn choose_pages(grid_file: cli.File) {
 
 fn run(options: Options) {
   // What's proved of each stage is about the values that the next one gets.
-  claim before reduction.reduce(ground, sums, stations, margin, _) {
+  claim before reduction.reduce(ground, sums, stations, margin, _, _) {
     identical(margin, options.margin) and any sum_from(_, summed) returned found {
       identical(summed, stations) and identical(found, (ground, sums))
     }
   }
 
-  claim before reduction.reduce_mosaic(pieced, _, margin, _) {
+  claim before reduction.reduce_mosaic(pieced, _, margin, _, _) {
     identical(margin, options.margin)
       and last load_mosaic returned found
       and identical(found, pieced)

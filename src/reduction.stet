@@ -8,6 +8,7 @@ import ./grid { Grid }
 import ./layered
 import ./mosaic { Mosaic, Surroundings }
 import ./nearest
+import ./profile { Profile }
 import ./survey { Station }
 import ./terrain { Terrain }
 
@@ -17,18 +18,19 @@ pub data Reduction {
   outcomes: List<Outcome>,  // one for each station, in order
   density: Density,
   is_density_given: Bool,
-  trusted_count: Size,      // the stations that have terrain all around
+  trusted_count: Size,      // the profile's stations that have terrain all around
   correlation: F64?,        // of their corrected values with height
   on_insets: Size? = none,  // how many stations stand on one, if there are any insets
 }
 
-// Chooses the density, unless it's given.
+// Chooses the density from the profile, unless it's given.
 pub fn reduce(
   ground: Grid,
   terrain: Terrain,
   stations: [Station],
   margin: Margin,
   given: Density?,
+  profile: Profile,
 ) -> Reduction {
   // No station near the edge helps to choose the density, and each one is flagged.
   claim before density.choose(helpers) {
@@ -69,7 +71,7 @@ pub fn reduce(
     }
   }
 
-  conclude(assess_all(ground, terrain, stations, margin), given)
+  conclude(assess_all(ground, terrain, stations, margin), given, profile)
 }
 
 // The same with insets.
@@ -78,6 +80,7 @@ pub fn reduce_mosaic(
   stations: [Station],
   margin: Margin,
   given: Density?,
+  profile: Profile,
 ) -> Reduction {
   // No station near the edge or a gap helps to choose the density, and each one is flagged.
   claim before density.choose(helpers) {
@@ -99,11 +102,14 @@ pub fn reduce_mosaic(
 
   around = parallel.map(stations, station => pieced.surroundings(station.place))
   outcomes = assess_all_in_mosaic(pieced, stations, around, margin)
-  Reduction { ..conclude(outcomes, given), on_insets: around.count(own => own.is_on_inset) }
+  Reduction {
+    ..conclude(outcomes, given, profile),
+    on_insets: around.count(own => own.is_on_inset),
+  }
 }
 
-fn conclude(take outcomes: List<Outcome>, given: Density?) -> Reduction {
-  trusted = trusted_samples(outcomes)
+fn conclude(take outcomes: List<Outcome>, given: Density?, profile: Profile) -> Reduction {
+  trusted = trusted_samples(outcomes, profile)
   rock = given else density.choose(trusted)
   Reduction {
     outcomes,
@@ -114,11 +120,12 @@ fn conclude(take outcomes: List<Outcome>, given: Density?) -> Reduction {
   }
 }
 
-fn trusted_samples(outcomes: [Outcome]) -> List<Sample> {
+// They're in the survey's order, so that the order of a profile's names can't affect the rounding.
+fn trusted_samples(outcomes: [Outcome], profile: Profile) -> List<Sample> {
   var trusted = List<Sample>()
   trusted.reserve(outcomes.size)
-  for outcome in outcomes {
-    if not outcome.flags.lacks_terrain() { trusted.push(outcome.sample) }
+  for i, outcome in outcomes {
+    if profile.has(i) and not outcome.flags.lacks_terrain() { trusted.push(outcome.sample) }
   }
 
   trusted

@@ -2,13 +2,20 @@ import ./landscapes { Ground, place_at }
 import ./patchworks { Patch, Patchwork }
 import ./plain
 
-fn reduce_on(ground: Ground, stations: [Station], margin: Margin, given: Density?) -> Reduction {
+fn reduce_on(
+  ground: Ground,
+  stations: [Station],
+  margin: Margin,
+  given: Density?,
+  profile: Profile = :whole_survey,
+) -> Reduction {
   reduce(
     ground.grid,
     ground.terrain(stations.map(station => station.place)),
     stations,
     margin,
     given,
+    profile,
   )
 }
 
@@ -83,10 +90,59 @@ test "filling a gap lets a station help choose the density, and one by the edge 
     },
   ]
 
-  reduction =
-    reduce_mosaic(Patchwork { main: ground, cuts: 2, patches }.mosaic(), stations, 100.0, none)
+  reduction = reduce_mosaic(
+    Patchwork { main: ground, cuts: 2, patches }.mosaic(),
+    stations,
+    100.0,
+    none,
+    :whole_survey,
+  )
   expect reduction.outcomes.map(outcome => outcome.flags.lacks_terrain())
     == [false, false, false, false, width == 1, true]
   expect (reduction.trusted_count, reduction.on_insets) == (3 + width, some(1))
   expect reduction.density.is_near(2.3, 0.001)
+}
+
+fn only(numbers: [Size]) -> Profile { :only(Set.of(numbers)) }
+
+// The inset is a pit under the second of the inner stations.
+fn reduce_hills(
+  stations: [Station],
+  given: Density?,
+  profile: Profile,
+  has_inset: Bool,
+) -> Reduction {
+  ground = hills()
+  if not has_inset { return reduce_on(ground, stations, 100.0, given, profile) }
+  floor = station_at(ground, 15, 14).place.height - 3.0
+  patches = [Patch { left: 30, top: 28, fine: landscapes.grid_of(2, 2, 10.0, (_, _) => floor) }]
+  pieced = Patchwork { main: ground, cuts: 2, patches }.mosaic()
+  reduce_mosaic(pieced, stations, 100.0, given, profile)
+}
+
+test "a profile gives what it would alone, whatever the other stations read" {
+  ground = hills()
+  has_inset = each(false, true)
+  given: Density? = each(none, some(2.0))
+  line = inner_stations(ground) + [station_at(ground, 12, 18, error: 0.2)]
+  alone = reduce_hills(line, given, :whole_survey, has_inset)
+
+  other = station_at(ground, 10, 10, error: each(0.0, 1.0, -1e6))
+  stations = [other, line[0], line[1], other, line[2], line[3], line[4], other]
+  joined = reduce_hills(stations, given, only([6, 1, 5, 2, 4]), has_inset)
+
+  expect (joined.density, joined.correlation) == (alone.density, alone.correlation)
+  expect joined.trusted_count == 5
+  expect joined.outcomes == reduce_hills(stations, 2.0, :whole_survey, has_inset).outcomes
+}
+
+test "a station by the edge or a gap doesn't help, even if it's in the profile" {
+  ground = hills()
+  has_inset = each(false, true)
+  (column, row) = each((4, 15), (19, 9))
+  stations = inner_stations(ground) + [station_at(ground, column, row, error: 500.0)]
+
+  expect reduce_hills(stations, none, only([0, 1, 2, 4]), has_inset)
+    == reduce_hills(stations, none, only([0, 1, 2]), has_inset)
+  expect reduce_hills(stations, none, only([0, 1, 4]), has_inset) fails :too_few(2)
 }
