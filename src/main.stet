@@ -12,6 +12,7 @@ import ./grid { Grid, Raster }
 import ./input { Invalid }
 import ./inset { Inset }
 import ./mosaic { Mosaic }
+import ./profile { Profile }
 import ./reduction { Reduction }
 import ./report
 import ./scan
@@ -26,6 +27,7 @@ data Options {
   insets: List<cli.File>,  // a finer grid to set into GRID. Where several overlap, the first counts
   margin: Margin = 1000.0,  // flag stations within this many meters of the grid's edge or a gap
   density: Density?,  // use this density, in g/cm3, and don't choose one
+  profile: profile.NameList?,  // choose the density from these stations, separated by commas
 }
 
 Options is cli.Cli {
@@ -35,6 +37,7 @@ Options is cli.Cli {
   insets as "--inset FILE"
   margin as "--margin METERS"
   density as "--density DENSITY"
+  profile as "--profile NAMES"
 }
 
 data Failure { exit_code: u8, message: Text }
@@ -67,6 +70,13 @@ fn load_survey(options: Options) -> Survey {
 
   places = naming(options.stations, () => survey.parse_stations(to_text(stations)))
   naming(options.readings, () => survey.parse_readings(to_text(readings), places))
+}
+
+fn find_profile(options: Options, whole: Survey) -> Profile {
+  list = options.profile else return :whole_survey
+  profile.find(profile.names_in(list), whole) catch e {
+    fail Failure { exit_code: 1, message: "--profile: \"{e.name}\" isn't one of the stations" }
+  }
 }
 
 // A plain file is read in pieces. A pipe is read whole, and so is a file that changes meanwhile.
@@ -146,29 +156,36 @@ fn load_mosaic(options: Options) -> Mosaic {
   Mosaic(regional, cuts, insets)
 }
 
-fn reduce_survey(options: Options, stations: [Station]) -> Reduction {
+fn reduce_survey(options: Options, stations: [Station], picked: Profile) -> Reduction {
   if not options.insets.is_empty() {
     return reduction.reduce_mosaic(
       load_mosaic(options),
       stations,
       options.margin,
       options.density,
-      :whole_survey,
+      picked,
     )
   }
 
   (ground, sums) = read_grid(options.grid, source => sum_from(source, stations))
-  reduction.reduce(ground, sums, stations, options.margin, options.density, :whole_survey)
+  reduction.reduce(ground, sums, stations, options.margin, options.density, picked)
 }
 
 fn to_text(contents: [u8]) -> Str { contents.utf8() else fail Invalid("it isn't UTF-8 text") }
 
-fn explain(problem: NoDensity, margin: Margin) -> Text {
-  match problem {
-    :too_few(count) => "it takes {density.fewest_samples} stations that are at least {margin} m (--margin) from the grid's edge and from gaps, and the survey has {count}"
+fn explain(problem: NoDensity, margin: Margin, picked: Profile) -> Text {
+  (source, group) = match picked {
+    :whole_survey => ("", "survey")
+    :only(_) => (" from the profile", "profile")
+  }
+
+  reason = match problem {
+    :too_few(count) => "it takes {density.fewest_samples} stations that are at least {margin} m (--margin) from the grid's edge and from gaps, and the {group} has {count}"
     :same_height => "the stations' heights don't vary enough"
     :impossible(value) => "the best fit is {fixed(value, 3)} g/cm3, which no rock has"
   }
+
+  "can't choose a density{source}: {reason}. Give one with --density"
 }
 
 // Huge pages save a few percent on a large grid, but would double the time for a small one.
@@ -203,19 +220,16 @@ fn run(options: Options) {
   claim if succeeds { report.write called }
 
   choose_pages(options.grid)
-  Survey { names, stations } = load_survey(options)
-  reduced = reduce_survey(options, stations) catch NoDensity(problem) {
-    reason = explain(problem, options.margin)
-    fail Failure {
-      exit_code: 1,
-      message: "can't choose a density: {reason}. Give one with --density",
-    }
+  whole = load_survey(options)
+  picked = find_profile(options, whole)
+  reduced = reduce_survey(options, whole.stations, picked) catch NoDensity(problem) {
+    fail Failure { exit_code: 1, message: explain(problem, options.margin, picked) }
   }
 
   // The report is printed from inside a parallel call, where `with_stdout`'s own function can't be
   // used. It still says whether any output was lost.
   io.with_stdout(_ => {
-    _ = report.write(reduced, names, bytes => Stdout.write(bytes))
+    _ = report.write(reduced, whole.names, bytes => Stdout.write(bytes))
   }) catch e {
     fail Failure { exit_code: 3, message: "the output is incomplete: {e.text()}" }
   }

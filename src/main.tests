@@ -387,3 +387,128 @@ test "a damaged inset is refused as any grid is, and so is a damaged grid under 
       == refusal(1, "grid.asc: line 8: it has 3 heights, but needs 4 (ncols)")
   })
 }
+
+const knoll = asc(0.0, 0.0, 100.0, [
+  "0 0 0 0 0 0 0",
+  "0 0 0 0 0 0 0",
+  "0 0 2 4 2 0 0",
+  "0 1 6 12 5 1 0",
+  "0 0 2 4 2 0 0",
+  "0 0 0 0 0 0 0",
+  "0 0 0 0 0 0 0",
+])
+
+const knoll_places: List<Str> = [
+  "P1,150,350,1", "P2,250,350,6", "P3,330,370,12", "P4,450,350,5", "P5,550,350,1",
+  "ore 1,350,250,4", "ore 2,350,150,0", "road,50,550,0",
+]
+
+const knoll_readings = [99.783, 98.761, 97.463, 98.949, 99.765, 99.618, 100.587, 99.992]
+
+// There's a reading for each of `knoll_places`.
+fn write_knoll(values: [F64]) {
+  rows = List.filled_by(values.size, i => "{knoll_places[i].cut(',').0},{values[i]}")
+  write_survey(knoll_places.join("\n"), rows.join("\n"), knoll)
+}
+
+fn run_profile(names: Str, options: Str = "") -> CommandResult {
+  run_command("stations.csv readings.csv grid.asc --margin 100 --profile '{names}' {options}")
+}
+
+const profile_report: Str = embed "../test/golden/profile.txt"
+
+test "the density comes from the profile, apart from a station by the edge" with scenarios {
+  with_tool(() => {
+    write_knoll(knoll_readings)
+    expect run_profile("P1,P2,P3,P4,P5") == CommandResult { stdout: profile_report }
+    expect run_profile("road,P1,P2,P3,P4,P5") == CommandResult { stdout: profile_report }
+  })
+}
+
+test "if --profile is repeated, the last one counts" with scenarios {
+  with_tool(() => {
+    write_knoll(knoll_readings)
+    expect run_profile("ore 1", "--profile P1,P2,P3,P4,P5")
+      == CommandResult { stdout: profile_report }
+  })
+}
+
+const shuffled_report: Str = embed "../test/golden/profile_shuffled.txt"
+
+test "a profile's names may be out of order, repeated and among spaces" with scenarios {
+  with_tool(() => {
+    write_knoll([99.775, 98.717, 97.390, 98.904, 99.790, 99.592, 100.595, 99.988])
+    expect run_profile("P4, ore 1 ,P1,P3,P4") == CommandResult { stdout: shuffled_report }
+  })
+}
+
+const given_report: Str = embed "../test/golden/profile_given.txt"
+
+test "with a given density, the correlation is still the profile's" with scenarios {
+  with_tool(() => {
+    write_knoll([99.797, 98.754, 97.506, 98.983, 99.789, 99.590, 100.586, 100.025])
+    expect run_profile("P1,P2,P3,P4,P5", "--density 2.69") == CommandResult { stdout: given_report }
+    expect run_profile("P1,P3,road", "--density 2.69")
+      == CommandResult { stdout: given_report.replace("-0.924", "undefined") }
+  })
+}
+
+const profile_inset_report: Str = embed "../test/golden/profile_inset.txt"
+
+test "a profile works with insets" with scenarios {
+  with_tool(() => {
+    write_knoll([99.782, 98.720, 97.350, 98.937, 99.795, 99.570, 100.604, 100.015])
+    write_file("inset.asc", asc(300.0, 300.0, 50.0, ["12 11", "11 10"]))
+    expect run_profile("P1,P2,P3,P4,P5", "--inset inset.asc")
+      == CommandResult { stdout: profile_inset_report }
+  })
+}
+
+test "a profile's first unknown name is reported in full" with scenarios {
+  with_tool(() => {
+    write_knoll(knoll_readings)
+    options = each("", "--density 2")
+    expect run_profile("P1,P2,p3,P4", options)
+      == refusal(1, `--profile: "p3" isn't one of the stations`)
+
+    long = "the second benchmark on the north side of the old mill"
+    expect run_profile("P1,{long},p3", options)
+      == refusal(1, "--profile: \"{long}\" isn't one of the stations")
+  })
+}
+
+test "an empty name in a profile is a wrong command line" with scenarios {
+  with_tool(() => {
+    write_knoll(knoll_readings)
+    expect run_profile(each("P1,,P2,P3", "", "p3, ,P1"))
+      == refusal(2, "--profile: has an empty name (see --help)")
+  })
+}
+
+fn profile_refusal(reason: Str) -> CommandResult {
+  refusal(1, "can't choose a density from the profile: {reason}. Give one with --density")
+}
+
+test "a profile that gives no density gets the blame, though the survey has one" with scenarios {
+  with_tool(() => {
+    write_knoll(knoll_readings)
+    expect run_command("stations.csv readings.csv grid.asc --margin 100").exit_code == 0
+    for names in ["P1,P3,P1", "P1,P3,road"] {
+      expect run_profile(names) == profile_refusal(
+        "it takes 3 stations that are at least 100 m (--margin) from the grid's edge and from gaps, and the profile has 2"
+      )
+    }
+
+    write_knoll([99.783, 98.761, 90.0, 98.949, 99.765, 99.618, 100.587, 99.992])
+    impossible = run_profile("P1,P2,P3")
+    expect (impossible.exit_code, impossible.stdout) == (1, "")
+    expect impossible.stderr.contains("from the profile: the best fit is -")
+
+    write_survey(
+      "A,150,150,0\nB,250,150,0\nC,350,150,0\nD,350,350,12",
+      "A,100\nB,100\nC,100\nD,97.5",
+      knoll,
+    )
+    expect run_profile("A,B,C") == profile_refusal("the stations' heights don't vary enough")
+  })
+}
