@@ -73,6 +73,8 @@ fn load_survey(options: Options) -> Survey {
 }
 
 fn find_profile(options: Options, whole: Survey) -> Profile {
+  claim if succeeds { (result is :whole_survey) == (options.profile is none) }
+
   list = options.profile else return :whole_survey
   profile.find(profile.names_in(list), whole) catch e {
     fail Failure { exit_code: 1, message: "--profile: \"{e.name}\" isn't one of the stations" }
@@ -207,6 +209,14 @@ fn run(options: Options) {
     identical(margin, options.margin)
       and last load_mosaic returned found
       and identical(found, pieced)
+  }
+
+  claim before reduction.reduce(_, _, _, _, _, used) {
+    last find_profile returned found and identical(found, used)
+  }
+
+  claim before reduction.reduce_mosaic(_, _, _, _, used) {
+    last find_profile returned found and identical(found, used)
   }
 
   claim before report.write(reduced, _, _, _) {

@@ -20,9 +20,25 @@ pub fn names_in(list: Str) -> List<Text> { list.split(',').map(name => name.trim
 
 // Fails with the first name that isn't in the survey.
 pub fn find(listed: [Text], whole: Survey) -> Profile {
+  // The profile has just the stations that are listed.
+  claim if succeeds {
+    every number in 0..whole.stations.size {
+      result.has(number) == listed.has(whole.names.at(number))
+    }
+  }
+
+  // It's refused just when a name is no station's.
+  claim succeeds == every name in listed {
+    any number in 0..whole.stations.size { whole.names.at(number) == name }
+  }
+
   wanted = Set.of(listed)
   var numbers = Set<Size>(), found = Set<Text>()
   for number in 0..whole.stations.size {
+    invariant every earlier in 0..number {
+      if wanted.has(whole.names.at(earlier)) { found.has(whole.names.at(earlier)) }
+    }
+
     name = whole.names.at(number)
     if wanted.has(name) {
       numbers.add(number)

@@ -57,6 +57,19 @@ pub fn reduce(
     last density.choose returned chosen and identical(chosen, result.density)
   }
 
+  // The density and the correlation are the profile's.
+  claim if succeeds {
+    every density.choose(helpers) returned _ {
+      identical(helpers, helpers_of(result.outcomes, profile))
+    }
+  }
+
+  claim if succeeds {
+    last density.correlation(helpers, rock) returned found
+      and identical(helpers, helpers_of(result.outcomes, profile))
+      and identical((rock, found), (result.density, result.correlation))
+  }
+
   claim if succeeds { are_assessed(result.outcomes, stations, ground, margin) }
   claim if succeeds {
     are_near_gaps_flagged(result.outcomes, ground, terrain, margin)
@@ -94,6 +107,19 @@ pub fn reduce_mosaic(
     last density.choose returned chosen and identical(chosen, result.density)
   }
 
+  // The density and the correlation are the profile's.
+  claim if succeeds {
+    every density.choose(helpers) returned _ {
+      identical(helpers, helpers_of(result.outcomes, profile))
+    }
+  }
+
+  claim if succeeds {
+    last density.correlation(helpers, rock) returned found
+      and identical(helpers, helpers_of(result.outcomes, profile))
+      and identical((rock, found), (result.density, result.correlation))
+  }
+
   claim if succeeds {
     are_assessed(result.outcomes, stations, pieced.main.grid, margin)
   }
@@ -122,13 +148,40 @@ fn conclude(take outcomes: List<Outcome>, given: Density?, profile: Profile) -> 
 
 // They're in the survey's order, so that the order of a profile's names can't affect the rounding.
 fn trusted_samples(outcomes: [Outcome], profile: Profile) -> List<Sample> {
+  claim identical(result, helpers_of(outcomes, profile))
+
   var trusted = List<Sample>()
   trusted.reserve(outcomes.size)
   for i, outcome in outcomes {
+    invariant identical(trusted, helpers_of(outcomes[..i], profile))
+
     if profile.has(i) and not outcome.flags.lacks_terrain() { trusted.push(outcome.sample) }
   }
 
   trusted
+}
+
+// The samples of the profile's stations that aren't flagged `edge` or `gap`, once each.
+spec fn helpers_of(outcomes: [Outcome], profile: Profile) -> [Sample] {
+  last = outcomes.last() else return []
+  number = outcomes.size - 1
+  is_listed = profile is not :only(numbers) or numbers.has(number)
+  helps = is_listed and last.flags.edge is none and last.flags.gap is none
+  helpers_of(outcomes[..number], profile) + if helps { [last.sample] } else { [] }
+}
+
+// Nothing about a station outside the profile changes what the density is chosen from.
+pub proof fn others_are_ignored(a: [Outcome], b: [Outcome], profile: Profile) {
+  require a.size == b.size
+  require every i in 0..a.size {
+    if profile.has(i) { identical(a[i], b[i]) }
+  }
+
+  claim identical(helpers_of(a, profile), helpers_of(b, profile))
+
+  if a.size > 0 {
+    others_are_ignored(a[..a.size - 1], b[..b.size - 1], profile)
+  }
 }
 
 // Each station has its outcome, which is flagged for the edge unless the station is well inside.
