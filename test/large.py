@@ -68,6 +68,18 @@ for n, (x, y, height) in enumerate(places):
         assert share <= 1, (cells, exact)
         worst = max(worst, share)
 
+
+def report_choosing(*options):
+    return subprocess.run([*command[:-1], *options], check=True, capture_output=True, text=True).stdout
+
+
+def profile_report(count):
+    return report_choosing("--profile", ",".join(f"S{n}" for n in reversed(range(count))))
+
+
+assert profile_report(STATIONS) == report_choosing()
+from_profile = profile_report(CHECKED).splitlines()[0]
+
 # A station's line doesn't depend on how the cores share out the work, or on the other stations.
 for name in "stations.csv", "readings.csv":
     with open(name, "r+") as file:
@@ -76,5 +88,8 @@ one_core = {**os.environ, "STET_CORES": "1"}
 alone = subprocess.run(command, check=True, stdout=subprocess.PIPE, text=True, env=one_core).stdout
 for line, again in zip(lines[first:], alone.splitlines()[first : first + CHECKED]):
     assert line.split() == again.split(), (line, again)
+
+# Those stations alone give the density that they gave as a profile.
+assert report_choosing().splitlines()[0] == from_profile.replace(f"{STATIONS:,}", str(CHECKED))
 
 print(f"the worst error is {worst:.1%} of the tolerance")
