@@ -26,6 +26,15 @@ That clears the flag, and takes E5's terrain correction from 0.715 to 0.348 mGal
     Terrain corrections match a plain sum within 0.1% + 0.0024 mGal
     Insets give the ground under 1 of 38 stations
 
+The example's rock really has a density of 2.45, and it's the sphere that pulls the whole survey's down to 2.427. So choose the density from a *profile*, a line of stations over a hill and away from what you're looking for:
+
+    tmp/terrain-correct example/stations.csv example/readings.csv example/terrain.asc --profile A2,B2,C2,D2,E2,F2
+
+Every station is still corrected, flagged and mapped, and the report begins:
+
+    Density: 2.453 g/cm3, chosen from 6 of 38 stations
+    Correlation of corrected gravity with height: 0.000
+
 ## Input
 `terrain-correct STATIONS READINGS GRID` takes three files. Positions and heights are in meters, in one projection and above one datum.
 
@@ -38,8 +47,16 @@ That clears the flag, and takes E5's terrain correction from 0.715 to 0.348 mGal
 - `--inset FILE` sets a finer grid into GRID. It may be repeated.
 - `--margin METERS` is how much terrain a station needs on every side. It's 1000 by default.
 - `--density DENSITY` uses that density, in g/cm³, and doesn't choose one.
+- `--profile NAMES` chooses the density from just those stations.
 
 The exit code is 1 for invalid input or if no density can be chosen, 2 for a wrong command line or a file that can't be read, and 3 if output was lost.
+
+### Profiles
+NAMES is a list of stations in any order, separated by commas, so **a name with a comma in it can't be listed.** If the list starts with a dash, write `--profile=NAMES`. A name that isn't in the survey gives exit code 1, and an empty one 2.
+
+A station that's flagged `edge` or `gap` doesn't help even if it's listed, and the report's first line doesn't count it. If the profile gives no density, the command refuses, and never falls back on the other stations.
+
+The correlation on the second line is the profile's too, even with `--density`, so you can try densities by hand.
 
 ### Insets
 An inset is read and refused like the main grid, and has its own gap mark. Think of each main cell as cut into k by k *squares*, for a whole k from 2 to 200. An inset's cells have to be those squares, and the first inset sets k for all. Each of its sides may be off by a thousandth of a square. It may cover part of a cell and overlap other insets, but has to lie wholly within the main grid.
@@ -96,6 +113,8 @@ Proved, where the first three are about a run without insets:
 - **A station's whole error bound is checked on every run.** It's proved that the bound has that of each block and cell in the sum, both in the zone and beyond it, and that no sum is kept unless its bound fits the tolerance. The 16 nearest cells get the exact formula, and have no bound.
 - A station is flagged `edge` exactly when it's within the margin of the grid's edge, or outside the grid. One that's within the margin of a gap is flagged `gap`. Both allow a micrometer for rounding.
 - The density is chosen from a list that has no station of either kind in it.
+- **A report's chosen density and its correlation come from just the profile's stations that aren't flagged `edge` or `gap`,** once each, with or without insets. Without `--profile`, the profile is the whole survey. So no other station's reading goes into the choice. That it doesn't reach the profile's terrain corrections or flags either is only tested.
+- A profile has just the stations whose names are listed, and a list is refused for an unknown name exactly when it has one. Splitting NAMES into names, and which name the message gives, are only tested.
 - A set of readings has a mean exactly when it isn't empty and no two are more than 1 mGal apart, allowing a millionth for rounding. That the CSV readers put each reading in its station's set, and report that mean or refuse the file, is only tested.
 - Each station's row is passed on to be printed, and ends in its flags. If its name is plain ASCII, the row starts with that name and has no other flag. That the numbers between them are right is only tested.
 
@@ -117,7 +136,7 @@ Only tested:
 - That a grid is refused if its lines don't fit its header, or if it has an undeclared mark, and that the right line is named. The tests draw layouts and words, and run the built program on large files and through a pipe.
 - That a grid's or an inset's file which changes is read again, whole. The test rewrites it in six ways, before each of the command's file operations in turn.
 - That a station's correction doesn't depend on the other stations, or on how the cores share the work.
-- That no other density leaves less correlation with height, and that each station with terrain all around does help to choose it.
+- That no other density leaves less correlation with height.
 - That no terrain correction is negative, and level ground gives none.
 - That rounding doesn't flag a station which is exactly at the margin.
 - The `height` and `coarse` flags, and that a station with no gap within the margin isn't flagged `gap`.

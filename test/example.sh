@@ -22,3 +22,8 @@ expect_line '^E5 .* 0.715 .* coarse$'
 expect_line '^Density: 2.435 g/cm3, chosen from 36 of 38 stations$'
 expect_line '^Insets give the ground under 1 of 38 stations$'
 expect_line '^E5 .* 0.348 +4199.942$'
+
+# A profile that's away from the sphere comes closer to the rock's density.
+"$PROGRAM" "$example/stations.csv" "$example/readings.csv" "$example/terrain.asc" \
+  --profile A2,B2,C2,D2,E2,F2 > out
+expect_line '^Density: 2.453 g/cm3, chosen from 6 of 38 stations$'
