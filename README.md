@@ -105,39 +105,46 @@ With insets, the ground is shared out among *layers*, which are summed one after
 All the grids are then kept in memory, at 8 bytes for a main cell and 4 for an inset's. For 50,000 stations on 5,000 x 5,000 cells, one inset as large takes about 0.8 s and 250 MB, and 200 of 300 x 300 about 1.3 s and 300 MB. With buildings or tree tops in the insets, it's up to about 3 s. The time also grows with the stations times the insets, so 2,000 small ones take about 2 s.
 
 ## What's proved, and what's tested
-The proofs are of the code that the command runs, for every grid and survey, on runs that don't crash. A module says what's claimed of it, and src/proofs has the longer reasons.
+The proofs are of the code that the command runs, for every grid and survey, on runs that don't crash. They cover the rules below, but not every step from your files to the report, so read "Where the proofs stop" too. Each module in src/ has its own claims, and src/proofs has the longer reasons.
 
-Proved, where the first three are about a run without insets:
-- **Each known cell counts exactly once for each station:** as one of its 16 nearest cells, or alone or inside a block in one area of its zone, or inside one block beyond the zone. The station's sum is just what the vector code adds up from those terms. The claim is on `terrain.sum`, and rests on `fine.Walker.sum`, `coarse.Walker.sum` and `Tally.add`.
-- **Each height of the file reaches its own cell.** The file's pieces join up and cut no word, if it doesn't change meanwhile. In whatever order the cores finish them, each height that's read goes to its own place in the grid, no area is handed out twice or skipped, and a pass only gives a result if the pieces held `ncols` x `nrows` heights.
-- **A station's whole error bound is checked on every run.** It's proved that the bound has that of each block and cell in the sum, both in the zone and beyond it, and that no sum is kept unless its bound fits the tolerance. The 16 nearest cells get the exact formula, and have no bound.
+### Proved
+The terrain, without insets:
+- **Each cell that has a height counts exactly once for each station,** alone or inside a block (`terrain.sum`).
+- **Each height that's read goes to its own cell,** in whatever order the cores finish. If the file doesn't change meanwhile, its pieces join up and cut no number in two. No sum is kept unless they held `ncols` x `nrows` heights.
+- **A station's error bound is checked on every run.** Its sum is only kept if the bounds of all its cells and blocks together fit the tolerance. The 16 nearest cells get the exact formula, and have no bound.
+
+The terrain, with insets:
+- **Each square is in exactly one layer,** at the height of the first inset that has one there, or else of its main cell (`Mosaic.has_square_once`).
+- Insets that only repeat the main grid change no square's height.
+- Within a layer, each cell that has a height counts exactly once for each station, and the error bound is checked against the layer's portion of the tolerance.
+
+The rest, with or without insets:
 - A station is flagged `edge` exactly when it's within the margin of the grid's edge, or outside the grid. One that's within the margin of a gap is flagged `gap`. Both allow a micrometer for rounding.
-- The density is chosen from a list that has no station of either kind in it.
-- **A report's chosen density and its correlation come from just the profile's stations that aren't flagged `edge` or `gap`,** once each, with or without insets. Without `--profile`, the profile is the whole survey. So no other station's reading goes into the choice. That it doesn't reach the profile's terrain corrections or flags either is only tested.
-- A profile has just the stations whose names are listed, and a list is refused for an unknown name exactly when it has one. Splitting NAMES into names, and which name the message gives, are only tested.
-- A set of readings has a mean exactly when it isn't empty and no two are more than 1 mGal apart, allowing a millionth for rounding. That the CSV readers put each reading in its station's set, and report that mean or refuse the file, is only tested.
-- Each station's row is passed on to be printed, and ends in its flags. If its name is plain ASCII, the row starts with that name and has no other flag. That the numbers between them are right is only tested.
+- **The density is chosen from just the profile's stations that aren't flagged `edge` or `gap`,** once each, and the correlation is over the same ones. Without `--profile`, the profile is the whole survey.
+- Looking up a list of names finds just the stations that are listed, and fails exactly when a name isn't in the survey.
+- A station's readings get a mean exactly when there's at least one, and no two are more than 1 mGal apart, allowing a millionth for rounding.
+- Each station gets a row in the table of corrected values, which ends in its flags. If its name is plain ASCII, the row starts with that name and has no other flag.
 
-And with insets:
-- **Each square is in exactly one layer, at the height that counts** (`Mosaic.has_square_once`). Insets that only repeat the main grid change no square's height.
-- A layer's sum at a station has each of the layer's known cells exactly once, and is only kept if its bound fits the portion of the tolerance that it was given. That a station's correction adds up each layer's sum once, and that the portions make up no more than the tolerance, is only tested.
-- The rules above for `edge`, `gap`, the density and the rows hold too, with a gap being a square that has no height.
+### Where the proofs stop
+These steps are only tested, though the rules above depend on them:
+- **Reading the files.** That's turning text into numbers, giving each station its own name and readings, and joining the pieces of a grid that's read whole, as all are with insets.
+- **Passing on what you asked for.** That's splitting `--profile` into names, using the stations that were found for them, using `--density`, and keeping the insets in the command line's order.
+- **Placing things on the grid.** That's finding where a station, an inset or a layer lies among the cells. The sums and the `gap` flag start from those places.
+- **Working out a cell's or a block's pull.** It's proved which cells a block stands for, but not that its mean height and shape are theirs. Nor are the formulas proved, or that a gap or a level cell adds nothing. The sum relies on that to avoid counting the 16 nearest cells twice.
+- **Bounding the error.** The bound was derived by hand and its constants were found numerically. So it isn't proved that the real error is within it, or within the tolerance.
+- **Passing work between the cores,** without insets (src/scan.stet). What a core does is proved, and so is sharing out the work and collecting the results. The prover can't follow values through the lock between the two, so the rules on cells, bounds and gaps suppose that they arrive unchanged. That no part of the grid is missed or added twice is checked on every run.
+- **Adding up the layers,** with insets. That's adding each layer's 16 nearest cells to its others, adding each layer once, and keeping the portions within the tolerance.
+- **Printing the report.** That's every number in it, the density and the correlation included, and writing it to standard output.
 
-Where those proofs stop:
-- **At the lock that the cores share** (src/scan.stet). It's proved that a core which gets right jobs hands in right results, and that an agenda which gets right results keeps a right tally and hands out right jobs. The prover can't follow values through the lock, so joining those two is left to the reader. The claims about counting cells, the bound and gaps suppose that each pass returns a right tally. That no area is missed or added twice is checked on every run, and whole passes are tested with the cores in many orders.
-- **At what a term is worth.** It's proved which cells a block stands for, and that a block with any ground in it is never passed over. That its mean height and other moments are those of its cells is only tested. So are the formulas for a cell and a block, including where they place it, and that a gap or a level cell adds nothing. The 16 nearest cells are left out of their area's sum by making them level.
-- **At a station's place.** Turning its easting and northing into a place among the cells is only tested, and so is where an inset or a layer is on the map. The sums and the `gap` flag start from those places.
-- **At the text.** Turning a piece's words into heights is only tested. So is joining the pieces of a grid that's read whole, as all are with insets, and so is writing the report's bytes to standard output.
-
-Only tested:
-- The tolerance, against a plain sum by the textbook formula, on hills, cliffs, spikes, noise and gaps, and in the built program on nine million cells. The error bound's form was derived by hand and its constants were found numerically, so that it really bounds the error is only tested.
-- The tolerance with insets, against a plain sum over every square, and in the built program with 201 large insets.
-- Which insets fit and why the others are refused, the datum's warning, and which stations are on an inset. That insets which repeat the main grid change no `edge` or `gap` flag.
-- That a grid is refused if its lines don't fit its header, or if it has an undeclared mark, and that the right line is named. The tests draw layouts and words, and run the built program on large files and through a pipe.
-- That a grid's or an inset's file which changes is read again, whole. The test rewrites it in six ways, before each of the command's file operations in turn.
-- That a station's correction doesn't depend on the other stations, or on how the cores share the work.
-- That no other density leaves less correlation with height.
+### Also only tested
+- The tolerance, against a plain sum by the textbook formula, on hills, cliffs, spikes, noise and gaps, with and without insets. The built program is checked on nine million cells, and with 201 large insets.
 - That no terrain correction is negative, and level ground gives none.
-- That rounding doesn't flag a station which is exactly at the margin.
-- The `height` and `coarse` flags, and that a station with no gap within the margin isn't flagged `gap`.
-- The readers of the CSV files and the grid's header, the rest of the report, and the map. The fast readers and the report's tables are compared with plain versions.
+- That a station's terrain correction doesn't depend on the other stations, or on how the cores share the work.
+- That no other density leaves less correlation with height.
+- That a reading outside the profile can't change the density by way of the profile's terrain corrections or flags.
+- That good input gets a report, and what each refusal's message says.
+- That a grid is refused if its lines don't fit its header, or if it has an undeclared gap mark at or below -9,999.
+- That a grid or an inset which changes while it's being read is read again, whole.
+- Which insets fit, the warning about their datum, and which stations are on one. That insets which repeat the main grid change no `edge` or `gap` flag.
+- The `height` and `coarse` flags, that a station with no gap within the margin isn't flagged `gap`, and that rounding doesn't flag one which is exactly at the margin.
+- The map, and the list of stations that need better terrain data.
