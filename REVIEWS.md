@@ -1,5 +1,29 @@
 # Reviews
 
+## 2027-01-09, at 697cba3
+**No bug found.** This review looked where the one below didn't.
+
+### What I tried, in the built program
+- About 35,000 random surveys with `--density` against my own model of the report: the table's numbers, the flags and their amounts, the count on insets, the datum warning, and the map's marks, legend and shades at the stations. All agreed, apart from case 5 below. So did shorter runs of the release build, and of the program without AVX-512.
+- About 4,200 grids with their heights spelled and spaced in many ways, and 15 gap marks. Each gave the report of one plain spelling. Another 1,800 had one bad word, and each was refused at the right line.
+- About 47,000 pairs of CSV files with stray blanks, line ends and commas. Adding a row of empty quotes, which sends them to the other reader, changed no report or exit code. Names with wide, invisible or control characters kept the table in line.
+- Large inputs, with 12 stations of each against my own plain sum: a 5 GB grid, 2,000,000 by 10 cells both ways round, 3,000,000 stations, and 25 million cells of forest, towers, sea cliffs or scattered gaps. The worst error was a thirtieth of the tolerance. Margins up to 167 km stayed quick, and 2 GB of zero bytes was refused in 5 s.
+- Signals, a pause, 1 to 256 cores, a slow or nonblocking pipe, and a full or closed output. A run gave the same report, or else ended with the signal or exit code 3.
+
+### For the owner to decide
+None of these breaks a stated rule. The most likely to hurt come first. All exit with 0 and print no warning. They're on the example, whose density is 2.427, unless that's said.
+
+1. **One distant station shrinks the map to nothing.** Add a base station at 432820 E, 5632500 N, 20 km away. It's flagged `edge` and shades nothing, but it sets the scale, so the survey becomes 3 by 2 characters. The sphere's high of 4201.099 mGal is averaged down to 4200.700. Should the map be framed on the stations that shade it?
+2. **A declared gap mark that's spelled as a 32-bit float is summed as a pit.** With `NODATA_value -999.9`, and -999.9000244140625 in the five western columns, the density is 2.723. A1's terrain correction is 5.0 and not 1.6 mGal, and no station gets a new flag. NOTES.md says that a mark has to match exactly. But the program keeps heights as 32-bit floats, where those two are the same number. Should that count as the mark, or be refused?
+3. **Decimal commas can pass for an extra column.** With the header `station,gravity,notes` and rows like `A1,4101,724`, every reading loses its decimals, and the density is 2.393. It's valid CSV, and README.md doesn't name it. Should it?
+4. **A copy of a station gets around the rule of three.** `--profile A2,B5` is refused. With A2's rows repeated as A2b, `--profile A2,A2b,B5` gives 2.034, "from 3 of 39", and a correlation that's "undefined". NOTES.md asks for three stations "with different heights", and two heights are enough today. Should it take three?
+5. **Rounding picks the cell of a station that's on a line, unless it's on an inset.** Take 10 by 10 cells of 0.2 m from 0 E, 0 N, with the four western columns at 100 m and the rest at 103 m. A station at 0.6 E, 1.1 N and 103 m is put in the cell to its west, and flagged `height`. In the cell to its east it wouldn't be. This only moves the `height` and `coarse` flags and their amounts. Should "east or south" hold off the insets too?
+6. **The map shades ground where there's no station.** The diagonal line A1, B2, C3, D4, E5, F6 fills the whole square, out to corners that are 1 km from any station. Should those be blank?
+7. **Tall trees or towers take longer than README.md's "up to about 3 s".** With 50,000 stations on one inset of 5,000 by 5,000 cells, and 60% of its cells raised by up to 35 m, half-meter cells took 7 s and quarter-meter cells 20 s. Towers of up to 250 m on 1 m cells took 13 s. That's far more stations than so small an area would have.
+8. **The distance outside a corner of the grid is too short.** A station that's 300 m west and 400 m south of the corner is "400.0 m outside the grid", and not 500.
+
+These are refused with a message, even when the odd text is in a column that's ignored: an inch mark (`5" nail`), and a degree sign in a file that's saved as Windows-1252.
+
 ## 2027-01-09, at ee2fd21
 **No bug found.**
 
