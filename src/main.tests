@@ -140,9 +140,30 @@ test "a gap mark that the grid doesn't declare is refused" with scenarios {
     expect run_pair("{slope_header}NODATA_value -32768\n{slope_rows.replace("550", "-9999")}")
       == refusal(1, "grid.asc: line 9: \"-9999\" {stray_mark}")
 
-    rounded_mark = slope_rows.replace("500", "-9999.900390625")
-    expect run_pair("{slope_header}NODATA_value -9999.9\n{rounded_mark}")
-      == refusal(1, "grid.asc: line 7: \"-9999.900390625\" {stray_mark}")
+    next_float = slope_rows.replace("500", "-9999.9013671875")
+    expect run_pair("{slope_header}NODATA_value -9999.9\n{next_float}")
+      == refusal(1, "grid.asc: line 7: \"-9999.9013671875\" {stray_mark}")
+  })
+}
+
+const respelled_report: Str = embed "../test/golden/respelled.txt"
+
+test "a number that's the mark as a 32-bit float is a gap, and the next such float is ground"
+    with scenarios {
+  with_tool(() => {
+    rows = slope_rows.replace("500", "-999.9000244140625").replace("550", "-999.9001")
+    expect run_pair("{slope_header}NODATA_value -999.9\n{rows}")
+      == CommandResult { stdout: respelled_report }
+  })
+}
+
+const respelled_deep_report: Str = embed "../test/golden/respelled_deep.txt"
+
+test "a respelled mark is a gap below -9,999 m too" with scenarios {
+  with_tool(() => {
+    rows = slope_rows.replace("500", "-9999.900390625")
+    expect run_pair("{slope_header}NODATA_value -9999.9\n{rows}")
+      == CommandResult { stdout: respelled_deep_report }
   })
 }
 
@@ -299,6 +320,17 @@ test "an inset fills one gap and half of another, and its own gap flags nobody" 
     )
     fine = asc(100.0, 100.0, 50.0, ["7 10 13 -9999 18 21 24 26 28", "9 12 15 17 20 23 25 28 31"])
     expect run_insets([("fine.asc", fine)], "") == CommandResult { stdout: filled_report }
+  })
+}
+
+const respelled_inset_report: Str = embed "../test/golden/respelled_inset.txt"
+
+test "an inset's own mark may be respelled" with scenarios {
+  with_tool(() => {
+    write_survey("A,130,130,520\nB,270,150,530", "A,4100.5\nB,4098.4", slope_header + slope_rows)
+    fine = asc(100.0, 100.0, 50.0, ["518 -3.4028235e+38 528", "520 523 531"])
+      .replace("-9999", "-3.4028234663852886e+38")
+    expect run_insets([("fine.asc", fine)]) == CommandResult { stdout: respelled_inset_report }
   })
 }
 

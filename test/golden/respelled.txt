@@ -1,0 +1,20 @@
+Density: 2.670 g/cm3, as given
+Correlation of corrected gravity with height: undefined
+Terrain corrections match a plain sum within 0.1% + 0.0027 mGal
+
+Corrected values, in m and mGal
+station  height   reading  free air     slab  terrain  corrected  flags
+A        520.00  4100.500   160.472  -58.224    0.760   4203.508  gap
+B        530.00  4098.400   163.558  -59.343    1.247   4203.862  coarse
+
+Map, north up. The top left is at 150.0 E, 150.0 N, and a character is 2.8 by 5.6 m
+Corrected gravity                        Stations
++-------------------------------------+  +-------------------------------------+
+|                                    .|  |X                                   ?|
++-------------------------------------+  +-------------------------------------+
+4203.862 .:-=+*#%@ 4203.862 mGal, from the stations that aren't marked X
+o station   ? flagged height or coarse   X flagged edge or gap
+
+Stations that need better terrain data
+A  gap     70.7 m from a gap in the grid, so it can't help choose the density
+B  coarse  the nine cells around it give 1.242 mGal: use a finer grid
