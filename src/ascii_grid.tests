@@ -113,6 +113,59 @@ test "a mark that isn't the grid's is refused, with or without a NODATA_value" {
     == "line 8: \"{word}\" is at or below -9,999 m, so it may be a gap that NODATA_value doesn't declare"
 }
 
+// Writes one of the numbers that round to `float`.
+fn spelling(float: F32, edit rng: random.Rng) -> Text {
+  inward = F64(float.nextafter(if float == 0.0 { 1.0 } else { 0.0 })) - F64(float)
+  match rng.below(5) {
+    0 => "{F64(float)}"
+    1 => "{F64(float) + inward * (rng.float() - 0.5) * 0.99}"
+    // This is so close to a tie that a 64-bit float can't tell it from one.
+    2 if float.abs() > 1e-9 => "{(F64(float) + inward / 2.0).to_fixed(60)}1"
+    else => "{float}"
+  }
+}
+
+const usual_marks: List<F32> = [-9999.0, -999.9, -9999.9, -32768.0, 0.0, 1e8, -3.4028235e38]
+
+fn any_mark(edit rng: random.Rng) -> F32 {
+  match rng.below(3) {
+    0 => usual_marks[rng.below(usual_marks.size)]
+    1 => F32(rng.below(3_000_000) - 1_500_000) / 100.0
+    else => F32.from_bits(u32(rng.below(0x7f80_0000) + (rng.below(2) << 31)))
+  }
+}
+
+test "a cell is a gap just if it's the mark as a 32-bit float, however either is spelled" (
+  seed: u32,
+) {
+  var rng = random.new(seed)
+  mark = any_mark(edit rng)
+  is_implied = mark == -9999.0 and rng.below(2) == 0
+  declared = if is_implied { "" } else { "nodata_value {spelling(mark, edit rng)}" }
+  top = "ncols 200 nrows 1 xllcorner 0 yllcorner 0 cellsize 10 {declared}\n"
+  ground = if mark == 7.0 { "8" } else { "7" }
+
+  // The word is in a run of its own shape, or among shorter words, so that each reader meets it.
+  for float in [mark, mark.nextafter(F32.max_value()), mark.nextafter(-F32.max_value())] {
+    word = spelling(float, edit rng)
+    is_run = rng.below(2) == 0
+    words = List.filled_by(200, i => if i > 0 and (is_run or i % 9 == 0) { word } else { ground })
+    text = top + words.join(" ")
+    if float == mark or -9999.0 < (word.to_float() else panic("it's a number")) <= 12_000.0 {
+      expect parsed(text).heights.map(height => height.is_nan())
+        == words.map(one => one == word and float == mark)
+    } else {
+      expect refusal(text, 4096).starts_with("line 2: {input.quote(word)} is")
+    }
+  }
+}
+
+test "numbers that are too large for a 32-bit float aren't all one mark" {
+  (mark, word) = each(("-1e39", "-2e39"), ("-1e39", "-inf"), ("-inf", "-1e39"), ("1e300", "1e39"))
+  expect refusal("{header}nodata_value {mark}\n1 2 3\n4 {word} 6")
+    .starts_with("line 8: \"{word}\" is")
+}
+
 // How many heights each line has. They're shared out evenly, and then a few may be moved.
 fn line_lengths(total: Int, count: Int, edit rng: random.Rng) -> List<Int> {
   var lengths = List.filled_by(count, i => (i + 1) * total / count - i * total / count)
