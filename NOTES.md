@@ -11,11 +11,12 @@ None.
 5. Hills and valleys both add to a reading: a terrain correction is never negative, and level ground gives none.
 6. Input that's damaged or doesn't fit together is refused with a message, and never turned into numbers.
 7. A grid with exactly `nrows` or `ncols` lines of heights is refused unless each of them holds `ncols` heights.
-8. A grid with a height at or below -9,999 m is refused, unless that's its gap mark.
+8. A grid with a height at or below -9,999 m is refused, unless that's its gap mark, in any spelling.
 9. No reported reading is the average of readings that are more than 1 mGal apart. The file is refused instead.
 10. An inset is read and refused as any grid is. It's also refused unless its cells are the main grid's cut k by k, for the first inset's k from 2 to 200, its sides are within a thousandth of a square of the lines between squares, and it's wholly within the main grid.
 11. Insets that only repeat the main grid's heights change no plain sum, and no `edge` or `gap` flag.
 12. With `--profile`, the reading of a station that isn't in the profile never changes the density.
+13. A grid or an inset gives the same report however its gap mark is spelled. A number is a gap if it equals that file's mark, or if both round to the same finite 32-bit float.
 
 ## Other rules
 - A station is too close to the edge if it's within the margin, which is 1,000 m unless `--margin` says otherwise.
@@ -32,7 +33,7 @@ None.
 - A grid's heights are above -9,999 m and at most 12,000 m. Stations are within 12,000 m of sea level, coordinates within 100,000 km, and readings within 2,000,000 mGal. A cell is from 0.01 m to 100 km wide, and is always taken to be in meters.
 - A file's last line needs no line end.
 - A grid's line counts if it has a height or a gap mark, even after the header's last value. A grid with neither `nrows` nor `ncols` such lines is wrapped, and only its total is checked. Otherwise the refusal names the first line that isn't a row. Lines end at LF or CR LF, and are numbered from the file's first, blank ones included. A CR alone is only a blank.
-- A grid with no `NODATA_value` marks its gaps with -9999. A mark has to match exactly, so -9999.900390625 isn't -9999.9. A grid that's all gaps is refused.
+- A grid with no `NODATA_value` marks its gaps with -9999, in any spelling, so -9998.9999 is a gap there too. A number is rounded to 32 bits straight from its decimals, with a tie going to the even float. A grid that's all gaps is refused.
 - A grid's file that changes while it's being read is read again, whole. Its size and modification time show whether it changed.
 - The map's shades run from the lowest value on it to the highest, or over 0.001 mGal if those are closer. Stations flagged `edge` or `gap` are marked on it, but don't shade it.
 - An inset is refused for the first of these that's wrong: its own file, its cell size, how it lines up, and whether it's inside. If a side is off, the cell size gets the blame when it alone adds up to over a thousandth of a square along the inset.

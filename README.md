@@ -42,7 +42,7 @@ Every station is still corrected, flagged and mapped, and the report begins:
 |-|-|
 | STATIONS | CSV with the columns `station`, `easting`, `northing` and `height` |
 | READINGS | CSV with the columns `station` and `gravity`, in mGal, already corrected for drift, tides and latitude. A station's readings are averaged, and refused if they're more than 1 mGal apart |
-| GRID | An Esri ASCII grid (.asc). `NODATA_value` marks a gap, or -9999 if there's none. Any other height at or below -9,999 m is refused. If there are `nrows` or `ncols` lines of heights, each has to hold `ncols` of them. With any other number of lines, the grid is read as wrapped |
+| GRID | An Esri ASCII grid (.asc). `NODATA_value` marks a gap, or -9999 if there's none, and so does any number that rounds to the same finite 32-bit float, as -999.9000244140625 does for -999.9. Any other height at or below -9,999 m is refused. If there are `nrows` or `ncols` lines of heights, each has to hold `ncols` of them. With any other number of lines, the grid is read as wrapped |
 
 - `--inset FILE` sets a finer grid into GRID. It may be repeated.
 - `--margin METERS` is how much terrain a station needs on every side. It's 1000 by default.
@@ -144,6 +144,7 @@ These steps are only tested, though the rules above depend on them:
 - That a reading outside the profile can't change the density by way of the profile's terrain corrections or flags.
 - That good input gets a report, and what each refusal's message says.
 - That a grid is refused if its lines don't fit its header, or if it has an undeclared gap mark at or below -9,999.
+- That a gap mark is found however it's spelled, and that no other number is taken for it.
 - That a grid or an inset which changes while it's being read is read again, whole.
 - Which insets fit, the warning about their datum, and which stations are on one. That insets which repeat the main grid change no `edge` or `gap` flag.
 - The `height` and `coarse` flags, that a station with no gap within the margin isn't flagged `gap`, and that rounding doesn't flag one which is exactly at the margin.

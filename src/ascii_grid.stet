@@ -3,7 +3,7 @@
 import cores
 import io
 import ./grid { CellSize, Coordinate, Grid, Raster, Side }
-import ./heights { BadWord, next_word, to_number, word_end }
+import ./heights { BadWord, GapMark, next_word, to_number, word_end }
 import ./input { Invalid }
 import ./lines { Lines, PieceLines }
 
@@ -13,7 +13,7 @@ const header_keys: List<Text> = [
   "ncols", "nrows", "xllcorner", "xllcenter", "yllcorner", "yllcenter", "cellsize", "nodata_value",
 ]
 
-const standard_gap_mark = -9999.0
+const standard_gap_mark = "-9999"
 
 // A piece is read with this many bytes on each side, which nearly always finish its last word.
 const overlap = 128
@@ -25,7 +25,7 @@ pub type Source = file(io.File) | memory(List<u8>)
 pub type GridFile {
   pub readonly ground: Grid,
   source: Source,
-  gap_mark: F64,
+  gap_mark: GapMark,
   start: Size,
   size: Size,
   piece_bytes: Size,
@@ -150,8 +150,9 @@ fn Header.edge(self, corner_key: Str, center_key: Str, cell_size: CellSize) -> F
   if is_centered { position - cell_size / 2.0 } else { position }
 }
 
-fn Header.gap_mark(self) -> F64 {
-  if @values.has("nodata_value") { @number("nodata_value") } else { standard_gap_mark }
+fn Header.gap_mark(self) -> GapMark {
+  word: Str = @values.get("nodata_value") else standard_gap_mark
+  GapMark.parse(word) else fail Invalid("nodata_value isn't a number")
 }
 
 pub fn GridFile.piece_count(self) -> Size { (@size - @start).ceil_div(@piece_bytes) }

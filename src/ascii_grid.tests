@@ -223,6 +223,7 @@ test "a damaged header is refused" {
   expect refusal("ncols 1\ndx 5") == "line 2: \"dx\" isn't a grid's header key"
   expect refusal("{header}ncols 3") == "line 6: ncols is given twice"
   expect refusal("{header}xllcenter 3") == "the header has both xllcorner and xllcenter"
+  expect refusal("{header}nodata_value none") == "nodata_value isn't a number"
   expect refusal(header.replace("100", "east")) == "xllcorner isn't a number"
   expect refusal(header.replace("200", "1e9")) == "yllcorner is beyond 100,000 km"
   size = each("0.000833", "0.00999", "100001", "nan")

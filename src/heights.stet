@@ -19,23 +19,27 @@ const longest_stretch = decimals.longest_stretch - 64
 // Why a word isn't a height, and the offset just past it.
 pub data BadWord { problem: Text, end: Size }
 
-pub type Reader { gap_mark: F64, short_mark: F32, scratch: decimals.Scratch }
+// A grid's NODATA_value. Programs keep heights as 32-bit floats and print them in many ways, so any
+// number that rounds to the same finite F32 is the mark too. If there's no such F32, `rounded` is a
+// NaN, which matches nothing.
+pub type GapMark { value: F64, rounded: F32 }
 
-pub fn Reader.new(gap_mark: F64) -> Reader {
-  Reader { gap_mark, short_mark: short_mark(gap_mark), scratch: decimals.Scratch() }
+// It's none if the word isn't a number.
+pub fn GapMark.parse(word: [u8]) -> GapMark? {
+  GapMark { value: try to_number(word), rounded: word.to_f32() else F32.nan() }
 }
 
-// No two decimals of up to seven digits round to the same F32, so the fast readers can look for
-// such a mark among F32s. For any other they get a NaN, which matches nothing.
-fn short_mark(gap_mark: F64) -> F32 {
-  for places in 0..=7 {
-    scale = F64(10.pow(places))
-    digits = (gap_mark * scale).round()
-    if digits.abs() < 1e7 and digits / scale == gap_mark { return F32(gap_mark) }
-  }
-
-  F32.nan()
+// `number` is the word as an F64. Rounding that again could take it the wrong way from a tie, so a
+// word that's close to the mark is read again, as an F32.
+fn GapMark.matches(self, word: [u8], number: F64) -> Bool {
+  if number == @value or (number.is_nan() and @value.is_nan()) { return true }
+  is_close = number.is_near(F64(@rounded), F64(@rounded.abs()) * 1e-6 + 1e-44)
+  is_close and word.to_f32() == @rounded
 }
+
+pub type Reader { mark: GapMark, scratch: decimals.Scratch }
+
+pub fn Reader.new(mark: GapMark) -> Reader { Reader { mark, scratch: decimals.Scratch() } }
 
 // Reads the heights between two offsets, which are each at a blank or at the text's end, and
 // returns how many there are. They're put at the start of `numbers`, which grows if it has to. A
@@ -49,7 +53,7 @@ pub fn Reader.read(edit self, text: [u8], from: Size, to: Size, edit numbers: Li
     start = text[..to].skip(at, blanks)
     run_end = min(start + longest_stretch, to)
     (words, bytes) =
-      runs.read(text[start..run_end], @short_mark, floor, ceiling, edit numbers[count..])
+      runs.read(text[start..run_end], @mark.rounded, floor, ceiling, edit numbers[count..])
     count += words
     if words > 0 { at = start + bytes - 1 }
     if words >= runs.step {
@@ -79,7 +83,7 @@ fn make_room(edit numbers: List<F32>, count: Size, bytes_left: Size) {
 fn Reader.read_short(edit self, text: [u8], from: Size, to: Size, edit numbers: [F32]) -> Size? {
   has_room = from >= decimals.lead and to + decimals.trail <= text.size
   if not has_room or to - from > decimals.longest_stretch { return none }
-  decimals.read(text, from, to, @short_mark, floor, ceiling, edit @scratch, edit numbers)
+  decimals.read(text, from, to, @mark.rounded, floor, ceiling, edit @scratch, edit numbers)
 }
 
 fn Reader.read_words(self, text: [u8], from: Size, edit numbers: [F32]) -> Size {
@@ -87,8 +91,7 @@ fn Reader.read_words(self, text: [u8], from: Size, edit numbers: [F32]) -> Size 
   loop {
     (word, end) = next_word(text, at)
     if word.is_empty() { return added }
-    numbers[added] = to_height(word, @gap_mark)
-      else fail BadWord { problem: problem_with(word), end }
+    numbers[added] = to_height(word, @mark) else fail BadWord { problem: problem_with(word), end }
     (at, added) = (end, added + 1)
   }
 }
@@ -106,9 +109,9 @@ pub fn word_end(text: [u8], at: Size) -> Size { at + text[at..].find_in_or_end(b
 // Some programs mark gaps with nan or -inf.
 pub fn to_number(word: [u8]) -> F64? { word.to_float() else word.to_inf_or_nan() }
 
-fn to_height(word: [u8], gap_mark: F64) -> F32? {
+fn to_height(word: [u8], mark: GapMark) -> F32? {
   number = try to_number(word)
-  if number == gap_mark or (number.is_nan() and gap_mark.is_nan()) { return F32.nan() }
+  if mark.matches(word, number) { return F32.nan() }
   if is_like_gap_mark(number) { return none }
   F32(try Height.of(number))
 }

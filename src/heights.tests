@@ -7,7 +7,8 @@ fn plain_outcome(text: [u8], gap_mark: F64) -> (List<u32>, Size?) {
     end += word.size
     if not word.is_empty() {
       number = word.to_float() else word.to_inf_or_nan() else return ([], end)
-      is_gap = number == gap_mark or (number.is_nan() and gap_mark.is_nan())
+      is_respelled = word.to_f32() is some(float) and "{gap_mark}".to_f32() == float
+      is_gap = is_respelled or number == gap_mark or (number.is_nan() and gap_mark.is_nan())
       if not is_gap and not (-9999.0 < number <= 12_000.0) { return ([], end) }
       found.push(if is_gap { F32.nan().bits() } else { F32(number).bits() })
     }
@@ -19,7 +20,8 @@ fn plain_outcome(text: [u8], gap_mark: F64) -> (List<u32>, Size?) {
 }
 
 fn outcome(text: [u8], gap_mark: F64) -> (List<u32>, Size?) {
-  var reader = Reader(gap_mark), found = List<F32>()
+  mark = GapMark.parse("{gap_mark}") else panic("it's a number")
+  var reader = Reader(mark), found = List<F32>()
   count = reader.read(text, 0, text.size, edit found) catch bad { return ([], bad.end) }
   (found[..count].map(height => height.bits()), none)
 }
@@ -47,6 +49,7 @@ const odd_words: List<Text> = [
   "-9999",
   "-9999.0",
   "-999.9",
+  "-999.9000244140625",
   "-9998.99",
   "-9998.9999",
   "-10000",
@@ -54,6 +57,8 @@ const odd_words: List<Text> = [
   "12000.01",
   "-12000.1",
   "99999999",
+  "99999997",
+  "99999995",
   "123456789",
   "1.2345678",
   "-0",
@@ -141,8 +146,9 @@ test "no word at or below -9,999 is a height, whichever reader meets it" (seed: 
   }
 
   (found, stop) = outcome(" {words.join(" ")}", gap_mark)
-  if is_declared or units < limit {
-    expect stop is none and F32.from_bits(found[at]).is_nan() == is_declared
+  is_gap = is_declared or word.to_f32() == F32(gap_mark)
+  if is_gap or units < limit {
+    expect stop is none and F32.from_bits(found[at]).is_nan() == is_gap
   } else {
     expect stop == words[..at + 1].sum(each_word => 1 + each_word.size)
   }
