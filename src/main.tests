@@ -196,6 +196,37 @@ test "readings that are exactly 1 mGal apart are averaged" with scenarios {
   })
 }
 
+const joined_rows =
+  "a cell has both a line end and a comma, so a stray quote or ditto mark may have joined rows"
+
+test "ditto marks that swallow a row are refused, in either file" with scenarios {
+  with_tool(() => {
+    repeats = "station,gravity,notes\nB,4098.4,windy\nA,4100.5,\"\nA,4108.5,\"\n"
+    expect run_pair(slope_header + slope_rows, repeats)
+      == refusal(1, "readings.csv: line 3: {joined_rows}")
+
+    header = "station,easting,northing,height,gravity,notes"
+    write_file("both.csv", "{header}\nA,150,150,520,4100.5,\"\nB,250,150,530,4098.4,\"\n")
+    expect run_command("both.csv both.csv grid.asc --density 2.67")
+      == refusal(1, "both.csv: line 2: {joined_rows}")
+  })
+}
+
+const notes_report: Str = embed "../test/golden/notes.txt"
+
+test "a note may have a comma, a line end or a quote" with scenarios {
+  with_tool(() => {
+    rows: List<Str> = [
+      "station,gravity,notes",
+      `A,4100.5,"wind, then rain"`,
+      "B,4098.4,\"on the bridge\nbeside the rail\"",
+      `A,4100.52,""""`,
+    ]
+    expect run_pair(slope_header + slope_rows, "{rows.join("\n")}\n")
+      == CommandResult { stdout: notes_report }
+  })
+}
+
 test "a wrong command line is refused" with scenarios {
   with_tool(() => {
     for options in [
