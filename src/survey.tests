@@ -66,6 +66,65 @@ test "no other columns or empty rows change a survey" (seed: u32) {
   expect parse(cluttered(two, edit rng), cluttered(readings, edit rng)) == parse(two, readings)
 }
 
+// It serves as both files.
+const combined: List<Str> = [
+  "station,easting,northing,height,gravity", "A,1,2,3,4", "B,5,6,7,8", "C,9,10,11,12",
+  "D,13,14,15,16",
+]
+
+// Puts one or two columns of these notes anywhere in `combined`.
+fn annotated(notes: [Str], edit rng: random.Rng) -> List<List<Text>> {
+  var rows: List<List<Text>> = combined.map(line => line.split(',').map(word => copy word))
+  for _ in 0..=rng.below(2) {
+    at = rng.below(rows[0].size + 1)
+    for edit row in rows { row.insert(at, notes[rng.below(notes.size)]) }
+  }
+
+  rows
+}
+
+test "no stray quotes lose a row from a file that's accepted" (seed: u32) {
+  var rng = random.new(seed)
+  clean = combined.join("\n")
+  for _ in 0..20 {
+    rows = annotated(["", "", "", "windy", `"`, `"`, `"nail`, `5"`], edit rng)
+    text = rows.map(row => row.join(",")).join(["\n", "\r\n"][rng.below(2)])
+    if refusal(text, text) == "accepted" { expect parse(text, text) == parse(clean, clean) }
+  }
+}
+
+test "a file is refused just if one cell has a line end and a comma, at the line of its row" (
+  seed: u32,
+) {
+  var rng = random.new(seed), rows = annotated(["", `"a,b"`, "\"a\nb\"", `""""`], edit rng)
+  parts: List<Str> = ["x", ",", ",", "\n", "\r\n", "\r", `""`]
+  added = List.filled_by(rng.below(5), _ => parts[rng.below(parts.size)]).join("")
+  is_joined = added.contains(",") and added.contains("\n")
+
+  // A cell that's refused may be in any column, even one beyond the header's.
+  at = rng.below(rows.size)
+  if is_joined {
+    column = rng.below(rows[at].size + 1)
+    rows[at].grow_to(column + 1, "")
+    rows[at][column] = "\"{added}\""
+  } else {
+    for i, edit row in rows {
+      row.push(if i == at { "\"{added}\"" } else { "" })
+    }
+  }
+
+  lines = rows.map(row => row.join(",") + ["\n", "\r\n", "\n\n,,\n"][rng.below(3)])
+  line = 1 + lines[..at].join("").count("\n")
+  (text, clean) = (lines.join(""), combined.join("\n"))
+  for found in [refusal(text, clean), refusal(clean, text)] {
+    expect if is_joined {
+      found.starts_with("line {line}: a cell has both a line end and a comma")
+    } else {
+      found == "accepted"
+    }
+  }
+}
+
 test "a column that's used can't be repeated, and a row that isn't empty has to fit the header" {
   expect refusal(two, "station,gravity,Gravity\nA,1,1\nB,2,2")
     == "line 1: two columns have the same name"
