@@ -17,6 +17,7 @@ None.
 11. Insets that only repeat the main grid's heights change no plain sum, and no `edge` or `gap` flag.
 12. With `--profile`, the reading of a station that isn't in the profile never changes the density.
 13. A grid or an inset gives the same report however its gap mark is spelled. A number is a gap if it equals that file's mark, or if both round to the same finite 32-bit float.
+14. A CSV file with a row swallowed between quotes never gets a report. It's refused if any cell holds both a line end and a comma, even in the header or an ignored column.
 
 ## Other rules
 - A station is too close to the edge if it's within the margin, which is 1,000 m unless `--margin` says otherwise.
@@ -30,6 +31,7 @@ None.
 - Every station needs a reading, and every reading a station. Names are compared exactly, apart from spaces around them.
 - A station's highest and lowest readings may be 1 mGal apart, and a millionth more for rounding. That's exact for readings of up to nine decimals. The refusal names the station and those two readings, to three decimals.
 - CSV columns may come in any order and any case. Other columns and empty rows are ignored. A column that's used can't be repeated, and each row that isn't empty needs as many cells as the header.
+- A line end in a CSV cell is an LF or a CR LF, and not a CR alone. A row with a line end and a comma in one cell is refused for that, before its cells are counted or read. If its quotes aren't valid CSV, the message is about those instead.
 - A grid's heights are above -9,999 m and at most 12,000 m. Stations are within 12,000 m of sea level, coordinates within 100,000 km, and readings within 2,000,000 mGal. A cell is from 0.01 m to 100 km wide, and is always taken to be in meters.
 - A file's last line needs no line end.
 - A grid's line counts if it has a height or a gap mark, even after the header's last value. A grid with neither `nrows` nor `ncols` such lines is wrapped, and only its total is checked. Otherwise the refusal names the first line that isn't a row. Lines end at LF or CR LF, and are numbered from the file's first, blank ones included. A CR alone is only a blank.

@@ -75,9 +75,10 @@ Some damage can't be seen, and gives wrong numbers with exit code 0:
 - A mistyped reading is only caught if a repeat is more than 1 mGal from it. A mistyped height may get the `height` flag, but still helps to choose the density.
 - A grid that's rewritten during a run, and keeps its size and modification time, gives a mix of the old and new heights.
 
-And some good grids are refused:
-- One of the deepest ocean trenches, which reach below -9,999 m.
-- A wrapped one that happens to have `nrows` or `ncols` lines, such as 100 columns by 10 rows with ten heights to a line, or one column on a single line. Write it with a row on each line.
+And some good files are refused:
+- A CSV file with a two-line note that has a comma in it. Any cell with both a line end and a comma is refused, since that's how rows look when a stray quote or a ditto mark (`"`) has joined them. Take out one or the other.
+- A grid of the deepest ocean trenches, which reach below -9,999 m.
+- A wrapped grid that happens to have `nrows` or `ncols` lines, such as 100 columns by 10 rows with ten heights to a line, or one column on a single line. Write it with a row on each line.
 
 ## Output
 `corrected` is the complete Bouguer anomaly: the reading, plus the `free air`, `slab` and `terrain` corrections. The Earth is taken as flat, each cell as a flat-topped prism, and gaps and all that's beyond the grid as level with the station.
@@ -144,6 +145,7 @@ These steps are only tested, though the rules above depend on them:
 - That a reading outside the profile can't change the density by way of the profile's terrain corrections or flags.
 - That good input gets a report, and what each refusal's message says.
 - That a grid is refused if its lines don't fit its header, or if it has an undeclared gap mark at or below -9,999.
+- That a CSV file with a row swallowed between quotes is refused.
 - That a gap mark is found however it's spelled, and that no other number is taken for it.
 - That a grid or an inset which changes while it's being read is read again, whole.
 - Which insets fit, the warning about their datum, and which stations are on one. That insets which repeat the main grid change no `edge` or `gap` flag.

@@ -218,6 +218,14 @@ fn each_row(text: Str, columns: [Str], handle: fn(Row) fails Invalid) {
 // Skips empty rows, which a spreadsheet saves as lines of commas.
 fn next_row(edit reader: csv.Reader) -> Bool {
   while reader.next() {
+    // Two stray quotes make one cell of all that's between them, and that's valid CSV.
+    if reader.row.any(each_cell => each_cell.has('\n') and each_cell.has(',')) {
+      fail input.at_line(
+        reader.line,
+        "a cell has both a line end and a comma, so a stray quote or ditto mark may have joined rows",
+      )
+    }
+
     if not reader.row.all(each_cell => each_cell.is_blank()) { return true }
   }
 

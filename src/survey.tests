@@ -45,7 +45,7 @@ test "an empty row is ignored, however many cells it has and wherever it is" {
 
 // Puts other columns and empty rows anywhere in a file.
 fn cluttered(text: Str, edit rng: random.Rng) -> Text {
-  words: List<Str> = ["", " ", "note", "Note", "7", "\"a,\nb\""]
+  words: List<Str> = ["", " ", "note", "Note", "7", `"a,b"`, "\"a\nb\""]
   empty_rows: List<Str> = ["", " ", "\t", ",", " , ,", ",,,", ",,,,,,,,,", "\"\""]
   var rows = text.lines().map(line => line.split(',').list())
   for _ in 0..rng.below(4) {
