@@ -41,6 +41,10 @@ fn refusal(exit_code: Int, message: Str) -> CommandResult {
   CommandResult { exit_code, stderr: "terrain-correct: {message}\n" }
 }
 
+fn uncertainty_warning(amount: Str) -> Text {
+  "terrain-correct: warning: the density is uncertain by {amount} g/cm3. Check the heights and readings, or use stations with more relief\n"
+}
+
 // A separate script worked out the same density, terrain corrections and corrected values.
 const hill_report: Str = embed "../test/golden/hill.txt"
 
@@ -350,7 +354,8 @@ test "an inset fills one gap and half of another, and its own gap flags nobody" 
       ]),
     )
     fine = asc(100.0, 100.0, 50.0, ["7 10 13 -9999 18 21 24 26 28", "9 12 15 17 20 23 25 28 31"])
-    expect run_insets([("fine.asc", fine)], "") == CommandResult { stdout: filled_report }
+    expect run_insets([("fine.asc", fine)], "")
+      == CommandResult { stdout: filled_report, stderr: uncertainty_warning("0.49") }
   })
 }
 
@@ -501,7 +506,8 @@ const shuffled_report: Str = embed "../test/golden/profile_shuffled.txt"
 test "a profile's names may be out of order, repeated and among spaces" with scenarios {
   with_tool(() => {
     write_knoll([99.775, 98.717, 97.390, 98.904, 99.790, 99.592, 100.595, 99.988])
-    expect run_profile("P4, ore 1 ,P1,P3,P4") == CommandResult { stdout: shuffled_report }
+    expect run_profile("P4, ore 1 ,P1,P3,P4")
+      == CommandResult { stdout: shuffled_report, stderr: uncertainty_warning("0.82") }
   })
 }
 
@@ -573,5 +579,30 @@ test "a profile that gives no density gets the blame, though the survey has one"
       knoll,
     )
     expect run_profile("A,B,C") == profile_refusal("the stations' heights don't vary enough")
+  })
+}
+
+const low_relief_report: Str = embed "../test/golden/low_relief.txt"
+
+test "a density from too little relief gets a warning, however well it fits" with scenarios {
+  with_tool(() => {
+    write_survey(
+      "A,150,150,0\nB,250,150,0.5\nC,350,150,1",
+      "A,100\nB,99.898\nC,99.792",
+      asc(0.0, 0.0, 100.0, ["0 0 0.5 1 1"; 3]),
+    )
+    expect run_insets([], "")
+      == CommandResult { stdout: low_relief_report, stderr: uncertainty_warning("0.34") }
+    expect run_insets([], "--density 2.4").stderr == ""
+  })
+}
+
+const noisy_report: Str = embed "../test/golden/profile_noisy.txt"
+
+test "so does one from a profile with a bad reading" with scenarios {
+  with_tool(() => {
+    write_knoll([99.783, 99.061, 97.463, 98.949, 99.765, 99.618, 100.587, 99.992])
+    expect run_profile("P1,P2,P3,P4,P5,road")
+      == CommandResult { stdout: noisy_report, stderr: uncertainty_warning("0.43") }
   })
 }
