@@ -1,4 +1,5 @@
 // These tests run the real main on a simulated machine.
+import random
 import sim
 import server/scenarios { CommandResult, run_command, start_command, write_file }
 
@@ -604,5 +605,54 @@ test "so does one from a profile with a bad reading" with scenarios {
     write_knoll([99.783, 99.061, 97.463, 98.949, 99.765, 99.618, 100.587, 99.992])
     expect run_profile("P1,P2,P3,P4,P5,road")
       == CommandResult { stdout: noisy_report, stderr: uncertainty_warning("0.43") }
+  })
+}
+
+// Random numbers whose squares add up to 1, and which are uncorrelated with each of `others`.
+fn unit_vector(others: [List<F64>], edit rng: random.Rng) -> List<F64> {
+  var vector = others[0].map(_ => rng.float())
+  for other in others {
+    shared = List.filled_by(other.size, i => vector[i] * other[i]).sum() / other.sum(x => x * x)
+    for i, edit x in vector { x -= shared * other[i] }
+  }
+
+  length = vector.sum(x => x * x).sqrt()
+  vector.map(x => x / length)
+}
+
+// It starts from the uncertainty, and makes a profile with the scatter and relief for that. The
+// stations are far above a speck of a grid, so they all have the same terrain correction.
+test "a density gets the warning just if it's uncertain by over 0.1, by its own stations" (
+  seed: u32,
+) with scenarios {
+  var rng = random.new(seed)
+  uncertainty = [0.03, 0.0995, 0.1005, F64(11 + rng.below(200)) / 100.0][rng.below(4)]
+  (count, scatter) = (3 + rng.below(9), [0.0, 0.004, 0.02, 0.9][rng.below(4)])
+  relief = max(scatter, 0.01) / (0.04194 * uncertainty)
+  rock = [2.4, 5.0][rng.below(2)]
+  level = List.filled(count, 1.0)
+  hills = unit_vector([level], edit rng)
+  noise = unit_vector([level, hills], edit rng)
+
+  // Neither of these helps: the first is flagged, and the second isn't in the profile.
+  var places = "far,9,9,0\nother,0.005,0.005,0", values = "far,77\nother,-77", names = "far"
+  for i in 0..count {
+    height = 1000.0 + relief * hills[i]
+    reading = (0.04193586 * rock - 0.3086) * height + scatter * F64(count - 2).sqrt() * noise[i]
+    places.add("\nS{i},0.005,0.005,{height}")
+    values.add("\nS{i},{reading}")
+    names.add(",S{i}")
+  }
+
+  inset = ["", "--inset fine.asc"][rng.below(2)]
+  with_tool(() => {
+    write_survey(places, values, asc(0.0, 0.0, 0.02, ["0"]))
+    write_file("fine.asc", asc(0.0, 0.0, 0.01, ["0"]))
+    result = run_profile(names, "--margin 0.001 {inset}")
+    unusual = "terrain-correct: warning: 5.000 g/cm3 is unusual for rock. A buried body or a regional trend may follow the hills\n"
+    expect result.exit_code == 0
+    expect result.stderr
+      == (if rock == 5.0 { unusual } else { "" })
+        + (if uncertainty > 0.1 { uncertainty_warning(uncertainty.to_fixed(2)) } else { "" })
   })
 }
