@@ -27,6 +27,7 @@ None.
 - If no density fits, the command refuses, and asks for `--density`. It never falls back on a standard value, or on stations outside the profile.
 - Choosing a density takes three stations that aren't flagged `edge` or `gap`, with different heights, and in the profile if there is one. The report's first line counts just those, and the printed correlation is over them, even with `--density`. With fewer than three it's "undefined".
 - A density has to be above 0 and at most 25 g/cm³. A chosen one outside 1.6 to 3.2 is used, with a warning on standard error.
+- The warning about an uncertain density comes after the report, and after any about unusual rock. A run that's refused, or whose output is lost, gets neither.
 - A station that's exactly at the margin isn't flagged, nor is one that's exactly 2 m above or below the cells around it. To allow for rounding, distances are compared to a micrometer, and heights to a millimeter.
 - Every station needs a reading, and every reading a station. Names are compared exactly, apart from spaces around them.
 - A station's highest and lowest readings may be 1 mGal apart, and a millionth more for rounding. That's exact for readings of up to nine decimals. The refusal names the station and those two readings, to three decimals.

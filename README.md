@@ -58,6 +58,15 @@ A station that's flagged `edge` or `gap` doesn't help even if it's listed, and t
 
 The correlation on the second line is the profile's too, even with `--density`, so you can try densities by hand.
 
+### An uncertain density
+A chosen density leaves a correlation of 0.000 however poor the data, so its uncertainty is worked out too, from the n stations that help choose it:
+
+    scatter     = sqrt(S / (n - 2)), or 0.01 mGal if that's more
+    relief      = sqrt(H)
+    uncertainty = scatter / (0.04194 x relief)
+
+S and H are the sums of the squared differences from the mean, for their corrected values and their heights. An uncertainty over 0.1 g/cm³ gets a warning on standard error, and the report and exit code stay the same. On the example, `--profile C6,E6,F6` spans only 1.5 m of height, and its density is `uncertain by 0.84 g/cm3`. Check the heights and readings, or use stations with more relief.
+
 ### Insets
 An inset is read and refused like the main grid, and has its own gap mark. Think of each main cell as cut into k by k *squares*, for a whole k from 2 to 200. An inset's cells have to be those squares, and the first inset sets k for all. Each of its sides may be off by a thousandth of a square. It may cover part of a cell and overlap other insets, but has to lie wholly within the main grid.
 
@@ -72,7 +81,8 @@ Some damage can't be seen, and gives wrong numbers with exit code 0:
 - A grid in degrees passes for meters if its cells are 0.01 or more. Its stations are flagged `edge`, but with `--density` they get terrain corrections of nearly zero.
 - An undeclared gap mark above -9,999 and up to 12,000, such as -999 or 0, is taken for a height.
 - An inset whose datum is off by 10 m or less gets no warning, and nor does one that only fills gaps.
-- A mistyped reading is only caught if a repeat is more than 1 mGal from it. A mistyped height may get the `height` flag, but still helps to choose the density.
+- A mistyped reading is only caught if a repeat is more than 1 mGal from it. A mistyped height may get the `height` flag, but still helps to choose the density. Either may also make the density uncertain enough for a warning.
+- A regional trend or a buried body that follows the hills moves the density, and needn't show as uncertainty.
 - A grid that's rewritten during a run, and keeps its size and modification time, gives a mix of the old and new heights.
 
 And some good files are refused:
@@ -142,6 +152,7 @@ These steps are only tested, though the rules above depend on them:
 - That no terrain correction is negative, and level ground gives none.
 - That a station's terrain correction doesn't depend on the other stations, or on how the cores share the work.
 - That no other density leaves less correlation with height.
+- The density's uncertainty, and when it gets a warning.
 - That a reading outside the profile can't change the density by way of the profile's terrain corrections or flags.
 - That good input gets a report, and what each refusal's message says.
 - That a grid is refused if its lines don't fit its header, or if it has an undeclared gap mark at or below -9,999.

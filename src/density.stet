@@ -9,6 +9,12 @@ pub data Sample { station: Station, pull: F64 }
 // Any two points lie on a line, so their correlation says nothing.
 pub const fewest_samples = 3
 
+// No survey is taken to be more precise than this, in mGal, however well a few stations fit.
+const least_scatter = 0.01
+
+// In mGal for each meter and each g/cm³, to the four figures that define an uncertainty.
+const slab_factor = 0.04194
+
 // Why no density can be chosen.
 pub type NoDensity = too_few(Size) | same_height | impossible(F64)
 
@@ -38,20 +44,31 @@ pub fn choose(samples: [Sample]) -> Density {
   Density.of(density) else fail NoDensity.impossible(density)
 }
 
+// The standard error of the density that was chosen from these samples, in g/cm³.
+pub fn uncertainty(samples: [Sample], density: Density) -> F64 {
+  require samples.size >= fewest_samples
+
+  count = F64(samples.size)
+  squares = count * variance(samples, sample => sample.corrected(density))
+  scatter = max((squares / (count - 2.0)).sqrt(), least_scatter)
+  relief = (count * variance(samples, Sample.height)).sqrt()
+  scatter / (slab_factor * relief)
+}
+
 // Pearson's correlation of the corrected readings with height. It's none if there are too few
 // samples, or if either varies by no more than rounding could.
 pub fn correlation(samples: [Sample], density: Density) -> F64? {
   if samples.size < fewest_samples { return none }
 
-  height_spread = covariance(samples, Sample.height, Sample.height).sqrt()
-  corrected_spread = covariance(
-    samples,
-    sample => sample.corrected(density),
-    sample => sample.corrected(density),
-  ).sqrt()
+  height_spread = variance(samples, Sample.height).sqrt()
+  corrected_spread = variance(samples, sample => sample.corrected(density)).sqrt()
   if height_spread < 1e-6 or corrected_spread < 1e-6 { return none }
   covariance(samples, sample => sample.corrected(density), Sample.height)
     / (height_spread * corrected_spread)
+}
+
+inline fn variance(samples: [Sample], x: pure fn(Sample) -> F64) -> F64 {
+  covariance(samples, x, x)
 }
 
 // The means come off first, since a reading may be a million times as large as its variation.

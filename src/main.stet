@@ -46,6 +46,9 @@ data Failure { exit_code: u8, message: Text }
 const lightest_rock = 1.6
 const heaviest_rock = 3.2
 
+// A chosen density that's less sure than this, in g/cm³, gets a warning.
+const most_uncertainty = 0.1
+
 fn read(file: cli.File) -> List<u8> {
   io.read(file.path()) catch e { fail Failure { exit_code: 2, message: e.unquoted() } }
 }
@@ -247,6 +250,12 @@ fn run(options: Options) {
   if not reduced.is_density_given and not (lightest_rock <= reduced.density <= heaviest_rock) {
     io.print_error(
       "terrain-correct: warning: {fixed(reduced.density, 3)} g/cm3 is unusual for rock. A buried body or a regional trend may follow the hills"
+    )
+  }
+
+  if reduced.uncertainty is some(amount) and amount > most_uncertainty {
+    io.print_error(
+      "terrain-correct: warning: the density is uncertain by {fixed(amount, 2)} g/cm3. Check the heights and readings, or use stations with more relief"
     )
   }
 }

@@ -18,9 +18,10 @@ pub data Reduction {
   outcomes: List<Outcome>,  // one for each station, in order
   density: Density,
   is_density_given: Bool,
-  trusted_count: Size,      // the profile's stations that have terrain all around
-  correlation: F64?,        // of their corrected values with height
-  on_insets: Size? = none,  // how many stations stand on one, if there are any insets
+  trusted_count: Size,       // the profile's stations that have terrain all around
+  correlation: F64?,         // of their corrected values with height
+  uncertainty: F64? = none,  // of the density, unless it was given
+  on_insets: Size? = none,   // how many stations stand on one, if there are any insets
 }
 
 // Chooses the density from the profile, unless it's given.
@@ -143,6 +144,7 @@ fn conclude(take outcomes: List<Outcome>, given: Density?, profile: Profile) -> 
     is_density_given: given is not none,
     trusted_count: trusted.size,
     correlation: density.correlation(trusted, rock),
+    uncertainty: if given is none { density.uncertainty(trusted, rock) } else { none },
   }
 }
 
