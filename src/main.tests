@@ -656,3 +656,12 @@ test "a density gets the warning just if it's uncertain by over 0.1, by its own 
         + (if uncertainty > 0.1 { uncertainty_warning(uncertainty.to_fixed(2)) } else { "" })
   })
 }
+
+const all_outside_report: Str = embed "../test/golden/all_outside.txt"
+
+test "a station past a corner is listed with its distance from that corner" with scenarios {
+  with_tool(() => {
+    write_survey("A,460,380,520\nB,360,380,530", "A,4100.5\nB,4098.4", slope_header + slope_rows)
+    expect run_insets([]) == CommandResult { stdout: all_outside_report }
+  })
+}
