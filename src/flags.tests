@@ -105,6 +105,23 @@ test "and so is one that's right on the edge, or in a gap" {
   expect flags_at(holed, 1.5, 1.5, 100.0, margin).gap == 0.0
 }
 
+test "the distance to the edge is to the nearest point of the grid's outline, from anywhere" (
+  seed: u32,
+) {
+  var rng = random.new(seed), nearest = F64.infinity()
+  (x, y) = (rng.below(90) - 30, rng.below(60) - 20)
+  for column in 0..=30 {
+    for row in 0..=20 {
+      if column is 0 | 30 or row is 0 | 20 {
+        nearest = min(nearest, F64((x - column).pow(2) + (y - row).pow(2)).sqrt() * 10.0)
+      }
+    }
+  }
+
+  expected = if 0 <= x <= 30 and 0 <= y <= 20 { nearest } else { -nearest }
+  expect are_alike(flags_at(level_ground(), F64(x), F64(y), 100.0, 1000.0).edge, expected)
+}
+
 test "the nearest gap is the one that a search of every cell finds" (seed: u32, reach: u8) {
   var rng = random.new(seed)
   rarity = 2 + rng.below(200)
