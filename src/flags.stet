@@ -24,7 +24,7 @@ const close_correction_limit = 0.1
 
 // Each field is none unless the station is flagged for it.
 pub data Flags {
-  edge: F64? = none,    // meters to the grid's edge, which is negative outside it
+  edge: F64? = none,    // meters to the nearest point of the grid's edge, negative outside it
   gap: F64? = none,     // meters to the nearest gap
   height: F64? = none,  // meters above the highest of the nine cells, or below the lowest
   coarse: F64? = none,  // the nine cells' pull, in meters
@@ -142,7 +142,9 @@ fn close_edge(ground: Grid, place: Place, needed: F64) -> F64? {
   across = min(place.east - ground.west, ground.east() - place.east)
   along = min(place.north - ground.south, ground.north() - place.north)
   distance = min(across, along)
-  if distance >= needed { none } else { distance }
+  if distance >= needed { return none }
+  is_past_corner = across < 0.0 and along < 0.0
+  if is_past_corner { -across.hypot(along) } else { distance }
 }
 
 // Calls `visit` with the lane of the station's own cell and each of its eight neighbors, if known.
