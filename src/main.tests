@@ -665,3 +665,16 @@ test "a station past a corner is listed with its distance from that corner" with
     expect run_insets([]) == CommandResult { stdout: all_outside_report }
   })
 }
+
+const distant_report: Str = embed "../test/golden/distant.txt"
+
+test "a station outside the grid is left off the map, and one by its edge isn't" with scenarios {
+  with_tool(() => {
+    write_survey(
+      "A,150,150,520\nB,250,150,530\nC,380,150,540\nbase,-3000,-4000,520",
+      "A,4100.5\nB,4098.4\nC,4096.3\nbase,4100.9",
+      slope_header + slope_rows,
+    )
+    expect run_insets([]) == CommandResult { stdout: distant_report }
+  })
+}
