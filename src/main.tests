@@ -678,3 +678,42 @@ test "a station outside the grid is left off the map, and one by its edge isn't"
     expect run_insets([]) == CommandResult { stdout: distant_report }
   })
 }
+
+fn map_in(result: CommandResult) -> Text {
+  (_, some(rest)) = result.stdout.cut_text("\nMap, ") else panic("there's a report")
+  rest.cut_text("\n\n").0
+}
+
+// The knoll's grid reaches from 0 to 700 m both ways.
+test "while a station is on the grid, no stations outside it change the map" (seed: u32)
+    with scenarios {
+  var rng = random.new(seed), places = List<Text>(), values = List<Text>()
+
+  // If it starts at the last, the only station on the grid is flagged `edge` too.
+  first = [0, 0, 4, 7][rng.below(4)]
+  for i in first..knoll_places.size {
+    places.push(knoll_places[i])
+    values.push("{knoll_places[i].cut(',').0},{knoll_readings[i]}")
+  }
+
+  options = if first == 0 { "" } else { "--density 2.5" }
+  insets: List<(Str, Text)> = if rng.below(2) == 0 {
+    []
+  } else {
+    [("fine.asc", asc(300.0, 300.0, 50.0, ["12 11"]))]
+  }
+
+  with_tool(() => {
+    write_survey(places.join("\n"), values.join("\n"), knoll)
+    alone = map_in(run_insets(insets, options))
+    for i in 0..=rng.below(3) {
+      var east = -(10.0.powi(rng.below(11) - 3)), north = F64(rng.below(1500) - 400)
+      for _ in 0..rng.below(4) { (east, north) = (700.0 - north, east) }
+      places.insert(rng.below(places.size + 1), "base {i},{east},{north},{rng.below(900)}")
+      values.push("base {i},{rng.below(5000)}")
+    }
+
+    write_survey(places.join("\n"), values.join("\n"), knoll)
+    expect map_in(run_insets(insets, options)) == alone
+  })
+}
