@@ -18,6 +18,7 @@ None.
 12. With `--profile`, the reading of a station that isn't in the profile never changes the density.
 13. A grid or an inset gives the same report however its gap mark is spelled. A number is a gap if it equals that file's mark, or if both round to the same finite 32-bit float.
 14. A CSV file with a row swallowed between quotes never gets a report. It's refused if any cell holds both a line end and a comma, even in the header or an ignored column.
+15. While any station is on the main grid, adding one outside it never changes the map.
 
 ## Other rules
 - A station is too close to the edge if it's within the margin, which is 1,000 m unless `--margin` says otherwise.
@@ -38,7 +39,8 @@ None.
 - A grid's line counts if it has a height or a gap mark, even after the header's last value. A grid with neither `nrows` nor `ncols` such lines is wrapped, and only its total is checked. Otherwise the refusal names the first line that isn't a row. Lines end at LF or CR LF, and are numbered from the file's first, blank ones included. A CR alone is only a blank.
 - A grid with no `NODATA_value` marks its gaps with -9999, in any spelling, so -9998.9999 is a gap there too. A number is rounded to 32 bits straight from its decimals, with a tie going to the even float. A grid that's all gaps is refused.
 - A grid's file that changes while it's being read is read again, whole. Its size and modification time show whether it changed.
-- The map's shades run from the lowest value on it to the highest, or over 0.001 mGal if those are closer. Stations flagged `edge` or `gap` are marked on it, but don't shade it.
+- The map's shades run from the lowest value on it to the highest, or over 0.001 mGal if those are closer. Stations flagged `edge` or `gap` don't shade it, but are marked if they're on the grid.
+- For the map, a station that's on the grid's edge, or within a micrometer of it, is on the grid.
 - An inset is refused for the first of these that's wrong: its own file, its cell size, how it lines up, and whether it's inside. If a side is off, the cell size gets the blame when it alone adds up to over a thousandth of a square along the inset.
 - An inset's side may be a tenth of a micrometer more than a thousandth of a square off, for rounding. A station that's so close to a line between squares is on that line. One on the main grid's east or south edge is on no inset.
 - The warning about an inset's datum gives a mean that's negative if the inset is below the main grid. It allows half a millimeter for rounding, so a mean of exactly 10 m gets none. It's printed once every inset is accepted, even if no density can then be chosen.

@@ -100,7 +100,7 @@ And some good files are refused:
 | `height` | over 2 m above or below all of the nine cells around it | yes |
 | `coarse` | getting over 0.1 mGal from those nine cells (at 2.67 g/cm³), so their flat tops matter | yes |
 
-A station that's outside the grid is listed with its distance from the grid's nearest point.
+A station that's outside the main grid keeps its row and its flags, and is listed with its distance from the grid's nearest point. It's left off both maps, and out of their frame and scale, unless every station is outside. **A distant station that's on the grid still sets the map's scale.**
 
 With insets, `edge` goes by the main grid alone, and `gap` by the nearest square that's a gap. A station is *on an inset* if its square's height comes from one. On a line between squares, it's in the one to the east or south. Such a station gets `height` and `coarse` by the nine squares around it, and any other gets them as it would without insets.
 
@@ -163,4 +163,5 @@ These steps are only tested, though the rules above depend on them:
 - That a grid or an inset which changes while it's being read is read again, whole.
 - Which insets fit, the warning about their datum, and which stations are on one. That insets which repeat the main grid change no `edge` or `gap` flag.
 - The `height` and `coarse` flags, that a station with no gap within the margin isn't flagged `gap`, and that rounding doesn't flag one which is exactly at the margin.
-- The map, and the list of stations that need better terrain data, with its distances.
+- The map, and that no station outside the grid changes it while any is on the grid.
+- The list of stations that need better terrain data, with its distances.

@@ -33,6 +33,9 @@ pub data Flags {
 // Whether some of the ground that matters is unknown, so that the correction may be too small.
 pub fn Flags.lacks_terrain(self) -> Bool { @edge is not none or @gap is not none }
 
+// A station that's right on the edge is on the grid, however its distance was rounded.
+pub fn Flags.is_outside(self) -> Bool { @edge is some(meters) and meters < -distance_rounding }
+
 pub fn Flags.is_clear(self) -> Bool { not @lacks_terrain() and @height is none and @coarse is none }
 
 // The margin, to within a micrometer. One that's no larger than that is taken as it is.

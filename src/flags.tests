@@ -77,6 +77,22 @@ test "a millimeter decides the edge and gap flags, wherever the grid is" (seed: 
   }
 }
 
+test "a station on the edge isn't outside the grid, and one a millimeter past it is" (seed: u32) {
+  var rng = random.new(seed)
+  (size, extent) = (10 + rng.below(100_000), 10.pow(4 + rng.below(7)) * 9)
+  (west, south) = (rng.below(2 * extent) - extent, rng.below(2 * extent) - extent)
+  var ground = grid_of(3, 3, meters(size), (_, _) => 0.0)
+  (ground.grid.west, ground.grid.south) = (meters(west), meters(south))
+  spots = [-1, 0, size, 3 * size, 3 * size + 1]
+  for x in spots {
+    for y in spots {
+      place = Place { east: meters(west + x), north: meters(south + y), height: 0.0 }
+      expect flags_of(ground, place, 1.0).is_outside()
+        == not (0 <= x <= 3 * size and 0 <= y <= 3 * size)
+    }
+  }
+}
+
 test "a millimeter decides the height flag, at any height" (seed: u32) {
   var rng = random.new(seed)
   level = rng.below(23_990_000) - 11_995_000

@@ -47,14 +47,22 @@ pub fn draw(outcomes: [Outcome], density: F64) -> Text {
   map + "o station   ? flagged height or coarse   X flagged edge or gap\n"
 }
 
-fn Frame.around(outcomes: [Outcome]) -> Frame {
-  first = outcomes[0].sample.station.place
-  var west = first.east, east = west, south = first.north, north = south
+// A station that's outside the grid may be far enough away to shrink the survey to nothing, so it's
+// left off the maps, unless they all are.
+inline fn each_drawn(outcomes: [Outcome], visit: fn(Outcome)) {
+  are_all_outside = outcomes.all(outcome => outcome.flags.is_outside())
   for outcome in outcomes {
+    if are_all_outside or not outcome.flags.is_outside() { visit(outcome) }
+  }
+}
+
+fn Frame.around(outcomes: [Outcome]) -> Frame {
+  var west = F64.infinity(), east = -west, south = west, north = east
+  each_drawn(outcomes, outcome => {
     place = outcome.sample.station.place
     (west, east) = (min(west, place.east), max(east, place.east))
     (south, north) = (min(south, place.north), max(north, place.north))
-  }
+  })
 
   // Stations that are all in one place still need a scale.
   fitting = max((east - west) / F64(most_columns - 1), (north - south) / F64(2 * (most_rows - 1)))
@@ -96,15 +104,15 @@ fn plot(frame: Frame, outcomes: [Outcome], density: F64) -> (List<Mark>, List<Sp
   size = frame.columns * frame.rows
   var shown = List.filled(size, Mark.nothing), filled = List<Int>()
   var totals = List.filled(size, 0.0), counts = List.filled(size, 0)
-  for outcome in outcomes {
+  each_drawn(outcomes, outcome => {
     index = frame.index(outcome.sample.station.place)
     mark = mark_for(outcome.flags)
     if Int(mark) > Int(shown[index]) { shown[index] = mark }
-    if outcome.flags.lacks_terrain() { continue }
+    if outcome.flags.lacks_terrain() { return }
     if counts[index] == 0 { filled.push(index) }
     totals[index] += outcome.sample.corrected(density)
     counts[index] += 1
-  }
+  })
 
   spots = filled.map(index => {
     value = totals[index] / F64(counts[index])
