@@ -21,20 +21,21 @@ pub data BadWord { problem: Text, end: Size }
 
 // A grid's NODATA_value. Programs keep heights as 32-bit floats and print them in many ways, so any
 // number that rounds to the same finite F32 is the mark too. If there's no such F32, `rounded` is a
-// NaN, which matches nothing.
-pub type GapMark { value: F64, rounded: F32 }
+// NaN, which matches nothing. `below` and `above` are the F32s on either side of it.
+pub type GapMark { value: F64, rounded: F32, below: F64, above: F64 }
 
 // It's none if the word isn't a number.
 pub fn GapMark.parse(word: [u8]) -> GapMark? {
-  GapMark { value: try to_number(word), rounded: word.to_f32() else F32.nan() }
+  rounded = word.to_f32() else F32.nan()
+  (below, above) = (rounded.nextafter(-F32.infinity()), rounded.nextafter(F32.infinity()))
+  GapMark { value: try to_number(word), rounded, below, above }
 }
 
 // `number` is the word as an F64. Rounding that again could take it the wrong way from a tie, so a
 // word that's close to the mark is read again, as an F32.
-fn GapMark.matches(self, word: [u8], number: F64) -> Bool {
+inline fn GapMark.matches(self, word: [u8], number: F64) -> Bool {
   if number == @value or (number.is_nan() and @value.is_nan()) { return true }
-  is_close = number.is_near(F64(@rounded), F64(@rounded.abs()) * 1e-6 + 1e-44)
-  is_close and word.to_f32() == @rounded
+  @above > number > @below and word.to_f32() == @rounded
 }
 
 pub type Reader { mark: GapMark, scratch: decimals.Scratch }
@@ -109,7 +110,7 @@ pub fn word_end(text: [u8], at: Size) -> Size { at + text[at..].find_in_or_end(b
 // Some programs mark gaps with nan or -inf.
 pub fn to_number(word: [u8]) -> F64? { word.to_float() else word.to_inf_or_nan() }
 
-fn to_height(word: [u8], mark: GapMark) -> F32? {
+inline fn to_height(word: [u8], mark: GapMark) -> F32? {
   number = try to_number(word)
   if mark.matches(word, number) { return F32.nan() }
   if is_like_gap_mark(number) { return none }
