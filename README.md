@@ -133,7 +133,7 @@ The terrain, with insets:
 
 The rest, with or without insets:
 - A station is flagged `edge` exactly when it's within the margin of the grid's edge, or outside the grid. One that's within the margin of a gap is flagged `gap`. Both allow a micrometer for rounding.
-- **The density is chosen from just the profile's stations that aren't flagged `edge` or `gap`,** once each, and the correlation is over the same ones. Without `--profile`, the profile is the whole survey.
+- **The density is chosen from just the profile's stations that aren't flagged `edge` or `gap`,** once each, and the correlation and the uncertainty are over the same ones. Without `--profile`, the profile is the whole survey.
 - Looking up a list of names finds just the stations that are listed, and fails exactly when a name isn't in the survey.
 - A station's readings get a mean exactly when there's at least one, and no two are more than 1 mGal apart, allowing a millionth for rounding.
 - Each station gets a row in the table of corrected values, which ends in its flags. If its name is plain ASCII, the row starts with that name and has no other flag.
@@ -154,7 +154,7 @@ These steps are only tested, though the rules above depend on them:
 - That no terrain correction is negative, and level ground gives none.
 - That a station's terrain correction doesn't depend on the other stations, or on how the cores share the work.
 - That no other density leaves less correlation with height.
-- The density's uncertainty, and when it gets a warning.
+- The formula for the density's uncertainty, and when it gets a warning.
 - That a reading outside the profile can't change the density by way of the profile's terrain corrections or flags.
 - That good input gets a report, and what each refusal's message says.
 - That a grid is refused if its lines don't fit its header, or if it has an undeclared gap mark at or below -9,999.

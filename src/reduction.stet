@@ -71,6 +71,14 @@ pub fn reduce(
       and identical((rock, found), (result.density, result.correlation))
   }
 
+  // So is the uncertainty, which every chosen density has.
+  claim if succeeds { (result.uncertainty is none) == (given is not none) }
+  claim if succeeds and result.uncertainty is some(amount) {
+    last density.uncertainty(helpers, rock) returned found
+      and identical(helpers, helpers_of(result.outcomes, profile))
+      and identical((rock, found), (result.density, amount))
+  }
+
   claim if succeeds { are_assessed(result.outcomes, stations, ground, margin) }
   claim if succeeds {
     are_near_gaps_flagged(result.outcomes, ground, terrain, margin)
@@ -119,6 +127,14 @@ pub fn reduce_mosaic(
     last density.correlation(helpers, rock) returned found
       and identical(helpers, helpers_of(result.outcomes, profile))
       and identical((rock, found), (result.density, result.correlation))
+  }
+
+  // So is the uncertainty, which every chosen density has.
+  claim if succeeds { (result.uncertainty is none) == (given is not none) }
+  claim if succeeds and result.uncertainty is some(amount) {
+    last density.uncertainty(helpers, rock) returned found
+      and identical(helpers, helpers_of(result.outcomes, profile))
+      and identical((rock, found), (result.density, amount))
   }
 
   claim if succeeds {
