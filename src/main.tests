@@ -60,6 +60,14 @@ pub fn uncertainty_warning(amount: Str) -> Text {
   "terrain-correct: warning: the density is uncertain by {amount} g/cm3. Check the heights and readings, or use stations with more relief\n"
 }
 
+// What these surveys get with the usual margin.
+pub fn too_few_refusal() -> CommandResult {
+  refusal(
+    1,
+    "can't choose a density: it takes 3 stations that are at least 1000 m (--margin) from the grid's edge and from gaps, and the survey has 0. Give one with --density",
+  )
+}
+
 pub const stray_mark =
   "is at or below -9,999 m, so it may be a gap that NODATA_value doesn't declare"
 
@@ -101,13 +109,15 @@ pub const knoll_places: List<Str> = [
 
 pub const knoll_readings = [99.783, 98.761, 97.463, 98.949, 99.765, 99.618, 100.587, 99.992]
 
-// There's a reading for each of `knoll_places`.
+// It has as many of `knoll_places` as there are readings. The first five are a line over the top.
 pub fn knoll_with(values: [F64]) -> Inputs {
   rows = List.filled_by(values.size, i => "{knoll_places[i].cut(',').0},{values[i]}")
-  survey_of(knoll_places.join("\n"), rows.join("\n"), knoll_grid)
+  survey_of(knoll_places[..values.size].join("\n"), rows.join("\n"), knoll_grid)
 }
 
 pub const knoll = knoll_with(knoll_readings)
+
+pub const knoll_line = knoll_with([99.793, 98.763, 97.471, 98.97, 99.796])
 
 // An inset on the knoll's highest cell.
 pub fn summit(rows: [Str]) -> Text { asc(rows, west: 300.0, south: 300.0, cell_size: 50.0) }
@@ -147,6 +157,21 @@ test "a bad file is named" with scenarios {
 
     write_file("readings.csv", [u8(0xff), 0xfe])
     expect run_command(command) == refusal(1, "readings.csv: it isn't UTF-8 text")
+  })
+}
+
+test "a fault in the stations is reported, even if the readings are missing" with scenarios {
+  with_tool(() => {
+    _ = set_up(Inputs { ..knoll_line, stations: "{knoll_line.stations}P2,350,250,4\n" })
+    expect run_command("stations.csv missing.csv grid.asc --margin 100")
+      == refusal(1, `stations.csv: line 7: "P2" is listed twice`)
+  })
+}
+
+test "an inset that's missing is named" with scenarios {
+  with_tool(() => {
+    expect run_on(knoll_line, "--inset lidar.asc")
+      == refusal(2, "lidar.asc: no such file or folder")
   })
 }
 

@@ -1,8 +1,27 @@
 // How the command reads stations and readings.
 import server/scenarios { CommandResult, run_command, write_file }
-import ../main { Inputs, given, refusal, run_on, slope, with_tool }
+import ../main { Inputs, asc, given, refusal, run_on, slope, with_tool }
 
 fn run_on_readings(text: Str) -> CommandResult { run_on(Inputs { ..slope, readings: text }, given) }
+
+const spreadsheet_report: Str = embed "../../test/golden/spreadsheet.txt"
+
+test "files are read as a spreadsheet and a GIS save them" with scenarios {
+  with_tool(() => {
+    header = "\u{feff}Height, Station ,Note,Northing,Easting\r\n"
+    rows: List<Str> = ["500 510 520 nan", "510 520 530 540", "520 530 540 550"]
+    saved = Inputs {
+      stations: "{header}529.63,\"Mill, east\",windy,2160,1260\r\n,,,,\r\n546.85, mast ,,2130,1130\r\n",
+      readings: "time,GRAVITY,station\n9:30,4095.1,mast\n9:50,4098.4,\"Mill, east\"\n10:20,4095.2,mast",
+      grid: asc(rows, west: 1050.0, south: 2050.0, mark: "nan")
+        .replace("corner", "center")
+        .upper_ascii()
+        .replace("NAN", "nan"),
+    }
+
+    expect run_on(saved, given) == CommandResult { stdout: spreadsheet_report }
+  })
+}
 
 test "a station's readings that disagree are refused" with scenarios {
   with_tool(() => {

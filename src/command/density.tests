@@ -2,8 +2,8 @@
 import random
 import server/scenarios { CommandResult, run_command }
 import ../main {
-  Inputs, asc, given, hill, knoll, knoll_grid, knoll_with, refusal, run_on, set_up, summit,
-  survey_of, uncertainty_warning, with_tool,
+  Inputs, asc, given, hill, knoll, knoll_grid, knoll_line, knoll_places, knoll_with, refusal,
+  run_on, set_up, summit, survey_of, too_few_refusal, uncertainty_warning, with_tool,
 }
 
 test "a given density is used, even if no station could choose one" with scenarios {
@@ -17,10 +17,7 @@ test "a given density is used, even if no station could choose one" with scenari
 
 test "a density that can't be chosen is refused, and an unusual one gets a warning" with scenarios {
   with_tool(() => {
-    expect run_command(set_up(hill)) == refusal(
-      1,
-      "can't choose a density: it takes 3 stations that are at least 1000 m (--margin) from the grid's edge and from gaps, and the survey has 0. Give one with --density",
-    )
+    expect run_command(set_up(hill)) == too_few_refusal()
 
     impossible = run_on(Inputs { ..hill, readings: hill.readings.replace("43.5", "30") })
     expect (impossible.exit_code, impossible.stdout) == (1, "")
@@ -29,6 +26,32 @@ test "a density that can't be chosen is refused, and an unusual one gets a warni
     unusual = run_on(Inputs { ..hill, readings: hill.readings.replace("43.5", "46") })
     expect unusual.exit_code == 0
     expect unusual.stderr.contains("is unusual for rock")
+  })
+}
+
+test "a density is refused if every station is within the usual margin" with scenarios {
+  with_tool(() => { expect run_command(set_up(knoll_line)) == too_few_refusal() })
+}
+
+test "a best fit that's negative is refused" with scenarios {
+  with_tool(() => {
+    expect run_on(knoll_with([99.635, 97.789, 95.59, 98.153, 99.636])) == refusal(
+      1,
+      "can't choose a density: the best fit is -1.505 g/cm3, which no rock has. Give one with --density",
+    )
+  })
+}
+
+fn unusual_warning(rock: Str) -> Text {
+  "terrain-correct: warning: {rock} g/cm3 is unusual for rock. A buried body or a regional trend may follow the hills\n"
+}
+
+const unusual_report: Str = embed "../../test/golden/unusual.txt"
+
+test "a density that's too light for rock is used, with a warning" with scenarios {
+  with_tool(() => {
+    expect run_on(knoll_with([99.742, 98.451, 96.894, 98.71, 99.741]))
+      == CommandResult { stdout: unusual_report, stderr: unusual_warning("1.264") }
   })
 }
 
@@ -82,6 +105,21 @@ test "a profile works with insets" with scenarios {
     insets: List<(Text, Text)> = [("inset.asc", summit(["12 11", "11 10"]))]
     expect run_profile(Inputs { ..inputs, insets }, "P1,P2,P3,P4,P5")
       == CommandResult { stdout: profile_inset_report }
+  })
+}
+
+const profile_gap_report: Str = embed "../../test/golden/profile_gap.txt"
+
+test "with insets, a profile's stations by a gap or the edge don't help" with scenarios {
+  with_tool(() => {
+    holed = survey_of(
+      "{knoll_places[..5].join("\n")}\npond,350,230,4\nroad,50,550,0",
+      "P1,99.799\nP2,98.881\nP3,97.71\nP4,99.06\nP5,99.802\npond,101.928\nroad,97.859",
+      knoll_grid.replace("4 2 0 0\n0 0 0 0", "4 2 0 0\n0 0 0 -9999"),
+    )
+    inputs = Inputs { ..holed, insets: [("inset.asc", summit(["12 11", "11 10"]))] }
+    expect run_profile(inputs, "P3,P4,P5", "--profile road,pond,P1,P2,P3,P4")
+      == CommandResult { stdout: profile_gap_report }
   })
 }
 
@@ -199,10 +237,9 @@ test "a density gets the warning just if it's uncertain by over 0.1, by its own 
 
   with_tool(() => {
     result = run_profile(inputs, names, "--margin 0.001")
-    unusual = "terrain-correct: warning: 5.000 g/cm3 is unusual for rock. A buried body or a regional trend may follow the hills\n"
     expect result.exit_code == 0
     expect result.stderr
-      == (if rock == 5.0 { unusual } else { "" })
+      == (if rock == 5.0 { unusual_warning("5.000") } else { "" })
         + (if uncertainty > 0.1 { uncertainty_warning(uncertainty.to_fixed(2)) } else { "" })
   })
 }

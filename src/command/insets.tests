@@ -1,7 +1,8 @@
 // How the command sets insets into the main grid.
-import server/scenarios { CommandResult }
+import server/scenarios { CommandResult, run_command }
 import ../main {
-  Inputs, asc, given, refusal, run_on, slope, stray_mark, survey_of, uncertainty_warning, with_tool,
+  Inputs, asc, given, knoll_line, refusal, run_on, set_up, slope, stray_mark, summit, survey_of,
+  too_few_refusal, uncertainty_warning, with_tool,
 }
 
 const region = asc(["500 520 540 560", "510 530 550 570", "520 540 560 580"])
@@ -94,6 +95,14 @@ test "an inset with another datum gets a warning, even if it's overridden" with 
     no_density = run_with_insets(pair, [("low.asc", low)], "")
     expect no_density.exit_code == 1
     expect no_density.stderr.starts_with(datum_warning("low.asc", "-12.3"))
+  })
+}
+
+test "the warning about a datum comes before the refusal of a density" with scenarios {
+  with_tool(() => {
+    inputs = Inputs { ..knoll_line, insets: [("low.asc", summit(["-3 -4", "-4 -5"]))] }
+    stderr = datum_warning("low.asc", "-16.0") + too_few_refusal().stderr
+    expect run_command(set_up(inputs)) == CommandResult { exit_code: 1, stderr }
   })
 }
 
