@@ -1,20 +1,21 @@
 import random
-import ./landscapes { Ground, Landscape, grid_of, place_at }
+import ./grid { Raster }
+import ./landscapes { Landscape, grid_of, place_at, terrain_at }
 import ./patchworks { Patch, Patchwork }
 import ./plain
 
-fn flags_at(ground: Ground, x: F64, y: F64, height: F64, margin: Margin = 50.0) -> Flags {
+fn flags_at(ground: Raster, x: F64, y: F64, height: F64, margin: Margin = 50.0) -> Flags {
   flags_of(ground, place_at(ground, x, y, height), margin)
 }
 
-fn flags_of(ground: Ground, place: Place, margin: Margin) -> Flags {
-  terrain = ground.terrain([place])
+fn flags_of(ground: Raster, place: Place, margin: Margin) -> Flags {
+  terrain = terrain_at(ground, [place])
   near =
     nearest.weigh(terrain.nearest_cells(0), ground.grid.viewpoint(place), ground.grid.cell_size)
   assess(ground.grid, terrain.gaps, near, place, margin)
 }
 
-fn level_ground() -> Ground { grid_of(30, 20, 10.0, (_, _) => 100.0) }
+fn level_ground() -> Raster { grid_of(30, 20, 10.0, (_, _) => 100.0) }
 
 test "a station that's exactly at the margin is clear" {
   (x, y) = each((5.0, 5.0), (25.0, 15.0), (12.3, 9.0))
@@ -50,7 +51,7 @@ test "a millimeter decides the edge and gap flags, wherever the grid is" (seed: 
   margin = 5 * fifth
 
   // The middle cell is a gap.
-  ground = Ground {
+  ground = Raster {
     grid: Grid {
       west: meters(west),
       south: meters(south),

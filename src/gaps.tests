@@ -1,8 +1,9 @@
 import random
-import ./landscapes { Ground, grid_of }
+import ./grid { Raster }
+import ./landscapes { grid_of, terrain_at }
 
 // The plain version looks at every cell.
-fn plain_within(ground: Ground, view: Viewpoint, margin: F64) -> F64? {
+fn plain_within(ground: Raster, view: Viewpoint, margin: F64) -> F64? {
   var nearest = F64.infinity()
   for index, height in ground.heights {
     if not height.is_nan() { continue }
@@ -23,7 +24,7 @@ test "the nearest gap is found across areas" (seed: u32) {
     if is_gap { F64.nan() } else { 0.0 }
   })
 
-  gaps = ground.terrain([]).gaps
+  gaps = terrain_at(ground, []).gaps
   for _ in 0..5 {
     (x, y) = (rng.below(4 * columns + 80) - 40, rng.below(4 * rows + 80) - 40)
     view = Viewpoint { x: F64(x) / 4.0, y: F64(y) / 4.0, height: 0.0 }

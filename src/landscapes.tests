@@ -1,25 +1,22 @@
 // Grids for tests.
 import random
-import ./grid { CellSize, Grid, Place, Side }
+import ./grid { CellSize, Grid, Place, Raster, Side }
 import ./pass { Tally, Workspace }
 import ./plan { Plan }
 import ./area
 import ./survey { Station }
 import ./terrain { Terrain }
 
-// A whole grid in memory. The heights are row by row from the north, and a gap is a NaN.
-pub data Ground { grid: Grid, heights: List<F32> }
-
-// The plain way to take a pass over it, which is one area after another.
-pub fn Ground.scan(self, plan: Plan) -> Tally {
+// The plain way to take a pass over a grid, which is one area after another.
+pub fn plain_pass(ground: Raster, plan: Plan) -> Tally {
   var tally = Tally(plan), workspace = Workspace()
-  for row in 0..area.areas_down(@grid) {
-    for column in 0..area.areas_across(@grid) {
+  for row in 0..area.areas_down(ground.grid) {
+    for column in 0..area.areas_across(ground.grid) {
       edit square = workspace.square
-      square.move_to(@grid, column, row)
+      square.move_to(ground.grid, column, row)
       for line in 0..square.depth {
-        (from, to) = (square.start_of(@grid, line), line * area.area_side)
-        square.cells[to..to + square.width].copy_from(@heights[from..from + square.width])
+        (from, to) = (square.start_of(ground.grid, line), line * area.area_side)
+        square.cells[to..to + square.width].copy_from(ground.heights[from..from + square.width])
       }
 
       tally.add(workspace.visit(plan))
@@ -29,8 +26,8 @@ pub fn Ground.scan(self, plan: Plan) -> Tally {
   tally
 }
 
-pub fn Ground.terrain(self, places: [Place]) -> Terrain {
-  terrain.sum(@grid, stations_at(places), plan => @scan(plan))
+pub fn terrain_at(ground: Raster, places: [Place]) -> Terrain {
+  terrain.sum(ground.grid, stations_at(places), plan => plain_pass(ground, plan))
 }
 
 pub fn stations_at(places: [Place]) -> List<Station> {
@@ -42,13 +39,13 @@ pub fn grid_of(
   rows: Side,
   cell_size: CellSize,
   height: fn(Int, Int) -> F64,
-) -> Ground {
+) -> Raster {
   heights = List.filled_by(columns * rows, i => F32(height(i % columns, i / columns)))
-  Ground { grid: Grid { west: 500_000.0, south: 4_000_000.0, cell_size, columns, rows }, heights }
+  Raster { grid: Grid { west: 500_000.0, south: 4_000_000.0, cell_size, columns, rows }, heights }
 }
 
 // The place at x, y cells from the grid's northwest corner.
-pub fn place_at(ground: Ground, x: F64, y: F64, height: F64) -> Place {
+pub fn place_at(ground: Raster, x: F64, y: F64, height: F64) -> Place {
   north = ground.grid.south + (F64(ground.grid.rows) - y) * ground.grid.cell_size
   Place { east: ground.grid.west + x * ground.grid.cell_size, north, height }
 }
@@ -64,7 +61,7 @@ pub fn make(
   cell_size: CellSize,
   relief: F64,
   seed: u32,
-) -> Ground {
+) -> Raster {
   var rng = random.new(seed)
   phase = rng.float() * 6.0
   grid_of(columns, rows, cell_size, (column, row) => {

@@ -2,25 +2,23 @@
 import random
 import ./grid { CellSize, Grid, Raster }
 import ./inset { Cuts, Inset }
-import ./landscapes { Ground, Landscape }
+import ./landscapes { Landscape }
 import ./mosaic { Mosaic }
 
 // `left` and `top` count squares from the main grid's northwest corner.
-pub data Patch { left: Size, top: Size, fine: Ground }
-pub data Patchwork { main: Ground, cuts: Cuts, patches: List<Patch> }
-
-fn raster_of(ground: Ground) -> Raster { Raster { grid: ground.grid, heights: ground.heights } }
+pub data Patch { left: Size, top: Size, fine: Raster }
+pub data Patchwork { main: Raster, cuts: Cuts, patches: List<Patch> }
 
 pub fn Patchwork.mosaic(self) -> Mosaic {
   insets = @patches.map(patch => {
-    Frozen.of(Inset { left: patch.left, top: patch.top, fine: raster_of(patch.fine) })
+    Frozen.of(Inset { left: patch.left, top: patch.top, fine: patch.fine })
   })
 
-  Mosaic(raster_of(@main), @cuts, insets)
+  Mosaic(@main, @cuts, insets)
 }
 
 // The plain version cuts up every cell, and then lays the insets over that, from last to first.
-pub fn Patchwork.squares(self) -> Ground {
+pub fn Patchwork.squares(self) -> Raster {
   main = @main.grid
   (columns, rows) = (main.columns * @cuts, main.rows * @cuts)
   var heights = List.filled_by(columns * rows, i => {
@@ -36,7 +34,7 @@ pub fn Patchwork.squares(self) -> Ground {
     }
   }
 
-  Ground { grid: Grid { ..main, cell_size: main.cell_size / F64(@cuts), columns, rows }, heights }
+  Raster { grid: Grid { ..main, cell_size: main.cell_size / F64(@cuts), columns, rows }, heights }
 }
 
 // Up to four insets on a small grid, so they often overlap. Any of the grids may have gaps.
@@ -56,7 +54,7 @@ pub fn draw(kind: Landscape, cell_size: CellSize, relief: F64, edit rng: random.
   Patchwork { main, cuts, patches }
 }
 
-fn with_gaps(take ground: Ground, edit rng: random.Rng) -> Ground {
+fn with_gaps(take ground: Raster, edit rng: random.Rng) -> Raster {
   rarity = [2, 9, 1000][rng.below(3)]
   for edit height in ground.heights {
     if rng.below(rarity) == 0 { height = F32.nan() }

@@ -1,7 +1,6 @@
 // The plain summation that the fast code is tested against. It works in meters, by the textbook
 // formula for a prism (Nagy, 1966), and shares no arithmetic with the program.
-import ./grid { Place }
-import ./landscapes { Ground }
+import ./grid { Place, Raster }
 
 // a x ln(b + r), which tends to 0 with a. For a negative b, b + r would cancel, so it's rewritten.
 fn log_term(a: F64, b: F64, z: F64, r: F64) -> F64 {
@@ -26,7 +25,7 @@ pub fn prism_pull(west: F64, south: F64, side: F64, rise: F64) -> F64 {
   total
 }
 
-pub fn cell_pull(ground: Ground, place: Place, column: Int, row: Int) -> F64 {
+pub fn cell_pull(ground: Raster, place: Place, column: Int, row: Int) -> F64 {
   height = ground.heights[row * ground.grid.columns + column]
   if height.is_nan() { return 0.0 }
 
@@ -35,7 +34,7 @@ pub fn cell_pull(ground: Ground, place: Place, column: Int, row: Int) -> F64 {
   prism_pull(west, south, ground.grid.cell_size, F64(height) - place.height)
 }
 
-pub fn total_pull(ground: Ground, place: Place) -> F64 {
+pub fn total_pull(ground: Raster, place: Place) -> F64 {
   var total = 0.0
   for row in 0..ground.grid.rows {
     for column in 0..ground.grid.columns { total += cell_pull(ground, place, column, row) }

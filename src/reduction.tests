@@ -1,9 +1,10 @@
-import ./landscapes { Ground, place_at }
+import ./grid { Raster }
+import ./landscapes { place_at, terrain_at }
 import ./patchworks { Patch, Patchwork }
 import ./plain
 
 fn reduce_on(
-  ground: Ground,
+  ground: Raster,
   stations: [Station],
   margin: Margin,
   given: Density?,
@@ -11,7 +12,7 @@ fn reduce_on(
 ) -> Reduction {
   reduce(
     ground.grid,
-    ground.terrain(stations.map(station => station.place)),
+    terrain_at(ground, stations.map(station => station.place)),
     stations,
     margin,
     given,
@@ -20,21 +21,21 @@ fn reduce_on(
 }
 
 // Hills of 30 x 30 cells of 20 m, with one gap.
-fn hills() -> Ground {
+fn hills() -> Raster {
   var ground = landscapes.make(:hills, 30, 30, 20.0, 120.0, 1)
   ground.heights[8 * 30 + 22] = F32.nan()
   ground
 }
 
 // A station on the ground, whose reading is that of rock of density 2.3, plus `error`.
-fn station_at(ground: Ground, column: Int, row: Int, error: F64 = 0.0) -> Station {
+fn station_at(ground: Raster, column: Int, row: Int, error: F64 = 0.0) -> Station {
   height = F64(ground.heights[row * 30 + column])
   place = place_at(ground, F64(column) + 0.5, F64(row) + 0.5, height)
   rock = 0.04193586 * height - 0.0066743 * plain.total_pull(ground, place)
   Station { place, reading: 2.3 * rock - 0.3086 * height + error }
 }
 
-fn inner_stations(ground: Ground) -> List<Station> {
+fn inner_stations(ground: Raster) -> List<Station> {
   [(6, 6), (15, 14), (7, 23), (23, 22)].map(((column, row)) => station_at(ground, column, row))
 }
 

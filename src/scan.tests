@@ -1,9 +1,10 @@
 import random
-import ./landscapes { Ground, Landscape, place_at }
+import ./grid { Raster }
+import ./landscapes { Landscape, place_at, terrain_at }
 import ./series
 import ./terrain
 
-fn as_text(ground: Ground) -> List<u8> {
+fn as_text(ground: Raster) -> List<u8> {
   Grid { west, south, cell_size, columns, rows } = ground.grid
   var text = "ncols {columns} nrows {rows} xllcorner {west} yllcorner {south} cellsize {cell_size}"
   for i, height in ground.heights {
@@ -14,14 +15,14 @@ fn as_text(ground: Ground) -> List<u8> {
   text.into_bytes()
 }
 
-fn expect_plain_pass(ground: Ground, piece_bytes: Size) {
+fn expect_plain_pass(ground: Raster, piece_bytes: Size) {
   (columns, rows) = (F64(ground.grid.columns), F64(ground.grid.rows))
   places =
     List.filled_by(5, i => place_at(ground, columns * F64(i) / 4.0, rows * F64(i) / 4.0, 2000.0))
   file = ascii_grid.open(:memory(as_text(ground)), piece_bytes)
   found = terrain.sum(file.ground, landscapes.stations_at(places), plan => all_areas(file, plan))
 
-  plain = ground.terrain(places)
+  plain = terrain_at(ground, places)
   expect found.gaps == plain.gaps
   for i in 0..5 {
     expect found.outer_pull(i) == plain.outer_pull(i)

@@ -3,8 +3,8 @@ import random
 import sim
 import tasks
 import ./ascii_grid
-import ./grid { CellSize, Place }
-import ./landscapes { Ground, Landscape, grid_of, place_at, stations_at }
+import ./grid { CellSize, Place, Raster }
+import ./landscapes { Landscape, grid_of, place_at, plain_pass, stations_at, terrain_at }
 import ./nearest
 import ./plain
 
@@ -13,14 +13,14 @@ fn is_within_tolerance(pull: F64, exact: F64) -> Bool {
   (pull - exact).abs() <= 0.001 * exact + 0.149
 }
 
-fn pull_of(terrain: Terrain, station: Size, ground: Ground, place: Place) -> F64 {
+fn pull_of(terrain: Terrain, station: Size, ground: Raster, place: Place) -> F64 {
   view = ground.grid.viewpoint(place)
   near = nearest.weigh(terrain.nearest_cells(station), view, ground.grid.cell_size)
   near.total(view) + terrain.outer_pull(station)
 }
 
-fn pull_at(ground: Ground, place: Place) -> F64 {
-  pull_of(ground.terrain([place]), 0, ground, place)
+fn pull_at(ground: Raster, place: Place) -> F64 {
+  pull_of(terrain_at(ground, [place]), 0, ground, place)
 }
 
 table Scale | cell_size: CellSize | relief: F64 {
@@ -80,7 +80,7 @@ test "a sum matches the plain one on the example's terrain" {
   file = ascii_grid.open(:memory(copy example_grid))
   var reader = file.reader(), heights = List<F32>()
   count = file.read_piece(0, edit reader, edit heights).heights
-  ground = Ground { grid: file.ground, heights: copy heights[..count] }
+  ground = Raster { grid: file.ground, heights: copy heights[..count] }
   (column, row) = each((45, 45), (20, 61), (1, 88))
   place = place_at(
     ground,
@@ -94,11 +94,11 @@ test "a sum matches the plain one on the example's terrain" {
 }
 
 // Counts the passes, too.
-fn sum_at(ground: Ground, place: Place) -> (F64, Int) {
+fn sum_at(ground: Raster, place: Place) -> (F64, Int) {
   var passes = 0
   terrain = sum(ground.grid, stations_at([place]), plan => {
     passes += 1
-    ground.scan(plan)
+    plain_pass(ground, plan)
   })
 
   (pull_of(terrain, 0, ground, place), passes)
@@ -123,7 +123,7 @@ test "hills take one pass, and distant needles on fine cells take more" {
 test "a station's sum doesn't depend on the other stations" {
   ground = landscapes.make(:islands, 600, 9, 10.0, 900.0, 3)
   places = List.filled_by(80, i => place_at(ground, F64(i * i % 301), 4.4, 1500.0 + F64(i) * 9.0))
-  together = ground.terrain(places)
+  together = terrain_at(ground, places)
   for i in [0, 17, 79] {
     expect pull_of(together, i, ground, places[i]) == pull_at(ground, places[i])
   }
@@ -142,7 +142,7 @@ test "a lone cell is counted once, wherever it is" {
     expect (pull_at(ground, place) / exact).round() == 1.0
 
     // The usual allowance would let so small a pull be rougher than this.
-    strict = sum(ground.grid, stations_at([place]), plan => ground.scan(plan), certain)
+    strict = sum(ground.grid, stations_at([place]), plan => plain_pass(ground, plan), certain)
     expect pull_of(strict, 0, ground, place).is_near(exact, exact * 0.01)
   }
 }
@@ -162,7 +162,7 @@ test "a lone cell is counted once, in any area and from any station" (seed: u32)
     place_at(ground, F64(column) + across * reach, F64(row) + down * reach, 0.0)
   })
 
-  terrain = ground.terrain(places)
+  terrain = terrain_at(ground, places)
   for i, place in places {
     expect (
       pull_of(terrain, i, ground, place) / plain.cell_pull(ground, place, column, row)
@@ -204,7 +204,8 @@ test "a sum is only settled if its bound is within the stated tolerance" (pull: 
 test "a sum keeps within its portion of the absolute tolerance" {
   ground = landscapes.make(each(Landscape.all), 400, 30, 10.0, 12.0, 5)
   (place, portion) = (place_at(ground, 20.3, 9.9, 2000.0), each(0.5, 1e-5))
-  terrain = sum(ground.grid, stations_at([place]), plan => ground.scan(plan), portion: portion)
+  terrain =
+    sum(ground.grid, stations_at([place]), plan => plain_pass(ground, plan), portion: portion)
   exact = plain.total_pull(ground, place)
   expect pull_of(terrain, 0, ground, place).is_near(exact, 0.001 * exact + 0.149 * portion)
 }
@@ -231,7 +232,7 @@ test "a sum from afar matches the plain one, or is left undone" (
     place_at(ground, rng.float() * 900.0 - 400.0, rng.float() * 400.0 - 200.0, 2000.0)
   })
 
-  pulls = sum_from_afar(ground.grid, stations_at(places), plan => ground.scan(plan), 0.01)
+  pulls = sum_from_afar(ground.grid, stations_at(places), plan => plain_pass(ground, plan), 0.01)
   for i in [0, 15, 17] {
     exact = plain.total_pull(ground, places[i])
     expect pulls[i].is_nan() or pulls[i].is_near(exact, 0.001 * exact + 0.00149)
@@ -242,7 +243,7 @@ test "only a station that's far outside the grid, on any side, is summed from af
   ground = landscapes.make(:hills, 40, 20, 10.0, 300.0, 1)
   spots = [(-900.0, 9.0), (940.0, 9.0), (9.0, -900.0), (9.0, 920.0), (9.0, 9.0), (-127.0, 147.0)]
   places = List.filled_by(2100, i => place_at(ground, spots[i % 6].0, spots[i % 6].1, 0.0))
-  pulls = sum_from_afar(ground.grid, stations_at(places), plan => ground.scan(plan), 1.0)
+  pulls = sum_from_afar(ground.grid, stations_at(places), plan => plain_pass(ground, plan), 1.0)
   exact = places[..4].map(place => plain.total_pull(ground, place))
   for i, pull in pulls {
     expect if i % 6 < 4 { pull.is_near(exact[i % 6], 0.001 * pull) } else { pull.is_nan() }
@@ -257,7 +258,7 @@ test "a zone that's summed too roughly is noticed, and summed again" {
   var passes = 0
   terrain = sum(ground.grid, stations_at([place]), plan => {
     passes += 1
-    ground.scan(plan)
+    plain_pass(ground, plan)
   }, careless)
 
   expect passes > 1
