@@ -22,7 +22,7 @@ test "a station that's exactly at the margin is clear" {
   expect flags_at(level_ground(), x, y, 100.0).is_clear()
 }
 
-test "and so is one that's exactly at the margin by decimals that a float can't hold" {
+test "a station is clear if it's exactly at the margin by decimals that a float can't hold" {
   var ground = grid_of(3, 3, 1000.0, (_, _) => 100.0)
   ground.grid.west = 523_500.07
   place = Place { east: 524_500.07, north: 4_001_500.0, height: 100.0 }
@@ -115,7 +115,7 @@ test "a station outside the grid is flagged, however small the margin" {
   expect flags_at(level_ground(), -40.0, 10.0, 7.0, margin: 0.001) == Flags { edge: -400.0 }
 }
 
-test "and so is one that's right on the edge, or in a gap" {
+test "a station that's right on the edge or in a gap is flagged, however small the margin" {
   margin = each(5e-324, 1e-9, 1e-6, 0.001)
   expect flags_at(level_ground(), 0.0, 10.0, 100.0, margin).edge == 0.0
   holed = grid_of(3, 3, 10.0, (column, _) => if column == 1 { F64.nan() } else { 100.0 })

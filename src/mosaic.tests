@@ -7,7 +7,7 @@ test "each square is in just one layer, at the height that counts" (kind: Landsc
   expect_each_square_once(patchworks.draw(kind, 30.0, 100.0, edit rng))
 }
 
-test "and so is each of a layer that takes several areas" {
+test "each square is in just one layer, even if a layer takes several areas" {
   main = landscapes.make(:islands, 3, 2, 90.0, 100.0, 1)
   patches = [(127, 127, 2, 2), (250, 3, 9, 130), (1, 120, 268, 20)].map(
     ((left, top, columns, rows)) => {

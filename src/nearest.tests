@@ -13,14 +13,14 @@ fn check(x: F64, y: F64, rise: F32) {
   }
 }
 
-test "it agrees with the textbook formula, also on a cell's edge or corner" {
+test "the nearest cells agree with the textbook formula, also on a cell's edge or corner" {
   x = each(-7.5, -1.0, -0.3, -5e-324, 0.0, 1e-9, 1e-3, 0.4999)
   for y in [-1.0, -0.5, 1e-5, 6.25] {
     for rise in [1e-30, 1e-7, 1e-3, -0.4, 30.0, 2.4e6] { check(x, y, F32(rise)) }
   }
 }
 
-test "it agrees with the textbook formula anywhere" (seed: u32) {
+test "the nearest cells agree with the textbook formula anywhere" (seed: u32) {
   var rng = random.new(seed)
   check(rng.float() * 9.0, rng.float().powi(5), F32(10.0.pow(rng.float() * 8.0 - 5.0)))
 }

@@ -17,7 +17,7 @@ test "a distant cell pulls like its defining integral, summed in small squares" 
   expect pull(2.0, -0.3, 1.5).is_near(total, 1e-6)
 }
 
-test "it agrees with the textbook formula, also on a cell's edge or corner" {
+test "a prism's pull agrees with the textbook formula, also on a cell's edge or corner" {
   x = each(-7.5, -1.0, -0.3, -5e-324, 0.0, 1e-9, 2.0)
   y = each(-1.0, -0.5, 0.0, 6.25)
   rise = each(1e-7, 0.4, 30.0, 2e6)

@@ -60,7 +60,7 @@ test "a station by the edge or a gap doesn't move the density, whatever it reads
     == [false, true, false, false, false]
 }
 
-test "a station that's just inside the margin does move it" {
+test "a station that's just far enough from the edge moves the density" {
   stations = inner_stations(hills()) + [station_at(hills(), 5, 15, error: 1.0)]
   expect not reduce_on(hills(), stations, 100.0, none).density.is_near(2.3, 0.01)
 }

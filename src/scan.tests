@@ -42,7 +42,7 @@ test "a pass over a file finds what the plain one does, however it's cut" (
   expect_plain_pass(ground, 1 + rng.below(2000))
 }
 
-test "and in whatever order the cores take their turns" {
+test "a pass over a file finds what the plain one does, in whatever order the cores work" {
   ground = landscapes.make(:hills, 1, 300, 10.0, 300.0, 1)
   simulate(() => expect_plain_pass(ground, 400))
 }
