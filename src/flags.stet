@@ -84,12 +84,8 @@ pub fn assess(ground: Grid, gaps: Gaps, near: Nearest, place: Place, margin: Mar
   proof view_is_in_range(ground, place)
   view = ground.viewpoint(place)
   needed = room_needed(margin)
-  Flags {
-    edge: close_edge(ground, place, needed),
-    gap: gaps.within(ground, view, needed),
-    height: height_error(near, view),
-    coarse: large_close_pull(near, view, ground.cell_size),
-  }
+  gap = gaps.within(ground, view, needed)
+  with_other_flags(gap, ground, place, needed, near, view, ground.cell_size)
 }
 
 // The same with insets. `gaps` has those of each layer.
@@ -107,11 +103,25 @@ pub fn assess_in_mosaic(
 
   near = nearest.weigh(around.heights, around.view, around.cell_size)
   needed = room_needed(margin)
+  gap = close_gap(pieced, gaps, place, needed)
+  with_other_flags(gap, pieced.main.grid, place, needed, near, around.view, around.cell_size)
+}
+
+// `view` and `cell_size` are those of the `near` cells, which on an inset aren't the main grid's.
+inline fn with_other_flags(
+  gap: F64?,
+  main: Grid,
+  place: Place,
+  needed: Margin,
+  near: Nearest,
+  view: Viewpoint,
+  cell_size: F64,
+) -> Flags {
   Flags {
-    edge: close_edge(pieced.main.grid, place, needed),
-    gap: close_gap(pieced, gaps, place, needed),
-    height: height_error(near, around.view),
-    coarse: large_close_pull(near, around.view, around.cell_size),
+    edge: close_edge(main, place, needed),
+    gap,
+    height: height_error(near, view),
+    coarse: large_close_pull(near, view, cell_size),
   }
 }
 
