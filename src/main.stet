@@ -4,6 +4,7 @@ import cores
 import io
 import system
 import ./ascii_grid { Source }
+import ./assessment { Topography }
 import ./density { NoDensity }
 import ./flags { Margin }
 import ./format { fixed }
@@ -13,7 +14,7 @@ import ./input { Invalid }
 import ./inset { Inset }
 import ./mosaic { Mosaic }
 import ./profile { Profile }
-import ./reduction { Reduction }
+import ./reduction
 import ./report
 import ./scan
 import ./survey { Station, Survey }
@@ -161,19 +162,21 @@ fn load_mosaic(options: Options) -> Mosaic {
   Mosaic(regional, cuts, insets)
 }
 
-fn reduce_survey(options: Options, stations: [Station], picked: Profile) -> Reduction {
-  if not options.insets.is_empty() {
-    return reduction.reduce_mosaic(
-      load_mosaic(options),
-      stations,
-      options.margin,
-      options.density,
-      picked,
-    )
+fn load_topography(options: Options, stations: [Station]) -> Topography {
+  claim if succeeds { (result is :summed(_, _)) == options.insets.is_empty() }
+  claim if succeeds and result is :summed(ground, sums) {
+    any sum_from(_, summed) returned found {
+      identical(summed, stations) and identical(found, (ground, sums))
+    }
   }
 
+  claim if succeeds and result is :pieced(pieced) {
+    last load_mosaic returned found and identical(found, pieced)
+  }
+
+  if not options.insets.is_empty() { return :pieced(load_mosaic(options)) }
   (ground, sums) = read_grid(options.grid, source => sum_from(source, stations))
-  reduction.reduce(ground, sums, stations, options.margin, options.density, picked)
+  :summed(ground, sums)
 }
 
 fn to_text(contents: [u8]) -> Str { contents.utf8() else fail Invalid("it isn't UTF-8 text") }
@@ -202,32 +205,18 @@ fn choose_pages(grid_file: cli.File) {
 
 fn run(options: Options) {
   // What's proved of each stage is about the values that the next one gets.
-  claim before reduction.reduce(ground, sums, stations, margin, _, _) {
-    identical(margin, options.margin) and any sum_from(_, summed) returned found {
-      identical(summed, stations) and identical(found, (ground, sums))
-    }
-  }
-
-  claim before reduction.reduce_mosaic(pieced, _, margin, _, _) {
+  claim before reduction.reduce(land, stations, margin, _, _) {
     identical(margin, options.margin)
-      and last load_mosaic returned found
-      and identical(found, pieced)
+      and last load_topography(loaded, summed) returned found
+      and identical((loaded, summed, found), (options, stations, land))
   }
 
-  claim before reduction.reduce(_, _, _, _, _, used) {
-    last find_profile returned found and identical(found, used)
-  }
-
-  claim before reduction.reduce_mosaic(_, _, _, _, used) {
+  claim before reduction.reduce(_, _, _, _, used) {
     last find_profile returned found and identical(found, used)
   }
 
   claim before report.write(reduced, _, _, _) {
-    if options.insets.is_empty() {
-      last reduction.reduce returned found and identical(found, reduced)
-    } else {
-      last reduction.reduce_mosaic returned found and identical(found, reduced)
-    }
+    last reduction.reduce returned found and identical(found, reduced)
   }
 
   claim if succeeds { report.write called }
@@ -235,7 +224,13 @@ fn run(options: Options) {
   choose_pages(options.grid)
   whole = load_survey(options)
   picked = find_profile(options, whole)
-  reduced = reduce_survey(options, whole.stations, picked) catch NoDensity(problem) {
+  reduced = reduction.reduce(
+    load_topography(options, whole.stations),
+    whole.stations,
+    options.margin,
+    options.density,
+    picked,
+  ) catch NoDensity(problem) {
     fail Failure { exit_code: 1, message: explain(problem, options.margin, picked) }
   }
 
@@ -247,13 +242,13 @@ fn run(options: Options) {
     fail Failure { exit_code: 3, message: "the output is incomplete: {e.text()}" }
   }
 
-  if not reduced.is_density_given and not (lightest_rock <= reduced.density <= heaviest_rock) {
+  if reduced.origin is :chosen(_) and not (lightest_rock <= reduced.density <= heaviest_rock) {
     io.print_error(
       "terrain-correct: warning: {fixed(reduced.density, 3)} g/cm3 is unusual for rock. A buried body or a regional trend may follow the hills"
     )
   }
 
-  if reduced.uncertainty is some(amount) and amount > most_uncertainty {
+  if reduced.origin is :chosen(amount) and amount > most_uncertainty {
     io.print_error(
       "terrain-correct: warning: the density is uncertain by {fixed(amount, 2)} g/cm3. Check the heights and readings, or use stations with more relief"
     )

@@ -1,8 +1,8 @@
 // Draws two maps side by side, in text: the corrected gravity, and the stations.
+import ./assessment { Outcome }
 import ./flags { Flags }
 import ./format { fixed }
 import ./grid { Place }
-import ./reduction { Outcome }
 
 // Two framed maps fit in 80 columns. A character is about twice as tall as it's wide.
 const most_columns = 37

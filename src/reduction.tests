@@ -10,14 +10,8 @@ fn reduce_on(
   given: Density?,
   profile: Profile = :whole_survey,
 ) -> Reduction {
-  reduce(
-    ground.grid,
-    terrain_at(ground, stations.map(station => station.place)),
-    stations,
-    margin,
-    given,
-    profile,
-  )
+  terrain = terrain_at(ground, stations.map(station => station.place))
+  reduce(:summed(ground.grid, terrain), stations, margin, given, profile)
 }
 
 // Hills of 30 x 30 cells of 20 m, with one gap.
@@ -91,13 +85,8 @@ test "filling a gap lets a station help choose the density, and one by the edge 
     },
   ]
 
-  reduction = reduce_mosaic(
-    Patchwork { main: ground, cuts: 2, patches }.mosaic(),
-    stations,
-    100.0,
-    none,
-    :whole_survey,
-  )
+  pieced = Patchwork { main: ground, cuts: 2, patches }.mosaic()
+  reduction = reduce(:pieced(pieced), stations, 100.0, none, :whole_survey)
   expect reduction.outcomes.map(outcome => outcome.flags.lacks_terrain())
     == [false, false, false, false, width == 1, true]
   expect (reduction.trusted_count, reduction.on_insets) == (3 + width, some(1))
@@ -118,7 +107,7 @@ fn reduce_hills(
   floor = station_at(ground, 15, 14).place.height - 3.0
   patches = [Patch { left: 30, top: 28, fine: landscapes.grid_of(2, 2, 10.0, (_, _) => floor) }]
   pieced = Patchwork { main: ground, cuts: 2, patches }.mosaic()
-  reduce_mosaic(pieced, stations, 100.0, given, profile)
+  reduce(:pieced(pieced), stations, 100.0, given, profile)
 }
 
 test "a profile gives what it would alone, whatever the other stations read" {

@@ -6,7 +6,7 @@ import ./flags { Flags }
 import ./format { Places, add_fixed, fixed, has_only_numbers }
 import ./gravity
 import ./map
-import ./reduction { Outcome, Reduction }
+import ./reduction { Reduction }
 import ./survey { Names }
 
 // This many pieces of a table are made while the ones before them are printed.
@@ -108,7 +108,7 @@ fn print_piece(text: [u8], print: nonblocking fn([u8])) { print(text) }
 
 fn summary(reduced: Reduction) -> Text {
   total = reduced.outcomes.size.with_noun("station", "stations")
-  source = if reduced.is_density_given {
+  source = if reduced.origin is :given {
     "as given"
   } else {
     "chosen from {reduced.trusted_count.with_commas()} of {total}"

@@ -1,4 +1,5 @@
 import random
+import ./assessment { Outcome }
 import ./grid { Place }
 import ./survey { Station }
 
@@ -142,8 +143,9 @@ test "the report is the plain one's, however it's cut into pieces" (seed: u32) {
   names = survey.parse_readings(readings, survey.parse_stations(stations)).names
   reduced = Reduction {
     outcomes,
+    on_insets: none,
     density: 2.5,
-    is_density_given: true,
+    origin: :given,
     trusted_count: 0,
     correlation: none,
   }
@@ -160,8 +162,9 @@ fn large_survey() -> Reduction {
       sample: Sample { station, pull: 0.0 },
       flags: Flags {},
     }),
+    on_insets: none,
     density: 2.5,
-    is_density_given: false,
+    origin: :chosen(0.01),
     trusted_count: 46_063,
     correlation: none,
   }
