@@ -2,16 +2,15 @@
 import cli
 import cores
 import io
-import system
 import ./ascii_grid { Source }
 import ./assessment { Topography }
 import ./density { NoDensity }
 import ./flags { Margin }
-import ./format { fixed }
 import ./gravity { Density }
 import ./grid { Grid, Raster }
 import ./input { Invalid }
 import ./inset { Inset }
+import ./messages { Failure }
 import ./mosaic { Mosaic }
 import ./profile { Profile }
 import ./reduction
@@ -40,15 +39,6 @@ Options is cli.Cli {
   density as "--density DENSITY"
   profile as "--profile NAMES"
 }
-
-data Failure { exit_code: u8, message: Text }
-
-// Nearly all rock is in this range, in g/cm³.
-const lightest_rock = 1.6
-const heaviest_rock = 3.2
-
-// A chosen density that's less sure than this, in g/cm³, gets a warning.
-const most_uncertainty = 0.1
 
 fn read(file: cli.File) -> List<u8> {
   io.read(file.path()) catch e { fail Failure { exit_code: 2, message: e.unquoted() } }
@@ -153,9 +143,7 @@ fn load_mosaic(options: Options) -> Mosaic {
   cuts = chosen else panic("the first inset has chosen")
   for i, file in options.insets {
     if insets[i].datum_error(regional, cuts) is some(mean) {
-      io.print_error(
-        "terrain-correct: warning: {file.text()}: its mean height above the main grid is {fixed(mean, 1)} m. Check that both have the same datum"
-      )
+      messages.warn(:other_datum(file.text(), mean))
     }
   }
 
@@ -180,21 +168,6 @@ fn load_topography(options: Options, stations: [Station]) -> Topography {
 }
 
 fn to_text(contents: [u8]) -> Str { contents.utf8() else fail Invalid("it isn't UTF-8 text") }
-
-fn explain(problem: NoDensity, margin: Margin, picked: Profile) -> Text {
-  (source, group) = match picked {
-    :whole_survey => ("", "survey")
-    :only(_) => (" from the profile", "profile")
-  }
-
-  reason = match problem {
-    :too_few(count) => "it takes {density.fewest_samples} stations that are at least {margin} m (--margin) from the grid's edge and from gaps, and the {group} has {count}"
-    :same_height => "the stations' heights don't vary enough"
-    :impossible(value) => "the best fit is {fixed(value, 3)} g/cm3, which no rock has"
-  }
-
-  "can't choose a density{source}: {reason}. Give one with --density"
-}
 
 // Huge pages save a few percent on a large grid, but would double the time for a small one.
 fn choose_pages(grid_file: cli.File) {
@@ -231,7 +204,7 @@ fn run(options: Options) {
     options.density,
     picked,
   ) catch NoDensity(problem) {
-    fail Failure { exit_code: 1, message: explain(problem, options.margin, picked) }
+    fail messages.no_density(problem, options.margin, picked)
   }
 
   // The report is printed from inside a parallel call, where `with_stdout`'s own function can't be
@@ -242,24 +215,12 @@ fn run(options: Options) {
     fail Failure { exit_code: 3, message: "the output is incomplete: {e.text()}" }
   }
 
-  if reduced.origin is :chosen(_) and not (lightest_rock <= reduced.density <= heaviest_rock) {
-    io.print_error(
-      "terrain-correct: warning: {fixed(reduced.density, 3)} g/cm3 is unusual for rock. A buried body or a regional trend may follow the hills"
-    )
-  }
-
-  if reduced.origin is :chosen(amount) and amount > most_uncertainty {
-    io.print_error(
-      "terrain-correct: warning: the density is uncertain by {fixed(amount, 2)} g/cm3. Check the heights and readings, or use stations with more relief"
-    )
-  }
+  for warning in reduced.warnings() { messages.warn(warning) }
 }
 
 fn main() -> u8 {
-  options = cli.read<Options>("terrain-correct") catch e { return cli.report(e) }
-  run(options) catch failure {
-    return io.report(failure.exit_code, "terrain-correct: {system.unquoted_line(failure.message)}")
-  }
+  options = cli.read<Options>(messages.program_name) catch e { return cli.report(e) }
+  run(options) catch failure { return failure.report() }
 
   0
 }

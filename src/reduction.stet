@@ -3,8 +3,16 @@ import ./assessment { Assessment, Outcome, Topography, are_assessed, are_pulls_w
 import ./density { Sample }
 import ./flags { Margin }
 import ./gravity { Density }
+import ./messages { Warning }
 import ./profile { Profile }
 import ./survey { Station }
+
+// Nearly all rock is in this range, in g/cm³.
+const lightest_rock = 1.6
+const heaviest_rock = 3.2
+
+// A chosen density that's less sure than this, in g/cm³, gets a warning.
+const most_uncertainty = 0.1
 
 // Where the density came from. An uncertainty is in g/cm³.
 pub type Origin = given | chosen(uncertainty: F64)
@@ -72,6 +80,15 @@ pub fn reduce(
     trusted_count: trusted.size,
     correlation: density.correlation(trusted, rock),
   }
+}
+
+// The reasons to doubt a chosen density. A given one isn't judged.
+pub fn Reduction.warnings(self) -> List<Warning> {
+  :chosen(uncertainty) = @origin else return []
+  var found = List<Warning>()
+  if not (lightest_rock <= @density <= heaviest_rock) { found.push(:unusual_rock(@density)) }
+  if uncertainty > most_uncertainty { found.push(:uncertain_density(uncertainty)) }
+  found
 }
 
 // They're in the survey's order, so that the order of a profile's names can't affect the rounding.
