@@ -3,12 +3,14 @@ import cli
 import io
 import ./ascii_grid { Source }
 import ./assessment { Topography }
+import ./full_csv
 import ./grid { Grid, Raster }
 import ./input { Invalid }
 import ./inset { Cuts, Inset }
 import ./messages { Failure }
 import ./mosaic { Mosaic }
 import ./scan
+import ./simple_csv
 import ./survey { Station, Survey }
 import ./terrain { Terrain }
 
@@ -16,16 +18,17 @@ pub fn load_survey(stations_file: cli.File, readings_file: cli.File) -> Survey {
   stations = read_bytes(stations_file)
   readings = read_bytes(readings_file) catch failure {
     // A fault in the first file is reported first.
-    _ = blaming(stations_file, () => survey.parse_stations(to_text(stations)))
+    _ = blaming(stations_file, () => full_csv.parse_stations(to_text(stations)))
     fail failure
   }
 
+  // The simple reader is much quicker, and leaves all that's unusual to the full one.
   if (stations.utf8(), readings.utf8()) is (some(first), some(second)) {
-    if survey.parse_simple(first, second) is some(simple) { return simple }
+    if simple_csv.parse(first, second) is some(simple) { return simple }
   }
 
-  places = blaming(stations_file, () => survey.parse_stations(to_text(stations)))
-  blaming(readings_file, () => survey.parse_readings(to_text(readings), places))
+  places = blaming(stations_file, () => full_csv.parse_stations(to_text(stations)))
+  blaming(readings_file, () => full_csv.parse_readings(to_text(readings), places))
 }
 
 fn read_bytes(file: cli.File) -> List<u8> { blaming(file, () => io.read(file.path())) }

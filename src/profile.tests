@@ -1,11 +1,13 @@
+import ./full_csv
+
 const station_names: List<Text> = ["A1", "A10", "old mill", "a1", "Höhe"]
 
 fn five_stations() -> Survey {
   places = station_names.map(name => "{name},0,0,0\n").join("")
   values = station_names.map(name => "{name},0\n").join("")
-  survey.parse_readings(
+  full_csv.parse_readings(
     "station,gravity\n{values}",
-    survey.parse_stations("station,easting,northing,height\n{places}"),
+    full_csv.parse_stations("station,easting,northing,height\n{places}"),
   )
 }
 

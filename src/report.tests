@@ -1,5 +1,6 @@
 import random
 import ./assessment { Outcome }
+import ./full_csv
 import ./grid { Place }
 import ./survey { Station }
 
@@ -140,7 +141,7 @@ test "the report is the plain one's, however it's cut into pieces" (seed: u32) {
     outcomes.push(Outcome { sample: Sample { station, pull: any_number(edit rng, 6) }, flags })
   }
 
-  names = survey.parse_readings(readings, survey.parse_stations(stations)).names
+  names = full_csv.parse_readings(readings, full_csv.parse_stations(stations)).names
   reduced = Reduction {
     outcomes,
     on_insets: none,

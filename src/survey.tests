@@ -1,12 +1,15 @@
+// These tests read each survey with both CSV readers.
 import random
+import ./full_csv
+import ./simple_csv
 
 const header = "station,easting,northing,height\n"
 const two = "{header}B,10,20,30\nA,1.5,-2,3e2\n"
 
 // Whatever the simple reader accepts, the full one has to read in the same way.
 fn parse(stations: Str, readings: Str) -> List<(Text, Station)> {
-  simple = parse_simple(stations, readings)
-  full = parse_readings(readings, parse_stations(stations)) catch e {
+  simple = simple_csv.parse(stations, readings)
+  full = full_csv.parse_readings(readings, full_csv.parse_stations(stations)) catch e {
     expect simple is none
     fail e
   }
@@ -199,7 +202,7 @@ test "the simple reader takes a file without quotes, however long" {
     readings.add("{i},é{i}\n{699 - i}.1,é{699 - i}\n")
   }
 
-  expect parse_simple(stations, readings) is not none
+  expect simple_csv.parse(stations, readings) is not none
   expect parse(stations, readings).size == 700
 }
 
