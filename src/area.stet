@@ -1,4 +1,4 @@
-// A grid is worked on in squares of 128 x 128 cells, which fit in a core's cache.
+// A grid is worked on in *areas* of 128 x 128 cells, which fit in a core's cache.
 import ./grid { Grid }
 
 pub const area_side = 128
@@ -80,7 +80,7 @@ pub inline fn step_at(position: Int, width: Size, count: Size) -> Size {
   (position / width).clamp(0, count - 1)
 }
 
-// Makes this the square of another area, whose lines have yet to be filled.
+// Reuses this for another of the grid's areas, whose lines have yet to be filled.
 pub inline fn Area.move_to(edit self, ground: Grid, column: Size, row: Size) {
   proved require @is_padded()
   claim @is_padded(), @is_on(ground), @column == column, @row == row

@@ -1,5 +1,5 @@
 import random
-import ./area { Area, area_side }
+import ./area { Area, area_at, area_side }
 import ./plain
 
 // One known cell in a whole pyramid would show up twice, or not at all, if any station's walk went
@@ -9,20 +9,19 @@ fn expect_lone_cell_once(seed: u32) {
   (across, down) = (1 + rng.below(12), 1 + rng.below(12))
   (column, row) = (rng.below(across * area_side), rng.below(down * area_side))
 
-  var square = Area { width: area_side, depth: area_side }
+  var area = Area { width: area_side, depth: area_side }
   var detail = Pyramid(8, 8, 4)
   var whole = Pyramid(across, down, area_side / 4)
   (x, y) = (column % area_side, row % area_side)
-  square.cells[y * area_side + x] = 900.0
-  _ = detail.summarize(square, 10.0)
+  area.cells[y * area_side + x] = 900.0
+  _ = detail.summarize(area, 10.0)
   whole.set_leaf(column / area_side, row / area_side, detail.tiles[detail.root()])
   whole.merge(10.0)
 
   var group = Group(), expected = List<F64>(), walker = Walker()
   for k in 0..lanes {
     (east, south) = (rng.float() * F64(across * area_side), rng.float() * F64(down * area_side))
-    (own_column, own_row, reach) =
-      (area.area_at(east, across), area.area_at(south, down), 1 + rng.below(2))
+    (own_column, own_row, reach) = (area_at(east, across), area_at(south, down), 1 + rng.below(2))
     zone = Zone {
       west: u32(max(own_column - reach, 0)),
       east: u32(min(own_column + reach, across - 1)),

@@ -52,7 +52,7 @@ pub fn Walker.new() -> Walker { Walker {} }
 // cells, and are in meters.
 pub fn Walker.sum(
   edit self,
-  square: Area,
+  area: Area,
   detail: Pyramid,
   cell_size: F64,
   allowance: Allowance,
@@ -60,10 +60,10 @@ pub fn Walker.sum(
   edit found: [Estimate],
 ) {
   require viewers.size <= batch_size, found.size == viewers.size
-  proved require detail.summarizes(square)
-  claim every i in 0..viewers.size { is_area_sum(found[i], square.cells, cell_size, viewers[i]) }
+  proved require detail.summarizes(area)
+  claim every i in 0..viewers.size { is_area_sum(found[i], area.cells, cell_size, viewers[i]) }
 
-  spec scene = Scene { cells: square.cells, detail, cell_size, viewers }
+  spec scene = Scene { cells: area.cells, detail, cell_size, viewers }
   var count = viewers.size
   @steps.grow_to(count, 0)
   for i in 0..count {
@@ -101,7 +101,7 @@ pub fn Walker.sum(
 
   weigh_cells(
     proof_only(scene),
-    square.cells,
+    area.cells,
     F32(cell_size),
     viewers,
     @steps[..count],
@@ -109,10 +109,8 @@ pub fn Walker.sum(
     edit @sums,
   )
   add_lanes(@sums, edit found)
-  prove every i in 0..viewers.size {
-    is_area_sum(found[i], square.cells, cell_size, viewers[i])
-  } by {
-    walk_ends(found[i], @sums[i], scene.view(i), square)
+  prove every i in 0..viewers.size { is_area_sum(found[i], area.cells, cell_size, viewers[i]) } by {
+    walk_ends(found[i], @sums[i], scene.view(i), area)
   }
 }
 

@@ -3,12 +3,12 @@ import ./plain
 
 test "a lone cell is counted once by each station, unless it's one of the 16 nearest" (seed: u32) {
   var rng = random.new(seed)
-  var square = Area { width: area_side, depth: area_side }
+  var area = Area { width: area_side, depth: area_side }
   var detail = Pyramid(8, 8, 4)
   var walker = Walker()
   (column, row) = (rng.below(area_side), rng.below(area_side))
-  square.cells[row * area_side + column] = 900.0
-  _ = detail.summarize(square, 10.0)
+  area.cells[row * area_side + column] = 900.0
+  _ = detail.summarize(area, 10.0)
 
   viewers = List.filled_by(batch_size, i => {
     reach = [4, 20, 300][i % 3]
@@ -21,7 +21,7 @@ test "a lone cell is counted once by each station, unless it's one of the 16 nea
   var found = [Estimate { pull: 0.0, error: 0.0 }; batch_size]
   for absolute in [1e9, 1e-3, 0.0] {
     walker.sum(
-      square,
+      area,
       detail,
       10.0,
       Allowance { relative: 0.0, absolute: F32(absolute) },

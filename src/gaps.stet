@@ -15,25 +15,25 @@ pub type Runs { rows: [u8; lanes], starts: [u8; lanes], ends: [u8; lanes] }
 // The runs of each area, row by row.
 pub data Gaps { areas: List<List<Runs>> }
 
-pub simd fn runs_in(square: Area) -> List<Runs> {
-  claim every x in 0..square.width {
-    every y in 0..square.depth {
-      not square.cells[y * area_side + x].is_nan() or has_cell(result, x, y)
+pub simd fn runs_in(area: Area) -> List<Runs> {
+  claim every x in 0..area.width {
+    every y in 0..area.depth {
+      not area.cells[y * area_side + x].is_nan() or has_cell(result, x, y)
     }
   }
 
   var found = List<Runs>(), count: Size = 0
-  for row in 0..square.depth {
-    line = square.cells[row * area_side..(row + 1) * area_side]
-    for left in 0..square.width by 64 {
-      invariant has_gaps_before(square, found, count, row, left)
+  for row in 0..area.depth {
+    line = area.cells[row * area_side..(row + 1) * area_side]
+    for left in 0..area.width by 64 {
+      invariant has_gaps_before(area, found, count, row, left)
 
       cells = line[left..left + 64]
-      var gaps = first_bits(masks.bitmask_x64(k => cells[k].is_nan()), square.width - left)
+      var gaps = first_bits(masks.bitmask_x64(k => cells[k].is_nan()), area.width - left)
       while gaps != 0 {
-        invariant has_gaps_before(square, found, count, row, left)
-        invariant every x in left..min(left + 64, square.width) {
-          not square.cells[row * area_side + x].is_nan()
+        invariant has_gaps_before(area, found, count, row, left)
+        invariant every x in left..min(left + 64, area.width) {
+          not area.cells[row * area_side + x].is_nan()
             or has_bit(gaps, x - left)
             or is_listed(found, count, x, row)
         }

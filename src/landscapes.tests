@@ -3,20 +3,20 @@ import random
 import ./grid { CellSize, Grid, Place, Raster, Side }
 import ./pass { Tally, Workspace }
 import ./plan { Plan }
-import ./area
+import ./area { area_side, areas_across, areas_down }
 import ./survey { Station }
 import ./terrain { Terrain }
 
 // The plain way to take a pass over a grid, which is one area after another.
 pub fn plain_pass(ground: Raster, plan: Plan) -> Tally {
   var tally = Tally(plan), workspace = Workspace()
-  for row in 0..area.areas_down(ground.grid) {
-    for column in 0..area.areas_across(ground.grid) {
-      edit square = workspace.square
-      square.move_to(ground.grid, column, row)
-      for line in 0..square.depth {
-        (from, to) = (square.start_of(ground.grid, line), line * area.area_side)
-        square.cells[to..to + square.width].copy_from(ground.heights[from..from + square.width])
+  for row in 0..areas_down(ground.grid) {
+    for column in 0..areas_across(ground.grid) {
+      edit area = workspace.area
+      area.move_to(ground.grid, column, row)
+      for line in 0..area.depth {
+        (from, to) = (area.start_of(ground.grid, line), line * area_side)
+        area.cells[to..to + area.width].copy_from(ground.heights[from..from + area.width])
       }
 
       tally.add(workspace.visit(plan))

@@ -139,10 +139,10 @@ fn visit(pieced: Mosaic, number: Size, column: Size, row: Size, plan: Plan) -> F
   }
 
   var workspace = Workspace()
-  pieced.load(number, column, row, F32.nan(), edit workspace.square)
+  pieced.load(number, column, row, F32.nan(), edit workspace.area)
   prove every heights: List<F32> {
     if pieced.has_heights(number, plan.ground, heights) {
-      area.are_cells_of(workspace.square.cells, plan.ground, heights, column, row)
+      area.are_cells_of(workspace.area.cells, plan.ground, heights, column, row)
     }
   }
 

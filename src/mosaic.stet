@@ -113,26 +113,23 @@ inline fn first_height(insets: [Frozen<Inset>], x: Int, y: Int) -> F32 {
 }
 
 // Fills one of a layer's areas. A cell that belongs to another layer gets the height `others`.
-pub fn Mosaic.load(self, number: Size, column: Size, row: Size, others: F32, edit square: Area) {
-  proved require square.is_padded()
-  claim square.is_padded(),
-    square.is_on(@layers[number].grid),
-    square.column == column,
-    square.row == row
-  claim @has_loaded(number, others, square, area_side, 0)
+pub fn Mosaic.load(self, number: Size, column: Size, row: Size, others: F32, edit area: Area) {
+  proved require area.is_padded()
+  claim area.is_padded(), area.is_on(@layers[number].grid), area.column == column, area.row == row
+  claim @has_loaded(number, others, area, area_side, 0)
 
   layer = @layers[number]
-  square.move_to(layer.grid, column, row)
+  area.move_to(layer.grid, column, row)
   (left, top) = (layer.left + column * area_side, layer.top + row * area_side)
   nearby = @insets.filter(fitted => number > 0 and reaches(fitted, left, top))
-  for y in 0..square.depth {
-    invariant square.is_padded(), @has_loaded(number, others, square, y, 0)
+  for y in 0..area.depth {
+    invariant area.is_padded(), @has_loaded(number, others, area, y, 0)
 
-    for x in 0..square.width {
-      invariant square.is_padded(), @has_loaded(number, others, square, y, x)
+    for x in 0..area.width {
+      invariant area.is_padded(), @has_loaded(number, others, area, y, x)
 
       cell = cell_under(@main.grid, layer.cuts, left + x, top + y)
-      square.cells[y * area_side + x] = if @owners[cell] == number {
+      area.cells[y * area_side + x] = if @owners[cell] == number {
         height = first_height(nearby, left + x, top + y)
         if height.is_nan() { @main.heights[cell] } else { height }
       } else {
@@ -141,7 +138,7 @@ pub fn Mosaic.load(self, number: Size, column: Size, row: Size, others: F32, edi
 
       proof nearby_insets_suffice(@insets, number, left, top, left + x, top + y)
       prove identical(
-        square.cells[y * area_side + x],
+        area.cells[y * area_side + x],
         @layer_height(number, column * area_side + x, row * area_side + y, others),
       )
     }
@@ -170,9 +167,9 @@ pub fn Mosaic.gaps_of(self, number: Size) -> Gaps {
 fn Mosaic.runs_in(self, number: Size, column: Size, row: Size) -> List<Runs> {
   claim @has_runs(number, column, row, result)
 
-  var square = Area {}
-  @load(number, column, row, 0.0, edit square)
-  gaps.runs_in(square)
+  var area = Area {}
+  @load(number, column, row, 0.0, edit area)
+  gaps.runs_in(area)
 }
 
 // The 16 cells nearest to a station, and its place among them. They're squares if it's on an inset,

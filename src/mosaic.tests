@@ -1,4 +1,5 @@
 import random
+import ./area { areas_across, areas_down }
 import ./landscapes { Landscape, grid_of }
 import ./patchworks { Patch, Patchwork }
 
@@ -20,7 +21,7 @@ test "each square is in just one layer, even if a layer takes several areas" {
 
 fn expect_each_square_once(work: Patchwork) {
   (pieced, whole) = (work.mosaic(), work.squares())
-  var found = List.filled(whole.heights.size, F32.infinity()), square = Area {}
+  var found = List.filled(whole.heights.size, F32.infinity()), area = Area {}
   for number, layer in pieced.layers {
     // The layer is where its header says, which is all that a sum goes by.
     scale = work.cuts / layer.cuts
@@ -28,15 +29,15 @@ fn expect_each_square_once(work: Patchwork) {
     top = nearest_line((whole.grid.north() - layer.grid.north()) / whole.grid.cell_size)
     expect (layer.grid.cell_size / whole.grid.cell_size).is_near(F64(scale), 1e-12)
 
-    across = area.areas_across(layer.grid)
-    for i in 0..across * area.areas_down(layer.grid) {
-      pieced.load(number, i % across, i / across, F32.infinity(), edit square)
-      for y in 0..square.depth * scale {
-        for x in 0..square.width * scale {
-          height = square.cells[y / scale * area_side + x / scale]
+    across = areas_across(layer.grid)
+    for i in 0..across * areas_down(layer.grid) {
+      pieced.load(number, i % across, i / across, F32.infinity(), edit area)
+      for y in 0..area.depth * scale {
+        for x in 0..area.width * scale {
+          height = area.cells[y / scale * area_side + x / scale]
           if height == F32.infinity() { continue }
           (column, row) =
-            (left + square.column * area_side * scale + x, top + square.row * area_side * scale + y)
+            (left + area.column * area_side * scale + x, top + area.row * area_side * scale + y)
           expect found[row * whole.grid.columns + column] == F32.infinity()
           found[row * whole.grid.columns + column] = height
         }

@@ -27,7 +27,7 @@ pub type Findings {
 
 // What one core needs to work on areas.
 pub type Workspace {
-  pub square: Area = Area {},
+  pub area: Area = Area {},
   detail: Pyramid = Pyramid(area_side / 16, area_side / 16, 4),
   walker: Walker = Walker(),
   viewers: List<Viewer> = [],
@@ -36,36 +36,35 @@ pub type Workspace {
 
 pub fn Workspace.new() -> Workspace { Workspace {} }
 
-// Works on the area that's been loaded into `square`.
+// Works on the area that's been loaded into `area`.
 pub fn Workspace.visit(edit self, plan: Plan) -> Findings {
-  require @square.column < area.areas_across(plan.ground),
-    @square.row < area.areas_down(plan.ground)
-  proved require @square.is_padded(), @square.is_on(plan.ground)
-  claim identical(@square, old @square)
-  claim result.is_of(plan, @square)
+  require @area.column < area.areas_across(plan.ground), @area.row < area.areas_down(plan.ground)
+  proved require @area.is_padded(), @area.is_on(plan.ground)
+  claim identical(@area, old @area)
+  claim result.is_of(plan, @area)
 
-  may_have_gaps = @detail.summarize(@square, plan.ground.cell_size)
+  may_have_gaps = @detail.summarize(@area, plan.ground.cell_size)
   tile = @detail.tiles[@detail.root()]
   var found = Findings {
-    column: @square.column,
-    row: @square.row,
+    column: @area.column,
+    row: @area.row,
     tile,
-    gaps: if may_have_gaps { gaps.runs_in(@square) } else { [] },
+    gaps: if may_have_gaps { gaps.runs_in(@area) } else { [] },
     sums: [],
     nearest: [],
-    cells: proof_only(@square.cells),
+    cells: proof_only(@area.cells),
   }
 
-  proof root_has_the_ground(@detail, @square)
+  proof root_has_the_ground(@detail, @area)
   spec start = found
-  (first_row, end_row) = plan.rows_around(@square.row)
+  (first_row, end_row) = plan.rows_around(@area.row)
   for home in first_row..end_row {
-    invariant identical(@square, old @square),
-      @detail.summarizes(@square),
+    invariant identical(@area, old @area),
+      @detail.summarizes(@area),
       found.goes_on_from(start, plan)
     invariant found.has_visitors_before(plan, home, 0)
 
-    (from, to) = plan.visitors_from(home, @square.column, @square.row)
+    (from, to) = plan.visitors_from(home, @area.column, @area.row)
     found.sums.reserve(to - from)
     for first in from..to by batch_size {
       invariant found.has_visitors_before(plan, home, first)
@@ -79,13 +78,11 @@ pub fn Workspace.visit(edit self, plan: Plan) -> Findings {
 
 fn Workspace.sum_at(edit self, plan: Plan, from: Size, to: Size, edit found: Findings) {
   require from <= to
-  proved require @detail.summarizes(@square),
-    to <= plan.visitors.size,
-    found.has_right_entries(plan)
-  proved require found.column == @square.column,
-    found.row == @square.row,
-    identical(found.cells, @square.cells)
-  claim identical(@square, old @square),
+  proved require @detail.summarizes(@area), to <= plan.visitors.size, found.has_right_entries(plan)
+  proved require found.column == @area.column,
+    found.row == @area.row,
+    identical(found.cells, @area.cells)
+  claim identical(@area, old @area),
     identical(@detail, old @detail),
     found.goes_on_from(old found, plan)
   claim every rank in 0..plan.visitors.size {
@@ -96,7 +93,7 @@ fn Workspace.sum_at(edit self, plan: Plan, from: Size, to: Size, edit found: Fin
     if from <= rank < to or (old found).has_nearest(plan, rank) { found.has_nearest(plan, rank) }
   }
 
-  (left, top) = (@square.column * area_side, @square.row * area_side)
+  (left, top) = (@area.column * area_side, @area.row * area_side)
   @viewers.clear()
   for rank in from..to {
     invariant @viewers.size == rank - from
@@ -114,13 +111,13 @@ fn Workspace.sum_at(edit self, plan: Plan, from: Size, to: Size, edit found: Fin
     @viewers.push(visitor.viewer(left, top))
     (x, y) = (visitor.corner.x - left, visitor.corner.y - top)
     if (-2 < x) & (x < area_side + 2) & (-2 < y) & (y < area_side + 2) {
-      found.nearest.push((u32(rank), nearest_cells(@square, x - 2, y - 2)))
+      found.nearest.push((u32(rank), nearest_cells(@area, x - 2, y - 2)))
     }
   }
 
   var sums = [Estimate { pull: 0.0, error: 0.0 }; batch_size]
   @walker.sum(
-    @square,
+    @area,
     @detail,
     plan.ground.cell_size,
     plan.allowance,
@@ -137,16 +134,16 @@ fn Workspace.sum_at(edit self, plan: Plan, from: Size, to: Size, edit found: Fin
   }
 }
 
-fn nearest_cells(square: Area, left: Int, top: Int) -> Row {
+fn nearest_cells(area: Area, left: Int, top: Int) -> Row {
   claim every k in 0..lanes {
-    identical(result[k], cell_at(square.cells, left + k % 4, top + k / 4))
+    identical(result[k], cell_at(area.cells, left + k % 4, top + k / 4))
   }
 
   var heights = [F32.nan(); lanes]
   for k in 0..lanes {
     (column, row) = (left + k % 4, top + k / 4)
     if 0 <= column < area_side and 0 <= row < area_side {
-      heights[k] = square.cells[row * area_side + column]
+      heights[k] = area.cells[row * area_side + column]
     }
   }
 
@@ -359,11 +356,8 @@ pub spec fn Tally.has_gaps(self, ground: Grid, heights: [F32]) -> Bool {
 }
 
 // The findings are all that the plan asks of this area.
-pub spec fn Findings.is_of(self, plan: Plan, square: Area) -> Bool {
-  @column == square.column
-    and @row == square.row
-    and identical(@cells, square.cells)
-    and @is_whole(plan)
+pub spec fn Findings.is_of(self, plan: Plan, area: Area) -> Bool {
+  @column == area.column and @row == area.row and identical(@cells, area.cells) and @is_whole(plan)
 }
 
 pub spec fn Findings.is_right(self, plan: Plan, heights: [F32]) -> Bool {

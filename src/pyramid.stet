@@ -204,57 +204,57 @@ pub inline fn Pyramid.set_leaf(edit self, column: Size, row: Size, tile: Tile) {
   @tiles[@levels[0].index(column, row)] = tile
 }
 
-pub spec fn Pyramid.summarizes(self, square: Area) -> Bool {
+pub spec fn Pyramid.summarizes(self, area: Area) -> Bool {
   @has_shape(8, 8, 4) and every x in 0..area_side {
     every y in 0..area_side {
-      if not square.cells[y * area_side + x].is_nan() { @knows(Spot { column: x / 4, row: y / 4 }) }
+      if not area.cells[y * area_side + x].is_nan() { @knows(Spot { column: x / 4, row: y / 4 }) }
     }
   }
 }
 
 // Makes all the tiles of an area's own pyramid, whose leaves have blocks of 4 x 4 cells. Returns
 // false if it's clear that the area has no gaps.
-pub fn Pyramid.summarize(edit self, square: Area, cell_size: F64) -> Bool {
+pub fn Pyramid.summarize(edit self, area: Area, cell_size: F64) -> Bool {
   proved require @has_shape(8, 8, 4)
-  proved require square.is_padded()
-  claim @summarizes(square)
-  claim result or every x in 0..square.width {
-    every y in 0..square.depth { not square.cells[y * area_side + x].is_nan() }
+  proved require area.is_padded()
+  claim @summarizes(area)
+  claim result or every x in 0..area.width {
+    every y in 0..area.depth { not area.cells[y * area_side + x].is_nan() }
   }
 
   var may_have_gaps = false
   proof leaves_come_first(@levels, @nodes, @leaf_side)
   for index in 0..@levels[1].start {
-    invariant every i in 0..index { is_summary(@tiles[i], @nodes[i], square) }
-    invariant may_have_gaps or every i in 0..index { is_all_ground(@nodes[i], square) }
+    invariant every i in 0..index { is_summary(@tiles[i], @nodes[i], area) }
+    invariant may_have_gaps or every i in 0..index { is_all_ground(@nodes[i], area) }
 
     (left, top) = (Int(@nodes[index].column) * 16, Int(@nodes[index].row) * 16)
-    if left < square.width and top < square.depth {
-      if tiles.of_cells(square, left, top, F32(cell_size), edit @tiles[index]) {
+    if left < area.width and top < area.depth {
+      if tiles.of_cells(area, left, top, F32(cell_size), edit @tiles[index]) {
         may_have_gaps = true
       } else {
-        proof cells_are_ground(@nodes[index], square)
+        proof cells_are_ground(@nodes[index], area)
       }
     } else {
       @tiles[index] = empty_tile
     }
 
-    prove is_summary(@tiles[index], @nodes[index], square) by {
-      if left < square.width and top < square.depth {
-        cells_are_summarized(@tiles[index], @nodes[index], square)
+    prove is_summary(@tiles[index], @nodes[index], area) by {
+      if left < area.width and top < area.depth {
+        cells_are_summarized(@tiles[index], @nodes[index], area)
       }
     }
   }
 
-  prove every x in 0..square.width {
-    every y in 0..square.depth {
-      if not square.cells[y * area_side + x].is_nan() {
+  prove every x in 0..area.width {
+    every y in 0..area.depth {
+      if not area.cells[y * area_side + x].is_nan() {
         @leaf_knows(Spot { column: x / 4, row: y / 4 })
       }
     }
   }
 
-  proof if not may_have_gaps { area_is_ground(self, square) }
+  proof if not may_have_gaps { area_is_ground(self, area) }
   @merge(cell_size)
   may_have_gaps
 }

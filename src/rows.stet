@@ -7,7 +7,7 @@ pub type Row = [F32; lanes]
 
 pub const zeros: Row = [0.0; lanes]
 
-// Where the lanes are, if they're a square of 4 x 4 cells, line by line.
+// Where the lanes are, if they're 4 x 4 cells, line by line.
 pub const lane_columns: Row = [0, 1, 2, 3, 0, 1, 2, 3, 0, 1, 2, 3, 0, 1, 2, 3]
 pub const lane_rows: Row = [0, 0, 0, 0, 1, 1, 1, 1, 2, 2, 2, 2, 3, 3, 3, 3]
 

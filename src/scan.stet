@@ -4,7 +4,7 @@
 // and otherwise to read the next piece.
 import cores
 import tasks
-import ./area { Area, area_side }
+import ./area { Area, are_cells_of, area_side }
 import ./ascii_grid { Counts, GridFile, PieceReader }
 import ./grid { Grid }
 import ./heights { BadWord }
@@ -95,41 +95,41 @@ fn read(file: GridFile, number: Size, take heights: List<F32>, edit reader: Piec
 }
 
 fn visit(strip: Strip, column: Size, plan: Plan, edit workspace: Workspace) -> Findings {
-  proved require workspace.square.is_padded()
-  claim workspace.square.is_padded()
+  proved require workspace.area.is_padded()
+  claim workspace.area.is_padded()
   claim every heights: List<F32> {
     if are_from(strip.pieces, heights) { result.is_right(plan, heights) }
   }
 
-  load(strip, plan.ground, column, edit workspace.square)
+  load(strip, plan.ground, column, edit workspace.area)
   workspace.visit(plan)
 }
 
-simd fn load(strip: Strip, ground: Grid, column: Size, edit square: Area) {
-  proved require square.is_padded()
-  claim square.is_padded(), square.is_on(ground), square.column == column, square.row == strip.row
+simd fn load(strip: Strip, ground: Grid, column: Size, edit area: Area) {
+  proved require area.is_padded()
+  claim area.is_padded(), area.is_on(ground), area.column == column, area.row == strip.row
 
   // Each cell gets the height of its own place in the grid.
   claim every heights: List<F32> {
     if are_from(strip.pieces, heights) {
-      area.are_cells_of(square.cells, ground, heights, column, strip.row)
+      are_cells_of(area.cells, ground, heights, column, strip.row)
     }
   }
 
-  square.move_to(ground, column, strip.row)
+  area.move_to(ground, column, strip.row)
   var at: Size = 0
-  for line in 0..square.depth {
+  for line in 0..area.depth {
     invariant every heights: List<F32> {
-      if are_from(strip.pieces, heights) { has_lines(square, ground, heights, line) }
+      if are_from(strip.pieces, heights) { has_lines(area, ground, heights, line) }
     }
 
-    spec before = square
-    (from, to) = (square.start_of(ground, line), line * area_side)
-    load_line(strip.pieces, from, edit at, edit square.cells[to..to + square.width])
+    spec before = area
+    (from, to) = (area.start_of(ground, line), line * area_side)
+    load_line(strip.pieces, from, edit at, edit area.cells[to..to + area.width])
     prove every heights: List<F32> {
-      if are_from(strip.pieces, heights) { has_lines(square, ground, heights, line + 1) }
+      if are_from(strip.pieces, heights) { has_lines(area, ground, heights, line + 1) }
     } by {
-      one_more_line(before, square, ground, heights, line)
+      one_more_line(before, area, ground, heights, line)
     }
   }
 }

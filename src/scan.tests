@@ -65,12 +65,12 @@ test "each area is handed out once, with its own heights, whichever jobs end fir
     done = match jobs[core] {
       :read(number, list) => read(file, number, list, edit reader)
       :visit(strip, column) => {
-        load(strip, ground.grid, column, edit workspace.square)
-        square = workspace.square
-        for i in 0..square.width * square.depth {
-          (x, y) = (i % square.width, i / square.width)
+        load(strip, ground.grid, column, edit workspace.area)
+        area = workspace.area
+        for i in 0..area.width * area.depth {
+          (x, y) = (i % area.width, i / area.width)
           index = (strip.row * area_side + y) * columns + column * area_side + x
-          expect square.cells[y * area_side + x] == F32(index)
+          expect area.cells[y * area_side + x] == F32(index)
           seen.push(index)
         }
 

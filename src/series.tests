@@ -6,7 +6,7 @@ type Shape = level | slope | bowl | rough | spike | cliff | ripple
 
 // The first `side` x `side` cells of an area, around height 0. About `gaps` of 256 are missing.
 fn cells(shape: Shape, side: Int, relief: F64, gaps: u8, edit rng: random.Rng) -> Area {
-  var square = Area {}
+  var area = Area {}
   peak = rng.below(side * side)
   for i in 0..side * side {
     (x, y) = ((F64(i % side) + 0.5) / F64(side) - 0.5, (F64(i / side) + 0.5) / F64(side) - 0.5)
@@ -21,21 +21,21 @@ fn cells(shape: Shape, side: Int, relief: F64, gaps: u8, edit rng: random.Rng) -
     }
 
     is_gap = i != peak and rng.below(256) < gaps
-    square.cells[i / side * area_side + i % side] = if is_gap {
+    area.cells[i / side * area_side + i % side] = if is_gap {
       F32.nan()
     } else {
       F32(height * relief)
     }
   }
 
-  square
+  area
 }
 
 // The pull of those cells, in their own sides, with the block's center at x, y from the station.
-fn plain_pull(square: Area, side: Int, x: F64, y: F64, height: F64) -> F64 {
+fn plain_pull(area: Area, side: Int, x: F64, y: F64, height: F64) -> F64 {
   var sum = 0.0
   for i in 0..side * side {
-    ground = square.cells[i / side * area_side + i % side]
+    ground = area.cells[i / side * area_side + i % side]
     if ground.is_nan() { continue }
     (west, north) = ((x - 0.5) * F64(side) + F64(i % side), (y - 0.5) * F64(side) + F64(i / side))
     sum += plain.prism_pull(west, north, 1.0, F64(ground) - height)
@@ -48,9 +48,9 @@ fn estimate(block: Block<F32>, x: F32, y: F32, rise: F32, has_gaps: Bool) -> Est
   of_block(block, sight(x, y, rise, block.hh), has_gaps)
 }
 
-fn first_block(square: Area, side: Int) -> Block<F32> {
+fn first_block(area: Area, side: Int) -> Block<F32> {
   var quarters = [tiles.empty_tile; 4], tile = tiles.empty_tile
-  _ = tiles.of_cells(square, 0, 0, 1.0, edit quarters[0])
+  _ = tiles.of_cells(area, 0, 0, 1.0, edit quarters[0])
   tiles.of_quarters(quarters, 4.0, edit tile)
   tiles.block_at(if side == 4 { quarters[0] } else { tile }, 0)
 }
@@ -59,14 +59,14 @@ test "a block's estimate is within its own error bound" (seed: u32, shape: Shape
   var rng = random.new(seed)
   side = 4 << rng.below(2)
   relief = [0.1, 3.0, 40.0][rng.below(3)]
-  square = cells(shape, side, relief, if rng.below(2) == 0 { 0 } else { gaps }, edit rng)
-  block = first_block(square, side)
+  area = cells(shape, side, relief, if rng.below(2) == 0 { 0 } else { gaps }, edit rng)
+  block = first_block(area, side)
   for distance in [2.0, 3.0, 6.0, 50.0] {
     for height in [0.0, relief, -25.0, 900.0] {
       angle = [0.0, 0.785, rng.float() * 6.3][rng.below(3)]
       (x, y) = (F32(distance * angle.cos()), F32(distance * angle.sin()))
       guess = estimate(block, x, y, (block.height - F32(height)) / F32(side), block.known < 1.0)
-      exact = plain_pull(square, side, F64(x), F64(y), height) / F64(side)
+      exact = plain_pull(area, side, F64(x), F64(y), height) / F64(side)
 
       // The last two terms allow for rounding, in the estimate and in the plain sum.
       expect (F64(guess.pull) - exact).abs() <= F64(guess.error) + exact * 3e-6 + 1e-11

@@ -274,7 +274,7 @@ test "a pass that misses an area, or adds one twice, gives no sum" {
     plan = Plan(ground.grid, [], 1, quick)
     var tally = Tally(plan), workspace = pass.Workspace()
     for column in columns {
-      workspace.square.move_to(ground.grid, column, 0)
+      workspace.area.move_to(ground.grid, column, 0)
       tally.add(workspace.visit(plan))
     }
 

@@ -1,4 +1,4 @@
-// Summarizes squares of terrain by their moments, so that each can be summed as one *block*.
+// Summarizes the terrain by its moments, so that many cells can be summed as one *block*.
 // A *tile* is 4 x 4 blocks, one in each lane, and each quarter of it is a tile of blocks that are
 // half as wide.
 //
@@ -124,24 +124,24 @@ inline fn roughness(mean_square: F32, spread: Spread<F32>) -> F32 {
 
 // Summarizes the 16 x 16 cells that start at `left` and `top` in an area, as blocks of 4 x 4.
 // Returns whether any of them is unknown.
-pub simd fn of_cells(square: Area, left: Size, top: Size, cell_size: F32, edit tile: Tile) -> Bool {
+pub simd fn of_cells(area: Area, left: Size, top: Size, cell_size: F32, edit tile: Tile) -> Bool {
   require left <= area_side - 16, top <= area_side - 16
 
   // No cell's ground is lost from its block.
   claim has_shares(tile)
   claim every x in 0..16 {
     every y in 0..16 {
-      if not square.cells[(top + y) * area_side + left + x].is_nan() {
+      if not area.cells[(top + y) * area_side + left + x].is_nan() {
         has_ground(tile, lane_at(x / 4, y / 4))
       }
     }
   }
 
   claim result or every x in 0..16 {
-    every y in 0..16 { not square.cells[(top + y) * area_side + left + x].is_nan() }
+    every y in 0..16 { not area.cells[(top + y) * area_side + left + x].is_nan() }
   }
 
-  window = square.cells[top * area_side + left..(top + 15) * area_side + left + 16]
+  window = area.cells[top * area_side + left..(top + 15) * area_side + left + 16]
   var lines = [[F32(0); lanes]; 16], cells = [[F32(0); lanes]; 16], sums = [F32(0); lanes]
   for j in 0..16 {
     for k in 0..lanes { lines[j][k] = window[j * area_side + k] }
@@ -157,7 +157,7 @@ pub simd fn of_cells(square: Area, left: Size, top: Size, cell_size: F32, edit t
     every y in 0..16 {
       identical(
         cells[y % 4 * 4 + x % 4][lane_at(x / 4, y / 4)],
-        square.cells[(top + y) * area_side + left + x],
+        area.cells[(top + y) * area_side + left + x],
       )
     }
   }

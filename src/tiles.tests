@@ -2,10 +2,10 @@ import random
 
 // Summarizes 32 x 32 cells of 2 m in two steps, as the program does.
 fn summarize(heights: [F32]) -> Tile {
-  var square = Area {}, quarters = [empty_tile; 4], tile = empty_tile
-  for i, height in heights { square.cells[i / 32 * area_side + i % 32] = height }
+  var area = Area {}, quarters = [empty_tile; 4], tile = empty_tile
+  for i, height in heights { area.cells[i / 32 * area_side + i % 32] = height }
   for q, edit quarter in quarters {
-    _ = of_cells(square, q % 2 * 16, q / 2 * 16, 2.0, edit quarter)
+    _ = of_cells(area, q % 2 * 16, q / 2 * 16, 2.0, edit quarter)
   }
 
   of_quarters(quarters, 8.0, edit tile)

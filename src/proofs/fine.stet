@@ -78,8 +78,8 @@ proof fn walk_begins(scene: Scene, steps: [u32], sums: [Sums]) {
   pyramid.is_a_tree(tree)
 }
 
-proof fn walk_ends(found: Estimate, sums: Sums, view: View, square: Area) {
-  require identical(view.cells, square.cells), view.detail.summarizes(square), sums.adds_up(view)
+proof fn walk_ends(found: Estimate, sums: Sums, view: View, area: Area) {
+  require identical(view.cells, area.cells), view.detail.summarizes(area), sums.adds_up(view)
   require identical(found, Estimate {
     pull: rows.total(sums.pulls),
     error: rows.total(sums.errors),
@@ -267,7 +267,7 @@ proof fn nearest_blocks_are_close(view: View, index: Int, x: Int, y: Int) {
 
   center_is_close(side, column, viewer.corner.x, viewer.x_rest, block_columns[k])
   center_is_close(side, row, viewer.corner.y, viewer.y_rest, block_rows[k])
-  square_is_small(east, south)
+  near_center_is_refused(east, south)
 }
 
 proof fn block_has_cell(cell: Int, level: Int) {
@@ -296,7 +296,7 @@ proof fn center_is_close(side: Int, block: Int, corner: Int, rest: Rest, in_tile
   cases side == 4, side == 8, side == 16
 }
 
-proof fn square_is_small(x: F32, y: F32) {
+proof fn near_center_is_refused(x: F32, y: F32) {
   require x.abs() <= 1.1, y.abs() <= 1.1
   claim not series.is_far_enough(x, y)
 }

@@ -30,10 +30,10 @@ proof fn one_more_run(before: [Runs], after: [Runs], count: Int, x: Int, y: Int)
 }
 
 // Those of the rows above `row`, and those of that row up to `left`.
-spec fn has_gaps_before(square: Area, found: [Runs], count: Int, row: Int, left: Int) -> Bool {
-  found.size == count.ceil_div(lanes) and every x in 0..square.width {
-    every y in 0..square.depth {
-      if square.cells[y * area_side + x].is_nan() and (y < row or (y == row and x < left)) {
+spec fn has_gaps_before(area: Area, found: [Runs], count: Int, row: Int, left: Int) -> Bool {
+  found.size == count.ceil_div(lanes) and every x in 0..area.width {
+    every y in 0..area.depth {
+      if area.cells[y * area_side + x].is_nan() and (y < row or (y == row and x < left)) {
         is_listed(found, count, x, y)
       }
     }

@@ -139,16 +139,16 @@ pub spec fn Mosaic.has_loaded(
   self,
   number: Int,
   others: F32,
-  square: Area,
+  area: Area,
   row: Int,
   column: Int,
 ) -> Bool {
-  every x in 0..square.width {
-    every y in 0..square.depth {
+  every x in 0..area.width {
+    every y in 0..area.depth {
       if y < row or (y == row and x < column) {
         identical(
-          square.cells[y * area_side + x],
-          @layer_height(number, square.column * area_side + x, square.row * area_side + y, others),
+          area.cells[y * area_side + x],
+          @layer_height(number, area.column * area_side + x, area.row * area_side + y, others),
         )
       }
     }

@@ -20,17 +20,17 @@ spec fn has_the_ground(tile: Tile, cells: [F32]) -> Bool {
   }
 }
 
-proof fn root_has_the_ground(detail: Pyramid, square: Area) {
-  require detail.summarizes(square)
+proof fn root_has_the_ground(detail: Pyramid, area: Area) {
+  require detail.summarizes(area)
 
   spec root = detail.tiles[detail.root()]
-  claim has_the_ground(root, square.cells)
+  claim has_the_ground(root, area.cells)
 
   pyramid.is_a_tree(detail)
   pyramid.area_has_four_levels(detail)
   prove every x in 0..area_side {
     every y in 0..area_side {
-      cell_at(square.cells, x, y).is_nan() or tiles.has_ground(root, tiles.lane_at(x / 32, y / 32))
+      cell_at(area.cells, x, y).is_nan() or tiles.has_ground(root, tiles.lane_at(x / 32, y / 32))
     }
   } by {
     prove detail.knows(Spot { column: x / 4, row: y / 4 })

@@ -201,36 +201,36 @@ pub proof fn one_quarter_holds(nodes: [Node], index: Int, spot: Spot) {
   prove above(spot.row, node.level) == above(spot.row, node.level - 1) / 2
 }
 
-spec fn is_summary(tile: Tile, leaf: Node, square: Area) -> Bool {
+spec fn is_summary(tile: Tile, leaf: Node, area: Area) -> Bool {
   opaque
-  every x in 0..square.width {
-    every y in 0..square.depth {
+  every x in 0..area.width {
+    every y in 0..area.depth {
       if x / 16 == leaf.column
           and y / 16 == leaf.row
-          and not square.cells[y * area_side + x].is_nan() {
+          and not area.cells[y * area_side + x].is_nan() {
         has_ground(tile, tiles.lane_at(x / 4 % 4, y / 4 % 4))
       }
     }
   }
 }
 
-proof fn cells_are_summarized(tile: Tile, leaf: Node, square: Area) {
+proof fn cells_are_summarized(tile: Tile, leaf: Node, area: Area) {
   require leaf.column < 8, leaf.row < 8
   require every x in 0..16 {
     every y in 0..16 {
-      if not square.cells[(leaf.row * 16 + y) * area_side + leaf.column * 16 + x].is_nan() {
+      if not area.cells[(leaf.row * 16 + y) * area_side + leaf.column * 16 + x].is_nan() {
         has_ground(tile, tiles.lane_at(x / 4, y / 4))
       }
     }
   }
 
-  claim is_summary(tile, leaf, square)
+  claim is_summary(tile, leaf, area)
 
-  prove every x in 0..square.width {
-    every y in 0..square.depth {
+  prove every x in 0..area.width {
+    every y in 0..area.depth {
       if x / 16 == leaf.column
           and y / 16 == leaf.row
-          and not square.cells[y * area_side + x].is_nan() {
+          and not area.cells[y * area_side + x].is_nan() {
         has_ground(tile, tiles.lane_at(x / 4 % 4, y / 4 % 4))
       }
     }
@@ -247,39 +247,39 @@ pub proof fn area_has_four_levels(tree: Pyramid) {
   }
 }
 
-spec fn is_all_ground(leaf: Node, square: Area) -> Bool {
+spec fn is_all_ground(leaf: Node, area: Area) -> Bool {
   opaque
-  every x in 0..square.width {
-    every y in 0..square.depth {
-      x / 16 != leaf.column or y / 16 != leaf.row or not square.cells[y * area_side + x].is_nan()
+  every x in 0..area.width {
+    every y in 0..area.depth {
+      x / 16 != leaf.column or y / 16 != leaf.row or not area.cells[y * area_side + x].is_nan()
     }
   }
 }
 
-proof fn cells_are_ground(leaf: Node, square: Area) {
+proof fn cells_are_ground(leaf: Node, area: Area) {
   require leaf.column < 8, leaf.row < 8
   require every x in 0..16 {
     every y in 0..16 {
-      not square.cells[(leaf.row * 16 + y) * area_side + leaf.column * 16 + x].is_nan()
+      not area.cells[(leaf.row * 16 + y) * area_side + leaf.column * 16 + x].is_nan()
     }
   }
 
-  claim is_all_ground(leaf, square)
+  claim is_all_ground(leaf, area)
 
-  prove every x in 0..square.width {
-    every y in 0..square.depth {
-      x / 16 != leaf.column or y / 16 != leaf.row or not square.cells[y * area_side + x].is_nan()
+  prove every x in 0..area.width {
+    every y in 0..area.depth {
+      x / 16 != leaf.column or y / 16 != leaf.row or not area.cells[y * area_side + x].is_nan()
     }
   } by {
     prove y * area_side + x == (leaf.row * 16 + y % 16) * area_side + leaf.column * 16 + x % 16
   }
 }
 
-proof fn area_is_ground(tree: Pyramid, square: Area) {
+proof fn area_is_ground(tree: Pyramid, area: Area) {
   require tree.has_shape(8, 8, 4),
-    every node in tree.nodes { node.level > 0 or is_all_ground(node, square) }
-  claim every x in 0..square.width {
-    every y in 0..square.depth { not square.cells[y * area_side + x].is_nan() }
+    every node in tree.nodes { node.level > 0 or is_all_ground(node, area) }
+  claim every x in 0..area.width {
+    every y in 0..area.depth { not area.cells[y * area_side + x].is_nan() }
   } by {
     node_is_found(tree.levels, tree.nodes, 4, 0, x / 16, y / 16)
   }

@@ -1,12 +1,12 @@
 // Why an area that's filled a line at a time has each height in its own cell.
 part of scan
 
-spec fn has_lines(square: Area, ground: Grid, heights: [F32], count: Int) -> Bool {
-  every x in 0..square.width {
-    every y in 0..min(count, square.depth) {
+spec fn has_lines(area: Area, ground: Grid, heights: [F32], count: Int) -> Bool {
+  every x in 0..area.width {
+    every y in 0..min(count, area.depth) {
       identical(
-        square.cells[y * area_side + x],
-        ground.height_at(heights, square.column * area_side + x, square.row * area_side + y),
+        area.cells[y * area_side + x],
+        ground.height_at(heights, area.column * area_side + x, area.row * area_side + y),
       )
     }
   }
