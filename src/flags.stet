@@ -1,7 +1,7 @@
 // Finds the stations that need better terrain data.
 import ./gaps { Gaps, is_clear_of_gaps, meters_to, view_is_in_range }
 import ./gravity
-import ./grid { Grid, Place, Viewpoint }
+import ./grid { Grid, Place, Viewpoint, whole_number }
 import ./mosaic { Mosaic, Surroundings }
 import ./nearest { Nearest }
 import ./prism
@@ -163,7 +163,7 @@ fn close_edge(ground: Grid, place: Place, needed: F64) -> F64? {
 // Calls `visit` with the lane of the station's own cell and each of its eight neighbors, if known.
 inline fn each_close_cell(near: Nearest, view: Viewpoint, visit: fn(Lane)) {
   (left, top) = nearest.first_cell(view)
-  (column, row) = (nearest.whole(view.x.floor()) - left, nearest.whole(view.y.floor()) - top)
+  (column, row) = (whole_number(view.x.floor()) - left, whole_number(view.y.floor()) - top)
   for down in 0..3 {
     for across in 0..3 {
       lane = (row - 1 + down) * 4 + column - 1 + across

@@ -187,8 +187,8 @@ test "the coarse flag is that of the plain sum, however close it is to the limit
     middle = (low + high) / 2.0
     place = place_at(ground, x, y, middle)
     var pull = 0.0
-    for row in max(nearest.whole(y.floor()) - 1, 0)..min(nearest.whole(y.floor()) + 2, 9) {
-      for column in max(nearest.whole(x.floor()) - 1, 0)..nearest.whole(x.floor()) + 2 {
+    for row in max(whole_number(y.floor()) - 1, 0)..min(whole_number(y.floor()) + 2, 9) {
+      for column in max(whole_number(x.floor()) - 1, 0)..whole_number(x.floor()) + 2 {
         pull += plain.cell_pull(ground, place, column, row)
       }
     }

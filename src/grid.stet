@@ -11,6 +11,11 @@ pub type CellSize = F64 where 0.009 <= it <= 100_000.0
 // A number of rows or columns.
 pub type Side = Int where 1 <= it <= 1 << 30
 
+// Converts a count of cells or squares that's been rounded. It may be negative.
+pub fn whole_number(count: F64) -> Int {
+  count.to_int() else panic("the ranges of coordinates and cell sizes keep any count under 2^63")
+}
+
 // A place on the ground, in meters.
 pub data Place { east: Coordinate, north: Coordinate, height: Height }
 

@@ -1,8 +1,7 @@
 // A fine grid that's set into the main one. Each main cell is cut into `cuts` x `cuts` *squares*,
 // and an inset's cells have to be those.
-import ./grid { Grid, Place, Raster, Viewpoint }
+import ./grid { Grid, Place, Raster, Viewpoint, whole_number }
 import ./input { Invalid }
-import ./nearest
 
 pub type Cuts = Int where 2 <= it <= 200
 
@@ -23,7 +22,7 @@ pub data Inset { left: Size, top: Size, fine: Raster }
 
 // The first inset chooses for all.
 pub fn choose_cuts(main: Grid, first: Grid) -> Cuts {
-  Cuts.of(nearest.whole((main.cell_size / first.cell_size).round())) else fail Invalid(
+  Cuts.of(whole_number((main.cell_size / first.cell_size).round())) else fail Invalid(
     "its cell size is wrong: {first.cell_size} m isn't the main grid's {main.cell_size} m divided by a whole number from 2 to 200"
   )
 }
@@ -65,7 +64,7 @@ fn span(offset: F64, cells: Int, cell_size: F64, side: F64) -> Span {
   start = (offset / side).round()
   near = offset - start * side
   far = near + F64(cells) * (cell_size - side)
-  Span { start: nearest.whole(start), miss: max(near.abs(), far.abs()) }
+  Span { start: whole_number(start), miss: max(near.abs(), far.abs()) }
 }
 
 pub fn Inset.is_inside(self, main: Grid, cuts: Cuts) -> Bool {

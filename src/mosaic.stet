@@ -6,7 +6,7 @@
 // squares, each at the height that counts, wherever that comes from.
 import ./area { Area, area_side }
 import ./gaps { Gaps, Runs }
-import ./grid { CellSize, Grid, Place, Raster, Viewpoint }
+import ./grid { CellSize, Grid, Place, Raster, Viewpoint, whole_number }
 import ./inset { Cuts, Inset }
 import ./nearest
 import ./rows { Row, lanes, zeros }
@@ -178,7 +178,7 @@ pub data Surroundings { is_on_inset: Bool, heights: Row, view: Viewpoint, cell_s
 
 pub fn Mosaic.surroundings(self, place: Place) -> Surroundings {
   fine = inset.among_squares(@main.grid, @cuts, place)
-  (own_x, own_y) = (nearest.whole(fine.x.floor()), nearest.whole(fine.y.floor()))
+  (own_x, own_y) = (whole_number(fine.x.floor()), whole_number(fine.y.floor()))
   is_on_inset = not first_height(@insets, own_x, own_y).is_nan()
   view = if is_on_inset { fine } else { @main.grid.viewpoint(place) }
 

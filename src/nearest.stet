@@ -1,7 +1,7 @@
 // The exact pulls of the 4 x 4 cells around the corner that's nearest to a station, one in each
 // lane. It's the formula of prism.stet, arranged so that little cancels and F32 is enough.
 import math { pi }
-import ./grid { CellSize, Viewpoint }
+import ./grid { CellSize, Viewpoint, whole_number }
 import ./rows { Row, lane_columns, lane_rows, lanes, larger }
 
 // A gap, or a cell that's outside the grid, has a NaN for its height and no pull. Both are in
@@ -18,7 +18,7 @@ pub inline fn corner_at(position: F64) -> F64 { (position + 0.5).floor() }
 pub data Corner { x: Int, y: Int }
 
 pub inline fn corner_of(view: Viewpoint) -> Corner {
-  Corner { x: whole(corner_at(view.x)), y: whole(corner_at(view.y)) }
+  Corner { x: whole_number(corner_at(view.x)), y: whole_number(corner_at(view.y)) }
 }
 
 pub spec fn Corner.is_nearest_to(self, view: Viewpoint) -> Bool {
@@ -34,10 +34,6 @@ pub spec fn Corner.is_near(self, column: Int, row: Int) -> Bool {
 pub fn first_cell(view: Viewpoint) -> (Int, Int) {
   corner = corner_of(view)
   (corner.x - 2, corner.y - 2)
-}
-
-pub fn whole(cells: F64) -> Int {
-  cells.to_int() else panic("a station is under 2^63 cells from the grid")
 }
 
 pub simd fn weigh(heights: Row, view: Viewpoint, cell_size: CellSize) -> Nearest {
