@@ -7,6 +7,7 @@ import masks
 import ./pyramid { Node, Pyramid, Scale, Spot, above }
 import ./rows { Lane, Row, lanes, zeros }
 import ./series { Allowance, Estimate, Sight, Sum, sight_count }
+import ./stances { Observer }
 import ./tiles { Tile, block_columns, block_rows, has_ground }
 
 part proofs/coarse
@@ -16,20 +17,6 @@ pub data Zone<T> { west: T, east: T, north: T, south: T }
 
 pub spec fn has_area(zone: Zone<u32>, column: Int, row: Int) -> Bool {
   zone.west <= column <= zone.east and zone.north <= row <= zone.south
-}
-
-// A station, in cells from the grid's northwest corner. The rests make up what x and y lost to
-// rounding, so that F32 is precise enough on any grid.
-pub data Observer { x: F32, y: F32, x_rest: F32, y_rest: F32, height: F32 }
-
-pub inline fn Observer.new(x: F64, y: F64, height: F32) -> Observer {
-  Observer {
-    x: F32(x),
-    y: F32(y),
-    x_rest: F32(x - F64(F32(x))),
-    y_rest: F32(y - F64(F32(y))),
-    height,
-  }
 }
 
 type Indexes = [u32; lanes]

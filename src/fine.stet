@@ -10,29 +10,12 @@ import ./nearest { Corner }
 import ./pyramid { Node, Pyramid, Scale, Spot }
 import ./rows { Lane, Row, lanes, zeros }
 import ./series { Allowance, Estimate, Sight, sight_count }
+import ./stances { Rest, Viewer }
 import ./tiles { Tile, block_columns, block_rows, has_ground }
 
 part proofs/fine
 
 pub const batch_size = 32
-
-// How far a station is from the corner of a cell that's nearest to it, along one axis.
-pub type Rest = F32 where -1.0 <= it <= 1.0
-
-// A station, in cells from the area's northwest corner. x and y are its nearest corner.
-pub type Viewer {
-  x: F32,
-  y: F32,
-  pub readonly x_rest: Rest,
-  pub readonly y_rest: Rest,
-  pub readonly height: F32,
-  pub readonly corner: ProofOnly<Corner>,
-}
-  claim identical(@x, F32(@corner.x)), identical(@y, F32(@corner.y))
-
-pub inline fn Viewer.new(corner: Corner, x_rest: Rest, y_rest: Rest, height: F32) -> Viewer {
-  Viewer { x: F32(corner.x), y: F32(corner.y), x_rest, y_rest, height, corner: proof_only(corner) }
-}
 
 // In meters.
 type Sums { pulls: Row = zeros, errors: Row = zeros, terms: ProofOnly<List<Term>> = proof_only([]) }

@@ -20,7 +20,7 @@ pub fn whole_number(count: F64) -> Int {
 pub data Place { east: Coordinate, north: Coordinate, height: Height }
 
 // A place as the sums see it. x and y count cells to the east and south of the grid's northwest
-// corner, so the cell in column 2 reaches from x = 2 to x = 3.
+// corner, so the cell in column 2 reaches from x = 2 to x = 3. stances.stet has its other forms.
 pub data Viewpoint { x: F64, y: F64, height: Height }
 
 // A header may place the center of a cell, which leaves its edge a little beyond a Coordinate.

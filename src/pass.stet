@@ -2,13 +2,14 @@
 // stations that have it in their zone, and then dropped. Only its coarsest tile is kept, for the
 // other stations.
 import ./area { Area, area_side }
-import ./fine { Viewer, Walker, batch_size }
+import ./fine { Walker, batch_size }
 import ./gaps { Runs }
 import ./grid { Grid }
-import ./plan { Plan, Visitor }
+import ./plan { Plan }
 import ./pyramid { Pyramid, Spot }
 import ./rows { Lane, Row, lanes }
 import ./series { Estimate, Sum }
+import ./stances { Viewer, Visitor }
 import ./tiles { Tile }
 
 part proofs/pass

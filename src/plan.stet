@@ -1,51 +1,13 @@
 // Sorts the stations by area, so that a pass can find those that have an area in their zone.
 import ./area { area_side, step_at }
-import ./coarse { Observer, Zone, has_area }
-import ./fine { Rest, Viewer }
-import ./grid { Grid, Viewpoint }
+import ./coarse { Zone, has_area }
+import ./grid { Grid }
 import ./nearest { Corner }
 import ./series { Allowance }
+import ./stances { Visitor }
 import ./survey { Station }
 
 part proofs/plan
-
-// A station, as the corner of a cell that's nearest to it and the rest of the way from there.
-pub data Visitor { corner: Corner, x_rest: Rest, y_rest: Rest, height: F32 }
-
-// The height is rounded as the grid's are, so that ground at the station's height is level.
-inline fn Visitor.new(view: Viewpoint) -> Visitor {
-  claim result.is_at(view)
-
-  (x, y) = (nearest.corner_at(view.x), nearest.corner_at(view.y))
-  Visitor {
-    corner: nearest.corner_of(view),
-    x_rest: F32(view.x - x),
-    y_rest: F32(view.y - y),
-    height: F32(view.height),
-  }
-}
-
-pub spec fn Visitor.is_at(self, view: Viewpoint) -> Bool {
-  @corner.is_nearest_to(view)
-    and identical(@x_rest, F32(view.x - nearest.corner_at(view.x)))
-    and identical(@y_rest, F32(view.y - nearest.corner_at(view.y)))
-    and identical(@height, F32(view.height))
-}
-
-// The station as it's seen from the area whose corner is at `left` and `top`.
-pub inline fn Visitor.viewer(self, left: Size, top: Size) -> Viewer {
-  Viewer(Corner { x: @corner.x - left, y: @corner.y - top }, @x_rest, @y_rest, @height)
-}
-
-pub spec fn Visitor.is_seen_as(self, viewer: Viewer, left: Int, top: Int) -> Bool {
-  viewer.corner.x == @corner.x - left
-    and viewer.corner.y == @corner.y - top
-    and identical((viewer.x_rest, viewer.y_rest, viewer.height), (@x_rest, @y_rest, @height))
-}
-
-pub inline fn Visitor.observer(self) -> Observer {
-  Observer(F64(@corner.x) + F64(@x_rest), F64(@corner.y) + F64(@y_rest), @height)
-}
 
 // A station's zone is its own area and those within `reach` of it. One that's outside the grid
 // takes the nearest area as its own. The visitors are the stations in the order of their own areas.

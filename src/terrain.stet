@@ -5,15 +5,16 @@
 // fails has its distant blocks summed again more finely. If that isn't enough, it gets another pass
 // over the grid.
 import ./area
-import ./coarse { Group, Observer, Walker, Zone, has_area }
+import ./coarse { Group, Walker, Zone, has_area }
 import ./gaps { Gaps }
 import ./grid { Grid, Viewpoint }
 import ./nearest { Corner }
 import ./pass { Share, Tally }
-import ./plan { Plan, Visitor }
+import ./plan { Plan }
 import ./pyramid { Pyramid }
 import ./rows { Row, lanes }
 import ./series { Allowance, Sum }
+import ./stances { Observer, Visitor }
 import ./survey { Station }
 
 part proofs/terrain
