@@ -10,7 +10,7 @@ fn expect_lone_cell_once(seed: u32) {
   (column, row) = (rng.below(across * area_side), rng.below(down * area_side))
 
   var area = Area { width: area_side, depth: area_side }
-  var detail = Pyramid(8, 8, 4)
+  var detail = pyramid.for_an_area()
   var whole = Pyramid(across, down, area_side / 4)
   (x, y) = (column % area_side, row % area_side)
   area.cells[y * area_side + x] = 900.0

@@ -138,7 +138,7 @@ simd fn weigh_tiles(
   require sights.size == sight_count, sums.size == batch_size
   proved require identical(tree, scene.detail),
     identical(viewers, scene.viewers),
-    tree.has_shape(8, 8, 4)
+    tree.fits_an_area()
   proved require scale.level <= 3, identical(scale, tree.scale_of(u8(scale.level), scene.cell_size))
   proved require are_at_level(tree, steps, scale.level),
     scene.adds_up(sums),
@@ -347,7 +347,7 @@ inline fn store_steps<n>(first: u32, offsets: [u32; n], edit stored: [u32]) {
 }
 
 simd fn list_blocks(tree: Pyramid, steps: [u32], opened: [u16], edit next_steps: [u32]) -> Size {
-  proved require tree.has_shape(8, 8, 4), are_at_level(tree, steps, 0), steps.size <= opened.size
+  proved require tree.fits_an_area(), are_at_level(tree, steps, 0), steps.size <= opened.size
   claim result <= next_steps.size,
     are_listed(tree, steps, opened, steps.size, next_steps[..result], -1)
 

@@ -4,7 +4,7 @@ import ./plain
 test "a lone cell is counted once by each station, unless it's one of the 16 nearest" (seed: u32) {
   var rng = random.new(seed)
   var area = Area { width: area_side, depth: area_side }
-  var detail = Pyramid(8, 8, 4)
+  var detail = pyramid.for_an_area()
   var walker = Walker()
   (column, row) = (rng.below(area_side), rng.below(area_side))
   area.cells[row * area_side + column] = 900.0

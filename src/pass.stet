@@ -29,11 +29,11 @@ pub type Findings {
 // What one core needs to work on areas.
 pub type Workspace {
   pub area: Area = Area {},
-  detail: Pyramid = Pyramid(area_side / 16, area_side / 16, 4),
+  detail: Pyramid = pyramid.for_an_area(),
   walker: Walker = Walker(),
   viewers: List<Viewer> = [],
 }
-  claim @detail.has_shape(8, 8, 4)
+  claim @detail.fits_an_area()
 
 pub fn Workspace.new() -> Workspace { Workspace {} }
 

@@ -106,6 +106,15 @@ pub fn Pyramid.new(across: Size, down: Size, leaf_side: Size) -> Pyramid {
   Pyramid { tiles: List.filled(nodes.size, empty_tile), nodes, levels, leaf_side }
 }
 
+// An area's own pyramid has 8 x 8 leaves, whose blocks are 4 x 4 cells.
+pub spec fn Pyramid.fits_an_area(self) -> Bool { @has_shape(8, 8, 4) }
+
+pub fn for_an_area() -> Pyramid {
+  claim result.fits_an_area()
+
+  Pyramid(area_side / 16, area_side / 16, 4)
+}
+
 fn levels_over(across: Size, down: Size) -> List<Level> {
   require across > 0, down > 0
   claim are_stacked(result), result[0].across == across, result[0].down == down
@@ -205,17 +214,16 @@ pub inline fn Pyramid.set_leaf(edit self, column: Size, row: Size, tile: Tile) {
 }
 
 pub spec fn Pyramid.summarizes(self, area: Area) -> Bool {
-  @has_shape(8, 8, 4) and every x in 0..area_side {
+  @fits_an_area() and every x in 0..area_side {
     every y in 0..area_side {
       if not area.cells[y * area_side + x].is_nan() { @knows(Spot { column: x / 4, row: y / 4 }) }
     }
   }
 }
 
-// Makes all the tiles of an area's own pyramid, whose leaves have blocks of 4 x 4 cells. Returns
-// false if it's clear that the area has no gaps.
+// Makes all the tiles of an area's own pyramid. Returns false if it's clear that it has no gaps.
 pub fn Pyramid.summarize(edit self, area: Area, cell_size: F64) -> Bool {
-  proved require @has_shape(8, 8, 4)
+  proved require @fits_an_area()
   proved require area.is_padded()
   claim @summarizes(area)
   claim result or every x in 0..area.width {

@@ -209,9 +209,7 @@ proof fn tile_adds_up(
 ) {
   spec (tree, index, v) = (scene.detail, index_of(step), viewer_of(step))
 
-  require scene.sees_tile(centers, scale, step),
-    tree.has_shape(8, 8, 4),
-    before.adds_up(scene.view(v))
+  require scene.sees_tile(centers, scale, step), tree.fits_an_area(), before.adds_up(scene.view(v))
   require identical(scale, tree.scale_of(tree.nodes[index].level, scene.cell_size))
   require is_added(before, after, tree.tiles[index], centers, scale, opened)
   require after.terms == before.terms + [Term.blocks(index, opened)]
@@ -240,10 +238,7 @@ proof fn tile_adds_up(
 proof fn nearest_blocks_are_close(view: View, index: Int, x: Int, y: Int) {
   spec (tree, viewer) = (view.detail, view.viewer)
 
-  require tree.has_shape(8, 8, 4),
-    0 <= index < tree.nodes.size,
-    0 <= x < area_side,
-    0 <= y < area_side
+  require tree.fits_an_area(), 0 <= index < tree.nodes.size, 0 <= x < area_side, 0 <= y < area_side
 
   spec (node, spot) = (tree.nodes[index], Spot { column: x / 4, row: y / 4 })
 
@@ -582,7 +577,7 @@ proof fn halves_have_the_bits(opened: u16) {
 }
 
 proof fn blocks_are_listed(tree: Pyramid, step: u32, opened: u16, first: [u32], second: [u32]) {
-  require tree.has_shape(8, 8, 4),
+  require tree.fits_an_area(),
     index_of(step) < tree.nodes.size,
     tree.nodes[index_of(step)].level == 0
 

@@ -240,7 +240,7 @@ proof fn cells_are_summarized(tile: Tile, leaf: Node, area: Area) {
 }
 
 pub proof fn area_has_four_levels(tree: Pyramid) {
-  require tree.has_shape(8, 8, 4)
+  require tree.fits_an_area()
   claim tree.top_level() == 3
   claim every node in tree.nodes {
     node.level <= 3 and (node.level > 0 or (node.column < 8 and node.row < 8))
@@ -276,7 +276,7 @@ proof fn cells_are_ground(leaf: Node, area: Area) {
 }
 
 proof fn area_is_ground(tree: Pyramid, area: Area) {
-  require tree.has_shape(8, 8, 4),
+  require tree.fits_an_area(),
     every node in tree.nodes { node.level > 0 or is_all_ground(node, area) }
   claim every x in 0..area.width {
     every y in 0..area.depth { not area.cells[y * area_side + x].is_nan() }
