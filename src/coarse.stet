@@ -317,29 +317,9 @@ simd fn weigh(
       spec (before, opened_before) = (level, opened[..count])
       (index, lane) = (Int(step.block / lanes), step.block % lanes)
       block = tiles.block_at(whole.tiles[index], Int(lane))
-      taken = if block.known < 1.0 {
-        weigh_block(
-          block,
-          sights[i],
-          true,
-          scale,
-          relative,
-          group.absolute,
-          step.members,
-          edit level,
-        )
-      } else {
-        weigh_block(
-          block,
-          sights[i],
-          false,
-          scale,
-          relative,
-          group.absolute,
-          step.members,
-          edit level,
-        )
-      }
+      taken = series.by_gaps(block.known < 1.0, has_gaps => {
+        weigh_block(block, sights[i], has_gaps, scale, relative, group, step.members, edit level)
+      })
 
       level.terms = proof_only(level.terms + [Step { block: step.block, members: taken }])
       list_step(
@@ -421,7 +401,7 @@ inline fn weigh_block(
   has_gaps: Bool,
   scale: Scale,
   relative: F32,
-  absolute: Row,
+  group: Group,
   members: u16,
   edit sums: LevelSums,
 ) -> u16 {
@@ -436,7 +416,7 @@ inline fn weigh_block(
   }
 
   allowed = masks.bitmask_x16(k => {
-    allowance = Allowance { relative, absolute: absolute[k] }
+    allowance = Allowance { relative, absolute: group.absolute[k] }
     allowance.allows(
       Estimate { pull: pulls[k], error: errors[k] },
       series.sight_at(centers, k),

@@ -163,11 +163,9 @@ simd fn weigh_tiles(
       spec (sums_before, opened_before) = (sums, opened)
       tile = tree.tiles[index_of(step)]
       edit own = sums[viewer_of(step)]
-      lanes_opened = if not has_gaps(tile) {
-        weigh_tile(tile, sights[i], false, scale, allowance, whole_quarter, edit own)
-      } else {
-        weigh_tile(tile, sights[i], true, scale, allowance, whole_quarter, edit own)
-      }
+      lanes_opened = series.by_gaps(has_gaps(tile), is_partial => {
+        weigh_tile(tile, sights[i], is_partial, scale, allowance, whole_quarter, edit own)
+      })
 
       own.terms = proof_only(own.terms + [Term.blocks(index_of(step), lanes_opened)])
       opened[first + i] = lanes_opened
