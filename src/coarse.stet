@@ -171,16 +171,10 @@ simd fn sort_by_zone(
   (west, width) = in_blocks(group.zones.west, group.zones.east, level)
   (north, depth) = in_blocks(group.zones.north, group.zones.south, level)
 
+  spec sorting = Sorting { whole, group, level, quarters }
   var outside_count: Size = 0, opened_count: Size = 0
   for i, quarter in quarters {
-    invariant are_sorted(
-      whole,
-      group,
-      level,
-      quarters[..i],
-      outside[..outside_count],
-      opened[..opened_count],
-    )
+    invariant sorting.has_quarters(i, outside[..outside_count], opened[..opened_count])
 
     (index, first) = (Int(quarter.block / lanes), quarter.block % lanes / 4 * 4)
     (tile, node) = (whole.tiles[index], whole.nodes[index])
@@ -188,53 +182,20 @@ simd fn sort_by_zone(
     across = [spanning(west, width, column), spanning(west, width, column + 1)]
     down = [spanning(north, depth, row), spanning(north, depth, row + 1)]
     for j in 0..4 {
-      invariant are_partly_sorted(
-        whole,
-        group,
-        level,
-        quarters[..i],
-        quarter,
-        j,
-        outside[..outside_count],
-        opened[..opened_count],
-      )
+      invariant sorting.has_blocks(i, j, outside[..outside_count], opened[..opened_count])
 
-      spec (outside_before, opened_before) = (outside[..outside_count], opened[..opened_count])
-      prove are_spanning(across[j % 2], group.zones.west, group.zones.east, level, column + j % 2)
-
-      prove are_spanning(down[j / 2], group.zones.north, group.zones.south, level, row + j / 2)
-
+      spec before = Lists { outside: outside[..outside_count], opened: opened[..opened_count] }
       members = quarter.members * u16(tile.known[Int(first) + j] > 0.0)
       inside = members & across[j % 2] & down[j / 2]
-      list_step(
-        Step { block: quarter.block + u32(j), members: members ^ inside },
-        edit outside,
-        edit outside_count,
-      )
+      block = Step { block: quarter.block + u32(j), members: members ^ inside }
+      list_step(block, edit outside, edit outside_count)
       if level > 2 {
-        list_step(
-          Step { block: parts_of(node, first + u32(j)), members: inside },
-          edit opened,
-          edit opened_count,
-        )
+        parts = Step { block: parts_of(node, first + u32(j)), members: inside }
+        list_step(parts, edit opened, edit opened_count)
       }
 
-      proof one_more_sorted(
-        whole,
-        group,
-        level,
-        quarters[..i],
-        quarter,
-        j,
-        across[j % 2],
-        down[j / 2],
-        members,
-        inside,
-        outside_before,
-        opened_before,
-        outside[..outside_count],
-        opened[..opened_count],
-      )
+      spec after = Lists { outside: outside[..outside_count], opened: opened[..opened_count] }
+      proof sorting.goes_on(i, j, across[j % 2], down[j / 2], before, after)
     }
   }
 
@@ -301,6 +262,7 @@ simd fn weigh(
   claim result <= opened.size,
     scene.has_level(old sums, sums, blocks, opened[..result], scale.level)
 
+  spec weighing = Weighing { scene, scale, blocks }
   var count: Size = 0, level = LevelSums {}
   for first in 0..blocks.size by sight_count {
     steps = blocks[first..min(first + sight_count, blocks.size)]
@@ -311,34 +273,21 @@ simd fn weigh(
     }
 
     for i, step in steps {
-      invariant count <= opened.size,
-        scene.is_weighed(level, blocks[..first + i], opened[..count], scale.level)
+      invariant count <= opened.size, weighing.has_blocks(first + i, level, opened[..count])
 
-      spec (before, opened_before) = (level, opened[..count])
+      spec before = Progress { sums: level, refused: opened[..count] }
       (index, lane) = (Int(step.block / lanes), step.block % lanes)
       block = tiles.block_at(whole.tiles[index], Int(lane))
       taken = series.by_gaps(block.known < 1.0, has_gaps => {
         weigh_block(block, sights[i], has_gaps, scale, relative, group, step.members, edit level)
       })
 
+      parts = Step { block: parts_of(whole.nodes[index], lane), members: step.members ^ taken }
+      list_step(parts, edit opened, edit count)
+
       level.terms = proof_only(level.terms + [Step { block: step.block, members: taken }])
-      list_step(
-        Step { block: parts_of(whole.nodes[index], lane), members: step.members ^ taken },
-        edit opened,
-        edit count,
-      )
-      proof block_adds_up(scene, before, level, sights[i], scale, step.block, taken)
-      proof one_more_weighed(
-        scene,
-        before,
-        level,
-        blocks[..first + i],
-        step,
-        taken,
-        opened_before,
-        opened[..count],
-        scale.level,
-      )
+      spec after = Progress { sums: level, refused: opened[..count] }
+      proof weighing.goes_on(first + i, sights[i], taken, before, after)
     }
   }
 

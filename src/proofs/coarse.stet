@@ -201,36 +201,35 @@ spec fn is_sorted(
   }
 }
 
+// What `sort_by_zone` is given, and the two lists that it has made so far.
+spec data Sorting { whole: Pyramid, group: Group, level: Int, quarters: List<Step> }
+spec data Lists { outside: List<Step>, opened: List<Step> }
+
+// The first `i` quarters are sorted.
+spec fn Sorting.has_quarters(self, i: Int, outside: [Step], opened: [Step]) -> Bool {
+  0 <= i <= @quarters.size and are_sorted(@whole, @group, @level, @quarters[..i], outside, opened)
+}
+
 // The same, with the first `j` blocks of one more quarter.
-spec fn are_partly_sorted(
-  whole: Pyramid,
-  group: Group,
-  level: Int,
-  done: [Step],
-  quarter: Step,
-  j: Int,
-  outside: [Step],
-  opened: [Step],
-) -> Bool {
+spec fn Sorting.has_blocks(self, i: Int, j: Int, outside: [Step], opened: [Step]) -> Bool {
   opaque
-  are_steps(whole, outside, 1, level)
-    and are_steps(whole, opened, 4, level - 1)
+  0 <= i < @quarters.size
+    and are_steps(@whole, outside, 1, @level)
+    and are_steps(@whole, opened, 4, @level - 1)
     and every k in 0..lanes {
       every spot: Spot {
-        if whole.knows(spot) {
-          more = Int(has_bit(quarter.members, k) and covers(whole, quarter.block, j, spot))
-          is_sorted(
-            whole,
-            group,
-            k,
-            spot,
-            times_in(whole, done, 4, k, spot) + more,
-            outside,
-            opened,
-          )
+        if @whole.knows(spot) {
+          is_sorted(@whole, @group, k, spot, @times_given(i, j, k, spot), outside, opened)
         }
       }
     }
+}
+
+spec fn Sorting.times_given(self, i: Int, j: Int, k: Lane, spot: Spot) -> Int {
+  require 0 <= i < @quarters.size
+
+  times_in(@whole, @quarters[..i], 4, k, spot)
+    + Int(has_bit(@quarters[i].members, k) and covers(@whole, @quarters[i].block, j, spot))
 }
 
 proof fn shift_goes_up(position: Int, levels: Int) {
@@ -293,24 +292,20 @@ proof fn bits_are_split(members: u16, across: u16, down: u16) {
   claim if members == 0 { inside == 0 and members ^ inside == 0 }
 }
 
-proof fn one_more_sorted(
-  whole: Pyramid,
-  group: Group,
-  level: Int,
-  done: [Step],
-  quarter: Step,
+proof fn Sorting.goes_on(
+  self,
+  i: Int,
   j: Int,
   across: u16,
   down: u16,
-  members: u16,
-  inside: u16,
-  outside_before: [Step],
-  opened_before: [Step],
-  outside: [Step],
-  opened: [Step],
+  before: Lists,
+  after: Lists,
 ) {
-  require 0 <= j < 4, is_step(whole, quarter.block, 4, level)
-  require are_partly_sorted(whole, group, level, done, quarter, j, outside_before, opened_before)
+  require 0 <= i < @quarters.size, 0 <= j < 4, @has_blocks(i, j, before.outside, before.opened)
+
+  spec (whole, group, level, quarter) = (@whole, @group, @level, @quarters[i])
+
+  require is_step(whole, quarter.block, 4, level)
 
   spec block = quarter.block + j
 
@@ -322,30 +317,36 @@ proof fn one_more_sorted(
     block_column(whole, block),
   )
   require are_spanning(down, group.zones.north, group.zones.south, level, block_row(whole, block))
-  require members
-    == if has_ground(whole.tiles[block / lanes], block % lanes) { quarter.members } else { 0 }
-  require inside == members & across & down,
-    is_listed(block, members ^ inside, outside_before, outside)
-  require if level > 2 {
-    is_listed(parts_block(whole, block), inside, opened_before, opened)
+
+  spec members = if has_ground(whole.tiles[block / lanes], block % lanes) {
+    quarter.members
   } else {
-    opened == opened_before
+    u16(0)
   }
 
-  claim are_partly_sorted(whole, group, level, done, quarter, j + 1, outside, opened)
+  spec inside = members & across & down
+
+  require is_listed(block, members ^ inside, before.outside, after.outside)
+  require if level > 2 {
+    is_listed(parts_block(whole, block), inside, before.opened, after.opened)
+  } else {
+    after.opened == before.opened
+  }
+
+  claim @has_blocks(i, j + 1, after.outside, after.opened)
 
   bits_are_split(members, across, down)
   prove block / lanes == quarter.block / lanes, block % lanes == quarter.block % lanes + j
   prove members == 0 or is_step(whole, block, 1, level)
-  listed_step_counts(whole, block, members ^ inside, outside_before, outside, 1, level)
+  listed_step_counts(whole, block, members ^ inside, before.outside, after.outside, 1, level)
   if level > 2 {
     if members != 0 { parts_cover_the_block(whole, block, level) }
     listed_step_counts(
       whole,
       parts_block(whole, block),
       inside,
-      opened_before,
-      opened,
+      before.opened,
+      after.opened,
       4,
       level - 1,
     )
@@ -354,8 +355,15 @@ proof fn one_more_sorted(
   prove every k in 0..lanes {
     every spot: Spot {
       if whole.knows(spot) {
-        more = Int(has_bit(quarter.members, k) and covers(whole, quarter.block, j + 1, spot))
-        is_sorted(whole, group, k, spot, times_in(whole, done, 4, k, spot) + more, outside, opened)
+        is_sorted(
+          whole,
+          group,
+          k,
+          spot,
+          @times_given(i, j + 1, k, spot),
+          after.outside,
+          after.opened,
+        )
       }
     }
   } by {
@@ -439,46 +447,53 @@ proof fn block_adds_up(
   }
 }
 
-proof fn one_more_weighed(
-  scene: Scene,
-  before: LevelSums,
-  after: LevelSums,
-  done: [Step],
-  step: Step,
+// What `weigh` is given, and what it has made so far.
+spec data Weighing { scene: Scene, scale: Scale, blocks: List<Step> }
+spec data Progress { sums: LevelSums, refused: List<Step> }
+
+// The first `i` blocks are weighed.
+spec fn Weighing.has_blocks(self, i: Int, sums: LevelSums, refused: [Step]) -> Bool {
+  0 <= i <= @blocks.size and @scene.is_weighed(sums, @blocks[..i], refused, @scale.level)
+}
+
+proof fn Weighing.goes_on(
+  self,
+  i: Int,
+  centers: Sight<Row>,
   taken: u16,
-  refused_before: [Step],
-  refused: [Step],
-  level: Int,
+  before: Progress,
+  after: Progress,
 ) {
-  spec (whole, term, left) =
-    (scene.whole, Step { block: step.block, members: taken }, step.members ^ taken)
+  require 0 <= i < @blocks.size, @has_blocks(i, before.sums, before.refused)
 
-  require scene.is_weighed(before, done, refused_before, level), scene.level_adds_up(after)
-  require is_step(whole, step.block, 1, level), after.terms == before.terms + [term]
+  spec (whole, level, step) = (@scene.whole, @scale.level, @blocks[i])
+  spec (term, left) = (Step { block: step.block, members: taken }, step.members ^ taken)
+
+  require is_step(whole, step.block, 1, level), @scene.sees(centers, @scale, step.block)
+  require level < 64, identical(@scale, whole.scale_of(u8(level), @scene.cell_size))
+
+  spec own = tiles.block_at(whole.tiles[step.block / lanes], step.block % lanes)
+  spec parts = parts_block(whole, step.block)
+
+  require is_added(before.sums, after.sums, own, centers, taken)
+  require after.sums.terms == before.sums.terms + [term]
   require taken & step.members == taken, level > 0 or taken == step.members
-  require is_listed(parts_block(whole, step.block), left, refused_before, refused)
+  require is_listed(parts, left, before.refused, after.refused)
 
-  claim scene.is_weighed(after, done + [step], refused, level)
+  claim @has_blocks(i + 1, after.sums, after.refused)
 
+  block_adds_up(@scene, before.sums, after.sums, centers, @scale, step.block, taken)
   if level > 0 { parts_cover_the_block(whole, step.block, level) }
-  listed_step_counts(
-    whole,
-    parts_block(whole, step.block),
-    left,
-    refused_before,
-    refused,
-    4,
-    level - 1,
-  )
-
+  listed_step_counts(whole, parts, left, before.refused, after.refused, 4, level - 1)
+  prove @blocks[..i + 1] == @blocks[..i] + [step]
   prove every k in 0..lanes {
     every spot: Spot {
-      times_in(whole, after.terms, 1, k, spot) + times_in(whole, refused, 4, k, spot)
-        == times_in(whole, done + [step], 1, k, spot)
+      times_in(whole, after.sums.terms, 1, k, spot) + times_in(whole, after.refused, 4, k, spot)
+        == times_in(whole, @blocks[..i + 1], 1, k, spot)
     }
   } by {
-    one_more_step(whole, before.terms, term, 1, k, spot)
-    one_more_step(whole, done, step, 1, k, spot)
+    one_more_step(whole, before.sums.terms, term, 1, k, spot)
+    one_more_step(whole, @blocks[..i], step, 1, k, spot)
   }
 }
 
