@@ -145,6 +145,8 @@ simd fn weigh_tiles(
     steps.size <= opened.size
   claim scene.is_weighed(old sums, sums, steps, opened, steps.size, scale.level)
 
+  spec weighing = Weighing { scene, scale, steps, start: sums }
+
   // This turns a quarter's refused blocks into the whole quarter, unless it's in a leaf.
   whole_quarter: u16 = if scale.level > 0 { 15 } else { 0 }
   for first in 0..steps.size by sight_count {
@@ -160,35 +162,17 @@ simd fn weigh_tiles(
     for i, step in some_steps {
       invariant scene.is_weighed(old sums, sums, steps, opened, first + i, scale.level)
 
-      spec (sums_before, opened_before) = (sums, opened)
+      spec before = Progress { sums, opened }
       tile = tree.tiles[index_of(step)]
       edit own = sums[viewer_of(step)]
       lanes_opened = series.by_gaps(has_gaps(tile), is_partial => {
         weigh_tile(tile, sights[i], is_partial, scale, allowance, whole_quarter, edit own)
       })
 
-      own.terms = proof_only(own.terms + [Term.blocks(index_of(step), lanes_opened)])
       opened[first + i] = lanes_opened
-      proof tile_adds_up(
-        scene,
-        sums_before[viewer_of(step)],
-        sums[viewer_of(step)],
-        sights[i],
-        scale,
-        step,
-        lanes_opened,
-      )
-      proof one_more_tile(
-        scene,
-        old sums,
-        sums_before,
-        sums,
-        steps,
-        opened_before,
-        opened,
-        first + i,
-        scale.level,
-      )
+
+      own.terms = proof_only(own.terms + [Term.blocks(index_of(step), lanes_opened)])
+      proof weighing.goes_on(first + i, sights[i], before, Progress { sums, opened })
     }
   }
 }

@@ -316,46 +316,40 @@ proof fn later_lanes_are_ignored(
   }
 }
 
-proof fn one_more_tile(
-  scene: Scene,
-  start: [Sums],
-  before: [Sums],
-  after: [Sums],
-  steps: [u32],
-  opened_before: [u16],
-  opened: [u16],
-  i: Int,
-  level: Int,
-) {
-  spec tree = scene.detail
+// What `weigh_tiles` is given, and what it has made so far.
+spec data Weighing { scene: Scene, scale: Scale, steps: List<u32>, start: List<Sums> }
+spec data Progress { sums: List<Sums>, opened: List<u16> }
 
-  require scene.is_weighed(start, before, steps, opened_before, i, level),
-    i < steps.size,
-    level >= 0
-  require opened.size == opened_before.size, every j in 0..i { opened[j] == opened_before[j] }
+proof fn Weighing.goes_on(self, i: Int, centers: Sight<Row>, before: Progress, after: Progress) {
+  spec (scene, steps, tree, level) = (@scene, @steps, @scene.detail, @scale.level)
 
-  spec (index, own) = (index_of(steps[i]), viewer_of(steps[i]))
+  require scene.is_weighed(@start, before.sums, steps, before.opened, i, level), i < steps.size
+  require after.opened.size == before.opened.size, after.sums.size == before.sums.size
+  require every j in 0..i { after.opened[j] == before.opened[j] }
 
-  require can_open(tree, steps[i], opened[i], level),
-    tree.nodes[index].level == level,
-    own < scene.viewers.size
-  require after.size == before.size,
-    every v in 0..after.size { v == own or identical(after[v], before[v]) }
-  require has_term(scene.view(own), before[own], after[own], Term.blocks(index, opened[i]))
+  spec (index, own, opened) = (index_of(steps[i]), viewer_of(steps[i]), after.opened[i])
 
-  claim scene.is_weighed(start, after, steps, opened, i + 1, level)
+  require scene.sees_tile(centers, @scale, steps[i]), can_open(tree, steps[i], opened, level)
+  require tree.fits_an_area(), tree.nodes[index].level == level
+  require identical(@scale, tree.scale_of(tree.nodes[index].level, scene.cell_size))
+  require every v in 0..after.sums.size { v == own or identical(after.sums[v], before.sums[v]) }
+  require is_added(before.sums[own], after.sums[own], tree.tiles[index], centers, @scale, opened)
+  require after.sums[own].terms == before.sums[own].terms + [Term.blocks(index, opened)]
 
+  claim scene.is_weighed(@start, after.sums, steps, after.opened, i + 1, level)
+
+  tile_adds_up(scene, before.sums[own], after.sums[own], centers, @scale, steps[i], opened)
   prove every v in 0..scene.viewers.size {
     every spot: Spot {
       if tree.knows(spot) {
-        times_counted(after[v].terms, tree, spot)
-            + times_opened(tree, steps, opened, i + 1, level, v, spot)
-          == times_counted(start[v].terms, tree, spot)
+        times_counted(after.sums[v].terms, tree, spot)
+            + times_opened(tree, steps, after.opened, i + 1, level, v, spot)
+          == times_counted(@start[v].terms, tree, spot)
             + times_ahead(tree, steps[..i + 1], level, v, spot)
       }
     }
   } by {
-    later_lanes_are_ignored(tree, steps, opened_before, opened, i, level, v, spot)
+    later_lanes_are_ignored(tree, steps, before.opened, after.opened, i, level, v, spot)
   }
 }
 
