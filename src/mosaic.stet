@@ -34,10 +34,9 @@ pub fn Mosaic.new(take main: Raster, cuts: Cuts, take insets: List<Frozen<Inset>
 
   var layers = [Layer { grid: main.grid, cuts: 1, left: 0, top: 0 }].list()
   var owners = List.filled(main.heights.size, u32(0))
-  for i, fitted in insets {
-    // Each cell's layer has all of its squares, and no inset so far has a height in the first's.
+  for fitted in insets {
+    // Each cell's layer has all of its squares.
     invariant are_layers(layers, main.grid, cuts), are_owners(owners, layers, main.grid, cuts)
-    invariant are_taken(insets[..i], owners, main.grid, cuts)
 
     if take_cells(fitted, main.grid, cuts, u32(layers.size), edit owners) {
       layers.push(layer_around(fitted, main.grid, cuts))

@@ -57,12 +57,8 @@ pub fn Workspace.visit(edit self, plan: Plan) -> Findings {
   }
 
   proof root_has_the_ground(@detail, @area)
-  spec start = found
   (first_row, end_row) = plan.rows_around(@area.row)
   for home in first_row..end_row {
-    invariant identical(@area, old @area),
-      @detail.summarizes(@area),
-      found.goes_on_from(start, plan)
     invariant found.has_visitors_before(plan, home, 0)
 
     (from, to) = plan.visitors_from(home, @area.column, @area.row)

@@ -58,11 +58,8 @@ pub fn Plan.new(
 
   proof sort_begins(ground, keys, ranks, starts, visitors)
   for station in reverse 0..stations.size {
-    // The later stations have their places, and keep them.
+    // The later stations have their places.
     invariant is_sorted_from(ground, keys, station, ranks, starts, visitors)
-    invariant every later in station..stations.size {
-      visitors[ranks[later]].is_at(ground.viewpoint(stations[later].place))
-    }
 
     spec (ranks_before, starts_before, visitors_before) = (ranks, starts, visitors)
     visitor = Visitor(ground.viewpoint(stations[station].place))
@@ -108,7 +105,6 @@ fn ends_of(keys: [u32], size: Size) -> List<u32> {
     }
 
     ends[i] += ends[i - 1]
-    proof counts_rise(keys, i)
   }
 
   ends

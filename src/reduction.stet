@@ -98,8 +98,6 @@ fn trusted_samples(outcomes: [Outcome], profile: Profile) -> List<Sample> {
   var trusted = List<Sample>()
   trusted.reserve(outcomes.size)
   for i, outcome in outcomes {
-    invariant identical(trusted, helpers_of(outcomes[..i], profile))
-
     if profile.has(i) and not outcome.flags.lacks_terrain() { trusted.push(outcome.sample) }
   }
 

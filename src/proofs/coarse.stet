@@ -485,7 +485,6 @@ proof fn Weighing.goes_on(
   block_adds_up(@scene, before.sums, after.sums, centers, @scale, step.block, taken)
   if level > 0 { parts_cover_the_block(whole, step.block, level) }
   listed_step_counts(whole, parts, left, before.refused, after.refused, 4, level - 1)
-  prove @blocks[..i + 1] == @blocks[..i] + [step]
   prove every k in 0..lanes {
     every spot: Spot {
       times_in(whole, after.sums.terms, 1, k, spot) + times_in(whole, after.refused, 4, k, spot)

@@ -151,8 +151,6 @@ proof fn run_is_a_rectangle(runs: Runs, k: Lane, left: Size, top: Size, view: Vi
   claim squared >= 0.0
 
   sum_is_exact(top, runs.rows[k])
-  span_is_in_range(view.x, F64(west), F64(east))
-  span_is_in_range(view.y, F64(north), F64(north + 1))
   (x, y) = (
     distance_to_span(view.x, F64(west), F64(east)),
     distance_to_span(view.y, F64(north), F64(north + 1)),

@@ -93,13 +93,6 @@ spec fn are_given(
   }
 }
 
-proof fn cell_is_in_grid(main: Grid, cuts: Int, x: Int, y: Int) {
-  require cuts > 0, is_square(main, cuts, x, y)
-  claim 0 <= x / cuts < main.columns, 0 <= y / cuts < main.rows
-  claim cell_of(main, cuts, x, y) == y / cuts * main.columns + x / cuts
-  claim 0 <= cell_of(main, cuts, x, y) < main.columns * main.rows
-}
-
 proof fn cell_is_under_inset(fitted: Inset, main: Grid, cuts: Cuts, x: Size, y: Size) {
   require fitted.is_inside(main, cuts)
   require 0 <= x - fitted.left < fitted.fine.grid.columns,
@@ -169,7 +162,6 @@ proof fn square_is_owned(pieced: Mosaic, x: Size, y: Size) {
     number == owner or pieced.height_in(number, x, y, F32.nan()).is_nan()
   }
 
-  cell_is_in_grid(pieced.main.grid, pieced.cuts, x, y)
   height_is_an_insets(pieced.insets, x, y)
 }
 

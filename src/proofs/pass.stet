@@ -242,9 +242,6 @@ proof fn zone_sums_go_on(before: Tally, after: Tally, found: Findings, plan: Pla
     }
   } by {
     shares_are_right(found, plan, heights, found.sums.size, rank)
-    added = found.shares_of(found.sums.size, rank)
-    prove times_shared(added, column, row)
-      == if column == found.column and row == found.row { added.size } else { 0 }
   }
 }
 

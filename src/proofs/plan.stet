@@ -32,19 +32,6 @@ spec fn count_below(keys: [u32], limit: Int) -> Int {
   keys.count(key => key < limit)
 }
 
-proof fn counts_rise(keys: [u32], key: Int) {
-  claim count_below(keys, key + 1) == count_below(keys, key) + count_of(keys, keys.size, key)
-  claim count_below(keys, 0) == 0
-}
-
-proof fn counts_are_in_order(keys: [u32], low: Int, high: Int) {
-  require low <= high
-  claim count_below(keys, low) <= count_below(keys, high)
-  decreases high - low
-
-  if low < high { counts_are_in_order(keys, low, high - 1) }
-}
-
 // The stations from `first` on have their places, at the ends of their slices.
 spec fn is_sorted_from(
   ground: Grid,
@@ -140,8 +127,6 @@ proof fn sort_ends(ground: Grid, keys: [u32], ranks: [u32], starts: [u32], visit
       (rank < starts[slice]) == (slice_of(ground, visitors[rank].corner) < slice)
     }
   } by {
-    key = key_at(keys, rank, starts.size)
     key_is_found(keys, rank, starts.size)
-    if key < slice { counts_are_in_order(keys, key + 1, slice) }
   }
 }
