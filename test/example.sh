@@ -13,6 +13,7 @@ run_example() {
 run_example
 cmp err /dev/null
 expect_text out '^Density: 2.427 g/cm3, chosen from 36 of 38 stations$'
+expect_text out '^A1 +469.50 +4101.724 +144.888 +-47.782 +1.640 +4200.470$'
 expect_text out '^C5 .* 4201.099$'
 expect_text out '#%@ 4201.099 mGal'
 expect_text out '^mill +edge +820.0 m'
@@ -23,6 +24,10 @@ run_example --inset "$example/lidar.asc"
 expect_text out '^Density: 2.435 g/cm3, chosen from 36 of 38 stations$'
 expect_text out '^Insets give the ground under 1 of 38 stations$'
 expect_text out '^E5 .* 0.348 +4199.942$'
+
+# The readings came from the main grid, so that leaves it falsely below its neighbors.
+expect_text out '^E4 .* 4200.330$'
+expect_text out '^E6 .* 4200.309$'
 
 # A profile that's away from the sphere comes closer to the rock's density.
 run_example --profile A2,B2,C2,D2,E2,F2
